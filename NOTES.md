@@ -1,0 +1,37 @@
+# Notes
+
+## Open questions
+The brief leaves these open. Each has the answer that the app gives today.
+
+- **May the two halves of a couple see each other's verdicts?** They mark "separately", so no. The one exception is that both are told of a sample that both have said yes to. Someone who has said yes and isn't told can therefore work out that their partner hasn't.
+- **What makes a sample "unseen"?** It's in the calligrapher's book, isn't retired, and hasn't been handed to this couple. One that has been handed over counts as seen, even before anyone marks it.
+- **Which unseen sample is "next"?** The one that's likeliest to get two yeses, by the order under "Choosing the next sample".
+- **May a sample be corrected after it's been marked?** Yes, since the clients judged the paper and not the record. Their verdicts stay, and the findings are worked out again.
+
+## Rules that always hold
+Who may see and do what:
+- A **client** sees the samples that their couple was handed, their own verdicts and what those suggest, and the samples that they both like. They mark a sample yes or no, and can change their mind.
+- A **calligrapher** keeps their own book of samples and their own couples, hands samples over, and sees both clients' verdicts and findings.
+- An **admin** is a calligrapher who also gives out roles and disables accounts. That doesn't show them another calligrapher's book, couples or verdicts.
+- Anyone else who joins sees nothing until a calligrapher adds their address to a couple.
+
+Verdicts:
+- Nobody gives, changes or takes back a verdict but the client whose verdict it is. Removing a whole couple erases theirs.
+- Other couples never see a verdict, or anything that's worked out from one.
+- A client only marks samples that their own couple was handed.
+- A couple is two different people, and neither is their calligrapher.
+- A sample that has been marked isn't taken back, a client who has marked one isn't replaced, and a sample that a couple holds isn't deleted.
+- A couple only settles on a sample that they both like, and no verdict changes while they're settled.
+
+Findings, which are worked out for each person from their own verdicts alone:
+- Every feature of a sample that a person liked is cleared, and a cleared feature is never blamed.
+- A feature is blamed when, and only when, it's the sole uncleared one in a sample that they rejected.
+- A rejection with every feature cleared is shown as unexplained.
+- A rejection with several uncleared features blames none of them.
+- The calligrapher is offered every unseen sample that avoids both people's likely dislikes, and no other.
+
+## Other rules
+Choosing the next sample:
+- A feature is *in doubt* if it's one of several uncleared ones in a rejection, none of which is blamed.
+- A sample *repeats* a rejection if it has all of that rejection's uncleared features, or all four features of an unexplained one. It's still listed if it avoids the dislikes, but comes last and is never the next to show.
+- The rest go by the fewest features in doubt, then the most cleared, then the most that the couple hasn't been handed yet, then the lowest number.
