@@ -1,0 +1,62 @@
+// The words in which lettering is described, for both the server and the page.
+
+pub table Slant | label: Str {
+  upright       | "Upright"
+  gentle        | "Gentle"
+  steep         | "Steep"
+}
+
+pub table Weight | label: Str {
+  fine           | "Fine"
+  medium         | "Medium"
+  bold           | "Bold"
+}
+
+pub table Flourishes | label: Str {
+  plain              | "None"
+  modest             | "Modest"
+  lavish             | "Lavish"
+}
+
+pub table Ink | label: Str {
+  black       | "Black"
+  walnut      | "Walnut"
+  navy        | "Navy"
+  burgundy    | "Burgundy"
+  sage        | "Sage"
+  gold        | "Gold"
+}
+
+// What a calligrapher records about a sample.
+pub data Style { slant: Slant, weight: Weight, flourishes: Flourishes, ink: Ink }
+
+// One thing that a person may dislike.
+pub type Feature = slant(Slant) | weight(Weight) | flourishes(Flourishes) | ink(Ink)
+
+pub fn Style.features(self) -> List<Feature> {
+  [:slant(@slant), :weight(@weight), :flourishes(@flourishes), :ink(@ink)]
+}
+
+// The feature as it reads in the middle of a sentence.
+pub fn Feature.phrase(self) -> Text {
+  match self {
+    :slant(slant) => "{slant.name} slant"
+    :weight(weight) => "{weight.name} weight"
+    :flourishes(:plain) => "no flourishes"
+    :flourishes(flourishes) => "{flourishes.name} flourishes"
+    :ink(ink) => "{ink.name} ink"
+  }
+}
+
+pub fn Style.phrase(self) -> Text { @features().map(feature => feature.phrase()).join(", ") }
+
+expect Style { slant: :steep, weight: :fine, flourishes: :plain, ink: :gold }.phrase()
+  == "steep slant, fine weight, no flourishes, gold ink"
+
+// The number that's written on a sample. A form shows the message that follows each `where`.
+pub type SampleNumber = Int where 1 <= it <= 999, "Choose a number from 1 to 999."
+
+pub type SampleName = Text where it.char_count() <= 40, "Keep the name to 40 characters."
+
+// A sample as it's shown. Its name may be blank.
+pub data Sample { key number: SampleNumber, name: SampleName, style: Style }
