@@ -22,7 +22,7 @@ test "a book is in the order of its numbers, and each is used once" {
 
 test "each calligrapher has their own book, and nobody else has one" {
   play(() => {
-    (cleo, (dev, _)) = (signed_in("admin"), invited("dev", :staff))
+    (cleo, (dev, _)) = (signed_in("admin"), invited("dev", :calligrapher))
     cleo.send(Server.book.add(numbered(1)))
     expect dev.send(Server.book.list()).is_empty()
     dev.send(Server.book.add(numbered(1)))

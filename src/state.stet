@@ -30,8 +30,7 @@ pub const store_options: saved_state.Options = saved_state.Options {
   members: members.Options {
     token_transport: :cookie,
     names: :confirmed_emails,
-    // So that an admin who leaves can be removed by another. Any admin can then demote or disable
-    // the rest, so say that in your README.
+    // So that an admin who leaves can be removed by another.
     top_role: Role.admin.rank(),
   },
 }
@@ -39,7 +38,7 @@ pub const store_options: saved_state.Options = saved_state.Options {
 pub State is saved_state.Stored {
   keeps_members = true
   keeps_jobs = true
-  staff_role = Role.staff.rank()  // The lowest rank for an export that takes `Staff`.
+  staff_role = Role.calligrapher.rank()  // The lowest rank for an export that takes `Staff`.
 
   // This runs after every change, whichever mutation, job or sign-up made it. If a rule is broken,
   // nothing is saved. state.tests breaks each one on purpose.
@@ -48,12 +47,12 @@ pub State is saved_state.Stored {
 
     only_own_name = names.all_changes(before.names, (member_id, _, _) => member_id == tx.user_id)
     tx.guard_rule(
-      "only staff can set someone else's name",
-      only_own_name or tx.role >= Role.staff.rank(),
+      "only a calligrapher can set someone else's name",
+      only_own_name or tx.role >= Role.calligrapher.rank(),
     )
 
     only_own_book = samples.all_changes(before.samples, ((calligrapher_id, _), _, _) => {
-      calligrapher_id == tx.user_id and tx.role >= Role.staff.rank()
+      calligrapher_id == tx.user_id and tx.role >= Role.calligrapher.rank()
     })
 
     tx.guard_rule("only a calligrapher has a book, and only they can change it", only_own_book)

@@ -17,14 +17,14 @@ fn is_allowed(user_id: Str, role: Int = 0, make_edit: fn(edit State)) -> Bool {
   tx.broken_rule is none  // It's an Error, whose text() is the rule's message, or else its name.
 }
 
-test "only staff can set someone else's name" {
+test "only a calligrapher can set someone else's name" {
   expect is_allowed("ann", current => current.names.put("ann", "Ann"))
   expect not is_allowed("bo", current => current.names.put("ann", "Ann"))
-  expect is_allowed("bo", Role.staff.rank(), current => current.names.put("ann", "Ann"))
+  expect is_allowed("bo", Role.calligrapher.rank(), current => current.names.put("ann", "Ann"))
 }
 
 test "only a calligrapher has a book, and only they can change it" {
-  staff = Role.staff.rank()
+  staff = Role.calligrapher.rank()
   expect is_allowed("cleo", staff, current => current.samples.put(("cleo", 2), copperplate))
   expect not is_allowed("ann", current => current.samples.put(("ann", 2), copperplate))
   expect not is_allowed("dev", staff, current => current.samples.put(("cleo", 2), copperplate))
