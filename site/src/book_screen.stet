@@ -1,13 +1,14 @@
 // A calligrapher's book of samples.
 import ../../src/book
-import ./layout { Layout }
+import ./layout { Shell }
+import ./sample_card { SampleCard }
 
-view BookScreen() at "/samples" in Layout {
+view BookScreen() at "/samples" in Shell {
   live samples = await Server.book.list()
 
   <title>"Sample book"</title>
   <h1>"Sample book"</h1>
-  <ul class="list">
-    for sample in @samples { <li>"No. {sample.number}: {sample.style.phrase()}"</li> }
+  <ul class="samples">
+    for sample in @samples { <SampleCard sample={sample}></SampleCard> }
   </ul>
 }

@@ -1,10 +1,9 @@
 // The first screen.
 import ../../src/account
-import ./layout { Layout }
+import ./layout { Shell }
 
-view HomeScreen() at "/" in Layout {
+view HomeScreen() at "/" in Shell {
   live me = await Server.account.me()
 
   <h1>"Welcome, {@me.name}"</h1>
-  <button on.click={Server.sign_out("/")}>"Sign out"</button>
 }

@@ -1,4 +1,10 @@
 // What the screens share.
+import avatar { Avatar }
+import icons { Icon }
+import router
+import widgets/dialog
+import widgets/toasts
+import ../../src/account
 import ./sign_in { SignInAgain }
 
 // Goes around every screen.
@@ -6,13 +12,52 @@ pub view Layout(children: view()) {
   <title>"Lettering You Both Like"</title>
   if Server.session_ended { <SignInAgain/> }
 
-  // Put any header in here too. An invisible screen keeps its typing and its scroll position.
-  <div class.signed-out={Server.session_ended}>
-    <main class="flow narrow">children()</main>
-  </div>
+  // An invisible screen keeps its typing and its scroll position.
+  <div class.signed-out={Server.session_ended}>children()</div>
+  <dialog.ConfirmDialog/>
+  <toasts.ToastList/>
 
   // The last title wins, and the screen's may be private.
   if Server.session_ended { <title>"Sign in again"</title> }
+}
+
+// Goes around a short form that needs no account.
+pub view Narrow(children: view()) in Layout { <main class="flow narrow">children()</main> }
+
+// Goes around the screens that need an account.
+pub view Shell(children: view()) in Layout {
+  live me = await Server.account.me()
+
+  task live { await Server.follow_changes() }
+
+  <div class="shell">
+    <header>
+      <a class="brand" href="/"><Icon name={icons.feather}/>"Lettering You Both Like"</a>
+      if @me.role is not :client {
+        <nav>
+          <a href="/samples" aria-current={current_if("samples")}>
+            <Icon name={icons.book_open}/>"Sample book"
+          </a>
+          if @me.role is :admin {
+            <a href="/people" aria-current={current_if("people")}>
+              <Icon name={icons.users}/>"People"
+            </a>
+          }
+        </nav>
+      }
+      <div class="row end">
+        <a class="account-link" href="/account" aria-label="Your account">
+          <Avatar name={@me.name}/><span class="wide-only">{@me.name}</span>
+        </a>
+        <button class="ghost small" on.click={Server.sign_out("/")}>"Sign out"</button>
+      </div>
+    </header>
+    <main class="flow">children()</main>
+  </div>
+}
+
+fn current_if(section: Str) -> Literal? {
+  if router.segments().first() == section { "page" } else { none }
 }
 
 // An input and its label. If what's typed is refused, Stet puts the reason after the label, inside

@@ -1,0 +1,22 @@
+// How a sample looks wherever it's shown.
+import ../../share/lettering { Sample, Style }
+import ./sketch { Sketch }
+
+// A sample in a list of cards. Its children are the notes and buttons that go under it.
+pub view SampleCard(sample: Sample, children: view(), ...li) {
+  <li class="sample" ...>
+    <Sketch style={sample.style}/>
+    <div class="sample-body">
+      <h3><SampleTitle sample={sample}/></h3>
+      <FeatureLine style={sample.style}/>
+      children()
+    </div>
+  </li>
+}
+
+pub view SampleTitle(sample: Sample) {
+  <span class="sample-number">"No. {sample.number}"</span>
+  if not sample.name.is_blank() { " {sample.name}" }
+}
+
+pub view FeatureLine(style: Style) { <p class="feature-line">{style.phrase()}</p> }
