@@ -84,3 +84,29 @@ fieldset[name=code] { display: contents }
 .sample-number { color: var(--primary-text); font-weight: 600; white-space: nowrap }
 .feature-line { color: var(--muted-foreground); font-size: .875rem }
 .feature-line::first-letter { text-transform: uppercase }
+.retired .sketch { opacity: .45 }
+
+/* Recording a sample */
+.sample-dialog { width: 36rem }
+.sample-dialog .sketch { max-height: 10rem; border-radius: var(--radius) }
+.number-and-name { display: grid; grid-template-columns: 7rem 1fr; gap: 1rem }
+.choices { margin: 0; padding: 0; border: 0 }
+.choices legend { float: inline-start; width: 5.5rem; margin: 0; padding: .4rem 0 }
+.choices { display: flex; flex-direction: row; gap: .5rem }
+.choices > div { display: grid; flex: 1; grid-template-columns: repeat(auto-fit, minmax(min(6.5rem, 45%), 1fr)); gap: .4rem }
+.choices label {
+  position: relative;
+  display: flex;
+  align-items: center;
+  justify-content: center;
+  gap: .4rem;
+  padding: .4rem .5rem;
+  border: 1px solid var(--border);
+  border-radius: 999px;
+  font-weight: 400;
+  cursor: pointer;
+}
+.choices input { position: absolute; inset: 0; width: 100%; height: 100%; margin: 0; opacity: 0 }
+.choices label:has(:checked) { border-color: var(--primary); background: var(--primary); color: var(--primary-foreground) }
+.choices label:has(:focus-visible) { outline: 2px solid var(--ring); outline-offset: 2px }
+.swatch { flex: none; width: .7rem; height: .7rem; border-radius: 50%; box-shadow: 0 0 0 1px var(--paper) }

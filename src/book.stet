@@ -1,11 +1,17 @@
 // A calligrapher's book of numbered samples, which all of their couples are shown from.
-import calls
+import calls { Edit, Seen }
 import server/backend { Staff }
-import ../share/lettering { Sample }
+import ../share/lettering { Sample, SampleNumber }
 import ./access
 import ./state { SavedSample, State }
 
-export query list(calligrapher: Staff, db: State) -> List<Sample> { access.book(db, calligrapher) }
+pub data BookEntry { sample: Sample, is_retired: Bool }
+
+export query list(calligrapher: Staff, db: State) -> List<BookEntry> {
+  access.book(db, calligrapher).map(((number, saved)) => {
+    BookEntry { sample: saved.numbered(number), is_retired: saved.is_retired }
+  })
+}
 
 export mutation add(calligrapher: Staff, edit db: State, sample: Sample) {
   Sample { number, name, style } = sample
@@ -14,4 +20,33 @@ export mutation add(calligrapher: Staff, edit db: State, sample: Sample) {
   }
 
   db.samples.insert((calligrapher.id, number), SavedSample { name, style })
+}
+
+// A sample keeps its number, since that's written on the paper.
+export mutation correct(
+  calligrapher: Staff,
+  edit db: State,
+  number: SampleNumber,
+  change: Edit<Sample>,
+) -> Sample {
+  saved = access.sample(db, calligrapher, number)
+  Sample { name, style, .. } = change.over(saved.numbered(number))
+  db.samples.put((calligrapher.id, number), SavedSample { ..saved, name, style })
+  Sample { number, name, style }
+}
+
+export mutation set_retired(
+  calligrapher: Staff,
+  edit db: State,
+  number: SampleNumber,
+  is_retired: Bool,
+) {
+  saved = access.sample(db, calligrapher, number)
+  db.samples.put((calligrapher.id, number), SavedSample { ..saved, is_retired })
+}
+
+export mutation delete(calligrapher: Staff, edit db: State, seen: Seen<Sample>) {
+  number = seen.value.number
+  seen.check_unchanged(access.sample(db, calligrapher, number).numbered(number))
+  db.samples.remove((calligrapher.id, number))
 }

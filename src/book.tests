@@ -17,7 +17,7 @@ test "a book is in the order of its numbers, and each is used once" {
     for number in [10, 2, 9] { cleo.send(Server.book.add(numbered(number))) }
     expect cleo.send(Server.book.add(numbered(9))) fails e
       and e.message == "You already have a No. 9."
-    expect cleo.send(Server.book.list()).map(sample => sample.number) == [2, 9, 10]
+    expect cleo.send(Server.book.list()).map(entry => entry.sample.number) == [2, 9, 10]
   })
 }
 
@@ -53,5 +53,73 @@ test "a sample is drawn with its own slant, weight, flourishes and ink" with tes
 
     // The first has two hairlines for its word and two for its swashes.
     expect tab.count(css("{first} path")) == 4 and tab.count(css("{second} path")) == 10
+  })
+}
+
+test "a calligrapher adds a sample, corrects it, retires it and deletes it" with test_tabs {
+  play(() => {
+    tab = signed_in("admin").open_tab("/samples")
+    expect tab.is_visible("Your book has no samples yet.")
+    tab.click("Add a sample")
+    tab.type("Name, if it has one", "Copperplate")
+    for choice in ["Steep", "Fine", "None", "Sage"] { tab.click(choice) }
+    expect tab.attribute(css("dialog .sketch g"), "stroke") == "#5c7f5e"
+    tab.click("Add to the book")
+    expect tab.texts(css(".sample h3")) == ["No. 1 Copperplate"]
+    expect tab.is_visible("steep slant, fine weight, no flourishes, sage ink")
+
+    tab.click("Change No. 1")
+    tab.click("Correct")
+    tab.click("Bold")
+    tab.click("Save")
+    expect tab.is_visible("steep slant, bold weight, no flourishes, sage ink")
+
+    tab.click("Change No. 1")
+    tab.click("Retire")
+    expect tab.is_visible("Retired")
+    tab.click("Change No. 1")
+    tab.click("Bring back")
+    expect not tab.is_visible("Retired")
+
+    tab.click("Change No. 1")
+    tab.click("Delete")
+    tab.click(css("dialog .danger"))
+    expect tab.is_visible("Your book has no samples yet.")
+  })
+}
+
+test "the next number is offered, and a wrong one is explained" with test_tabs {
+  play(() => {
+    cleo = signed_in("admin")
+    cleo.send(Server.book.add(numbered(7)))
+    tab = cleo.open_tab("/samples")
+    tab.click("Add a sample")
+    expect tab.value("Number") == "8"
+    tab.type("Number", "7")
+    tab.click("Add to the book")
+    expect tab.has_text(css("dialog"), "You already have a No. 7.")
+    tab.type("Number", "1000")
+    tab.click("Add to the book")
+    expect tab.has_text(css("dialog"), "Choose a number from 1 to 999.")
+  })
+}
+
+test "a screen that's out of date can't overwrite or delete a corrected sample" {
+  play(() => {
+    (cleo, first) = (signed_in("admin"), numbered(1))
+    cleo.send(Server.book.add(first))
+    _ = cleo.send(Server.book.correct(1, Edit.of(first, Sample { ..first, name: "Gilded" })))
+    late = Server.book.correct(1, Edit.of(first, Sample { ..first, name: "Golden" }))
+    expect cleo.send(late) fails e and e.code == "changed_elsewhere"
+    expect cleo.send(Server.book.delete(Seen.of(first))) fails e and e.code == "changed_elsewhere"
+  })
+}
+
+test "a correction can't renumber a sample" {
+  play(() => {
+    cleo = signed_in("admin")
+    cleo.send(Server.book.add(numbered(1)))
+    expect cleo.send(Server.book.correct(1, Edit.of(numbered(1), numbered(2)))).number == 1
+    expect cleo.send(Server.book.list()).map(entry => entry.sample.number) == [1]
   })
 }

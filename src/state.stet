@@ -3,22 +3,27 @@
 import server/members
 import server/saved_state
 import server/store
-import ../share/lettering { SampleName, Style }
+import ../share/lettering { Sample, SampleName, SampleNumber, Style }
 import ./roles { Role }
 
 // A form shows the message that follows each `where`.
 pub type UserName = Text
   where not it.is_blank() and it.char_count() <= 100, "Enter a name of up to 100 characters."
 
-// A sample in a calligrapher's book. Its number is in its key.
-pub data SavedSample { name: SampleName, style: Style }
+// A sample in a calligrapher's book. Its number is in its key. One that's retired isn't offered to
+// any more couples.
+pub data SavedSample { name: SampleName, style: Style, is_retired: Bool = false }
+
+pub fn SavedSample.numbered(self, number: SampleNumber) -> Sample {
+  Sample { number, name: @name, style: @style }
+}
 
 pub type State {
   // By user id. Show these to others, and not email addresses.
   pub names: store.Table<Text, UserName> = store.Table(),
 
   // By calligrapher and number.
-  pub samples: store.Table<(Text, Int), SavedSample> = store.Table(),
+  pub samples: store.Table<(Text, SampleNumber), SavedSample> = store.Table(),
 }
 
 pub State is store.Tables

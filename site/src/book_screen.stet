@@ -1,14 +1,75 @@
 // A calligrapher's book of samples.
-import ../../src/book
+import calls
+import icons { Icon }
+import widgets/dialog
+import widgets/menus
+import ../../share/lettering { Sample, SampleNumber, Style }
+import ../../src/book { BookEntry }
 import ./layout { Shell }
 import ./sample_card { SampleCard }
+import ./sample_forms { CorrectSampleDialog, NewSampleDialog }
+
+const first_style = Style { slant: :gentle, weight: :medium, flourishes: :modest, ink: :black }
 
 view BookScreen() at "/samples" in Shell {
-  live samples = await Server.book.list()
+  live entries = await Server.book.list()
+  var new_sample: Sample? = none
+
+  fn begin_sample() {
+    last = @entries.last()?.sample.number else 0
+    @new_sample = Sample { number: SampleNumber.of(last + 1) else 1, name: "", style: first_style }
+  }
 
   <title>"Sample book"</title>
-  <h1>"Sample book"</h1>
-  <ul class="samples">
-    for sample in @samples { <SampleCard sample={sample}></SampleCard> }
+  <header>
+    <hgroup>
+      <h1>"Sample book"</h1>
+      <p>
+        "Number each sample on its paper, and record it here. Every couple is shown from this book."
+      </p>
+    </hgroup>
+    <button class="primary" on.click={begin_sample()}>
+      <Icon name={icons.plus}/>"Add a sample"
+    </button>
+  </header>
+  if @entries.is_empty() {
+    <div class="empty"><p>"Your book has no samples yet."</p></div>
+  }
+  <ul class="samples" tabindex="-1">
+    for entry in @entries key entry.sample.number { <BookCard entry={entry}/> }
   </ul>
+  if @new_sample is some(start) {
+    <NewSampleDialog start={start} on.close={@new_sample = none}/>
+  }
+}
+
+view BookCard(entry: BookEntry) {
+  live number = entry.sample.number
+  live decision = calls.deciding_on(entry.sample)
+  var is_correcting = false
+
+  action delete() {
+    skip if running
+
+    if await dialog.confirm("Delete No. {@number}?", accept: "Delete", is_destructive: true) {
+      await Server.book.delete(@decision.seen)
+    }
+  }
+
+  <SampleCard sample={entry.sample} class.retired={entry.is_retired}>
+    <footer class="row">
+      if entry.is_retired { <span class="badge">"Retired"</span> }
+      <menus.Menu class="ghost icon small end" aria-label="Change No. {@number}">
+        view label() { <Icon name={icons.ellipsis}/> }
+        <menus.MenuItem on.click={@is_correcting = true}>"Correct"</menus.MenuItem>
+        <menus.MenuItem on.click={await Server.book.set_retired(@number, not entry.is_retired)}>
+          if entry.is_retired { "Bring back" } else { "Retire" }
+        </menus.MenuItem>
+        <menus.MenuItem on.click={delete()}>"Delete"</menus.MenuItem>
+      </menus.Menu>
+    </footer>
+    if @is_correcting {
+      <CorrectSampleDialog entry={entry} on.close={@is_correcting = false}/>
+    }
+  </SampleCard>
 }

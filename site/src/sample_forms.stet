@@ -1,0 +1,99 @@
+// The dialogs that add a sample and correct one.
+import editing { Draft }
+import widgets/dialog
+import widgets/toasts
+import ../../share/lettering { Flourishes, Ink, Sample, Slant, Style, Weight }
+import ../../src/book { BookEntry }
+import ./layout { Field }
+import ./sketch { Sketch }
+
+pub view NewSampleDialog(start: Sample, on.close) {
+  var draft = Draft.of(start)
+
+  <dialog.Dialog class="sample-dialog" aria-label="Add a sample" on.close={on.close()}>
+    <form
+      edits={edit @draft}
+      key={1}
+      on.submit={
+        await Server.book.add(form)
+        toasts.show("The sample is in your book.", kind: :success)
+        on.close()
+      }
+    >
+      <h2>"Add a sample"</h2>
+      <div class="number-and-name">
+        <Field label="Number" inputmode="numeric" value={edit @draft.number} required/>
+        <Field label="Name, if it has one" value={edit @draft.name} autofocus/>
+      </div>
+      <StyleFields style={edit @draft.style}/>
+      <footer>
+        <button class="primary">"Add to the book"</button>
+        <button type="button" on.click={on.close()}>"Cancel"</button>
+      </footer>
+    </form>
+  </dialog.Dialog>
+}
+
+pub view CorrectSampleDialog(entry: BookEntry, on.close) {
+  live number = entry.sample.number
+  var draft = Draft.of(entry.sample)
+
+  <dialog.Dialog class="sample-dialog" aria-label="Correct a sample" on.close={on.close()}>
+    <form
+      edits={edit @draft}
+      key={@number}
+      on.submit={
+        await Server.book.correct(@number, form)
+        on.close()
+      }
+    >
+      <h2>"Correct No. {@number}"</h2>
+      <Field label="Name, if it has one" value={edit @draft.name} autofocus/>
+      <StyleFields style={edit @draft.style}/>
+      <footer>
+        <button class="primary">"Save"</button>
+        <button type="button" on.click={on.close()}>"Cancel"</button>
+      </footer>
+    </form>
+  </dialog.Dialog>
+}
+
+view StyleFields(edit style: Draft<Style>) {
+  if @style.value() is some(chosen) { <Sketch style={chosen}/> }
+  <Choices legend="Slant">
+    for slant in Slant.all {
+      <label>
+        <input type="radio" name="slant" value={slant} checked={edit @style.slant}/>{slant.label}
+      </label>
+    }
+  </Choices>
+  <Choices legend="Weight">
+    for weight in Weight.all {
+      <label>
+        <input type="radio" name="weight" value={weight} checked={edit @style.weight}/>
+        {weight.label}
+      </label>
+    }
+  </Choices>
+  <Choices legend="Flourishes">
+    for flourishes in Flourishes.all {
+      <label>
+        <input type="radio" name="flourishes" value={flourishes} checked={edit @style.flourishes}/>
+        {flourishes.label}
+      </label>
+    }
+  </Choices>
+  <Choices legend="Ink">
+    for ink in Ink.all {
+      <label>
+        <input type="radio" name="ink" value={ink} checked={edit @style.ink}/>
+        <span class="swatch" style.background-color={sketch.color(ink)}></span>
+        {ink.label}
+      </label>
+    }
+  </Choices>
+}
+
+view Choices(legend: Str, children: view()) {
+  <fieldset class="choices"><legend>{legend}</legend><div>children()</div></fieldset>
+}
