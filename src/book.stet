@@ -3,6 +3,7 @@ import calls { Edit, Seen }
 import server/backend { Staff }
 import ../share/lettering { Sample, SampleNumber }
 import ./access
+import ./classics
 import ./state { SavedSample, State }
 
 pub data BookEntry { sample: Sample, is_retired: Bool }
@@ -20,6 +21,19 @@ export mutation add(calligrapher: Staff, edit db: State, sample: Sample) {
   }
 
   db.samples.insert((calligrapher.id, number), SavedSample { name, style })
+}
+
+export mutation add_classics(calligrapher: Staff, edit db: State) {
+  if not access.book(db, calligrapher).is_empty() {
+    fail calls.invalid("The classics can only be added to an empty book.")
+  }
+
+  for sample in classics.samples {
+    db.samples.put((calligrapher.id, sample.number), SavedSample {
+      name: sample.name,
+      style: sample.style,
+    })
+  }
 }
 
 // A sample keeps its number, since that's written on the paper.

@@ -123,3 +123,13 @@ test "a correction can't renumber a sample" {
     expect cleo.send(Server.book.list()).map(entry => entry.sample.number) == [1]
   })
 }
+
+test "an empty book can start with the classics, which never replace a sample" with test_tabs {
+  play(() => {
+    cleo = signed_in("admin")
+    tab = cleo.open_tab("/samples")
+    tab.click("Start with the classics")
+    expect tab.count(css(".sample")) == 16 and tab.is_visible("No. 16 Midnight italic")
+    expect cleo.send(Server.book.add_classics()) fails e and e.message.contains("an empty book")
+  })
+}

@@ -33,7 +33,10 @@ view BookScreen() at "/samples" in Shell {
     </button>
   </header>
   if @entries.is_empty() {
-    <div class="empty"><p>"Your book has no samples yet."</p></div>
+    <div class="empty">
+      <p>"Your book has no samples yet."</p>
+      <button on.click={await Server.book.add_classics()}>"Start with the classics"</button>
+    </div>
   }
   <ul class="samples" tabindex="-1">
     for entry in @entries key entry.sample.number { <BookCard entry={entry}/> }
