@@ -10,12 +10,12 @@
   --paper: #fbf5e6;
 }
 
+h1, h2, h3 { font-family: var(--font-heading) }
 h1 { font-size: 2.1rem; font-weight: 500 }
-h2 { font-size: 1.4rem; font-weight: 500 }
+h2 { font-size: 1.5rem; font-weight: 500 }
 
 /* The frame */
 .brand { font-family: var(--font-heading); font-size: 1.15rem; font-style: italic }
-.brand svg { color: var(--primary-text) }
 .account-link { display: flex; align-items: center; gap: .5rem; color: inherit; text-decoration: none }
 .short-form { max-width: 28rem }
 
@@ -31,18 +31,19 @@ h2 { font-size: 1.4rem; font-weight: 500 }
   margin-inline: auto;
   padding: 2rem 1.25rem;
 }
-.welcome h1 { font-size: clamp(1.9rem, 4vw, 2.6rem) }
-.showpieces { display: grid; padding: 1.5rem 0 3rem }
+.welcome h1, h2, h3 { font-family: var(--font-heading) }
+h1 { font-size: clamp(1.9rem, 4vw, 2.6rem) }
+.showpieces { display: grid; padding: 4.5rem 0 5rem }
 .showpieces .sketch {
   grid-area: 1 / 1;
-  width: 72%;
+  width: 56%;
   margin: auto;
   border-radius: 4px;
   box-shadow: 0 4px 18px #0003;
 }
-.showpieces .sketch:nth-child(1) { transform: translate(-15%, -14%) rotate(-9deg) }
-.showpieces .sketch:nth-child(2) { transform: translate(16%, -10%) rotate(7deg) }
-.showpieces .sketch:nth-child(3) { transform: translate(0, 18%) rotate(-2deg) }
+.showpieces .sketch:nth-child(1) { transform: translate(-38%, -42%) rotate(-9deg) }
+.showpieces .sketch:nth-child(2) { transform: translate(40%, -38%) rotate(7deg) }
+.showpieces .sketch:nth-child(3) { transform: translate(0, 46%) rotate(-2deg) }
 .sign-in { width: 100%; max-width: 24rem; margin-inline: auto }
 .signed-out { visibility: hidden }
 .sign-in-again { width: 26rem; border: 0; background: none; box-shadow: none }
@@ -79,7 +80,7 @@ fieldset[name=code] { display: contents }
   background: var(--card);
 }
 .sample-body { display: flex; flex: 1; flex-direction: column; gap: .35rem; padding: .85rem 1rem 1rem }
-.sample-body h3 { font-size: 1.15rem; font-weight: 500; overflow-wrap: anywhere }
+.sample-body h3 { font-size: 1.25rem; font-weight: 500; overflow-wrap: anywhere }
 .sample-body > footer { margin-top: auto; padding-top: .5rem }
 .sample-number { color: var(--primary-text); font-weight: 600; white-space: nowrap }
 .feature-line { color: var(--muted-foreground); font-size: .875rem }
@@ -88,12 +89,12 @@ fieldset[name=code] { display: contents }
 
 /* Recording a sample */
 .sample-dialog { width: 36rem }
+.sample-dialog form { gap: .85rem }
 .sample-dialog .sketch { max-height: 10rem; border-radius: var(--radius) }
 .number-and-name { display: grid; grid-template-columns: 7rem 1fr; gap: 1rem }
-.choices { margin: 0; padding: 0; border: 0 }
+.choices { display: flex; flex-flow: row wrap; gap: 0 .5rem; margin: 0; padding: 0; border: 0 }
 .choices legend { float: inline-start; width: 5.5rem; margin: 0; padding: .4rem 0 }
-.choices { display: flex; flex-direction: row; gap: .5rem }
-.choices > div { display: grid; flex: 1; grid-template-columns: repeat(auto-fit, minmax(min(6.5rem, 45%), 1fr)); gap: .4rem }
+.choices > div { display: grid; flex: 1 1 18rem; grid-template-columns: repeat(3, 1fr); gap: .4rem }
 .choices label {
   position: relative;
   display: flex;
