@@ -33,9 +33,20 @@ pub data Style { slant: Slant, weight: Weight, flourishes: Flourishes, ink: Ink 
 // One thing that a person may dislike.
 pub type Feature = slant(Slant) | weight(Weight) | flourishes(Flourishes) | ink(Ink)
 
+pub fn all_features() -> List<Feature> {
+  claim every feature: Feature { result.has(feature) }
+
+  Slant.all.map(slant => Feature.slant(slant))
+    + Weight.all.map(weight => Feature.weight(weight))
+    + Flourishes.all.map(flourishes => Feature.flourishes(flourishes))
+    + Ink.all.map(ink => Feature.ink(ink))
+}
+
 pub fn Style.features(self) -> List<Feature> {
   [:slant(@slant), :weight(@weight), :flourishes(@flourishes), :ink(@ink)]
 }
+
+pub fn Style.has(self, feature: Feature) -> Bool { @features().has(feature) }
 
 // The feature as it reads in the middle of a sentence.
 pub fn Feature.phrase(self) -> Text {
@@ -60,3 +71,5 @@ pub type SampleName = Text where it.char_count() <= 40, "Keep the name to 40 cha
 
 // A sample as it's shown. Its name may be blank.
 pub data Sample { key number: SampleNumber, name: SampleName, style: Style }
+
+pub type Verdict = yes | no

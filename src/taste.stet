@@ -1,0 +1,134 @@
+// Works out what one person dislikes, from their own verdicts alone.
+import ../share/lettering { Feature, SampleNumber, Style, Verdict }
+
+pub data Answer { number: SampleNumber, style: Style, verdict: Verdict }
+
+// Why a sample was rejected, going by how many of its features are uncleared: one, several or none.
+pub type Reason = blamed(Feature) | undecided(List<Feature>) | unexplained
+
+pub data Rejection { key number: SampleNumber, style: Style, reason: Reason }
+
+// `in_doubt` has the features that may be to blame for a rejection which no dislike accounts for.
+pub data Taste {
+  cleared: List<Feature>,
+  dislikes: List<Feature>,
+  in_doubt: List<Feature>,
+  rejections: List<Rejection>,
+}
+
+pub fn Taste.of(answers: [Answer]) -> Taste {
+  claim every feature: Feature { result.cleared.has(feature) == is_cleared(answers, feature) }
+  claim every feature: Feature { result.dislikes.has(feature) == is_blamed(answers, feature) }
+
+  // Every rejection is listed with its true reason, and nothing else is.
+  claim every answer in answers {
+    if answer.verdict is :no {
+      any it in result.rejections { it.number == answer.number and it.style == answer.style }
+    }
+  }
+
+  claim every it in result.rejections {
+    answers.has(Answer { number: it.number, style: it.style, verdict: :no })
+      and is_true_reason(answers, it.style, it.reason)
+  }
+
+  // Nobody is said to dislike something about a sample that they liked.
+  claim every answer in answers {
+    if answer.verdict is :yes {
+      every feature in result.dislikes { not has_feature(answer.style, feature) }
+    }
+  }
+
+  cleared = lettering.all_features().filter(feature => was_liked(answers, feature))
+  rejections = answers.filter(answer => answer.verdict is :no).map(answer => Rejection {
+    number: answer.number,
+    style: answer.style,
+    reason: explain(answers, answer.style),
+  })
+
+  dislikes =
+    lettering.all_features().filter(feature => rejections.any(it => it.reason == :blamed(feature)))
+  Taste { cleared, dislikes, in_doubt: doubtful_features(rejections, dislikes), rejections }
+}
+
+fn was_liked(answers: [Answer], feature: Feature) -> Bool {
+  claim result == is_cleared(answers, feature)
+
+  answers.any(answer => answer.verdict is :yes and answer.style.has(feature))
+}
+
+fn explain(answers: [Answer], rejected: Style) -> Reason {
+  claim is_true_reason(answers, rejected, result)
+  claim every feature: Feature {
+    (result == :blamed(feature)) == is_sole_uncleared(answers, rejected, feature)
+  }
+
+  uncleared = rejected.features().filter(feature => not was_liked(answers, feature))
+  match uncleared {
+    [] => :unexplained
+    [feature] => :blamed(feature)
+    else => :undecided(uncleared)
+  }
+}
+
+fn doubtful_features(rejections: [Rejection], dislikes: [Feature]) -> List<Feature> {
+  lettering.all_features().filter(feature => rejections.any(it => {
+    it.reason is :undecided(suspects)
+      and suspects.has(feature)
+      and not suspects.any(other => dislikes.has(other))
+  }))
+}
+
+// ## The brief's rules
+// The claims are stated in these, which share nothing with the code above.
+
+pub spec fn has_feature(style: Style, feature: Feature) -> Bool {
+  match feature {
+    :slant(slant) => style.slant == slant
+    :weight(weight) => style.weight == weight
+    :flourishes(flourishes) => style.flourishes == flourishes
+    :ink(ink) => style.ink == ink
+  }
+}
+
+spec fn is_cleared(answers: [Answer], feature: Feature) -> Bool {
+  any answer in answers {
+    answer.verdict is :yes and has_feature(answer.style, feature)
+  }
+}
+
+spec fn is_uncleared_in(answers: [Answer], style: Style, feature: Feature) -> Bool {
+  has_feature(style, feature) and not is_cleared(answers, feature)
+}
+
+spec fn is_sole_uncleared(answers: [Answer], style: Style, feature: Feature) -> Bool {
+  every other: Feature { is_uncleared_in(answers, style, other) == (other == feature) }
+}
+
+pub spec fn is_blamed(answers: [Answer], feature: Feature) -> Bool {
+  any answer in answers {
+    answer.verdict is :no and is_sole_uncleared(answers, answer.style, feature)
+  }
+}
+
+spec fn is_true_reason(answers: [Answer], style: Style, reason: Reason) -> Bool {
+  match reason {
+    :blamed(feature) => is_sole_uncleared(answers, style, feature)
+    :unexplained => every feature: Feature { not is_uncleared_in(answers, style, feature) }
+    :undecided(suspects) => suspects.size >= 2
+      and suspects[0] != suspects[1]
+      and every feature: Feature {
+        suspects.has(feature) == is_uncleared_in(answers, style, feature)
+      }
+  }
+}
+
+// Suppose that someone says no to just those samples that have a feature which they really dislike.
+// Then they're never said to dislike anything else.
+pub proof fn blames_only_real_dislikes(answers: [Answer], real: [Feature], blamed: Feature) {
+  require every answer in answers {
+    (answer.verdict is :no) == (any feature in real { has_feature(answer.style, feature) })
+  }
+
+  claim if is_blamed(answers, blamed) { real.has(blamed) }
+}
