@@ -8,7 +8,7 @@ import ./layout { Field }
 import ./sketch { Sketch }
 
 pub view NewSampleDialog(start: Sample, on.close) {
-  var draft = Draft.of(start)
+  var draft = Draft<Sample>.blank().preset((edit new) => new.set(start))
 
   <dialog.Dialog class="sample-dialog" aria-label="Add a sample" on.close={on.close()}>
     <form
