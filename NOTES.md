@@ -34,4 +34,5 @@ Findings, which are worked out for each person from their own verdicts alone:
 Choosing the next sample:
 - A feature is *in doubt* if it's one of several uncleared ones in a rejection, none of which is blamed.
 - A sample *repeats* a rejection if it has all of that rejection's uncleared features, or all four features of an unexplained one. It's still listed if it avoids the dislikes, but comes last and is never the next to show.
-- The rest go by the fewest features in doubt, then the most cleared, then the most that the couple hasn't been handed yet, then the lowest number.
+- The rest go by the fewest features in doubt, then the most cleared (a feature counts twice if both have cleared it), then the most that the couple hasn't been handed yet, then the lowest number.
+- If the book has nothing worth showing, the calligrapher is offered the best style to letter, by the same order.

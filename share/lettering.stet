@@ -30,6 +30,19 @@ pub table Ink | label: Str {
 // What a calligrapher records about a sample.
 pub data Style { slant: Slant, weight: Weight, flourishes: Flourishes, ink: Ink }
 
+pub fn all_styles() -> List<Style> {
+  var styles = List<Style>()
+  for slant in Slant.all {
+    for weight in Weight.all {
+      for flourishes in Flourishes.all {
+        for ink in Ink.all { styles.push(Style { slant, weight, flourishes, ink }) }
+      }
+    }
+  }
+
+  styles
+}
+
 // One thing that a person may dislike.
 pub type Feature = slant(Slant) | weight(Weight) | flourishes(Flourishes) | ink(Ink)
 
