@@ -1,5 +1,6 @@
 // What the server saves, and the rules that it follows. Rows are held in memory, and each change is
 // synced to a log on disk before the reply is sent.
+import time
 import server/members
 import server/saved_state
 import server/store
@@ -18,12 +19,27 @@ pub fn SavedSample.numbered(self, number: SampleNumber) -> Sample {
   Sample { number, name: @name, style: @style }
 }
 
+// The name is what their calligrapher calls them.
+pub data Client { id: Text, name: UserName, email: Text }
+
+pub data Couple { calligrapher_id: Text, first: Client, second: Client, wedding: time.Date? }
+  where first.id != second.id and first.id != calligrapher_id and second.id != calligrapher_id
+
+pub data CoupleIndexes { calligrapher: store.Index<Text> }
+
+pub CoupleIndexes is store.Indexes<Text, Couple> {
+  fn add_keys(edit self, _id: Text, couple: Couple) { @calligrapher.add(couple.calligrapher_id) }
+}
+
 pub type State {
   // By user id. Show these to others, and not email addresses.
   pub names: store.Table<Text, UserName> = store.Table(),
 
   // By calligrapher and number.
   pub samples: store.Table<(Text, SampleNumber), SavedSample> = store.Table(),
+
+  // By id.
+  pub couples: store.Table<Text, Couple, store.InMemory, CoupleIndexes> = store.Table(),
 }
 
 pub State is store.Tables
@@ -48,18 +64,30 @@ pub State is saved_state.Stored {
   // This runs after every change, whichever mutation, job or sign-up made it. If a rule is broken,
   // nothing is saved. state.tests breaks each one on purpose.
   fn rules(before: State, after: State, edit tx: saved_state.Tx) {
-    State { names, samples } = after
+    State { names, samples, couples } = after
+    is_calligrapher = tx.role >= Role.calligrapher.rank()
 
     only_own_name = names.all_changes(before.names, (member_id, _, _) => member_id == tx.user_id)
     tx.guard_rule(
       "only a calligrapher can set someone else's name",
-      only_own_name or tx.role >= Role.calligrapher.rank(),
+      only_own_name or is_calligrapher,
     )
 
     only_own_book = samples.all_changes(before.samples, ((calligrapher_id, _), _, _) => {
-      calligrapher_id == tx.user_id and tx.role >= Role.calligrapher.rank()
+      calligrapher_id == tx.user_id and is_calligrapher
     })
 
     tx.guard_rule("only a calligrapher has a book, and only they can change it", only_own_book)
+
+    only_own_couples = couples.all_old_rows(
+      before.couples,
+      couple => couple.calligrapher_id == tx.user_id,
+    )
+      and couples.all_new_values(
+        before.couples,
+        couple => couple.calligrapher_id,
+        id => id == tx.user_id and is_calligrapher,
+      )
+    tx.guard_rule("only their calligrapher can add, change or remove a couple", only_own_couples)
   }
 }

@@ -1,0 +1,130 @@
+// A calligrapher's couples: who they are, and how they get their accounts.
+import calls { Edit, Seen }
+import email
+import time
+import server/backend { After, Staff, Tx }
+import server/members
+import server/password_reset
+import ./access
+import ./account { UserName }
+import ./account_mail
+import ./state { Client, Couple, database, State }
+
+pub data Contact { name: UserName, email: Text }
+pub data Details { first: Contact, second: Contact, wedding: time.Date? }
+
+pub fn Details.of(couple: Couple) -> Details {
+  Details {
+    first: Contact { name: couple.first.name, email: couple.first.email },
+    second: Contact { name: couple.second.name, email: couple.second.email },
+    wedding: couple.wedding,
+  }
+}
+
+// Checking the mail settings needs a port, which a transaction can't use. So this returns `After`,
+// and NewCouple's `save` is the transaction.
+export mutation add(_: Staff, details: Details) -> After<NewCouple, Text> {
+  account_mail.check_can_send()
+  After(NewCouple { details })
+}
+
+data NewCouple { details: Details }
+
+NewCouple is backend.Change {
+  fn save(self, calligrapher: Staff, edit db: State, edit tx: Tx) -> Text {
+    first = client_for(calligrapher, edit db, edit tx, @details.first, field: "first.email")
+    second = client_for(calligrapher, edit db, edit tx, @details.second, field: "second.email")
+    check_people(calligrapher, first, second)
+    id = tx.new_id()
+    db.couples.insert(id, Couple {
+      calligrapher_id: calligrapher.id,
+      first,
+      second,
+      wedding: @details.wedding,
+    })
+
+    id
+  }
+}
+
+export mutation update(
+  calligrapher: Staff,
+  edit db: State,
+  edit tx: Tx,
+  id: Text,
+  change: Edit<Details>,
+) -> Details {
+  saved = access.as_calligrapher(db, calligrapher, id).couple
+  details = change.over(Details.of(saved))
+  first =
+    changed_client(calligrapher, edit db, edit tx, saved.first, details.first, field: "first.email")
+  second = changed_client(
+    calligrapher,
+    edit db,
+    edit tx,
+    saved.second,
+    details.second,
+    field: "second.email",
+  )
+  check_people(calligrapher, first, second)
+  couple = Couple { ..saved, first, second, wedding: details.wedding }
+  db.couples.put(id, couple)
+  Details.of(couple)
+}
+
+export mutation remove(calligrapher: Staff, edit db: State, id: Text, seen: Seen<Details>) {
+  seen.check_unchanged(Details.of(access.as_calligrapher(db, calligrapher, id).couple))
+  db.couples.remove(id)
+}
+
+fn check_people(calligrapher: Staff, first: Client, second: Client) {
+  if first.id == second.id {
+    fail calls.invalid(
+      "They each need their own address, to answer separately.",
+      field: "second.email",
+    )
+  }
+
+  if first.id == calligrapher.id or second.id == calligrapher.id {
+    fail calls.invalid("That's your own address, and you can't be your own client.")
+  }
+}
+
+// A client keeps their account unless their address has changed.
+fn changed_client(
+  calligrapher: Staff,
+  edit db: State,
+  edit tx: Tx,
+  saved: Client,
+  contact: Contact,
+  field: Str,
+) -> Client {
+  if contact.email == saved.email { return Client { ..saved, name: contact.name } }
+  client_for(calligrapher, edit db, edit tx, contact, field)
+}
+
+// Finds the account that has this address, or else adds one and mails them an invitation.
+fn client_for(
+  calligrapher: Staff,
+  edit db: State,
+  edit tx: Tx,
+  contact: Contact,
+  field: Str,
+) -> Client {
+  address = contact.email.trim()
+  if tx.members.by_name(address) is some(member) {
+    if member.disabled {
+      fail calls.invalid("That address's account is disabled.", field: field)
+    }
+
+    return Client { id: member.id, name: contact.name, email: member.name }
+  }
+
+  if email.Email.read(address) is none {
+    fail calls.invalid("Enter an email address.", field: field)
+  }
+
+  invitee = password_reset.invite(edit tx, address, members.as_staff(calligrapher), database)
+  db.names.put(invitee.id, contact.name)
+  Client { id: invitee.id, name: contact.name, email: invitee.name }
+}

@@ -1,0 +1,77 @@
+import server/scenarios { TestClient, anonymous, checkpoint }
+import ./account { joined, mailed_code, signed_in }
+import ./main { play }
+import ./overview
+import ./people { invited }
+import ./reset
+
+with scenarios
+
+pub fn details_of(first: Str, second: Str) -> Details {
+  Details { first: contact(first), second: contact(second), wedding: none }
+}
+
+fn contact(name: Str) -> Contact { Contact { name, email: "{name.lower_ascii()}@example.com" } }
+
+fn listed(calligrapher: TestClient) -> List<Details> {
+  calligrapher.send(Server.overview.list()).map(summary => summary.details)
+}
+
+test "a new address is invited, and one that has an account keeps its name and password" {
+  play(() => {
+    (cleo, _, since) = (signed_in("admin"), joined("ben"), checkpoint())
+    shouted = Contact { name: "Benjamin", email: " BEN@example.com " }
+    _ = cleo.send(Server.couples.add(Details { ..details_of("Ann", "Ben"), second: shouted }))
+    anonymous().send(Server.reset.set_password(mailed_code("ann", since), "a-password"))
+    expect signed_in("ann").send(Server.account.me()).name == "Ann"
+    expect signed_in("ben").send(Server.account.me()).name == "ben"
+    expect listed(cleo)[0].second == Contact { name: "Benjamin", email: "ben@example.com" }
+  })
+}
+
+test "a couple is two different people, and neither is their calligrapher" {
+  play(() => {
+    cleo = signed_in("admin")
+    twice = Details {
+      ..details_of("Ann", "Ben"),
+      second: Contact { name: "Ben", email: "ANN@example.com" },
+    }
+
+    expect cleo.send(Server.couples.add(twice)) fails e and e.message.contains("their own address")
+    for details in [details_of("Ann", "Admin"), details_of("Admin", "Ann")] {
+      expect cleo.send(Server.couples.add(details)) fails e
+        and e.message.contains("your own client")
+    }
+
+    // The invitations went with the changes that were refused.
+    expect listed(cleo).is_empty() and cleo.send(Server.people.list()).size == 1
+  })
+}
+
+test "an address that's malformed or disabled is refused at its field" {
+  play(() => {
+    (cleo, (_, gone_id)) = (signed_in("admin"), invited("gone"))
+    cleo.send(Server.people.set_disabled(gone_id, true))
+    expect cleo.send(Server.couples.add(details_of("Ann", each("Gone", "Not an address")))) fails e
+      and e.kind is :invalid
+      and e.field == "second.email"
+  })
+}
+
+test "only their own calligrapher can list, change or remove a couple" {
+  play(() => {
+    ((dev, _), details) = (invited("dev", :calligrapher), details_of("Ann", "Ben"))
+    id = dev.send(Server.couples.add(details))
+    (change, admin) = (Edit.of(details, details_of("Ann", "Cy")), signed_in("admin"))
+    expect listed(admin).is_empty()
+    expect admin.send(Server.couples.update(id, change)) fails e and e.kind is :not_found
+    expect admin.send(Server.couples.remove(id, Seen.of(details))) fails e and e.kind is :not_found
+
+    _ = dev.send(Server.couples.update(id, change))
+    expect listed(dev) == [details_of("Ann", "Cy")]
+    expect dev.send(Server.couples.remove(id, Seen.of(details))) fails e
+      and e.code == "changed_elsewhere"
+    dev.send(Server.couples.remove(id, Seen.of(details_of("Ann", "Cy"))))
+    expect listed(dev).is_empty()
+  })
+}
