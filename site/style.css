@@ -111,3 +111,10 @@ fieldset[name=code] { display: contents }
 .choices label:has(:checked) { border-color: var(--primary); background: var(--primary); color: var(--primary-foreground) }
 .choices label:has(:focus-visible) { outline: 2px solid var(--ring); outline-offset: 2px }
 .swatch { flex: none; width: .7rem; height: .7rem; border-radius: 50%; box-shadow: 0 0 0 1px var(--paper) }
+
+/* Couples */
+.couple-dialog { width: 36rem }
+.contact-fields { display: grid; grid-template-columns: repeat(auto-fit, minmax(min(13rem, 100%), 1fr)); gap: .75rem 1rem }
+.couple-link { font-family: var(--font-heading); font-size: 1.15rem }
+.invitation { display: flex; align-items: center; justify-content: space-between; gap: 1rem; overflow-wrap: anywhere }
+.invitation button { flex: none }

@@ -13,10 +13,12 @@ import ./state { Client, Couple, database, State }
 pub data Contact { name: UserName, email: Text }
 pub data Details { first: Contact, second: Contact, wedding: time.Date? }
 
+fn Contact.of(client: Client) -> Contact { Contact { name: client.name, email: client.email } }
+
 pub fn Details.of(couple: Couple) -> Details {
   Details {
-    first: Contact { name: couple.first.name, email: couple.first.email },
-    second: Contact { name: couple.second.name, email: couple.second.email },
+    first: Contact.of(couple.first),
+    second: Contact.of(couple.second),
     wedding: couple.wedding,
   }
 }
@@ -75,6 +77,32 @@ export mutation update(
 export mutation remove(calligrapher: Staff, edit db: State, id: Text, seen: Seen<Details>) {
   seen.check_unchanged(Details.of(access.as_calligrapher(db, calligrapher, id).couple))
   db.couples.remove(id)
+}
+
+// The clients who haven't chosen a password yet.
+export query invitees(calligrapher: Staff, id: Text) -> List<Contact> {
+  couple = access.as_calligrapher(database.state(), calligrapher, id).couple
+  couple.clients()
+    .filter(client => database.members().get(client.id)?.invited == true)
+    .map(Contact.of)
+}
+
+// This ends the link that they were sent before.
+export mutation invite_again(
+  calligrapher: Staff,
+  edit db: State,
+  edit tx: Tx,
+  id: Text,
+  address: Text,
+) {
+  couple = access.as_calligrapher(db, calligrapher, id).couple
+  client = couple.clients().first_where(it => it.email == address)
+    else fail calls.not_found("That's no longer the address of either of them.")
+  if tx.members.get(client.id)?.invited != true {
+    fail calls.invalid("{client.name} has no invitation waiting.")
+  }
+
+  _ = password_reset.invite(edit tx, address, members.as_staff(calligrapher), database)
 }
 
 fn check_people(calligrapher: Staff, first: Client, second: Client) {

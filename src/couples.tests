@@ -1,4 +1,5 @@
-import server/scenarios { TestClient, anonymous, checkpoint }
+import test_tabs { css }
+import server/scenarios { TestClient, anonymous, becomes_true, checkpoint, wait }
 import ./account { joined, mailed_code, signed_in }
 import ./main { play }
 import ./overview
@@ -73,5 +74,54 @@ test "only their own calligrapher can list, change or remove a couple" {
       and e.code == "changed_elsewhere"
     dev.send(Server.couples.remove(id, Seen.of(details_of("Ann", "Cy"))))
     expect listed(dev).is_empty()
+  })
+}
+
+// ## Through the page
+
+test "a calligrapher adds a couple, corrects an address and removes them" with test_tabs {
+  play(() => {
+    tab = signed_in("admin").open_tab("/couples")
+    tab.click("Add a couple")
+    tab.type("First client's name", "Ann")
+    tab.type("First client's email", "ann@example.com")
+    tab.type("Second client's name", "Ben")
+    tab.type("Second client's email", "ann@example.com")
+    tab.type("Wedding date, if it's set", "2027-06-12")
+    tab.click("Add and invite")
+    expect tab.is_visible("They each need their own address, to answer separately.")
+    tab.type("Second client's email", "bne@example.com")
+    tab.click("Add and invite")
+    expect tab.texts(css("hgroup > *")) == ["Ann & Ben", "Wedding on June 12, 2027"]
+
+    tab.click("Change this couple")
+    tab.click("Edit their details")
+    tab.type("Second client's email", "ben@example.com")
+    tab.click("Save")
+    expect tab.is_visible("Ben hasn't yet used the invitation that went to ben@example.com.")
+
+    tab.click("Change this couple")
+    tab.click("Remove this couple")
+    tab.click("Remove")
+    expect tab.address() == "/couples" and tab.is_visible("You have no couples yet.")
+  })
+}
+
+test "an invitation that has expired can be sent again" with test_tabs {
+  play(() => {
+    (_, at_first) = (joined("ben"), checkpoint())
+    id = signed_in("admin").send(Server.couples.add(details_of("Ann", "Ben")))
+    old_code = mailed_code("ann", at_first)
+    wait(200h)
+    expect anonymous().send(Server.reset.set_password(old_code, "a-password")) fails _
+
+    (cleo, since) = (signed_in("admin"), checkpoint())
+    tab = cleo.open_tab("/couples/{id}")
+    expect tab.count(css(".invitation")) == 1
+    tab.click("Invite Ann again")
+    anonymous().send(Server.reset.set_password(mailed_code("ann", since), "a-password"))
+    expect becomes_true(10s, () => tab.count(css(".invitation")) == 0)
+    expect cleo.send(Server.couples.invite_again(id, "ann@example.com")) fails e
+      and e.message == "Ann has no invitation waiting."
   })
 }

@@ -10,3 +10,9 @@ export query list(calligrapher: Staff, db: State) -> List<Summary> {
   access.couples_of(db, calligrapher)
     .map(viewer => Summary { id: viewer.couple_id, details: Details.of(viewer.couple) })
 }
+
+pub data Report { details: Details }
+
+export query report(calligrapher: Staff, db: State, id: Text) -> Report {
+  Report { details: Details.of(access.as_calligrapher(db, calligrapher, id).couple) }
+}

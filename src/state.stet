@@ -25,6 +25,8 @@ pub data Client { id: Text, name: UserName, email: Text }
 pub data Couple { calligrapher_id: Text, first: Client, second: Client, wedding: time.Date? }
   where first.id != second.id and first.id != calligrapher_id and second.id != calligrapher_id
 
+pub fn Couple.clients(self) -> List<Client> { [@first, @second] }
+
 pub data CoupleIndexes { calligrapher: store.Index<Text> }
 
 pub CoupleIndexes is store.Indexes<Text, Couple> {

@@ -4,6 +4,8 @@ import site
 import ./layout { Layout }
 import ./account_screen
 import ./book_screen
+import ./couple_screen
+import ./couples_screen
 import ./home_screen
 import ./people_screen
 import ./reset_screens

@@ -35,6 +35,9 @@ pub view Shell(children: view()) in Layout {
       <a class="brand" href="/"><Icon name={icons.feather}/>"Lettering You Both Like"</a>
       if @me.role is not :client {
         <nav>
+          <a href="/couples" aria-current={current_if("couples")}>
+            <Icon name={icons.heart}/>"Couples"
+          </a>
           <a href="/samples" aria-current={current_if("samples")}>
             <Icon name={icons.book_open}/>"Sample book"
           </a>
