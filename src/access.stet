@@ -2,7 +2,7 @@
 // test the user themselves.
 import calls
 import server/backend { Staff }
-import ../share/lettering { SampleNumber }
+import ../share/lettering { Sample, SampleNumber }
 import ./roles { Role }
 import ./state { Couple, SavedSample, State }
 
@@ -39,4 +39,13 @@ pub fn as_calligrapher(db: State, calligrapher: Staff, couple_id: Str) -> Viewer
 pub fn couples_of(db: State, calligrapher: Staff) -> List<Viewer> {
   ids = db.couples.all_with_key(it => it.calligrapher, calligrapher.id).keys()
   ids.map(id => as_calligrapher(db, calligrapher, id))
+}
+
+// The samples that the couple holds, in the order of their numbers.
+pub fn handed(db: State, viewer: Viewer) -> List<Sample> {
+  db.handouts.all().under(viewer.couple_id).keys().map(((_, number)) => {
+    saved =
+      db.samples.get((viewer.couple.calligrapher_id, number)) else panic("a held sample stays")
+    saved.numbered(number)
+  })
 }

@@ -6,11 +6,15 @@ import ./access
 import ./classics
 import ./state { SavedSample, State }
 
-pub data BookEntry { sample: Sample, is_retired: Bool }
+pub data BookEntry { sample: Sample, is_retired: Bool, holder_count: Int }
 
 export query list(calligrapher: Staff, db: State) -> List<BookEntry> {
   access.book(db, calligrapher).map(((number, saved)) => {
-    BookEntry { sample: saved.numbered(number), is_retired: saved.is_retired }
+    BookEntry {
+      sample: saved.numbered(number),
+      is_retired: saved.is_retired,
+      holder_count: db.holder_count(calligrapher.id, number),
+    }
   })
 }
 
@@ -62,5 +66,9 @@ export mutation set_retired(
 export mutation delete(calligrapher: Staff, edit db: State, seen: Seen<Sample>) {
   number = seen.value.number
   seen.check_unchanged(access.sample(db, calligrapher, number).numbered(number))
+  if db.holder_count(calligrapher.id, number) > 0 {
+    fail calls.invalid("A couple has been handed No. {number}, so retire it instead.")
+  }
+
   db.samples.remove((calligrapher.id, number))
 }

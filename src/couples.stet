@@ -76,6 +76,7 @@ export mutation update(
 
 export mutation remove(calligrapher: Staff, edit db: State, id: Text, seen: Seen<Details>) {
   seen.check_unchanged(Details.of(access.as_calligrapher(db, calligrapher, id).couple))
+  _ = db.handouts.remove_range(:under(id))
   db.couples.remove(id)
 }
 

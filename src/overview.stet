@@ -1,5 +1,6 @@
 // What a calligrapher sees of their couples.
 import server/backend { Staff }
+import ../share/lettering { Sample }
 import ./access
 import ./couples { Details }
 import ./state { State }
@@ -11,8 +12,9 @@ export query list(calligrapher: Staff, db: State) -> List<Summary> {
     .map(viewer => Summary { id: viewer.couple_id, details: Details.of(viewer.couple) })
 }
 
-pub data Report { details: Details }
+pub data Report { details: Details, handed: List<Sample> }
 
 export query report(calligrapher: Staff, db: State, id: Text) -> Report {
-  Report { details: Details.of(access.as_calligrapher(db, calligrapher, id).couple) }
+  viewer = access.as_calligrapher(db, calligrapher, id)
+  Report { details: Details.of(viewer.couple), handed: access.handed(db, viewer) }
 }

@@ -33,6 +33,17 @@ pub CoupleIndexes is store.Indexes<Text, Couple> {
   fn add_keys(edit self, _id: Text, couple: Couple) { @calligrapher.add(couple.calligrapher_id) }
 }
 
+// A sample that a couple has been handed. Its key says which.
+pub data Handout { calligrapher_id: Text }
+
+pub data HandoutIndexes { sample: store.Index<(Text, SampleNumber)> }
+
+pub HandoutIndexes is store.Indexes<(Text, SampleNumber), Handout> {
+  fn add_keys(edit self, key: (Text, SampleNumber), handout: Handout) {
+    @sample.add((handout.calligrapher_id, key.1))
+  }
+}
+
 pub type State {
   // By user id. Show these to others, and not email addresses.
   pub names: store.Table<Text, UserName> = store.Table(),
@@ -42,9 +53,18 @@ pub type State {
 
   // By id.
   pub couples: store.Table<Text, Couple, store.InMemory, CoupleIndexes> = store.Table(),
+
+  // By couple and number.
+  pub handouts: store.Table<(Text, SampleNumber), Handout, store.InMemory, HandoutIndexes> =
+    store.Table(),
 }
 
 pub State is store.Tables
+
+// How many couples hold one of a calligrapher's samples.
+pub fn State.holder_count(self, calligrapher_id: Str, number: SampleNumber) -> Int {
+  @handouts.count_by(it => it.sample, (calligrapher_id, number))
+}
 
 pub const database = saved_state.Database<State>.new()
 
@@ -66,7 +86,7 @@ pub State is saved_state.Stored {
   // This runs after every change, whichever mutation, job or sign-up made it. If a rule is broken,
   // nothing is saved. state.tests breaks each one on purpose.
   fn rules(before: State, after: State, edit tx: saved_state.Tx) {
-    State { names, samples, couples } = after
+    State { names, samples, couples, handouts } = after
     is_calligrapher = tx.role >= Role.calligrapher.rank()
 
     only_own_name = names.all_changes(before.names, (member_id, _, _) => member_id == tx.user_id)
@@ -91,5 +111,41 @@ pub State is saved_state.Stored {
         id => id == tx.user_id and is_calligrapher,
       )
     tx.guard_rule("only their calligrapher can add, change or remove a couple", only_own_couples)
+
+    only_own_handouts = handouts.all_changes(before.handouts, ((couple_id, _), _, _) => {
+      before.couples.get(couple_id)?.calligrapher_id == tx.user_id
+    })
+
+    tx.guard_rule(
+      "only their calligrapher hands a couple samples, or takes them back",
+      only_own_handouts,
+    )
+  }
+
+  // These run after every change too, and a new release tests them on all the rows that it finds.
+  fn invariants(before: State, after: State, edit checks: saved_state.Checks) {
+    State { samples, couples, handouts, .. } = after
+
+    from_own_book = handouts.all_changes(before.handouts, ((couple_id, number), _, handout) => {
+      calligrapher_id = handout?.calligrapher_id else return true
+      couples.get(couple_id)?.calligrapher_id == calligrapher_id
+        and samples.has((calligrapher_id, number))
+    })
+
+    checks.guard_rule("a couple's samples are from their calligrapher's book", from_own_book)
+
+    held_samples_stay = samples.all_changes(
+      before.samples,
+      ((calligrapher_id, number), _, sample) => {
+        sample is not none or after.holder_count(calligrapher_id, number) == 0
+      },
+    )
+    checks.guard_rule("a sample that a couple holds isn't deleted", held_samples_stay)
+
+    nothing_left = couples.all_changes(before.couples, (id, _, couple) => {
+      couple is not none or handouts.count_under(id) == 0
+    })
+
+    checks.guard_rule("a couple that's removed leaves nothing behind", nothing_left)
   }
 }

@@ -15,16 +15,26 @@ const ann_and_ben = Couple {
   wedding: none,
 }
 
+const from_cleo = Handout { calligrapher_id: "cleo" }
+
 // Returns whether the rules let `user_id` make this edit, starting from a State in which Cleo has
-// one sample and one couple.
+// one couple,
+// and has handed them the first of her two samples.
 fn is_allowed(user_id: Str, role: Int = 0, make_edit: fn(edit State)) -> Bool {
   var before = State {}
   before.samples.insert(("cleo", 1), copperplate)
   before.couples.insert("wedding", ann_and_ben)
+  before.samples.insert(("cleo", 2), copperplate)
+  before.handouts.insert(("wedding", 1), from_cleo)
   var after = copy before, tx = saved_state.fake_tx(user_id, Moment.epoch(), role)
   make_edit(edit after)
   saved_state.run_rules(before, after, edit tx)
   tx.broken_rule is none  // It's an Error, whose text() is the rule's message, or else its name.
+}
+
+fn erase_couple(edit current: State) {
+  current.couples.remove("wedding")
+  current.handouts.clear()
 }
 
 test "only a calligrapher can set someone else's name" {
@@ -35,19 +45,35 @@ test "only a calligrapher can set someone else's name" {
 
 test "only a calligrapher has a book, and only they can change it" {
   staff = Role.calligrapher.rank()
-  expect is_allowed("cleo", staff, current => current.samples.put(("cleo", 2), copperplate))
+  expect is_allowed("cleo", staff, current => current.samples.put(("cleo", 3), copperplate))
   expect not is_allowed("ann", current => current.samples.put(("ann", 2), copperplate))
-  expect not is_allowed("dev", staff, current => current.samples.put(("cleo", 2), copperplate))
-  expect not is_allowed("dev", staff, current => current.samples.remove(("cleo", 1)))
+  expect not is_allowed("dev", staff, current => current.samples.put(("cleo", 3), copperplate))
+  expect not is_allowed("dev", staff, current => current.samples.remove(("cleo", 2)))
 }
 
 test "only their calligrapher can add, change or remove a couple" {
   staff = Role.calligrapher.rank()
   stolen = Couple { ..ann_and_ben, calligrapher_id: "dev" }
   expect is_allowed("cleo", staff, current => current.couples.put("other", ann_and_ben))
-  expect is_allowed("cleo", staff, current => current.couples.remove("wedding"))
+  expect is_allowed("cleo", staff, current => erase_couple(edit current))
   expect not is_allowed("dev", current => current.couples.put("other", stolen))
   expect not is_allowed("dev", staff, current => current.couples.put("other", ann_and_ben))
   expect not is_allowed("dev", staff, current => current.couples.put("wedding", stolen))
-  expect not is_allowed(each("ann", "dev"), staff, current => current.couples.remove("wedding"))
+  expect not is_allowed(each("ann", "dev"), staff, current => erase_couple(edit current))
+}
+
+test "only their calligrapher hands a couple samples, or takes them back" {
+  (user_id, staff) = (each("cleo", "dev", "ann"), Role.calligrapher.rank())
+  is_cleo = user_id == "cleo"
+  expect is_allowed(user_id, staff, current => current.handouts.put(("wedding", 2), from_cleo))
+    == is_cleo
+  expect is_allowed(user_id, staff, current => current.handouts.remove(("wedding", 1))) == is_cleo
+}
+
+test "nothing refers to a sample or a couple that isn't there" {
+  staff = Role.calligrapher.rank()
+  expect is_allowed("cleo", staff, current => current.samples.remove(("cleo", 2)))
+  expect not is_allowed("cleo", staff, current => current.samples.remove(("cleo", 1)))
+  expect not is_allowed("cleo", staff, current => current.handouts.put(("wedding", 3), from_cleo))
+  expect not is_allowed("cleo", staff, current => current.couples.remove("wedding"))
 }

@@ -62,13 +62,18 @@ view BookCard(entry: BookEntry) {
   <SampleCard sample={entry.sample} class.retired={entry.is_retired}>
     <footer class="row">
       if entry.is_retired { <span class="badge">"Retired"</span> }
+      if entry.holder_count > 0 {
+        <small class="muted">"Handed to {entry.holder_count.with_noun("couple", "couples")}"</small>
+      }
       <menus.Menu class="ghost icon small end" aria-label="Change No. {@number}">
         view label() { <Icon name={icons.ellipsis}/> }
         <menus.MenuItem on.click={@is_correcting = true}>"Correct"</menus.MenuItem>
         <menus.MenuItem on.click={await Server.book.set_retired(@number, not entry.is_retired)}>
           if entry.is_retired { "Bring back" } else { "Retire" }
         </menus.MenuItem>
-        <menus.MenuItem on.click={delete()}>"Delete"</menus.MenuItem>
+        if entry.holder_count == 0 {
+          <menus.MenuItem on.click={delete()}>"Delete"</menus.MenuItem>
+        }
       </menus.Menu>
     </footer>
     if @is_correcting {

@@ -48,6 +48,11 @@ pub view CorrectSampleDialog(entry: BookEntry, on.close) {
       }
     >
       <h2>"Correct No. {@number}"</h2>
+      if entry.holder_count > 0 {
+        <p class="alert warning">
+          "This has been handed over, and any verdicts on it will stay. If you've lettered something different, add it as a new sample."
+        </p>
+      }
       <Field label="Name, if it has one" value={edit @draft.name} autofocus/>
       <StyleFields style={edit @draft.style}/>
       <footer>

@@ -1,0 +1,108 @@
+import test_tabs { css }
+import server/scenarios { TestClient, anonymous, checkpoint }
+import ./account { mailed_code, signed_in }
+import ./book
+import ./classics
+import ./couples { details_of }
+import ./main { play }
+import ./overview
+import ./people { invited }
+import ./reset
+
+with scenarios
+
+// A couple's id, and a client for each of the three people in their review.
+pub data Wedding { id: Text, calligrapher: TestClient, first: TestClient, second: TestClient }
+
+// The admin, with the classics in their book.
+pub fn stocked_calligrapher() -> TestClient {
+  calligrapher = signed_in("admin")
+  calligrapher.send(Server.book.add_classics())
+  calligrapher
+}
+
+// Adds two new people as a couple, and has them accept their invitations.
+pub fn wedding_of(calligrapher: TestClient, first: Str, second: Str) -> Wedding {
+  since = checkpoint()
+  id = calligrapher.send(Server.couples.add(details_of(first, second)))
+  for name in [first, second] {
+    anonymous().send(Server.reset.set_password(mailed_code(name, since), "a-password"))
+  }
+
+  Wedding {
+    id,
+    calligrapher,
+    first: signed_in(first.lower_ascii()),
+    second: signed_in(second.lower_ascii()),
+  }
+}
+
+pub fn classic(number: Int) -> Seen<Sample> { Seen.of(classics.samples[number - 1]) }
+
+pub fn Wedding.hand_over(self, numbers: [Int]) {
+  for number in numbers {
+    @calligrapher.send(Server.handouts.hand_over(@id, classic(number)))
+  }
+}
+
+fn Wedding.held(self) -> List<Int> {
+  @calligrapher.send(Server.overview.report(@id)).handed.map(it => it.number)
+}
+
+test "each couple holds their own samples, and each of those once" {
+  play(() => {
+    cleo = stocked_calligrapher()
+    (ours, theirs) = (wedding_of(cleo, "Ann", "Ben"), wedding_of(cleo, "Cy", "Di"))
+    ours.hand_over([10, 2, 3])
+    theirs.hand_over([3])
+    expect ours.hand_over([2]) fails e and e.message == "They already have No. 2."
+    cleo.send(Server.handouts.take_back(ours.id, 3))
+    expect ours.held() == [2, 10] and theirs.held() == [3]
+  })
+}
+
+test "a sample that has been retired, deleted or corrected since it was shown isn't handed over" {
+  play(() => {
+    cleo = stocked_calligrapher()
+    wedding = wedding_of(cleo, "Ann", "Ben")
+    cleo.send(Server.book.set_retired(1, true))
+    cleo.send(Server.book.delete(classic(2)))
+    _ = cleo.send(Server.book.correct(3, calls.Edit.of(classic(3).value, classic(4).value)))
+    expect wedding.hand_over([1]) fails e and e.message == "No. 1 has been retired."
+    expect wedding.hand_over([2]) fails e and e.message == "Your book has no No. 2."
+    expect wedding.hand_over([3]) fails e and e.code == "changed_elsewhere"
+  })
+}
+
+test "neither a client nor another calligrapher can hand a sample over or take one back" {
+  play(() => {
+    wedding = wedding_of(stocked_calligrapher(), "Ann", "Ben")
+    wedding.hand_over([1])
+    (dev, _) = invited("dev", :calligrapher)
+    dev.send(Server.book.add_classics())
+    for call in [
+      Server.handouts.hand_over(wedding.id, classic(2)),
+      Server.handouts.take_back(wedding.id, 1),
+    ] {
+      expect dev.send(call) fails e and e.kind is :not_found
+      expect wedding.first.send(call) fails e and e.kind is :forbidden
+    }
+  })
+}
+
+test "a sample can't be deleted until no couple holds it" with test_tabs {
+  play(() => {
+    cleo = stocked_calligrapher()
+    (ours, theirs) = (wedding_of(cleo, "Ann", "Ben"), wedding_of(cleo, "Cy", "Di"))
+    ours.hand_over([1, 2])
+    theirs.hand_over([1])
+    tab = cleo.open_tab("/samples")
+    expect tab.texts(css(".sample small")) == ["Handed to 2 couples", "Handed to 1 couple"]
+    tab.click("Change No. 2")
+    expect tab.is_visible("Retire") and not tab.is_visible("Delete")
+    expect cleo.send(Server.book.delete(classic(2))) fails e and e.message.contains("retire it")
+
+    cleo.send(Server.couples.remove(ours.id, Seen.of(details_of("Ann", "Ben"))))
+    cleo.send(Server.book.delete(classic(2)))
+  })
+}
