@@ -1,0 +1,74 @@
+// The rules that every change to the saved data has to follow.
+part of state
+
+pub State is saved_state.Stored {
+  keeps_members = true
+  keeps_jobs = true
+  staff_role = Role.calligrapher.rank()  // The lowest rank for an export that takes `Staff`.
+
+  // This runs after every change, whichever mutation, job or sign-up made it. If a rule is broken,
+  // nothing is saved. state.tests breaks each one on purpose.
+  fn rules(before: State, after: State, edit tx: saved_state.Tx) {
+    State { names, samples, couples, handouts } = after
+    is_calligrapher = tx.role >= Role.calligrapher.rank()
+
+    only_own_name = names.all_changes(before.names, (member_id, _, _) => member_id == tx.user_id)
+    tx.guard_rule(
+      "only a calligrapher can set someone else's name",
+      only_own_name or is_calligrapher,
+    )
+
+    only_own_book = samples.all_changes(before.samples, ((calligrapher_id, _), _, _) => {
+      calligrapher_id == tx.user_id and is_calligrapher
+    })
+
+    tx.guard_rule("only a calligrapher has a book, and only they can change it", only_own_book)
+
+    only_own_couples = couples.all_old_rows(
+      before.couples,
+      couple => couple.calligrapher_id == tx.user_id,
+    )
+      and couples.all_new_values(
+        before.couples,
+        couple => couple.calligrapher_id,
+        id => id == tx.user_id and is_calligrapher,
+      )
+    tx.guard_rule("only their calligrapher can add, change or remove a couple", only_own_couples)
+
+    only_own_handouts = handouts.all_changes(before.handouts, ((couple_id, _), _, _) => {
+      before.couples.get(couple_id)?.calligrapher_id == tx.user_id
+    })
+
+    tx.guard_rule(
+      "only their calligrapher hands a couple samples, or takes them back",
+      only_own_handouts,
+    )
+  }
+
+  // These run after every change too, and a new release tests them on all the rows that it finds.
+  fn invariants(before: State, after: State, edit checks: saved_state.Checks) {
+    State { samples, couples, handouts, .. } = after
+
+    from_own_book = handouts.all_changes(before.handouts, ((couple_id, number), _, handout) => {
+      calligrapher_id = handout?.calligrapher_id else return true
+      couples.get(couple_id)?.calligrapher_id == calligrapher_id
+        and samples.has((calligrapher_id, number))
+    })
+
+    checks.guard_rule("a couple's samples are from their calligrapher's book", from_own_book)
+
+    held_samples_stay = samples.all_changes(
+      before.samples,
+      ((calligrapher_id, number), _, sample) => {
+        sample is not none or after.holder_count(calligrapher_id, number) == 0
+      },
+    )
+    checks.guard_rule("a sample that a couple holds isn't deleted", held_samples_stay)
+
+    nothing_left = couples.all_changes(before.couples, (id, _, couple) => {
+      couple is not none or handouts.count_under(id) == 0
+    })
+
+    checks.guard_rule("a couple that's removed leaves nothing behind", nothing_left)
+  }
+}
