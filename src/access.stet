@@ -1,10 +1,12 @@
 // Who may see and do what. Queries and mutations get their rows from these functions, and don't
 // test the user themselves.
 import calls
-import server/backend { Staff }
-import ../share/lettering { Sample, SampleNumber }
+import server/backend { Staff, User }
+import server/private_rows { Reader }
+import ../share/lettering { Sample, SampleNumber, Verdict }
 import ./roles { Role }
 import ./state { Couple, SavedSample, State }
+import ./taste { Answer }
 
 pub fn check_is_admin(staff: Staff) {
   if staff.role < Role.admin.rank() { fail calls.forbidden("Only an admin can manage accounts.") }
@@ -24,16 +26,54 @@ pub fn sample(db: State, calligrapher: Staff, number: SampleNumber) -> SavedSamp
 
 // ## Couples
 
-// Someone who may look at one couple's review. Only this module can make one.
-pub check Viewer { pub readonly couple_id: Text, pub readonly couple: Couple }
+// Someone who may look at one couple's review. Only this module can make one, or use its reader.
+pub check Viewer {
+  pub readonly id: Text,
+  pub readonly couple_id: Text,
+  pub readonly couple: Couple,
+  reader: Reader,
+}
 
 // A stranger can't tell another's couple from one that doesn't exist.
 const no_such_couple = "That review doesn't exist, or isn't yours."
 
-pub fn as_calligrapher(db: State, calligrapher: Staff, couple_id: Str) -> Viewer {
+pub fn viewer_for(db: State, user_id: Str, couple_id: Str) -> Viewer {
+  // A couple's verdicts are opened for just three people.
+  claim succeeds
+    == (db.couples.row(couple_id) is some(saved)
+      and (user_id == saved.calligrapher_id
+        or user_id == saved.first.id
+        or user_id == saved.second.id))
+  claim if succeeds {
+    result.id == user_id
+      and result.reader.owner == couple_id
+      and db.couples.row(couple_id) == result.couple
+  }
+
   couple = db.couples.get(couple_id) else fail calls.not_found(no_such_couple)
-  if couple.calligrapher_id != calligrapher.id { fail calls.not_found(no_such_couple) }
-  Viewer { couple_id, couple }
+  if user_id != couple.calligrapher_id and not couple.has_client(user_id) {
+    fail calls.not_found(no_such_couple)
+  }
+
+  Viewer { id: user_id, couple_id, couple, reader: private_rows.read_as(couple_id) }
+}
+
+pub fn as_calligrapher(db: State, calligrapher: Staff, couple_id: Str) -> Viewer {
+  viewer = viewer_for(db, calligrapher.id, couple_id)
+  if viewer.id != viewer.couple.calligrapher_id {
+    fail calls.forbidden("Only your calligrapher can do that.")
+  }
+
+  viewer
+}
+
+pub fn as_client(db: State, user: User, couple_id: Str) -> Viewer {
+  viewer = viewer_for(db, user.id, couple_id)
+  if not viewer.couple.has_client(user.id) {
+    fail calls.forbidden("Only the couple can give verdicts.")
+  }
+
+  viewer
 }
 
 pub fn couples_of(db: State, calligrapher: Staff) -> List<Viewer> {
@@ -41,11 +81,54 @@ pub fn couples_of(db: State, calligrapher: Staff) -> List<Viewer> {
   ids.map(id => as_calligrapher(db, calligrapher, id))
 }
 
+pub fn reviews_of(db: State, user: User) -> List<Viewer> {
+  ids = db.couples.all_with_key(it => it.client, user.id).keys()
+  ids.map(id => as_client(db, user, id))
+}
+
 // The samples that the couple holds, in the order of their numbers.
 pub fn handed(db: State, viewer: Viewer) -> List<Sample> {
-  db.handouts.all().under(viewer.couple_id).keys().map(((_, number)) => {
-    saved =
-      db.samples.get((viewer.couple.calligrapher_id, number)) else panic("a held sample stays")
-    saved.numbered(number)
+  keys = db.handouts.all().under(viewer.couple_id).keys()
+  keys.map(((_, number)) => handed_sample(db, viewer, number))
+}
+
+pub fn handed_sample(db: State, viewer: Viewer, number: SampleNumber) -> Sample {
+  if not db.handouts.has((viewer.couple_id, number)) {
+    fail calls.not_found("No. {number} has been taken back, or was never handed over.")
+  }
+
+  saved = db.samples.get((viewer.couple.calligrapher_id, number)) else panic("a held sample stays")
+  saved.numbered(number)
+}
+
+// ## Verdicts
+
+// A client's verdict, if they've given one and the viewer may see it.
+pub fn verdict(db: State, viewer: Viewer, client_id: Str, number: SampleNumber) -> Verdict? {
+  // Neither half of a couple is given the other's.
+  claim if result is not none {
+    viewer.id == client_id or viewer.id == viewer.couple.calligrapher_id
+  }
+
+  if viewer.id != client_id and viewer.id != viewer.couple.calligrapher_id { return none }
+  saved_verdict(db, viewer, client_id, number)
+}
+
+pub fn answers(db: State, viewer: Viewer, client_id: Str) -> List<Answer> {
+  handed(db, viewer).filter_map(sample => Answer {
+    number: sample.number,
+    style: sample.style,
+    verdict: try verdict(db, viewer, client_id, sample.number),
   })
+}
+
+// This is all that a client is told of their partner's verdicts.
+pub fn both_like(db: State, viewer: Viewer, number: SampleNumber) -> Bool {
+  saved_verdict(db, viewer, viewer.couple.first.id, number) == :yes
+    and saved_verdict(db, viewer, viewer.couple.second.id, number) == :yes
+}
+
+fn saved_verdict(db: State, viewer: Viewer, client_id: Str, number: SampleNumber) -> Verdict? {
+  stored = try db.verdicts.get((viewer.couple_id, number, client_id))
+  stored.read(viewer.reader)
 }

@@ -69,6 +69,8 @@ export mutation update(
     field: "second.email",
   )
   check_people(calligrapher, first, second)
+  check_replacement(db, id, saved.first, first, field: "first.email")
+  check_replacement(db, id, saved.second, second, field: "second.email")
   couple = Couple { ..saved, first, second, wedding: details.wedding }
   db.couples.put(id, couple)
   Details.of(couple)
@@ -76,6 +78,7 @@ export mutation update(
 
 export mutation remove(calligrapher: Staff, edit db: State, id: Text, seen: Seen<Details>) {
   seen.check_unchanged(Details.of(access.as_calligrapher(db, calligrapher, id).couple))
+  _ = db.verdicts.remove_range(:under(id))
   _ = db.handouts.remove_range(:under(id))
   db.couples.remove(id)
 }
@@ -116,6 +119,16 @@ fn check_people(calligrapher: Staff, first: Client, second: Client) {
 
   if first.id == calligrapher.id or second.id == calligrapher.id {
     fail calls.invalid("That's your own address, and you can't be your own client.")
+  }
+}
+
+// Otherwise a calligrapher could erase one person's verdicts, or give them to someone else.
+fn check_replacement(db: State, couple_id: Str, saved: Client, client: Client, field: Str) {
+  if client.id != saved.id and db.verdict_count(couple_id, saved.id) > 0 {
+    fail calls.invalid(
+      "{saved.name} has marked samples from this address, so it has to stay.",
+      field: field,
+    )
   }
 }
 

@@ -18,5 +18,9 @@ export mutation hand_over(calligrapher: Staff, edit db: State, id: Text, seen: S
 
 export mutation take_back(calligrapher: Staff, edit db: State, id: Text, number: SampleNumber) {
   _ = access.as_calligrapher(db, calligrapher, id)
+  if db.verdicts.count_under((id, number)) > 0 {
+    fail calls.invalid("No. {number} has been marked, so it stays in their review.")
+  }
+
   db.handouts.remove((id, number))
 }

@@ -9,7 +9,7 @@ pub State is saved_state.Stored {
   // This runs after every change, whichever mutation, job or sign-up made it. If a rule is broken,
   // nothing is saved. state.tests breaks each one on purpose.
   fn rules(before: State, after: State, edit tx: saved_state.Tx) {
-    State { names, samples, couples, handouts } = after
+    State { names, samples, couples, handouts, verdicts } = after
     is_calligrapher = tx.role >= Role.calligrapher.rank()
 
     only_own_name = names.all_changes(before.names, (member_id, _, _) => member_id == tx.user_id)
@@ -43,11 +43,19 @@ pub State is saved_state.Stored {
       "only their calligrapher hands a couple samples, or takes them back",
       only_own_handouts,
     )
+
+    only_own_verdicts = verdicts.all_changes(
+      before.verdicts,
+      ((couple_id, _, client_id), _, verdict) => {
+        client_id == tx.user_id or (verdict is none and not couples.has(couple_id))
+      },
+    )
+    tx.guard_rule("each client changes only their own verdicts", only_own_verdicts)
   }
 
   // These run after every change too, and a new release tests them on all the rows that it finds.
   fn invariants(before: State, after: State, edit checks: saved_state.Checks) {
-    State { samples, couples, handouts, .. } = after
+    State { samples, couples, handouts, verdicts, .. } = after
 
     from_own_book = handouts.all_changes(before.handouts, ((couple_id, number), _, handout) => {
       calligrapher_id = handout?.calligrapher_id else return true
@@ -64,6 +72,32 @@ pub State is saved_state.Stored {
       },
     )
     checks.guard_rule("a sample that a couple holds isn't deleted", held_samples_stay)
+
+    on_own_samples = verdicts.all_changes(
+      before.verdicts,
+      ((couple_id, number, client_id), _, verdict) => {
+        owner = verdict?.owner else return true
+        owner == couple_id
+          and handouts.has((couple_id, number))
+          and couples.get(couple_id) is some(couple)
+          and couple.has_client(client_id)
+      },
+    )
+    checks.guard_rule("a client only marks samples that their couple was handed", on_own_samples)
+
+    marked_samples_stay = handouts.all_changes(before.handouts, (key, _, handout) => {
+      handout is not none or verdicts.count_under(key) == 0
+    })
+
+    checks.guard_rule("a sample that has been marked isn't taken back", marked_samples_stay)
+
+    markers_stay = couples.all_changes(before.couples, (id, old_couple, new_couple) => {
+      (some(was), some(couple)) = (old_couple, new_couple) else return true
+      (couple.has_client(was.first.id) or after.verdict_count(id, was.first.id) == 0)
+        and (couple.has_client(was.second.id) or after.verdict_count(id, was.second.id) == 0)
+    })
+
+    checks.guard_rule("a client who has marked a sample isn't replaced", markers_stay)
 
     nothing_left = couples.all_changes(before.couples, (id, _, couple) => {
       couple is not none or handouts.count_under(id) == 0

@@ -4,9 +4,10 @@ part rules
 
 import time
 import server/members
+import server/private_rows { Private }
 import server/saved_state
 import server/store
-import ../share/lettering { Sample, SampleName, SampleNumber, Style }
+import ../share/lettering { Sample, SampleName, SampleNumber, Style, Verdict }
 import ./roles { Role }
 
 // A form shows the message that follows each `where`.
@@ -29,10 +30,16 @@ pub data Couple { calligrapher_id: Text, first: Client, second: Client, wedding:
 
 pub fn Couple.clients(self) -> List<Client> { [@first, @second] }
 
-pub data CoupleIndexes { calligrapher: store.Index<Text> }
+pub fn Couple.has_client(self, id: Str) -> Bool { id == @first.id or id == @second.id }
+
+pub data CoupleIndexes { calligrapher: store.Index<Text>, client: store.Index<Text> }
 
 pub CoupleIndexes is store.Indexes<Text, Couple> {
-  fn add_keys(edit self, _id: Text, couple: Couple) { @calligrapher.add(couple.calligrapher_id) }
+  fn add_keys(edit self, _id: Text, couple: Couple) {
+    @calligrapher.add(couple.calligrapher_id)
+    @client.add(couple.first.id)
+    @client.add(couple.second.id)
+  }
 }
 
 // A sample that a couple has been handed. Its key says which.
@@ -43,6 +50,17 @@ pub data HandoutIndexes { sample: store.Index<(Text, SampleNumber)> }
 pub HandoutIndexes is store.Indexes<(Text, SampleNumber), Handout> {
   fn add_keys(edit self, key: (Text, SampleNumber), handout: Handout) {
     @sample.add((handout.calligrapher_id, key.1))
+  }
+}
+
+// The couple, the sample's number, and the client whose verdict it is.
+pub type VerdictKey = (Text, SampleNumber, Text)
+
+pub data VerdictIndexes { client: store.Index<(Text, Text)> }
+
+pub VerdictIndexes is store.Indexes<VerdictKey, Private<Verdict>> {
+  fn add_keys(edit self, key: VerdictKey, _verdict: Private<Verdict>) {
+    @client.add((key.0, key.2))
   }
 }
 
@@ -59,6 +77,10 @@ pub type State {
   // By couple and number.
   pub handouts: store.Table<(Text, SampleNumber), Handout, store.InMemory, HandoutIndexes> =
     store.Table(),
+
+  // Each of these is private to its couple.
+  pub verdicts: store.Table<VerdictKey, Private<Verdict>, store.InMemory, VerdictIndexes> =
+    store.Table(),
 }
 
 pub State is store.Tables
@@ -66,6 +88,11 @@ pub State is store.Tables
 // How many couples hold one of a calligrapher's samples.
 pub fn State.holder_count(self, calligrapher_id: Str, number: SampleNumber) -> Int {
   @handouts.count_by(it => it.sample, (calligrapher_id, number))
+}
+
+// How many samples a client has marked.
+pub fn State.verdict_count(self, couple_id: Str, client_id: Str) -> Int {
+  @verdicts.count_by(it => it.client, (couple_id, client_id))
 }
 
 pub const database = saved_state.Database<State>.new()

@@ -19,13 +19,16 @@ const from_cleo = Handout { calligrapher_id: "cleo" }
 
 // Returns whether the rules let `user_id` make this edit, starting from a State in which Cleo has
 // one couple,
-// and has handed them the first of her two samples.
+// and has handed them samples 1 and 4, but not 2. Ann has said yes to 4.
 fn is_allowed(user_id: Str, role: Int = 0, make_edit: fn(edit State)) -> Bool {
   var before = State {}
   before.samples.insert(("cleo", 1), copperplate)
   before.couples.insert("wedding", ann_and_ben)
   before.samples.insert(("cleo", 2), copperplate)
   before.handouts.insert(("wedding", 1), from_cleo)
+  before.samples.insert(("cleo", 4), copperplate)
+  before.handouts.insert(("wedding", 4), from_cleo)
+  mark(edit before, "ann", 4, :yes)
   var after = copy before, tx = saved_state.fake_tx(user_id, Moment.epoch(), role)
   make_edit(edit after)
   saved_state.run_rules(before, after, edit tx)
@@ -35,6 +38,11 @@ fn is_allowed(user_id: Str, role: Int = 0, make_edit: fn(edit State)) -> Bool {
 fn erase_couple(edit current: State) {
   current.couples.remove("wedding")
   current.handouts.clear()
+  current.verdicts.clear()
+}
+
+fn mark(edit current: State, client_id: Str, number: SampleNumber, verdict: Verdict) {
+  current.verdicts.put(("wedding", number, client_id), Private("wedding", verdict))
 }
 
 test "only a calligrapher can set someone else's name" {
@@ -76,4 +84,29 @@ test "nothing refers to a sample or a couple that isn't there" {
   expect not is_allowed("cleo", staff, current => current.samples.remove(("cleo", 1)))
   expect not is_allowed("cleo", staff, current => current.handouts.put(("wedding", 3), from_cleo))
   expect not is_allowed("cleo", staff, current => current.couples.remove("wedding"))
+}
+
+test "each client changes only their own verdicts" {
+  (user_id, role) = (each("ann", "ben", "cleo", "cy", ""), Role.admin.rank())
+  is_ann = user_id == "ann"
+  expect is_allowed(user_id, role, current => mark(edit current, "ann", 1, :yes)) == is_ann
+  expect is_allowed(user_id, role, current => mark(edit current, "ann", 4, :no)) == is_ann
+  expect is_allowed(user_id, role, current => current.verdicts.clear()) == is_ann
+}
+
+test "a client only marks samples that their couple was handed" {
+  expect not is_allowed("ann", current => mark(edit current, "ann", 2, :yes))
+  expect not is_allowed("cy", current => mark(edit current, "cy", 1, :yes))
+  expect not is_allowed("cleo", current => mark(edit current, "cleo", 1, :yes))
+  misfiled = Private("other", Verdict.yes)
+  expect not is_allowed("ann", current => current.verdicts.put(("wedding", 1, "ann"), misfiled))
+}
+
+test "a verdict keeps its sample and its client in the review" {
+  staff = Role.calligrapher.rank()
+  expect not is_allowed("cleo", staff, current => current.handouts.remove(("wedding", 4)))
+  (without_ann, without_ben) =
+    (Couple { ..ann_and_ben, first: client("cy") }, Couple { ..ann_and_ben, second: client("cy") })
+  expect not is_allowed("cleo", staff, current => current.couples.put("wedding", without_ann))
+  expect is_allowed("cleo", staff, current => current.couples.put("wedding", without_ben))
 }

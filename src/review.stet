@@ -1,0 +1,54 @@
+// What a client sees and does: their couple's samples, and their own verdicts on them.
+import calls { Seen }
+import time
+import server/backend { User }
+import server/private_rows { Private }
+import ../share/lettering { Sample, Verdict }
+import ./access { Viewer }
+import ./account
+import ./state { State }
+import ./taste { Taste }
+
+pub data Card { sample: Sample, verdict: Verdict?, both_like: Bool }
+
+pub data Review {
+  key id: Text,
+  partner: Text,
+  calligrapher: Text,
+  wedding: time.Date?,
+  cards: List<Card>,
+  taste: Taste,
+}
+
+// Nearly everyone has one, but a couple may be trying two calligraphers.
+export query mine(user: User, db: State) -> List<Review> {
+  access.reviews_of(db, user).map(viewer => review_for(db, viewer))
+}
+
+fn review_for(db: State, viewer: Viewer) -> Review {
+  couple = viewer.couple
+  Review {
+    id: viewer.couple_id,
+    partner: if viewer.id == couple.first.id { couple.second.name } else { couple.first.name },
+    calligrapher: account.name_of(db, couple.calligrapher_id),
+    wedding: couple.wedding,
+    cards: access.handed(db, viewer).map(sample => Card {
+      sample,
+      verdict: access.verdict(db, viewer, viewer.id, sample.number),
+      both_like: access.both_like(db, viewer, sample.number),
+    }),
+    taste: Taste.of(access.answers(db, viewer, viewer.id)),
+  }
+}
+
+// Saves the caller's own verdict, or takes it back if it's none.
+export mutation mark(user: User, edit db: State, id: Text, seen: Seen<Sample>, verdict: Verdict?) {
+  viewer = access.as_client(db, user, id)
+  number = seen.value.number
+  seen.check_unchanged(access.handed_sample(db, viewer, number))
+  if verdict is some(given) {
+    db.verdicts.put((id, number, user.id), Private(id, given))
+  } else {
+    db.verdicts.remove((id, number, user.id))
+  }
+}

@@ -1,0 +1,94 @@
+import calls { Edit }
+import server/scenarios { TestClient, anonymous }
+import ./account { joined }
+import ./couples { details_of }
+import ./handouts { classic, stocked_calligrapher, wedding_of }
+import ./main { play }
+import ./book
+
+with scenarios
+
+pub fn say(client: TestClient, id: Str, yes: [Int] = [], no: [Int] = []) {
+  for number in yes { client.send(Server.review.mark(id, classic(number), :yes)) }
+  for number in no { client.send(Server.review.mark(id, classic(number), :no)) }
+}
+
+pub fn verdicts_of(client: TestClient) -> List<Verdict?> {
+  client.send(Server.review.mine())[0].cards.map(card => card.verdict)
+}
+
+test "each half of a couple gives, changes and takes back their own verdicts" {
+  play(() => {
+    wedding = wedding_of(stocked_calligrapher(), "Ann", "Ben")
+    (id, ann, ben) = (wedding.id, wedding.first, wedding.second)
+    wedding.hand_over([1, 2, 3])
+    say(ann, id, yes: [1, 2])
+    say(ben, id, yes: [1], no: [2, 3])
+    say(ann, id, no: [1])
+    ben.send(Server.review.mark(id, classic(2), none))
+    expect verdicts_of(ann) == [:no, :yes, none] and verdicts_of(ben) == [:yes, none, :no]
+  })
+}
+
+test "nobody else can mark a couple's samples" {
+  play(() => {
+    cleo = stocked_calligrapher()
+    (ours, theirs) = (wedding_of(cleo, "Ann", "Ben"), wedding_of(cleo, "Cy", "Di"))
+    ours.hand_over([1])
+    theirs.hand_over([1])
+    expect say(cleo, ours.id, yes: [1]) fails e
+      and e.message == "Only the couple can give verdicts."
+    expect say(theirs.first, ours.id, yes: [1]) fails e and e.kind is :not_found
+    expect say(joined("mal"), ours.id, yes: [1]) fails e and e.kind is :not_found
+    expect say(anonymous(), ours.id, yes: [1]) fails e and e.kind is :signed_out
+  })
+}
+
+test "a sample can't be marked unless it's held, and is as the client saw it" {
+  play(() => {
+    cleo = stocked_calligrapher()
+    wedding = wedding_of(cleo, "Ann", "Ben")
+    wedding.hand_over([1, 2])
+    cleo.send(Server.handouts.take_back(wedding.id, 1))
+    _ = cleo.send(Server.book.correct(2, Edit.of(classic(2).value, classic(4).value)))
+    for number in [1, 3] {
+      expect say(wedding.first, wedding.id, no: [number]) fails e
+        and e.message == "No. {number} has been taken back, or was never handed over."
+    }
+
+    expect say(wedding.first, wedding.id, no: [2]) fails e and e.code == "changed_elsewhere"
+  })
+}
+
+test "a calligrapher can't undo a verdict by taking its sample back or replacing its client" {
+  play(() => {
+    cleo = stocked_calligrapher()
+    (wedding, details) = (wedding_of(cleo, "Ann", "Ben"), details_of("Ann", "Ben"))
+    wedding.hand_over([1])
+    say(wedding.second, wedding.id, no: [1])
+    expect cleo.send(Server.handouts.take_back(wedding.id, 1)) fails e
+      and e.message.contains("has been marked")
+    expect cleo.send(
+      Server.couples.update(wedding.id, Edit.of(details, details_of("Ann", "Cy")))
+    ) fails e and e.message == "Ben has marked samples from this address, so it has to stay."
+
+    _ = cleo.send(Server.couples.update(wedding.id, Edit.of(details, details_of("Di", "Ben"))))
+    expect wedding.first.send(Server.review.mine()).is_empty()
+    expect say(wedding.first, wedding.id, no: [1]) fails e and e.kind is :not_found
+  })
+}
+
+test "removing a couple erases their verdicts, and nobody else's" {
+  play(() => {
+    cleo = stocked_calligrapher()
+    (ours, theirs) = (wedding_of(cleo, "Ann", "Ben"), wedding_of(cleo, "Cy", "Di"))
+    for wedding in [copy ours, copy theirs] {
+      wedding.hand_over([1])
+      say(wedding.first, wedding.id, yes: [1])
+    }
+
+    cleo.send(Server.couples.remove(ours.id, Seen.of(details_of("Ann", "Ben"))))
+    expect ours.first.send(Server.review.mine()).is_empty()
+    expect verdicts_of(theirs.first) == [:yes]
+  })
+}
