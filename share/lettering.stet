@@ -61,6 +61,30 @@ pub fn Style.features(self) -> List<Feature> {
 
 pub fn Style.has(self, feature: Feature) -> Bool { @features().has(feature) }
 
+pub table Aspect | label: Str {
+  slant          | "Slant"
+  weight         | "Weight"
+  flourishes     | "Flourishes"
+  ink            | "Ink"
+}
+
+pub table Feature.aspect(self) -> Aspect {
+  :slant(_)      => :slant
+  :weight(_)     => :weight
+  :flourishes(_) => :flourishes
+  :ink(_)        => :ink
+}
+
+// The feature as it reads under its aspect's label.
+pub fn Feature.label(self) -> Text {
+  match self {
+    :slant(slant) => slant.label
+    :weight(weight) => weight.label
+    :flourishes(flourishes) => flourishes.label
+    :ink(ink) => ink.label
+  }
+}
+
 // The feature as it reads in the middle of a sentence.
 pub fn Feature.phrase(self) -> Text {
   match self {

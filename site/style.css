@@ -8,6 +8,14 @@
 
   /* Ink is judged on paper, so a sketch keeps this color in dark mode too. */
   --paper: #fbf5e6;
+
+  --yes: light-dark(#2c6a42, #8fd3a5);
+  --yes-tint: light-dark(#e4f1e6, #1c3324);
+  --no: light-dark(#a3283c, #f3a0ac);
+  --doubt: light-dark(#7d5200, #ecc673);
+  --doubt-tint: light-dark(#fbefd0, #3a2e10);
+  --puzzle: light-dark(#4c3d99, #c4b9fb);
+  --puzzle-tint: light-dark(#ece8fb, #2a2447);
 }
 
 h1, h2, h3 { font-family: var(--font-heading) }
@@ -71,6 +79,8 @@ fieldset[name=code] { display: contents }
   list-style: none;
 }
 .sample {
+  position: relative;
+  scroll-margin-top: 5rem;
   display: flex;
   flex-direction: column;
   margin: 0;
@@ -118,3 +128,44 @@ fieldset[name=code] { display: contents }
 .couple-link { font-family: var(--font-heading); font-size: 1.15rem }
 .invitation { display: flex; align-items: center; justify-content: space-between; gap: 1rem; overflow-wrap: anywhere }
 .invitation button { flex: none }
+
+/* Marking samples */
+.progress-note { display: grid; gap: .25rem }
+.progress-note .row { --gap: .25rem .75rem }
+.sample.waiting { border: 1px dashed var(--primary-text) }
+.sample.match { border-color: var(--yes); box-shadow: 0 0 0 1px var(--yes) }
+.ribbon { display: flex; align-items: center; gap: .35rem; color: var(--yes); font-weight: 600 }
+.ribbon svg { fill: currentColor }
+.verdict-buttons { display: grid; grid-template-columns: 1fr 1fr auto; align-items: center; gap: .5rem }
+.verdict-buttons :is(.yes, .no) { min-height: 2.6rem }
+.verdict-buttons .yes[aria-pressed=true] { background: var(--yes); color: var(--background) }
+.verdict-buttons .no[aria-pressed=true] { background: var(--no); color: var(--background) }
+
+/* Findings */
+.findings { display: grid; align-content: start; gap: 1rem }
+.findings h3 { margin-bottom: .4rem; color: var(--muted-foreground); font: 600 .75rem var(--font-sans); letter-spacing: .06em; text-transform: uppercase }
+.findings ul { display: grid; gap: .4rem; margin: 0; padding: 0; list-style: none }
+.findings li { margin: 0 }
+.dislikes li { display: flex; flex-wrap: wrap; align-items: baseline; gap: 0 .75rem }
+.dislikes strong { color: var(--no); font: 500 1.35rem var(--font-heading) }
+.dislikes strong::first-letter { text-transform: uppercase }
+.dislikes span { color: var(--muted-foreground) }
+mark { padding: 0 .25em; border-radius: 4px; background: var(--puzzle-tint); color: var(--puzzle); font-weight: 600 }
+.feature-map { display: grid; grid-template-columns: auto 1fr; align-items: baseline; gap: .45rem .9rem; margin: 0; padding-top: 1rem; border-top: 1px solid var(--border) }
+.feature-map dt { color: var(--muted-foreground); font-weight: 400 }
+.feature-map dd { display: flex; flex-wrap: wrap; gap: .3rem; margin: 0 }
+.tag {
+  position: relative;
+  display: inline-block;
+  padding: .1rem .55rem;
+  border: 1px solid transparent;
+  border-radius: 999px;
+  font-size: .8125rem;
+  white-space: nowrap;
+}
+.tag svg { display: inline; width: .85rem; height: .85rem; margin-inline-end: .2rem; vertical-align: -.15rem }
+.tag-cleared { background: var(--yes-tint); color: var(--yes) }
+.tag-disliked { background: var(--no); color: var(--background) }
+.tag-doubted { background: var(--doubt-tint); color: var(--doubt) }
+.tag-unknown { border: 1px dashed var(--border); color: var(--muted-foreground) }
+.legend { display: flex; flex-wrap: wrap; gap: .4rem 1.5rem; color: var(--muted-foreground); font-size: .8125rem }

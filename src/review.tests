@@ -1,5 +1,6 @@
 import calls { Edit }
-import server/scenarios { TestClient, anonymous }
+import test_tabs { css }
+import server/scenarios { TestClient, anonymous, becomes_true }
 import ./account { joined }
 import ./couples { details_of }
 import ./handouts { classic, stocked_calligrapher, wedding_of }
@@ -90,5 +91,59 @@ test "removing a couple erases their verdicts, and nobody else's" {
     cleo.send(Server.couples.remove(ours.id, Seen.of(details_of("Ann", "Ben"))))
     expect ours.first.send(Server.review.mine()).is_empty()
     expect verdicts_of(theirs.first) == [:yes]
+  })
+}
+
+// ## Through the page
+
+test "a client marks samples, and sees what's left and what their answers say" with test_tabs {
+  play(() => {
+    wedding = wedding_of(stocked_calligrapher(), "Ann", "Ben")
+    wedding.hand_over([14, 6, 3])
+    tab = wedding.second.open_tab("/")
+    expect tab.address() == "/review" and tab.is_visible("Lettering for you & Ann")
+    expect tab.texts(css(".sample h3"))
+      == ["No. 3 Modern brush", "No. 6 Chancery", "No. 14 Gilded italic"]
+
+    tab.click("No to No. 14")
+    expect tab.is_visible("2 of 3 still to mark:")
+    expect tab.texts(css(".progress-note a")) == ["No. 3", "No. 6"]
+    expect tab.is_visible("None so far.")
+
+    // The two differ only in their ink.
+    tab.click("Yes to No. 6")
+    expect tab.texts(css(".dislikes strong")) == ["gold ink"]
+    expect tab.attribute("Yes to No. 6", "aria-pressed") == "true"
+    expect tab.attribute("No to No. 6", "aria-pressed") == "false"
+    expect tab.attribute("No to No. 14", "aria-pressed") == "true"
+
+    tab.click("No to No. 3")
+    expect tab.is_visible("You've marked every sample.")
+    tab.click("Clear your answer to No. 14")
+    expect tab.count(css(".dislikes li")) == 0 and verdicts_of(wedding.second) == [:no, :yes, none]
+  })
+}
+
+test "both are told when they like the same sample, and only then" with test_tabs {
+  play(() => {
+    wedding = wedding_of(stocked_calligrapher(), "Ann", "Ben")
+    wedding.hand_over([1, 2, 3, 4])
+    tab = wedding.first.open_tab("/")
+    say(wedding.first, wedding.id, yes: [1, 2], no: [3, 4])
+    say(wedding.second, wedding.id, yes: [2, 3], no: [1, 4])
+    expect becomes_true(10s, () => tab.is_visible("You both like this"))
+    expect tab.texts(css(".sample.match h3")) == ["No. 2 Foundational"]
+  })
+}
+
+test "a client with nothing to mark is told what they're waiting for" with test_tabs {
+  play(() => {
+    tab = joined("ann").open_tab("/")
+    expect tab.is_visible("You aren't in a review yet.")
+    _ = stocked_calligrapher().send(Server.couples.add(details_of("Ann", "Ben")))
+    expect becomes_true(
+      10s,
+      () => tab.has_text(css("main"), "Admin hasn't handed you any samples yet."),
+    )
   })
 }
