@@ -142,7 +142,7 @@ fieldset[name=code] { display: contents }
 .verdict-buttons .no[aria-pressed=true] { background: var(--no); color: var(--background) }
 
 /* Findings */
-.findings { display: grid; align-content: start; gap: 1rem }
+.findings { display: flex; flex-direction: column; gap: 1rem }
 .findings h3 { margin-bottom: .4rem; color: var(--muted-foreground); font: 600 .75rem var(--font-sans); letter-spacing: .06em; text-transform: uppercase }
 .findings ul { display: grid; gap: .4rem; margin: 0; padding: 0; list-style: none }
 .findings li { margin: 0 }
@@ -151,7 +151,7 @@ fieldset[name=code] { display: contents }
 .dislikes strong::first-letter { text-transform: uppercase }
 .dislikes span { color: var(--muted-foreground) }
 mark { padding: 0 .25em; border-radius: 4px; background: var(--puzzle-tint); color: var(--puzzle); font-weight: 600 }
-.feature-map { display: grid; grid-template-columns: auto 1fr; align-items: baseline; gap: .45rem .9rem; margin: 0; padding-top: 1rem; border-top: 1px solid var(--border) }
+.feature-map { display: grid; grid-template-columns: auto 1fr; align-items: baseline; gap: .45rem .9rem; margin: auto 0 0; padding-top: 1rem; border-top: 1px solid var(--border) }
 .feature-map dt { color: var(--muted-foreground); font-weight: 400 }
 .feature-map dd { display: flex; flex-wrap: wrap; gap: .3rem; margin: 0 }
 .tag {
@@ -169,3 +169,18 @@ mark { padding: 0 .25em; border-radius: 4px; background: var(--puzzle-tint); col
 .tag-doubted { background: var(--doubt-tint); color: var(--doubt) }
 .tag-unknown { border: 1px dashed var(--border); color: var(--muted-foreground) }
 .legend { display: flex; flex-wrap: wrap; gap: .4rem 1.5rem; color: var(--muted-foreground); font-size: .8125rem }
+
+/* A couple's report */
+.tastes { display: grid; grid-template-columns: repeat(auto-fit, minmax(min(22rem, 100%), 1fr)); gap: 1.25rem }
+.taste { display: flex; flex-direction: column; gap: 1rem; margin: 0 }
+.taste > header { display: flex; flex-wrap: wrap; align-items: center; gap: .25rem .75rem }
+.taste > header h2 { margin-inline-end: auto; overflow-wrap: anywhere }
+.taste .findings { flex: 1 }
+.sample-cell { display: flex; align-items: center; gap: .9rem; text-align: start }
+.sample-cell .sketch { flex: none; width: 7.5rem; border-radius: 6px }
+.sample-title { font: 500 1.1rem var(--font-heading) }
+.verdict-cell { display: grid; justify-items: start; gap: .1rem }
+.verdict-cell b { display: flex; align-items: center; gap: .25rem }
+.verdict-cell small { color: var(--muted-foreground) }
+.said-yes { color: var(--yes) }
+.said-no { color: var(--no) }

@@ -46,7 +46,7 @@ pub fn Wedding.hand_over(self, numbers: [Int]) {
 }
 
 fn Wedding.held(self) -> List<Int> {
-  @calligrapher.send(Server.overview.report(@id)).handed.map(it => it.number)
+  @calligrapher.send(Server.overview.report(@id)).handed.map(it => it.sample.number)
 }
 
 test "each couple holds their own samples, and each of those once" {

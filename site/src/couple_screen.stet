@@ -1,71 +1,54 @@
 // One couple's review, as their calligrapher sees it.
-import calls
-import icons { Icon }
-import locale
-import router
-import widgets/dialog
-import widgets/menus
-import widgets/toasts
-import ../../src/couples { Details }
-import ../../src/overview
-import ./couple_forms { EditCoupleDialog }
+import avatar { Avatar }
+import ../../share/lettering { Verdict }
+import ../../src/couples
+import ../../src/overview { Report }
+import ../../src/taste { Taste }
+import ./couple_header { CoupleHeader, Invitation }
+import ./handed_table { HandedTable }
 import ./layout { Shell }
+import ./taste_view { Findings, Legend }
 
 view CoupleScreen(id: Text) at "/couples/{id}" in Shell {
   live report = await Server.overview.report(id)
   live invitees = await Server.couples.invitees(id)
 
   <CoupleHeader id={id} details={@report.details}/>
-  for invitee in @invitees key invitee.email {
-    <div class="alert invitation">
-      <p>"{invitee.name} hasn't yet used the invitation that went to {invitee.email}."</p>
-      <button
-        class="small"
-        aria-label="Invite {invitee.name} again"
-        on.click={
-          await Server.couples.invite_again(id, invitee.email)
-          toasts.show("A new link is on its way.", kind: :success)
-        }
-      >
-        "Invite again"
-      </button>
-    </div>
-  }
+  for invitee in @invitees key invitee.email { <Invitation id={id} invitee={invitee}/> }
+  if not @report.handed.is_empty() { <Tastes report={@report}/> }
+  <HandedTable report={@report}/>
 }
 
-view CoupleHeader(id: Str, details: Details) {
-  live names = "{details.first.name} & {details.second.name}"
-  live decision = calls.deciding_on(details)
-  var is_editing = false
+view Tastes(report: Report) {
+  <div class="stack">
+    <div class="tastes">
+      <TasteCard
+        name={report.details.first.name}
+        person={report.first}
+        verdicts={report.handed.map(it => it.first)}
+      />
+      <TasteCard
+        name={report.details.second.name}
+        person={report.second}
+        verdicts={report.handed.map(it => it.second)}
+      />
+    </div>
+    <Legend/>
+  </div>
+}
 
-  action remove() {
-    skip if running
+view TasteCard(name: Str, person: Taste, verdicts: List<Verdict?>) {
+  live waiting = verdicts.count(it => it is none)
 
-    detail = "All of their verdicts will be erased, and that can't be undone."
-    if await dialog.confirm(
-      "Remove {@names}?",
-      detail: detail,
-      accept: "Remove",
-      is_destructive: true,
-    ) {
-      await Server.couples.remove(id, @decision.seen)
-      router.replace("/couples")
-    }
-  }
-
-  <title>{@names}</title>
-  <header>
-    <hgroup>
-      <h1>{@names}</h1>
-      if details.wedding is some(day) { <p>"Wedding on {locale.date(day, :long)}"</p> }
-    </hgroup>
-    <menus.Menu class="ghost icon" aria-label="Change this couple">
-      view label() { <Icon name={icons.ellipsis}/> }
-      <menus.MenuItem on.click={@is_editing = true}>"Edit their details"</menus.MenuItem>
-      <menus.MenuItem on.click={remove()}>"Remove this couple"</menus.MenuItem>
-    </menus.Menu>
-  </header>
-  if @is_editing {
-    <EditCoupleDialog id={id} details={details} on.close={@is_editing = false}/>
-  }
+  <article class="card taste" aria-label="{name}'s taste">
+    <header>
+      <Avatar name={name}/>
+      <h2>{name}</h2>
+      <p class="muted tally">
+        "{verdicts.count(it => it == :yes)} yes, {verdicts.count(it => it == :no)} no"
+        if @waiting > 0 { ", {@waiting} to mark" }
+      </p>
+    </header>
+    <Findings person={person}/>
+  </article>
 }

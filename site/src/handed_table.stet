@@ -1,0 +1,85 @@
+// The samples that a couple holds, with what each of them said and why.
+import fields
+import icons { Icon }
+import extra/data_table
+import ../../share/lettering { Sample, SampleNumber, Verdict }
+import ../../src/handouts
+import ../../src/overview { Report }
+import ../../src/taste { Taste }
+import ./sample_card { FeatureLine, SampleTitle }
+import ./sketch { Sketch }
+import ./taste_view
+
+data Row { sample: Sample, first: Verdict?, second: Verdict? }
+
+Row is fields.Fields
+
+pub view HandedTable(report: Report) {
+  live rows = report.handed.map(it => Row { sample: it.sample, first: it.first, second: it.second })
+  live columns = [
+    data_table.column("sample.number", "Sample", cell_class: "wrap"),
+    data_table.column("first", report.details.first.name, cell_class: "wrap"),
+    data_table.column("second", report.details.second.name, cell_class: "wrap"),
+    data_table.actions_column("Take back"),
+  ]
+  live table = data_table.table(@rows, row => "{row.sample.number}", @columns)
+
+  <data_table.Table
+    table={@table}
+    class="handed"
+    label="Samples handed over"
+    empty="You haven't handed them any samples yet."
+  >
+    view cell(row, field) {
+      number = row.sample.number
+      match field {
+        "first" => <VerdictCell verdict={row.first} person={report.first} number={number}/>
+        "second" => <VerdictCell verdict={row.second} person={report.second} number={number}/>
+        "actions" => if row.first is none and row.second is none {
+          <TakeBack id={report.id} number={number}/>
+        }
+        else => <SampleCell sample={row.sample}/>
+      }
+    }
+  </data_table.Table>
+  if @table.page_count > 1 { <data_table.Footer table={@table}/> }
+}
+
+view SampleCell(sample: Sample) {
+  <div class="sample-cell">
+    <Sketch style={sample.style}/>
+    <div>
+      <p class="sample-title"><SampleTitle sample={sample}/></p><FeatureLine style={sample.style}/>
+    </div>
+  </div>
+}
+
+view VerdictCell(verdict: Verdict?, person: Taste, number: SampleNumber) {
+  <div class="verdict-cell">
+    match verdict {
+      none => <span class="muted">"Not marked yet"</span>
+      some(:yes) => <b class="said-yes"><Icon name={icons.check}/>"Yes"</b>
+      some(:no) => <b class="said-no"><Icon name={icons.x}/>"No"</b>
+    }
+    if person.rejections.first_where(it => it.number == number) is some(rejection) {
+      <small>
+        match rejection.reason {
+          :blamed(feature) => "Down to {feature.phrase()}"
+          :undecided(suspects) => "Could be {taste_view.either_phrase(suspects)}"
+          :unexplained => <mark>"Unexplained"</mark>
+        }
+      </small>
+    }
+  </div>
+}
+
+view TakeBack(id: Str, number: SampleNumber) {
+  <button
+    class="ghost icon small"
+    aria-label="Take back No. {number}"
+    title="Take it back"
+    on.click={await Server.handouts.take_back(id, number)}
+  >
+    <Icon name={icons.undo_2}/>
+  </button>
+}

@@ -1,0 +1,99 @@
+import test_tabs { BrowserTab, css }
+import server/scenarios { becomes_true }
+import ./handouts { Wedding, stocked_calligrapher, wedding_of }
+import ./main { play }
+import ./review { say }
+
+with scenarios, test_tabs
+
+// The answers in these tests were worked out by hand from this review.
+//
+//   No.  Slant    Weight  Flourishes  Ink       Ann  Ben
+//    1   steep    fine    modest      black     yes  no
+//    2   upright  medium  none        black     -    yes
+//    3   gentle   bold    none        navy      no   yes
+//    6   gentle   medium  modest      walnut    yes  yes
+//    7   steep    medium  lavish      burgundy  -    -
+//    8   upright  bold    modest      navy      -    no
+//    9   steep    fine    modest      navy      yes  -
+//   14   gentle   medium  modest      gold      no   yes
+pub fn half_done() -> Wedding {
+  wedding = wedding_of(stocked_calligrapher(), "Ann", "Ben")
+  wedding.hand_over([1, 2, 3, 6, 8, 9, 14, 7])
+  say(wedding.first, wedding.id, yes: [1, 6, 9], no: [3, 14])
+  say(wedding.second, wedding.id, yes: [2, 3, 6, 14], no: [1, 8])
+  wedding
+}
+
+pub fn open_report(wedding: Wedding) -> BrowserTab {
+  wedding.calligrapher.open_tab("/couples/{wedding.id}")
+}
+
+fn of_ann(selector: Str) -> Text { css(".taste:nth-child(1) {selector}") }
+
+fn of_ben(selector: Str) -> Text { css(".taste:nth-child(2) {selector}") }
+
+test "the calligrapher sees each person's dislikes, doubts and unexplained rejections" {
+  play(() => {
+    tab = open_report(half_done())
+    expect tab.texts(css(".tally")) == ["3 yes, 2 no, 3 to mark", "4 yes, 2 no, 2 to mark"]
+
+    expect tab.texts(of_ann(".dislikes li > *"))
+      == ["gold ink", "The only uncleared feature of No. 14"]
+    expect tab.texts(of_ann(".open-rejections li"))
+      == ["No. 3 could be down to bold weight or no flourishes."]
+    expect tab.texts(of_ann(".tag-cleared .tag-label"))
+      == ["Gentle", "Steep", "Fine", "Medium", "Modest", "Black", "Walnut", "Navy"]
+    expect tab.texts(of_ann(".tag-disliked .tag-label")) == ["Gold"]
+    expect tab.texts(of_ann(".tag-doubted .tag-label")) == ["Bold", "None"]
+    expect tab.texts(of_ann(".tag-unknown .tag-label")) == ["Upright", "Lavish", "Burgundy", "Sage"]
+
+    expect tab.count(of_ben(".dislikes li")) == 0
+    expect tab.texts(of_ben(".open-rejections li")) == [
+      "No. 1 could be down to steep slant or fine weight.",
+      "No. 8 is unexplained: each of its features is in a sample that got a yes.",
+    ]
+  })
+}
+
+test "the findings follow the verdicts as they come in" {
+  play(() => {
+    wedding = half_done()
+    tab = open_report(wedding)
+    say(wedding.first, wedding.id, yes: [2, 14], no: [8])
+    expect becomes_true(
+      10s,
+      () => tab.texts(of_ann(".dislikes li > *"))
+        == ["bold weight", "The only uncleared feature of No. 3 and No. 8"],
+    )
+  })
+}
+
+test "the table gives each verdict its reason, and only an unmarked sample can be taken back" {
+  play(() => {
+    tab = open_report(half_done())
+    expect tab.texts(css(".handed .sample-number"))
+      == ["No. 1", "No. 2", "No. 3", "No. 6", "No. 7", "No. 8", "No. 9", "No. 14"]
+    waiting = "Not marked yet"
+    expect tab.texts(css(".handed td:nth-child(2) .verdict-cell > *")) == [
+      "Yes", waiting, "No", "Could be bold weight or no flourishes", "Yes", waiting, waiting, "Yes",
+      "No", "Down to gold ink",
+    ]
+    expect tab.texts(css(".handed td:nth-child(3) .verdict-cell > *")) == [
+      "No",
+      "Could be steep slant or fine weight",
+      "Yes",
+      "Yes",
+      "Yes",
+      waiting,
+      "No",
+      "Unexplained",
+      waiting,
+      "Yes",
+    ]
+
+    expect tab.count(css(".handed td button")) == 1
+    tab.click("Take back No. 7")
+    expect tab.count(css(".handed .sample-number")) == 7
+  })
+}
