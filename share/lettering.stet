@@ -104,6 +104,18 @@ expect Style { slant: :steep, weight: :fine, flourishes: :plain, ink: :gold }.ph
 // The number that's written on a sample. A form shows the message that follows each `where`.
 pub type SampleNumber = Int where 1 <= it <= 999, "Choose a number from 1 to 999."
 
+// The number to offer for a new sample: one more than the highest, or else the lowest that's free.
+pub fn next_number(taken: [SampleNumber]) -> SampleNumber? {
+  if SampleNumber.of((taken.max() else 0) + 1) is some(number) { return number }
+  for number in 1..=999 {
+    if not taken.has(number) { return number }
+  }
+
+  none
+}
+
+expect next_number([]) == 1 and next_number([2, 7]) == 8 and next_number([1, 999]) == 2
+
 pub type SampleName = Text where it.char_count() <= 40, "Keep the name to 40 characters."
 
 // A sample as it's shown. Its name may be blank.

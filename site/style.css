@@ -143,7 +143,8 @@ fieldset[name=code] { display: contents }
 
 /* Findings */
 .findings { display: flex; flex-direction: column; gap: 1rem }
-.findings h3 { margin-bottom: .4rem; color: var(--muted-foreground); font: 600 .75rem var(--font-sans); letter-spacing: .06em; text-transform: uppercase }
+.findings h3 { margin-bottom: .4rem }
+.findings h3, .caption { color: var(--muted-foreground); font: 600 .75rem var(--font-sans); letter-spacing: .06em; text-transform: uppercase }
 .findings ul { display: grid; gap: .4rem; margin: 0; padding: 0; list-style: none }
 .findings li { margin: 0 }
 .dislikes li { display: flex; flex-wrap: wrap; align-items: baseline; gap: 0 .75rem }
@@ -184,3 +185,24 @@ mark { padding: 0 .25em; border-radius: 4px; background: var(--puzzle-tint); col
 .verdict-cell small { color: var(--muted-foreground) }
 .said-yes { color: var(--yes) }
 .said-no { color: var(--no) }
+.doubtful { color: var(--doubt) }
+.outlook { font-size: .875rem; font-weight: 500 }
+.spotlight {
+  display: grid;
+  grid-template-columns: minmax(0, 5fr) minmax(0, 7fr);
+  overflow: hidden;
+  border: 1px solid var(--border);
+  border-radius: calc(var(--radius) * 1.5);
+  background: var(--card);
+}
+.spotlight > .sketch { height: 100%; padding: 1rem }
+.spotlight-body { display: grid; align-content: center; gap: .75rem; padding: 1.5rem }
+.spotlight-body h2 { margin-top: -.5rem; font-size: 1.75rem; overflow-wrap: anywhere }
+.spotlight .feature-map { padding: 0; border: 0 }
+.spotlight .row { --gap: .5rem 1rem }
+.ruled-out .sketch { opacity: .6 }
+@media (max-width: 44rem) {
+  .spotlight { grid-template-columns: minmax(0, 1fr) }
+  .spotlight > .sketch { height: auto }
+  .spotlight-body { padding: 1rem }
+}

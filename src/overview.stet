@@ -1,10 +1,11 @@
 // What a calligrapher sees of their couples. Findings are worked out afresh for each reply, so they
 // always agree with the verdicts.
 import server/backend { Staff }
-import ../share/lettering { Sample, Verdict }
+import ../share/lettering { Sample, SampleNumber, Verdict }
 import ./access { Viewer }
 import ./couples { Details }
-import ./state { State }
+import ./shortlist { Evidence, Shortlist }
+import ./state { SavedSample, State }
 import ./taste { Taste }
 
 // A sample that the couple holds, with each one's verdict.
@@ -12,7 +13,16 @@ pub data Handed { sample: Sample, first: Verdict?, second: Verdict? }
 
 pub data Summary { key id: Text, details: Details }
 
-pub data Report { id: Text, details: Details, handed: List<Handed>, first: Taste, second: Taste }
+// `to_letter` is a sample that doesn't exist yet, for when the shortlist has no next one.
+pub data Report {
+  id: Text,
+  details: Details,
+  handed: List<Handed>,
+  first: Taste,
+  second: Taste,
+  shortlist: Shortlist,
+  to_letter: Sample?,
+}
 
 export query list(calligrapher: Staff, db: State) -> List<Summary> {
   access.couples_of(db, calligrapher).map(viewer => {
@@ -22,15 +32,26 @@ export query list(calligrapher: Staff, db: State) -> List<Summary> {
 
 export query report(calligrapher: Staff, db: State, id: Text) -> Report {
   viewer = access.as_calligrapher(db, calligrapher, id)
+  handed = with_verdicts(db, viewer)
   first = Taste.of(access.answers(db, viewer, viewer.couple.first.id))
   second = Taste.of(access.answers(db, viewer, viewer.couple.second.id))
-  Report {
-    id,
-    details: Details.of(viewer.couple),
-    handed: with_verdicts(db, viewer),
-    first,
-    second,
-  }
+  evidence = Evidence { handed: handed.map(it => it.sample.style), first, second }
+  book = access.book(db, calligrapher)
+  shortlist = Shortlist.of(unseen(book, handed), evidence)
+  to_letter = if shortlist.next is none { sample_to_letter(book, evidence) } else { none }
+  Report { id, details: Details.of(viewer.couple), handed, first, second, shortlist, to_letter }
+}
+
+fn unseen(book: [(SampleNumber, SavedSample)], handed: [Handed]) -> List<Sample> {
+  seen = Set.of(handed.map(it => it.sample.number))
+  book
+    .filter(((number, saved)) => not saved.is_retired and not seen.has(number))
+    .map(((number, saved)) => saved.numbered(number))
+}
+
+fn sample_to_letter(book: [(SampleNumber, SavedSample)], evidence: Evidence) -> Sample? {
+  number = try lettering.next_number(book.map(entry => entry.0))
+  Sample { number, name: "", style: try evidence.style_to_letter() }
 }
 
 fn with_verdicts(db: State, viewer: Viewer) -> List<Handed> {

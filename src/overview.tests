@@ -1,5 +1,7 @@
-import test_tabs { BrowserTab, css }
+import test_tabs { BrowserTab, css, role }
 import server/scenarios { becomes_true }
+import ./account { signed_in }
+import ./book
 import ./handouts { Wedding, stocked_calligrapher, wedding_of }
 import ./main { play }
 import ./review { say }
@@ -72,6 +74,7 @@ test "the findings follow the verdicts as they come in" {
 test "the table gives each verdict its reason, and only an unmarked sample can be taken back" {
   play(() => {
     tab = open_report(half_done())
+    tab.click("Handed over (8)")
     expect tab.texts(css(".handed .sample-number"))
       == ["No. 1", "No. 2", "No. 3", "No. 6", "No. 7", "No. 8", "No. 9", "No. 14"]
     waiting = "Not marked yet"
@@ -95,5 +98,72 @@ test "the table gives each verdict its reason, and only an unmarked sample can b
     expect tab.count(css(".handed td button")) == 1
     tab.click("Take back No. 7")
     expect tab.count(css(".handed .sample-number")) == 7
+  })
+}
+
+// Nos. 4 and 11 are gold. The rest go by their doubts, and then by their clearances: 12 and 5 have
+// five each, and 5 comes first since they haven't seen its sage ink.
+test "the unseen samples that avoid every dislike are listed, with the best one next" {
+  play(() => {
+    tab = open_report(half_done())
+    expect tab.texts(role(:tab)) == ["Still to show (6)", "Ruled out (2)", "Handed over (8)"]
+    expect tab.texts(css(".spotlight h2")) == ["No. 16 Midnight italic"]
+    expect tab.texts(css(".fitting .sample-number"))
+      == ["No. 16", "No. 5", "No. 12", "No. 10", "No. 15", "No. 13"]
+    expect tab.texts(css(".fitting .outlook")) == [
+      "Both have cleared every feature",
+      "In doubt: fine weight",
+      "In doubt: bold weight",
+      "In doubt: steep slant and no flourishes",
+      "In doubt: steep slant and bold weight",
+      "In doubt: fine weight and no flourishes",
+    ]
+
+    tab.click("Ruled out (2)")
+    expect tab.texts(css(".ruled-out .sample-number")) == ["No. 4", "No. 11"]
+    expect tab.texts(css(".ruled-out .outlook"))
+      == ["Ann likely dislikes gold ink", "Ann likely dislikes gold ink"]
+  })
+}
+
+test "handing over the next sample brings up the one after, and a retired one is passed over" {
+  play(() => {
+    wedding = half_done()
+    wedding.calligrapher.send(Server.book.set_retired(5, true))
+    tab = open_report(wedding)
+    tab.click("Hand this one over: No. 16")
+    expect tab.is_visible("They can now mark No. 16.")
+    expect tab.texts(css(".spotlight h2")) == ["No. 12 Velvet brush"]
+    expect tab.texts(css(".spotlight dd:nth-of-type(1) .tag")) == [
+      "gentle slant (Cleared)",
+      "bold weight (In doubt)",
+      "modest flourishes (Cleared)",
+      "burgundy ink (Not known)",
+    ]
+    expect tab.texts(css(".spotlight dd:nth-of-type(2) .tag-cleared .tag-label"))
+      == ["gentle slant", "bold weight", "modest flourishes"]
+    expect tab.texts(role(:tab)) == ["Still to show (4)", "Ruled out (2)", "Handed over (9)"]
+  })
+}
+
+test "when the book runs out, a style to letter is offered, which can then be shown" {
+  play(() => {
+    wedding = half_done()
+    wedding.hand_over([5, 10, 12, 13, 15, 16])
+    tab = open_report(wedding)
+    expect tab.is_visible("Worth lettering")
+    tab.click("Record it as a sample")
+    tab.click("Add to the book")
+    expect tab.texts(css(".spotlight h2")) == ["No. 17"]
+    expect tab.texts(css(".fitting .feature-line"))
+      == ["gentle slant, medium weight, modest flourishes, black ink"]
+  })
+}
+
+test "a calligrapher with an empty book is sent to it" {
+  play(() => {
+    tab = open_report(wedding_of(signed_in("admin"), "Ann", "Ben"))
+    tab.click("Go to your sample book")
+    expect tab.address() == "/samples"
   })
 }

@@ -9,6 +9,7 @@ pub data Evidence { handed: List<Style>, first: Taste, second: Taste }
 // no sample that they've been handed. `repeats` is a rejected sample whose fault this would share.
 pub data Outlook {
   in_doubt: List<Feature>,
+  is_cleared_by_both: Bool,
   clearances: Size,
   novelties: Size,
   repeats: SampleNumber?,
@@ -67,6 +68,7 @@ fn Evidence.outlook(self, style: Style) -> Outlook {
   features = style.features()
   Outlook {
     in_doubt: features.filter(it => @first.in_doubt.has(it) or @second.in_doubt.has(it)),
+    is_cleared_by_both: features.all(it => @first.cleared.has(it) and @second.cleared.has(it)),
     clearances: features.count(it => @first.cleared.has(it))
       + features.count(it => @second.cleared.has(it)),
     novelties: features.count(it => not @handed.any(other => other.has(it))),

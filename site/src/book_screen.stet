@@ -3,7 +3,7 @@ import calls
 import icons { Icon }
 import widgets/dialog
 import widgets/menus
-import ../../share/lettering { Sample, SampleNumber, Style }
+import ../../share/lettering { Sample, Style }
 import ../../src/book { BookEntry }
 import ./layout { Shell }
 import ./sample_card { SampleCard }
@@ -16,8 +16,9 @@ view BookScreen() at "/samples" in Shell {
   var new_sample: Sample? = none
 
   fn begin_sample() {
-    last = @entries.last()?.sample.number else 0
-    @new_sample = Sample { number: SampleNumber.of(last + 1) else 1, name: "", style: first_style }
+    number = lettering.next_number(@entries.map(entry => entry.sample.number))
+      else fail calls.invalid("Every number is taken, so your book is full.")
+    @new_sample = Sample { number, name: "", style: first_style }
   }
 
   <title>"Sample book"</title>

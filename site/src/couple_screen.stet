@@ -1,5 +1,6 @@
 // One couple's review, as their calligrapher sees it.
 import avatar { Avatar }
+import widgets/tabs
 import ../../share/lettering { Verdict }
 import ../../src/couples
 import ../../src/overview { Report }
@@ -7,16 +8,44 @@ import ../../src/taste { Taste }
 import ./couple_header { CoupleHeader, Invitation }
 import ./handed_table { HandedTable }
 import ./layout { Shell }
+import ./next_sample { NextSample }
 import ./taste_view { Findings, Legend }
+import ./unseen_samples { FittingSamples, RuledOutSamples }
 
-view CoupleScreen(id: Text) at "/couples/{id}" in Shell {
+type Pile = unseen | ruled_out | handed
+
+view CoupleScreen(id: Text, edit pile: Pile = :unseen) at "/couples/{id}" in Shell {
   live report = await Server.overview.report(id)
   live invitees = await Server.couples.invitees(id)
 
   <CoupleHeader id={id} details={@report.details}/>
   for invitee in @invitees key invitee.email { <Invitation id={id} invitee={invitee}/> }
+  <NextSample report={@report}/>
   if not @report.handed.is_empty() { <Tastes report={@report}/> }
-  <HandedTable report={@report}/>
+  <tabs.Tabs
+    id="piles"
+    aria-label="Samples"
+    items={Pile.all}
+    selected={@pile}
+    on.select={@pile = value}
+  >
+    view label(item) { {pile_label(@report, item)} }
+  </tabs.Tabs>
+  <tabs.Panel id="piles">
+    match @pile {
+      :unseen => <FittingSamples report={@report}/>
+      :ruled_out => <RuledOutSamples report={@report}/>
+      :handed => <HandedTable report={@report}/>
+    }
+  </tabs.Panel>
+}
+
+fn pile_label(report: Report, pile: Pile) -> Text {
+  match pile {
+    :unseen => "Still to show ({report.shortlist.fitting.size})"
+    :ruled_out => "Ruled out ({report.shortlist.ruled_out.size})"
+    :handed => "Handed over ({report.handed.size})"
+  }
 }
 
 view Tastes(report: Report) {

@@ -20,3 +20,11 @@ pub view SampleTitle(sample: Sample) {
 }
 
 pub view FeatureLine(style: Style) { <p class="feature-line">{style.phrase()}</p> }
+
+// One style, drawn large, with what's to be said of it alongside.
+pub view Spotlight(style: Style, caption: Str, children: view()) {
+  <article class="spotlight" aria-label={caption}>
+    <Sketch style={style}/>
+    <div class="spotlight-body"><p class="caption">{caption}</p>children()</div>
+  </article>
+}

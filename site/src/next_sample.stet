@@ -1,0 +1,64 @@
+// The one sample that's most worth showing a couple next.
+import ../../share/lettering { Sample, Style }
+import ../../src/overview { Report }
+import ../../src/taste { Taste }
+import ./sample_card { SampleTitle, Spotlight }
+import ./sample_forms { NewSampleDialog }
+import ./taste_view { Tag }
+import ./unseen_samples { HandOver, OutlookNote }
+
+pub view NextSample(report: Report) {
+  if report.shortlist.next is some(next) {
+    <Spotlight style={next.sample.style} caption="Show next" key={next.sample.number}>
+      <h2><SampleTitle sample={next.sample}/></h2>
+      <Standings report={report} style={next.sample.style}/>
+      <div class="row">
+        <HandOver class="primary" id={report.id} sample={next.sample} label="Hand this one over"/>
+        <OutlookNote outlook={next.outlook}/>
+      </div>
+    </Spotlight>
+  } else if report.handed.is_empty() {
+    <div class="empty">
+      <p>"There's nothing to hand them yet."</p>
+      <a class="button" href="/samples">"Go to your sample book"</a>
+    </div>
+  } else if report.to_letter is some(sample) {
+    <WorthLettering report={report} sample={sample}/>
+  } else {
+    <p class="alert warning">
+      "No new style avoids everything that they've turned down. It's time to talk it over with them."
+    </p>
+  }
+}
+
+view WorthLettering(report: Report, sample: Sample) {
+  var is_adding = false
+
+  <Spotlight style={sample.style} caption="Worth lettering">
+    <h2>"Your book has nothing more for them, but this might do"</h2>
+    <Standings report={report} style={sample.style}/>
+    <div class="row">
+      <button class="primary" on.click={@is_adding = true}>"Record it as a sample"</button>
+    </div>
+  </Spotlight>
+  if @is_adding {
+    <NewSampleDialog start={sample} on.close={@is_adding = false}/>
+  }
+}
+
+// How each of a style's features stands with each of them.
+view Standings(report: Report, style: Style) {
+  <dl class="feature-map">
+    <PersonStanding name={report.details.first.name} person={report.first} style={style}/>
+    <PersonStanding name={report.details.second.name} person={report.second} style={style}/>
+  </dl>
+}
+
+view PersonStanding(name: Str, person: Taste, style: Style) {
+  <dt>{name}</dt>
+  <dd>
+    for feature in style.features() key feature.phrase() {
+      <Tag standing={taste_view.standing(person, feature)} label={feature.phrase()}/>
+    }
+  </dd>
+}

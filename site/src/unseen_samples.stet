@@ -1,0 +1,75 @@
+// The samples that a couple hasn't seen: those that avoid their dislikes, and those that don't.
+import calls
+import locale
+import widgets/toasts
+import ../../share/lettering { Sample }
+import ../../src/handouts
+import ../../src/overview { Report }
+import ../../src/shortlist { Outlook }
+import ../../src/taste { Taste }
+import ./sample_card { SampleCard }
+
+pub view FittingSamples(report: Report) {
+  if report.shortlist.fitting.is_empty() {
+    <p class="empty">"No unseen sample in your book avoids their dislikes."</p>
+  }
+  <ul class="samples fitting" tabindex="-1">
+    for it in report.shortlist.fitting key it.sample.number {
+      <SampleCard sample={it.sample}>
+        <OutlookNote outlook={it.outlook}/>
+        <footer><HandOver id={report.id} sample={it.sample} label="Hand over"/></footer>
+      </SampleCard>
+    }
+  </ul>
+}
+
+pub view OutlookNote(outlook: Outlook) {
+  if outlook.repeats is some(number) {
+    <p class="outlook said-no">"Likely to get the same no as No. {number}"</p>
+  } else if not outlook.in_doubt.is_empty() {
+    <p class="outlook doubtful">
+      "In doubt: {locale.list(outlook.in_doubt.map(it => it.phrase()))}"
+    </p>
+  } else if outlook.is_cleared_by_both {
+    <p class="outlook said-yes">"Both have cleared every feature"</p>
+  } else {
+    <p class="outlook">"Nothing counts against it"</p>
+  }
+}
+
+pub view RuledOutSamples(report: Report) {
+  if report.shortlist.ruled_out.is_empty() { <p class="empty">"Nothing has been ruled out."</p> }
+  <ul class="samples ruled-out" tabindex="-1">
+    for sample in report.shortlist.ruled_out {
+      <SampleCard sample={sample}>
+        <Objection name={report.details.first.name} person={report.first} sample={sample}/>
+        <Objection name={report.details.second.name} person={report.second} sample={sample}/>
+        <footer><HandOver id={report.id} sample={sample} label="Hand over anyway"/></footer>
+      </SampleCard>
+    }
+  </ul>
+}
+
+view Objection(name: Str, person: Taste, sample: Sample) {
+  live disliked = person.dislikes.filter(it => sample.style.has(it)).map(it => it.phrase())
+
+  if not @disliked.is_empty() {
+    <p class="outlook said-no">"{name} likely dislikes {locale.list(@disliked)}"</p>
+  }
+}
+
+// This outlives the card whose button called it, which goes once its sample is handed over.
+action hand_over(id: Text, seen: calls.Seen<Sample>) {
+  skip if running for id
+
+  await Server.handouts.hand_over(id, seen)
+  toasts.show("They can now mark No. {seen.value.number}.", kind: :success)
+}
+
+pub view HandOver(id: Str, sample: Sample, label: Str, ...button) {
+  live decision = calls.deciding_on(sample)
+
+  <button aria-label="{label}: No. {sample.number}" on.click={hand_over(id, @decision.seen)} ...>
+    {label}
+  </button>
+}
