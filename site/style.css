@@ -177,8 +177,8 @@ mark { padding: 0 .25em; border-radius: 4px; background: var(--puzzle-tint); col
 .taste > header { display: flex; flex-wrap: wrap; align-items: center; gap: .25rem .75rem }
 .taste > header h2 { margin-inline-end: auto; overflow-wrap: anywhere }
 .taste .findings { flex: 1 }
-.sample-cell { display: flex; align-items: center; gap: .9rem; text-align: start }
-.sample-cell .sketch { flex: none; width: 7.5rem; border-radius: 6px }
+.sample-line { display: flex; align-items: center; gap: .9rem; text-align: start }
+.sample-line .sketch { flex: none; width: 7.5rem; border-radius: 6px }
 .sample-title { font: 500 1.1rem var(--font-heading) }
 .verdict-cell { display: grid; justify-items: start; gap: .1rem }
 .verdict-cell b { display: flex; align-items: center; gap: .25rem }
@@ -206,3 +206,10 @@ mark { padding: 0 .25em; border-radius: 4px; background: var(--puzzle-tint); col
   .spotlight > .sketch { height: auto }
   .spotlight-body { padding: 1rem }
 }
+
+/* Samples that both like */
+.matches { display: flex; flex-wrap: wrap; align-items: center; gap: .75rem 2rem; padding: .85rem 1.25rem; border-radius: calc(var(--radius) * 1.5); background: var(--yes-tint) }
+.matches h2 { font-size: 1.25rem }
+.matches ul { display: grid; flex: 1 1 24rem; gap: .6rem; margin: 0; padding: 0; list-style: none }
+.matches li { display: flex; flex-wrap: wrap; align-items: center; justify-content: space-between; gap: .5rem 1rem; margin: 0 }
+.matches button { background: var(--yes); color: var(--background) }

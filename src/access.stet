@@ -101,6 +101,10 @@ pub fn handed_sample(db: State, viewer: Viewer, number: SampleNumber) -> Sample 
   saved.numbered(number)
 }
 
+pub fn chosen(db: State, viewer: Viewer) -> Sample? {
+  handed_sample(db, viewer, try viewer.couple.chosen)
+}
+
 // ## Verdicts
 
 // A client's verdict, if they've given one and the viewer may see it.

@@ -44,7 +44,7 @@ fn set_up_users(name: Str) -> Customer {
     staff: [copy admin, copy clerk],  // They may see every user's data.
     staff_only: [
       "/_calls/people/*", "/_calls/book/*", "/_calls/couples/*", "/_calls/handouts/*",
-      "/_calls/overview/*",
+      "/_calls/overview/*", "/_calls/settling/*",
     ],
     refused: [(signed_out, "/_calls/account/me"), (clerk, "/_calls/people/*")],
     leavers: [(leaver, admin.new_call(Server.people.set_disabled(leaver_id, true)))],

@@ -3,11 +3,12 @@ import calls { Seen }
 import server/backend { Staff }
 import ../share/lettering { Sample, SampleNumber }
 import ./access
+import ./settling
 import ./state { Handout, State }
 
 // The calligrapher chose by the sample's features, so this is refused if those have been corrected.
 export mutation hand_over(calligrapher: Staff, edit db: State, id: Text, seen: Seen<Sample>) {
-  _ = access.as_calligrapher(db, calligrapher, id)
+  settling.check_is_open(access.as_calligrapher(db, calligrapher, id).couple)
   number = seen.value.number
   saved = access.sample(db, calligrapher, number)
   seen.check_unchanged(saved.numbered(number))

@@ -9,7 +9,7 @@ import ./state { SavedSample, State }
 import ./taste { Taste }
 
 // A sample that the couple holds, with each one's verdict.
-pub data Handed { sample: Sample, first: Verdict?, second: Verdict? }
+pub data Handed { sample: Sample, first: Verdict?, second: Verdict?, both_like: Bool }
 
 pub data Summary { key id: Text, details: Details }
 
@@ -22,6 +22,7 @@ pub data Report {
   second: Taste,
   shortlist: Shortlist,
   to_letter: Sample?,
+  chosen: Sample?,
 }
 
 export query list(calligrapher: Staff, db: State) -> List<Summary> {
@@ -39,7 +40,16 @@ export query report(calligrapher: Staff, db: State, id: Text) -> Report {
   book = access.book(db, calligrapher)
   shortlist = Shortlist.of(unseen(book, handed), evidence)
   to_letter = if shortlist.next is none { sample_to_letter(book, evidence) } else { none }
-  Report { id, details: Details.of(viewer.couple), handed, first, second, shortlist, to_letter }
+  Report {
+    id,
+    details: Details.of(viewer.couple),
+    handed,
+    first,
+    second,
+    shortlist,
+    to_letter,
+    chosen: access.chosen(db, viewer),
+  }
 }
 
 fn unseen(book: [(SampleNumber, SavedSample)], handed: [Handed]) -> List<Sample> {
@@ -59,5 +69,6 @@ fn with_verdicts(db: State, viewer: Viewer) -> List<Handed> {
     sample,
     first: access.verdict(db, viewer, viewer.couple.first.id, sample.number),
     second: access.verdict(db, viewer, viewer.couple.second.id, sample.number),
+    both_like: access.both_like(db, viewer, sample.number),
   })
 }

@@ -6,6 +6,7 @@ import server/private_rows { Private }
 import ../share/lettering { Sample, Verdict }
 import ./access { Viewer }
 import ./account
+import ./settling
 import ./state { State }
 import ./taste { Taste }
 
@@ -18,6 +19,7 @@ pub data Review {
   wedding: time.Date?,
   cards: List<Card>,
   taste: Taste,
+  chosen: Sample?,
 }
 
 // Nearly everyone has one, but a couple may be trying two calligraphers.
@@ -38,12 +40,14 @@ fn review_for(db: State, viewer: Viewer) -> Review {
       both_like: access.both_like(db, viewer, sample.number),
     }),
     taste: Taste.of(access.answers(db, viewer, viewer.id)),
+    chosen: access.chosen(db, viewer),
   }
 }
 
 // Saves the caller's own verdict, or takes it back if it's none.
 export mutation mark(user: User, edit db: State, id: Text, seen: Seen<Sample>, verdict: Verdict?) {
   viewer = access.as_client(db, user, id)
+  settling.check_is_open(viewer.couple)
   number = seen.value.number
   seen.check_unchanged(access.handed_sample(db, viewer, number))
   if verdict is some(given) {

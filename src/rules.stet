@@ -51,6 +51,23 @@ pub State is saved_state.Stored {
       },
     )
     tx.guard_rule("each client changes only their own verdicts", only_own_verdicts)
+
+    both_like_choice = couples.all_changes(before.couples, (id, old_couple, new_couple) => {
+      couple = new_couple else return true
+      number = couple.chosen else return true
+      yes = Private(id, Verdict.yes)
+      old_couple?.chosen == number
+        or (verdicts.get((id, number, couple.first.id)) == yes
+          and verdicts.get((id, number, couple.second.id)) == yes)
+    })
+
+    tx.guard_rule("a couple only settles on a sample that they both like", both_like_choice)
+
+    only_while_open = verdicts.all_changes(before.verdicts, ((couple_id, _, _), _, _) => {
+      couples.get(couple_id)?.chosen is none
+    })
+
+    tx.guard_rule("no verdict changes while a couple is settled", only_while_open)
   }
 
   // These run after every change too, and a new release tests them on all the rows that it finds.

@@ -25,8 +25,14 @@ pub fn SavedSample.numbered(self, number: SampleNumber) -> Sample {
 // The name is what their calligrapher calls them.
 pub data Client { id: Text, name: UserName, email: Text }
 
-pub data Couple { calligrapher_id: Text, first: Client, second: Client, wedding: time.Date? }
-  where first.id != second.id and first.id != calligrapher_id and second.id != calligrapher_id
+// `chosen` is the sample that they've settled on, which closes their review.
+pub data Couple {
+  calligrapher_id: Text,
+  first: Client,
+  second: Client,
+  wedding: time.Date?,
+  chosen: SampleNumber? = none,
+} where first.id != second.id and first.id != calligrapher_id and second.id != calligrapher_id
 
 pub fn Couple.clients(self) -> List<Client> { [@first, @second] }
 

@@ -17,21 +17,29 @@ const ann_and_ben = Couple {
 
 const from_cleo = Handout { calligrapher_id: "cleo" }
 
-// Returns whether the rules let `user_id` make this edit, starting from a State in which Cleo has
-// one couple,
-// and has handed them samples 1 and 4, but not 2. Ann has said yes to 4.
-fn is_allowed(user_id: Str, role: Int = 0, make_edit: fn(edit State)) -> Bool {
-  var before = State {}
-  before.samples.insert(("cleo", 1), copperplate)
-  before.couples.insert("wedding", ann_and_ben)
-  before.samples.insert(("cleo", 2), copperplate)
-  before.handouts.insert(("wedding", 1), from_cleo)
-  before.samples.insert(("cleo", 4), copperplate)
-  before.handouts.insert(("wedding", 4), from_cleo)
-  mark(edit before, "ann", 4, :yes)
-  var after = copy before, tx = saved_state.fake_tx(user_id, Moment.epoch(), role)
+// Cleo has one couple, and has handed them samples 1 and 4, but not 2. Ann has said yes to 4.
+fn usual_state() -> State {
+  var usual = State {}
+  usual.samples.insert(("cleo", 1), copperplate)
+  usual.couples.insert("wedding", ann_and_ben)
+  usual.samples.insert(("cleo", 2), copperplate)
+  usual.handouts.insert(("wedding", 1), from_cleo)
+  usual.samples.insert(("cleo", 4), copperplate)
+  usual.handouts.insert(("wedding", 4), from_cleo)
+  mark(edit usual, "ann", 4, :yes)
+  usual
+}
+
+// Returns whether the rules let `user_id` make this edit.
+fn is_allowed(
+  user_id: Str,
+  role: Int = 0,
+  from: State = usual_state(),
+  make_edit: fn(edit State),
+) -> Bool {
+  var after = copy from, tx = saved_state.fake_tx(user_id, Moment.epoch(), role)
   make_edit(edit after)
-  saved_state.run_rules(before, after, edit tx)
+  saved_state.run_rules(from, after, edit tx)
   tx.broken_rule is none  // It's an Error, whose text() is the rule's message, or else its name.
 }
 
@@ -109,4 +117,23 @@ test "a verdict keeps its sample and its client in the review" {
     (Couple { ..ann_and_ben, first: client("cy") }, Couple { ..ann_and_ben, second: client("cy") })
   expect not is_allowed("cleo", staff, current => current.couples.put("wedding", without_ann))
   expect is_allowed("cleo", staff, current => current.couples.put("wedding", without_ben))
+}
+
+test "a couple only settles on a sample that they both like" {
+  (staff, settled) = (Role.calligrapher.rank(), Couple { ..ann_and_ben, chosen: 4 })
+  expect not is_allowed("cleo", staff, current => current.couples.put("wedding", settled))
+
+  (anns, bens) = (each(Verdict.all), each(Verdict.all))
+  var marked = usual_state()
+  mark(edit marked, "ann", 4, anns)
+  mark(edit marked, "ben", 4, bens)
+  expect is_allowed("cleo", staff, from: marked, current => current.couples.put("wedding", settled))
+    == (anns is :yes and bens is :yes)
+}
+
+test "no verdict changes while a couple is settled" {
+  var settled = usual_state()
+  mark(edit settled, "ben", 4, :yes)
+  settled.couples.put("wedding", Couple { ..ann_and_ben, chosen: 4 })
+  expect not is_allowed("ann", from: settled, current => mark(edit current, "ann", each(1, 4), :no))
 }

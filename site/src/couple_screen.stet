@@ -4,10 +4,12 @@ import widgets/tabs
 import ../../share/lettering { Verdict }
 import ../../src/couples
 import ../../src/overview { Report }
+import ../../src/settling
 import ../../src/taste { Taste }
 import ./couple_header { CoupleHeader, Invitation }
 import ./handed_table { HandedTable }
 import ./layout { Shell }
+import ./matches { Chosen, Matches }
 import ./next_sample { NextSample }
 import ./taste_view { Findings, Legend }
 import ./unseen_samples { FittingSamples, RuledOutSamples }
@@ -20,7 +22,19 @@ view CoupleScreen(id: Text, edit pile: Pile = :unseen) at "/couples/{id}" in She
 
   <CoupleHeader id={id} details={@report.details}/>
   for invitee in @invitees key invitee.email { <Invitation id={id} invitee={invitee}/> }
-  <NextSample report={@report}/>
+  if @report.chosen is some(sample) {
+    <Chosen sample={sample}>
+      <div class="row">
+        <button on.click={await Server.settling.reopen(id, sample.number)}>
+          "Reopen the review"
+        </button>
+        <p class="muted">"Until you do, their verdicts can't change."</p>
+      </div>
+    </Chosen>
+  } else {
+    <Matches report={@report}/>
+    <NextSample report={@report}/>
+  }
   if not @report.handed.is_empty() { <Tastes report={@report}/> }
   <tabs.Tabs
     id="piles"

@@ -6,8 +6,7 @@ import ../../share/lettering { Sample, SampleNumber, Verdict }
 import ../../src/handouts
 import ../../src/overview { Report }
 import ../../src/taste { Taste }
-import ./sample_card { FeatureLine, SampleTitle }
-import ./sketch { Sketch }
+import ./sample_card { SampleLine }
 import ./taste_view
 
 data Row { sample: Sample, first: Verdict?, second: Verdict? }
@@ -38,20 +37,11 @@ pub view HandedTable(report: Report) {
         "actions" => if row.first is none and row.second is none {
           <TakeBack id={report.id} number={number}/>
         }
-        else => <SampleCell sample={row.sample}/>
+        else => <SampleLine sample={row.sample}/>
       }
     }
   </data_table.Table>
   if @table.page_count > 1 { <data_table.Footer table={@table}/> }
-}
-
-view SampleCell(sample: Sample) {
-  <div class="sample-cell">
-    <Sketch style={sample.style}/>
-    <div>
-      <p class="sample-title"><SampleTitle sample={sample}/></p><FeatureLine style={sample.style}/>
-    </div>
-  </div>
 }
 
 view VerdictCell(verdict: Verdict?, person: Taste, number: SampleNumber) {

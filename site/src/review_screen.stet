@@ -5,6 +5,7 @@ import locale
 import ../../share/lettering { Verdict }
 import ../../src/review { Card, Review }
 import ./layout { Shell }
+import ./matches { Chosen }
 import ./sample_card { SampleCard }
 import ./taste_view { Findings, Legend }
 
@@ -39,9 +40,19 @@ view OwnReview(review: Review) {
       "{review.calligrapher} hasn't handed you any samples yet. They'll appear here."
     </p>
   } else {
-    <Progress review={review}/>
+    if review.chosen is some(sample) {
+      <Chosen sample={sample}>
+        <p>
+          "You both said yes. If either of you has second thoughts, ask {review.calligrapher} to reopen your review."
+        </p>
+      </Chosen>
+    } else {
+      <Progress review={review}/>
+    }
     <ul class="samples" tabindex="-1">
-      for card in review.cards key card.sample.number { <VerdictCard id={review.id} card={card}/> }
+      for card in review.cards key card.sample.number {
+        <VerdictCard id={review.id} card={card} is_open={review.chosen is none}/>
+      }
     </ul>
     <section class="own-findings">
       <hgroup>
@@ -72,7 +83,7 @@ view Progress(review: Review) {
   </div>
 }
 
-view VerdictCard(id: Str, card: Card) {
+view VerdictCard(id: Str, card: Card, is_open: Bool) {
   live number = card.sample.number
   live decision = calls.deciding_on(card.sample)
 
@@ -81,7 +92,7 @@ view VerdictCard(id: Str, card: Card) {
   <SampleCard
     sample={card.sample}
     id="sample-{id}-{@number}"
-    class.waiting={card.verdict is none}
+    class.waiting={is_open and card.verdict is none}
     class.match={card.both_like}
   >
     if card.both_like {
@@ -92,6 +103,7 @@ view VerdictCard(id: Str, card: Card) {
         class="yes"
         aria-label="Yes to No. {@number}"
         aria-pressed={card.verdict == :yes}
+        disabled={not is_open}
         on.click={await mark(:yes)}
       >
         <Icon name={icons.check}/>"Yes"
@@ -100,6 +112,7 @@ view VerdictCard(id: Str, card: Card) {
         class="no"
         aria-label="No to No. {@number}"
         aria-pressed={card.verdict == :no}
+        disabled={not is_open}
         on.click={await mark(:no)}
       >
         <Icon name={icons.x}/>"No"
@@ -108,7 +121,7 @@ view VerdictCard(id: Str, card: Card) {
         class="ghost icon"
         aria-label="Clear your answer to No. {@number}"
         title="Clear your answer"
-        disabled={card.verdict is none}
+        disabled={not is_open or card.verdict is none}
         on.click={await mark(none)}
       >
         <Icon name={icons.eraser}/>

@@ -28,3 +28,13 @@ pub view Spotlight(style: Style, caption: Str, children: view()) {
     <div class="spotlight-body"><p class="caption">{caption}</p>children()</div>
   </article>
 }
+
+// A sample in a row of a list or a table.
+pub view SampleLine(sample: Sample) {
+  <div class="sample-line">
+    <Sketch style={sample.style}/>
+    <div>
+      <p class="sample-title"><SampleTitle sample={sample}/></p><FeatureLine style={sample.style}/>
+    </div>
+  </div>
+}

@@ -17,7 +17,9 @@ pub view FittingSamples(report: Report) {
     for it in report.shortlist.fitting key it.sample.number {
       <SampleCard sample={it.sample}>
         <OutlookNote outlook={it.outlook}/>
-        <footer><HandOver id={report.id} sample={it.sample} label="Hand over"/></footer>
+        if report.chosen is none {
+          <footer><HandOver id={report.id} sample={it.sample} label="Hand over"/></footer>
+        }
       </SampleCard>
     }
   </ul>
@@ -44,7 +46,9 @@ pub view RuledOutSamples(report: Report) {
       <SampleCard sample={sample}>
         <Objection name={report.details.first.name} person={report.first} sample={sample}/>
         <Objection name={report.details.second.name} person={report.second} sample={sample}/>
-        <footer><HandOver id={report.id} sample={sample} label="Hand over anyway"/></footer>
+        if report.chosen is none {
+          <footer><HandOver id={report.id} sample={sample} label="Hand over anyway"/></footer>
+        }
       </SampleCard>
     }
   </ul>

@@ -1,0 +1,36 @@
+// Ending a review with the sample that a couple has chosen, and opening it again.
+import calls { Seen }
+import server/backend { Staff }
+import ../share/lettering { Sample, SampleNumber }
+import ./access
+import ./state { Couple, State }
+
+export mutation settle(calligrapher: Staff, edit db: State, id: Text, seen: Seen<Sample>) {
+  viewer = access.as_calligrapher(db, calligrapher, id)
+  check_is_open(viewer.couple)
+  number = seen.value.number
+  seen.check_unchanged(access.handed_sample(db, viewer, number))
+  if not access.both_like(db, viewer, number) {
+    fail calls.invalid("They can only settle on No. {number} while they both say yes to it.")
+  }
+
+  db.couples.put(id, Couple { ..viewer.couple, chosen: number })
+}
+
+// `number` is the choice that the calligrapher saw, so that a late call can't undo a newer one.
+export mutation reopen(calligrapher: Staff, edit db: State, id: Text, number: SampleNumber) {
+  couple = access.as_calligrapher(db, calligrapher, id).couple
+  if couple.chosen != number {
+    fail calls.invalid("They're no longer settled on No. {number}.")
+  }
+
+  db.couples.put(id, Couple { ..couple, chosen: none })
+}
+
+pub fn check_is_open(couple: Couple) {
+  if couple.chosen is some(number) {
+    fail calls.invalid(
+      "This review is settled on No. {number}. The calligrapher has to reopen it first."
+    )
+  }
+}
