@@ -126,6 +126,9 @@ fieldset[name=code] { display: contents }
 .couple-dialog { width: 36rem }
 .contact-fields { display: grid; grid-template-columns: repeat(auto-fit, minmax(min(13rem, 100%), 1fr)); gap: .75rem 1rem }
 .couple-link { font-family: var(--font-heading); font-size: 1.15rem }
+.couples td { height: 3.5rem }
+.stage { display: flex; flex-wrap: wrap; align-items: center; gap: .25rem .75rem }
+.stage .sketch { width: 5rem; border-radius: 6px }
 .invitation { display: flex; align-items: center; justify-content: space-between; gap: 1rem; overflow-wrap: anywhere }
 .invitation button { flex: none }
 

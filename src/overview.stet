@@ -11,7 +11,15 @@ import ./taste { Taste }
 // A sample that the couple holds, with each one's verdict.
 pub data Handed { sample: Sample, first: Verdict?, second: Verdict?, both_like: Bool }
 
-pub data Summary { key id: Text, details: Details }
+pub data Summary {
+  id: Text,
+  details: Details,
+  handed_count: Int,
+  first_to_mark: Int,
+  second_to_mark: Int,
+  both_like: List<Sample>,
+  chosen: Sample?,
+}
 
 // `to_letter` is a sample that doesn't exist yet, for when the shortlist has no next one.
 pub data Report {
@@ -26,9 +34,20 @@ pub data Report {
 }
 
 export query list(calligrapher: Staff, db: State) -> List<Summary> {
-  access.couples_of(db, calligrapher).map(viewer => {
-    Summary { id: viewer.couple_id, details: Details.of(viewer.couple) }
-  })
+  access.couples_of(db, calligrapher).map(viewer => summary_of(db, viewer))
+}
+
+fn summary_of(db: State, viewer: Viewer) -> Summary {
+  handed = with_verdicts(db, viewer)
+  Summary {
+    id: viewer.couple_id,
+    details: Details.of(viewer.couple),
+    handed_count: handed.size,
+    first_to_mark: handed.count(it => it.first is none),
+    second_to_mark: handed.count(it => it.second is none),
+    both_like: handed.filter(it => it.both_like).map(it => it.sample),
+    chosen: access.chosen(db, viewer),
+  }
 }
 
 export query report(calligrapher: Staff, db: State, id: Text) -> Report {

@@ -1,8 +1,12 @@
+import calls { Edit }
 import test_tabs { BrowserTab, css, role }
+import time
 import server/scenarios { becomes_true }
 import ./account { signed_in }
 import ./book
-import ./handouts { Wedding, stocked_calligrapher, wedding_of }
+import ./couples { Details, details_of }
+import ./settling
+import ./handouts { classic, Wedding, stocked_calligrapher, wedding_of }
 import ./main { play }
 import ./review { say }
 
@@ -166,4 +170,38 @@ test "a calligrapher with an empty book is sent to it" {
     tab.click("Go to your sample book")
     expect tab.address() == "/samples"
   })
+}
+
+test "the list says where each couple has got to, with those who need attention first" {
+  play(() => {
+    wedding = half_done()
+    cleo = wedding.calligrapher
+    (done, looking) = (wedding_of(cleo, "Cy", "Di"), wedding_of(cleo, "Ed", "Flo"))
+    done.hand_over([4, 5])
+    say(done.first, done.id, yes: [4, 5])
+    say(done.second, done.id, yes: [5])
+    cleo.send(Server.settling.settle(done.id, classic(5)))
+    looking.hand_over([1])
+    say(looking.first, looking.id, yes: [1])
+    past = Details { ..details_of("Cy", "Di"), wedding: time.Date.parse("2027-02-14") }
+    _ = cleo.send(Server.couples.update(done.id, Edit.of(details_of("Cy", "Di"), past)))
+    _ = cleo.send(Server.couples.add(Details {
+      ..details_of("Gus", "Hal"),
+      wedding: time.Date.parse("2027-03-01"),
+    }))
+
+    tab = cleo.open_tab("/")
+    expect column(tab, 1) == ["Ann & Ben", "Gus & Hal", "Ed & Flo", "Cy & Di"]
+    expect column(tab, 2) == ["Not set", "Mar 1, 2027", "Not set", "Feb 14, 2027 (past)"]
+    expect column(tab, 3)
+      == ["Both like No. 6", "Nothing handed over", "Still looking", "Settled on No. 5"]
+    expect column(tab, 4) == ["Ann (3), Ben (2)", "Nobody", "Flo (1)", "Nobody"]
+    expect column(tab, 5) == ["8", "0", "1", "2"]
+    tab.click("Ed & Flo")
+    expect tab.address() == "/couples/{looking.id}"
+  })
+}
+
+fn column(tab: BrowserTab, position: Int) -> List<Text> {
+  tab.texts(css("tbody tr > :nth-child({position})"))
 }

@@ -1,24 +1,9 @@
 // A calligrapher's list of couples.
-import fields
 import icons { Icon }
-import time
-import extra/data_table { DataTable }
-import ../../src/overview { Summary }
+import ../../src/overview
 import ./couple_forms { NewCoupleDialog }
+import ./couple_table { CoupleTable }
 import ./layout { Shell }
-
-data Row { id: Text, names: Text, wedding: time.Date? }
-
-Row is fields.Fields
-
-fn Row.of(summary: Summary) -> Row {
-  details = summary.details
-  Row {
-    id: summary.id,
-    names: "{details.first.name} & {details.second.name}",
-    wedding: details.wedding,
-  }
-}
 
 view CouplesScreen() at "/couples" in Shell {
   live summaries = await Server.overview.list()
@@ -41,21 +26,7 @@ view CouplesScreen() at "/couples" in Shell {
       </p>
     </div>
   } else {
-    <CoupleTable rows={@summaries.map(Row.of)}/>
+    <CoupleTable summaries={@summaries}/>
   }
   if @is_adding { <NewCoupleDialog on.close={@is_adding = false}/> }
-}
-
-view CoupleTable(rows: List<Row>) {
-  live columns = [data_table.column("names", "Couple"), data_table.column("wedding", "Wedding")]
-  live table = data_table.table(rows, row => row.id, @columns, default_sort: "wedding")
-
-  <DataTable table={@table} label="Couples">
-    view cell(row, field) {
-      match field {
-        "names" => <a class="row-link couple-link" href="/couples/{row.id}">{row.names}</a>
-        else => "{@table.cell_text(row, field)}"
-      }
-    }
-  </DataTable>
 }
