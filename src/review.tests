@@ -1,11 +1,13 @@
 import calls { Edit }
 import test_tabs { css }
 import server/scenarios { TestClient, anonymous, becomes_true }
-import ./account { joined }
+import ./account { joined, signed_in }
 import ./couples { details_of }
 import ./handouts { classic, stocked_calligrapher, wedding_of }
 import ./main { play }
+import ./people { invited }
 import ./book
+import ./overview
 
 with scenarios
 
@@ -145,5 +147,28 @@ test "a client with nothing to mark is told what they're waiting for" with test_
       10s,
       () => tab.has_text(css("main"), "Admin hasn't handed you any samples yet."),
     )
+  })
+}
+
+test "clients see the name that their calligrapher has chosen" with test_tabs {
+  play(() => {
+    wedding = wedding_of(stocked_calligrapher(), "Ann", "Ben")
+    office = wedding.calligrapher.open_tab("/account")
+    office.type("Your name", "Cleo Quill")
+    office.click("Change name")
+    expect wedding.first.open_tab("/").is_visible("Samples by Cleo Quill")
+  })
+}
+
+test "a calligrapher who is another's client gets only a client's view of that review"
+    with test_tabs {
+  play(() => {
+    (dev, _) = invited("dev", :calligrapher)
+    id = signed_in("admin").send(Server.couples.add(details_of("Dev", "Ben")))
+    tab = dev.open_tab("/")
+    tab.click("Your wedding")
+    expect tab.is_visible("Lettering for you & Ben")
+    expect dev.send(Server.overview.report(id)) fails e
+      and e.message == "Only your calligrapher can do that."
   })
 }

@@ -4,7 +4,7 @@ import icons { Icon }
 import router
 import widgets/dialog
 import widgets/toasts
-import ../../src/account
+import ../../src/account { Me }
 import ./sign_in { SignInAgain }
 
 // Goes around every screen.
@@ -33,21 +33,7 @@ pub view Shell(children: view()) in Layout {
   <div class="shell">
     <header>
       <a class="brand" href="/"><Icon name={icons.feather}/>"Lettering You Both Like"</a>
-      if @me.role is not :client {
-        <nav>
-          <a href="/couples" aria-current={current_if("couples")}>
-            <Icon name={icons.heart}/>"Couples"
-          </a>
-          <a href="/samples" aria-current={current_if("samples")}>
-            <Icon name={icons.book_open}/>"Sample book"
-          </a>
-          if @me.role is :admin {
-            <a href="/people" aria-current={current_if("people")}>
-              <Icon name={icons.users}/>"People"
-            </a>
-          }
-        </nav>
-      }
+      if @me.role is not :client { <Sections me={@me}/> }
       <div class="row end">
         <a class="account-link" href="/account" aria-label="Your account">
           <Avatar name={@me.name}/><span class="wide-only">{@me.name}</span>
@@ -57,6 +43,24 @@ pub view Shell(children: view()) in Layout {
     </header>
     <main class="flow">children()</main>
   </div>
+}
+
+// A client has only one screen, so only a calligrapher gets these.
+view Sections(me: Me) {
+  <nav>
+    <a href="/couples" aria-current={current_if("couples")}><Icon name={icons.heart}/>"Couples"</a>
+    <a href="/samples" aria-current={current_if("samples")}>
+      <Icon name={icons.book_open}/>"Sample book"
+    </a>
+    if me.has_review {
+      <a href="/review" aria-current={current_if("review")}>
+        <Icon name={icons.gem}/>"Your wedding"
+      </a>
+    }
+    if me.role is :admin {
+      <a href="/people" aria-current={current_if("people")}><Icon name={icons.users}/>"People"</a>
+    }
+  </nav>
 }
 
 fn current_if(section: Str) -> Literal? {
