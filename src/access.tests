@@ -1,25 +1,135 @@
+import calls { Edit, Seen }
 import server/access_test { Customer }
-import server/scenarios { anonymous }
+import server/scenarios { TestClient, anonymous }
 import server/two_worlds
+import ../share/lettering { Sample }
 import ./account { joined, signed_in }
+import ./couples { details_of }
+import ./handouts { classic, stocked_calligrapher, Wedding, wedding_of }
 import ./main { play }
 import ./people { invited }
+import ./review { say }
+import ./book
 
-// This fails if a user can see or change what's another's, or use what's only for staff. It finds
-// each export by itself, so keep it when you replace the example. If the app is meant to share
-// something, list that here.
-test "each route keeps users apart" with scenarios {
-  set_time_limit(5m)
-  access_test.run(play, set_up_users, [
-    :shared("/_calls/account/join"),
-    :shared("/_calls/reset/*"),
-  ])
+with scenarios
+
+// Anyone may use these without an account.
+const open_to_all: List<access_test.Exception> = [
+  :shared("/_calls/account/join"), :shared("/_calls/reset/*"),
+]
+
+const for_calligraphers: List<Text> = [
+  "/_calls/book/*", "/_calls/couples/*", "/_calls/handouts/*", "/_calls/overview/*",
+  "/_calls/settling/*",
+]
+
+// This finds each export by itself, and fails if one couple can see or change what's another's, or
+// use what's only for a calligrapher.
+test "each route keeps couples apart" {
+  set_time_limit(10m)
+  access_test.run(play, set_up_couple, open_to_all)
 }
 
-// The test above lets a `:shared` route send anything. This one plays a scene twice, changing only
-// a secret, and fails if any route then sends an outsider something different. Copy it for each
-// thing that your app hides, such as a private title or a bid.
-test "only an admin can tell what a member's email address is" with scenarios {
+fn set_up_couple(name: Str) -> Customer {
+  (signed_out, admin) = (joined("old-{name}"), signed_in("admin"))
+  expect signed_out.post("/_calls/sign_out", "").status() == 204
+  ((clerk, _), (leaver, leaver_id)) =
+    (invited("clerk-{name}", :calligrapher), invited("left-{name}", :calligrapher))
+  wedding = begin_review(clerk, name)
+  _ = begin_review(leaver, "former-{name}")
+  Customer {
+    people: [wedding.first, wedding.second],
+    staff: [copy admin, copy clerk],
+    staff_only: ["/_calls/people/*"] + for_calligraphers,
+    refused: [(signed_out, "/_calls/account/me"), (clerk, "/_calls/people/*")],
+    leavers: [(leaver, admin.new_call(Server.people.set_disabled(leaver_id, true)))],
+  }
+}
+
+// The test above lets staff see everything, so this one makes each calligrapher a customer.
+// Neither is an admin, so the routes for accounts are left to that test.
+test "each route keeps calligraphers apart" {
+  set_time_limit(10m)
+  access_test.run(play, set_up_studio, open_to_all + [:untested("/_calls/people/*")])
+}
+
+fn set_up_studio(name: Str) -> Customer {
+  (calligrapher, _) = invited("studio-{name}", :calligrapher)
+  wedding = begin_review(calligrapher, name)
+  id = calligrapher.send(Server.couples.add(details_of("waiting-{name}", "late-{name}")))
+  calligrapher.send(Server.couples.invite_again(id, "late-{name}@example.com"))
+  Customer { people: [wedding.first, calligrapher] }
+}
+
+// A review in which every export has something to do, and whose texts have `name` in them.
+fn begin_review(calligrapher: TestClient, name: Str) -> Wedding {
+  wedding = wedding_of(calligrapher, name, "partner-{name}")
+  calligrapher.send(Server.book.add_classics())
+  samples = [1, 2, 3].map(number => {
+    was = classic(number).value
+    calligrapher.send(Server.book.correct(number, Edit.of(was, Sample {
+      ..was,
+      name: "{name} {number}",
+    })))
+  })
+
+  for sample in samples {
+    calligrapher.send(Server.handouts.hand_over(wedding.id, Seen.of(sample)))
+  }
+
+  for client in [wedding.first, wedding.second] {
+    client.send(Server.review.mark(wedding.id, Seen.of(samples[0]), :yes))
+    client.send(Server.review.mark(wedding.id, Seen.of(samples[1]), :no))
+  }
+
+  wedding
+}
+
+// ## Secrets
+// Each of these plays a scene twice, changing only a secret, and fails if any route then sends an
+// outsider something different.
+
+test "another couple, another calligrapher and a visitor can't tell that a verdict was given" {
+  set_time_limit(10m)
+  two_worlds.run(play, worlds => {
+    cleo = stocked_calligrapher()
+    (ours, theirs) = (wedding_of(cleo, "Ann", "Ben"), wedding_of(cleo, "Cy", "Di"))
+    (dev, _) = invited("dev", :calligrapher)
+    ours.hand_over([1])
+    theirs.hand_over([1])
+    _ = worlds.secretly(
+      owner: ours.first,
+      outsiders: [theirs.first, dev, anonymous()],
+      () => ours.first.post_call(Server.review.mark(ours.id, classic(1), :yes)),
+    )
+
+    say(theirs.first, theirs.id, yes: [1])
+    expect say(theirs.first, ours.id, yes: [1]) fails _
+    expect dev.send(Server.couples.invite_again(ours.id, "ann@example.com")) fails _
+  })
+}
+
+test "a client can't tell what their partner said of a sample that they rejected" {
+  set_time_limit(10m)
+  two_worlds.run(
+    play,
+    worlds => {
+      wedding = wedding_of(stocked_calligrapher(), "Ann", "Ben")
+      (id, ann, ben) = (wedding.id, wedding.first, wedding.second)
+      wedding.hand_over([1])
+      say(ben, id, no: [1])
+      _ = worlds.secretly_either(
+        owner: ann,
+        outsiders: [ben],
+        () => ann.post_call(Server.review.mark(id, classic(1), :yes)),
+        () => ann.post_call(Server.review.mark(id, classic(1), :no)),
+      )
+    },
+    except: ["POST /_calls/review/mark"],
+  )  // If Ben changes to a yes, he's meant to be told.
+}
+
+test "only an admin can tell what the address of someone whom they invited is" {
   set_time_limit(5m)
   two_worlds.run(play, worlds => {
     (admin, (bo, _)) = (signed_in("admin"), invited("bo", :calligrapher))
@@ -29,24 +139,7 @@ test "only an admin can tell what a member's email address is" with scenarios {
       () => admin.post_call(Server.people.invite("Ann", "ann@example.com", :client)),
       () => admin.post_call(Server.people.invite("Ann", "amy@example.com", :client)),
     )
-  })
-}
 
-// This is called for each of two users, on one server. If the test can't make an export work, it
-// prints a line to add here, and a release waits for that.
-fn set_up_users(name: Str) -> Customer {
-  (user, signed_out, admin) = (joined(name), joined("old-{name}"), signed_in("admin"))
-  expect signed_out.post("/_calls/sign_out", "").status() == 204
-  ((clerk, _), (leaver, leaver_id)) =
-    (invited("clerk-{name}", :calligrapher), invited("left-{name}", :calligrapher))
-  Customer {
-    people: [user],
-    staff: [copy admin, copy clerk],  // They may see every user's data.
-    staff_only: [
-      "/_calls/people/*", "/_calls/book/*", "/_calls/couples/*", "/_calls/handouts/*",
-      "/_calls/overview/*", "/_calls/settling/*",
-    ],
-    refused: [(signed_out, "/_calls/account/me"), (clerk, "/_calls/people/*")],
-    leavers: [(leaver, admin.new_call(Server.people.set_disabled(leaver_id, true)))],
-  }
+    expect bo.send(Server.couples.invite_again("", "ann@example.com")) fails _
+  })
 }

@@ -125,3 +125,14 @@ test "an invitation that has expired can be sent again" with test_tabs {
       and e.message == "Ann has no invitation waiting."
   })
 }
+
+test "a couple is added once, even if the server crashes or its disk fails" {
+  play(() => {
+    cleo = signed_in("admin")
+    same_call = cleo.with_header("idempotency-key", "first-couple")
+    adding = Server.couples.add(details_of("Ann", "Ben"))
+    _ = simulate(() => same_call.post_call(adding))
+    _ = same_call.send(adding)
+    expect listed(cleo) == [details_of("Ann", "Ben")]
+  })
+}

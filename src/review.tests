@@ -1,6 +1,7 @@
 import calls { Edit }
+import tasks
 import test_tabs { css }
-import server/scenarios { TestClient, anonymous, becomes_true }
+import server/scenarios { TestClient, anonymous, becomes_true, kill, start, wait }
 import ./account { joined, signed_in }
 import ./couples { details_of }
 import ./handouts { classic, stocked_calligrapher, wedding_of }
@@ -96,6 +97,54 @@ test "removing a couple erases their verdicts, and nobody else's" {
   })
 }
 
+test "two people who mark the same samples at the same moment both keep their verdicts" {
+  play(() => {
+    wedding = wedding_of(stocked_calligrapher(), "Ann", "Ben")
+    wedding.hand_over([1, 2])
+    simulate(only: [], () => {
+      _ = tasks.map_index(4, i => {
+        if i < 2 {
+          say(wedding.first, wedding.id, yes: [i + 1])
+        } else {
+          say(wedding.second, wedding.id, no: [i - 1])
+        }
+      })
+    })
+
+    expect verdicts_of(wedding.first) == [:yes, :yes] and verdicts_of(wedding.second) == [:no, :no]
+  })
+}
+
+test "when a verdict races with taking its sample back, just one of them is saved" {
+  play(() => {
+    wedding = wedding_of(stocked_calligrapher(), "Ann", "Ben")
+    wedding.hand_over([1])
+    calls_at_once = [
+      (wedding.first, Server.review.mark(wedding.id, classic(1), :yes)),
+      (wedding.calligrapher, Server.handouts.take_back(wedding.id, 1)),
+    ]
+    simulate(only: [], () => {
+      statuses = tasks.map_index(2, i => calls_at_once[i].0.post_call(calls_at_once[i].1).status())
+      expect statuses == [200, 400] or statuses == [404, 200]
+      expect verdicts_of(wedding.first) == if statuses[0] == 200 { [some(Verdict.yes)] } else { [] }
+    })
+  })
+}
+
+test "verdicts last through a restart, and an old one that's sent again doesn't undo a newer" {
+  play(() => {
+    wedding = wedding_of(stocked_calligrapher(), "Ann", "Ben")
+    wedding.hand_over([1])
+    same_call = wedding.first.with_header("idempotency-key", "first-thought")
+    say(same_call, wedding.id, yes: [1])
+    say(wedding.first, wedding.id, no: [1])
+    kill()
+    start([])
+    say(same_call, wedding.id, yes: [1])
+    expect verdicts_of(wedding.first) == [:no]
+  })
+}
+
 // ## Through the page
 
 test "a client marks samples, and sees what's left and what their answers say" with test_tabs {
@@ -170,5 +219,39 @@ test "a calligrapher who is another's client gets only a client's view of that r
     expect tab.is_visible("Lettering for you & Ben")
     expect dev.send(Server.overview.report(id)) fails e
       and e.message == "Only your calligrapher can do that."
+  })
+}
+
+test "a verdict is saved though a message is lost, and isn't shown as saved when offline"
+    with test_tabs {
+  play(() => {
+    wedding = wedding_of(stocked_calligrapher(), "Ann", "Ben")
+    wedding.hand_over([1])
+    tab = wedding.first.open_tab("/")
+    tab.set_network(each(:lost_request(1), :lost_reply(1)))
+    tab.click("Yes to No. 1")
+    wait(45s)
+    expect tab.attribute("Yes to No. 1", "aria-pressed") == "true"
+
+    tab.set_network(:offline)
+    tab.click("No to No. 1")
+    wait(1m)
+    expect tab.has_text(css("body"), "The server can't be reached")
+    expect tab.attribute("No to No. 1", "aria-pressed") == "false"
+      and verdicts_of(wedding.first) == [:yes]
+  })
+}
+
+test "a client is told if a sample is taken back while their verdict is on its way" with test_tabs {
+  play(() => {
+    wedding = wedding_of(stocked_calligrapher(), "Ann", "Ben")
+    wedding.hand_over([1, 2])
+    tab = wedding.first.open_tab("/")
+    tab.set_network(:late_request(2s))
+    tab.click("Yes to No. 1")
+    wedding.calligrapher.send(Server.handouts.take_back(wedding.id, 1))
+    wait(5s)
+    expect tab.has_text(css("body"), "No. 1 has been taken back")
+    expect verdicts_of(wedding.first) == [none]
   })
 }
