@@ -24,7 +24,13 @@ h2 { font-size: 1.5rem; font-weight: 500 }
 
 /* The frame */
 .brand { font-family: var(--font-heading); font-size: 1.15rem; font-style: italic }
-.account-link { display: flex; align-items: center; gap: .5rem; color: inherit; text-decoration: none }
+.account-link {
+  display: flex;
+  align-items: center;
+  gap: .5rem;
+  color: inherit;
+  text-decoration: none;
+}
 .short-form { max-width: 28rem }
 
 /* Signing in */
@@ -79,7 +85,6 @@ fieldset[name=code] { display: contents }
   list-style: none;
 }
 .sample {
-  position: relative;
   scroll-margin-top: 5rem;
   display: flex;
   flex-direction: column;
@@ -89,11 +94,19 @@ fieldset[name=code] { display: contents }
   border-radius: var(--radius);
   background: var(--card);
 }
-.sample-body { display: flex; flex: 1; flex-direction: column; gap: .35rem; padding: .85rem 1rem 1rem }
-.sample-body h3 { font-size: 1.25rem; font-weight: 500; overflow-wrap: anywhere }
+.sample-body {
+  position: relative;
+  display: flex;
+  flex: 1;
+  flex-direction: column;
+  gap: .35rem;
+  padding: 1.1rem 1rem 1rem;
+}
+.sample-body h3 { margin: 0; font-size: 1.25rem; font-weight: 500; overflow-wrap: anywhere }
 .sample-body > footer { margin-top: auto; padding-top: .5rem }
+:is(.sample-body, .sample-line, .findings, .progress-note, .legend) p { margin-block: 0 }
 .sample-number { color: var(--primary-text); font-weight: 600; white-space: nowrap }
-.feature-line { color: var(--muted-foreground); font-size: .875rem }
+.feature-line { font-weight: 400; color: var(--muted-foreground); font-size: .875rem }
 .feature-line::first-letter { text-transform: uppercase }
 .retired .sketch { opacity: .45 }
 
@@ -118,28 +131,63 @@ fieldset[name=code] { display: contents }
   cursor: pointer;
 }
 .choices input { position: absolute; inset: 0; width: 100%; height: 100%; margin: 0; opacity: 0 }
-.choices label:has(:checked) { border-color: var(--primary); background: var(--primary); color: var(--primary-foreground) }
+.choices label:has(:checked) {
+  border-color: var(--primary);
+  background: var(--primary);
+  color: var(--primary-foreground);
+}
 .choices label:has(:focus-visible) { outline: 2px solid var(--ring); outline-offset: 2px }
-.swatch { flex: none; width: .7rem; height: .7rem; border-radius: 50%; box-shadow: 0 0 0 1px var(--paper) }
+.swatch {
+  flex: none;
+  width: .7rem;
+  height: .7rem;
+  border-radius: 50%;
+  box-shadow: 0 0 0 1px var(--paper);
+}
 
 /* Couples */
 .couple-dialog { width: 36rem }
-.contact-fields { display: grid; grid-template-columns: repeat(auto-fit, minmax(min(13rem, 100%), 1fr)); gap: .75rem 1rem }
-.couple-link { font-family: var(--font-heading); font-size: 1.15rem }
-.couples td { height: 3.5rem }
+.contact-fields {
+  display: grid;
+  grid-template-columns: repeat(auto-fit, minmax(min(13rem, 100%), 1fr));
+  gap: .75rem 1rem;
+}
+.couple-link { font: 500 1.15rem var(--font-heading) }
+@media (min-width: 48rem) { .couples td { height: 3.5rem } }
 .stage { display: flex; flex-wrap: wrap; align-items: center; gap: .25rem .75rem }
 .stage .sketch { width: 5rem; border-radius: 6px }
-.invitation { display: flex; align-items: center; justify-content: space-between; gap: 1rem; overflow-wrap: anywhere }
-.invitation button { flex: none }
+.invitation {
+  display: flex;
+  align-items: center;
+  justify-content: space-between;
+  gap: 1rem;
+  overflow-wrap: anywhere;
+}
+.invitation button { flex: none; background: var(--card) }
 
 /* Marking samples */
 .progress-note { display: grid; gap: .25rem }
+.progress-note p { max-width: none }
 .progress-note .row { --gap: .25rem .75rem }
 .sample.waiting { border: 1px dashed var(--primary-text) }
 .sample.match { border-color: var(--yes); box-shadow: 0 0 0 1px var(--yes) }
 .ribbon { display: flex; align-items: center; gap: .35rem; color: var(--yes); font-weight: 600 }
+.sample .ribbon {
+  position: absolute;
+  inset: -.7rem .75rem auto auto;
+  padding: .1rem .7rem;
+  border-radius: 999px;
+  background: var(--yes);
+  color: var(--background);
+  font-size: .8125rem;
+}
 .ribbon svg { fill: currentColor }
-.verdict-buttons { display: grid; grid-template-columns: 1fr 1fr auto; align-items: center; gap: .5rem }
+.verdict-buttons {
+  display: grid;
+  grid-template-columns: 1fr 1fr auto;
+  align-items: center;
+  gap: .5rem;
+}
 .verdict-buttons :is(.yes, .no) { min-height: 2.6rem }
 .verdict-buttons .yes[aria-pressed=true] { background: var(--yes); color: var(--background) }
 .verdict-buttons .no[aria-pressed=true] { background: var(--no); color: var(--background) }
@@ -147,15 +195,34 @@ fieldset[name=code] { display: contents }
 /* Findings */
 .findings { display: flex; flex-direction: column; gap: 1rem }
 .findings h3 { margin-bottom: .4rem }
-.findings h3, .caption { color: var(--muted-foreground); font: 600 .75rem var(--font-sans); letter-spacing: .06em; text-transform: uppercase }
+.findings h3, .caption {
+  color: var(--muted-foreground);
+  font: 600 .75rem var(--font-sans);
+  letter-spacing: .06em;
+  text-transform: uppercase;
+}
 .findings ul { display: grid; gap: .4rem; margin: 0; padding: 0; list-style: none }
 .findings li { margin: 0 }
 .dislikes li { display: flex; flex-wrap: wrap; align-items: baseline; gap: 0 .75rem }
 .dislikes strong { color: var(--no); font: 500 1.35rem var(--font-heading) }
 .dislikes strong::first-letter { text-transform: uppercase }
 .dislikes span { color: var(--muted-foreground) }
-mark { padding: 0 .25em; border-radius: 4px; background: var(--puzzle-tint); color: var(--puzzle); font-weight: 600 }
-.feature-map { display: grid; grid-template-columns: auto 1fr; align-items: baseline; gap: .45rem .9rem; margin: auto 0 0; padding-top: 1rem; border-top: 1px solid var(--border) }
+mark {
+  padding: 0 .25em;
+  border-radius: 4px;
+  background: var(--puzzle-tint);
+  color: var(--puzzle);
+  font-weight: 600;
+}
+.feature-map {
+  display: grid;
+  grid-template-columns: auto 1fr;
+  align-items: baseline;
+  gap: .45rem .9rem;
+  margin: auto 0 0;
+  padding-top: 1rem;
+  border-top: 1px solid var(--border);
+}
 .feature-map dt { color: var(--muted-foreground); font-weight: 400 }
 .feature-map dd { display: flex; flex-wrap: wrap; gap: .3rem; margin: 0 }
 .tag {
@@ -167,22 +234,46 @@ mark { padding: 0 .25em; border-radius: 4px; background: var(--puzzle-tint); col
   font-size: .8125rem;
   white-space: nowrap;
 }
-.tag svg { display: inline; width: .85rem; height: .85rem; margin-inline-end: .2rem; vertical-align: -.15rem }
+.tag svg {
+  display: inline;
+  width: .85rem;
+  height: .85rem;
+  margin-inline-end: .2rem;
+  vertical-align: -.15rem;
+}
 .tag-cleared { background: var(--yes-tint); color: var(--yes) }
 .tag-disliked { background: var(--no); color: var(--background) }
 .tag-doubted { background: var(--doubt-tint); color: var(--doubt) }
 .tag-unknown { border: 1px dashed var(--border); color: var(--muted-foreground) }
-.legend { display: flex; flex-wrap: wrap; gap: .4rem 1.5rem; color: var(--muted-foreground); font-size: .8125rem }
+.own-findings { padding-top: 1.5rem; border-top: 1px solid var(--border) }
+.legend {
+  display: flex;
+  flex-wrap: wrap;
+  gap: .4rem 1.5rem;
+  color: var(--muted-foreground);
+  font-size: .8125rem;
+}
 
 /* A couple's report */
-.tastes { display: grid; grid-template-columns: repeat(auto-fit, minmax(min(22rem, 100%), 1fr)); gap: 1.25rem }
+.tastes {
+  display: grid;
+  grid-template-columns: repeat(auto-fit, minmax(min(22rem, 100%), 1fr));
+  gap: 1.25rem;
+}
 .taste { display: flex; flex-direction: column; gap: 1rem; margin: 0 }
-.taste > header { display: flex; flex-wrap: wrap; align-items: center; gap: .25rem .75rem }
+.taste > header {
+  display: flex;
+  flex-wrap: wrap;
+  align-items: center;
+  gap: .25rem .75rem;
+  margin: 0;
+}
 .taste > header h2 { margin-inline-end: auto; overflow-wrap: anywhere }
 .taste .findings { flex: 1 }
 .sample-line { display: flex; align-items: center; gap: .9rem; text-align: start }
 .sample-line .sketch { flex: none; width: 7.5rem; border-radius: 6px }
 .sample-title { font: 500 1.1rem var(--font-heading) }
+.handed td { padding-block: .5rem }
 .verdict-cell { display: grid; justify-items: start; gap: .1rem }
 .verdict-cell b { display: flex; align-items: center; gap: .25rem }
 .verdict-cell small { color: var(--muted-foreground) }
@@ -199,7 +290,8 @@ mark { padding: 0 .25em; border-radius: 4px; background: var(--puzzle-tint); col
   background: var(--card);
 }
 .spotlight > .sketch { height: 100%; padding: 1rem }
-.spotlight-body { display: grid; align-content: center; gap: .75rem; padding: 1.5rem }
+.spotlight-body { display: grid; align-content: center; gap: 1rem; padding: 1.5rem }
+.spotlight-body > * { margin-block: 0 }
 .spotlight-body h2 { margin-top: -.5rem; font-size: 1.75rem; overflow-wrap: anywhere }
 .spotlight .feature-map { padding: 0; border: 0 }
 .spotlight .row { --gap: .5rem 1rem }
@@ -211,8 +303,23 @@ mark { padding: 0 .25em; border-radius: 4px; background: var(--puzzle-tint); col
 }
 
 /* Samples that both like */
-.matches { display: flex; flex-wrap: wrap; align-items: center; gap: .75rem 2rem; padding: .85rem 1.25rem; border-radius: calc(var(--radius) * 1.5); background: var(--yes-tint) }
-.matches h2 { font-size: 1.25rem }
+.matches {
+  display: flex;
+  flex-wrap: wrap;
+  align-items: center;
+  gap: .75rem 2rem;
+  padding: .85rem 1.25rem;
+  border-radius: calc(var(--radius) * 1.5);
+  background: var(--yes-tint);
+}
+.matches h2 { margin: 0; font-size: 1.25rem }
 .matches ul { display: grid; flex: 1 1 24rem; gap: .6rem; margin: 0; padding: 0; list-style: none }
-.matches li { display: flex; flex-wrap: wrap; align-items: center; justify-content: space-between; gap: .5rem 1rem; margin: 0 }
+.matches li {
+  display: flex;
+  flex-wrap: wrap;
+  align-items: center;
+  justify-content: space-between;
+  gap: .5rem 1rem;
+  margin: 0;
+}
 .matches button { background: var(--yes); color: var(--background) }

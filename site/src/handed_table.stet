@@ -9,19 +9,26 @@ import ../../src/taste { Taste }
 import ./sample_card { SampleLine }
 import ./taste_view
 
-data Row { sample: Sample, first: Verdict?, second: Verdict? }
+// The table would set a column of numbers to the right, so it sorts by `order`, which is text.
+data Row { order: Text, sample: Sample, first: Verdict?, second: Verdict? }
 
 Row is fields.Fields
 
 pub view HandedTable(report: Report) {
-  live rows = report.handed.map(it => Row { sample: it.sample, first: it.first, second: it.second })
+  live rows = report.handed.map(it => Row {
+    order: it.sample.number.zero_pad(3),
+    sample: it.sample,
+    first: it.first,
+    second: it.second,
+  })
+
   live columns = [
-    data_table.column("sample.number", "Sample", cell_class: "wrap"),
+    data_table.column("order", "Sample", cell_class: "wrap"),
     data_table.column("first", report.details.first.name, cell_class: "wrap"),
     data_table.column("second", report.details.second.name, cell_class: "wrap"),
     data_table.actions_column("Take back"),
   ]
-  live table = data_table.table(@rows, row => "{row.sample.number}", @columns)
+  live table = data_table.table(@rows, row => row.order, @columns)
 
   <data_table.Table
     table={@table}

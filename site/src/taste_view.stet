@@ -55,20 +55,23 @@ view OpenRejections(person: Taste) {
   live rejections = person.rejections.filter(it => it.reason is not :blamed(_))
 
   if not @rejections.is_empty() {
-    <ul class="open-rejections">
-      for rejection in @rejections {
-        <li>
-          <b>"No. {rejection.number}"</b>
-          if rejection.reason is :undecided(suspects) {
-            " could be down to {either_phrase(suspects)}."
-          } else {
-            " is "
-            <mark>"unexplained"</mark>
-            ": each of its features is in a sample that got a yes."
-          }
-        </li>
-      }
-    </ul>
+    <div>
+      <h3>"Other rejections"</h3>
+      <ul class="open-rejections">
+        for rejection in @rejections {
+          <li>
+            <b>"No. {rejection.number}"</b>
+            if rejection.reason is :undecided(suspects) {
+              " could be down to {either_phrase(suspects)}."
+            } else {
+              " is "
+              <mark>"unexplained"</mark>
+              ": each of its features is in a sample that got a yes."
+            }
+          </li>
+        }
+      </ul>
+    </div>
   }
 }
 
