@@ -77,6 +77,17 @@ test "only their own calligrapher can list, change or remove a couple" {
   })
 }
 
+test "an admin can't leave half a couple without an account by deleting their invitation" {
+  play(() => {
+    cleo = signed_in("admin")
+    id = cleo.send(Server.couples.add(details_of("Ann", "Ben")))
+    ben = cleo.send(Server.people.list()).first_where(it => it.name == "Ben") else never
+    expect cleo.send(Server.people.withdraw(ben.id)) fails e and e.message.contains("in a couple")
+    cleo.send(Server.couples.remove(id, Seen.of(details_of("Ann", "Ben"))))
+    cleo.send(Server.people.withdraw(ben.id))
+  })
+}
+
 // ## Through the page
 
 test "a calligrapher adds a couple, corrects an address and removes them" with test_tabs {
