@@ -4,11 +4,13 @@ import server/scenarios { TestClient, anonymous }
 import server/two_worlds
 import ../share/lettering { Sample }
 import ./account { joined, signed_in }
+import ./classics
 import ./couples { details_of }
 import ./handouts { classic, stocked_calligrapher, Wedding, wedding_of }
 import ./main { play }
 import ./people { invited }
 import ./review { say }
+import ./settling
 import ./book
 
 with scenarios
@@ -58,6 +60,9 @@ fn set_up_studio(name: Str) -> Customer {
   wedding = begin_review(calligrapher, name)
   id = calligrapher.send(Server.couples.add(details_of("waiting-{name}", "late-{name}")))
   calligrapher.send(Server.couples.invite_again(id, "late-{name}@example.com"))
+  first_sample = calligrapher.send(Server.book.list())[0].sample
+  calligrapher.send(Server.settling.settle(wedding.id, Seen.of(first_sample)))
+  calligrapher.send(Server.settling.reopen(wedding.id, 1))
   Customer { people: [wedding.first, calligrapher] }
 }
 
@@ -65,17 +70,18 @@ fn set_up_studio(name: Str) -> Customer {
 fn begin_review(calligrapher: TestClient, name: Str) -> Wedding {
   wedding = wedding_of(calligrapher, name, "partner-{name}")
   calligrapher.send(Server.book.add_classics())
-  samples = [1, 2, 3].map(number => {
-    was = classic(number).value
+
+  // If two books had the very same sample, using one's own would look like using the other's.
+  samples = classics.samples.map(was => {
+    number = was.number
     calligrapher.send(Server.book.correct(number, Edit.of(was, Sample {
       ..was,
       name: "{name} {number}",
     })))
   })
 
-  for sample in samples {
-    calligrapher.send(Server.handouts.hand_over(wedding.id, Seen.of(sample)))
-  }
+  calligrapher.send(Server.handouts.hand_over_several(wedding.id, [1, 2]))
+  calligrapher.send(Server.handouts.hand_over(wedding.id, Seen.of(samples[2])))
 
   for client in [wedding.first, wedding.second] {
     client.send(Server.review.mark(wedding.id, Seen.of(samples[0]), :yes))

@@ -1,4 +1,4 @@
-import test_tabs { css }
+import test_tabs { css, role }
 import server/scenarios { TestClient, anonymous, checkpoint }
 import ./account { mailed_code, signed_in }
 import ./book
@@ -104,5 +104,26 @@ test "a sample can't be deleted until no couple holds it" with test_tabs {
 
     cleo.send(Server.couples.remove(ours.id, Seen.of(details_of("Ann", "Ben"))))
     cleo.send(Server.book.delete(classic(2)))
+  })
+}
+
+test "several samples are handed over together, or not at all" with test_tabs {
+  play(() => {
+    cleo = stocked_calligrapher()
+    wedding = wedding_of(cleo, "Ann", "Ben")
+    tab = cleo.open_tab("/couples/{wedding.id}")
+    tab.click("Hand over several")
+    tab.click("Hand them over")
+    expect tab.has_text(css("dialog"), "Pick at least one sample.")
+    for typed in ["2", "garden"] {
+      tab.type("Samples to hand over", typed)
+      tab.press("enter")
+    }
+
+    tab.click("Hand them over")
+    expect wedding.held() == [2, 5] and tab.count(role(:dialog)) == 0
+    expect cleo.send(Server.handouts.hand_over_several(wedding.id, [1, 5])) fails e
+      and e.message == "They already have No. 5."
+    expect wedding.held() == [2, 5]
   })
 }

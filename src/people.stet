@@ -73,7 +73,9 @@ Invitation is backend.Change {
 export mutation withdraw(staff: Staff, edit db: State, edit tx: Tx, id: Text) {
   access.check_is_admin(staff)
   if db.couples.count_by(it => it.client, id) > 0 {
-    fail calls.invalid("They're in a couple, so their calligrapher has to remove or replace them first.")
+    fail calls.invalid(
+      "They're in a couple, so their calligrapher has to remove or replace them first."
+    )
   }
 
   members.withdraw_invitation(edit tx, id, members.as_staff(staff), database)

@@ -9,7 +9,7 @@ import widgets/toasts
 import ../../src/couples { Contact, Details }
 import ./couple_forms { EditCoupleDialog }
 
-pub view CoupleHeader(id: Str, details: Details) {
+pub view CoupleHeader(id: Str, details: Details, children: view()) {
   live names = "{details.first.name} & {details.second.name}"
   live decision = calls.deciding_on(details)
   var is_editing = false
@@ -35,6 +35,7 @@ pub view CoupleHeader(id: Str, details: Details) {
       <h1>{@names}</h1>
       if details.wedding is some(day) { <p>"Wedding on {locale.date(day, :long)}"</p> }
     </hgroup>
+    children()
     <menus.Menu class="ghost icon" aria-label="Change this couple">
       view label() { <Icon name={icons.ellipsis}/> }
       <menus.MenuItem on.click={@is_editing = true}>"Edit their details"</menus.MenuItem>

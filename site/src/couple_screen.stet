@@ -7,6 +7,7 @@ import ../../src/overview { Report }
 import ../../src/settling
 import ../../src/taste { Taste }
 import ./couple_header { CoupleHeader, Invitation }
+import ./hand_several { HandSeveralDialog }
 import ./handed_table { HandedTable }
 import ./layout { Shell }
 import ./matches { Chosen, Matches }
@@ -19,8 +20,16 @@ type Pile = unseen | ruled_out | handed
 view CoupleScreen(id: Text, edit pile: Pile = :unseen) at "/couples/{id}" in Shell {
   live report = await Server.overview.report(id)
   live invitees = await Server.couples.invitees(id)
+  var is_handing = false
 
-  <CoupleHeader id={id} details={@report.details}/>
+  <CoupleHeader id={id} details={@report.details}>
+    if @report.chosen is none {
+      <button on.click={@is_handing = true}>"Hand over several"</button>
+    }
+  </CoupleHeader>
+  if @is_handing {
+    <HandSeveralDialog report={@report} on.close={@is_handing = false}/>
+  }
   for invitee in @invitees key invitee.email { <Invitation id={id} invitee={invitee}/> }
   if @report.chosen is some(sample) {
     <Chosen sample={sample}>
