@@ -12,6 +12,7 @@ import ./people { invited }
 import ./review { say }
 import ./settling
 import ./book
+import ./invitations
 
 with scenarios
 
@@ -21,8 +22,8 @@ const open_to_all: List<access_test.Exception> = [
 ]
 
 const for_calligraphers: List<Text> = [
-  "/_calls/book/*", "/_calls/couples/*", "/_calls/handouts/*", "/_calls/overview/*",
-  "/_calls/settling/*",
+  "/_calls/book/*", "/_calls/couples/*", "/_calls/handouts/*", "/_calls/invitations/*",
+  "/_calls/overview/*", "/_calls/settling/*",
 ]
 
 // This finds each export by itself, and fails if one couple can see or change what's another's, or
@@ -59,7 +60,7 @@ fn set_up_studio(name: Str) -> Customer {
   (calligrapher, _) = invited("studio-{name}", :calligrapher)
   wedding = begin_review(calligrapher, name)
   id = calligrapher.send(Server.couples.add(details_of("waiting-{name}", "late-{name}")))
-  calligrapher.send(Server.couples.invite_again(id, "late-{name}@example.com"))
+  calligrapher.send(Server.invitations.send_again(id, "late-{name}@example.com"))
   first_sample = calligrapher.send(Server.book.list())[0].sample
   calligrapher.send(Server.settling.settle(wedding.id, Seen.of(first_sample)))
   calligrapher.send(Server.settling.reopen(wedding.id, 1))
@@ -111,7 +112,7 @@ test "another couple, another calligrapher and a visitor can't tell that a verdi
 
     say(theirs.first, theirs.id, yes: [1])
     expect say(theirs.first, ours.id, yes: [1]) fails _
-    expect dev.send(Server.couples.invite_again(ours.id, "ann@example.com")) fails _
+    expect dev.send(Server.invitations.send_again(ours.id, "ann@example.com")) fails _
   })
 }
 
@@ -146,6 +147,6 @@ test "only an admin can tell what the address of someone whom they invited is" {
       () => admin.post_call(Server.people.invite("Ann", "amy@example.com", :client)),
     )
 
-    expect bo.send(Server.couples.invite_again("", "ann@example.com")) fails _
+    expect bo.send(Server.invitations.send_again("", "ann@example.com")) fails _
   })
 }

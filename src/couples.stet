@@ -1,19 +1,13 @@
-// A calligrapher's couples: who they are, and how they get their accounts.
+// Adding, changing and removing a calligrapher's couples.
 import calls { Edit, Seen }
-import email
 import time
 import server/backend { After, Staff, Tx }
-import server/members
-import server/password_reset
 import ./access
-import ./account { UserName }
 import ./account_mail
-import ./state { Client, Couple, database, State }
+import ./invitations { client_for, Contact }
+import ./state { Client, Couple, State }
 
-pub data Contact { name: UserName, email: Text }
 pub data Details { first: Contact, second: Contact, wedding: time.Date? }
-
-fn Contact.of(client: Client) -> Contact { Contact { name: client.name, email: client.email } }
 
 pub fn Details.of(couple: Couple) -> Details {
   Details {
@@ -83,32 +77,6 @@ export mutation remove(calligrapher: Staff, edit db: State, id: Text, seen: Seen
   db.couples.remove(id)
 }
 
-// The clients who haven't chosen a password yet.
-export query invitees(calligrapher: Staff, id: Text) -> List<Contact> {
-  couple = access.as_calligrapher(database.state(), calligrapher, id).couple
-  couple.clients()
-    .filter(client => database.members().get(client.id)?.invited == true)
-    .map(Contact.of)
-}
-
-// This ends the link that they were sent before.
-export mutation invite_again(
-  calligrapher: Staff,
-  edit db: State,
-  edit tx: Tx,
-  id: Text,
-  address: Text,
-) {
-  couple = access.as_calligrapher(db, calligrapher, id).couple
-  client = couple.clients().first_where(it => it.email == address)
-    else fail calls.not_found("That's no longer the address of either of them.")
-  if tx.members.get(client.id)?.invited != true {
-    fail calls.invalid("{client.name} has no invitation waiting.")
-  }
-
-  _ = password_reset.invite(edit tx, address, members.as_staff(calligrapher), database)
-}
-
 fn check_people(calligrapher: Staff, first: Client, second: Client) {
   if first.id == second.id {
     fail calls.invalid(
@@ -143,30 +111,4 @@ fn changed_client(
 ) -> Client {
   if contact.email == saved.email { return Client { ..saved, name: contact.name } }
   client_for(calligrapher, edit db, edit tx, contact, field)
-}
-
-// Finds the account that has this address, or else adds one and mails them an invitation.
-fn client_for(
-  calligrapher: Staff,
-  edit db: State,
-  edit tx: Tx,
-  contact: Contact,
-  field: Str,
-) -> Client {
-  address = contact.email.trim()
-  if tx.members.by_name(address) is some(member) {
-    if member.disabled {
-      fail calls.invalid("That address's account is disabled.", field: field)
-    }
-
-    return Client { id: member.id, name: contact.name, email: member.name }
-  }
-
-  if email.Email.read(address) is none {
-    fail calls.invalid("Enter an email address.", field: field)
-  }
-
-  invitee = password_reset.invite(edit tx, address, members.as_staff(calligrapher), database)
-  db.names.put(invitee.id, contact.name)
-  Client { id: invitee.id, name: contact.name, email: invitee.name }
 }

@@ -132,7 +132,7 @@ test "an invitation that has expired can be sent again" with test_tabs {
     tab.click("Invite Ann again")
     anonymous().send(Server.reset.set_password(mailed_code("ann", since), "a-password"))
     expect becomes_true(10s, () => tab.count(css(".invitation")) == 0)
-    expect cleo.send(Server.couples.invite_again(id, "ann@example.com")) fails e
+    expect cleo.send(Server.invitations.send_again(id, "ann@example.com")) fails e
       and e.message == "Ann has no invitation waiting."
   })
 }

@@ -2,7 +2,8 @@
 import editing { Draft }
 import router
 import widgets/dialog
-import ../../src/couples { Contact, Details }
+import ../../src/couples { Details }
+import ../../src/invitations { Contact }
 import ./layout { Field }
 
 pub view NewCoupleDialog(on.close) {

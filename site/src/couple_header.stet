@@ -6,7 +6,8 @@ import router
 import widgets/dialog
 import widgets/menus
 import widgets/toasts
-import ../../src/couples { Contact, Details }
+import ../../src/couples { Details }
+import ../../src/invitations { Contact }
 import ./couple_forms { EditCoupleDialog }
 
 pub view CoupleHeader(id: Str, details: Details, children: view()) {
@@ -54,7 +55,7 @@ pub view Invitation(id: Str, invitee: Contact) {
       class="small"
       aria-label="Invite {invitee.name} again"
       on.click={
-        await Server.couples.invite_again(id, invitee.email)
+        await Server.invitations.send_again(id, invitee.email)
         toasts.show("A new link is on its way.", kind: :success)
       }
     >

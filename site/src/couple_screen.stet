@@ -2,7 +2,7 @@
 import avatar { Avatar }
 import widgets/tabs
 import ../../share/lettering { Verdict }
-import ../../src/couples
+import ../../src/invitations
 import ../../src/overview { Report }
 import ../../src/settling
 import ../../src/taste { Taste }
@@ -19,7 +19,7 @@ type Pile = unseen | ruled_out | handed
 
 view CoupleScreen(id: Text, edit pile: Pile = :unseen) at "/couples/{id}" in Shell {
   live report = await Server.overview.report(id)
-  live invitees = await Server.couples.invitees(id)
+  live invitees = await Server.invitations.waiting(id)
   var is_handing = false
 
   <CoupleHeader id={id} details={@report.details}>

@@ -1,0 +1,65 @@
+// How a couple's two clients get their accounts.
+import calls
+import email
+import server/backend { Staff, Tx }
+import server/members
+import server/password_reset
+import ./access
+import ./account { UserName }
+import ./state { Client, database, State }
+
+pub data Contact { name: UserName, email: Text }
+
+pub fn Contact.of(client: Client) -> Contact { Contact { name: client.name, email: client.email } }
+
+// Finds the account that has this address, or else adds one and mails them an invitation.
+pub fn client_for(
+  calligrapher: Staff,
+  edit db: State,
+  edit tx: Tx,
+  contact: Contact,
+  field: Str,
+) -> Client {
+  address = contact.email.trim()
+  if tx.members.by_name(address) is some(member) {
+    if member.disabled {
+      fail calls.invalid("That address's account is disabled.", field: field)
+    }
+
+    return Client { id: member.id, name: contact.name, email: member.name }
+  }
+
+  if email.Email.read(address) is none {
+    fail calls.invalid("Enter an email address.", field: field)
+  }
+
+  invitee = password_reset.invite(edit tx, address, members.as_staff(calligrapher), database)
+  db.names.put(invitee.id, contact.name)
+  Client { id: invitee.id, name: contact.name, email: invitee.name }
+}
+
+// The clients who haven't chosen a password yet.
+export query waiting(calligrapher: Staff, id: Text) -> List<Contact> {
+  couple = access.as_calligrapher(database.state(), calligrapher, id).couple
+  couple.clients()
+    .filter(client => database.members().get(client.id)?.invited == true)
+    .map(Contact.of)
+}
+
+// This ends the link that they were sent before.
+export mutation send_again(
+  calligrapher: Staff,
+  edit db: State,
+  edit tx: Tx,
+  id: Text,
+  address: Text,
+) {
+  couple = access.as_calligrapher(db, calligrapher, id).couple
+  client = couple.clients().first_where(it => it.email == address)
+    else fail calls.not_found("That's no longer the address of either of them.")
+  if tx.members.get(client.id)?.invited != true {
+    fail calls.invalid("{client.name} has no invitation waiting.")
+  }
+
+  _ = password_reset.invite(edit tx, address, members.as_staff(calligrapher), database)
+}
