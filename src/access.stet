@@ -1,5 +1,6 @@
 // Who may see and do what. Queries and mutations get their rows from these functions, and don't
-// test the user themselves.
+// test the user themselves. An export that takes `Staff` is only for calligraphers. If it's a
+// mutation, it passes `tx.user_id` here, since that's who the proofs of the rules know it's for.
 import calls
 import server/backend { Staff, User }
 import server/private_rows { Reader }
@@ -15,12 +16,12 @@ pub fn check_is_admin(staff: Staff) {
 // ## Samples
 
 // A calligrapher's own samples, in the order of their numbers.
-pub fn book(db: State, calligrapher: Staff) -> List<(SampleNumber, SavedSample)> {
-  db.samples.all().under(calligrapher.id).map(row => (row.key().1, row.value()))
+pub fn book(db: State, calligrapher_id: Str) -> List<(SampleNumber, SavedSample)> {
+  db.samples.all().under(calligrapher_id).map(row => (row.key().1, row.value()))
 }
 
-pub fn sample(db: State, calligrapher: Staff, number: SampleNumber) -> SavedSample {
-  db.samples.get((calligrapher.id, number))
+pub fn sample(db: State, calligrapher_id: Str, number: SampleNumber) -> SavedSample {
+  db.samples.get((calligrapher_id, number))
     else fail calls.not_found("Your book has no No. {number}.")
 }
 
@@ -58,8 +59,8 @@ pub fn viewer_for(db: State, user_id: Str, couple_id: Str) -> Viewer {
   Viewer { id: user_id, couple_id, couple, reader: private_rows.read_as(couple_id) }
 }
 
-pub fn as_calligrapher(db: State, calligrapher: Staff, couple_id: Str) -> Viewer {
-  viewer = viewer_for(db, calligrapher.id, couple_id)
+pub fn as_calligrapher(db: State, user_id: Str, couple_id: Str) -> Viewer {
+  viewer = viewer_for(db, user_id, couple_id)
   if viewer.id != viewer.couple.calligrapher_id {
     fail calls.forbidden("Only your calligrapher can do that.")
   }
@@ -78,7 +79,7 @@ pub fn as_client(db: State, user: User, couple_id: Str) -> Viewer {
 
 pub fn couples_of(db: State, calligrapher: Staff) -> List<Viewer> {
   ids = db.couples.all_with_key(it => it.calligrapher, calligrapher.id).keys()
-  ids.map(id => as_calligrapher(db, calligrapher, id))
+  ids.map(id => as_calligrapher(db, calligrapher.id, id))
 }
 
 pub fn reviews_of(db: State, user: User) -> List<Viewer> {

@@ -1,6 +1,6 @@
 // A calligrapher's book of numbered samples, which all of their couples are shown from.
 import calls { Edit, Seen }
-import server/backend { Staff }
+import server/backend { Staff, Tx }
 import ../share/lettering { Sample, SampleNumber }
 import ./access
 import ./classics
@@ -9,7 +9,7 @@ import ./state { SavedSample, State }
 pub data BookEntry { sample: Sample, is_retired: Bool, holder_count: Int }
 
 export query list(calligrapher: Staff, db: State) -> List<BookEntry> {
-  access.book(db, calligrapher).map(((number, saved)) => {
+  access.book(db, calligrapher.id).map(((number, saved)) => {
     BookEntry {
       sample: saved.numbered(number),
       is_retired: saved.is_retired,
@@ -18,22 +18,22 @@ export query list(calligrapher: Staff, db: State) -> List<BookEntry> {
   })
 }
 
-export mutation add(calligrapher: Staff, edit db: State, sample: Sample) {
+export mutation add(_: Staff, edit db: State, edit tx: Tx, sample: Sample) {
   Sample { number, name, style } = sample
-  if db.samples.has((calligrapher.id, number)) {
+  if db.samples.has((tx.user_id, number)) {
     fail calls.invalid("You already have a No. {number}.", field: "number")
   }
 
-  db.samples.insert((calligrapher.id, number), SavedSample { name, style })
+  db.samples.insert((tx.user_id, number), SavedSample { name, style })
 }
 
-export mutation add_classics(calligrapher: Staff, edit db: State) {
-  if not access.book(db, calligrapher).is_empty() {
+export mutation add_classics(_: Staff, edit db: State, edit tx: Tx) {
+  if not access.book(db, tx.user_id).is_empty() {
     fail calls.invalid("The classics can only be added to an empty book.")
   }
 
   for sample in classics.samples {
-    db.samples.put((calligrapher.id, sample.number), SavedSample {
+    db.samples.put((tx.user_id, sample.number), SavedSample {
       name: sample.name,
       style: sample.style,
     })
@@ -42,33 +42,35 @@ export mutation add_classics(calligrapher: Staff, edit db: State) {
 
 // A sample keeps its number, since that's written on the paper.
 export mutation correct(
-  calligrapher: Staff,
+  _: Staff,
   edit db: State,
+  edit tx: Tx,
   number: SampleNumber,
   change: Edit<Sample>,
 ) -> Sample {
-  saved = access.sample(db, calligrapher, number)
+  saved = access.sample(db, tx.user_id, number)
   Sample { name, style, .. } = change.over(saved.numbered(number))
-  db.samples.put((calligrapher.id, number), SavedSample { ..saved, name, style })
+  db.samples.put((tx.user_id, number), SavedSample { ..saved, name, style })
   Sample { number, name, style }
 }
 
 export mutation set_retired(
-  calligrapher: Staff,
+  _: Staff,
   edit db: State,
+  edit tx: Tx,
   number: SampleNumber,
   is_retired: Bool,
 ) {
-  saved = access.sample(db, calligrapher, number)
-  db.samples.put((calligrapher.id, number), SavedSample { ..saved, is_retired })
+  saved = access.sample(db, tx.user_id, number)
+  db.samples.put((tx.user_id, number), SavedSample { ..saved, is_retired })
 }
 
-export mutation delete(calligrapher: Staff, edit db: State, seen: Seen<Sample>) {
+export mutation delete(_: Staff, edit db: State, edit tx: Tx, seen: Seen<Sample>) {
   number = seen.value.number
-  seen.check_unchanged(access.sample(db, calligrapher, number).numbered(number))
-  if db.holder_count(calligrapher.id, number) > 0 {
+  seen.check_unchanged(access.sample(db, tx.user_id, number).numbered(number))
+  if db.holder_count(tx.user_id, number) > 0 {
     fail calls.invalid("A couple has been handed No. {number}, so retire it instead.")
   }
 
-  db.samples.remove((calligrapher.id, number))
+  db.samples.remove((tx.user_id, number))
 }

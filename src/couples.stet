@@ -33,7 +33,7 @@ NewCouple is backend.Change {
     check_people(calligrapher, first, second)
     id = tx.new_id()
     db.couples.insert(id, Couple {
-      calligrapher_id: calligrapher.id,
+      calligrapher_id: tx.user_id,
       first,
       second,
       wedding: @details.wedding,
@@ -50,7 +50,7 @@ export mutation update(
   id: Text,
   change: Edit<Details>,
 ) -> Details {
-  saved = access.as_calligrapher(db, calligrapher, id).couple
+  saved = access.as_calligrapher(db, tx.user_id, id).couple
   details = change.over(Details.of(saved))
   first =
     changed_client(calligrapher, edit db, edit tx, saved.first, details.first, field: "first.email")
@@ -70,8 +70,8 @@ export mutation update(
   Details.of(couple)
 }
 
-export mutation remove(calligrapher: Staff, edit db: State, id: Text, seen: Seen<Details>) {
-  seen.check_unchanged(Details.of(access.as_calligrapher(db, calligrapher, id).couple))
+export mutation remove(_: Staff, edit db: State, edit tx: Tx, id: Text, seen: Seen<Details>) {
+  seen.check_unchanged(Details.of(access.as_calligrapher(db, tx.user_id, id).couple))
   _ = db.verdicts.remove_range(:under(id))
   _ = db.handouts.remove_range(:under(id))
   db.couples.remove(id)

@@ -1,22 +1,23 @@
 // Handing a couple a sample, and taking one back.
 import calls { Seen }
-import server/backend { Staff }
+import server/backend { Staff, Tx }
 import ../share/lettering { Sample, SampleNumber }
 import ./access
 import ./settling
 import ./state { Handout, State }
 
 // The calligrapher chose by the sample's features, so this is refused if those have been corrected.
-export mutation hand_over(calligrapher: Staff, edit db: State, id: Text, seen: Seen<Sample>) {
+export mutation hand_over(_: Staff, edit db: State, edit tx: Tx, id: Text, seen: Seen<Sample>) {
   number = seen.value.number
-  seen.check_unchanged(access.sample(db, calligrapher, number).numbered(number))
-  add_handout(calligrapher, edit db, id, number)
+  seen.check_unchanged(access.sample(db, tx.user_id, number).numbered(number))
+  add_handouts(edit db, tx.user_id, id, [number])
 }
 
 // These go by the numbers on the paper. If any is refused, none is handed over.
 export mutation hand_over_several(
-  calligrapher: Staff,
+  _: Staff,
   edit db: State,
+  edit tx: Tx,
   id: Text,
   numbers: List<SampleNumber>,
 ) {
@@ -24,21 +25,34 @@ export mutation hand_over_several(
     fail calls.invalid("Pick at least one sample.", field: "numbers")
   }
 
-  for number in numbers { add_handout(calligrapher, edit db, id, number) }
+  add_handouts(edit db, tx.user_id, id, numbers)
 }
 
-fn add_handout(calligrapher: Staff, edit db: State, couple_id: Str, number: SampleNumber) {
-  settling.check_is_open(access.as_calligrapher(db, calligrapher, couple_id).couple)
-  if db.handouts.has((couple_id, number)) { fail calls.invalid("They already have No. {number}.") }
-  if access.sample(db, calligrapher, number).is_retired {
-    fail calls.invalid("No. {number} has been retired.")
+fn add_handouts(edit db: State, calligrapher_id: Str, couple_id: Str, numbers: [SampleNumber]) {
+  settling.check_is_open(access.as_calligrapher(db, calligrapher_id, couple_id).couple)
+  for number in numbers {
+    // So far, this has only given this couple samples from the calligrapher's book.
+    invariant every key: (Text, SampleNumber) {
+      db.handouts.row(key) == (old db).handouts.row(key)
+        or (key.0 == couple_id
+          and db.handouts.row(key) == Handout { calligrapher_id }
+          and db.samples.row((calligrapher_id, key.1)) is not none)
+    }
+
+    if db.handouts.has((couple_id, number)) {
+      fail calls.invalid("They already have No. {number}.")
+    }
+
+    if access.sample(db, calligrapher_id, number).is_retired {
+      fail calls.invalid("No. {number} has been retired.")
+    }
+
+    db.handouts.insert((couple_id, number), Handout { calligrapher_id })
   }
-
-  db.handouts.insert((couple_id, number), Handout { calligrapher_id: calligrapher.id })
 }
 
-export mutation take_back(calligrapher: Staff, edit db: State, id: Text, number: SampleNumber) {
-  _ = access.as_calligrapher(db, calligrapher, id)
+export mutation take_back(_: Staff, edit db: State, edit tx: Tx, id: Text, number: SampleNumber) {
+  _ = access.as_calligrapher(db, tx.user_id, id)
   if db.verdicts.count_under((id, number)) > 0 {
     fail calls.invalid("No. {number} has been marked, so it stays in their review.")
   }

@@ -40,7 +40,7 @@ pub fn client_for(
 
 // The clients who haven't chosen a password yet.
 export query waiting(calligrapher: Staff, id: Text) -> List<Contact> {
-  couple = access.as_calligrapher(database.state(), calligrapher, id).couple
+  couple = access.as_calligrapher(database.state(), calligrapher.id, id).couple
   couple.clients()
     .filter(client => database.members().get(client.id)?.invited == true)
     .map(Contact.of)
@@ -54,7 +54,7 @@ export mutation send_again(
   id: Text,
   address: Text,
 ) {
-  couple = access.as_calligrapher(db, calligrapher, id).couple
+  couple = access.as_calligrapher(db, tx.user_id, id).couple
   client = couple.clients().first_where(it => it.email == address)
     else fail calls.not_found("That's no longer the address of either of them.")
   if tx.members.get(client.id)?.invited != true {

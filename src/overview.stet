@@ -51,12 +51,12 @@ fn summary_of(db: State, viewer: Viewer) -> Summary {
 }
 
 export query report(calligrapher: Staff, db: State, id: Text) -> Report {
-  viewer = access.as_calligrapher(db, calligrapher, id)
+  viewer = access.as_calligrapher(db, calligrapher.id, id)
   handed = with_verdicts(db, viewer)
   first = Taste.of(access.answers(db, viewer, viewer.couple.first.id))
   second = Taste.of(access.answers(db, viewer, viewer.couple.second.id))
   evidence = Evidence { handed: handed.map(it => it.sample.style), first, second }
-  book = access.book(db, calligrapher)
+  book = access.book(db, calligrapher.id)
   shortlist = Shortlist.of(unseen(book, handed), evidence)
   to_letter = if shortlist.next is none { sample_to_letter(book, evidence) } else { none }
   Report {

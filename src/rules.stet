@@ -7,22 +7,26 @@ pub State is saved_state.Stored {
   staff_role = Role.calligrapher.rank()  // The lowest rank for an export that takes `Staff`.
 
   // This runs after every change, whichever mutation, job or sign-up made it. If a rule is broken,
-  // nothing is saved. state.tests breaks each one on purpose.
+  // nothing is saved. Each `proved require` says that no change can break the rule above it, and
+  // state.tests breaks each one on purpose.
   fn rules(before: State, after: State, edit tx: saved_state.Tx) {
     State { names, samples, couples, handouts, verdicts } = after
     is_calligrapher = tx.role >= Role.calligrapher.rank()
 
     only_own_name = names.all_changes(before.names, (member_id, _, _) => member_id == tx.user_id)
-    tx.guard_rule(
+    kept_only_own_name = tx.keeps_rule(
       "only a calligrapher can set someone else's name",
       only_own_name or is_calligrapher,
     )
+    proved require kept_only_own_name
 
     only_own_book = samples.all_changes(before.samples, ((calligrapher_id, _), _, _) => {
       calligrapher_id == tx.user_id and is_calligrapher
     })
 
-    tx.guard_rule("only a calligrapher has a book, and only they can change it", only_own_book)
+    kept_only_own_book =
+      tx.keeps_rule("only a calligrapher has a book, and only they can change it", only_own_book)
+    proved require kept_only_own_book
 
     only_own_couples = couples.all_old_rows(
       before.couples,
@@ -33,16 +37,19 @@ pub State is saved_state.Stored {
         couple => couple.calligrapher_id,
         id => id == tx.user_id and is_calligrapher,
       )
-    tx.guard_rule("only their calligrapher can add, change or remove a couple", only_own_couples)
+    kept_only_own_couples =
+      tx.keeps_rule("only their calligrapher can add, change or remove a couple", only_own_couples)
+    proved require kept_only_own_couples
 
     only_own_handouts = handouts.all_changes(before.handouts, ((couple_id, _), _, _) => {
       before.couples.get(couple_id)?.calligrapher_id == tx.user_id
     })
 
-    tx.guard_rule(
+    kept_only_own_handouts = tx.keeps_rule(
       "only their calligrapher hands a couple samples, or takes them back",
       only_own_handouts,
     )
+    proved require kept_only_own_handouts
 
     only_own_verdicts = verdicts.all_changes(
       before.verdicts,
@@ -50,7 +57,9 @@ pub State is saved_state.Stored {
         client_id == tx.user_id or (verdict is none and not couples.has(couple_id))
       },
     )
-    tx.guard_rule("each client changes only their own verdicts", only_own_verdicts)
+    kept_only_own_verdicts =
+      tx.keeps_rule("each client changes only their own verdicts", only_own_verdicts)
+    proved require kept_only_own_verdicts
 
     both_like_choice = couples.all_changes(before.couples, (id, old_couple, new_couple) => {
       couple = new_couple else return true
@@ -61,13 +70,17 @@ pub State is saved_state.Stored {
           and verdicts.get((id, number, couple.second.id)) == yes)
     })
 
-    tx.guard_rule("a couple only settles on a sample that they both like", both_like_choice)
+    kept_both_like_choice =
+      tx.keeps_rule("a couple only settles on a sample that they both like", both_like_choice)
+    proved require kept_both_like_choice
 
     only_while_open = verdicts.all_changes(before.verdicts, ((couple_id, _, _), _, _) => {
       couples.get(couple_id)?.chosen is none
     })
 
-    tx.guard_rule("no verdict changes while a couple is settled", only_while_open)
+    kept_only_while_open =
+      tx.keeps_rule("no verdict changes while a couple is settled", only_while_open)
+    proved require kept_only_while_open
   }
 
   // These run after every change too, and a new release tests them on all the rows that it finds.
@@ -80,7 +93,9 @@ pub State is saved_state.Stored {
         and samples.has((calligrapher_id, number))
     })
 
-    checks.guard_rule("a couple's samples are from their calligrapher's book", from_own_book)
+    kept_from_own_book =
+      checks.keeps_rule("a couple's samples are from their calligrapher's book", from_own_book)
+    proved require kept_from_own_book
 
     held_samples_stay = samples.all_changes(
       before.samples,
@@ -88,7 +103,9 @@ pub State is saved_state.Stored {
         sample is not none or after.holder_count(calligrapher_id, number) == 0
       },
     )
-    checks.guard_rule("a sample that a couple holds isn't deleted", held_samples_stay)
+    kept_held_samples_stay =
+      checks.keeps_rule("a sample that a couple holds isn't deleted", held_samples_stay)
+    proved require kept_held_samples_stay
 
     on_own_samples = verdicts.all_changes(
       before.verdicts,
@@ -100,13 +117,17 @@ pub State is saved_state.Stored {
           and couple.has_client(client_id)
       },
     )
-    checks.guard_rule("a client only marks samples that their couple was handed", on_own_samples)
+    kept_on_own_samples =
+      checks.keeps_rule("a client only marks samples that their couple was handed", on_own_samples)
+    proved require kept_on_own_samples
 
     marked_samples_stay = handouts.all_changes(before.handouts, (key, _, handout) => {
       handout is not none or verdicts.count_under(key) == 0
     })
 
-    checks.guard_rule("a sample that has been marked isn't taken back", marked_samples_stay)
+    kept_marked_samples_stay =
+      checks.keeps_rule("a sample that has been marked isn't taken back", marked_samples_stay)
+    proved require kept_marked_samples_stay
 
     markers_stay = couples.all_changes(before.couples, (id, old_couple, new_couple) => {
       (some(was), some(couple)) = (old_couple, new_couple) else return true
@@ -114,12 +135,16 @@ pub State is saved_state.Stored {
         and (couple.has_client(was.second.id) or after.verdict_count(id, was.second.id) == 0)
     })
 
-    checks.guard_rule("a client who has marked a sample isn't replaced", markers_stay)
+    kept_markers_stay =
+      checks.keeps_rule("a client who has marked a sample isn't replaced", markers_stay)
+    proved require kept_markers_stay
 
     nothing_left = couples.all_changes(before.couples, (id, _, couple) => {
       couple is not none or handouts.count_under(id) == 0
     })
 
-    checks.guard_rule("a couple that's removed leaves nothing behind", nothing_left)
+    kept_nothing_left =
+      checks.keeps_rule("a couple that's removed leaves nothing behind", nothing_left)
+    proved require kept_nothing_left
   }
 }

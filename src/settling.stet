@@ -1,12 +1,12 @@
 // Ending a review with the sample that a couple has chosen, and opening it again.
 import calls { Seen }
-import server/backend { Staff }
+import server/backend { Staff, Tx }
 import ../share/lettering { Sample, SampleNumber }
 import ./access
 import ./state { Couple, State }
 
-export mutation settle(calligrapher: Staff, edit db: State, id: Text, seen: Seen<Sample>) {
-  viewer = access.as_calligrapher(db, calligrapher, id)
+export mutation settle(_: Staff, edit db: State, edit tx: Tx, id: Text, seen: Seen<Sample>) {
+  viewer = access.as_calligrapher(db, tx.user_id, id)
   check_is_open(viewer.couple)
   number = seen.value.number
   seen.check_unchanged(access.handed_sample(db, viewer, number))
@@ -18,8 +18,8 @@ export mutation settle(calligrapher: Staff, edit db: State, id: Text, seen: Seen
 }
 
 // `number` is the choice that the calligrapher saw, so that a late call can't undo a newer one.
-export mutation reopen(calligrapher: Staff, edit db: State, id: Text, number: SampleNumber) {
-  couple = access.as_calligrapher(db, calligrapher, id).couple
+export mutation reopen(_: Staff, edit db: State, edit tx: Tx, id: Text, number: SampleNumber) {
+  couple = access.as_calligrapher(db, tx.user_id, id).couple
   if couple.chosen != number {
     fail calls.invalid("They're no longer settled on No. {number}.")
   }
