@@ -112,7 +112,9 @@ test "another couple, another calligrapher and a visitor can't tell that a verdi
 
     say(theirs.first, theirs.id, yes: [1])
     expect say(theirs.first, ours.id, yes: [1]) fails _
-    expect dev.send(Server.invitations.send_again(ours.id, "ann@example.com")) fails _
+    for outsider in [theirs.first, dev, anonymous()] {
+      expect outsider.send(Server.invitations.send_again(ours.id, "ann@example.com")) fails _
+    }
   })
 }
 

@@ -34,6 +34,7 @@ pub fn Shortlist.of(unseen: [Sample], evidence: Evidence) -> Shortlist {
   }
 
   claim if result.next is some(best) { result.fitting.has(best) }
+  claim (result.next is none) == every it in result.fitting { it.outlook.repeats is not none }
 
   // Nobody is next shown the very lettering that they've turned down.
   claim if result.next is some(best) {
