@@ -74,7 +74,7 @@ view TakeBack(id: Str, number: SampleNumber) {
   <button
     class="ghost icon small"
     aria-label="Take back No. {number}"
-    title="Take it back"
+    data-tip="Take it back"
     on.click={await Server.handouts.take_back(id, number)}
   >
     <Icon name={icons.undo_2}/>

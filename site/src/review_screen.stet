@@ -120,7 +120,7 @@ view VerdictCard(id: Str, card: Card, is_open: Bool) {
       <button
         class="ghost icon"
         aria-label="Clear your answer to No. {@number}"
-        title="Clear your answer"
+        data-tip="Clear your answer"
         disabled={not is_open or card.verdict is none}
         on.click={await mark(none)}
       >

@@ -90,7 +90,7 @@ view FeatureMap(person: Taste) {
 
 // A mark goes with each color, for those who can't tell the colors apart.
 pub view Tag(standing: Standing, label: Str) {
-  <span class="tag tag-{standing.name}" title={standing.label}>
+  <span class="tag tag-{standing.name}" data-tip={standing.label}>
     match standing {
       :cleared => <Icon name={icons.check}/>
       :disliked => <Icon name={icons.x}/>
