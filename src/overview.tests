@@ -2,6 +2,7 @@ import calls { Edit }
 import test_tabs { BrowserTab, css, role }
 import time
 import server/scenarios { becomes_true }
+import ../share/lettering { Style }
 import ./account { signed_in }
 import ./book
 import ./couples { Details, details_of }
@@ -42,6 +43,7 @@ fn of_ben(selector: Str) -> Text { css(".taste:nth-child(2) {selector}") }
 test "the calligrapher sees each person's dislikes, doubts and unexplained rejections" {
   play(() => {
     tab = open_report(half_done())
+    expect tab.texts(css(".taste h2")) == ["Ann", "Ben"]
     expect tab.texts(css(".tally")) == ["3 yes, 2 no, 3 to mark", "4 yes, 2 no, 2 to mark"]
 
     expect tab.texts(of_ann(".dislikes li > *"))
@@ -81,6 +83,7 @@ test "the table gives each verdict its reason, and only an unmarked sample can b
     tab.click("Handed over (8)")
     expect tab.texts(css(".handed .sample-number"))
       == ["No. 1", "No. 2", "No. 3", "No. 6", "No. 7", "No. 8", "No. 9", "No. 14"]
+    expect tab.texts(css(".handed thead th"))[..3] == ["Sample", "Ann", "Ben"]
     waiting = "Not marked yet"
     expect tab.texts(css(".handed td:nth-child(2) .verdict-cell > *")) == [
       "Yes", waiting, "No", "Could be bold weight or no flourishes", "Yes", waiting, waiting, "Yes",
@@ -130,6 +133,32 @@ test "the unseen samples that avoid every dislike are listed, with the best one 
   })
 }
 
+// Ben's no to No. 5 can only be down to sage ink. Ann's to No. 11 could be its upright slant, its
+// lavish flourishes or its gold ink, and No. 17 has all three.
+test "a sample that repeats a rejection is flagged, and each dislike is put down to its owner" {
+  play(() => {
+    wedding = wedding_of(stocked_calligrapher(), "Ann", "Ben")
+    wedding.hand_over([1, 5, 6, 9, 11])
+    say(wedding.first, wedding.id, yes: [1, 6], no: [11])
+    say(wedding.second, wedding.id, yes: [6, 9], no: [5])
+    upright_gold = Style { slant: :upright, weight: :fine, flourishes: :lavish, ink: :gold }
+    wedding.calligrapher.send(Server.book.add(Sample { number: 17, name: "", style: upright_gold }))
+
+    tab = open_report(wedding)
+    expect tab.texts(css(".fitting .sample-number")).last() == "No. 17"
+    expect tab.texts(css(".fitting .outlook")).last() == "Likely to get the same no as No. 11"
+
+    // Ben has cleared the navy ink of No. 16, but Ann hasn't.
+    expect tab.texts(css(".spotlight h2")) == ["No. 16 Midnight italic"]
+    expect tab.texts(css(".spotlight .outlook")) == ["Nothing counts against it"]
+
+    tab.click("Ruled out (1)")
+    expect tab.texts(css(".ruled-out .outlook")) == ["Ben likely dislikes sage ink"]
+    tab.click("Hand over anyway: No. 13")
+    expect tab.is_visible("Nothing has been ruled out.")
+  })
+}
+
 test "handing over the next sample brings up the one after, and a retired one is passed over" {
   play(() => {
     wedding = half_done()
@@ -138,6 +167,7 @@ test "handing over the next sample brings up the one after, and a retired one is
     tab.click("Hand this one over: No. 16")
     expect tab.is_visible("They can now mark No. 16.")
     expect tab.texts(css(".spotlight h2")) == ["No. 12 Velvet brush"]
+    expect tab.texts(css(".spotlight dt")) == ["Ann", "Ben"]
     expect tab.texts(css(".spotlight dd:nth-of-type(1) .tag")) == [
       "gentle slant (Cleared)",
       "bold weight (In doubt)",
@@ -179,7 +209,7 @@ test "the list says where each couple has got to, with those who need attention 
     (done, looking) = (wedding_of(cleo, "Cy", "Di"), wedding_of(cleo, "Ed", "Flo"))
     done.hand_over([4, 5])
     say(done.first, done.id, yes: [4, 5])
-    say(done.second, done.id, yes: [5])
+    say(done.second, done.id, yes: [4, 5])
     cleo.send(Server.settling.settle(done.id, classic(5)))
     looking.hand_over([1])
     say(looking.first, looking.id, yes: [1])

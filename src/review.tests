@@ -160,6 +160,8 @@ test "a client marks samples, and sees what's left and what their answers say" w
     expect tab.is_visible("2 of 3 still to mark:")
     expect tab.texts(css(".progress-note a")) == ["No. 3", "No. 6"]
     expect tab.is_visible("None so far.")
+    tab.click(css(".progress-note a", text: "No. 6"))
+    expect tab.address() == "/review#{tab.attribute(css(".sample:nth-child(2)"), "id") else ""}"
 
     // The two differ only in their ink.
     tab.click("Yes to No. 6")
