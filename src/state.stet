@@ -36,7 +36,12 @@ pub data Couple {
 
 pub fn Couple.clients(self) -> List<Client> { [@first, @second] }
 
-pub fn Couple.has_client(self, id: Str) -> Bool { id == @first.id or id == @second.id }
+pub fn Couple.has_client(self, id: Str) -> Bool {
+  // The rules and the code both call this, so only this claim would notice a mistake in it.
+  claim result == any client in @clients() { client.id == id }
+
+  id == @first.id or id == @second.id
+}
 
 pub data CoupleIndexes { calligrapher: store.Index<Text>, client: store.Index<Text> }
 
