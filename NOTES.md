@@ -36,3 +36,17 @@ Choosing the next sample:
 - A sample *repeats* a rejection if it has all of that rejection's uncleared features, or all four features of an unexplained one. It's still listed if it avoids the dislikes, but comes last and is never the next to show.
 - The rest go by the fewest features in doubt, then the most cleared (a feature counts twice if both have cleared it), then the most that the couple hasn't been handed yet, then the lowest number.
 - If the book has nothing worth showing, the calligrapher is offered the best style to letter, by the same order.
+
+Samples:
+- A sample has one of three slants, three weights, three degrees of flourish and six inks. "No flourishes" is a feature like any other, and can be blamed.
+- Its number is from 1 to 999, is used once in a book, and can't be changed.
+- A retired sample isn't offered or handed over again, but stays with the couples who hold it.
+- The classics can only be added to an empty book.
+- The calligrapher may still hand over a sample that's ruled out. Nothing is handed over while a couple is settled.
+
+Couples:
+- Adding a couple invites each address that has no account, so a calligrapher can tell whether an address has one. Someone who has one gets no mail, and finds the review when they sign in.
+- An invitation lasts a week, and the calligrapher can send another. An admin can't delete one while its client is in a couple.
+- Only the calligrapher settles a review or reopens it.
+- The wedding's date is optional, and closes nothing when it passes.
+- A calligrapher who is demoted or disabled can't reach their book or couples. Their clients still see and mark what they hold.
