@@ -31,12 +31,12 @@ export mutation hand_over_several(
 fn add_handouts(edit db: State, calligrapher_id: Str, couple_id: Str, numbers: [SampleNumber]) {
   settling.check_is_open(access.as_calligrapher(db, calligrapher_id, couple_id).couple)
   for number in numbers {
-    // So far, this has only given this couple samples from the calligrapher's book.
+    // So far, this has only given this couple samples that are in the book and aren't retired.
     invariant every key: (Text, SampleNumber) {
       db.handouts.row(key) == (old db).handouts.row(key)
         or (key.0 == couple_id
           and db.handouts.row(key) == Handout { calligrapher_id }
-          and db.samples.row((calligrapher_id, key.1)) is not none)
+          and db.samples.row((calligrapher_id, key.1))?.is_retired == false)
     }
 
     if db.handouts.has((couple_id, number)) {

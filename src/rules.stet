@@ -51,6 +51,24 @@ pub State is saved_state.Stored {
     )
     proved require kept_only_own_handouts
 
+    // These two look at `before`, so a change can't get past them by reopening the review or
+    // bringing the sample back as it goes.
+    handed_while_open = handouts.all_changes(before.handouts, ((couple_id, _), old_handout, _) => {
+      old_handout is not none or before.couples.get(couple_id)?.chosen is none
+    })
+
+    kept_handed_while_open =
+      tx.keeps_rule("nothing is handed over while a couple is settled", handed_while_open)
+    proved require kept_handed_while_open
+
+    none_retired = handouts.all_changes(before.handouts, ((_, number), old_handout, handout) => {
+      (none, some(added)) = (old_handout, handout) else return true
+      before.samples.get((added.calligrapher_id, number))?.is_retired != true
+    })
+
+    kept_none_retired = tx.keeps_rule("a retired sample isn't handed over", none_retired)
+    proved require kept_none_retired
+
     only_own_verdicts = verdicts.all_changes(
       before.verdicts,
       ((couple_id, _, client_id), _, verdict) => {

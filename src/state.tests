@@ -131,9 +131,46 @@ test "a couple only settles on a sample that they both like" {
     == (anns is :yes and bens is :yes)
 }
 
-test "no verdict changes while a couple is settled" {
+// Ben has said yes to 4 as well, and they've settled on it.
+fn settled_state() -> State {
   var settled = usual_state()
   mark(edit settled, "ben", 4, :yes)
   settled.couples.put("wedding", Couple { ..ann_and_ben, chosen: 4 })
+  settled
+}
+
+test "no verdict changes while a couple is settled" {
+  settled = settled_state()
   expect not is_allowed("ann", from: settled, current => mark(edit current, "ann", each(1, 4), :no))
+}
+
+test "nothing is handed over while a couple is settled" {
+  (staff, settled, reopens) = (Role.calligrapher.rank(), settled_state(), each(false, true))
+  expect not is_allowed("cleo", staff, from: settled, current => {
+    if reopens { current.couples.put("wedding", ann_and_ben) }
+    current.handouts.put(("wedding", 2), from_cleo)
+  })
+
+  expect is_allowed(
+    "cleo",
+    staff,
+    from: settled,
+    current => current.handouts.remove(("wedding", 1)),
+  )
+  expect is_allowed("cleo", staff, from: settled, current => erase_couple(edit current))
+}
+
+test "a retired sample isn't handed over, but stays with those who hold it" {
+  (staff, retired) = (Role.calligrapher.rank(), SavedSample { ..copperplate, is_retired: true })
+  expect is_allowed("cleo", staff, current => current.samples.put(("cleo", 1), retired))
+
+  var book = usual_state()
+  for number in [1, 2] { book.samples.put(("cleo", number), retired) }
+  brings_back = each(false, true)
+  expect not is_allowed("cleo", staff, from: book, current => {
+    if brings_back { current.samples.put(("cleo", 2), copperplate) }
+    current.handouts.put(("wedding", 2), from_cleo)
+  })
+
+  expect is_allowed("cleo", staff, from: book, current => current.handouts.remove(("wedding", 1)))
 }
