@@ -6,6 +6,9 @@ import ./people
 import ./reset
 import ./roles { Role }
 import ./book
+import ./handouts { wedding_of }
+import ./overview
+import ./review { say, verdicts_of }
 
 // Returns someone whom the admin has invited, and their account's id.
 pub fn invited(name: Str, role: Role = :client) -> (TestClient, Text) {
@@ -37,6 +40,29 @@ test "an admin invites someone as a calligrapher, demotes them, and disables the
     expect ann.send(Server.book.list()) fails e and e.kind is :forbidden
     office.click("Disable ann@example.com")
     expect ann.send(Server.people.list()) fails e and e.kind is :signed_out
+  })
+}
+
+test "a demoted or disabled calligrapher loses their couples, who can still mark" with scenarios {
+  play(() => {
+    ((dev, dev_id), admin) = (invited("dev", :calligrapher), signed_in("admin"))
+    dev.send(Server.book.add_classics())
+    wedding = wedding_of(dev, "Ann", "Ben")
+    wedding.hand_over([1])
+    is_disabled = each(false, true)
+    if is_disabled {
+      admin.send(Server.people.set_disabled(dev_id, true))
+    } else {
+      admin.send(Server.people.set_role(dev_id, :client))
+      expect dev.send(Server.review.mine()).is_empty()
+    }
+
+    refusal: calls.CallErrorKind = if is_disabled { :signed_out } else { :forbidden }
+    expect dev.send(Server.overview.report(wedding.id)) fails e and e.kind == refusal
+    expect dev.send(Server.overview.list()) fails e and e.kind == refusal
+    expect wedding.hand_over([2]) fails e and e.kind == refusal
+    say(wedding.first, wedding.id, yes: [1])
+    expect verdicts_of(wedding.first) == [:yes]
   })
 }
 

@@ -30,7 +30,7 @@ pub State is saved_state.Stored {
 
     only_own_couples = couples.all_old_rows(
       before.couples,
-      couple => couple.calligrapher_id == tx.user_id,
+      couple => couple.calligrapher_id == tx.user_id and is_calligrapher,
     )
       and couples.all_new_values(
         before.couples,
@@ -42,7 +42,7 @@ pub State is saved_state.Stored {
     proved require kept_only_own_couples
 
     only_own_handouts = handouts.all_changes(before.handouts, ((couple_id, _), _, _) => {
-      before.couples.get(couple_id)?.calligrapher_id == tx.user_id
+      before.couples.get(couple_id)?.calligrapher_id == tx.user_id and is_calligrapher
     })
 
     kept_only_own_handouts = tx.keeps_rule(

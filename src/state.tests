@@ -86,6 +86,16 @@ test "only their calligrapher hands a couple samples, or takes them back" {
   expect is_allowed(user_id, staff, current => current.handouts.remove(("wedding", 1))) == is_cleo
 }
 
+test "a calligrapher who has been demoted can't change their book, couples or handouts" {
+  role = each(Role.client, Role.calligrapher)
+  (rank, may) = (role.rank(), role is :calligrapher)
+  replaced = Couple { ..ann_and_ben, second: client("cy") }
+  expect is_allowed("cleo", rank, current => current.samples.remove(("cleo", 2))) == may
+  expect is_allowed("cleo", rank, current => current.couples.put("wedding", replaced)) == may
+  expect is_allowed("cleo", rank, current => current.handouts.put(("wedding", 2), from_cleo)) == may
+  expect is_allowed("cleo", rank, current => current.handouts.remove(("wedding", 1))) == may
+}
+
 test "nothing refers to a sample or a couple that isn't there" {
   staff = Role.calligrapher.rank()
   expect is_allowed("cleo", staff, current => current.samples.remove(("cleo", 2)))
