@@ -164,5 +164,35 @@ pub State is saved_state.Stored {
     kept_nothing_left =
       checks.keeps_rule("a couple that's removed leaves nothing behind", nothing_left)
     proved require kept_nothing_left
+
+    // The guards above go by counts and by the rows that changed. This says that they're enough.
+    proved require if before.is_valid() and checks.have_passed() { after.is_valid() }
   }
 }
+
+// What's true of all the saved rows, after every change and whenever the server starts.
+pub spec fn State.is_valid(self) -> Bool { @handouts_are_valid() and @verdicts_are_valid() }
+
+// Whatever a couple holds is in their own calligrapher's book.
+spec fn State.handouts_are_valid(self) -> Bool {
+  every key: (Text, SampleNumber) {
+    if @handouts.row(key) is some(handout) {
+      @couples.row(key.0)?.calligrapher_id == handout.calligrapher_id
+        and @samples.row((handout.calligrapher_id, key.1)) is not none
+    }
+  }
+}
+
+// Each verdict is private to its couple, is from one of the two, and is on a sample that they hold.
+spec fn State.verdicts_are_valid(self) -> Bool {
+  every key: VerdictKey {
+    if @verdicts.row(key) is some(verdict) {
+      verdict.owner == key.0
+        and @handouts.row((key.0, key.1)) is not none
+        and @couples.row(key.0) is some(couple)
+        and (key.2 == couple.first.id or key.2 == couple.second.id)
+    }
+  }
+}
+
+pub proof fn new_state_is_valid() { claim State {}.is_valid() }
