@@ -1,4 +1,6 @@
 // Works out what one person dislikes, from their own verdicts alone.
+part proofs/taste
+
 import ../share/lettering { Feature, SampleNumber, Style, Verdict }
 
 pub data Answer { number: SampleNumber, style: Style, verdict: Verdict }
@@ -19,6 +21,9 @@ pub data Taste {
 pub fn Taste.of(answers: [Answer]) -> Taste {
   claim every feature: Feature { result.cleared.has(feature) == is_cleared(answers, feature) }
   claim every feature: Feature { result.dislikes.has(feature) == is_blamed(answers, feature) }
+  claim every feature: Feature {
+    result.in_doubt.has(feature) == is_in_doubt(answers, feature)
+  }
 
   // Every rejection is listed with its true reason, and nothing else is.
   claim every answer in answers {
@@ -32,11 +37,18 @@ pub fn Taste.of(answers: [Answer]) -> Taste {
       and is_true_reason(answers, it.style, it.reason)
   }
 
+  claim result.rejections.size == answers.count(answer => answer.verdict is :no)
+
   // Nobody is said to dislike something about a sample that they liked.
   claim every answer in answers {
     if answer.verdict is :yes {
       every feature in result.dislikes { not has_feature(answer.style, feature) }
     }
+  }
+
+  // A feature is never shown as two of cleared, disliked and in doubt.
+  claim every feature in result.in_doubt {
+    not result.cleared.has(feature) and not result.dislikes.has(feature)
   }
 
   cleared = lettering.all_features().filter(feature => was_liked(answers, feature))
@@ -48,7 +60,27 @@ pub fn Taste.of(answers: [Answer]) -> Taste {
 
   dislikes =
     lettering.all_features().filter(feature => rejections.any(it => it.reason == :blamed(feature)))
-  Taste { cleared, dislikes, in_doubt: doubtful_features(rejections, dislikes), rejections }
+  in_doubt =
+    lettering.all_features().filter(feature => rejections.any(it => it.doubts(feature, dislikes)))
+  prove every feature: Feature { dislikes.has(feature) == is_blamed(answers, feature) }
+  prove every it in rejections { is_true_reason(answers, it.style, it.reason) }
+  prove every it in rejections {
+    answers.has(Answer { number: it.number, style: it.style, verdict: :no })
+  }
+
+  prove every answer in answers {
+    if answer.verdict is :no {
+      any it in rejections { it.style == answer.style }
+    }
+  }
+
+  prove every feature: Feature {
+    rejections.any(it => it.doubts(feature, dislikes)) == is_in_doubt(answers, feature)
+  } by {
+    doubts_agree(answers, rejections, dislikes, feature)
+  }
+
+  Taste { cleared, dislikes, in_doubt, rejections }
 }
 
 fn was_liked(answers: [Answer], feature: Feature) -> Bool {
@@ -71,12 +103,10 @@ fn explain(answers: [Answer], rejected: Style) -> Reason {
   }
 }
 
-fn doubtful_features(rejections: [Rejection], dislikes: [Feature]) -> List<Feature> {
-  lettering.all_features().filter(feature => rejections.any(it => {
-    it.reason is :undecided(suspects)
-      and suspects.has(feature)
-      and not suspects.any(other => dislikes.has(other))
-  }))
+fn Rejection.doubts(self, feature: Feature, dislikes: [Feature]) -> Bool {
+  @reason is :undecided(suspects)
+    and suspects.has(feature)
+    and not suspects.any(other => dislikes.has(other))
 }
 
 // ## The brief's rules
@@ -108,6 +138,23 @@ spec fn is_sole_uncleared(answers: [Answer], style: Style, feature: Feature) -> 
 pub spec fn is_blamed(answers: [Answer], feature: Feature) -> Bool {
   any answer in answers {
     answer.verdict is :no and is_sole_uncleared(answers, answer.style, feature)
+  }
+}
+
+// It's one of several uncleared features in a style, none of which is blamed.
+spec fn is_open_suspect(answers: [Answer], style: Style, feature: Feature) -> Bool {
+  opaque
+
+  is_uncleared_in(answers, style, feature)
+    and not is_sole_uncleared(answers, style, feature)
+    and every other: Feature {
+      not (is_uncleared_in(answers, style, other) and is_blamed(answers, other))
+    }
+}
+
+spec fn is_in_doubt(answers: [Answer], feature: Feature) -> Bool {
+  any answer in answers {
+    answer.verdict is :no and is_open_suspect(answers, answer.style, feature)
   }
 }
 
