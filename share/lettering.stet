@@ -31,6 +31,8 @@ pub table Ink | label: Str {
 pub data Style { slant: Slant, weight: Weight, flourishes: Flourishes, ink: Ink }
 
 pub fn all_styles() -> List<Style> {
+  claim every style: Style { result.has(style) }
+
   var styles = List<Style>()
   for slant in Slant.all {
     for weight in Weight.all {

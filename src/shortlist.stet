@@ -33,6 +33,25 @@ pub fn Shortlist.of(unseen: [Sample], evidence: Evidence) -> Shortlist {
     result.ruled_out.has(sample) or any it in result.fitting { it.sample == sample }
   }
 
+  claim result.fitting.size + result.ruled_out.size == unseen.size
+  claim every it in result.fitting { is_true_outlook(evidence, it.sample.style, it.outlook) }
+
+  // Nothing is listed below a sample that it should go before.
+  claim every i, upper in result.fitting {
+    every j, lower in result.fitting {
+      if i < j { not goes_before(evidence, lower.sample, upper.sample) }
+    }
+  }
+
+  // There's a next one just when something is worth showing, and it's the best of those.
+  claim (result.next is none)
+    == every sample in unseen { not is_worth_showing(evidence, sample.style) }
+  claim if result.next is some(best) {
+    is_worth_showing(evidence, best.sample.style) and every sample in unseen {
+      if is_acceptable(evidence, sample.style) { not goes_before(evidence, sample, best.sample) }
+    }
+  }
+
   claim if result.next is some(best) { result.fitting.has(best) }
   claim (result.next is none) == every it in result.fitting { it.outlook.repeats is not none }
 
@@ -52,7 +71,14 @@ pub fn Shortlist.of(unseen: [Sample], evidence: Evidence) -> Shortlist {
 
 // The best style that the couple hasn't been handed, for when the book has nothing worth showing.
 pub fn Evidence.style_to_letter(self) -> Style? {
-  claim if result is some(style) { is_acceptable(self, style) and not @handed.has(style) }
+  claim (result is none)
+    == every style: Style { @handed.has(style) or not is_worth_showing(self, style) }
+  claim if result is some(best) { is_worth_showing(self, best) and not @handed.has(best) }
+  claim if result is some(best) {
+    every style: Style {
+      if is_acceptable(self, style) and not @handed.has(style) { not is_better(self, style, best) }
+    }
+  }
 
   lettering.all_styles()
     .filter(style => not @handed.has(style) and @allows(style) and @outlook(style).repeats is none)
@@ -66,7 +92,18 @@ fn Evidence.allows(self, style: Style) -> Bool {
 }
 
 fn Evidence.outlook(self, style: Style) -> Outlook {
+  claim is_true_outlook(self, style, result)
+  claim (result.repeats is not none) == is_repeat(self, style)
+  claim result.in_doubt.size == doubt_count(self, style)
+  claim result.clearances == clearance_count(self, style)
+  claim result.novelties == novelty_count(self, style)
+
   features = style.features()
+  prove features == features_of(style)
+  prove every feature: Feature {
+    @handed.any(other => other.has(feature)) == any other in @handed { has_feature(other, feature) }
+  }
+
   Outlook {
     in_doubt: features.filter(it => @first.in_doubt.has(it) or @second.in_doubt.has(it)),
     is_cleared_by_both: features.all(it => @first.cleared.has(it) and @second.cleared.has(it)),
@@ -82,13 +119,13 @@ fn Outlook.rank(self) -> (Bool, Int, Int, Int) {
   (@repeats is not none, @in_doubt.size, -@clearances, -@novelties)
 }
 
-// Nothing may be blamed for a rejection yet, but a style that has all its suspects has the culprit.
 fn repeated(person: Taste, style: Style) -> SampleNumber? {
-  person.rejections.first_where(it => {
-    it.style == style
-      or (it.reason is :undecided(suspects) and suspects.all(feature => style.has(feature)))
-  })?.number
+  person.rejections.first_where(it => it.is_repeated_by(style))?.number
 }
+
+// ## The rules in NOTES.md
+// The claims are stated in these. They share only `is_repeated_by` with the code above, and
+// `taste.repeats_as_defined` says what that means.
 
 spec fn is_acceptable(evidence: Evidence, style: Style) -> Bool {
   every feature: Feature {
@@ -96,4 +133,70 @@ spec fn is_acceptable(evidence: Evidence, style: Style) -> Bool {
       not evidence.first.dislikes.has(feature) and not evidence.second.dislikes.has(feature)
     }
   }
+}
+
+spec fn is_repeat(evidence: Evidence, style: Style) -> Bool {
+  (any it in evidence.first.rejections { it.is_repeated_by(style) })
+    or (any it in evidence.second.rejections { it.is_repeated_by(style) })
+}
+
+spec fn is_worth_showing(evidence: Evidence, style: Style) -> Bool {
+  is_acceptable(evidence, style) and not is_repeat(evidence, style)
+}
+
+spec fn is_doubted(evidence: Evidence, feature: Feature) -> Bool {
+  evidence.first.in_doubt.has(feature) or evidence.second.in_doubt.has(feature)
+}
+
+spec fn features_of(style: Style) -> [Feature] {
+  [:slant(style.slant), :weight(style.weight), :flourishes(style.flourishes), :ink(style.ink)]
+}
+
+spec fn doubt_count(evidence: Evidence, style: Style) -> Int {
+  features_of(style).count(feature => is_doubted(evidence, feature))
+}
+
+spec fn clearance_count(evidence: Evidence, style: Style) -> Int {
+  features_of(style).count(feature => evidence.first.cleared.has(feature))
+    + features_of(style).count(feature => evidence.second.cleared.has(feature))
+}
+
+spec fn novelty_count(evidence: Evidence, style: Style) -> Int {
+  features_of(style)
+    .count(feature => every other in evidence.handed { not has_feature(other, feature) })
+}
+
+// Repeats come last. The rest go by the fewest features in doubt, then the most cleared, and then
+// the most that are new to the couple.
+spec fn is_better(evidence: Evidence, a: Style, b: Style) -> Bool {
+  if is_repeat(evidence, a) != is_repeat(evidence, b) { return is_repeat(evidence, b) }
+  doubts = doubt_count(evidence, a) - doubt_count(evidence, b)
+  if doubts != 0 { return doubts < 0 }
+  clearances = clearance_count(evidence, a) - clearance_count(evidence, b)
+  if clearances != 0 { return clearances > 0 }
+  novelty_count(evidence, a) > novelty_count(evidence, b)
+}
+
+// The lowest number breaks a tie.
+spec fn goes_before(evidence: Evidence, a: Sample, b: Sample) -> Bool {
+  is_better(evidence, a.style, b.style)
+    or (not is_better(evidence, b.style, a.style) and a.number < b.number)
+}
+
+spec fn is_true_outlook(evidence: Evidence, style: Style, outlook: Outlook) -> Bool {
+  opaque
+
+  outlook.in_doubt == features_of(style).filter(feature => is_doubted(evidence, feature))
+    and outlook.clearances == clearance_count(evidence, style)
+    and outlook.is_cleared_by_both == (clearance_count(evidence, style) == 8)
+    and outlook.novelties == novelty_count(evidence, style)
+    and match outlook.repeats {
+      none => not is_repeat(evidence, style)
+      some(number) => (any it in evidence.first.rejections {
+        it.number == number and it.is_repeated_by(style)
+      })
+        or (any it in evidence.second.rejections {
+          it.number == number and it.is_repeated_by(style)
+        })
+    }
 }

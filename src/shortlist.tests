@@ -70,6 +70,23 @@ test "the style to letter is a new mix of what both have cleared" {
   expect evidence.style_to_letter() == bold_gold
 }
 
+test "the style to letter never repeats a rejection, though all of it may be cleared" {
+  evidence = Evidence {
+    ..evidence_of(answers_of([gold, bold], [bold_gold]), []),
+    handed: [base, gold, bold],
+  }
+
+  style = evidence.style_to_letter() else panic("nothing was offered")
+  expect style != bold_gold
+}
+
+test "there's no style to letter once every slant is disliked by one of them" {
+  (upright, steep) = (Style { ..base, slant: :upright }, Style { ..base, slant: :steep })
+  first = answers_of([base], [upright, steep])
+  expect evidence_of(first, answers_of([steep], [base])).style_to_letter() is none
+  expect evidence_of(first, answers_of([steep], [upright])).style_to_letter() is not none
+}
+
 // Each person says no to just those styles that have a feature from their list.
 test "following the suggestions finds a style that both like, if there is one" (
   firsts: [Feature; 3],

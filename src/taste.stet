@@ -109,6 +109,17 @@ fn Rejection.doubts(self, feature: Feature, dislikes: [Feature]) -> Bool {
     and not suspects.any(other => dislikes.has(other))
 }
 
+// Nothing may be blamed for a rejection yet, but a style that has all its suspects has the culprit.
+pub fn Rejection.is_repeated_by(self, style: Style) -> Bool {
+  has_culprit = match @reason {
+    :blamed(feature) => style.has(feature)
+    :undecided(suspects) => suspects.all(feature => style.has(feature))
+    :unexplained => false
+  }
+
+  has_culprit or style == @style
+}
+
 // ## The brief's rules
 // The claims are stated in these, which share nothing with the code above.
 
@@ -168,6 +179,25 @@ spec fn is_true_reason(answers: [Answer], style: Style, reason: Reason) -> Bool 
         suspects.has(feature) == is_uncleared_in(answers, style, feature)
       }
   }
+}
+
+// A style repeats a rejection if it has all of that rejection's uncleared features, or all four
+// features of an unexplained one. `Taste.of` claims the `require` of every rejection that it lists.
+pub proof fn repeats_as_defined(answers: [Answer], rejection: Rejection, style: Style) {
+  require is_true_reason(answers, rejection.style, rejection.reason)
+
+  claim rejection.is_repeated_by(style) == every feature: Feature {
+    if has_feature(rejection.style, feature)
+        and (rejection.reason is :unexplained or not is_cleared(answers, feature)) {
+      has_feature(style, feature)
+    }
+  }
+
+  prove every feature in rejection.style.features() { has_feature(rejection.style, feature) }
+  prove has_feature(rejection.style, :slant(rejection.style.slant))
+  prove has_feature(rejection.style, :weight(rejection.style.weight))
+  prove has_feature(rejection.style, :flourishes(rejection.style.flourishes))
+  prove has_feature(rejection.style, :ink(rejection.style.ink))
 }
 
 // Suppose that someone says no to just those samples that have a feature which they really dislike.
