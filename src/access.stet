@@ -5,6 +5,7 @@ import calls
 import server/backend { Staff, User }
 import server/private_rows { Reader }
 import ../share/lettering { Sample, SampleNumber, Verdict }
+import ./facts { are_answers, are_held, both_said_yes, is_held, said }
 import ./roles { Role }
 import ./state { Couple, SavedSample, State }
 import ./taste { Answer }
@@ -17,7 +18,12 @@ pub fn check_is_admin(staff: Staff) {
 
 // A calligrapher's own samples, in the order of their numbers.
 pub fn book(db: State, calligrapher_id: Str) -> List<(SampleNumber, SavedSample)> {
-  db.samples.all().under(calligrapher_id).map(row => (row.key().1, row.value()))
+  claim every entry in result { db.samples.row((calligrapher_id, entry.0)) == entry.1 }
+  claim every number: SampleNumber {
+    if db.samples.row((calligrapher_id, number)) is some(saved) { result.has((number, saved)) }
+  }
+
+  db.samples.all().under(calligrapher_id).to_list().map(((key, saved)) => (key.1, saved))
 }
 
 pub fn sample(db: State, calligrapher_id: Str, number: SampleNumber) -> SavedSample {
@@ -35,6 +41,11 @@ pub check Viewer {
   reader: Reader,
 }
 
+// A viewer has a copy of the couple, which a later edit would leave out of date.
+pub spec fn Viewer.is_current(self, db: State) -> Bool {
+  db.couples.row(@couple_id) == @couple and @reader.owner == @couple_id
+}
+
 // A stranger can't tell another's couple from one that doesn't exist.
 const no_such_couple = "That review doesn't exist, or isn't yours."
 
@@ -47,6 +58,7 @@ pub fn viewer_for(db: State, user_id: Str, couple_id: Str) -> Viewer {
         or user_id == saved.second.id))
   claim if succeeds {
     result.id == user_id
+      and result.couple_id == couple_id
       and result.reader.owner == couple_id
       and db.couples.row(couple_id) == result.couple
   }
@@ -89,6 +101,9 @@ pub fn reviews_of(db: State, user: User) -> List<Viewer> {
 
 // The samples that the couple holds, in the order of their numbers.
 pub fn handed(db: State, viewer: Viewer) -> List<Sample> {
+  proved require viewer.is_current(db)
+  claim succeeds and are_held(db, viewer.couple_id, result)
+
   keys = db.handouts.all().under(viewer.couple_id).keys()
   keys.map(((_, number)) => handed_sample(db, viewer, number))
 }
@@ -110,9 +125,15 @@ pub fn chosen(db: State, viewer: Viewer) -> Sample? {
 
 // A client's verdict, if they've given one and the viewer may see it.
 pub fn verdict(db: State, viewer: Viewer, client_id: Str, number: SampleNumber) -> Verdict? {
+  proved require viewer.is_current(db)
+
   // Neither half of a couple is given the other's.
   claim if result is not none {
     viewer.id == client_id or viewer.id == viewer.couple.calligrapher_id
+  }
+
+  claim if viewer.id == client_id or viewer.id == viewer.couple.calligrapher_id {
+    result == said(db, viewer.couple_id, client_id, number)
   }
 
   if viewer.id != client_id and viewer.id != viewer.couple.calligrapher_id { return none }
@@ -120,6 +141,12 @@ pub fn verdict(db: State, viewer: Viewer, client_id: Str, number: SampleNumber) 
 }
 
 pub fn answers(db: State, viewer: Viewer, client_id: Str) -> List<Answer> {
+  proved require viewer.is_current(db)
+  claim succeeds
+  claim if viewer.id == client_id or viewer.id == viewer.couple.calligrapher_id {
+    succeeds and are_answers(db, viewer.couple_id, client_id, result)
+  }
+
   handed(db, viewer).filter_map(sample => Answer {
     number: sample.number,
     style: sample.style,
@@ -129,11 +156,17 @@ pub fn answers(db: State, viewer: Viewer, client_id: Str) -> List<Answer> {
 
 // This is all that a client is told of their partner's verdicts.
 pub fn both_like(db: State, viewer: Viewer, number: SampleNumber) -> Bool {
+  proved require viewer.is_current(db)
+  claim result == both_said_yes(db, viewer.couple_id, number)
+
   saved_verdict(db, viewer, viewer.couple.first.id, number) == :yes
     and saved_verdict(db, viewer, viewer.couple.second.id, number) == :yes
 }
 
 fn saved_verdict(db: State, viewer: Viewer, client_id: Str, number: SampleNumber) -> Verdict? {
+  proved require viewer.is_current(db)
+  claim result == said(db, viewer.couple_id, client_id, number)
+
   stored = try db.verdicts.get((viewer.couple_id, number, client_id))
   stored.read(viewer.reader)
 }

@@ -38,6 +38,8 @@ export query list(calligrapher: Staff, db: State) -> List<Summary> {
 }
 
 fn summary_of(db: State, viewer: Viewer) -> Summary {
+  proved require viewer.is_current(db)
+
   handed = with_verdicts(db, viewer)
   Summary {
     id: viewer.couple_id,
@@ -84,6 +86,8 @@ fn sample_to_letter(book: [(SampleNumber, SavedSample)], evidence: Evidence) -> 
 }
 
 fn with_verdicts(db: State, viewer: Viewer) -> List<Handed> {
+  proved require viewer.is_current(db)
+
   access.handed(db, viewer).map(sample => Handed {
     sample,
     first: access.verdict(db, viewer, viewer.couple.first.id, sample.number),

@@ -28,6 +28,8 @@ export query mine(user: User, db: State) -> List<Review> {
 }
 
 fn review_for(db: State, viewer: Viewer) -> Review {
+  proved require viewer.is_current(db)
+
   couple = viewer.couple
   Review {
     id: viewer.couple_id,

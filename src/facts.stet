@@ -1,0 +1,60 @@
+// What the saved rows say, for the claims on what's read from them. Nothing here is built, and none
+// of it is shared with the code that it checks.
+import server/private_rows { Private }
+import ../share/lettering { Sample, SampleNumber, Verdict }
+import ./state { SavedSample, State }
+import ./taste { Answer }
+
+// The verdict that a client has saved on a sample.
+pub spec fn said(db: State, couple_id: Str, client_id: Str, number: SampleNumber) -> Verdict? {
+  stored = db.verdicts.row((couple_id, number, client_id))
+  if stored == Private(couple_id, Verdict.yes) { return :yes }
+  if stored == Private(couple_id, Verdict.no) { :no } else { none }
+}
+
+pub spec fn both_said_yes(db: State, couple_id: Str, number: SampleNumber) -> Bool {
+  db.couples.row(couple_id) is some(couple)
+    and said(db, couple_id, couple.first.id, number) == :yes
+    and said(db, couple_id, couple.second.id, number) == :yes
+}
+
+// Whether this is a sample in the book of the couple's calligrapher, just as it's recorded there.
+spec fn is_in_book(db: State, couple_id: Str, sample: Sample) -> Bool {
+  db.couples.row(couple_id) is some(couple)
+    and db.samples.row((couple.calligrapher_id, sample.number)) is some(saved)
+    and saved.name == sample.name
+    and saved.style == sample.style
+}
+
+pub spec fn is_held(db: State, couple_id: Str, sample: Sample) -> Bool {
+  is_in_book(db, couple_id, sample) and db.handouts.row((couple_id, sample.number)) is not none
+}
+
+// Whether these are the samples that the couple holds, each listed once.
+pub spec fn are_held(db: State, couple_id: Str, samples: [Sample]) -> Bool {
+  (every sample in samples { is_held(db, couple_id, sample) })
+    and (every number: SampleNumber {
+      if db.handouts.row((couple_id, number)) is not none {
+        any sample in samples { sample.number == number }
+      }
+    })
+    and every i, a in samples {
+      every j, b in samples { i == j or a.number != b.number }
+    }
+}
+
+// Whether these are all of a client's verdicts on what their couple holds, and nobody else's.
+pub spec fn are_answers(db: State, couple_id: Str, client_id: Str, answers: [Answer]) -> Bool {
+  (every answer in answers {
+    said(db, couple_id, client_id, answer.number) == answer.verdict
+      and db.handouts.row((couple_id, answer.number)) is not none
+      and db.couples.row(couple_id) is some(couple)
+      and db.samples.row((couple.calligrapher_id, answer.number))?.style == answer.style
+  })
+    and every number: SampleNumber {
+      if db.handouts.row((couple_id, number)) is not none
+          and said(db, couple_id, client_id, number) is not none {
+        any answer in answers { answer.number == number }
+      }
+    }
+}
