@@ -35,7 +35,7 @@ Choosing the next sample:
 - A feature is *in doubt* if it's one of several uncleared ones in a rejection, none of which is blamed.
 - A sample *repeats* a rejection if it has all of that rejection's uncleared features, or all four features of an unexplained one. It's still listed if it avoids the dislikes, but comes last and is never the next to show.
 - The rest go by the fewest features in doubt, then the most cleared (a feature counts twice if both have cleared it), then the most that the couple hasn't been handed yet, then the lowest number.
-- If the book has nothing worth showing, the calligrapher is offered the best style to letter, by the same order.
+- If the book has nothing worth showing, the calligrapher is offered the best style to letter, by the same order, even if the book is full. It's never one that the couple holds, or one that repeats a rejection. If the couple holds nothing yet, the calligrapher is sent to the book instead.
 
 Samples:
 - A sample has one of three slants, three weights, three degrees of flourish and six inks. "No flourishes" is a feature like any other, and can be blamed.

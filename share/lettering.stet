@@ -108,6 +108,9 @@ pub type SampleNumber = Int where 1 <= it <= 999, "Choose a number from 1 to 999
 
 // The number to offer for a new sample: one more than the highest, or else the lowest that's free.
 pub fn next_number(taken: [SampleNumber]) -> SampleNumber? {
+  claim if result is some(free) { not taken.has(free) }
+  claim (result is none) == every number: SampleNumber { taken.has(number) }
+
   if SampleNumber.of((taken.max() else 0) + 1) is some(number) { return number }
   for number in 1..=999 {
     if not taken.has(number) { return number }

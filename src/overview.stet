@@ -1,7 +1,7 @@
 // What a calligrapher sees of their couples. Findings are worked out afresh for each reply, so they
 // always agree with the verdicts.
 import server/backend { Staff }
-import ../share/lettering { Sample, SampleNumber, Verdict }
+import ../share/lettering { Sample, SampleNumber, Style, Verdict }
 import ./access { Viewer }
 import ./couples { Details }
 import ./shortlist { Evidence, Shortlist }
@@ -21,7 +21,7 @@ pub data Summary {
   chosen: Sample?,
 }
 
-// `to_letter` is a sample that doesn't exist yet, for when the shortlist has no next one.
+// `to_letter` is for when the shortlist has no next one. `free_number` is none if the book is full.
 pub data Report {
   id: Text,
   details: Details,
@@ -29,7 +29,8 @@ pub data Report {
   first: Taste,
   second: Taste,
   shortlist: Shortlist,
-  to_letter: Sample?,
+  to_letter: Style?,
+  free_number: SampleNumber?,
   chosen: Sample?,
 }
 
@@ -60,7 +61,7 @@ export query report(calligrapher: Staff, db: State, id: Text) -> Report {
   evidence = Evidence { handed: handed.map(it => it.sample.style), first, second }
   book = access.book(db, calligrapher.id)
   shortlist = Shortlist.of(unseen(book, handed), evidence)
-  to_letter = if shortlist.next is none { sample_to_letter(book, evidence) } else { none }
+  to_letter = if shortlist.next is none { evidence.style_to_letter() } else { none }
   Report {
     id,
     details: Details.of(viewer.couple),
@@ -69,6 +70,7 @@ export query report(calligrapher: Staff, db: State, id: Text) -> Report {
     second,
     shortlist,
     to_letter,
+    free_number: lettering.next_number(book.map(entry => entry.0)),
     chosen: access.chosen(db, viewer),
   }
 }
@@ -78,11 +80,6 @@ fn unseen(book: [(SampleNumber, SavedSample)], handed: [Handed]) -> List<Sample>
   book
     .filter(((number, saved)) => not saved.is_retired and not seen.has(number))
     .map(((number, saved)) => saved.numbered(number))
-}
-
-fn sample_to_letter(book: [(SampleNumber, SavedSample)], evidence: Evidence) -> Sample? {
-  number = try lettering.next_number(book.map(entry => entry.0))
-  Sample { number, name: "", style: try evidence.style_to_letter() }
 }
 
 fn with_verdicts(db: State, viewer: Viewer) -> List<Handed> {

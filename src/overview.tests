@@ -194,6 +194,21 @@ test "when the book runs out, a style to letter is offered, which can then be sh
   })
 }
 
+test "a style to letter is still offered when every number in the book is taken" {
+  set_time_limit(2m)
+  play(() => {
+    wedding = half_done()
+    wedding.hand_over([5, 10, 12, 13, 15, 16])
+    for number in 17..=999 {  // These are gold, which Ann dislikes.
+      wedding.calligrapher.send(Server.book.add(Sample { ..classic(4).value, number }))
+    }
+
+    tab = open_report(wedding)
+    expect tab.is_visible("Worth lettering") and not tab.is_visible("Record it as a sample")
+    expect tab.is_visible("Your book is full, so delete a sample before you record this one.")
+  })
+}
+
 test "a calligrapher with an empty book is sent to it" {
   play(() => {
     tab = open_report(wedding_of(signed_in("admin"), "Ann", "Ben"))

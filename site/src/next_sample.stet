@@ -22,8 +22,8 @@ pub view NextSample(report: Report) {
       <p>"There's nothing to hand them yet."</p>
       <a class="button" href="/samples">"Go to your sample book"</a>
     </div>
-  } else if report.to_letter is some(sample) {
-    <WorthLettering report={report} sample={sample}/>
+  } else if report.to_letter is some(style) {
+    <WorthLettering report={report} style={style}/>
   } else {
     <p class="alert warning">
       "No new style avoids everything that they've turned down. It's time to talk it over with them."
@@ -31,18 +31,22 @@ pub view NextSample(report: Report) {
   }
 }
 
-view WorthLettering(report: Report, sample: Sample) {
+view WorthLettering(report: Report, style: Style) {
   var is_adding = false
 
-  <Spotlight style={sample.style} caption="Worth lettering">
+  <Spotlight style={style} caption="Worth lettering">
     <h2>"Your book has nothing more for them, but this might do"</h2>
-    <Standings report={report} style={sample.style}/>
+    <Standings report={report} style={style}/>
     <div class="row">
-      <button class="primary" on.click={@is_adding = true}>"Record it as a sample"</button>
+      if report.free_number is none {
+        <p class="muted">"Your book is full, so delete a sample before you record this one."</p>
+      } else {
+        <button class="primary" on.click={@is_adding = true}>"Record it as a sample"</button>
+      }
     </div>
   </Spotlight>
-  if @is_adding {
-    <NewSampleDialog start={sample} on.close={@is_adding = false}/>
+  if @is_adding and report.free_number is some(number) {
+    <NewSampleDialog start={Sample { number, name: "", style }} on.close={@is_adding = false}/>
   }
 }
 
