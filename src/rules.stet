@@ -79,19 +79,6 @@ pub State is saved_state.Stored {
       tx.keeps_rule("each client changes only their own verdicts", only_own_verdicts)
     proved require kept_only_own_verdicts
 
-    both_like_choice = couples.all_changes(before.couples, (id, old_couple, new_couple) => {
-      couple = new_couple else return true
-      number = couple.chosen else return true
-      yes = Private(id, Verdict.yes)
-      old_couple?.chosen == number
-        or (verdicts.get((id, number, couple.first.id)) == yes
-          and verdicts.get((id, number, couple.second.id)) == yes)
-    })
-
-    kept_both_like_choice =
-      tx.keeps_rule("a couple only settles on a sample that they both like", both_like_choice)
-    proved require kept_both_like_choice
-
     only_while_open = verdicts.all_changes(before.verdicts, ((couple_id, _, _), _, _) => {
       couples.get(couple_id)?.chosen is none
     })
@@ -165,13 +152,28 @@ pub State is saved_state.Stored {
       checks.keeps_rule("a couple that's removed leaves nothing behind", nothing_left)
     proved require kept_nothing_left
 
+    both_like_choice = couples.all_changes(before.couples, (id, old_couple, new_couple) => {
+      couple = new_couple else return true
+      number = couple.chosen else return true
+      yes = Private(id, Verdict.yes)
+      old_couple?.chosen == number
+        or (verdicts.get((id, number, couple.first.id)) == yes
+          and verdicts.get((id, number, couple.second.id)) == yes)
+    })
+
+    kept_both_like_choice =
+      checks.keeps_rule("a couple only settles on a sample that they both like", both_like_choice)
+    proved require kept_both_like_choice
+
     // The guards above go by counts and by the rows that changed. This says that they're enough.
     proved require if before.is_valid() and checks.have_passed() { after.is_valid() }
   }
 }
 
 // What's true of all the saved rows, after every change and whenever the server starts.
-pub spec fn State.is_valid(self) -> Bool { @handouts_are_valid() and @verdicts_are_valid() }
+pub spec fn State.is_valid(self) -> Bool {
+  @handouts_are_valid() and @verdicts_are_valid() and @choices_are_valid()
+}
 
 // Whatever a couple holds is in their own calligrapher's book.
 spec fn State.handouts_are_valid(self) -> Bool {
@@ -191,6 +193,16 @@ spec fn State.verdicts_are_valid(self) -> Bool {
         and @handouts.row((key.0, key.1)) is not none
         and @couples.row(key.0) is some(couple)
         and (key.2 == couple.first.id or key.2 == couple.second.id)
+    }
+  }
+}
+
+// For as long as a couple is settled, they both have a yes saved on their choice.
+spec fn State.choices_are_valid(self) -> Bool {
+  every id: Text {
+    if @couples.row(id) is some(couple) and couple.chosen is some(number) {
+      @verdicts.row((id, number, couple.first.id)) == Private(id, Verdict.yes)
+        and @verdicts.row((id, number, couple.second.id)) == Private(id, Verdict.yes)
     }
   }
 }
