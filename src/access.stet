@@ -5,7 +5,7 @@ import calls
 import server/backend { Staff, User }
 import server/private_rows { Reader }
 import ../share/lettering { Sample, SampleNumber, Verdict }
-import ./facts { are_answers, are_held, both_said_yes, is_held, said }
+import ./facts { are_answers, are_held, both_said_yes, is_choice, said }
 import ./roles { Role }
 import ./state { Couple, SavedSample, State }
 import ./taste { Answer }
@@ -118,6 +118,10 @@ pub fn handed_sample(db: State, viewer: Viewer, number: SampleNumber) -> Sample 
 }
 
 pub fn chosen(db: State, viewer: Viewer) -> Sample? {
+  proved require viewer.is_current(db)
+  claim if succeeds { is_choice(db, viewer.couple_id, result) }
+  claim if db.is_valid() { succeeds }
+
   handed_sample(db, viewer, try viewer.couple.chosen)
 }
 

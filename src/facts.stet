@@ -2,8 +2,8 @@
 // of it is shared with the code that it checks.
 import server/private_rows { Private }
 import ../share/lettering { Sample, SampleNumber, Verdict }
-import ./state { SavedSample, State }
-import ./taste { Answer }
+import ./state { State }
+import ./taste { Answer, Taste }
 
 // The verdict that a client has saved on a sample.
 pub spec fn said(db: State, couple_id: Str, client_id: Str, number: SampleNumber) -> Verdict? {
@@ -41,6 +41,38 @@ pub spec fn are_held(db: State, couple_id: Str, samples: [Sample]) -> Bool {
     and every i, a in samples {
       every j, b in samples { i == j or a.number != b.number }
     }
+}
+
+// Whether these are the samples in the book that are neither retired nor held by the couple.
+pub spec fn are_unseen(db: State, couple_id: Str, samples: [Sample]) -> Bool {
+  (every sample in samples {
+    is_in_book(db, couple_id, sample) and is_unseen(db, couple_id, sample.number)
+  })
+    and every number: SampleNumber {
+      if is_unseen(db, couple_id, number) {
+        any sample in samples { sample.number == number }
+      }
+    }
+}
+
+pub spec fn is_unseen(db: State, couple_id: Str, number: SampleNumber) -> Bool {
+  db.couples.row(couple_id) is some(couple)
+    and db.samples.row((couple.calligrapher_id, number))?.is_retired == false
+    and db.handouts.row((couple_id, number)) is none
+}
+
+// Whether this is the sample that the couple has settled on, or none if they haven't.
+pub spec fn is_choice(db: State, couple_id: Str, chosen: Sample?) -> Bool {
+  db.couples.row(couple_id) is some(couple)
+    and chosen?.number == couple.chosen
+    and if chosen is some(sample) { is_held(db, couple_id, sample) }
+}
+
+// Whether these are the findings from a client's saved verdicts.
+pub spec fn is_taste_of(db: State, couple_id: Str, client_id: Str, taste: Taste) -> Bool {
+  any answers: List<Answer> {
+    are_answers(db, couple_id, client_id, answers) and taste == Taste.of(answers)
+  }
 }
 
 // Whether these are all of a client's verdicts on what their couple holds, and nobody else's.

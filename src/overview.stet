@@ -4,6 +4,7 @@ import server/backend { Staff }
 import ../share/lettering { Sample, SampleNumber, Style, Verdict }
 import ./access { Viewer }
 import ./couples { Details }
+import ./facts { are_held, are_unseen, both_said_yes, is_choice, is_taste_of, is_unseen, said }
 import ./shortlist { Evidence, Shortlist }
 import ./state { SavedSample, State }
 import ./taste { Taste }
@@ -39,7 +40,7 @@ export query list(calligrapher: Staff, db: State) -> List<Summary> {
 }
 
 fn summary_of(db: State, viewer: Viewer) -> Summary {
-  proved require viewer.is_current(db)
+  proved require viewer.is_current(db) and viewer.id == viewer.couple.calligrapher_id
 
   handed = with_verdicts(db, viewer)
   Summary {
@@ -54,13 +55,58 @@ fn summary_of(db: State, viewer: Viewer) -> Summary {
 }
 
 export query report(calligrapher: Staff, db: State, id: Text) -> Report {
+  spec is_theirs = db.couples.row(id)?.calligrapher_id == calligrapher.id
+  claim if succeeds { is_theirs }
+  claim if is_theirs and db.is_valid() { succeeds }
+  claim if succeeds {
+    result.id == id and are_handed(db, id, result.handed) and is_choice(db, id, result.chosen)
+  }
+
+  // Each person's findings come from their own verdicts, and are shown under their own name.
+  claim if succeeds and db.couples.row(id) is some(couple) {
+    is_taste_of(db, id, couple.first.id, result.first)
+      and is_taste_of(db, id, couple.second.id, result.second)
+      and result.details.first.name == couple.first.name
+      and result.details.second.name == couple.second.name
+  }
+
+  // The suggestions come from those findings, and from just the samples that are unseen.
+  claim if succeeds {
+    any samples: List<Sample> {
+      are_unseen(db, id, samples) and result.suggests_from(samples)
+    }
+  }
+
+  // The next sample is never one that's retired or held, or that's lettered like one with a no.
+  claim if succeeds and result.shortlist.next is some(best) {
+    is_unseen(db, id, best.sample.number) and every it in result.handed {
+      if it.first == :no or it.second == :no { it.sample.style != best.sample.style }
+    }
+  }
+
   viewer = access.as_calligrapher(db, calligrapher.id, id)
   handed = with_verdicts(db, viewer)
   first = Taste.of(access.answers(db, viewer, viewer.couple.first.id))
   second = Taste.of(access.answers(db, viewer, viewer.couple.second.id))
   evidence = Evidence { handed: handed.map(it => it.sample.style), first, second }
   book = access.book(db, calligrapher.id)
-  shortlist = Shortlist.of(unseen(book, handed), evidence)
+  samples = unseen(book, handed)
+  prove are_unseen(db, id, samples)
+  shortlist = Shortlist.of(samples, evidence)
+  prove if shortlist.next is some(best) { samples.has(best.sample) }
+  prove if shortlist.next is some(best) { is_unseen(db, id, best.sample.number) }
+  prove every it in handed {
+    if it.first == :no {
+      any rejection in first.rejections { rejection.style == it.sample.style }
+    }
+  }
+
+  prove every it in handed {
+    if it.second == :no {
+      any rejection in second.rejections { rejection.style == it.sample.style }
+    }
+  }
+
   to_letter = if shortlist.next is none { evidence.style_to_letter() } else { none }
   Report {
     id,
@@ -76,6 +122,19 @@ export query report(calligrapher: Staff, db: State, id: Text) -> Report {
 }
 
 fn unseen(book: [(SampleNumber, SavedSample)], handed: [Handed]) -> List<Sample> {
+  claim every sample in result {
+    (any entry in book {
+      not entry.1.is_retired
+        and sample == Sample { number: entry.0, name: entry.1.name, style: entry.1.style }
+    }) and every it in handed { it.sample.number != sample.number }
+  }
+
+  claim every entry in book {
+    entry.1.is_retired
+      or (any it in handed { it.sample.number == entry.0 })
+      or any sample in result { sample.number == entry.0 }
+  }
+
   seen = Set.of(handed.map(it => it.sample.number))
   book
     .filter(((number, saved)) => not saved.is_retired and not seen.has(number))
@@ -83,7 +142,8 @@ fn unseen(book: [(SampleNumber, SavedSample)], handed: [Handed]) -> List<Sample>
 }
 
 fn with_verdicts(db: State, viewer: Viewer) -> List<Handed> {
-  proved require viewer.is_current(db)
+  proved require viewer.is_current(db) and viewer.id == viewer.couple.calligrapher_id
+  claim succeeds and are_handed(db, viewer.couple_id, result)
 
   access.handed(db, viewer).map(sample => Handed {
     sample,
@@ -91,4 +151,26 @@ fn with_verdicts(db: State, viewer: Viewer) -> List<Handed> {
     second: access.verdict(db, viewer, viewer.couple.second.id, sample.number),
     both_like: access.both_like(db, viewer, sample.number),
   })
+}
+
+// Whether these are the samples that the couple holds, each with the verdicts that are saved on it.
+spec fn are_handed(db: State, couple_id: Str, handed: [Handed]) -> Bool {
+  db.couples.row(couple_id) is some(couple)
+    and are_held(db, couple_id, handed.map(it => it.sample))
+    and every it in handed {
+      it.first == said(db, couple_id, couple.first.id, it.sample.number)
+        and it.second == said(db, couple_id, couple.second.id, it.sample.number)
+        and it.both_like == both_said_yes(db, couple_id, it.sample.number)
+    }
+}
+
+// Whether the suggestions are those for these samples, going by the rest of the report.
+spec fn Report.suggests_from(self, samples: [Sample]) -> Bool {
+  any evidence: Evidence {
+    evidence.first == @first
+      and evidence.second == @second
+      and evidence.handed == @handed.map(it => it.sample.style)
+      and @shortlist == Shortlist.of(samples, evidence)
+      and @to_letter == if @shortlist.next is none { evidence.style_to_letter() } else { none }
+  }
 }
