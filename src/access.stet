@@ -5,7 +5,7 @@ import calls
 import server/backend { Staff, User }
 import server/private_rows { Reader }
 import ../share/lettering { Sample, SampleNumber, Verdict }
-import ./facts { are_answers, are_held, both_said_yes, is_choice, said }
+import ./facts { are_answers, are_held, both_said_yes, is_calligrapher, is_choice, is_client, said }
 import ./roles { Role }
 import ./state { Couple, SavedSample, State }
 import ./taste { Answer }
@@ -90,11 +90,31 @@ pub fn as_client(db: State, user: User, couple_id: Str) -> Viewer {
 }
 
 pub fn couples_of(db: State, calligrapher: Staff) -> List<Viewer> {
+  claim succeeds and every it in result {
+    it.is_current(db) and it.id == calligrapher.id and is_calligrapher(db, it.couple_id, it.id)
+  }
+
+  claim succeeds and every id: Text {
+    if is_calligrapher(db, id, calligrapher.id) {
+      any it in result { it.couple_id == id }
+    }
+  }
+
   ids = db.couples.all_with_key(it => it.calligrapher, calligrapher.id).keys()
   ids.map(id => as_calligrapher(db, calligrapher.id, id))
 }
 
 pub fn reviews_of(db: State, user: User) -> List<Viewer> {
+  claim succeeds and every it in result {
+    it.is_current(db) and it.id == user.id and is_client(db, it.couple_id, it.id)
+  }
+
+  claim succeeds and every id: Text {
+    if is_client(db, id, user.id) {
+      any it in result { it.couple_id == id }
+    }
+  }
+
   ids = db.couples.all_with_key(it => it.client, user.id).keys()
   ids.map(id => as_client(db, user, id))
 }

@@ -5,6 +5,15 @@ import ../share/lettering { Sample, SampleNumber, Verdict }
 import ./state { State }
 import ./taste { Answer, Taste }
 
+pub spec fn is_client(db: State, couple_id: Str, user_id: Str) -> Bool {
+  db.couples.row(couple_id) is some(couple)
+    and (user_id == couple.first.id or user_id == couple.second.id)
+}
+
+pub spec fn is_calligrapher(db: State, couple_id: Str, user_id: Str) -> Bool {
+  db.couples.row(couple_id) is some(couple) and user_id == couple.calligrapher_id
+}
+
 // The verdict that a client has saved on a sample.
 pub spec fn said(db: State, couple_id: Str, client_id: Str, number: SampleNumber) -> Verdict? {
   stored = db.verdicts.row((couple_id, number, client_id))

@@ -4,7 +4,9 @@ import server/backend { Staff }
 import ../share/lettering { Sample, SampleNumber, Style, Verdict }
 import ./access { Viewer }
 import ./couples { Details }
-import ./facts { are_held, are_unseen, both_said_yes, is_choice, is_taste_of, is_unseen, said }
+import ./facts {
+  are_held, are_unseen, both_said_yes, is_calligrapher, is_choice, is_taste_of, is_unseen, said,
+}
 import ./shortlist { Evidence, Shortlist }
 import ./state { SavedSample, State }
 import ./taste { Taste }
@@ -36,11 +38,28 @@ pub data Report {
 }
 
 export query list(calligrapher: Staff, db: State) -> List<Summary> {
+  claim if db.is_valid() { succeeds }
+  claim if succeeds {
+    every it in result {
+      is_calligrapher(db, it.id, calligrapher.id) and it.is_true(db)
+    }
+  }
+
+  claim if succeeds {
+    every id: Text {
+      if is_calligrapher(db, id, calligrapher.id) {
+        any it in result { it.id == id }
+      }
+    }
+  }
+
   access.couples_of(db, calligrapher).map(viewer => summary_of(db, viewer))
 }
 
 fn summary_of(db: State, viewer: Viewer) -> Summary {
   proved require viewer.is_current(db) and viewer.id == viewer.couple.calligrapher_id
+  claim if db.is_valid() { succeeds }
+  claim if succeeds { result.id == viewer.couple_id and result.is_true(db) }
 
   handed = with_verdicts(db, viewer)
   Summary {
@@ -55,9 +74,8 @@ fn summary_of(db: State, viewer: Viewer) -> Summary {
 }
 
 export query report(calligrapher: Staff, db: State, id: Text) -> Report {
-  spec is_theirs = db.couples.row(id)?.calligrapher_id == calligrapher.id
-  claim if succeeds { is_theirs }
-  claim if is_theirs and db.is_valid() { succeeds }
+  claim if succeeds { is_calligrapher(db, id, calligrapher.id) }
+  claim if is_calligrapher(db, id, calligrapher.id) and db.is_valid() { succeeds }
   claim if succeeds {
     result.id == id and are_handed(db, id, result.handed) and is_choice(db, id, result.chosen)
   }
@@ -172,5 +190,15 @@ spec fn Report.suggests_from(self, samples: [Sample]) -> Bool {
       and evidence.handed == @handed.map(it => it.sample.style)
       and @shortlist == Shortlist.of(samples, evidence)
       and @to_letter == if @shortlist.next is none { evidence.style_to_letter() } else { none }
+  }
+}
+
+spec fn Summary.is_true(self, db: State) -> Bool {
+  is_choice(db, @id, @chosen) and any handed: List<Handed> {
+    are_handed(db, @id, handed)
+      and @handed_count == handed.size
+      and @first_to_mark == handed.count(it => it.first is none)
+      and @second_to_mark == handed.count(it => it.second is none)
+      and @both_like == handed.filter(it => it.both_like).map(it => it.sample)
   }
 }

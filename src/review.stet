@@ -6,6 +6,7 @@ import server/private_rows { Private }
 import ../share/lettering { Sample, Verdict }
 import ./access { Viewer }
 import ./account
+import ./facts { are_held, both_said_yes, is_choice, is_client, is_taste_of, said }
 import ./settling
 import ./state { State }
 import ./taste { Taste }
@@ -24,11 +25,30 @@ pub data Review {
 
 // Nearly everyone has one, but a couple may be trying two calligraphers.
 export query mine(user: User, db: State) -> List<Review> {
+  claim if db.is_valid() { succeeds }
+  claim if succeeds {
+    every it in result {
+      is_client(db, it.id, user.id) and it.is_true_for(db, user.id)
+    }
+  }
+
+  claim if succeeds {
+    every id: Text {
+      if is_client(db, id, user.id) {
+        any it in result { it.id == id }
+      }
+    }
+  }
+
   access.reviews_of(db, user).map(viewer => review_for(db, viewer))
 }
 
 fn review_for(db: State, viewer: Viewer) -> Review {
   proved require viewer.is_current(db)
+  claim if db.is_valid() { succeeds }
+  claim if succeeds {
+    result.id == viewer.couple_id and result.is_true_for(db, viewer.id)
+  }
 
   couple = viewer.couple
   Review {
@@ -44,6 +64,17 @@ fn review_for(db: State, viewer: Viewer) -> Review {
     taste: Taste.of(access.answers(db, viewer, viewer.id)),
     chosen: access.chosen(db, viewer),
   }
+}
+
+// Whether a review has the couple's samples, with this client's own verdicts and findings.
+spec fn Review.is_true_for(self, db: State, client_id: Str) -> Bool {
+  are_held(db, @id, @cards.map(card => card.sample))
+    and (every card in @cards {
+      card.verdict == said(db, @id, client_id, card.sample.number)
+        and card.both_like == both_said_yes(db, @id, card.sample.number)
+    })
+    and is_taste_of(db, @id, client_id, @taste)
+    and is_choice(db, @id, @chosen)
 }
 
 // Saves the caller's own verdict, or takes it back if it's none.
