@@ -14,6 +14,10 @@ pub spec fn is_calligrapher(db: State, couple_id: Str, user_id: Str) -> Bool {
   db.couples.row(couple_id) is some(couple) and user_id == couple.calligrapher_id
 }
 
+pub spec fn is_open(db: State, couple_id: Str) -> Bool {
+  db.couples.row(couple_id) is some(couple) and couple.chosen is none
+}
+
 // The verdict that a client has saved on a sample.
 pub spec fn said(db: State, couple_id: Str, client_id: Str, number: SampleNumber) -> Verdict? {
   stored = db.verdicts.row((couple_id, number, client_id))
@@ -28,7 +32,7 @@ pub spec fn both_said_yes(db: State, couple_id: Str, number: SampleNumber) -> Bo
 }
 
 // Whether this is a sample in the book of the couple's calligrapher, just as it's recorded there.
-spec fn is_in_book(db: State, couple_id: Str, sample: Sample) -> Bool {
+pub spec fn is_in_book(db: State, couple_id: Str, sample: Sample) -> Bool {
   db.couples.row(couple_id) is some(couple)
     and db.samples.row((couple.calligrapher_id, sample.number)) is some(saved)
     and saved.name == sample.name

@@ -6,7 +6,9 @@ import server/private_rows { Private }
 import ../share/lettering { Sample, Verdict }
 import ./access { Viewer }
 import ./account
-import ./facts { are_held, both_said_yes, is_choice, is_client, is_taste_of, said }
+import ./facts {
+  are_held, both_said_yes, is_choice, is_client, is_held, is_open, is_taste_of, said,
+}
 import ./settling
 import ./state { State }
 import ./taste { Taste }
@@ -79,6 +81,13 @@ spec fn Review.is_true_for(self, db: State, client_id: Str) -> Bool {
 
 // Saves the caller's own verdict, or takes it back if it's none.
 export mutation mark(user: User, edit db: State, id: Text, seen: Seen<Sample>, verdict: Verdict?) {
+  claim succeeds
+    == (is_client(old db, id, user.id) and is_open(old db, id) and is_held(old db, id, seen.value))
+  claim if succeeds {
+    said(db, id, user.id, seen.value.number) == verdict
+      and db.verdicts.differs_only_at((old db).verdicts, (id, seen.value.number, user.id))
+  }
+
   viewer = access.as_client(db, user, id)
   settling.check_is_open(viewer.couple)
   number = seen.value.number

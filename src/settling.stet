@@ -3,9 +3,17 @@ import calls { Seen }
 import server/backend { Staff, Tx }
 import ../share/lettering { Sample, SampleNumber }
 import ./access
+import ./facts { both_said_yes, is_calligrapher, is_held, is_open }
 import ./state { Couple, State }
 
 export mutation settle(_: Staff, edit db: State, edit tx: Tx, id: Text, seen: Seen<Sample>) {
+  claim succeeds
+    == (is_calligrapher(old db, id, tx.user_id)
+      and is_open(old db, id)
+      and is_held(old db, id, seen.value)
+      and both_said_yes(old db, id, seen.value.number))
+  claim if succeeds { db.couples.row(id)?.chosen == seen.value.number }
+
   viewer = access.as_calligrapher(db, tx.user_id, id)
   check_is_open(viewer.couple)
   number = seen.value.number
@@ -19,6 +27,10 @@ export mutation settle(_: Staff, edit db: State, edit tx: Tx, id: Text, seen: Se
 
 // `number` is the choice that the calligrapher saw, so that a late call can't undo a newer one.
 export mutation reopen(_: Staff, edit db: State, edit tx: Tx, id: Text, number: SampleNumber) {
+  claim succeeds
+    == (is_calligrapher(old db, id, tx.user_id) and (old db).couples.row(id)?.chosen == number)
+  claim if succeeds { is_open(db, id) }
+
   couple = access.as_calligrapher(db, tx.user_id, id).couple
   if couple.chosen != number {
     fail calls.invalid("They're no longer settled on No. {number}.")
