@@ -171,10 +171,19 @@ pub fn answers(db: State, viewer: Viewer, client_id: Str) -> List<Answer> {
     succeeds and are_answers(db, viewer.couple_id, client_id, result)
   }
 
-  handed(db, viewer).filter_map(sample => Answer {
+  // This is for the proof of secrecy.
+  claim succeeds
+    and result
+      == marked(handed(db, viewer).map(it => (it, verdict(db, viewer, client_id, it.number))))
+
+  marked(handed(db, viewer).map(it => (copy it, verdict(db, viewer, client_id, it.number))))
+}
+
+fn marked(samples: [(Sample, Verdict?)]) -> List<Answer> {
+  samples.filter_map(((sample, mark)) => Answer {
     number: sample.number,
     style: sample.style,
-    verdict: try verdict(db, viewer, client_id, sample.number),
+    verdict: try mark,
   })
 }
 

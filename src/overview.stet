@@ -53,10 +53,18 @@ export query list(calligrapher: Staff, db: State) -> List<Summary> {
     }
   }
 
+  // This is for the proof of secrecy.
+  claim if succeeds {
+    viewers = access.couples_of(db, calligrapher)
+    result.size == viewers.size and every i, viewer in viewers {
+      summary_of(db, viewer) returns _ and result[i] == summary_of(db, viewer)
+    }
+  }
+
   access.couples_of(db, calligrapher).map(viewer => summary_of(db, viewer))
 }
 
-fn summary_of(db: State, viewer: Viewer) -> Summary {
+pub fn summary_of(db: State, viewer: Viewer) -> Summary {
   proved require viewer.is_current(db) and viewer.id == viewer.couple.calligrapher_id
   claim if db.is_valid() { succeeds }
   claim if succeeds { result.id == viewer.couple_id and result.is_true(db) }
@@ -159,9 +167,12 @@ fn unseen(book: [(SampleNumber, SavedSample)], handed: [Handed]) -> List<Sample>
     .map(((number, saved)) => saved.numbered(number))
 }
 
-fn with_verdicts(db: State, viewer: Viewer) -> List<Handed> {
+pub fn with_verdicts(db: State, viewer: Viewer) -> List<Handed> {
   proved require viewer.is_current(db) and viewer.id == viewer.couple.calligrapher_id
   claim succeeds and are_handed(db, viewer.couple_id, result)
+
+  // This is for the proof of secrecy.
+  claim succeeds and result.map(it => it.sample) == access.handed(db, viewer)
 
   access.handed(db, viewer).map(sample => Handed {
     sample,

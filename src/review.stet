@@ -42,14 +42,28 @@ export query mine(user: User, db: State) -> List<Review> {
     }
   }
 
+  // This is for the proof of secrecy.
+  claim if succeeds {
+    viewers = access.reviews_of(db, user)
+    result.size == viewers.size and every i, viewer in viewers {
+      review_for(db, viewer) returns _ and result[i] == review_for(db, viewer)
+    }
+  }
+
   access.reviews_of(db, user).map(viewer => review_for(db, viewer))
 }
 
-fn review_for(db: State, viewer: Viewer) -> Review {
+pub fn review_for(db: State, viewer: Viewer) -> Review {
   proved require viewer.is_current(db)
   claim if db.is_valid() { succeeds }
   claim if succeeds {
     result.id == viewer.couple_id and result.is_true_for(db, viewer.id)
+  }
+
+  // This is for the proof of secrecy.
+  claim if succeeds {
+    result.cards.map(it => it.sample) == access.handed(db, viewer)
+      and result.taste == Taste.of(access.answers(db, viewer, viewer.id))
   }
 
   couple = viewer.couple

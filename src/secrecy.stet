@@ -1,9 +1,84 @@
-// Proofs that a verdict stays secret. Nothing calls these. Each reads what a user can, changes one
-// verdict in any way, and reads again. access.tests compares whole replies in the same way.
+// Proofs that a verdict stays secret. Nothing calls these. access.tests compares the replies of the
+// running server too, including those to writes.
+part proofs/secrecy
+
+import server/backend { Staff, User }
 import server/private_rows { Private }
-import ../share/lettering { Verdict }
-import ./access
+import ../share/lettering { SampleNumber, Verdict }
+import ./access { Viewer }
+import ./facts { both_said_yes, is_calligrapher, is_client, said }
+import ./overview
+import ./review
 import ./state { State, VerdictKey }
+
+// ## Whole replies
+// Each of these takes two states whose verdicts differ in any way that the user mustn't know of,
+// and says that a query gives the same reply in both.
+
+// A client's reviews tell them only their own verdicts, and which samples they both like. So a
+// partner's no can't be told from a sample that they haven't marked.
+pub fn reviews_keep_secrets(a: State, b: State, user: User) -> ProofOnly<Bool> fails nothing {
+  proved require a.is_valid() and b.is_valid() and look_alike_to_client(a, b, user.id)
+  claim result
+
+  proof same_reviews(a, b, user)
+  (in_a, in_b) = (outcome(() => review.mine(user, a)), outcome(() => review.mine(user, b)))
+  proof_only(identical(in_a, in_b))
+}
+
+// A report or its refusal tells nothing of another calligrapher's couples, even to an admin.
+pub fn report_keeps_secrets(a: State, b: State, staff: Staff, id: Text) -> ProofOnly<Bool>
+    fails nothing {
+  proved require look_alike_to_calligrapher(a, b, staff.id)
+  claim result
+
+  proof same_report_parts(a, b, staff, id)
+  in_a = outcome(() => overview.report(staff, a, id))
+  in_b = outcome(() => overview.report(staff, b, id))
+  proof_only(identical(in_a, in_b))
+}
+
+// Nor does their list of couples.
+pub fn list_keeps_secrets(a: State, b: State, staff: Staff) -> ProofOnly<Bool> fails nothing {
+  proved require a.is_valid() and b.is_valid() and look_alike_to_calligrapher(a, b, staff.id)
+  claim result
+
+  proof same_summaries(a, b, staff)
+  (in_a, in_b) = (outcome(() => overview.list(staff, a)), outcome(() => overview.list(staff, b)))
+  proof_only(identical(in_a, in_b))
+}
+
+spec fn differ_only_in_verdicts(a: State, b: State) -> Bool {
+  identical(a.names, b.names)
+    and identical(a.samples, b.samples)
+    and identical(a.couples, b.couples)
+    and identical(a.handouts, b.handouts)
+}
+
+spec fn look_alike_to_client(a: State, b: State, user_id: Str) -> Bool {
+  differ_only_in_verdicts(a, b) and every key: (Text, SampleNumber) {
+    if is_client(a, key.0, user_id) {
+      said(a, key.0, user_id, key.1) == said(b, key.0, user_id, key.1)
+        and both_said_yes(a, key.0, key.1) == both_said_yes(b, key.0, key.1)
+    }
+  }
+}
+
+spec fn look_alike_to_calligrapher(a: State, b: State, user_id: Str) -> Bool {
+  differ_only_in_verdicts(a, b) and every key: VerdictKey {
+    if is_calligrapher(a, key.0, user_id) { identical(a.verdicts.row(key), b.verdicts.row(key)) }
+  }
+}
+
+type Outcome<T, E> = replied(T) | refused(E)
+
+fn outcome<T, E>(query: fn() -> T fails E) -> Outcome<T, E> {
+  :replied(query() catch refusal { return :refused(refusal) })
+}
+
+// ## The functions that read verdicts
+// These cover any export that's added later. Each reads what a user can, changes one verdict in any
+// way, and reads again.
 
 // A verdict makes no difference to anyone but its couple and their calligrapher.
 pub fn hidden_from_outsiders(

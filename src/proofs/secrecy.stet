@@ -1,0 +1,140 @@
+// Lemmas for the claims in secrecy.stet, which show that each part of a reply is the same in two
+// states.
+part of secrecy
+
+spec fn look_alike(a: State, b: State, viewer: Viewer) -> Bool {
+  differ_only_in_verdicts(a, b)
+    and viewer.is_current(a)
+    and (every key: VerdictKey {
+      if key.0 == viewer.couple_id
+          and (viewer.id == key.2 or viewer.id == viewer.couple.calligrapher_id) {
+        said(a, key.0, key.2, key.1) == said(b, key.0, key.2, key.1)
+      }
+    })
+    and every number: SampleNumber {
+      both_said_yes(a, viewer.couple_id, number) == both_said_yes(b, viewer.couple_id, number)
+    }
+}
+
+proof fn same_handed(a: State, b: State, viewer: Viewer) {
+  require differ_only_in_verdicts(a, b), viewer.is_current(a)
+
+  claim if access.handed(a, viewer) returns x and access.handed(b, viewer) returns y {
+    identical(x, y)
+  }
+}
+
+proof fn same_answers(a: State, b: State, viewer: Viewer, client_id: Str) {
+  require look_alike(a, b, viewer)
+
+  claim if access.answers(a, viewer, client_id) returns x
+      and access.answers(b, viewer, client_id) returns y {
+    identical(x, y)
+  }
+
+  same_handed(a, b, viewer)
+  prove every number: SampleNumber {
+    access.verdict(a, viewer, client_id, number) == access.verdict(b, viewer, client_id, number)
+  }
+}
+
+proof fn same_review(a: State, b: State, viewer: Viewer) {
+  require look_alike(a, b, viewer)
+
+  claim if review.review_for(a, viewer) returns x and review.review_for(b, viewer) returns y {
+    identical(x, y)
+  }
+
+  same_handed(a, b, viewer)
+  same_answers(a, b, viewer, viewer.id)
+  if review.review_for(a, viewer) returns x and review.review_for(b, viewer) returns y {
+    prove x.cards.size == y.cards.size
+    prove every i in 0..x.cards.size { identical(x.cards[i], y.cards[i]) }
+  }
+}
+
+proof fn same_reviews(a: State, b: State, user: User) {
+  require look_alike_to_client(a, b, user.id)
+
+  claim if review.mine(user, a) returns x and review.mine(user, b) returns y { identical(x, y) }
+
+  if review.mine(user, a) returns x and review.mine(user, b) returns y {
+    viewers = access.reviews_of(a, user)
+    prove identical(viewers, access.reviews_of(b, user))
+    prove every viewer in viewers { look_alike(a, b, viewer) }
+    prove every i in 0..x.size { identical(x[i], y[i]) } by { same_review(a, b, viewers[i]) }
+  }
+}
+
+proof fn same_verdicts(a: State, b: State, viewer: Viewer) {
+  require look_alike(a, b, viewer), viewer.id == viewer.couple.calligrapher_id
+
+  claim if overview.with_verdicts(a, viewer) returns x
+      and overview.with_verdicts(b, viewer) returns y {
+    identical(x, y)
+  }
+
+  same_handed(a, b, viewer)
+  if overview.with_verdicts(a, viewer) returns x and overview.with_verdicts(b, viewer) returns y {
+    prove x.size == y.size
+    prove every i in 0..x.size { identical(x[i], y[i]) }
+  }
+}
+
+proof fn same_summary(a: State, b: State, viewer: Viewer) {
+  require look_alike(a, b, viewer), viewer.id == viewer.couple.calligrapher_id
+
+  claim if overview.summary_of(a, viewer) returns x and overview.summary_of(b, viewer) returns y {
+    identical(x, y)
+  }
+
+  same_verdicts(a, b, viewer)
+}
+
+proof fn same_summaries(a: State, b: State, staff: Staff) {
+  require look_alike_to_calligrapher(a, b, staff.id)
+
+  claim if overview.list(staff, a) returns x and overview.list(staff, b) returns y {
+    identical(x, y)
+  }
+
+  if overview.list(staff, a) returns x and overview.list(staff, b) returns y {
+    viewers = access.couples_of(a, staff)
+    prove identical(viewers, access.couples_of(b, staff))
+    prove every viewer in viewers { look_alike(a, b, viewer) }
+    prove x.size == viewers.size and y.size == viewers.size
+    prove every i in 0..x.size { identical(x[i], y[i]) } by { same_summary(a, b, viewers[i]) }
+  }
+}
+
+proof fn same_report_parts(a: State, b: State, staff: Staff, id: Text) {
+  require look_alike_to_calligrapher(a, b, staff.id)
+
+  claim if access.book(a, staff.id) returns x and access.book(b, staff.id) returns y {
+    identical(x, y)
+  }
+
+  claim if access.as_calligrapher(a, staff.id, id) returns viewer
+      and overview.with_verdicts(a, viewer) returns x
+      and overview.with_verdicts(b, viewer) returns y {
+    identical(x, y)
+  }
+
+  claim if access.as_calligrapher(a, staff.id, id) returns viewer
+      and access.answers(a, viewer, viewer.couple.first.id) returns x
+      and access.answers(b, viewer, viewer.couple.first.id) returns y {
+    identical(x, y)
+  }
+
+  claim if access.as_calligrapher(a, staff.id, id) returns viewer
+      and access.answers(a, viewer, viewer.couple.second.id) returns x
+      and access.answers(b, viewer, viewer.couple.second.id) returns y {
+    identical(x, y)
+  }
+
+  if access.as_calligrapher(a, staff.id, id) returns viewer {
+    same_verdicts(a, b, viewer)
+    same_answers(a, b, viewer, viewer.couple.first.id)
+    same_answers(a, b, viewer, viewer.couple.second.id)
+  }
+}
