@@ -2,7 +2,7 @@ import calls { Edit, Seen }
 import server/access_test { Customer }
 import server/scenarios { TestClient, anonymous }
 import server/two_worlds
-import ../share/lettering { Sample }
+import ../share/lettering { Sample, Verdict }
 import ./account { joined, signed_in }
 import ./classics
 import ./couples { details_of }
@@ -118,15 +118,56 @@ test "another couple, another calligrapher and a visitor can't tell that a verdi
   })
 }
 
-test "a client can't tell what their partner said of a sample that they rejected" {
+test "an admin can't tell what another calligrapher's couple said, or that they said it" {
   set_time_limit(10m)
+  two_worlds.run(play, worlds => {
+    (admin, (dev, _)) = (stocked_calligrapher(), invited("dev", :calligrapher))
+    dev.send(Server.book.add_classics())
+    wedding = wedding_of(dev, "Ann", "Ben")
+    wedding.hand_over([1])
+    say(wedding.second, wedding.id, yes: [1])
+    _ = worlds.secretly(
+      owner: wedding.first,
+      outsiders: [admin],
+      () => wedding.first.post_call(Server.review.mark(wedding.id, classic(1), :yes)),
+    )
+
+    // Dev could now settle in one world only, and take the sample back in the other.
+    expect admin.send(Server.settling.settle(wedding.id, classic(1))) fails _
+    expect admin.send(Server.handouts.take_back(wedding.id, 1)) fails _
+    expect say(admin, wedding.id, yes: [1]) fails _
+    expect admin.send(Server.invitations.send_again(wedding.id, "ann@example.com")) fails _
+  })
+}
+
+test "a client can't tell their partner's no from a sample that their partner hasn't marked" {
+  set_time_limit(10m)
+  anns = each(none, some(Verdict.yes), some(Verdict.no))
+  two_worlds.run(play, worlds => {
+    wedding = wedding_of(stocked_calligrapher(), "Ann", "Ben")
+    (id, ann, ben) = (wedding.id, wedding.first, wedding.second)
+    wedding.hand_over([1])
+    ann.send(Server.review.mark(id, classic(1), anns))
+    _ = worlds.secretly(
+      owner: ben,
+      outsiders: [ann],
+      () => ben.post_call(Server.review.mark(id, classic(1), :no)),
+    )
+
+    ann.send(Server.review.mark(id, classic(1), anns))
+  })
+}
+
+test "a client can't tell what their partner said of a sample that they haven't said yes to" {
+  set_time_limit(10m)
+  bens = each(none, some(Verdict.no))
   two_worlds.run(
     play,
     worlds => {
       wedding = wedding_of(stocked_calligrapher(), "Ann", "Ben")
       (id, ann, ben) = (wedding.id, wedding.first, wedding.second)
       wedding.hand_over([1])
-      say(ben, id, no: [1])
+      ben.send(Server.review.mark(id, classic(1), bens))
       _ = worlds.secretly_either(
         owner: ann,
         outsiders: [ben],
