@@ -46,7 +46,7 @@ Samples:
 
 Couples:
 - Adding a couple invites each address that has no account, so a calligrapher can tell whether an address has one. Someone who has one gets no mail, and finds the review when they sign in.
-- An invitation lasts a week, and the calligrapher can send another. An admin can't delete one while its client is in a couple.
+- An invitation lasts a week, and the calligrapher can send another, though only an admin can for someone who was invited as a calligrapher or an admin. An admin can't delete one while its client is in a couple.
 - Only the calligrapher settles a review or reopens it.
 - The wedding's date is optional, and closes nothing when it passes.
 - A calligrapher who is demoted or disabled can't reach their book or couples. Their clients still see and mark what they hold.

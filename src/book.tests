@@ -124,6 +124,17 @@ test "a correction can't renumber a sample" {
   })
 }
 
+test "a correction doesn't bring a retired sample back" {
+  play(() => {
+    (cleo, gilded) = (signed_in("admin"), Sample { ..numbered(1), name: "Gilded" })
+    cleo.send(Server.book.add(numbered(1)))
+    cleo.send(Server.book.set_retired(1, true))
+    _ = cleo.send(Server.book.correct(1, Edit.of(numbered(1), gilded)))
+    expect cleo.send(Server.book.list())
+      == [BookEntry { sample: gilded, is_retired: true, holder_count: 0 }]
+  })
+}
+
 test "an empty book can start with the classics, which never replace a sample" with test_tabs {
   play(() => {
     cleo = signed_in("admin")

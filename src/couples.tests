@@ -49,6 +49,56 @@ test "a couple is two different people, and neither is their calligrapher" {
   })
 }
 
+test "a change of details can't make them one person, or make their calligrapher one of them" {
+  play(() => {
+    (cleo, details) = (signed_in("admin"), details_of("Ann", "Ben"))
+    id = cleo.send(Server.couples.add(details))
+    for name in ["Ann", "Admin"] {
+      expect cleo.send(Server.couples.update(id, Edit.of(details, details_of("Ann", name)))) fails e
+        and e.kind is :invalid
+    }
+
+    expect listed(cleo) == [details]
+  })
+}
+
+test "someone who has an account, or an invitation that's waiting, gets no mail" {
+  play(() => {
+    (cleo, _, at_first) = (signed_in("admin"), joined("ben"), checkpoint())
+    _ = cleo.send(Server.couples.add(details_of("Ann", "Cy")))
+    _ = mailed_code("ann", at_first)
+    since = checkpoint()
+    _ = cleo.send(Server.couples.add(details_of("Ann", "Ben")))
+    wait(5m)
+    for name in ["ann", "ben"] {
+      expect since.outgoing_calls("MAIL {name}@example.com").is_empty()
+    }
+  })
+}
+
+test "an invitation lasts a week" {
+  play(() => {
+    since = checkpoint()
+    _ = signed_in("admin").send(Server.couples.add(details_of("Ann", "Ben")))
+    (anns, bens) = (mailed_code("ann", since), mailed_code("ben", since))
+    wait(167h)
+    anonymous().send(Server.reset.set_password(anns, "a-password"))
+    wait(2h)
+    expect anonymous().send(Server.reset.set_password(bens, "a-password")) fails _
+  })
+}
+
+test "only an admin sends another invitation to someone who was invited as a calligrapher" {
+  play(() => {
+    ((dev, _), admin) = (invited("dev", :calligrapher), signed_in("admin"))
+    admin.send(Server.people.invite("Ann", "ann@example.com", :calligrapher))
+    id = dev.send(Server.couples.add(details_of("Ann", "Ben")))
+    expect dev.send(Server.invitations.send_again(id, "ann@example.com")) fails e
+      and e.kind is :forbidden
+    admin.send(Server.people.invite("Ann", "ann@example.com", :calligrapher))
+  })
+}
+
 test "an address that's malformed or disabled is refused at its field" {
   play(() => {
     (cleo, (_, gone_id)) = (signed_in("admin"), invited("gone"))

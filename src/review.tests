@@ -1,9 +1,10 @@
 import calls { Edit }
 import tasks
 import test_tabs { css }
+import time
 import server/scenarios { TestClient, anonymous, becomes_true, kill, start, wait }
 import ./account { joined, signed_in }
-import ./couples { details_of }
+import ./couples { Details, details_of }
 import ./handouts { classic, stocked_calligrapher, wedding_of }
 import ./main { play }
 import ./people { invited }
@@ -79,6 +80,53 @@ test "a calligrapher can't undo a verdict by taking its sample back or replacing
     _ = cleo.send(Server.couples.update(wedding.id, Edit.of(details, details_of("Di", "Ben"))))
     expect wedding.first.send(Server.review.mine()).is_empty()
     expect say(wedding.first, wedding.id, no: [1]) fails e and e.kind is :not_found
+  })
+}
+
+test "whichever half has marked a sample, the two can't be swapped and that one can't be replaced" {
+  play(() => {
+    wedding = wedding_of(stocked_calligrapher(), "Ann", "Ben")
+    wedding.hand_over([1])
+    is_first = each(true, false)
+    say(if is_first { wedding.first } else { wedding.second }, wedding.id, yes: [1])
+    replaced = if is_first { details_of("Cy", "Ben") } else { details_of("Ann", "Cy") }
+    for details in [replaced, details_of("Ben", "Ann")] {
+      change = Edit.of(details_of("Ann", "Ben"), details)
+      expect wedding.calligrapher.send(Server.couples.update(wedding.id, change)) fails e
+        and e.message.contains("has to stay")
+    }
+  })
+}
+
+test "a client sees a corrected name and date, and can still mark once the date has passed" {
+  play(() => {
+    (wedding, was) = (wedding_of(stocked_calligrapher(), "Ann", "Ben"), details_of("Ann", "Ben"))
+    var details = Details { ..was, wedding: time.Date.parse("2027-02-14") }
+    details.first.name = "Annabel"
+    _ = wedding.calligrapher.send(Server.couples.update(wedding.id, Edit.of(was, details)))
+    wedding.hand_over([1])
+    say(wedding.second, wedding.id, no: [1])
+    bens = copy wedding.second.send(Server.review.mine())[0]
+    expect bens.partner == "Annabel"
+      and bens.wedding == details.wedding
+      and bens.cards[0].verdict == :no
+    expect wedding.first.send(Server.review.mine())[0].partner == "Ben"
+  })
+}
+
+test "correcting a marked sample keeps its verdicts, and changes what's blamed" {
+  play(() => {
+    wedding = wedding_of(stocked_calligrapher(), "Ann", "Ben")
+    (ann, gold) = (wedding.first, classic(14).value)
+    wedding.hand_over([6, 14])
+    say(ann, wedding.id, yes: [6], no: [14])
+    expect ann.send(Server.review.mine())[0].taste.dislikes == [:ink(:gold)]
+
+    var sage = copy gold
+    sage.style.ink = :sage
+    _ = wedding.calligrapher.send(Server.book.correct(14, Edit.of(gold, sage)))
+    expect ann.send(Server.review.mine())[0].taste.dislikes == [:ink(:sage)]
+    expect verdicts_of(ann) == [:yes, :no]
   })
 }
 
