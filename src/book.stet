@@ -9,6 +9,18 @@ import ./state { SavedSample, State }
 pub data BookEntry { sample: Sample, is_retired: Bool, holder_count: Int }
 
 export query list(calligrapher: Staff, db: State) -> List<BookEntry> {
+  // Whatever their role, they see their own samples as they were saved, and nobody else's.
+  claim succeeds and every it in result {
+    db.samples.row((calligrapher.id, it.sample.number))
+      == SavedSample { name: it.sample.name, style: it.sample.style, is_retired: it.is_retired }
+  }
+
+  claim succeeds and every number: SampleNumber {
+    if db.samples.row((calligrapher.id, number)) is not none {
+      any it in result { it.sample.number == number }
+    }
+  }
+
   access.book(db, calligrapher.id).map(((number, saved)) => {
     BookEntry {
       sample: saved.numbered(number),

@@ -1,6 +1,7 @@
 import test_tabs { css }
 import server/scenarios { TestClient, anonymous, becomes_true, checkpoint, wait }
 import ./account { joined, mailed_code, signed_in }
+import ./invitations
 import ./main { play }
 import ./overview
 import ./people { invited }
@@ -115,6 +116,7 @@ test "only their own calligrapher can list, change or remove a couple" {
     id = dev.send(Server.couples.add(details))
     (change, admin) = (Edit.of(details, details_of("Ann", "Cy")), signed_in("admin"))
     expect listed(admin).is_empty()
+    expect admin.send(Server.invitations.waiting(id)) fails e and e.kind is :not_found
     expect admin.send(Server.couples.update(id, change)) fails e and e.kind is :not_found
     expect admin.send(Server.couples.remove(id, Seen.of(details))) fails e and e.kind is :not_found
 
