@@ -3,7 +3,6 @@
 import calls { Edit, Seen }
 import server/scenarios { kill, start }
 import ../share/lettering { Sample, Verdict }
-import ./couples { details_of }
 import ./handouts { classic, Wedding, wedding_of }
 import ./account { signed_in }
 import ./main { play }

@@ -99,7 +99,6 @@ fn Evidence.outlook(self, style: Style) -> Outlook {
   claim result.novelties == novelty_count(self, style)
 
   features = style.features()
-  prove features == features_of(style)
   prove every feature: Feature {
     @handed.any(other => other.has(feature)) == any other in @handed { has_feature(other, feature) }
   }

@@ -194,10 +194,6 @@ pub proof fn repeats_as_defined(answers: [Answer], rejection: Rejection, style: 
   }
 
   prove every feature in rejection.style.features() { has_feature(rejection.style, feature) }
-  prove has_feature(rejection.style, :slant(rejection.style.slant))
-  prove has_feature(rejection.style, :weight(rejection.style.weight))
-  prove has_feature(rejection.style, :flourishes(rejection.style.flourishes))
-  prove has_feature(rejection.style, :ink(rejection.style.ink))
 }
 
 // Suppose that someone says no to just those samples that have a feature which they really dislike.

@@ -1,24 +1,6 @@
 // Lemmas for the claims in taste.stet.
 part of taste
 
-proof fn doubts_open_suspects(answers: [Answer], it: Rejection, dislikes: [Feature]) {
-  require is_true_reason(answers, it.style, it.reason)
-  require every feature: Feature { dislikes.has(feature) == is_blamed(answers, feature) }
-
-  claim every feature: Feature {
-    it.doubts(feature, dislikes) == is_open_suspect(answers, it.style, feature)
-  }
-
-  if it.reason is :undecided(suspects) {
-    prove is_uncleared_in(answers, it.style, suspects[0])
-    prove is_uncleared_in(answers, it.style, suspects[1])
-    prove every feature: Feature { not is_sole_uncleared(answers, it.style, feature) }
-    prove suspects.any(other => dislikes.has(other)) == any other: Feature {
-      is_uncleared_in(answers, it.style, other) and is_blamed(answers, other)
-    }
-  }
-}
-
 proof fn doubts_agree(
   answers: [Answer],
   rejections: [Rejection],
@@ -38,10 +20,4 @@ proof fn doubts_agree(
   }
 
   claim rejections.any(it => it.doubts(feature, dislikes)) == is_in_doubt(answers, feature)
-
-  prove every it in rejections {
-    it.doubts(feature, dislikes) == is_open_suspect(answers, it.style, feature)
-  } by {
-    doubts_open_suspects(answers, it, dislikes)
-  }
 }
