@@ -22,6 +22,7 @@ Verdicts:
 - A couple is two different people, and neither is their calligrapher.
 - A sample that has been marked isn't taken back, a client who has marked one isn't replaced, and a sample that a couple holds isn't deleted.
 - A couple only settles on a sample that they both like, and no verdict changes while they're settled.
+- Nothing is handed over while a couple is settled, and a retired sample is never handed over.
 
 Findings, which are worked out for each person from their own verdicts alone:
 - Every feature of a sample that a person liked is cleared, and a cleared feature is never blamed.
@@ -40,9 +41,9 @@ Choosing the next sample:
 Samples:
 - A sample has one of three slants, three weights, three degrees of flourish and six inks. "No flourishes" is a feature like any other, and can be blamed.
 - Its number is from 1 to 999, is used once in a book, and can't be changed.
-- A retired sample isn't offered or handed over again, but stays with the couples who hold it.
+- A retired sample isn't offered, but stays with the couples who hold it. Correcting it doesn't bring it back.
 - The classics can only be added to an empty book.
-- The calligrapher may still hand over a sample that's ruled out. Nothing is handed over while a couple is settled.
+- The calligrapher may still hand over a sample that's ruled out.
 
 Couples:
 - Adding a couple invites each address that has no account, so a calligrapher can tell whether an address has one. Someone who has one gets no mail, and finds the review when they sign in.

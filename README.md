@@ -16,32 +16,51 @@ An admin makes other people calligraphers on the People screen, and can demote o
 ## What's proved
 `stet prove` shows these for every input.
 
-**The findings,** given a person's verdicts (src/taste.stet, src/shortlist.stet):
-- A feature is cleared just when it's in a sample that they liked, and blamed just when it's the sole uncleared one in a sample that they rejected.
+**The findings** (src/taste.stet, src/shortlist.stet):
+- A feature is cleared just when it's in a sample that the person liked, and blamed just when it's the sole uncleared one in a sample that they rejected. "In doubt" and "repeats" mean just what NOTES.md says.
 - Every rejection gets its true reason, which is "unexplained" just when all of its features are cleared.
 - Nobody is said to dislike a feature of a sample that they liked. Someone who rejects just the samples with a feature that they dislike is never said to dislike anything else.
-- Of the unseen samples, those that avoid both people's dislikes are offered, and the rest are ruled out. The next one is among the first kind, and is never lettered just like one that either rejected.
+- Of the unseen samples, those that avoid both people's dislikes are offered, in the order that NOTES.md gives, and the rest are ruled out.
+- There's a next sample just when one of those offered repeats no rejection, and it's the best of them. It's never retired, already held, or lettered just like one that either rejected.
+- Failing that, a style to letter is offered just when there's one that the couple doesn't hold, that avoids their dislikes and that repeats no rejection. No such style is better.
+
+**What the server sends** (src/overview.stet, src/review.stet, src/book.stet):
+- A calligrapher gets all of their own samples and couples, and no others. A client gets just the reviews that they're in.
+- A report or a review has just the samples that the couple holds, with the verdicts as they were saved. "Both like" is said just when both have said yes.
+- Each person's findings come from all of their own verdicts and nobody else's. The suggestions come from those findings, and from just the samples in the book that are neither retired nor held.
+
+**What it accepts** (src/review.stet, src/handouts.stet, src/settling.stet):
+- Marking, handing over, settling and reopening succeed just when NOTES.md allows them and the caller's screen was up to date. They then record the verdict, the samples or the choice that was asked for.
 
 **Every change to the saved data** (src/rules.stet), which is also checked as it's made:
-- Only a client gives, changes or takes back their own verdict, unless the whole couple is removed, and only on a sample that their couple holds. A marked sample isn't taken back.
-- Only a calligrapher changes their own book and couples, and hands those couples samples.
-- A couple only settles on a sample that both said yes to, and no verdict changes while they're settled.
+- Only a client gives, changes or takes back their own verdict, unless the whole couple is removed, and only on a sample that their couple holds.
+- Only a calligrapher changes their own book and couples, and hands those couples samples. One who has been demoted can't.
+- A retired sample isn't handed over, and nothing is handed over while a couple is settled.
+- A held sample isn't deleted, a marked one isn't taken back, and a client who has marked one isn't replaced.
+- For as long as a couple is settled, both have a yes on their choice, and no verdict changes.
 
 **Secrecy** (src/access.stet, src/secrecy.stet):
 - Only a couple and their calligrapher can open that couple's verdicts.
-- The two functions that read verdicts tell an outsider nothing. They tell a client nothing of their partner's verdict on a sample, unless the client has said yes to it.
+- The reply with a client's reviews depends on no verdict but their own, apart from which samples they both like. So a partner's no looks the same as a sample that they haven't marked.
+- A calligrapher's report, its refusal and their list of couples depend on no verdict of another calligrapher's couple. That goes for an admin too.
+- The two functions through which any export reads a verdict tell an outsider nothing. They tell a client nothing of their partner's verdict on a sample, unless the client has said yes to it.
+
+**Where the proofs stop.** They take on trust Stet's store, and that sign-in says who is calling and in what role. They end at what an export returns, and say nothing of a call that panics or runs out of memory. Rows that another release saved are checked when this one starts.
 
 ## What's only tested
 `stet test --thorough --scripts` covers these.
-- Gathering the verdicts and the unseen samples that the findings are worked out from, the features in doubt, and the order of the suggestions.
-- That a whole reply gives away nothing of another couple's verdicts, or of a partner's. Counts of verdicts aren't sealed as their contents are, so this rests on tests that play a scene with and without the secret.
-- That a held sample isn't deleted, and a client who has marked one isn't replaced. Both are proved of a count, but the counting is only tested.
-- That what's allowed is really saved, through races, lost replies and restarts, and with a full book of 999 samples.
-- Accounts, and everything that the page shows.
+- That the other replies give away nothing of a verdict, including the replies to writes. Counts of verdicts aren't sealed as their contents are, so this rests on tests that play a scene with and without the secret. The outsiders in those are a partner, another couple, another calligrapher, an admin and a visitor. Neither proofs nor tests look at how long a reply takes, or when an open page refreshes.
+- That changes to the book or to a couple's details, and taking a sample back, are accepted and saved as asked. src/routes.tests compares the server with a plain model, for all but the couples' details.
+- The order of the book and of a couple's samples, that no couple or unseen sample is listed twice, the dates and addresses in a reply, and the number that's offered for a new sample.
+- That what's saved lasts through races, lost replies and restarts, and with a full book of 999 samples.
+- Accounts and invitations, and everything that the page shows.
+
+That a couple is two different people, neither of them their calligrapher, is part of its type, and is checked whenever one is made or read.
 
 ## Finding your way
 - share/lettering.stet has the features. src/state.stet has the saved data, and src/access.stet says who may see what.
 - src/review.stet serves a client, and src/overview.stet a calligrapher. The other exports are listed in src/routes.stet.
+- src/facts.stet says what the saved rows mean, for the claims. src/proofs/ has lemmas, and proofs/ has the searches that the prover saved.
 - site/src/ is the page. Its sketch.stet draws a sample from its features, as a reminder of the paper. There are no photos.
 - After changing a saved type, run `stet accept`.
 
