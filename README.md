@@ -45,7 +45,7 @@ An admin makes other people calligraphers on the People screen, and can demote o
 - A calligrapher's report, its refusal and their list of couples depend on no verdict of another calligrapher's couple. That goes for an admin too.
 - The two functions through which any export reads a verdict tell an outsider nothing. They tell a client nothing of their partner's verdict on a sample, unless the client has said yes to it.
 
-**Where the proofs stop.** They take on trust Stet's store, and that sign-in says who is calling and in what role. They end at what an export returns, and say nothing of a call that panics or runs out of memory. Rows that another release saved are checked when this one starts.
+**Where the proofs stop.** They take on trust Stet's store, and that sign-in says who is calling and in what role. They end at what an export returns, and say nothing of a call that panics or runs out of memory. Rows that another release saved are only checked against `State.invariants`, when this one starts.
 
 ## What's only tested
 `stet test --thorough --scripts` covers these.
