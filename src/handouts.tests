@@ -1,5 +1,5 @@
 import test_tabs { css, role }
-import server/scenarios { TestClient, anonymous, checkpoint }
+import server/scenarios { TestClient, anonymous, checkpoint, wait }
 import ./account { mailed_code, signed_in }
 import ./book
 import ./classics
@@ -125,5 +125,18 @@ test "several samples are handed over together, or not at all" with test_tabs {
     expect cleo.send(Server.handouts.hand_over_several(wedding.id, [1, 5])) fails e
       and e.message == "They already have No. 5."
     expect wedding.held() == [2, 5]
+  })
+}
+
+test "a sample is handed over though the one before it is still being saved" with test_tabs {
+  play(() => {
+    wedding = wedding_of(stocked_calligrapher(), "Ann", "Ben")
+    tab = wedding.calligrapher.open_tab("/couples/{wedding.id}")
+    tab.set_network(:late_reply(1500ms))
+    tab.click("Hand over: No. 3")
+    wait(700ms)
+    tab.click("Hand over: No. 5")
+    wait(10s)
+    expect wedding.held() == [3, 5]
   })
 }

@@ -305,3 +305,19 @@ test "a client is told if a sample is taken back while their verdict is on its w
     expect verdicts_of(wedding.first) == [none]
   })
 }
+
+test "a client's last answer stands, though their first is still being saved" with test_tabs {
+  play(() => {
+    wedding = wedding_of(stocked_calligrapher(), "Ann", "Ben")
+    wedding.hand_over([1])
+    tab = wedding.first.open_tab("/")
+    tab.set_network(:late_reply(1900ms))
+    for answer in ["Yes", "No", "Yes"] {
+      tab.click("{answer} to No. 1")
+      wait(600ms)
+    }
+
+    wait(10s)
+    expect verdicts_of(wedding.first) == [:yes]
+  })
+}
