@@ -32,6 +32,7 @@ h2 { font-size: 1.5rem; font-weight: 500 }
   text-decoration: none;
 }
 .short-form { max-width: 28rem }
+.saving button { opacity: .6; transition: opacity .15s .2s }
 
 /* Signing in */
 .welcome {

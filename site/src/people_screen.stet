@@ -35,7 +35,13 @@ view PeopleScreen() at "/people" in Shell {
 }
 
 view PersonRow(person: Person) {
-  <li tabindex="-1">
+  action set_role(role: Role) {
+    overlap if running  // so that the last press stands, whichever saves are still waiting
+
+    await Server.people.set_role(person.id, role)
+  }
+
+  <li tabindex="-1" class.saving={set_role.running}>
     <div>
       "{person.name} ({person.email})"
       <small>
@@ -47,7 +53,7 @@ view PersonRow(person: Person) {
       for role in Role.all.filter(it => it != person.role) key role {
         <button
           aria-label="Make {person.email} {role.name}"
-          on.click={await Server.people.set_role(person.id, role)}
+          on.click={set_role(role)}
         >
           "Make {role.name}"
         </button>

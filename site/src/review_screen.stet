@@ -87,7 +87,12 @@ view VerdictCard(id: Str, card: Card, is_open: Bool) {
   live number = card.sample.number
   live decision = calls.deciding_on(card.sample)
 
-  fn mark(verdict: Verdict?) { await Server.review.mark(id, @decision.seen, verdict) }
+  // A button that awaited its own save would drop the last press of Yes, No, Yes.
+  action mark(verdict: Verdict?) {
+    overlap if running  // The tab sends them in order.
+
+    await Server.review.mark(id, @decision.seen, verdict)
+  }
 
   <SampleCard
     sample={card.sample}
@@ -98,13 +103,13 @@ view VerdictCard(id: Str, card: Card, is_open: Bool) {
     if card.both_like {
       <p class="ribbon"><Icon name={icons.heart}/>"You both like this"</p>
     }
-    <footer class="verdict-buttons">
+    <footer class="verdict-buttons" class.saving={mark.running}>
       <button
         class="yes"
         aria-label="Yes to No. {@number}"
         aria-pressed={card.verdict == :yes}
         disabled={not is_open}
-        on.click={await mark(:yes)}
+        on.click={mark(:yes)}
       >
         <Icon name={icons.check}/>"Yes"
       </button>
@@ -113,7 +118,7 @@ view VerdictCard(id: Str, card: Card, is_open: Bool) {
         aria-label="No to No. {@number}"
         aria-pressed={card.verdict == :no}
         disabled={not is_open}
-        on.click={await mark(:no)}
+        on.click={mark(:no)}
       >
         <Icon name={icons.x}/>"No"
       </button>
@@ -122,7 +127,7 @@ view VerdictCard(id: Str, card: Card, is_open: Bool) {
         aria-label="Clear your answer to No. {@number}"
         data-tip="Clear your answer"
         disabled={not is_open or card.verdict is none}
-        on.click={await mark(none)}
+        on.click={mark(none)}
       >
         <Icon name={icons.eraser}/>
       </button>

@@ -2,7 +2,7 @@
 import calls
 import locale
 import widgets/toasts
-import ../../share/lettering { Sample }
+import ../../share/lettering { Sample, SampleNumber }
 import ../../src/handouts
 import ../../src/overview { Report }
 import ../../src/shortlist { Outlook }
@@ -63,17 +63,17 @@ view Objection(name: Str, person: Taste, sample: Sample) {
 }
 
 // This outlives the card whose button called it, which goes once its sample is handed over.
-action hand_over(id: Text, seen: calls.Seen<Sample>) {
-  skip if running for id
+action hand_over(id: Text, seen: calls.Seen<Sample>, number: SampleNumber) {
+  skip if running for number
 
   await Server.handouts.hand_over(id, seen)
-  toasts.show("They can now mark No. {seen.value.number}.", kind: :success)
+  toasts.show("They can now mark No. {number}.", kind: :success)
 }
 
 pub view HandOver(id: Str, sample: Sample, label: Str, ...button) {
   live decision = calls.deciding_on(sample)
 
-  <button aria-label="{label}: No. {sample.number}" on.click={hand_over(id, @decision.seen)} ...>
+  <button aria-label="{label}: No. {sample.number}" on.click={hand_over(id, @decision.seen, sample.number)} ...>
     {label}
   </button>
 }
