@@ -6,6 +6,7 @@ import ./main { play }
 import ./overview
 import ./people { invited }
 import ./reset
+import ./review
 
 with scenarios
 
@@ -74,6 +75,17 @@ test "someone who has an account, or an invitation that's waiting, gets no mail"
     for name in ["ann", "ben"] {
       expect since.outgoing_calls("MAIL {name}@example.com").is_empty()
     }
+  })
+}
+
+test "someone who let one calligrapher's invitation expire is invited by the next" {
+  play(() => {
+    _ = invited("dev", :calligrapher).0.send(Server.couples.add(details_of("Ann", "Ben")))
+    wait(300h)
+    (cleo, since) = (signed_in("admin"), checkpoint())
+    _ = cleo.send(Server.couples.add(details_of("Ann", "Ben")))
+    anonymous().send(Server.reset.set_password(mailed_code("ann", since), "a-password"))
+    expect signed_in("ann").send(Server.review.mine()).size == 2
   })
 }
 
