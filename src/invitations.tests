@@ -1,0 +1,60 @@
+import calls { Edit, Seen }
+import server/scenarios { TestClient, anonymous, checkpoint, wait }
+import ./account { mailed_code, signed_in }
+import ./couples { details_of }
+import ./main { play }
+import ./people { invited }
+import ./reset
+import ./review
+
+with scenarios
+
+// How Ann may have been invited before.
+type Past = never_invited | by_an_admin | in_another_couple | in_a_removed_couple | since_replaced
+
+fn live_through(past: Past, calligrapher: TestClient) {
+  details = details_of("Ann", "Zed")
+  match past {
+    :never_invited => {}
+    :by_an_admin => signed_in("admin").send(Server.people.invite("Ann", "ann@example.com", :client))
+    :in_another_couple => _ = signed_in("admin").send(Server.couples.add(details))
+    :in_a_removed_couple => {
+      id = calligrapher.send(Server.couples.add(details))
+      calligrapher.send(Server.couples.remove(id, Seen.of(details)))
+    }
+    :since_replaced => {
+      id = calligrapher.send(Server.couples.add(details))
+      _ = calligrapher.send(Server.couples.update(id, Edit.of(details, details_of("Yan", "Zed"))))
+    }
+  }
+}
+
+// Returns the couple's id.
+fn put_ann_in_a_couple(calligrapher: TestClient) -> Text {
+  details = each(details_of("Ann", "Ben"), details_of("Ben", "Ann"))
+  if each(true, false) { return calligrapher.send(Server.couples.add(details)) }
+  mistyped = if details.first.name == "Ann" {
+    details_of("Nan", "Ben")
+  } else {
+    details_of("Ben", "Nan")
+  }
+
+  id = calligrapher.send(Server.couples.add(mistyped))
+  _ = calligrapher.send(Server.couples.update(id, Edit.of(mistyped, details)))
+  id
+}
+
+test "a client who's put in a couple with no password has a week to choose one, by a new link" {
+  set_time_limit(2m)
+  play(() => {
+    (dev, _) = invited("dev", :calligrapher)
+    live_through(each(Past.all), dev)
+    wait(each(167h, 300h))
+    since = checkpoint()
+    id = put_ann_in_a_couple(dev)
+    code = mailed_code("ann", since)
+    wait(167h)
+    anonymous().send(Server.reset.set_password(code, "a-password"))
+    expect signed_in("ann").send(Server.review.mine()).any(it => it.id == id)
+  })
+}
