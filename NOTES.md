@@ -46,8 +46,9 @@ Samples:
 - The calligrapher may still hand over a sample that's ruled out.
 
 Couples:
-- Adding a couple invites each address that has no account, so a calligrapher can tell whether an address has one. Someone who has one gets no mail, and finds the review when they sign in.
-- An invitation lasts a week, and the calligrapher can send another, though only an admin can for someone who was invited as a calligrapher or an admin. An admin can't delete one while its client is in a couple.
+- Putting an address in a couple invites it, unless its owner already has a password, so a calligrapher can tell whether they do. Someone who does gets no mail, and finds the review when they sign in.
+- An invitation lasts a week, and ends any earlier one. The calligrapher can send another. An admin can't delete one while its client is in a couple.
+- Someone who was invited as a calligrapher or an admin is only invited again when an admin asks for that.
 - Only the calligrapher settles a review or reopens it.
 - The wedding's date is optional, and closes nothing when it passes.
 - A calligrapher who is demoted or disabled can't reach their book or couples. Their clients still see and mark what they hold.

@@ -7,6 +7,7 @@ import ./overview
 import ./people { invited }
 import ./reset
 import ./review
+import ./roles { Role }
 
 with scenarios
 
@@ -64,10 +65,10 @@ test "a change of details can't make them one person, or make their calligrapher
   })
 }
 
-test "someone who has an account, or an invitation that's waiting, gets no mail" {
+test "someone who has a password, or was invited as a calligrapher or an admin, gets no mail" {
   play(() => {
     (cleo, _, at_first) = (signed_in("admin"), joined("ben"), checkpoint())
-    _ = cleo.send(Server.couples.add(details_of("Ann", "Cy")))
+    cleo.send(Server.people.invite("Ann", "ann@example.com", each(Role.calligrapher, Role.admin)))
     _ = mailed_code("ann", at_first)
     since = checkpoint()
     _ = cleo.send(Server.couples.add(details_of("Ann", "Ben")))
@@ -75,6 +76,17 @@ test "someone who has an account, or an invitation that's waiting, gets no mail"
     for name in ["ann", "ben"] {
       expect since.outgoing_calls("MAIL {name}@example.com").is_empty()
     }
+  })
+}
+
+test "correcting a name doesn't end an invitation that's waiting" {
+  play(() => {
+    (cleo, since, was) = (signed_in("admin"), checkpoint(), details_of("Ann", "Ben"))
+    id = cleo.send(Server.couples.add(was))
+    code = mailed_code("ann", since)
+    renamed = Details { ..was, first: Contact { ..was.first, name: "Annabel" } }
+    _ = cleo.send(Server.couples.update(id, Edit.of(was, renamed)))
+    expect anonymous().send(Server.reset.set_password(code, "a-password")) succeeds
   })
 }
 

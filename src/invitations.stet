@@ -6,13 +6,15 @@ import server/members
 import server/password_reset
 import ./access
 import ./account { UserName }
+import ./roles { Role }
 import ./state { Client, database, State }
 
 pub data Contact { name: UserName, email: Text }
 
 pub fn Contact.of(client: Client) -> Contact { Contact { name: client.name, email: client.email } }
 
-// Finds the account that has this address, or else adds one and mails them an invitation.
+// Finds the account that has this address, or else adds one. If it has no password yet, this mails
+// an invitation, since any earlier one may have expired.
 pub fn client_for(
   calligrapher: Staff,
   edit db: State,
@@ -24,6 +26,11 @@ pub fn client_for(
   if tx.members.by_name(address) is some(member) {
     if member.disabled {
       fail calls.invalid("That address's account is disabled.", field: field)
+    }
+
+    // Only an admin decides to bring back an invitation that gives a role.
+    if member.invited and member.role == Role.client.rank() {
+      _ = password_reset.invite(edit tx, address, members.as_staff(calligrapher), database)
     }
 
     return Client { id: member.id, name: contact.name, email: member.name }
