@@ -1,7 +1,7 @@
 import calls { Edit }
 import test_tabs { BrowserTab, css, role }
 import time
-import server/scenarios { becomes_true }
+import server/scenarios { becomes_true, wait }
 import ../share/lettering { Style }
 import ./account { signed_in }
 import ./book
@@ -191,6 +191,20 @@ test "when the book runs out, a style to letter is offered, which can then be sh
     expect tab.texts(css(".spotlight h2")) == ["No. 17"]
     expect tab.texts(css(".fitting .feature-line"))
       == ["gentle slant, medium weight, modest flourishes, black ink"]
+  })
+}
+
+test "the style that's recorded is the one that was offered, though a verdict has come in since" {
+  play(() => {
+    wedding = half_done()
+    wedding.hand_over([5, 10, 12, 13, 15, 16])
+    tab = open_report(wedding)
+    tab.click("Record it as a sample")
+    say(wedding.second, wedding.id, no: [2])  // Black ink is no longer the best.
+    wait(3s)
+    tab.click("Add to the book")
+    expect wedding.calligrapher.send(Server.book.list())[16].sample.style.phrase()
+      == "gentle slant, medium weight, modest flourishes, black ink"
   })
 }
 
