@@ -1,7 +1,7 @@
 // One couple's review, as their calligrapher sees it.
 import avatar { Avatar }
 import widgets/tabs
-import ../../share/lettering { Verdict }
+import ../../share/lettering { Sample, Verdict }
 import ../../src/invitations
 import ../../src/overview { Report }
 import ../../src/settling
@@ -12,6 +12,7 @@ import ./handed_table { HandedTable }
 import ./layout { Shell }
 import ./matches { Chosen, Matches }
 import ./next_sample { NextSample }
+import ./sample_forms { NewSampleDialog }
 import ./taste_view { Findings, Legend }
 import ./unseen_samples { FittingSamples, RuledOutSamples }
 
@@ -22,6 +23,9 @@ view CoupleScreen(id: Text, edit pile: Pile = :unseen) at "/couples/{id}" in She
   live invitees = await Server.invitations.waiting(id)
   var is_handing = false
 
+  // This is a copy, since a new verdict can change the suggestion while the paper stays the same.
+  var new_sample: Sample? = none
+
   <CoupleHeader id={id} details={@report.details}>
     if @report.chosen is none {
       <button on.click={@is_handing = true}>"Hand over several"</button>
@@ -29,6 +33,9 @@ view CoupleScreen(id: Text, edit pile: Pile = :unseen) at "/couples/{id}" in She
   </CoupleHeader>
   if @is_handing {
     <HandSeveralDialog report={@report} on.close={@is_handing = false}/>
+  }
+  if @new_sample is some(start) {
+    <NewSampleDialog start={start} on.close={@new_sample = none}/>
   }
   for invitee in @invitees key invitee.email { <Invitation id={id} invitee={invitee}/> }
   if @report.chosen is some(sample) {
@@ -42,7 +49,7 @@ view CoupleScreen(id: Text, edit pile: Pile = :unseen) at "/couples/{id}" in She
     </Chosen>
   } else {
     <Matches report={@report}/>
-    <NextSample report={@report}/>
+    <NextSample report={@report} on.record={@new_sample = value}/>
   }
   if not @report.handed.is_empty() { <Tastes report={@report}/> }
   <tabs.Tabs

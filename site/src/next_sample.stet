@@ -3,11 +3,11 @@ import ../../share/lettering { Sample, Style }
 import ../../src/overview { Report }
 import ../../src/taste { Taste }
 import ./sample_card { SampleTitle, Spotlight }
-import ./sample_forms { NewSampleDialog }
 import ./taste_view { Tag }
 import ./unseen_samples { HandOver, OutlookNote }
 
-pub view NextSample(report: Report) {
+// `on.record` asks for a style that has been lettered to be added to the book.
+pub view NextSample(report: Report, on.record: Sample) {
   if report.shortlist.next is some(next) {
     <Spotlight style={next.sample.style} caption="Show next" key={next.sample.number}>
       <h2><SampleTitle sample={next.sample}/></h2>
@@ -23,7 +23,7 @@ pub view NextSample(report: Report) {
       <a class="button" href="/samples">"Go to your sample book"</a>
     </div>
   } else if report.to_letter is some(style) {
-    <WorthLettering report={report} style={style}/>
+    <WorthLettering report={report} style={style} on.record={on.record(value)}/>
   } else {
     <p class="alert warning">
       "No new style avoids everything that they've turned down. It's time to talk it over with them."
@@ -31,23 +31,20 @@ pub view NextSample(report: Report) {
   }
 }
 
-view WorthLettering(report: Report, style: Style) {
-  var is_adding = false
-
+view WorthLettering(report: Report, style: Style, on.record: Sample) {
   <Spotlight style={style} caption="Worth lettering">
     <h2>"Your book has nothing more for them, but this might do"</h2>
     <Standings report={report} style={style}/>
     <div class="row">
-      if report.free_number is none {
-        <p class="muted">"Your book is full, so delete a sample before you record this one."</p>
+      if report.free_number is some(number) {
+        <button class="primary" on.click={on.record(Sample { number, name: "", style })}>
+          "Record it as a sample"
+        </button>
       } else {
-        <button class="primary" on.click={@is_adding = true}>"Record it as a sample"</button>
+        <p class="muted">"Your book is full, so delete a sample before you record this one."</p>
       }
     </div>
   </Spotlight>
-  if @is_adding and report.free_number is some(number) {
-    <NewSampleDialog start={Sample { number, name: "", style }} on.close={@is_adding = false}/>
-  }
 }
 
 // How each of a style's features stands with each of them.
