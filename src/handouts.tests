@@ -140,3 +140,30 @@ test "a sample is handed over though the one before it is still being saved" wit
     expect wedding.held() == [3, 5]
   })
 }
+
+test "a number that's typed but not yet picked isn't silently left out" with test_tabs {
+  play(() => {
+    wedding = wedding_of(stocked_calligrapher(), "Ann", "Ben")
+    tab = wedding.calligrapher.open_tab("/couples/{wedding.id}")
+    tab.click("Hand over several")
+    tab.type("Samples to hand over", "2")
+    tab.press("enter")
+    tab.type("Samples to hand over", "5")
+    tab.press_in("Hand them over", "enter")
+    expect wedding.held().is_empty()
+    expect tab.has_text(css("dialog"), "“5” hasn't been picked.")
+  })
+}
+
+test "the number of a sample that they already have doesn't pick another" with test_tabs {
+  play(() => {
+    wedding = wedding_of(stocked_calligrapher(), "Ann", "Ben")
+    wedding.hand_over([6])
+    tab = wedding.calligrapher.open_tab("/couples/{wedding.id}")
+    tab.click("Hand over several")
+    tab.type("Samples to hand over", "6")
+    tab.press("enter")
+    tab.press_in("Hand them over", "enter")
+    expect wedding.held() == [6]
+  })
+}
