@@ -167,3 +167,32 @@ test "the number of a sample that they already have doesn't pick another" with t
     expect wedding.held() == [6]
   })
 }
+
+// They hold No. 6, No. 1 is retired, No. 2 is picked first, and No. 3 has numbers in its name.
+test "just the numbers that were typed are handed over, or else none are" with test_tabs {
+  set_time_limit(2m)
+  (number, is_entered) = (each(0..=17), each(true, false))
+  play(() => {
+    cleo = stocked_calligrapher()
+    (wedding, third) = (wedding_of(cleo, "Ann", "Ben"), classic(3).value)
+    wedding.hand_over([6])
+    cleo.send(Server.book.set_retired(1, true))
+    _ = cleo.send(Server.book.correct(3, calls.Edit.of(third, Sample {
+      ..third,
+      name: "12 by 17",
+    })))
+
+    tab = cleo.open_tab("/couples/{wedding.id}")
+    tab.click("Hand over several")
+    tab.type("Samples to hand over", "2")
+    tab.press("enter")
+    tab.type("Samples to hand over", each("{number}", "No. {number}"))
+    if is_entered { tab.press("enter") }
+    tab.press_in("Hand them over", "enter")
+    if is_entered and number is 3..=5 | 7..=16 {
+      expect wedding.held() == [2, 6, number].sorted()
+    } else {
+      expect wedding.held() == [6] and tab.has_text(css("dialog"), "hasn't been picked")
+    }
+  })
+}
