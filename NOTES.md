@@ -44,6 +44,7 @@ Samples:
 - A retired sample isn't offered, but stays with the couples who hold it. Correcting it doesn't bring it back.
 - The classics can only be added to an empty book.
 - The calligrapher may still hand over a sample that's ruled out.
+- In "Hand over several", a number finds only the sample with that number, and nothing is handed over while something is typed but not picked.
 
 Couples:
 - Putting an address in a couple invites it, unless its owner already has a password, so a calligrapher can tell whether they do. Someone who does gets no mail, and finds the review when they sign in.

@@ -152,6 +152,9 @@ test "a number that's typed but not yet picked isn't silently left out" with tes
     tab.press_in("Hand them over", "enter")
     expect wedding.held().is_empty()
     expect tab.has_text(css("dialog"), "“5” hasn't been picked.")
+    tab.type("Samples to hand over", "")
+    tab.press_in("Hand them over", "enter")
+    expect wedding.held() == [2]
   })
 }
 
@@ -170,8 +173,8 @@ test "the number of a sample that they already have doesn't pick another" with t
 
 // They hold No. 6, No. 1 is retired, No. 2 is picked first, and No. 3 has numbers in its name.
 test "just the numbers that were typed are handed over, or else none are" with test_tabs {
-  set_time_limit(2m)
-  (number, is_entered) = (each(0..=17), each(true, false))
+  set_time_limit(5m)
+  (prefix, is_entered) = (each("", "No. "), each(true, false))
   play(() => {
     cleo = stocked_calligrapher()
     (wedding, third) = (wedding_of(cleo, "Ann", "Ben"), classic(3).value)
@@ -183,16 +186,22 @@ test "just the numbers that were typed are handed over, or else none are" with t
     })))
 
     tab = cleo.open_tab("/couples/{wedding.id}")
-    tab.click("Hand over several")
-    tab.type("Samples to hand over", "2")
-    tab.press("enter")
-    tab.type("Samples to hand over", each("{number}", "No. {number}"))
-    if is_entered { tab.press("enter") }
-    tab.press_in("Hand them over", "enter")
-    if is_entered and number is 3..=5 | 7..=16 {
-      expect wedding.held() == [2, 6, number].sorted()
-    } else {
-      expect wedding.held() == [6] and tab.has_text(css("dialog"), "hasn't been picked")
+    for number in 0..=17 {
+      tab.click("Hand over several")
+      tab.type("Samples to hand over", "2")
+      tab.press("enter")
+      tab.type("Samples to hand over", "{prefix}{number}")
+      if is_entered { tab.press("enter") }
+      tab.press_in("Hand them over", "enter")
+      if is_entered and number is 3..=5 | 7..=16 {
+        expect wedding.held() == [2, 6, number].sorted()
+        for handed in [2, number] { cleo.send(Server.handouts.take_back(wedding.id, handed)) }
+      } else {
+        expect wedding.held() == [6] and tab.has_text(css("dialog"), "hasn't been picked")
+        tab.press_in("Cancel", "enter")
+      }
+
+      wait(2s)
     }
   })
 }

@@ -1,4 +1,5 @@
 // Records a pile of samples that the calligrapher has picked out by hand.
+import calls
 import text_search
 import widgets/combobox { MultiSelect, Option }
 import widgets/dialog
@@ -12,14 +13,18 @@ pub view HandSeveralDialog(report: Report, on.close) {
   var chosen = List<Option>()
   live unseen = report.shortlist.fitting.map(it => it.sample) + report.shortlist.ruled_out
   live options = @unseen
+    .filter(sample => is_found_by(sample, @search))
     .sorted_by(sample => sample.number)
     .map(option_for)
-    .filter(option => text_search.contains(option.label, @search))
 
   <dialog.Dialog class="couple-dialog" aria-label="Hand over several" on.close={on.close()}>
     // allow(unchecked-edit): The form starts empty, and only adds.
     <form
       on.submit={
+        if not @search.is_blank() {
+          fail calls.invalid("“{@search}” hasn't been picked. Pick it from the list, or delete it.")
+        }
+
         await Server.handouts.hand_over_several(report.id, form)
         toasts.show("They can now mark those samples.", kind: :success)
         on.close()
@@ -32,6 +37,7 @@ pub view HandSeveralDialog(report: Report, on.close) {
         name="numbers"
         options={@options}
         chosen={@chosen}
+        no_options="No sample that's left to hand over matches."
         on.search={@search = value}
         on.change={@chosen = value}
         autofocus
@@ -42,6 +48,16 @@ pub view HandSeveralDialog(report: Report, on.close) {
       </footer>
     </form>
   </dialog.Dialog>
+}
+
+// A number finds only its own sample, or else Enter would pick No. 16 when No. 6 isn't on offer.
+fn is_found_by(sample: Sample, search: Str) -> Bool {
+  typed = search.trim().lower_ascii()
+  if (typed.strip_prefix("no.") else typed).trim().to_int() is some(number) {
+    return sample.number == number
+  }
+
+  text_search.contains(option_for(sample).label, search)
 }
 
 fn option_for(sample: Sample) -> Option {
