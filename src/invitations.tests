@@ -1,5 +1,5 @@
 import calls { Edit, Seen }
-import server/scenarios { TestClient, anonymous, checkpoint, wait }
+import server/scenarios { TestClient, anonymous, checkpoint, kill, start, wait }
 import ./account { mailed_code, signed_in }
 import ./couples { details_of }
 import ./main { play }
@@ -56,5 +56,34 @@ test "a client who's put in a couple with no password has a week to choose one, 
     wait(167h)
     anonymous().send(Server.reset.set_password(code, "a-password"))
     expect signed_in("ann").send(Server.review.mine()).any(it => it.id == id)
+  })
+}
+
+fn restart_without_mail() {
+  kill()
+  start(["MAIL_FROM="])
+}
+
+test "while mail can't be sent, inviting again is refused, and the old link still works" {
+  play(() => {
+    (cleo, since) = (signed_in("admin"), checkpoint())
+    id = cleo.send(Server.couples.add(details_of("Ann", "Ben")))
+    code = mailed_code("ann", since)
+    wait(1m)
+    restart_without_mail()
+    expect cleo.send(Server.invitations.send_again(id, "ann@example.com")) fails e
+      and e.message == "This site can't send email yet."
+    expect anonymous().send(Server.reset.set_password(code, "a-password")) succeeds
+  })
+}
+
+test "while mail can't be sent, a name can be corrected, but a new address isn't invited" {
+  play(() => {
+    (cleo, was) = (signed_in("admin"), details_of("Ann", "Ben"))
+    id = cleo.send(Server.couples.add(was))
+    restart_without_mail()
+    expect cleo.send(Server.couples.update(id, Edit.of(was, details_of("Ann", "Cy")))) fails e
+      and e.message == "This site can't send email yet."
+    expect cleo.send(Server.couples.update(id, Edit.of(was, details_of("ANN", "Ben")))) succeeds
   })
 }
