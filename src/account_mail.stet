@@ -2,17 +2,35 @@
 // password.
 import calls
 import logging
+import settings { Given }
 import smtp
+import server/backend { Staff, Tx }
 import server/email_codes
 import server/jobs
 import server/mail
 import server/members
 import server/password_reset
 import ./mail_settings { Mailer }
+import ./state
+
+// A transaction can't read settings, so main reads this once and gives it to every request.
+pub type MailStatus { can_send: Bool }
+
+pub fn status() -> MailStatus {
+  _ = read_settings() catch _ { return MailStatus { can_send: false } }
+  MailStatus { can_send: true }
+}
 
 // Keeps someone from waiting for a mail that can't come.
 pub fn check_can_send() {
-  _ = read_settings() catch _ { fail calls.forbidden("This site can't send email yet.") }
+  if not Given<MailStatus>.get().can_send { fail calls.forbidden("This site can't send email yet.") }
+}
+
+// Mails someone a link to choose their first password, which ends any that they had. If the address
+// has no account, this adds one.
+pub fn invite(inviter: Staff, edit tx: Tx, address: Str) -> members.Member {
+  check_can_send()
+  password_reset.invite(edit tx, address, members.as_staff(inviter), state.database)
 }
 
 fn read_settings() -> (Mailer, Href) { (mail_settings.mailer(), mail_settings.site_url()) }

@@ -2,7 +2,7 @@
 // STET_BEHIND_PROXY, ADMIN_EMAIL, ADMIN_PASSWORD and those in mail_settings.stet.
 
 import cores
-import settings
+import settings { Given }
 import system
 import server/backend
 import server/built_page
@@ -10,9 +10,11 @@ import server/compression
 import server/config
 import server/earlier_pages
 import server/http
+import server/password_reset
 import server/private_rows
 import server/saved_state
 import ./access
+import ./account_mail
 import ./people
 import ./routes
 import ./secrecy  // so that its claims are proved
@@ -21,13 +23,16 @@ import ./state { database }
 // Only a Viewer can look inside a saved verdict, and access.viewer_for says who gets one.
 claim never uses private_rows.read_as except [access.viewer_for]
 
+// Nobody is invited, and no link is ended, without a check that the mail can be sent.
+claim never uses password_reset.invite except [account_mail.invite]
+
 fn main() {
   system.private_file_modes()  // so that this machine's other users can't read what it saves
   host = settings.host("HOST") else "127.0.0.1"
   port = settings.port("PORT") else 8080
   routes.config().validate(host)  // so that a bad setting stops it before it upgrades the data
   var page = built_page.load()
-  with saved_state.Store = database.open(state.store_options) {
+  with saved_state.Store = database.open(state.store_options), Given = settings.give(account_mail.status()) {
     // After a deploy, a returning visitor then downloads only what has changed in the scripts.
     earlier_pages.remember(edit page, database.upload_folder().path)
     people.add_first_admin()
