@@ -23,7 +23,9 @@ pub fn status() -> MailStatus {
 
 // Keeps someone from waiting for a mail that can't come.
 pub fn check_can_send() {
-  if not Given<MailStatus>.get().can_send { fail calls.forbidden("This site can't send email yet.") }
+  if not Given<MailStatus>.get().can_send {
+    fail calls.forbidden("This site can't send email yet.")
+  }
 }
 
 // Mails someone a link to choose their first password, which ends any that they had. If the address

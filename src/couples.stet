@@ -1,9 +1,8 @@
 // Adding, changing and removing a calligrapher's couples.
 import calls { Edit, Seen }
 import time
-import server/backend { After, Staff, Tx }
+import server/backend { Staff, Tx }
 import ./access
-import ./account_mail
 import ./invitations { client_for, Contact }
 import ./state { Client, Couple, State }
 
@@ -17,30 +16,19 @@ pub fn Details.of(couple: Couple) -> Details {
   }
 }
 
-// Checking the mail settings needs a port, which a transaction can't use. So this returns `After`,
-// and NewCouple's `save` is the transaction.
-export mutation add(_: Staff, details: Details) -> After<NewCouple, Text> {
-  account_mail.check_can_send()
-  After(NewCouple { details })
-}
+export mutation add(calligrapher: Staff, edit db: State, edit tx: Tx, details: Details) -> Text {
+  first = client_for(calligrapher, edit db, edit tx, details.first, field: "first.email")
+  second = client_for(calligrapher, edit db, edit tx, details.second, field: "second.email")
+  check_people(calligrapher, first, second)
+  id = tx.new_id()
+  db.couples.insert(id, Couple {
+    calligrapher_id: tx.user_id,
+    first,
+    second,
+    wedding: details.wedding,
+  })
 
-data NewCouple { details: Details }
-
-NewCouple is backend.Change {
-  fn save(self, calligrapher: Staff, edit db: State, edit tx: Tx) -> Text {
-    first = client_for(calligrapher, edit db, edit tx, @details.first, field: "first.email")
-    second = client_for(calligrapher, edit db, edit tx, @details.second, field: "second.email")
-    check_people(calligrapher, first, second)
-    id = tx.new_id()
-    db.couples.insert(id, Couple {
-      calligrapher_id: tx.user_id,
-      first,
-      second,
-      wedding: @details.wedding,
-    })
-
-    id
-  }
+  id
 }
 
 export mutation update(

@@ -2,10 +2,9 @@
 import calls
 import email
 import server/backend { Staff, Tx }
-import server/members
-import server/password_reset
 import ./access
 import ./account { UserName }
+import ./account_mail
 import ./roles { Role }
 import ./state { Client, database, State }
 
@@ -30,7 +29,7 @@ pub fn client_for(
 
     // Only an admin decides to bring back an invitation that gives a role.
     if member.invited and member.role == Role.client.rank() {
-      _ = password_reset.invite(edit tx, address, members.as_staff(calligrapher), database)
+      _ = account_mail.invite(calligrapher, edit tx, address)
     }
 
     return Client { id: member.id, name: contact.name, email: member.name }
@@ -40,7 +39,7 @@ pub fn client_for(
     fail calls.invalid("Enter an email address.", field: field)
   }
 
-  invitee = password_reset.invite(edit tx, address, members.as_staff(calligrapher), database)
+  invitee = account_mail.invite(calligrapher, edit tx, address)
   db.names.put(invitee.id, contact.name)
   Client { id: invitee.id, name: contact.name, email: invitee.name }
 }
@@ -68,5 +67,5 @@ export mutation send_again(
     fail calls.invalid("{client.name} has no invitation waiting.")
   }
 
-  _ = password_reset.invite(edit tx, address, members.as_staff(calligrapher), database)
+  _ = account_mail.invite(calligrapher, edit tx, address)
 }

@@ -4,6 +4,7 @@ import ./account { mailed_code, signed_in }
 import ./couples { details_of }
 import ./main { play }
 import ./people { invited }
+import ./people
 import ./reset
 import ./review
 
@@ -83,6 +84,10 @@ test "while mail can't be sent, a name can be corrected, but a new address isn't
     id = cleo.send(Server.couples.add(was))
     restart_without_mail()
     expect cleo.send(Server.couples.update(id, Edit.of(was, details_of("Ann", "Cy")))) fails e
+      and e.message == "This site can't send email yet."
+    expect cleo.send(Server.couples.add(details_of("Cy", "Di"))) fails e
+      and e.message == "This site can't send email yet."
+    expect cleo.send(Server.people.invite("Cy", "cy@example.com", :client)) fails e
       and e.message == "This site can't send email yet."
     expect cleo.send(Server.couples.update(id, Edit.of(was, details_of("ANN", "Ben")))) succeeds
   })

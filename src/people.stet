@@ -4,9 +4,8 @@
 // Nothing here sets a password or an address, since whoever can do that can sign in as anyone, and
 // read what's private to them. People choose their own passwords, by a link that's mailed to them.
 import calls
-import server/backend { After, Staff, Tx }
+import server/backend { Staff, Tx }
 import server/members
-import server/password_reset
 import ./access
 import ./account
 import ./account { UserName }
@@ -51,22 +50,18 @@ export query list(staff: Staff) -> List<Person> {
 }
 
 // Adds a member, and mails them a link. Until they've used it, inviting them again sends a new one.
-// Checking the mail settings needs a port, which a transaction can't use. So this returns `After`,
-// and Invitation's `save` is the transaction.
-export mutation invite(_: Staff, name: UserName, email: Text, role: Role) -> After<Invitation, ()> {
-  account_mail.check_can_send()
-  After(Invitation { name, email, role })
-}
-
-data Invitation { name: UserName, email: Text, role: Role }
-
-Invitation is backend.Change {
-  fn save(self, staff: Staff, edit db: State, edit tx: Tx) {
-    access.check_is_admin(staff)
-    member = password_reset.invite(edit tx, @email, members.as_staff(staff), database)
-    members.set_role(edit tx, member.id, @role.rank(), members.as_staff(staff), database)
-    db.names.put(member.id, @name)
-  }
+export mutation invite(
+  staff: Staff,
+  edit db: State,
+  edit tx: Tx,
+  name: UserName,
+  email: Text,
+  role: Role,
+) {
+  access.check_is_admin(staff)
+  member = account_mail.invite(staff, edit tx, email)
+  members.set_role(edit tx, member.id, role.rank(), members.as_staff(staff), database)
+  db.names.put(member.id, name)
 }
 
 // Removes someone who hasn't accepted, which ends their link and frees their address.

@@ -51,10 +51,7 @@ view PersonRow(person: Person) {
     </div>
     if person.may_change {
       for role in Role.all.filter(it => it != person.role) key role {
-        <button
-          aria-label="Make {person.email} {role.name}"
-          on.click={set_role(role)}
-        >
+        <button aria-label="Make {person.email} {role.name}" on.click={set_role(role)}>
           "Make {role.name}"
         </button>
       }

@@ -73,7 +73,11 @@ action hand_over(id: Text, seen: calls.Seen<Sample>, number: SampleNumber) {
 pub view HandOver(id: Str, sample: Sample, label: Str, ...button) {
   live decision = calls.deciding_on(sample)
 
-  <button aria-label="{label}: No. {sample.number}" on.click={hand_over(id, @decision.seen, sample.number)} ...>
+  <button
+    aria-label="{label}: No. {sample.number}"
+    on.click={hand_over(id, @decision.seen, sample.number)}
+    ...
+  >
     {label}
   </button>
 }
