@@ -65,11 +65,25 @@ test "a change of details can't make them one person, or make their calligrapher
   })
 }
 
-test "someone who has a password, or was invited as a calligrapher or an admin, gets no mail" {
+test "someone who has an account, or an invitation that's waiting, gets no mail" {
   play(() => {
     (cleo, _, at_first) = (signed_in("admin"), joined("ben"), checkpoint())
-    cleo.send(Server.people.invite("Ann", "ann@example.com", each(Role.calligrapher, Role.admin)))
+    _ = cleo.send(Server.couples.add(details_of("Ann", "Cy")))
     _ = mailed_code("ann", at_first)
+    since = checkpoint()
+    _ = cleo.send(Server.couples.add(details_of("Ann", "Ben")))
+    wait(5m)
+    for name in ["ann", "ben"] {
+      expect since.outgoing_calls("MAIL {name}@example.com").is_empty()
+    }
+  })
+}
+
+test "an expired invitation isn't renewed if it was used, or gives a role" {
+  play(() => {
+    (cleo, _) = (signed_in("admin"), invited("ben"))
+    cleo.send(Server.people.invite("Ann", "ann@example.com", each(Role.calligrapher, Role.admin)))
+    wait(300h)
     since = checkpoint()
     _ = cleo.send(Server.couples.add(details_of("Ann", "Ben")))
     wait(5m)

@@ -45,18 +45,38 @@ fn put_ann_in_a_couple(calligrapher: TestClient) -> Text {
   id
 }
 
-test "a client who's put in a couple with no password has a week to choose one, by a new link" {
+test "a client who's put in a couple with no password has a link that works" {
   set_time_limit(2m)
   play(() => {
-    (dev, _) = invited("dev", :calligrapher)
-    live_through(each(Past.all), dev)
-    wait(each(167h, 300h))
+    ((dev, _), at_first) = (invited("dev", :calligrapher), checkpoint())
+    (past, age) = (each(Past.all), each(167h, 168h + 1m, 300h))
+    live_through(past, dev)
+    wait(age)
     since = checkpoint()
     id = put_ann_in_a_couple(dev)
-    code = mailed_code("ann", since)
-    wait(167h)
+    wait(1m)
+
+    // One that still works isn't ended, and a new one lasts the whole week.
+    is_new = past is :never_invited or age > 168h
+    expect since.outgoing_calls("MAIL ann@example.com").size == if is_new { 1 } else { 0 }
+    code = mailed_code("ann", at_first)
+    if is_new { wait(167h) }
     anonymous().send(Server.reset.set_password(code, "a-password"))
     expect signed_in("ann").send(Server.review.mine()).any(it => it.id == id)
+  })
+}
+
+test "an invitation that was sent again has its week counted from then" {
+  play(() => {
+    cleo = signed_in("admin")
+    id = cleo.send(Server.couples.add(details_of("Ann", "Ben")))
+    wait(100h)
+    since = checkpoint()
+    cleo.send(Server.invitations.send_again(id, "ann@example.com"))
+    code = mailed_code("ann", since)
+    wait(100h)
+    _ = cleo.send(Server.couples.add(details_of("Ann", "Cy")))
+    expect anonymous().send(Server.reset.set_password(code, "a-password")) succeeds
   })
 }
 
