@@ -47,7 +47,7 @@ Samples:
 - In "Hand over several", a number finds only the sample with that number, and nothing is handed over while something is typed but not picked.
 
 Couples:
-- Putting an address in a couple invites it, unless its owner already has a password, so a calligrapher can tell whether they do. Someone who does gets no mail, and finds the review when they sign in.
+- Putting an address in a couple invites it, unless its owner has a password or an invitation that still works. They then get no mail, and find the review when they sign in. So a calligrapher can tell whether an address has an account.
 - An invitation lasts a week, and ends any earlier one. The calligrapher can send another. An admin can't delete one while its client is in a couple.
 - Someone who was invited as a calligrapher or an admin is only invited again when an admin asks for that.
 - Only the calligrapher settles a review or reopens it.

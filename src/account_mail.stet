@@ -11,7 +11,7 @@ import server/mail
 import server/members
 import server/password_reset
 import ./mail_settings { Mailer }
-import ./state
+import ./state { State }
 
 // A transaction can't read settings, so main reads this once and gives it to every request.
 pub type MailStatus { can_send: Bool }
@@ -28,11 +28,15 @@ pub fn check_can_send() {
   }
 }
 
+const invitation_lifetime = 168h
+
 // Mails someone a link to choose their first password, which ends any that they had. If the address
 // has no account, this adds one.
-pub fn invite(inviter: Staff, edit tx: Tx, address: Str) -> members.Member {
+pub fn invite(inviter: Staff, edit db: State, edit tx: Tx, address: Str) -> members.Member {
   check_can_send()
-  password_reset.invite(edit tx, address, members.as_staff(inviter), state.database)
+  member = password_reset.invite(edit tx, address, members.as_staff(inviter), state.database)
+  db.invited_until.put(member.id, tx.now + invitation_lifetime)
+  member
 }
 
 fn read_settings() -> (Mailer, Href) { (mail_settings.mailer(), mail_settings.site_url()) }
@@ -68,6 +72,7 @@ pub fn send_links<D: members.Database>(database: D) {
       database,
       code => link_text(site_url, code, "an hour"),
       subject: "Reset your password",
+      invitation_lifetime: invitation_lifetime,
       invitation_text: code => link_text(site_url, code, "a week of being invited"),
       invitation_subject: "You're invited to Lettering You Both Like, to review calligraphy samples",
     )

@@ -12,8 +12,8 @@ pub data Contact { name: UserName, email: Text }
 
 pub fn Contact.of(client: Client) -> Contact { Contact { name: client.name, email: client.email } }
 
-// Finds the account that has this address, or else adds one. If it has no password yet, this mails
-// an invitation, since any earlier one may have expired.
+// Finds the account that has this address, or else adds one. Its owner is mailed an invitation if
+// they have no other way in.
 pub fn client_for(
   calligrapher: Staff,
   edit db: State,
@@ -28,8 +28,10 @@ pub fn client_for(
     }
 
     // Only an admin decides to bring back an invitation that gives a role.
-    if member.invited and member.role == Role.client.rank() {
-      _ = account_mail.invite(calligrapher, edit tx, address)
+    if member.invited
+        and member.role == Role.client.rank()
+        and not has_link(db, member.id, tx.now) {
+      _ = account_mail.invite(calligrapher, edit db, edit tx, address)
     }
 
     return Client { id: member.id, name: contact.name, email: member.name }
@@ -39,9 +41,14 @@ pub fn client_for(
     fail calls.invalid("Enter an email address.", field: field)
   }
 
-  invitee = account_mail.invite(calligrapher, edit tx, address)
+  invitee = account_mail.invite(calligrapher, edit db, edit tx, address)
   db.names.put(invitee.id, contact.name)
   Client { id: invitee.id, name: contact.name, email: invitee.name }
+}
+
+// An invitation from a release that didn't save its expiry is taken to have expired.
+fn has_link(db: State, user_id: Str, now: Moment) -> Bool {
+  db.invited_until.get(user_id) is some(expiry) and now < expiry
 }
 
 // The clients who haven't chosen a password yet.
@@ -67,5 +74,5 @@ export mutation send_again(
     fail calls.invalid("{client.name} has no invitation waiting.")
   }
 
-  _ = account_mail.invite(calligrapher, edit tx, address)
+  _ = account_mail.invite(calligrapher, edit db, edit tx, address)
 }

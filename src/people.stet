@@ -59,7 +59,7 @@ export mutation invite(
   role: Role,
 ) {
   access.check_is_admin(staff)
-  member = account_mail.invite(staff, edit tx, email)
+  member = account_mail.invite(staff, edit db, edit tx, email)
   members.set_role(edit tx, member.id, role.rank(), members.as_staff(staff), database)
   db.names.put(member.id, name)
 }
@@ -75,6 +75,7 @@ export mutation withdraw(staff: Staff, edit db: State, edit tx: Tx, id: Text) {
 
   members.withdraw_invitation(edit tx, id, members.as_staff(staff), database)
   db.names.remove(id)
+  db.invited_until.remove(id)
 }
 
 export mutation set_role(staff: Staff, edit _db: State, edit tx: Tx, id: Text, role: Role) {

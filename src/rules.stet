@@ -10,7 +10,7 @@ pub State is saved_state.Stored {
   // nothing is saved. Each `proved require` says that no change can break the rule above it, and
   // state.tests breaks each one on purpose.
   fn rules(before: State, after: State, edit tx: saved_state.Tx) {
-    State { names, samples, couples, handouts, verdicts } = after
+    State { names, invited_until, samples, couples, handouts, verdicts } = after
     is_calligrapher = tx.role >= Role.calligrapher.rank()
 
     only_own_name = names.all_changes(before.names, (member_id, _, _) => member_id == tx.user_id)
@@ -19,6 +19,11 @@ pub State is saved_state.Stored {
       only_own_name or is_calligrapher,
     )
     proved require kept_only_own_name
+
+    only_staff_invite =
+      invited_until.all_changes(before.invited_until, (_, _, _) => is_calligrapher)
+    kept_only_staff_invite = tx.keeps_rule("only a calligrapher invites people", only_staff_invite)
+    proved require kept_only_staff_invite
 
     only_own_book = samples.all_changes(before.samples, ((calligrapher_id, _), _, _) => {
       calligrapher_id == tx.user_id and is_calligrapher

@@ -79,6 +79,9 @@ pub type State {
   // By user id. Show these to others, and not email addresses.
   pub names: store.Table<Text, UserName> = store.Table(),
 
+  // By user id, when their latest invitation expires. The accounts know that, but don't tell.
+  pub invited_until: store.Table<Text, Moment> = store.Table(),
+
   // By calligrapher and number.
   pub samples: store.Table<(Text, SampleNumber), SavedSample> = store.Table(),
 

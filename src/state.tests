@@ -59,6 +59,12 @@ test "only a calligrapher can set someone else's name" {
   expect is_allowed("bo", Role.calligrapher.rank(), current => current.names.put("ann", "Ann"))
 }
 
+test "only a calligrapher invites people" {
+  role = each(Role.all)
+  expect is_allowed("bo", role.rank(), current => current.invited_until.put("ann", Moment.epoch()))
+    == (role is not :client)
+}
+
 test "only a calligrapher has a book, and only they can change it" {
   staff = Role.calligrapher.rank()
   expect is_allowed("cleo", staff, current => current.samples.put(("cleo", 3), copperplate))
