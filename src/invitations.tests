@@ -112,3 +112,20 @@ test "while mail can't be sent, a name can be corrected, but a new address isn't
     expect cleo.send(Server.couples.update(id, Edit.of(was, details_of("ANN", "Ben")))) succeeds
   })
 }
+
+test "however a calligrapher tries to invite someone who has been disabled, they're told so" {
+  play(() => {
+    (cleo, details, other) = (signed_in("admin"), details_of("Ann", "Ben"), details_of("Cy", "Di"))
+    (id, other_id) = (cleo.send(Server.couples.add(details)), cleo.send(Server.couples.add(other)))
+    ben = cleo.send(Server.people.list()).first_where(it => it.name == "Ben") else never
+    cleo.send(Server.people.set_disabled(ben.id, true))
+    wait(each(1m, 300h))
+    for reply in [
+      cleo.post_call(Server.couples.add(details)),
+      cleo.post_call(Server.couples.update(other_id, Edit.of(other, details))),
+      cleo.post_call(Server.invitations.send_again(id, "ben@example.com")),
+    ] {
+      expect reply.contains("account is disabled.")
+    }
+  })
+}
