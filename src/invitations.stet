@@ -70,7 +70,9 @@ export mutation send_again(
   couple = access.as_calligrapher(db, tx.user_id, id).couple
   client = couple.clients().first_where(it => it.email == address)
     else fail calls.not_found("That's no longer the address of either of them.")
-  if tx.members.get(client.id)?.invited != true {
+  member = tx.members.get(client.id)
+  if member?.disabled == true { fail calls.invalid("{client.name}'s account is disabled.") }
+  if member?.invited != true {
     fail calls.invalid("{client.name} has no invitation waiting.")
   }
 
