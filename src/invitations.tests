@@ -11,7 +11,13 @@ import ./review
 with scenarios
 
 // How Ann may have been invited before.
-type Past = never_invited | by_an_admin | in_another_couple | in_a_removed_couple | since_replaced
+type Past =
+  | never_invited
+  | by_an_admin
+  | in_another_couple
+  | in_a_removed_couple
+  | since_replaced
+  | since_disabled
 
 fn live_through(past: Past, calligrapher: TestClient) {
   details = details_of("Ann", "Zed")
@@ -22,6 +28,15 @@ fn live_through(past: Past, calligrapher: TestClient) {
     :in_a_removed_couple => {
       id = calligrapher.send(Server.couples.add(details))
       calligrapher.send(Server.couples.remove(id, Seen.of(details)))
+    }
+    :since_disabled => {
+      admin = signed_in("admin")
+      _ = admin.send(Server.couples.add(details))
+      wait(1m)
+      ann = admin.send(Server.people.list()).first_where(it => it.name == "Ann") else never
+      for is_disabled in [true, false] {
+        admin.send(Server.people.set_disabled(ann.id, is_disabled))
+      }
     }
     :since_replaced => {
       id = calligrapher.send(Server.couples.add(details))
@@ -57,7 +72,7 @@ test "a client who's put in a couple with no password has a link that works" {
     wait(1m)
 
     // One that still works isn't ended, and a new one lasts the whole week.
-    is_new = past is :never_invited or age > 168h
+    is_new = past is :never_invited | :since_disabled or age > 168h
     expect since.outgoing_calls("MAIL ann@example.com").size == if is_new { 1 } else { 0 }
     code = mailed_code("ann", at_first)
     if is_new { wait(167h) }

@@ -86,7 +86,7 @@ export mutation set_role(staff: Staff, edit _db: State, edit tx: Tx, id: Text, r
 // For someone who has left. They're signed out and can't sign in, and their rows stay.
 export mutation set_disabled(
   staff: Staff,
-  edit _db: State,
+  edit db: State,
   edit tx: Tx,
   id: Text,
   is_disabled: Bool,
@@ -94,6 +94,7 @@ export mutation set_disabled(
   access.check_is_admin(staff)
   if is_disabled {
     members.disable(edit tx, id, members.as_staff(staff), database)
+    db.invited_until.remove(id)  // Any link that they had has just ended.
   } else {
     members.enable(edit tx, id, members.as_staff(staff), database)
   }
