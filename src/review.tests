@@ -237,6 +237,27 @@ test "both are told when they like the same sample, and only then" with test_tab
   })
 }
 
+test "a verdict sends nothing to a partner's open page or another couple's, until it's a match"
+    with test_tabs {
+  play(() => {
+    cleo = stocked_calligrapher()
+    (ours, theirs) = (wedding_of(cleo, "Ann", "Ben"), wedding_of(cleo, "Cy", "Di"))
+    ours.hand_over([1, 2])
+    theirs.hand_over([1, 2])
+    say(ours.first, ours.id, yes: [1])
+    (anns, cys) = (ours.first.open_tab("/review"), theirs.first.open_tab("/review"))
+    wait(2s)
+    (anns_so_far, cys_so_far) = (anns.received_text(), cys.received_text())
+    say(ours.second, ours.id, yes: [2], no: [1])
+    wait(3s)
+    expect anns.received_text() == anns_so_far
+
+    say(ours.second, ours.id, yes: [1])
+    wait(3s)
+    expect anns.received_text() != anns_so_far and cys.received_text() == cys_so_far
+  })
+}
+
 test "a client with nothing to mark is told what they're waiting for" with test_tabs {
   play(() => {
     tab = joined("ann").open_tab("/")
