@@ -30,7 +30,8 @@ An admin makes other people calligraphers on the People screen, and can demote o
 - Each person's findings come from all of their own verdicts and nobody else's. The suggestions come from those findings, and from just the samples in the book that are neither retired nor held.
 
 **What it accepts** (src/review.stet, src/handouts.stet, src/settling.stet):
-- Marking, handing over, settling and reopening succeed just when NOTES.md allows them and the caller's screen was up to date. They then record the verdict, the samples or the choice that was asked for.
+- Marking, handing over, settling and reopening succeed just when NOTES.md allows them. They then record the verdict, the samples or the choice that was asked for.
+- Marking, settling and handing over one sample are refused if it has been corrected since the caller saw it. Reopening and "Hand over several" go by the numbers alone.
 
 **Every change to the saved data** (src/rules.stet), which is also checked as it's made:
 - Only a client gives, changes or takes back their own verdict, unless the whole couple is removed, and only on a sample that their couple holds.
@@ -40,20 +41,22 @@ An admin makes other people calligraphers on the People screen, and can demote o
 - For as long as a couple is settled, both have a yes on their choice, and no verdict changes.
 
 **Secrecy** (src/access.stet, src/secrecy.stet):
-- Only a couple and their calligrapher can open that couple's verdicts.
 - The reply with a client's reviews depends on no verdict but their own, apart from which samples they both like. So a partner's no looks the same as a sample that they haven't marked.
 - A calligrapher's report, its refusal and their list of couples depend on no verdict of another calligrapher's couple. That goes for an admin too.
-- The two functions through which any export reads a verdict tell an outsider nothing. They tell a client nothing of their partner's verdict on a sample, unless the client has said yes to it.
+- The two functions that read verdicts answer only a couple and their calligrapher. They tell a client nothing of their partner's verdict on a sample, unless the client has said yes to it.
+
+That covers those three replies. A new export could give a verdict away and still pass every proof, by asking in someone else's name or by comparing a saved verdict with a guess.
 
 **Where the proofs stop.** They take on trust Stet's store, and that sign-in says who is calling and in what role. They end at what an export returns, and say nothing of a call that panics or runs out of memory. Rows that another release saved are only checked against `State.invariants`, when this one starts.
 
 ## What's only tested
 `stet test --thorough --scripts` covers these.
-- That the other replies give away nothing of a verdict, including the replies to writes. Counts of verdicts aren't sealed as their contents are, so this rests on tests that play a scene with and without the secret. The outsiders in those are a partner, another couple, another calligrapher, an admin and a visitor. Neither proofs nor tests look at how long a reply takes, or when an open page refreshes.
+- That the other replies give away nothing of a verdict, including the replies to writes. Counts of verdicts aren't sealed as their contents are, so this rests on tests that play a scene with and without the secret. The outsiders in those are a partner, another couple, another calligrapher, an admin and a visitor. Another test finds that a verdict sends nothing to a partner's or another couple's open page, unless it makes a match. Neither proofs nor tests look at how long a reply takes.
 - That changes to the book or to a couple's details, and taking a sample back, are accepted and saved as asked. src/routes.tests compares the server with a plain model, for all but the couples' details.
-- The order of the book and of a couple's samples, that no couple or unseen sample is listed twice, the dates and addresses in a reply, and the number that's offered for a new sample.
+- The order of the book and of a couple's samples, that no couple or unseen sample is listed twice, the dates, addresses and most of the names in a reply, how many couples hold a sample, and the number that's offered for a new one.
 - That what's saved lasts through races, lost replies and restarts, and with a full book of 999 samples.
-- Accounts and invitations, and everything that the page shows.
+- Accounts and invitations, though the compiler checks that every invitation goes through the one function that tests the mail settings.
+- Everything that the page shows and sends, including presses that are made faster than the server answers.
 
 That a couple is two different people, neither of them their calligrapher, is part of its type, and is checked whenever one is made or read.
 

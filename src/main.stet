@@ -20,7 +20,8 @@ import ./routes
 import ./secrecy  // so that its claims are proved
 import ./state { database }
 
-// Only a Viewer can look inside a saved verdict, and access.viewer_for says who gets one.
+// Only a Viewer can open a saved verdict, and access.viewer_for says who gets one. Any code can
+// still compare one with a guess, which is why src/secrecy.stet is about whole replies.
 claim never uses private_rows.read_as except [access.viewer_for]
 
 // Nobody is invited, and no link is ended, without a check that the mail can be sent.

@@ -78,8 +78,8 @@ fn outcome<T, E>(query: fn() -> T fails E) -> Outcome<T, E> {
 }
 
 // ## The functions that read verdicts
-// These cover any export that's added later. Each reads what a user can, changes one verdict in any
-// way, and reads again.
+// These cover a later export only if it reads through them, in its caller's name. Each reads what a
+// user can, changes one verdict in any way, and reads again.
 
 // A verdict makes no difference to anyone but its couple and their calligrapher.
 pub fn hidden_from_outsiders(
