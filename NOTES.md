@@ -3,10 +3,15 @@
 ## Open questions
 The brief leaves these open. Each has the answer that the app gives today.
 
-- **May the two halves of a couple see each other's verdicts?** They mark "separately", so no. The one exception is that both are told of a sample that both have said yes to. Someone who has said yes and isn't told can therefore work out that their partner hasn't.
+- **May the two halves of a couple see each other's verdicts?** They mark "separately", so no. The one exception is that both are told of a sample that both have said yes to. So a client can find all of their partner's yeses, by pressing Yes on each sample and then clearing it, and nothing records that. Telling them only once the calligrapher settles would stop it.
 - **What makes a sample "unseen"?** It's in the calligrapher's book, isn't retired, and hasn't been handed to this couple. One that has been handed over counts as seen, even before anyone marks it.
 - **Which unseen sample is "next"?** The one that's likeliest to get two yeses, by the order under "Choosing the next sample".
-- **May a sample be corrected after it's been marked?** Yes, since the clients judged the paper and not the record. Their verdicts stay, and the findings are worked out again.
+- **May a sample be corrected after it's been marked?** Yes, since the clients judged the paper and not the record. Their verdicts stay, and the findings are worked out again. That goes for a settled choice too, so a couple can be shown "You both said yes" beside features that neither of them saw. The alternative is to refuse while anyone is settled on it.
+- **What becomes of a review whose calligrapher is demoted or disabled?** Nobody can take it over, reopen it or remove it. If it was settled, the couple can't change their answers, and are still told to ask that calligrapher.
+- **What if an address was mistyped?** It can be corrected until its owner marks a sample. After that they stay in the review, unless they clear their answers or the couple is removed, which erases the partner's verdicts too.
+- **Should an invitation end when its client leaves the couple?** It doesn't. The link still makes an account, with no review. Once it has expired, that address can't join by itself until someone invites it again or an admin deletes it.
+- **Does a client have to agree to be in a couple?** No, and they can't leave one. The same two people can be added twice, and then have two reviews. A calligrapher is also trusted not to enter a second address of their own, from which they could answer as a client.
+- **Should "Hand over several" check each sample, as handing over one does?** It goes by the numbers on the paper. So if No. 2 is deleted and recorded afresh while the dialog is open, the new No. 2 is handed over, though the dialog shows the old name.
 
 ## Rules that always hold
 Who may see and do what:
@@ -48,8 +53,9 @@ Samples:
 
 Couples:
 - Putting an address in a couple invites it, unless its owner has a password or an invitation that still works. They then get no mail, and find the review when they sign in. So a calligrapher can tell whether an address has an account.
+- A couple's names are the ones that their calligrapher typed. A client who renames their account doesn't change those.
 - An invitation lasts a week, and ends any earlier one. The calligrapher can send another. An admin can't delete one while its client is in a couple.
 - Someone who was invited as a calligrapher or an admin is only invited again when an admin asks for that.
 - Only the calligrapher settles a review or reopens it.
 - The wedding's date is optional, and closes nothing when it passes.
-- A calligrapher who is demoted or disabled can't reach their book or couples. Their clients still see and mark what they hold.
+- A calligrapher who is demoted or disabled can't reach their book or couples. Their clients still see what they hold, and can mark it unless they're settled.
