@@ -168,6 +168,7 @@ test "the number of a sample that they already have doesn't pick another" with t
     tab.press("enter")
     tab.press_in("Hand them over", "enter")
     expect wedding.held() == [6]
+    expect tab.has_text(css("dialog"), "picked. No sample that's left to hand over matches.")
   })
 }
 

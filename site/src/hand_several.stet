@@ -8,6 +8,8 @@ import ../../share/lettering { Sample }
 import ../../src/handouts
 import ../../src/overview { Report }
 
+const nothing_matches = "No sample that's left to hand over matches."
+
 pub view HandSeveralDialog(report: Report, on.close) {
   var search = ""
   var chosen = List<Option>()
@@ -22,7 +24,8 @@ pub view HandSeveralDialog(report: Report, on.close) {
     <form
       on.submit={
         if not @search.is_blank() {
-          fail calls.invalid("“{@search}” hasn't been picked. Pick it from the list, or delete it.")
+          hint = if @options.is_empty() { nothing_matches } else { "Pick it, or delete it." }
+          fail calls.invalid("“{@search}” hasn't been picked. {hint}")
         }
 
         await Server.handouts.hand_over_several(report.id, form)
@@ -37,7 +40,7 @@ pub view HandSeveralDialog(report: Report, on.close) {
         name="numbers"
         options={@options}
         chosen={@chosen}
-        no_options="No sample that's left to hand over matches."
+        no_options={nothing_matches}
         on.search={@search = value}
         on.change={@chosen = value}
         autofocus
