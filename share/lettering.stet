@@ -18,14 +18,33 @@ pub table Flourishes | label: Str {
   lavish             | "Lavish"
 }
 
-pub table Ink | label: Str {
-  black       | "Black"
-  walnut      | "Walnut"
-  navy        | "Navy"
-  burgundy    | "Burgundy"
-  sage        | "Sage"
-  gold        | "Gold"
+pub type Ink = black | walnut | navy | burgundy | sage | gold
+
+pub type InkName = Text where 1 <= it.char_count() <= 24
+
+// This is how a browser's color picker writes one, as in "#b8860b".
+pub type Color = Text
+  where it.size == 7 and it[0] == '#' and it.bytes[1..].all(c => c is '0'..='9' | 'a'..='f'),
+    "Choose a colour."
+
+// What an ink is called and how it looks. Each reply has the swatches that its screen needs.
+pub data Swatch { key ink: Ink, name: InkName, color: Color }
+
+pub const standard_swatches: List<Swatch> = [
+  Swatch { ink: :black, name: "Black", color: "#1c1a19" },
+  Swatch { ink: :walnut, name: "Walnut", color: "#7a4a24" },
+  Swatch { ink: :navy, name: "Navy", color: "#213f80" },
+  Swatch { ink: :burgundy, name: "Burgundy", color: "#8c1c3a" },
+  Swatch { ink: :sage, name: "Sage", color: "#5c7f5e" },
+  Swatch { ink: :gold, name: "Gold", color: "#b8860b" },
+]
+
+pub fn swatch_of(swatches: [Swatch], ink: Ink) -> Swatch {
+  swatches.first_where(it => it.ink == ink) else panic("an ink comes with its swatch")
 }
+
+// A calligrapher's list of inks, as only they see it.
+pub data Palette { swatches: List<Swatch> }
 
 // What a calligrapher records about a sample.
 pub data Style { slant: Slant, weight: Weight, flourishes: Flourishes, ink: Ink }
@@ -48,13 +67,16 @@ pub fn all_styles() -> List<Style> {
 // One thing that a person may dislike.
 pub type Feature = slant(Slant) | weight(Weight) | flourishes(Flourishes) | ink(Ink)
 
-pub fn all_features() -> List<Feature> {
-  claim every feature: Feature { result.has(feature) }
+// Every feature that a style in one of these inks can have.
+pub fn all_features(inks: [Ink]) -> List<Feature> {
+  claim every feature: Feature {
+    result.has(feature) == if feature is :ink(ink) { inks.has(ink) } else { true }
+  }
 
   Slant.all.map(slant => Feature.slant(slant))
     + Weight.all.map(weight => Feature.weight(weight))
     + Flourishes.all.map(flourishes => Feature.flourishes(flourishes))
-    + Ink.all.map(ink => Feature.ink(ink))
+    + inks.map(ink => Feature.ink(ink))
 }
 
 pub fn Style.features(self) -> List<Feature> {
@@ -78,30 +100,33 @@ pub table Feature.aspect(self) -> Aspect {
 }
 
 // The feature as it reads under its aspect's label.
-pub fn Feature.label(self) -> Text {
+pub fn Feature.label(self, swatches: [Swatch]) -> Text {
   match self {
     :slant(slant) => slant.label
     :weight(weight) => weight.label
     :flourishes(flourishes) => flourishes.label
-    :ink(ink) => ink.label
+    :ink(ink) => swatch_of(swatches, ink).name
   }
 }
 
 // The feature as it reads in the middle of a sentence.
-pub fn Feature.phrase(self) -> Text {
+pub fn Feature.phrase(self, swatches: [Swatch]) -> Text {
   match self {
     :slant(slant) => "{slant.name} slant"
     :weight(weight) => "{weight.name} weight"
     :flourishes(:plain) => "no flourishes"
     :flourishes(flourishes) => "{flourishes.name} flourishes"
-    :ink(ink) => "{ink.name} ink"
+    :ink(ink) => "{swatch_of(swatches, ink).name.lower_ascii()} ink"
   }
 }
 
-pub fn Style.phrase(self) -> Text { @features().map(feature => feature.phrase()).join(", ") }
+pub fn Style.phrase(self, swatches: [Swatch]) -> Text {
+  @features().map(feature => feature.phrase(swatches)).join(", ")
+}
 
-expect Style { slant: :steep, weight: :fine, flourishes: :plain, ink: :gold }.phrase()
-  == "steep slant, fine weight, no flourishes, gold ink"
+expect Style { slant: :steep, weight: :fine, flourishes: :plain, ink: :gold }.phrase(
+  standard_swatches
+) == "steep slant, fine weight, no flourishes, gold ink"
 
 // The number that's written on a sample. A form shows the message that follows each `where`.
 pub type SampleNumber = Int where 1 <= it <= 999, "Choose a number from 1 to 999."

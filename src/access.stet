@@ -4,7 +4,7 @@
 import calls
 import server/backend { Staff, User }
 import server/private_rows { Reader }
-import ../share/lettering { Sample, SampleNumber, Verdict }
+import ../share/lettering { Palette, Sample, SampleNumber, Swatch, Verdict }
 import ./facts { are_answers, are_held, both_said_yes, is_calligrapher, is_choice, is_client, said }
 import ./roles { Role }
 import ./state { Couple, SavedSample, State }
@@ -12,6 +12,18 @@ import ./taste { Answer }
 
 pub fn check_is_admin(staff: Staff) {
   if staff.role < Role.admin.rank() { fail calls.forbidden("Only an admin can manage accounts.") }
+}
+
+// ## Inks
+
+pub fn palette(_db: State, _calligrapher_id: Str) -> Palette {
+  Palette { swatches: lettering.standard_swatches }
+}
+
+// The inks of these samples, in the list's order. That's all that a client is told of the list.
+pub fn swatches_for(db: State, viewer: Viewer, samples: [Sample]) -> List<Swatch> {
+  swatches = palette(db, viewer.couple.calligrapher_id).swatches
+  swatches.filter(it => samples.any(sample => sample.style.ink == it.ink))
 }
 
 // ## Samples

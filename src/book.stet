@@ -1,12 +1,12 @@
 // A calligrapher's book of numbered samples, which all of their couples are shown from.
 import calls { Edit, Seen }
 import server/backend { Staff, Tx }
-import ../share/lettering { Sample, SampleNumber }
+import ../share/lettering { Sample, SampleNumber, Swatch }
 import ./access
 import ./classics
 import ./state { SavedSample, State }
 
-pub data BookEntry { sample: Sample, is_retired: Bool, holder_count: Int }
+pub data BookEntry { sample: Sample, swatch: Swatch, is_retired: Bool, holder_count: Int }
 
 export query list(calligrapher: Staff, db: State) -> List<BookEntry> {
   // Whatever their role, they see their own samples as they were saved, and nobody else's.
@@ -21,9 +21,11 @@ export query list(calligrapher: Staff, db: State) -> List<BookEntry> {
     }
   }
 
+  swatches = access.palette(db, calligrapher.id).swatches
   access.book(db, calligrapher.id).map(((number, saved)) => {
     BookEntry {
       sample: saved.numbered(number),
+      swatch: lettering.swatch_of(swatches, saved.style.ink),
       is_retired: saved.is_retired,
       holder_count: db.holder_count(calligrapher.id, number),
     }

@@ -48,8 +48,8 @@ test "a sample is drawn with its own slant, weight, flourishes and ink" with tes
     (first, second) = (".sample:nth-child(1) g", ".sample:nth-child(2) g")
     expect tab.attribute(css(first), "transform") == "translate(-14 0) skewX(-28)"
     expect tab.attribute(css(second), "transform") == "translate(0 0) skewX(0)"
-    expect tab.attribute(css(first), "stroke") == "#b8860b"
-    expect tab.attribute(css(second), "stroke") == "#213f80"
+    expect tab.attribute(css(first), "stroke") == "#b8860bff"
+    expect tab.attribute(css(second), "stroke") == "#213f80ff"
 
     // The first has two hairlines for its word and two for its swashes.
     expect tab.count(css("{first} path")) == 4 and tab.count(css("{second} path")) == 10
@@ -63,7 +63,7 @@ test "a calligrapher adds a sample, corrects it, retires it and deletes it" with
     tab.click("Add a sample")
     tab.type("Name, if it has one", "Copperplate")
     for choice in ["Steep", "Fine", "None", "Sage"] { tab.click(choice) }
-    expect tab.attribute(css("dialog .sketch g"), "stroke") == "#5c7f5e"
+    expect tab.attribute(css("dialog .sketch g"), "stroke") == "#5c7f5eff"
     tab.click("Add to the book")
     expect tab.texts(css(".sample h3")) == ["No. 1 Copperplate"]
     expect tab.is_visible("steep slant, fine weight, no flourishes, sage ink")
@@ -130,8 +130,9 @@ test "a correction doesn't bring a retired sample back" {
     cleo.send(Server.book.add(numbered(1)))
     cleo.send(Server.book.set_retired(1, true))
     _ = cleo.send(Server.book.correct(1, Edit.of(numbered(1), gilded)))
+    gold = Swatch { ink: :gold, name: "Gold", color: "#b8860b" }
     expect cleo.send(Server.book.list())
-      == [BookEntry { sample: gilded, is_retired: true, holder_count: 0 }]
+      == [BookEntry { sample: gilded, swatch: gold, is_retired: true, holder_count: 0 }]
   })
 }
 

@@ -1,7 +1,7 @@
 // What a calligrapher sees of their couples. Findings are worked out afresh for each reply, so they
 // always agree with the verdicts.
 import server/backend { Staff }
-import ../share/lettering { Sample, SampleNumber, Style, Verdict }
+import ../share/lettering { Palette, Sample, SampleNumber, Style, Swatch, Verdict }
 import ./access { Viewer }
 import ./couples { Details }
 import ./facts {
@@ -14,6 +14,7 @@ import ./taste { Taste }
 // A sample that the couple holds, with each one's verdict.
 pub data Handed { sample: Sample, first: Verdict?, second: Verdict?, both_like: Bool }
 
+// `swatches` has the inks of the samples that they both like, which include their choice.
 pub data Summary {
   id: Text,
   details: Details,
@@ -21,6 +22,7 @@ pub data Summary {
   first_to_mark: Int,
   second_to_mark: Int,
   both_like: List<Sample>,
+  swatches: List<Swatch>,
   chosen: Sample?,
 }
 
@@ -28,6 +30,7 @@ pub data Summary {
 pub data Report {
   id: Text,
   details: Details,
+  palette: Palette,
   handed: List<Handed>,
   first: Taste,
   second: Taste,
@@ -70,13 +73,15 @@ pub fn summary_of(db: State, viewer: Viewer) -> Summary {
   claim if succeeds { result.id == viewer.couple_id and result.is_true(db) }
 
   handed = with_verdicts(db, viewer)
+  both_like = handed.filter(it => it.both_like).map(it => it.sample)
   Summary {
     id: viewer.couple_id,
     details: Details.of(viewer.couple),
     handed_count: handed.size,
     first_to_mark: handed.count(it => it.first is none),
     second_to_mark: handed.count(it => it.second is none),
-    both_like: handed.filter(it => it.both_like).map(it => it.sample),
+    swatches: access.swatches_for(db, viewer, both_like),
+    both_like,
     chosen: access.chosen(db, viewer),
   }
 }
@@ -133,10 +138,12 @@ export query report(calligrapher: Staff, db: State, id: Text) -> Report {
     }
   }
 
+  palette = access.palette(db, calligrapher.id)
   to_letter = if shortlist.next is none { evidence.style_to_letter() } else { none }
   Report {
     id,
     details: Details.of(viewer.couple),
+    palette,
     handed,
     first,
     second,

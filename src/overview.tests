@@ -203,7 +203,8 @@ test "the style that's recorded is the one that was offered, though a verdict ha
     say(wedding.second, wedding.id, no: [2])  // Black ink is no longer the best.
     wait(3s)
     tab.click("Add to the book")
-    expect wedding.calligrapher.send(Server.book.list())[16].sample.style.phrase()
+    expect wedding.calligrapher.send(Server.book.list())[16].sample.style
+        .phrase(lettering.standard_swatches)
       == "gentle slant, medium weight, modest flourishes, black ink"
   })
 }

@@ -3,7 +3,7 @@ import calls { Seen }
 import time
 import server/backend { User }
 import server/private_rows { Private }
-import ../share/lettering { Sample, Verdict }
+import ../share/lettering { Sample, Swatch, Verdict }
 import ./access { Viewer }
 import ./account
 import ./facts {
@@ -21,6 +21,7 @@ pub data Review {
   calligrapher: Text,
   wedding: time.Date?,
   cards: List<Card>,
+  swatches: List<Swatch>,
   taste: Taste,
   chosen: Sample?,
 }
@@ -67,16 +68,18 @@ pub fn review_for(db: State, viewer: Viewer) -> Review {
   }
 
   couple = viewer.couple
+  samples = access.handed(db, viewer)
   Review {
     id: viewer.couple_id,
     partner: if viewer.id == couple.first.id { couple.second.name } else { couple.first.name },
     calligrapher: account.name_of(db, couple.calligrapher_id),
     wedding: couple.wedding,
-    cards: access.handed(db, viewer).map(sample => Card {
+    cards: samples.map(sample => Card {
       sample,
       verdict: access.verdict(db, viewer, viewer.id, sample.number),
       both_like: access.both_like(db, viewer, sample.number),
     }),
+    swatches: access.swatches_for(db, viewer, samples),
     taste: Taste.of(access.answers(db, viewer, viewer.id)),
     chosen: access.chosen(db, viewer),
   }

@@ -225,6 +225,15 @@ test "a client marks samples, and sees what's left and what their answers say" w
   })
 }
 
+test "a client's findings list just the inks that their couple holds" with test_tabs {
+  play(() => {
+    wedding = wedding_of(stocked_calligrapher(), "Ann", "Ben")
+    wedding.hand_over([4, 6, 14])
+    tab = wedding.first.open_tab("/")
+    expect tab.texts(css(".feature-map dd:last-child .tag-label")) == ["Walnut", "Gold"]
+  })
+}
+
 test "both are told when they like the same sample, and only then" with test_tabs {
   play(() => {
     wedding = wedding_of(stocked_calligrapher(), "Ann", "Ben")

@@ -125,6 +125,7 @@ fn compare_book(cleo: scenarios.TestClient, model: Model) {
   expect cleo.send(Server.book.list())
     == numbers.filter(it => model.book.has(it)).map(it => book.BookEntry {
       sample: model.shown(it),
+      swatch: lettering.swatch_of(lettering.standard_swatches, model.shown(it).style.ink),
       is_retired: model.retired.has(it),
       holder_count: Pair.all.count(pair => model.held.has((pair, it))),
     })

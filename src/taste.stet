@@ -1,7 +1,7 @@
 // Works out what one person dislikes, from their own verdicts alone.
 part proofs/taste
 
-import ../share/lettering { Feature, SampleNumber, Style, Verdict }
+import ../share/lettering { Feature, Ink, SampleNumber, Style, Verdict }
 
 pub data Answer { number: SampleNumber, style: Style, verdict: Verdict }
 
@@ -51,17 +51,17 @@ pub fn Taste.of(answers: [Answer]) -> Taste {
     not result.cleared.has(feature) and not result.dislikes.has(feature)
   }
 
-  cleared = lettering.all_features().filter(feature => was_liked(answers, feature))
+  cleared = lettering.all_features(Ink.all).filter(feature => was_liked(answers, feature))
   rejections = answers.filter(answer => answer.verdict is :no).map(answer => Rejection {
     number: answer.number,
     style: answer.style,
     reason: explain(answers, answer.style),
   })
 
-  dislikes =
-    lettering.all_features().filter(feature => rejections.any(it => it.reason == :blamed(feature)))
-  in_doubt =
-    lettering.all_features().filter(feature => rejections.any(it => it.doubts(feature, dislikes)))
+  dislikes = lettering.all_features(Ink.all)
+    .filter(feature => rejections.any(it => it.reason == :blamed(feature)))
+  in_doubt = lettering.all_features(Ink.all)
+    .filter(feature => rejections.any(it => it.doubts(feature, dislikes)))
   prove every feature: Feature { dislikes.has(feature) == is_blamed(answers, feature) }
   prove every it in rejections { is_true_reason(answers, it.style, it.reason) }
   prove every it in rejections {

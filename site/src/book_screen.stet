@@ -60,7 +60,7 @@ view BookCard(entry: BookEntry) {
     }
   }
 
-  <SampleCard sample={entry.sample} class.retired={entry.is_retired}>
+  <SampleCard sample={entry.sample} swatches={[entry.swatch]} class.retired={entry.is_retired}>
     <footer class="row">
       if entry.is_retired { <span class="badge">"Retired"</span> }
       if entry.holder_count > 0 {

@@ -1,7 +1,7 @@
 // One couple's review, as their calligrapher sees it.
 import avatar { Avatar }
 import widgets/tabs
-import ../../share/lettering { Sample, Verdict }
+import ../../share/lettering { Sample, Swatch, Verdict }
 import ../../src/invitations
 import ../../src/overview { Report }
 import ../../src/settling
@@ -39,7 +39,7 @@ view CoupleScreen(id: Text, edit pile: Pile = :unseen) at "/couples/{id}" in She
   }
   for invitee in @invitees key invitee.email { <Invitation id={id} invitee={invitee}/> }
   if @report.chosen is some(sample) {
-    <Chosen sample={sample}>
+    <Chosen sample={sample} swatches={@report.palette.swatches}>
       <div class="row">
         <button on.click={await Server.settling.reopen(id, sample.number)}>
           "Reopen the review"
@@ -85,18 +85,20 @@ view Tastes(report: Report) {
         name={report.details.first.name}
         person={report.first}
         verdicts={report.handed.map(it => it.first)}
+        swatches={report.palette.swatches}
       />
       <TasteCard
         name={report.details.second.name}
         person={report.second}
         verdicts={report.handed.map(it => it.second)}
+        swatches={report.palette.swatches}
       />
     </div>
     <Legend/>
   </div>
 }
 
-view TasteCard(name: Str, person: Taste, verdicts: List<Verdict?>) {
+view TasteCard(name: Str, person: Taste, verdicts: List<Verdict?>, swatches: [Swatch]) {
   live waiting = verdicts.count(it => it is none)
 
   <article class="card taste" aria-label="{name}'s taste">
@@ -108,6 +110,6 @@ view TasteCard(name: Str, person: Taste, verdicts: List<Verdict?>) {
         if @waiting > 0 { ", {@waiting} to mark" }
       </p>
     </header>
-    <Findings person={person}/>
+    <Findings person={person} swatches={swatches}/>
   </article>
 }

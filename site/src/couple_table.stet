@@ -3,7 +3,7 @@ import fields
 import locale
 import time
 import extra/data_table { DataTable }
-import ../../share/lettering { Sample }
+import ../../share/lettering { Sample, Swatch }
 import ../../src/overview { Summary }
 import ./sketch { Sketch }
 import ./taste_view
@@ -23,6 +23,7 @@ data Row {
   wedding: time.Date?,
   stage: Stage,
   samples: List<Sample>,
+  swatches: List<Swatch>,
   waiting_for: Text,
   handed_count: Int,
 }
@@ -36,6 +37,7 @@ fn Row.of(summary: Summary) -> Row {
     wedding: summary.details.wedding,
     stage: stage_of(summary),
     samples: if summary.chosen is some(sample) { [sample] } else { summary.both_like },
+    swatches: summary.swatches,
     waiting_for: waiting_for(summary),
     handed_count: summary.handed_count,
   }
@@ -101,6 +103,8 @@ view WeddingDate(day: time.Date?) {
 view StageCell(row: Row) {
   <div class="stage">
     <span class="status {row.stage.tone}">{row.stage_label()}</span>
-    if row.samples.first() is some(sample) { <Sketch style={sample.style}/> }
+    if row.samples.first() is some(sample) {
+      <Sketch style={sample.style} swatches={row.swatches}/>
+    }
   </div>
 }

@@ -2,7 +2,7 @@
 import fields
 import icons { Icon }
 import extra/data_table
-import ../../share/lettering { Sample, SampleNumber, Verdict }
+import ../../share/lettering { Sample, SampleNumber, Swatch, Verdict }
 import ../../src/handouts
 import ../../src/overview { Report }
 import ../../src/taste { Taste }
@@ -37,21 +37,31 @@ pub view HandedTable(report: Report) {
     empty="You haven't handed them any samples yet."
   >
     view cell(row, field) {
-      number = row.sample.number
+      (number, swatches) = (row.sample.number, report.palette.swatches)
       match field {
-        "first" => <VerdictCell verdict={row.first} person={report.first} number={number}/>
-        "second" => <VerdictCell verdict={row.second} person={report.second} number={number}/>
+        "first" => <VerdictCell
+          verdict={row.first}
+          person={report.first}
+          number={number}
+          swatches={swatches}
+        />
+        "second" => <VerdictCell
+          verdict={row.second}
+          person={report.second}
+          number={number}
+          swatches={swatches}
+        />
         "actions" => if row.first is none and row.second is none {
           <TakeBack id={report.id} number={number}/>
         }
-        else => <SampleLine sample={row.sample}/>
+        else => <SampleLine sample={row.sample} swatches={swatches}/>
       }
     }
   </data_table.Table>
   if @table.page_count > 1 { <data_table.Footer table={@table}/> }
 }
 
-view VerdictCell(verdict: Verdict?, person: Taste, number: SampleNumber) {
+view VerdictCell(verdict: Verdict?, person: Taste, number: SampleNumber, swatches: [Swatch]) {
   <div class="verdict-cell">
     match verdict {
       none => <span class="muted">"Not marked yet"</span>
@@ -61,8 +71,8 @@ view VerdictCell(verdict: Verdict?, person: Taste, number: SampleNumber) {
     if person.rejections.first_where(it => it.number == number) is some(rejection) {
       <small>
         match rejection.reason {
-          :blamed(feature) => "Down to {feature.phrase()}"
-          :undecided(suspects) => "Could be {taste_view.either_phrase(suspects)}"
+          :blamed(feature) => "Down to {feature.phrase(swatches)}"
+          :undecided(suspects) => "Could be {taste_view.either_phrase(suspects, swatches)}"
           :unexplained => <mark>"Unexplained"</mark>
         }
       </small>

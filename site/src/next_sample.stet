@@ -1,5 +1,5 @@
 // The one sample that's most worth showing a couple next.
-import ../../share/lettering { Sample, Style }
+import ../../share/lettering { Sample, Style, Swatch }
 import ../../src/overview { Report }
 import ../../src/taste { Taste }
 import ./sample_card { SampleTitle, Spotlight }
@@ -9,12 +9,17 @@ import ./unseen_samples { HandOver, OutlookNote }
 // `on.record` asks for a style that has been lettered to be added to the book.
 pub view NextSample(report: Report, on.record: Sample) {
   if report.shortlist.next is some(next) {
-    <Spotlight style={next.sample.style} caption="Show next" key={next.sample.number}>
+    <Spotlight
+      style={next.sample.style}
+      swatches={report.palette.swatches}
+      caption="Show next"
+      key={next.sample.number}
+    >
       <h2><SampleTitle sample={next.sample}/></h2>
       <Standings report={report} style={next.sample.style}/>
       <div class="row">
         <HandOver class="primary" id={report.id} sample={next.sample} label="Hand this one over"/>
-        <OutlookNote outlook={next.outlook}/>
+        <OutlookNote outlook={next.outlook} swatches={report.palette.swatches}/>
       </div>
     </Spotlight>
   } else if report.handed.is_empty() {
@@ -32,7 +37,7 @@ pub view NextSample(report: Report, on.record: Sample) {
 }
 
 view WorthLettering(report: Report, style: Style, on.record: Sample) {
-  <Spotlight style={style} caption="Worth lettering">
+  <Spotlight style={style} swatches={report.palette.swatches} caption="Worth lettering">
     <h2>"Your book has nothing more for them, but this might do"</h2>
     <Standings report={report} style={style}/>
     <div class="row">
@@ -50,16 +55,26 @@ view WorthLettering(report: Report, style: Style, on.record: Sample) {
 // How each of a style's features stands with each of them.
 view Standings(report: Report, style: Style) {
   <dl class="feature-map">
-    <PersonStanding name={report.details.first.name} person={report.first} style={style}/>
-    <PersonStanding name={report.details.second.name} person={report.second} style={style}/>
+    <PersonStanding
+      name={report.details.first.name}
+      person={report.first}
+      style={style}
+      swatches={report.palette.swatches}
+    />
+    <PersonStanding
+      name={report.details.second.name}
+      person={report.second}
+      style={style}
+      swatches={report.palette.swatches}
+    />
   </dl>
 }
 
-view PersonStanding(name: Str, person: Taste, style: Style) {
+view PersonStanding(name: Str, person: Taste, style: Style, swatches: [Swatch]) {
   <dt>{name}</dt>
   <dd>
-    for feature in style.features() key feature.phrase() {
-      <Tag standing={taste_view.standing(person, feature)} label={feature.phrase()}/>
+    for feature in style.features() key feature {
+      <Tag standing={taste_view.standing(person, feature)} label={feature.phrase(swatches)}/>
     }
   </dd>
 }

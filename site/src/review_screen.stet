@@ -2,7 +2,7 @@
 import calls
 import icons { Icon }
 import locale
-import ../../share/lettering { Verdict }
+import ../../share/lettering { Swatch, Verdict }
 import ../../src/review { Card, Review }
 import ./layout { Shell }
 import ./matches { Chosen }
@@ -41,7 +41,7 @@ view OwnReview(review: Review) {
     </p>
   } else {
     if review.chosen is some(sample) {
-      <Chosen sample={sample}>
+      <Chosen sample={sample} swatches={review.swatches}>
         <p>
           "You both said yes. If either of you has second thoughts, ask {review.calligrapher} to reopen your review."
         </p>
@@ -51,7 +51,12 @@ view OwnReview(review: Review) {
     }
     <ul class="samples" tabindex="-1">
       for card in review.cards key card.sample.number {
-        <VerdictCard id={review.id} card={card} is_open={review.chosen is none}/>
+        <VerdictCard
+          id={review.id}
+          card={card}
+          swatches={review.swatches}
+          is_open={review.chosen is none}
+        />
       }
     </ul>
     <section class="own-findings">
@@ -59,7 +64,7 @@ view OwnReview(review: Review) {
         <h2>"What your answers say"</h2>
         <p>"Only you and {review.calligrapher} see this."</p>
       </hgroup>
-      <div class="card"><Findings person={review.taste}/></div>
+      <div class="card"><Findings person={review.taste} swatches={review.swatches}/></div>
       <Legend/>
     </section>
   }
@@ -83,7 +88,7 @@ view Progress(review: Review) {
   </div>
 }
 
-view VerdictCard(id: Str, card: Card, is_open: Bool) {
+view VerdictCard(id: Str, card: Card, swatches: [Swatch], is_open: Bool) {
   live number = card.sample.number
   live decision = calls.deciding_on(card.sample)
 
@@ -96,6 +101,7 @@ view VerdictCard(id: Str, card: Card, is_open: Bool) {
 
   <SampleCard
     sample={card.sample}
+    swatches={swatches}
     id="sample-{id}-{@number}"
     class.waiting={is_open and card.verdict is none}
     class.match={card.both_like}

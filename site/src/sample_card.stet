@@ -1,14 +1,14 @@
 // How a sample looks wherever it's shown.
-import ../../share/lettering { Sample, Style }
+import ../../share/lettering { Sample, Style, Swatch }
 import ./sketch { Sketch }
 
 // A sample in a list of cards. Its children are the notes and buttons that go under it.
-pub view SampleCard(sample: Sample, children: view(), ...li) {
+pub view SampleCard(sample: Sample, swatches: [Swatch], children: view(), ...li) {
   <li class="sample" ...>
-    <Sketch style={sample.style}/>
+    <Sketch style={sample.style} swatches={swatches}/>
     <div class="sample-body">
       <h3><SampleTitle sample={sample}/></h3>
-      <FeatureLine style={sample.style}/>
+      <FeatureLine style={sample.style} swatches={swatches}/>
       children()
     </div>
   </li>
@@ -19,22 +19,25 @@ pub view SampleTitle(sample: Sample) {
   if not sample.name.is_blank() { " {sample.name}" }
 }
 
-pub view FeatureLine(style: Style) { <p class="feature-line">{style.phrase()}</p> }
+pub view FeatureLine(style: Style, swatches: [Swatch]) {
+  <p class="feature-line">{style.phrase(swatches)}</p>
+}
 
 // One style, drawn large, with what's to be said of it alongside.
-pub view Spotlight(style: Style, caption: Str, children: view()) {
+pub view Spotlight(style: Style, swatches: [Swatch], caption: Str, children: view()) {
   <article class="spotlight" aria-label={caption}>
-    <Sketch style={style}/>
+    <Sketch style={style} swatches={swatches}/>
     <div class="spotlight-body"><p class="caption">{caption}</p>children()</div>
   </article>
 }
 
 // A sample in a row of a list or a table.
-pub view SampleLine(sample: Sample) {
+pub view SampleLine(sample: Sample, swatches: [Swatch]) {
   <div class="sample-line">
-    <Sketch style={sample.style}/>
+    <Sketch style={sample.style} swatches={swatches}/>
     <div>
-      <p class="sample-title"><SampleTitle sample={sample}/></p><FeatureLine style={sample.style}/>
+      <p class="sample-title"><SampleTitle sample={sample}/></p>
+      <FeatureLine style={sample.style} swatches={swatches}/>
     </div>
   </div>
 }

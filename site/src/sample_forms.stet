@@ -2,10 +2,10 @@
 import editing { Draft }
 import widgets/dialog
 import widgets/toasts
-import ../../share/lettering { Flourishes, Ink, Sample, Slant, Style, Weight }
+import ../../share/lettering { Flourishes, Sample, Slant, Style, Weight }
 import ../../src/book { BookEntry }
 import ./layout { Field }
-import ./sketch { Sketch }
+import ./sketch { InkDot, Sketch }
 
 pub view NewSampleDialog(start: Sample, on.close) {
   var draft = Draft<Sample>.blank().preset((edit new) => new.set(start))
@@ -64,7 +64,9 @@ pub view CorrectSampleDialog(entry: BookEntry, on.close) {
 }
 
 view StyleFields(edit style: Draft<Style>) {
-  if @style.value() is some(chosen) { <Sketch style={chosen}/> }
+  if @style.value() is some(chosen) {
+    <Sketch style={chosen} swatches={lettering.standard_swatches}/>
+  }
   <Choices legend="Slant">
     for slant in Slant.all {
       <label>
@@ -89,11 +91,11 @@ view StyleFields(edit style: Draft<Style>) {
     }
   </Choices>
   <Choices legend="Ink">
-    for ink in Ink.all {
+    for swatch in lettering.standard_swatches {
       <label>
-        <input type="radio" name="ink" value={ink} checked={edit @style.ink}/>
-        <span class="swatch" style.background-color={sketch.color(ink)}></span>
-        {ink.label}
+        <input type="radio" name="ink" value={swatch.ink} checked={edit @style.ink}/>
+        <InkDot swatch={swatch}/>
+        {swatch.name}
       </label>
     }
   </Choices>

@@ -1,5 +1,6 @@
 // Draws the word "love" in any style, so that a sample can be recognized without its paper.
-import ../../share/lettering { Flourishes, Ink, Slant, Style, Weight }
+import colors
+import ../../share/lettering { Flourishes, Slant, Style, Swatch, Weight }
 
 // The letters stand on y = 0, and a small one is 42 high.
 const word: Literal = """
@@ -41,16 +42,16 @@ table nib_width(weight: Weight) -> Int {
   :bold   => 10
 }
 
-pub table color(ink: Ink) -> Literal {
-  :black    => "#1c1a19"
-  :walnut   => "#7a4a24"
-  :navy     => "#213f80"
-  :burgundy => "#8c1c3a"
-  :sage     => "#5c7f5e"
-  :gold     => "#b8860b"
+fn color_of(swatch: Swatch) -> colors.Color {
+  colors.parse(swatch.color) else panic("a Color is six hex digits")
 }
 
-pub view Sketch(style: Style) {
+pub view InkDot(swatch: Swatch) {
+  <span class="swatch" style.background-color="{color_of(swatch)}"></span>
+}
+
+pub view Sketch(style: Style, swatches: [Swatch]) {
+  live color = color_of(lettering.swatch_of(swatches, style.ink))
   live lean = degrees(style.slant)
   live width = nib_width(style.weight)
 
@@ -58,10 +59,10 @@ pub view Sketch(style: Style) {
     class="sketch"
     viewBox="-90 -120 380 174"
     role="img"
-    aria-label="Lettering with {style.phrase()}"
+    aria-label="Lettering with {style.phrase(swatches)}"
   >
     // Leaning moves the letters to the right, so they're brought back to the middle.
-    <g transform="translate({-@lean / 2} 0) skewX({-@lean})" stroke={color(style.ink)}>
+    <g transform="translate({-@lean / 2} 0) skewX({-@lean})" stroke="{@color}">
       <Stroke path={word} width={@width}/>
       if ornament(style.flourishes) is some(path) { <Stroke path={path} width={@width / 2 + 1}/> }
     </g>

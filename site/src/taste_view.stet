@@ -1,7 +1,7 @@
 // What one person's verdicts say about them. The client and their calligrapher read the same words.
 import icons { Icon }
 import locale
-import ../../share/lettering { Aspect, Feature, SampleNumber }
+import ../../share/lettering { Aspect, Feature, SampleNumber, Swatch }
 import ../../src/taste { Taste }
 
 pub table Standing | label: Str {
@@ -21,28 +21,29 @@ pub fn numbers_phrase(numbers: [SampleNumber]) -> Text {
   locale.list(numbers.map(number => "No. {number}"))
 }
 
-pub fn either_phrase(features: [Feature]) -> Text {
-  locale.list(features.map(feature => feature.phrase()), :disjunction)
+pub fn either_phrase(features: [Feature], swatches: [Swatch]) -> Text {
+  locale.list(features.map(feature => feature.phrase(swatches)), :disjunction)
 }
 
-pub view Findings(person: Taste) {
+// `swatches` has the inks to list, which include all that the couple holds.
+pub view Findings(person: Taste, swatches: [Swatch]) {
   <div class="findings">
-    <Dislikes person={person}/>
-    <OpenRejections person={person}/>
-    <FeatureMap person={person}/>
+    <Dislikes person={person} swatches={swatches}/>
+    <OpenRejections person={person} swatches={swatches}/>
+    <FeatureMap person={person} swatches={swatches}/>
   </div>
 }
 
-view Dislikes(person: Taste) {
+view Dislikes(person: Taste, swatches: [Swatch]) {
   <div>
     <h3>"Likely dislikes"</h3>
     if person.dislikes.is_empty() { <p class="muted">"None so far."</p> }
     <ul class="dislikes">
-      for feature in person.dislikes key feature.phrase() {
+      for feature in person.dislikes key feature {
         evidence =
           person.rejections.filter(it => it.reason == :blamed(feature)).map(it => it.number)
         <li>
-          <strong>{feature.phrase()}</strong>
+          <strong>{feature.phrase(swatches)}</strong>
           <span>"The only uncleared feature of {numbers_phrase(evidence)}"</span>
         </li>
       }
@@ -51,7 +52,7 @@ view Dislikes(person: Taste) {
 }
 
 // The rejections for which no feature is blamed.
-view OpenRejections(person: Taste) {
+view OpenRejections(person: Taste, swatches: [Swatch]) {
   live rejections = person.rejections.filter(it => it.reason is not :blamed(_))
 
   if not @rejections.is_empty() {
@@ -62,7 +63,7 @@ view OpenRejections(person: Taste) {
           <li>
             <b>"No. {rejection.number}"</b>
             if rejection.reason is :undecided(suspects) {
-              " could be down to {either_phrase(suspects)}."
+              " could be down to {either_phrase(suspects, swatches)}."
             } else {
               " is "
               <mark>"unexplained"</mark>
@@ -75,13 +76,15 @@ view OpenRejections(person: Taste) {
   }
 }
 
-view FeatureMap(person: Taste) {
+view FeatureMap(person: Taste, swatches: [Swatch]) {
+  live features = lettering.all_features(swatches.map(it => it.ink))
+
   <dl class="feature-map">
     for aspect in Aspect.all {
       <dt>{aspect.label}</dt>
       <dd>
-        for feature in lettering.all_features() if feature.aspect() == aspect key feature.phrase() {
-          <Tag standing={standing(person, feature)} label={feature.label()}/>
+        for feature in @features if feature.aspect() == aspect key feature {
+          <Tag standing={standing(person, feature)} label={feature.label(swatches)}/>
         }
       </dd>
     }

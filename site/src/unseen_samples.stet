@@ -2,7 +2,7 @@
 import calls
 import locale
 import widgets/toasts
-import ../../share/lettering { Sample, SampleNumber }
+import ../../share/lettering { Sample, SampleNumber, Swatch }
 import ../../src/handouts
 import ../../src/overview { Report }
 import ../../src/shortlist { Outlook }
@@ -15,8 +15,8 @@ pub view FittingSamples(report: Report) {
   }
   <ul class="samples fitting" tabindex="-1">
     for it in report.shortlist.fitting key it.sample.number {
-      <SampleCard sample={it.sample}>
-        <OutlookNote outlook={it.outlook}/>
+      <SampleCard sample={it.sample} swatches={report.palette.swatches}>
+        <OutlookNote outlook={it.outlook} swatches={report.palette.swatches}/>
         if report.chosen is none {
           <footer><HandOver id={report.id} sample={it.sample} label="Hand over"/></footer>
         }
@@ -25,12 +25,12 @@ pub view FittingSamples(report: Report) {
   </ul>
 }
 
-pub view OutlookNote(outlook: Outlook) {
+pub view OutlookNote(outlook: Outlook, swatches: [Swatch]) {
   if outlook.repeats is some(number) {
     <p class="outlook said-no">"Likely to get the same no as No. {number}"</p>
   } else if not outlook.in_doubt.is_empty() {
     <p class="outlook doubtful">
-      "In doubt: {locale.list(outlook.in_doubt.map(it => it.phrase()))}"
+      "In doubt: {locale.list(outlook.in_doubt.map(it => it.phrase(swatches)))}"
     </p>
   } else if outlook.is_cleared_by_both {
     <p class="outlook said-yes">"Both have cleared every feature"</p>
@@ -43,9 +43,19 @@ pub view RuledOutSamples(report: Report) {
   if report.shortlist.ruled_out.is_empty() { <p class="empty">"Nothing has been ruled out."</p> }
   <ul class="samples ruled-out" tabindex="-1">
     for sample in report.shortlist.ruled_out {
-      <SampleCard sample={sample}>
-        <Objection name={report.details.first.name} person={report.first} sample={sample}/>
-        <Objection name={report.details.second.name} person={report.second} sample={sample}/>
+      <SampleCard sample={sample} swatches={report.palette.swatches}>
+        <Objection
+          name={report.details.first.name}
+          person={report.first}
+          sample={sample}
+          swatches={report.palette.swatches}
+        />
+        <Objection
+          name={report.details.second.name}
+          person={report.second}
+          sample={sample}
+          swatches={report.palette.swatches}
+        />
         if report.chosen is none {
           <footer><HandOver id={report.id} sample={sample} label="Hand over anyway"/></footer>
         }
@@ -54,8 +64,8 @@ pub view RuledOutSamples(report: Report) {
   </ul>
 }
 
-view Objection(name: Str, person: Taste, sample: Sample) {
-  live disliked = person.dislikes.filter(it => sample.style.has(it)).map(it => it.phrase())
+view Objection(name: Str, person: Taste, sample: Sample, swatches: [Swatch]) {
+  live disliked = person.dislikes.filter(it => sample.style.has(it)).map(it => it.phrase(swatches))
 
   if not @disliked.is_empty() {
     <p class="outlook said-no">"{name} likely dislikes {locale.list(@disliked)}"</p>

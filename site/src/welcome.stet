@@ -13,7 +13,9 @@ pub view Welcome() {
   <main class="welcome">
     <div class="stack">
       <div class="showpieces" aria-hidden="true">
-        for i, style in showpieces key i { <Sketch style={style}/> }
+        for i, style in showpieces key i {
+          <Sketch style={style} swatches={lettering.standard_swatches}/>
+        }
       </div>
       <h1>"Lettering You Both Like"</h1>
       <p class="muted">
