@@ -18,7 +18,17 @@ pub table Flourishes | label: Str {
   lavish             | "Lavish"
 }
 
-pub type Ink = black | walnut | navy | burgundy | sage | gold
+// It's drawn at random, so a client can't count their calligrapher's inks by it, and a deleted
+// ink's doesn't go to the next one.
+pub const ink_id_count = 1 << 53
+pub type InkId = Int where 0 <= it < ink_id_count
+
+// Which ink it is. A name or a color can change, so a style has neither.
+pub type Ink = black | walnut | navy | burgundy | sage | gold | own(InkId)
+
+pub fn Ink.own_id(self) -> InkId? {
+  if self is :own(id) { id } else { none }
+}
 
 pub type InkName = Text where 1 <= it.char_count() <= 24
 
@@ -30,6 +40,8 @@ pub type Color = Text
 // What an ink is called and how it looks. Each reply has the swatches that its screen needs.
 pub data Swatch { key ink: Ink, name: InkName, color: Color }
 
+pub const standard_inks: List<Ink> = [:black, :walnut, :navy, :burgundy, :sage, :gold]
+
 pub const standard_swatches: List<Swatch> = [
   Swatch { ink: :black, name: "Black", color: "#1c1a19" },
   Swatch { ink: :walnut, name: "Walnut", color: "#7a4a24" },
@@ -39,6 +51,8 @@ pub const standard_swatches: List<Swatch> = [
   Swatch { ink: :gold, name: "Gold", color: "#b8860b" },
 ]
 
+expect inks_of(standard_swatches) == standard_inks
+
 pub fn swatch_of(swatches: [Swatch], ink: Ink) -> Swatch {
   swatches.first_where(it => it.ink == ink) else panic("an ink comes with its swatch")
 }
@@ -46,17 +60,19 @@ pub fn swatch_of(swatches: [Swatch], ink: Ink) -> Swatch {
 // A calligrapher's list of inks, as only they see it.
 pub data Palette { swatches: List<Swatch> }
 
+pub fn inks_of(swatches: [Swatch]) -> List<Ink> { swatches.map(it => it.ink) }
+
 // What a calligrapher records about a sample.
 pub data Style { slant: Slant, weight: Weight, flourishes: Flourishes, ink: Ink }
 
-pub fn all_styles() -> List<Style> {
-  claim every style: Style { result.has(style) }
+pub fn all_styles(inks: [Ink]) -> List<Style> {
+  claim every style: Style { result.has(style) == inks.has(style.ink) }
 
   var styles = List<Style>()
   for slant in Slant.all {
     for weight in Weight.all {
       for flourishes in Flourishes.all {
-        for ink in Ink.all { styles.push(Style { slant, weight, flourishes, ink }) }
+        for ink in inks { styles.push(Style { slant, weight, flourishes, ink }) }
       }
     }
   }
@@ -116,7 +132,8 @@ pub fn Feature.phrase(self, swatches: [Swatch]) -> Text {
     :weight(weight) => "{weight.name} weight"
     :flourishes(:plain) => "no flourishes"
     :flourishes(flourishes) => "{flourishes.name} flourishes"
-    :ink(ink) => "{swatch_of(swatches, ink).name.lower_ascii()} ink"
+    :ink(:own(_)) => "{@label(swatches)} ink"
+    :ink(_) => "{@label(swatches).lower_ascii()} ink"
   }
 }
 

@@ -4,7 +4,7 @@
 import calls
 import server/backend { Staff, User }
 import server/private_rows { Reader }
-import ../share/lettering { Palette, Sample, SampleNumber, Swatch, Verdict }
+import ../share/lettering { Ink, Palette, Sample, SampleNumber, Swatch, Verdict }
 import ./facts { are_answers, are_held, both_said_yes, is_calligrapher, is_choice, is_client, said }
 import ./roles { Role }
 import ./state { Couple, SavedSample, State }
@@ -18,6 +18,13 @@ pub fn check_is_admin(staff: Staff) {
 
 pub fn palette(_db: State, _calligrapher_id: Str) -> Palette {
   Palette { swatches: lettering.standard_swatches }
+}
+
+// Another calligrapher's ink can't be told from one that has been deleted.
+pub fn check_has_ink(db: State, calligrapher_id: Str, ink: Ink) {
+  if not palette(db, calligrapher_id).swatches.any(it => it.ink == ink) {
+    fail calls.invalid("That ink is no longer in your list, so choose another.", field: "style.ink")
+  }
 }
 
 // The inks of these samples, in the list's order. That's all that a client is told of the list.

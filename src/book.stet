@@ -38,6 +38,7 @@ export mutation add(_: Staff, edit db: State, edit tx: Tx, sample: Sample) {
     fail calls.invalid("You already have a No. {number}.", field: "number")
   }
 
+  access.check_has_ink(db, tx.user_id, style.ink)
   db.samples.insert((tx.user_id, number), SavedSample { name, style })
 }
 
@@ -64,6 +65,7 @@ export mutation correct(
 ) -> Sample {
   saved = access.sample(db, tx.user_id, number)
   Sample { name, style, .. } = change.over(saved.numbered(number))
+  access.check_has_ink(db, tx.user_id, style.ink)
   db.samples.put((tx.user_id, number), SavedSample { ..saved, name, style })
   Sample { number, name, style }
 }

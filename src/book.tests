@@ -115,6 +115,17 @@ test "a screen that's out of date can't overwrite or delete a corrected sample" 
   })
 }
 
+test "a sample can't be recorded or corrected in an ink that isn't in the list" {
+  play(() => {
+    cleo = signed_in("admin")
+    unlisted = Sample { ..numbered(1), style: Style { ..steep_gold, ink: :own(7) } }
+    expect cleo.send(Server.book.add(unlisted)) fails e and e.field == "style.ink"
+    cleo.send(Server.book.add(numbered(1)))
+    expect cleo.send(Server.book.correct(1, Edit.of(numbered(1), unlisted))) fails e
+      and e.field == "style.ink"
+  })
+}
+
 test "a correction can't renumber a sample" {
   play(() => {
     cleo = signed_in("admin")

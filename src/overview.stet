@@ -139,7 +139,8 @@ export query report(calligrapher: Staff, db: State, id: Text) -> Report {
   }
 
   palette = access.palette(db, calligrapher.id)
-  to_letter = if shortlist.next is none { evidence.style_to_letter() } else { none }
+  inks = lettering.inks_of(palette.swatches)
+  to_letter = if shortlist.next is none { evidence.style_to_letter(inks) } else { none }
   Report {
     id,
     details: Details.of(viewer.couple),
@@ -207,7 +208,12 @@ spec fn Report.suggests_from(self, samples: [Sample]) -> Bool {
       and evidence.second == @second
       and evidence.handed == @handed.map(it => it.sample.style)
       and @shortlist == Shortlist.of(samples, evidence)
-      and @to_letter == if @shortlist.next is none { evidence.style_to_letter() } else { none }
+      and @to_letter
+        == if @shortlist.next is none {
+          evidence.style_to_letter(lettering.inks_of(@palette.swatches))
+        } else {
+          none
+        }
   }
 }
 

@@ -1,5 +1,5 @@
 // Sorts the samples that a couple hasn't seen by how they're likely to go down.
-import ../share/lettering { Feature, Sample, SampleNumber, Style }
+import ../share/lettering { Feature, Ink, Sample, SampleNumber, Style }
 import ./taste { has_feature, Taste }
 
 // All that's known of a couple: the styles that they've been handed, and what each made of them.
@@ -69,18 +69,26 @@ pub fn Shortlist.of(unseen: [Sample], evidence: Evidence) -> Shortlist {
   Shortlist { next: fitting.first_where(it => it.outlook.repeats is none), fitting, ruled_out }
 }
 
-// The best style that the couple hasn't been handed, for when the book has nothing worth showing.
-pub fn Evidence.style_to_letter(self) -> Style? {
-  claim (result is none)
-    == every style: Style { @handed.has(style) or not is_worth_showing(self, style) }
-  claim if result is some(best) { is_worth_showing(self, best) and not @handed.has(best) }
+// The best style in one of these inks that the couple hasn't been handed, for when the book has
+// nothing worth showing.
+pub fn Evidence.style_to_letter(self, inks: [Ink]) -> Style? {
+  claim (result is none) == every style: Style {
+    not inks.has(style.ink) or @handed.has(style) or not is_worth_showing(self, style)
+  }
+
+  claim if result is some(best) {
+    inks.has(best.ink) and is_worth_showing(self, best) and not @handed.has(best)
+  }
+
   claim if result is some(best) {
     every style: Style {
-      if is_acceptable(self, style) and not @handed.has(style) { not is_better(self, style, best) }
+      if inks.has(style.ink) and is_acceptable(self, style) and not @handed.has(style) {
+        not is_better(self, style, best)
+      }
     }
   }
 
-  lettering.all_styles()
+  lettering.all_styles(inks)
     .filter(style => not @handed.has(style) and @allows(style) and @outlook(style).repeats is none)
     .min_by(style => @outlook(style).rank())
 }

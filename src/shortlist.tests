@@ -1,5 +1,6 @@
 import ./taste { Answer, answers_of }
 
+const six = lettering.standard_inks
 const base = Style { slant: :gentle, weight: :fine, flourishes: :modest, ink: :black }
 const gold = Style { ..base, ink: :gold }
 const navy = Style { ..base, ink: :navy }
@@ -67,7 +68,7 @@ test "an empty book has no next sample" {
 
 test "the style to letter is a new mix of what both have cleared" {
   evidence = evidence_of(answers_of([gold, bold]), answers_of([gold, bold], [base]))
-  expect evidence.style_to_letter() == bold_gold
+  expect evidence.style_to_letter(six) == bold_gold
 }
 
 test "the style to letter never repeats a rejection, though all of it may be cleared" {
@@ -76,23 +77,37 @@ test "the style to letter never repeats a rejection, though all of it may be cle
     handed: [base, gold, bold],
   }
 
-  style = evidence.style_to_letter() else panic("nothing was offered")
+  style = evidence.style_to_letter(six) else panic("nothing was offered")
   expect style != bold_gold
 }
 
 test "there's no style to letter once every slant is disliked by one of them" {
   (upright, steep) = (Style { ..base, slant: :upright }, Style { ..base, slant: :steep })
   first = answers_of([base], [upright, steep])
-  expect evidence_of(first, answers_of([steep], [base])).style_to_letter() is none
-  expect evidence_of(first, answers_of([steep], [upright])).style_to_letter() is not none
+  expect evidence_of(first, answers_of([steep], [base])).style_to_letter(six) is none
+  expect evidence_of(first, answers_of([steep], [upright])).style_to_letter(six) is not none
 }
+
+test "the style to letter is in one of the inks given, and a tie goes to the first of those" {
+  evidence = evidence_of(answers_of([base]), answers_of([base]))
+  expect evidence.style_to_letter([:own(9), :gold, :own(2)]) == Style { ..base, ink: :own(9) }
+  expect evidence.style_to_letter([:own(2), :own(9)]) == Style { ..base, ink: :own(2) }
+  expect evidence.style_to_letter([]) is none
+}
+
+// Two of a calligrapher's own inks stand for all of them.
+const features = lettering.all_features(six + [:own(7), :own(3)])
+type FeatureIndex = Int where 0 <= it < 17
+
+expect features.size == 17
 
 // Each person says no to just those styles that have a feature from their list.
 test "following the suggestions finds a style that both like, if there is one" (
-  firsts: [Feature; 3],
-  seconds: [Feature; 3],
+  first_picks: [FeatureIndex; 3],
+  second_picks: [FeatureIndex; 3],
 ) {
-  book = lettering.all_styles()
+  (firsts, seconds) = (first_picks.map(i => features[i]), second_picks.map(i => features[i]))
+  book = lettering.all_styles(six + [:own(7), :own(3)])
   var first = List<Answer>(), second = List<Answer>()
   loop {
     unseen = book.filter(style => not first.any(answer => answer.style == style))

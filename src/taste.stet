@@ -51,17 +51,16 @@ pub fn Taste.of(answers: [Answer]) -> Taste {
     not result.cleared.has(feature) and not result.dislikes.has(feature)
   }
 
-  cleared = lettering.all_features(Ink.all).filter(feature => was_liked(answers, feature))
+  features = lettering.all_features(inks_to_judge(answers))
+  cleared = features.filter(feature => was_liked(answers, feature))
   rejections = answers.filter(answer => answer.verdict is :no).map(answer => Rejection {
     number: answer.number,
     style: answer.style,
     reason: explain(answers, answer.style),
   })
 
-  dislikes = lettering.all_features(Ink.all)
-    .filter(feature => rejections.any(it => it.reason == :blamed(feature)))
-  in_doubt = lettering.all_features(Ink.all)
-    .filter(feature => rejections.any(it => it.doubts(feature, dislikes)))
+  dislikes = features.filter(feature => rejections.any(it => it.reason == :blamed(feature)))
+  in_doubt = features.filter(feature => rejections.any(it => it.doubts(feature, dislikes)))
   prove every feature: Feature { dislikes.has(feature) == is_blamed(answers, feature) }
   prove every it in rejections { is_true_reason(answers, it.style, it.reason) }
   prove every it in rejections {
@@ -81,6 +80,14 @@ pub fn Taste.of(answers: [Answer]) -> Taste {
   }
 
   Taste { cleared, dislikes, in_doubt, rejections }
+}
+
+// This doesn't read the calligrapher's list, so no change to that can alter a finding.
+fn inks_to_judge(answers: [Answer]) -> List<Ink> {
+  claim every answer in answers { result.has(answer.style.ink) }
+
+  own_ids = Set.of(answers.filter_map(answer => answer.style.ink.own_id())).into_list()
+  lettering.standard_inks + own_ids.sorted().map(id => Ink.own(id))
 }
 
 fn was_liked(answers: [Answer], feature: Feature) -> Bool {

@@ -29,6 +29,13 @@ test "the sole uncleared feature of a rejection is blamed" {
   expect taste.dislikes == [:ink(:gold)] and reasons(taste) == [:blamed(:ink(:gold))]
 }
 
+test "each of a calligrapher's own inks is cleared, blamed or in doubt by itself" {
+  (copper, white) = (Style { ..base, ink: :own(7) }, Style { ..base, ink: :own(3) })
+  taste = Taste.of(answers_of(liked: [white], rejected: [copper, Style { ..bold, ink: :own(5) }]))
+  expect taste.cleared.last() == :ink(:own(3)) and taste.dislikes == [:ink(:own(7))]
+  expect taste.in_doubt == [:weight(:bold), :ink(:own(5))]
+}
+
 test "two uncleared features are only in doubt, until a yes clears one" {
   taste = Taste.of(answers_of(liked: [base], rejected: [bold_gold]))
   expect taste.dislikes.is_empty() and taste.in_doubt == [:weight(:bold), :ink(:gold)]

@@ -93,7 +93,13 @@ view StyleFields(edit style: Draft<Style>) {
   <Choices legend="Ink">
     for swatch in lettering.standard_swatches {
       <label>
-        <input type="radio" name="ink" value={swatch.ink} checked={edit @style.ink}/>
+        <input
+          type="radio"
+          name="ink"
+          form-part={edit @style.ink}
+          checked={@style.ink.value() == swatch.ink}
+          on.change={@style.ink.set(swatch.ink)}
+        />
         <InkDot swatch={swatch}/>
         {swatch.name}
       </label>

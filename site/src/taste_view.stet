@@ -77,7 +77,7 @@ view OpenRejections(person: Taste, swatches: [Swatch]) {
 }
 
 view FeatureMap(person: Taste, swatches: [Swatch]) {
-  live features = lettering.all_features(swatches.map(it => it.ink))
+  live features = lettering.all_features(lettering.inks_of(swatches))
 
   <dl class="feature-map">
     for aspect in Aspect.all {
