@@ -30,6 +30,8 @@ pub fn Ink.own_id(self) -> InkId? {
   if self is :own(id) { id } else { none }
 }
 
+pub const max_own_inks = 200
+
 pub type InkName = Text where 1 <= it.char_count() <= 24
 
 // This is how a browser's color picker writes one, as in "#b8860b".

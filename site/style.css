@@ -146,6 +146,14 @@ fieldset[name=code] { display: contents }
   box-shadow: 0 0 0 1px var(--paper);
 }
 
+/* Inks */
+.inks .swatch { width: 1.75rem; height: 1.75rem }
+.ink-name { flex: 1 }
+.ink-dialog { width: 26rem }
+.ink-dialog .sketch { max-height: 8rem; border-radius: var(--radius) }
+.name-and-color { display: grid; grid-template-columns: 1fr 5rem; gap: 1rem }
+.name-and-color [type=color] { width: 100% }
+
 /* Couples */
 .couple-dialog { width: 36rem }
 .contact-fields {

@@ -16,20 +16,20 @@ pub fn check_is_admin(staff: Staff) {
 
 // ## Inks
 
-pub fn palette(_db: State, _calligrapher_id: Str) -> Palette {
-  Palette { swatches: lettering.standard_swatches }
+pub fn palette(db: State, calligrapher_id: Str) -> Palette {
+  Palette { swatches: db.ink_list(calligrapher_id).swatches() }
 }
 
 // Another calligrapher's ink can't be told from one that has been deleted.
 pub fn check_has_ink(db: State, calligrapher_id: Str, ink: Ink) {
-  if not palette(db, calligrapher_id).swatches.any(it => it.ink == ink) {
+  if not db.ink_list(calligrapher_id).has(ink) {
     fail calls.invalid("That ink is no longer in your list, so choose another.", field: "style.ink")
   }
 }
 
 // The inks of these samples, in the list's order. That's all that a client is told of the list.
 pub fn swatches_for(db: State, viewer: Viewer, samples: [Sample]) -> List<Swatch> {
-  swatches = palette(db, viewer.couple.calligrapher_id).swatches
+  swatches = db.ink_list(viewer.couple.calligrapher_id).swatches()
   swatches.filter(it => samples.any(sample => sample.style.ink == it.ink))
 }
 

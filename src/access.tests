@@ -2,11 +2,12 @@ import calls { Edit, Seen }
 import server/access_test { Customer }
 import server/scenarios { TestClient, anonymous }
 import server/two_worlds
-import ../share/lettering { Sample, Verdict }
+import ../share/lettering { Sample, Style, Verdict }
 import ./account { joined, signed_in }
 import ./classics
 import ./couples { details_of }
 import ./handouts { classic, stocked_calligrapher, Wedding, wedding_of }
+import ./inks { add_ink }
 import ./main { play }
 import ./people { invited }
 import ./review { say }
@@ -22,8 +23,8 @@ const open_to_all: List<access_test.Exception> = [
 ]
 
 const for_calligraphers: List<Text> = [
-  "/_calls/book/*", "/_calls/couples/*", "/_calls/handouts/*", "/_calls/invitations/*",
-  "/_calls/overview/*", "/_calls/settling/*",
+  "/_calls/book/*", "/_calls/couples/*", "/_calls/handouts/*", "/_calls/inks/*",
+  "/_calls/invitations/*", "/_calls/overview/*", "/_calls/settling/*",
 ]
 
 // This finds each export by itself, and fails if one couple can see or change what's another's, or
@@ -71,6 +72,7 @@ fn set_up_studio(name: Str) -> Customer {
 fn begin_review(calligrapher: TestClient, name: Str) -> Wedding {
   wedding = wedding_of(calligrapher, name, "partner-{name}")
   calligrapher.send(Server.book.add_classics())
+  ink = add_ink(calligrapher, "{name} ink")
 
   // If two books had the very same sample, using one's own would look like using the other's.
   samples = classics.samples.map(was => {
@@ -78,6 +80,7 @@ fn begin_review(calligrapher: TestClient, name: Str) -> Wedding {
     calligrapher.send(Server.book.correct(number, Edit.of(was, Sample {
       ..was,
       name: "{name} {number}",
+      style: if number == 2 { Style { ..was.style, ink } } else { was.style },
     })))
   })
 

@@ -6,6 +6,7 @@ import ./account_mail
 import ./book
 import ./couples
 import ./handouts
+import ./inks
 import ./invitations
 import ./overview
 import ./people
@@ -27,6 +28,7 @@ pub fn add(edit router: backend.Router) {
   book.add_routes(edit router)
   couples.add_routes(edit router)
   handouts.add_routes(edit router)
+  inks.add_routes(edit router)
   invitations.add_routes(edit router)
   overview.add_routes(edit router)
   people.add_routes(edit router)

@@ -10,7 +10,7 @@ pub State is saved_state.Stored {
   // nothing is saved. Each `proved require` says that no change can break the rule above it, and
   // state.tests breaks each one on purpose.
   fn rules(before: State, after: State, edit tx: saved_state.Tx) {
-    State { names, invited_until, samples, couples, handouts, verdicts } = after
+    State { names, invited_until, inks, samples, couples, handouts, verdicts } = after
     is_calligrapher = tx.role >= Role.calligrapher.rank()
 
     only_own_name = names.all_changes(before.names, (member_id, _, _) => member_id == tx.user_id)
@@ -24,6 +24,14 @@ pub State is saved_state.Stored {
       invited_until.all_changes(before.invited_until, (_, _, _) => is_calligrapher)
     kept_only_staff_invite = tx.keeps_rule("only a calligrapher invites people", only_staff_invite)
     proved require kept_only_staff_invite
+
+    only_own_inks = inks.all_changes(before.inks, (calligrapher_id, _, _) => {
+      calligrapher_id == tx.user_id and is_calligrapher
+    })
+
+    kept_only_own_inks =
+      tx.keeps_rule("only a calligrapher has inks, and only they can change them", only_own_inks)
+    proved require kept_only_own_inks
 
     only_own_book = samples.all_changes(before.samples, ((calligrapher_id, _), _, _) => {
       calligrapher_id == tx.user_id and is_calligrapher
@@ -95,7 +103,25 @@ pub State is saved_state.Stored {
 
   // These run after every change too, and a new release tests them on all the rows that it finds.
   fn invariants(before: State, after: State, edit checks: saved_state.Checks) {
-    State { samples, couples, handouts, verdicts, .. } = after
+    State { inks, samples, couples, handouts, verdicts, .. } = after
+
+    in_own_ink = samples.all_changes(before.samples, ((calligrapher_id, _), old_sample, sample) => {
+      ink = sample?.style.ink else return true
+      old_sample?.style.ink == ink or after.ink_list(calligrapher_id).has(ink)
+    })
+
+    kept_in_own_ink = checks.keeps_rule("a sample's ink is in its calligrapher's list", in_own_ink)
+    proved require kept_in_own_ink
+
+    used_inks_stay = inks.all_changes(before.inks, (calligrapher_id, _, _) => {
+      (was, list) = (before.ink_list(calligrapher_id), after.ink_list(calligrapher_id))
+      book = samples.all().under(calligrapher_id).to_list()
+      book.all(((_, sample)) => list.has(sample.style.ink) or not was.has(sample.style.ink))
+    })
+
+    kept_used_inks_stay =
+      checks.keeps_rule("an ink that a sample has isn't deleted", used_inks_stay)
+    proved require kept_used_inks_stay
 
     from_own_book = handouts.all_changes(before.handouts, ((couple_id, number), _, handout) => {
       calligrapher_id = handout?.calligrapher_id else return true
@@ -177,7 +203,16 @@ pub State is saved_state.Stored {
 
 // What's true of all the saved rows, after every change and whenever the server starts.
 pub spec fn State.is_valid(self) -> Bool {
-  @handouts_are_valid() and @verdicts_are_valid() and @choices_are_valid()
+  @samples_are_valid() and @handouts_are_valid() and @verdicts_are_valid() and @choices_are_valid()
+}
+
+// Every sample has one of the six inks, or one that its own calligrapher has added.
+spec fn State.samples_are_valid(self) -> Bool {
+  every key: (Text, SampleNumber) {
+    if @samples.row(key) is some(sample) and sample.style.ink is :own(id) {
+      @inks.row(key.0) is some(list) and any it in list.own { it.id == id }
+    }
+  }
 }
 
 // Whatever a couple holds is in their own calligrapher's book.

@@ -51,6 +51,7 @@ pub fn list_keeps_secrets(a: State, b: State, staff: Staff) -> ProofOnly<Bool> f
 spec fn differ_only_in_verdicts(a: State, b: State) -> Bool {
   identical(a.names, b.names)
     and identical(a.invited_until, b.invited_until)
+    and identical(a.inks, b.inks)
     and identical(a.samples, b.samples)
     and identical(a.couples, b.couples)
     and identical(a.handouts, b.handouts)

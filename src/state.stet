@@ -7,12 +7,29 @@ import server/members
 import server/private_rows { Private }
 import server/saved_state
 import server/store
-import ../share/lettering { Sample, SampleName, SampleNumber, Style, Verdict }
+import ../share/lettering {
+  Color, Ink, InkId, InkName, Sample, SampleName, SampleNumber, Style, Swatch, Verdict,
+  max_own_inks,
+}
 import ./roles { Role }
 
 // A form shows the message that follows each `where`.
 pub type UserName = Text
   where not it.is_blank() and it.char_count() <= 100, "Enter a name of up to 100 characters."
+
+pub data OwnInk { id: InkId, name: InkName, color: Color }
+
+// What a calligrapher has made of their list of inks. Their own are in the order they were added.
+pub data InkList { own: List<OwnInk> = [] } where own.size <= max_own_inks
+
+pub fn InkList.has(self, ink: Ink) -> Bool {
+  ink is not :own(_) or @own.any(it => ink == :own(it.id))
+}
+
+pub fn InkList.swatches(self) -> List<Swatch> {
+  lettering.standard_swatches
+    + @own.map(it => Swatch { ink: :own(it.id), name: it.name, color: it.color })
+}
 
 // A sample in a calligrapher's book. Its number is in its key. One that's retired isn't offered to
 // any more couples.
@@ -82,6 +99,9 @@ pub type State {
   // By user id, when their latest invitation expires. The accounts know that, but don't tell.
   pub invited_until: store.Table<Text, Moment> = store.Table(),
 
+  // By calligrapher. One who has never changed their list has no row.
+  pub inks: store.Table<Text, InkList> = store.Table(),
+
   // By calligrapher and number.
   pub samples: store.Table<(Text, SampleNumber), SavedSample> = store.Table(),
 
@@ -98,6 +118,10 @@ pub type State {
 }
 
 pub State is store.Tables
+
+pub fn State.ink_list(self, calligrapher_id: Str) -> InkList {
+  @inks.get(calligrapher_id) else InkList {}
+}
 
 // How many couples hold one of a calligrapher's samples.
 pub fn State.holder_count(self, calligrapher_id: Str, number: SampleNumber) -> Int {

@@ -73,6 +73,32 @@ test "only a calligrapher has a book, and only they can change it" {
   expect not is_allowed("dev", staff, current => current.samples.remove(("cleo", 2)))
 }
 
+const with_copper = InkList { own: [OwnInk { id: 7, name: "Copper", color: "#b87333" }] }
+const in_copper = SavedSample { ..copperplate, style: Style { ..copperplate.style, ink: :own(7) } }
+
+test "only a calligrapher has inks, and only they can change them" {
+  (user_id, role) = (each("cleo", "dev"), each(Role.all))
+  expect is_allowed(user_id, role.rank(), current => current.inks.put("cleo", with_copper))
+    == (user_id == "cleo" and role is not :client)
+}
+
+test "a sample's ink is in its own calligrapher's list" {
+  (staff, owner, number) = (Role.calligrapher.rank(), each("cleo", "dev"), each(2, 3))
+  var start = usual_state()
+  start.inks.put(owner, with_copper)
+  expect is_allowed("cleo", staff, from: start, it => it.samples.put(("cleo", number), in_copper))
+    == (owner == "cleo")
+}
+
+test "an ink that a sample has isn't deleted" {
+  (staff, is_used) = (Role.calligrapher.rank(), each(false, true))
+  var start = usual_state()
+  start.inks.put("cleo", with_copper)
+  if is_used { start.samples.put(("cleo", 2), in_copper) }
+  expect is_allowed("cleo", staff, from: start, it => it.inks.put("cleo", InkList {})) != is_used
+  expect is_allowed("cleo", staff, from: start, it => it.inks.remove("cleo")) != is_used
+}
+
 test "only their calligrapher can add, change or remove a couple" {
   staff = Role.calligrapher.rank()
   stolen = Couple { ..ann_and_ben, calligrapher_id: "dev" }

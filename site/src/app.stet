@@ -7,6 +7,7 @@ import ./book_screen
 import ./couple_screen
 import ./couples_screen
 import ./home_screen
+import ./inks_screen
 import ./people_screen
 import ./reset_screens
 import ./review_screen

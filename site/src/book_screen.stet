@@ -3,22 +3,23 @@ import calls
 import icons { Icon }
 import widgets/dialog
 import widgets/menus
-import ../../share/lettering { Sample, Style }
+import ../../share/lettering { Palette, Sample }
 import ../../src/book { BookEntry }
+import ../../src/inks
 import ./layout { Shell }
 import ./sample_card { SampleCard }
 import ./sample_forms { CorrectSampleDialog, NewSampleDialog }
-
-const first_style = Style { slant: :gentle, weight: :medium, flourishes: :modest, ink: :black }
+import ./sketch
 
 view BookScreen() at "/samples" in Shell {
   live entries = await Server.book.list()
+  live palette = await Server.inks.list()
   var new_sample: Sample? = none
 
   fn begin_sample() {
     number = lettering.next_number(@entries.map(entry => entry.sample.number))
       else fail calls.invalid("Every number is taken, so your book is full.")
-    @new_sample = Sample { number, name: "", style: first_style }
+    @new_sample = Sample { number, name: "", style: sketch.middling }
   }
 
   <title>"Sample book"</title>
@@ -29,6 +30,7 @@ view BookScreen() at "/samples" in Shell {
         "Number each sample on its paper, and record it here. Every couple is shown from this book."
       </p>
     </hgroup>
+    <a class="button" href="/samples/inks"><Icon name={icons.palette}/>"Your inks"</a>
     <button class="primary" on.click={begin_sample()}>
       <Icon name={icons.plus}/>"Add a sample"
     </button>
@@ -40,14 +42,14 @@ view BookScreen() at "/samples" in Shell {
     </div>
   }
   <ul class="samples" tabindex="-1">
-    for entry in @entries key entry.sample.number { <BookCard entry={entry}/> }
+    for entry in @entries key entry.sample.number { <BookCard entry={entry} palette={@palette}/> }
   </ul>
   if @new_sample is some(start) {
-    <NewSampleDialog start={start} on.close={@new_sample = none}/>
+    <NewSampleDialog start={start} palette={@palette} on.close={@new_sample = none}/>
   }
 }
 
-view BookCard(entry: BookEntry) {
+view BookCard(entry: BookEntry, palette: Palette) {
   live number = entry.sample.number
   live decision = calls.deciding_on(entry.sample)
   var is_correcting = false
@@ -78,7 +80,7 @@ view BookCard(entry: BookEntry) {
       </menus.Menu>
     </footer>
     if @is_correcting {
-      <CorrectSampleDialog entry={entry} on.close={@is_correcting = false}/>
+      <CorrectSampleDialog entry={entry} palette={palette} on.close={@is_correcting = false}/>
     }
   </SampleCard>
 }

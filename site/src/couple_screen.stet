@@ -35,7 +35,7 @@ view CoupleScreen(id: Text, edit pile: Pile = :unseen) at "/couples/{id}" in She
     <HandSeveralDialog report={@report} on.close={@is_handing = false}/>
   }
   if @new_sample is some(start) {
-    <NewSampleDialog start={start} on.close={@new_sample = none}/>
+    <NewSampleDialog start={start} palette={@report.palette} on.close={@new_sample = none}/>
   }
   for invitee in @invitees key invitee.email { <Invitation id={id} invitee={invitee}/> }
   if @report.chosen is some(sample) {

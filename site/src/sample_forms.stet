@@ -2,12 +2,12 @@
 import editing { Draft }
 import widgets/dialog
 import widgets/toasts
-import ../../share/lettering { Flourishes, Sample, Slant, Style, Weight }
+import ../../share/lettering { Flourishes, Palette, Sample, Slant, Style, Weight }
 import ../../src/book { BookEntry }
 import ./layout { Field }
 import ./sketch { InkDot, Sketch }
 
-pub view NewSampleDialog(start: Sample, on.close) {
+pub view NewSampleDialog(start: Sample, palette: Palette, on.close) {
   var draft = Draft<Sample>.blank().preset((edit new) => new.set(start))
 
   <dialog.Dialog class="sample-dialog" aria-label="Add a sample" on.close={on.close()}>
@@ -25,7 +25,7 @@ pub view NewSampleDialog(start: Sample, on.close) {
         <Field label="Number" inputmode="numeric" value={edit @draft.number} required/>
         <Field label="Name, if it has one" value={edit @draft.name} autofocus/>
       </div>
-      <StyleFields style={edit @draft.style}/>
+      <StyleFields style={edit @draft.style} palette={palette}/>
       <footer>
         <button class="primary">"Add to the book"</button>
         <button type="button" on.click={on.close()}>"Cancel"</button>
@@ -34,7 +34,7 @@ pub view NewSampleDialog(start: Sample, on.close) {
   </dialog.Dialog>
 }
 
-pub view CorrectSampleDialog(entry: BookEntry, on.close) {
+pub view CorrectSampleDialog(entry: BookEntry, palette: Palette, on.close) {
   live number = entry.sample.number
   var draft = Draft.of(entry.sample)
 
@@ -54,7 +54,7 @@ pub view CorrectSampleDialog(entry: BookEntry, on.close) {
         </p>
       }
       <Field label="Name, if it has one" value={edit @draft.name} autofocus/>
-      <StyleFields style={edit @draft.style}/>
+      <StyleFields style={edit @draft.style} palette={palette}/>
       <footer>
         <button class="primary">"Save"</button>
         <button type="button" on.click={on.close()}>"Cancel"</button>
@@ -63,9 +63,9 @@ pub view CorrectSampleDialog(entry: BookEntry, on.close) {
   </dialog.Dialog>
 }
 
-view StyleFields(edit style: Draft<Style>) {
+view StyleFields(edit style: Draft<Style>, palette: Palette) {
   if @style.value() is some(chosen) {
-    <Sketch style={chosen} swatches={lettering.standard_swatches}/>
+    <Sketch style={chosen} swatches={palette.swatches}/>
   }
   <Choices legend="Slant">
     for slant in Slant.all {
@@ -91,7 +91,7 @@ view StyleFields(edit style: Draft<Style>) {
     }
   </Choices>
   <Choices legend="Ink">
-    for swatch in lettering.standard_swatches {
+    for swatch in palette.swatches {
       <label>
         <input
           type="radio"

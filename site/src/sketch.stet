@@ -1,6 +1,6 @@
 // Draws the word "love" in any style, so that a sample can be recognized without its paper.
 import colors
-import ../../share/lettering { Flourishes, Slant, Style, Swatch, Weight }
+import ../../share/lettering { Color, Flourishes, Slant, Style, Swatch, Weight }
 
 // The letters stand on y = 0, and a small one is 42 high.
 const word: Literal = """
@@ -42,27 +42,36 @@ table nib_width(weight: Weight) -> Int {
   :bold   => 10
 }
 
-fn color_of(swatch: Swatch) -> colors.Color {
-  colors.parse(swatch.color) else panic("a Color is six hex digits")
+fn parsed(color: Color) -> colors.Color {
+  colors.parse(color) else panic("a Color is six hex digits")
 }
 
 pub view InkDot(swatch: Swatch) {
-  <span class="swatch" style.background-color="{color_of(swatch)}"></span>
+  <span class="swatch" style.background-color="{parsed(swatch.color)}"></span>
 }
 
 pub view Sketch(style: Style, swatches: [Swatch]) {
-  live color = color_of(lettering.swatch_of(swatches, style.ink))
+  <Drawing
+    style={style}
+    color={lettering.swatch_of(swatches, style.ink).color}
+    label="Lettering with {style.phrase(swatches)}"
+  />
+}
+
+pub const middling = Style { slant: :gentle, weight: :medium, flourishes: :modest, ink: :black }
+
+// Tries out a color that no ink may have yet.
+pub view InkSketch(color: Color) {
+  <Drawing style={middling} color={color} label="Lettering in this colour"/>
+}
+
+view Drawing(style: Style, color: Color, label: Str) {
   live lean = degrees(style.slant)
   live width = nib_width(style.weight)
 
-  <svg
-    class="sketch"
-    viewBox="-90 -120 380 174"
-    role="img"
-    aria-label="Lettering with {style.phrase(swatches)}"
-  >
+  <svg class="sketch" viewBox="-90 -120 380 174" role="img" aria-label={label}>
     // Leaning moves the letters to the right, so they're brought back to the middle.
-    <g transform="translate({-@lean / 2} 0) skewX({-@lean})" stroke="{@color}">
+    <g transform="translate({-@lean / 2} 0) skewX({-@lean})" stroke="{parsed(color)}">
       <Stroke path={word} width={@width}/>
       if ornament(style.flourishes) is some(path) { <Stroke path={path} width={@width / 2 + 1}/> }
     </g>
