@@ -1,8 +1,8 @@
 // A calligrapher's list of inks: the six that everyone has, and then their own.
-import calls
+import calls { Edit, Seen }
 import unicode
 import server/backend { After, Staff, Tx }
-import ../share/lettering { Color, Ink, InkId, InkName, Palette, max_own_inks }
+import ../share/lettering { Color, Ink, InkId, InkName, Palette, Swatch, max_own_inks }
 import ./access
 import ./state { InkList, OwnInk, State }
 
@@ -30,6 +30,42 @@ Addition is backend.Change {
     db.inks.put(tx.user_id, InkList { ..saved, own })
     :own(@id)
   }
+}
+
+// The samples don't change, so a decision that was made under the old name still counts.
+export mutation update(
+  _: Staff,
+  edit db: State,
+  edit tx: Tx,
+  ink: Ink,
+  change: Edit<Details>,
+) -> Details {
+  saved = db.ink_list(tx.user_id)
+  was = own_swatch(saved, ink)
+  Details { name: typed, color } = change.over(Details { name: was.name, color: was.color })
+  name = free_name(saved, typed, for_ink: ink)
+  own = saved.own.map(it => if ink == :own(it.id) { OwnInk { ..it, name, color } } else { it })
+  db.inks.put(tx.user_id, InkList { ..saved, own })
+  Details { name, color }
+}
+
+export mutation delete(_: Staff, edit db: State, edit tx: Tx, seen: Seen<Swatch>) {
+  (saved, ink) = (db.ink_list(tx.user_id), seen.value.ink)
+  seen.check_unchanged(own_swatch(saved, ink))
+  if access.book(db, tx.user_id).first_where(it => it.1.style.ink == ink) is some((number, _)) {
+    fail calls.invalid("No. {number} is in {seen.value.name} ink, so that can't be deleted.")
+  }
+
+  db.inks.put(tx.user_id, InkList { ..saved, own: saved.own.filter(it => ink != :own(it.id)) })
+}
+
+fn own_swatch(saved: InkList, ink: Ink) -> Swatch {
+  if ink is not :own(_) {
+    fail calls.invalid("The six standard inks can't be renamed, recoloured or deleted.")
+  }
+
+  saved.swatches().first_where(it => it.ink == ink)
+    else fail calls.not_found("That ink is no longer in your list.")
 }
 
 fn free_name(saved: InkList, typed: Str, for_ink: Ink) -> InkName {

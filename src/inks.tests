@@ -1,3 +1,4 @@
+import tasks
 import test_tabs { css }
 import server/scenarios { TestClient, anonymous }
 import ../share/lettering { Sample, Style }
@@ -16,6 +17,20 @@ pub fn add_ink(calligrapher: TestClient, name: Str, color: Color = "#b87333") ->
 
 pub fn ink_names(calligrapher: TestClient) -> List<Text> {
   calligrapher.send(Server.inks.list()).swatches.map(it => it.name)
+}
+
+pub fn swatch_in(calligrapher: TestClient, ink: Ink) -> Swatch {
+  lettering.swatch_of(calligrapher.send(Server.inks.list()).swatches, ink)
+}
+
+pub fn change_ink(calligrapher: TestClient, ink: Ink, name: Str, color: Color = "#b87333") {
+  was = swatch_in(calligrapher, ink)
+  change = Edit.of(Details { name: was.name, color: was.color }, Details { name, color })
+  _ = calligrapher.send(Server.inks.update(ink, change))
+}
+
+pub fn delete_ink(calligrapher: TestClient, ink: Ink) {
+  calligrapher.send(Server.inks.delete(Seen.of(swatch_in(calligrapher, ink))))
 }
 
 pub fn upright_in(number: Int, ink: Ink) -> Sample {
@@ -42,6 +57,9 @@ test "a calligrapher has up to 200 inks of their own, in the order that they wer
     for name in names { _ = add_ink(cleo, name) }
     expect add_ink(cleo, "One more") fails e and e.message.contains("200 inks of your own")
     expect ink_names(cleo) == six + names
+    delete_ink(cleo, cleo.send(Server.inks.list()).swatches[6].ink)
+    _ = add_ink(cleo, "One more")
+    expect ink_names(cleo) == six + names[1..] + ["One more"]
   })
 }
 
@@ -52,6 +70,13 @@ test "each calligrapher has their own list, and nobody else has one" {
     expect ink_names(admin) == six
     _ = add_ink(admin, "Rose Copper")
     expect admin.send(Server.book.add(upright_in(1, devs))) fails e and e.field == "style.ink"
+    theft = Edit.of(
+      Details { name: "Rose Copper", color: "#b87333" },
+      Details { name: "Mine", color: "#000000" },
+    )
+    expect admin.send(Server.inks.update(devs, theft)) fails e and e.kind is :not_found
+    expect admin.send(Server.inks.delete(Seen.of(swatch_in(dev, devs)))) fails e
+      and e.kind is :not_found
     dev.send(Server.book.add(upright_in(1, devs)))
     expect add_ink(joined("ann"), "Teal") fails e and e.kind is :forbidden
     expect ink_names(anonymous()) fails e and e.kind is :signed_out
@@ -77,5 +102,84 @@ test "an ink is added from the book, and a sample is recorded and drawn in it" w
     tab.click("Add to the book")
     expect tab.is_visible("gentle slant, medium weight, modest flourishes, Dusty Blue ink")
     expect tab.attribute(css(".sample g"), "stroke") == "#6b8caeff"
+  })
+}
+
+test "a renamed ink keeps its place, and may take its own name but not another's" {
+  play(() => {
+    cleo = signed_in("admin")
+    (white, _) = (add_ink(cleo, "White"), add_ink(cleo, "Écru"))
+    for name in ["gold", "ÉCRU ", " ", "x".repeat(25)] {
+      expect change_ink(cleo, white, name) fails e and e.field == "name"
+    }
+
+    change_ink(cleo, white, " white ")
+    expect change_ink(cleo, :black, "Jet") fails e and e.message.contains("can't be renamed")
+    expect delete_ink(cleo, :black) fails e and e.message.contains("or deleted")
+    expect ink_names(cleo) == six + ["white", "Écru"]
+  })
+}
+
+test "an ink isn't deleted while a sample has it, and the refusal gives the lowest number" {
+  play(() => {
+    cleo = signed_in("admin")
+    copper = add_ink(cleo, "Copper")
+    for number in [10, 9, 100] { cleo.send(Server.book.add(upright_in(number, copper))) }
+    cleo.send(Server.book.set_retired(9, true))
+    for number in [9, 10, 100] {
+      expect delete_ink(cleo, copper) fails e
+        and e.message == "No. {number} is in Copper ink, so that can't be deleted."
+      cleo.send(Server.book.delete(Seen.of(upright_in(number, copper))))
+    }
+
+    delete_ink(cleo, copper)
+    expect ink_names(cleo) == six
+  })
+}
+
+test "a screen that's out of date can't overwrite or delete a changed ink" {
+  play(() => {
+    cleo = signed_in("admin")
+    copper = add_ink(cleo, "Copper")
+    (shown, was) = (swatch_in(cleo, copper), Details { name: "Copper", color: "#b87333" })
+    change_ink(cleo, copper, "Penny")
+    late = Server.inks.update(copper, Edit.of(was, Details { ..was, color: "#000000" }))
+    expect cleo.send(late) fails e and e.code == "changed_elsewhere"
+    expect cleo.send(Server.inks.delete(Seen.of(shown))) fails e and e.code == "changed_elsewhere"
+  })
+}
+
+test "when deleting an ink races with recording a sample in it, just one of them is saved" {
+  play(() => {
+    cleo = signed_in("admin")
+    copper = add_ink(cleo, "Copper")
+    calls_at_once = [
+      Server.inks.delete(Seen.of(swatch_in(cleo, copper))),
+      Server.book.add(upright_in(1, copper)),
+    ]
+    simulate(only: [], () => {
+      statuses = tasks.map_index(2, i => cleo.post_call(calls_at_once[i]).status())
+      expect statuses.sorted() == [200, 400]
+    })
+
+    expect ink_names(cleo).size == 6 + cleo.send(Server.book.list()).size
+  })
+}
+
+test "an ink is renamed, recoloured and deleted from the list" with test_tabs {
+  play(() => {
+    cleo = signed_in("admin")
+    copper = add_ink(cleo, "Copper")
+    tab = cleo.open_tab("/samples/inks")
+    tab.click("Change Copper")
+    tab.click("Rename or recolour")
+    tab.type("Ink's name", " Penny ")
+    tab.type("Colour", "#ad6f69")
+    tab.click("Save")
+    expect swatch_in(cleo, copper) == Swatch { ink: copper, name: "Penny", color: "#ad6f69" }
+    tab.click("Change Penny")
+    tab.click("Delete")
+    tab.click(css("dialog .danger"))
+    expect tab.texts(css(".ink-name")) == six
   })
 }

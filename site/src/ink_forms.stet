@@ -1,7 +1,7 @@
-// The dialog that adds an ink.
+// The dialogs that add an ink and change one.
 import editing { Draft }
 import widgets/dialog
-import ../../share/lettering { Ink }
+import ../../share/lettering { Ink, Swatch }
 import ../../src/inks { Details }
 import ./layout { Field }
 import ./sketch { InkSketch }
@@ -23,6 +23,29 @@ pub view NewInkDialog(on.add: Ink, on.close) {
       <InkFields details={edit @draft}/>
       <footer>
         <button class="primary">"Add to your inks"</button>
+        <button type="button" on.click={on.close()}>"Cancel"</button>
+      </footer>
+    </form>
+  </dialog.Dialog>
+}
+
+pub view EditInkDialog(swatch: Swatch, on.close) {
+  var draft = Draft.of(Details { name: swatch.name, color: swatch.color })
+
+  <dialog.Dialog class="ink-dialog" aria-label="Rename or recolour" on.close={on.close()}>
+    <form
+      edits={edit @draft}
+      key={swatch.ink}
+      on.submit={
+        await Server.inks.update(swatch.ink, form)
+        on.close()
+      }
+    >
+      <h2>"Rename or recolour"</h2>
+      <p class="muted">"Every couple who holds a sample in this ink will see the change."</p>
+      <InkFields details={edit @draft}/>
+      <footer>
+        <button class="primary">"Save"</button>
         <button type="button" on.click={on.close()}>"Cancel"</button>
       </footer>
     </form>

@@ -1,9 +1,12 @@
 // A calligrapher's list of inks.
+import calls
 import icons { Icon }
+import widgets/dialog
+import widgets/menus
 import widgets/toasts
 import ../../share/lettering { Swatch }
 import ../../src/inks
-import ./ink_forms { NewInkDialog }
+import ./ink_forms { EditInkDialog, NewInkDialog }
 import ./layout { Shell }
 import ./sketch { InkDot }
 
@@ -34,8 +37,29 @@ view InksScreen() at "/samples/inks" in Shell {
 }
 
 view InkRow(swatch: Swatch) {
+  live decision = calls.deciding_on(swatch)
+  var is_editing = false
+
+  action delete() {
+    skip if running
+
+    if await dialog.confirm("Delete {swatch.name}?", accept: "Delete", is_destructive: true) {
+      await Server.inks.delete(@decision.seen)
+    }
+  }
+
   <li>
     <InkDot swatch={swatch}/>
     <div class="ink-name">{swatch.name}</div>
+    if swatch.ink is :own(_) {
+      <menus.Menu class="ghost icon small" aria-label="Change {swatch.name}">
+        view label() { <Icon name={icons.ellipsis}/> }
+        <menus.MenuItem on.click={@is_editing = true}>"Rename or recolour"</menus.MenuItem>
+        <menus.MenuItem on.click={delete()}>"Delete"</menus.MenuItem>
+      </menus.Menu>
+    }
+    if @is_editing {
+      <EditInkDialog swatch={swatch} on.close={@is_editing = false}/>
+    }
   </li>
 }

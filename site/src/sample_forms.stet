@@ -65,7 +65,11 @@ pub view CorrectSampleDialog(entry: BookEntry, palette: Palette, on.close) {
 
 view StyleFields(edit style: Draft<Style>, palette: Palette) {
   if @style.value() is some(chosen) {
-    <Sketch style={chosen} swatches={palette.swatches}/>
+    if palette.swatches.any(it => it.ink == chosen.ink) {
+      <Sketch style={chosen} swatches={palette.swatches}/>
+    } else {
+      <p class="alert warning">"The ink that you chose has been deleted."</p>
+    }
   }
   <Choices legend="Slant">
     for slant in Slant.all {

@@ -1,0 +1,144 @@
+// Reviews of samples in a calligrapher's own inks. The numbered cases are the ticket's.
+import calls { Seen }
+import test_tabs { BrowserTab, css }
+import server/scenarios { TestClient, becomes_true, wait }
+import ../share/lettering { Ink, Sample, Style, Verdict }
+import ./account { signed_in }
+import ./book
+import ./handouts { Wedding, wedding_of }
+import ./inks { add_ink, change_ink, delete_ink, upright_in }
+import ./main { play }
+import ./overview { open_report }
+import ./review { verdicts_of }
+
+with scenarios, test_tabs
+
+//   No.  Slant    Weight  Flourishes  Ink     Held
+//    1   upright  fine    none        Gold    yes
+//    2   upright  fine    none        Copper  yes
+//    3   steep    bold    lavish      Copper
+//    4   steep    bold    lavish      Gold
+pub data Studio { wedding: Wedding, cleo: TestClient, copper: Ink, white: Ink }
+
+fn steep_in(number: Int, ink: Ink) -> Sample {
+  Sample {
+    number,
+    name: "",
+    style: Style { slant: :steep, weight: :bold, flourishes: :lavish, ink },
+  }
+}
+
+pub fn copper_studio() -> Studio {
+  cleo = signed_in("admin")
+  (copper, white) = (add_ink(cleo, "Copper"), add_ink(cleo, "White", "#ffffff"))
+  book = [upright_in(1, :gold), upright_in(2, copper), steep_in(3, copper), steep_in(4, :gold)]
+  for sample in book { cleo.send(Server.book.add(sample)) }
+  wedding = wedding_of(cleo, "Ann", "Ben")
+  cleo.send(Server.handouts.hand_over_several(wedding.id, [1, 2]))
+  Studio { wedding, cleo, copper, white }
+}
+
+fn Studio.answer(self, client: TestClient, gold: Verdict, copper: Verdict) {
+  client.send(Server.review.mark(@wedding.id, Seen.of(upright_in(1, :gold)), gold))
+  client.send(Server.review.mark(@wedding.id, Seen.of(upright_in(2, @copper)), copper))
+}
+
+// The inks that the first findings on the screen list, with how each stands.
+fn ink_tags(tab: BrowserTab) -> List<Text> {
+  tab.texts(css(":is(.own-findings, .taste:first-child) .feature-map dd:last-child .tag"))
+}
+
+test "case 1: an ink of their own is blamed, and rules out its other samples" {
+  play(() => {
+    studio = copper_studio()
+    studio.answer(studio.wedding.first, gold: :yes, copper: :no)
+    anns = studio.wedding.first.open_tab("/")
+    expect anns.texts(css(".dislikes strong")) == ["Copper ink"]
+    expect ink_tags(anns) == ["Gold (Cleared)", "Copper (Likely dislike)"]
+
+    office = open_report(studio.wedding)
+    office.click("Ruled out (1)")
+    expect office.texts(css(".spotlight h2")) == ["No. 4"]
+    expect office.texts(css(".ruled-out .sample-number")) == ["No. 3"]
+    expect office.texts(css(".ruled-out .outlook")) == ["Ann likely dislikes Copper ink"]
+  })
+}
+
+test "case 3: a renamed ink in gold's color is still judged by itself" {
+  play(() => {
+    studio = copper_studio()
+    studio.answer(studio.wedding.first, gold: :yes, copper: :no)
+    anns = studio.wedding.first.open_tab("/")
+    change_ink(studio.cleo, studio.copper, "Rose Copper", "#b8860b")
+    expect becomes_true(10s, () => anns.texts(css(".dislikes strong")) == ["Rose Copper ink"])
+    expect ink_tags(anns) == ["Gold (Cleared)", "Rose Copper (Likely dislike)"]
+    expect anns.attribute(css(".sample:nth-child(2) g"), "stroke") == "#b8860bff"
+  })
+}
+
+// Each press is made just before the ink is renamed and arrives after it, or is made just after.
+fn press_while_renaming(studio: Studio, tab: BrowserTab, label: Str, is_late: Bool, name: Str) {
+  if is_late {
+    tab.set_network(:late_request(2s))
+    tab.click(label)
+    change_ink(studio.cleo, studio.copper, name, "#c08081")
+  } else {
+    change_ink(studio.cleo, studio.copper, name, "#c08081")
+    expect becomes_true(10s, () => tab.screen().contains(name))
+    tab.click(label)
+  }
+
+  wait(10s)
+  tab.set_network(:ok)
+}
+
+test "case 3: renaming an ink stops no verdict, hand-over or settling, and shows once settled" {
+  play(() => {
+    (studio, is_late) = (copper_studio(), each(true, false))
+    (ann, ben) = (studio.wedding.first, studio.wedding.second)
+    (anns, office) = (ann.open_tab("/"), open_report(studio.wedding))
+    press_while_renaming(studio, anns, "No to No. 2", is_late, "Rose Copper")
+    expect verdicts_of(ann) == [none, :no]
+    press_while_renaming(studio, office, "Hand over: No. 3", is_late, "Old Copper")
+    expect verdicts_of(ann).size == 3
+
+    for client in [copy ann, copy ben] { studio.answer(client, gold: :no, copper: :yes) }
+    wait(3s)
+    press_while_renaming(studio, office, "Settle on No. 2", is_late, "Bright Copper")
+    change_ink(studio.cleo, studio.copper, "Penny", "#ad6f69")
+    wait(3s)
+    for tab in [anns, office] {
+      expect tab.texts(css(".spotlight .feature-line"))
+        == ["upright slant, fine weight, no flourishes, Penny ink"]
+    }
+
+    office.visit("/couples")
+    expect office.attribute(css(".stage g"), "stroke") == "#ad6f69ff"
+  })
+}
+
+test "case 5: a form whose ink is deleted keeps the rest, and isn't saved in a newer ink" {
+  play(() => {
+    studio = copper_studio()
+    (cleo, newer) = (studio.cleo, each("Slate", "Écru"))
+    expect delete_ink(cleo, studio.copper) fails e and e.message.contains("No. 2 ")
+    ecru = add_ink(cleo, "Écru")
+    tab = cleo.open_tab("/samples")
+    tab.click("Add a sample")
+    tab.type("Name, if it has one", "Linen")
+    for choice in ["Steep", "Écru"] { tab.click(choice) }
+    delete_ink(cleo, ecru)
+    _ = add_ink(cleo, newer)
+    wait(each(0s, 3s))
+    tab.click("Add to the book")
+    expect tab.texts(css("dialog .field-error"))
+      == ["That ink is no longer in your list, so choose another."]
+    expect tab.value("Number") == "5" and cleo.send(Server.book.list()).size == 4
+
+    wait(3s)
+    tab.click(newer)
+    tab.click("Add to the book")
+    expect tab.texts(css(".sample:last-child :is(h3, .feature-line)"))
+      == ["No. 5 Linen", "steep slant, medium weight, modest flourishes, {newer} ink"]
+  })
+}
