@@ -59,8 +59,13 @@ pub fn swatch_of(swatches: [Swatch], ink: Ink) -> Swatch {
   swatches.first_where(it => it.ink == ink) else panic("an ink comes with its swatch")
 }
 
-// A calligrapher's list of inks, as only they see it.
-pub data Palette { swatches: List<Swatch> }
+// A calligrapher's list of inks, as only they see it. Those that aren't in use are set aside.
+pub data Palette { swatches: List<Swatch>, in_use: List<Ink> }
+
+// The swatches of the inks in use and of these others, in the list's order.
+pub fn Palette.in_use_and(self, others: [Ink]) -> List<Swatch> {
+  @swatches.filter(it => @in_use.has(it.ink) or others.has(it.ink))
+}
 
 pub fn inks_of(swatches: [Swatch]) -> List<Ink> { swatches.map(it => it.ink) }
 

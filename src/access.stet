@@ -17,10 +17,12 @@ pub fn check_is_admin(staff: Staff) {
 // ## Inks
 
 pub fn palette(db: State, calligrapher_id: Str) -> Palette {
-  Palette { swatches: db.ink_list(calligrapher_id).swatches() }
+  list = db.ink_list(calligrapher_id)
+  Palette { swatches: list.swatches(), in_use: list.in_use() }
 }
 
-// Another calligrapher's ink can't be told from one that has been deleted.
+// Another calligrapher's ink can't be told from one that has been deleted. One that's set aside
+// passes, since a form may have been open before that.
 pub fn check_has_ink(db: State, calligrapher_id: Str, ink: Ink) {
   if not db.ink_list(calligrapher_id).has(ink) {
     fail calls.invalid("That ink is no longer in your list, so choose another.", field: "style.ink")

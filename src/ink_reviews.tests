@@ -6,7 +6,7 @@ import ../share/lettering { Ink, Sample, Style, Verdict }
 import ./account { signed_in }
 import ./book
 import ./handouts { Wedding, wedding_of }
-import ./inks { add_ink, change_ink, delete_ink, upright_in }
+import ./inks { add_ink, bring_back, change_ink, delete_ink, set_aside, upright_in }
 import ./main { play }
 import ./overview { open_report }
 import ./review { verdicts_of }
@@ -48,10 +48,11 @@ fn ink_tags(tab: BrowserTab) -> List<Text> {
   tab.texts(css(":is(.own-findings, .taste:first-child) .feature-map dd:last-child .tag"))
 }
 
-test "case 1: an ink of their own is blamed, and rules out its other samples" {
+test "case 1: an ink of their own is blamed, and rules out its other samples, set aside or not" {
   play(() => {
     studio = copper_studio()
     studio.answer(studio.wedding.first, gold: :yes, copper: :no)
+    if each(false, true) { set_aside(studio.cleo, [:gold, studio.copper]) }
     anns = studio.wedding.first.open_tab("/")
     expect anns.texts(css(".dislikes strong")) == ["Copper ink"]
     expect ink_tags(anns) == ["Gold (Cleared)", "Copper (Likely dislike)"]
@@ -61,6 +62,66 @@ test "case 1: an ink of their own is blamed, and rules out its other samples" {
     expect office.texts(css(".spotlight h2")) == ["No. 4"]
     expect office.texts(css(".ruled-out .sample-number")) == ["No. 3"]
     expect office.texts(css(".ruled-out .outlook")) == ["Ann likely dislikes Copper ink"]
+  })
+}
+
+fn style_to_letter(tab: BrowserTab) -> Text {
+  wait(3s)
+  tab.texts(css(".spotlight dd:nth-of-type(1) .tag-label")).join(", ")
+}
+
+test "case 2: the style to letter is in the first ink in use that will do" {
+  play(() => {
+    studio = copper_studio()
+    studio.answer(studio.wedding.first, gold: :yes, copper: :no)
+    studio.answer(studio.wedding.second, gold: :no, copper: :yes)
+    (cleo, tab) = (studio.cleo, open_report(studio.wedding))
+    expect tab.is_visible("Ruled out (2)")
+    expect style_to_letter(tab) == "upright slant, fine weight, no flourishes, black ink"
+    set_aside(cleo, [:black, :walnut, :navy, :burgundy, :sage])
+    expect style_to_letter(tab) == "upright slant, fine weight, no flourishes, White ink"
+
+    set_aside(cleo, [studio.white])
+    expect style_to_letter(tab) == ""
+    expect tab.screen().contains("bringing an ink back would give one")
+    expect not tab.screen().contains("talk it over")
+
+    bring_back(cleo, studio.white)
+    bring_back(cleo, :navy)
+    expect style_to_letter(tab) == "upright slant, fine weight, no flourishes, navy ink"
+  })
+}
+
+// Between them they dislike every slant.
+test "a talk is advised if no ink that's set aside would give a style to letter" {
+  play(() => {
+    cleo = signed_in("admin")
+    wedding = wedding_of(cleo, "Ann", "Ben")
+    for i, slant in lettering.Slant.all {
+      var sample = upright_in(i + 1, :gold)
+      sample.style.slant = slant
+      cleo.send(Server.book.add(sample))
+      cleo.send(Server.handouts.hand_over(wedding.id, Seen.of(sample)))
+      for liked, client in [copy wedding.first, copy wedding.second] {
+        client.send(
+          Server.review.mark(wedding.id, Seen.of(sample), if i == liked { :yes } else { :no })
+        )
+      }
+    }
+
+    set_aside(cleo, [:black])
+    screen = open_report(wedding).screen()
+    expect screen.contains("talk it over") and not screen.contains("bringing an ink back")
+  })
+}
+
+test "the calligrapher's view of the findings lists the inks that are held or in use" {
+  play(() => {
+    studio = copper_studio()
+    studio.answer(studio.wedding.first, gold: :yes, copper: :no)
+    set_aside(studio.cleo, [:black, :walnut, :burgundy, :sage, studio.copper])
+    expect ink_tags(open_report(studio.wedding))
+      == ["Navy (Not known)", "Gold (Cleared)", "Copper (Likely dislike)", "White (Not known)"]
   })
 }
 

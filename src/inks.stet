@@ -56,16 +56,40 @@ export mutation delete(_: Staff, edit db: State, edit tx: Tx, seen: Seen<Swatch>
     fail calls.invalid("No. {number} is in {seen.value.name} ink, so that can't be deleted.")
   }
 
-  db.inks.put(tx.user_id, InkList { ..saved, own: saved.own.filter(it => ink != :own(it.id)) })
+  check_is_not_last(saved, ink)
+  db.inks.put(tx.user_id, InkList {
+    own: saved.own.filter(it => ink != :own(it.id)),
+    set_aside: saved.set_aside.filter(it => it != ink),
+  })
 }
+
+// Sets an ink aside, or brings it back.
+export mutation set_in_use(_: Staff, edit db: State, edit tx: Tx, ink: Ink, is_in_use: Bool) {
+  saved = db.ink_list(tx.user_id)
+  if not saved.has(ink) { fail calls.not_found(no_such_ink) }
+  var set_aside = saved.set_aside.filter(it => it != ink)
+  if not is_in_use {
+    check_is_not_last(saved, ink)
+    set_aside.push(ink)
+  }
+
+  db.inks.put(tx.user_id, InkList { ..saved, set_aside })
+}
+
+fn check_is_not_last(saved: InkList, ink: Ink) {
+  if saved.in_use().all(it => it == ink) {
+    fail calls.invalid("That's your last ink in use, so add one or bring one back first.")
+  }
+}
+
+const no_such_ink = "That ink is no longer in your list."
 
 fn own_swatch(saved: InkList, ink: Ink) -> Swatch {
   if ink is not :own(_) {
     fail calls.invalid("The six standard inks can't be renamed, recoloured or deleted.")
   }
 
-  saved.swatches().first_where(it => it.ink == ink)
-    else fail calls.not_found("That ink is no longer in your list.")
+  saved.swatches().first_where(it => it.ink == ink) else fail calls.not_found(no_such_ink)
 }
 
 fn free_name(saved: InkList, typed: Str, for_ink: Ink) -> InkName {

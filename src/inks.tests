@@ -1,6 +1,6 @@
 import tasks
-import test_tabs { css }
-import server/scenarios { TestClient, anonymous }
+import test_tabs { css, role }
+import server/scenarios { TestClient, anonymous, wait }
 import ../share/lettering { Sample, Style }
 import ./account { joined, signed_in }
 import ./book
@@ -31,6 +31,14 @@ pub fn change_ink(calligrapher: TestClient, ink: Ink, name: Str, color: Color = 
 
 pub fn delete_ink(calligrapher: TestClient, ink: Ink) {
   calligrapher.send(Server.inks.delete(Seen.of(swatch_in(calligrapher, ink))))
+}
+
+pub fn set_aside(calligrapher: TestClient, inks: [Ink]) {
+  for ink in inks { calligrapher.send(Server.inks.set_in_use(ink, false)) }
+}
+
+pub fn bring_back(calligrapher: TestClient, ink: Ink) {
+  calligrapher.send(Server.inks.set_in_use(ink, true))
 }
 
 pub fn upright_in(number: Int, ink: Ink) -> Sample {
@@ -77,6 +85,9 @@ test "each calligrapher has their own list, and nobody else has one" {
     expect admin.send(Server.inks.update(devs, theft)) fails e and e.kind is :not_found
     expect admin.send(Server.inks.delete(Seen.of(swatch_in(dev, devs)))) fails e
       and e.kind is :not_found
+    expect set_aside(admin, [devs]) fails e and e.kind is :not_found
+    set_aside(dev, [:gold])
+    expect admin.send(Server.inks.list()).in_use.size == 7
     dev.send(Server.book.add(upright_in(1, devs)))
     expect add_ink(joined("ann"), "Teal") fails e and e.kind is :forbidden
     expect ink_names(anonymous()) fails e and e.kind is :signed_out
@@ -181,5 +192,78 @@ test "an ink is renamed, recoloured and deleted from the list" with test_tabs {
     tab.click("Delete")
     tab.click(css("dialog .danger"))
     expect tab.texts(css(".ink-name")) == six
+  })
+}
+
+test "the last ink in use can't be set aside or deleted, and the classics can still be added" {
+  play(() => {
+    cleo = signed_in("admin")
+    set_aside(cleo, [:black, :walnut, :navy, :burgundy, :sage, :sage])
+    expect set_aside(cleo, [:gold]) fails e and e.message.contains("last ink in use")
+    (copper, white) = (add_ink(cleo, "Copper"), add_ink(cleo, "White"))
+    set_aside(cleo, [:gold, white])
+    expect set_aside(cleo, [copper]) fails e and e.message.contains("last ink in use")
+    expect delete_ink(cleo, copper) fails e and e.message.contains("last ink in use")
+    expect add_ink(cleo, "white") fails e and e.field == "name"
+    delete_ink(cleo, white)
+    cleo.send(Server.book.add_classics())
+    bring_back(cleo, :navy)
+    expect cleo.send(Server.inks.list()).in_use == [:navy, copper]
+  })
+}
+
+test "of two calls that race to set aside the last two inks, just one is saved" {
+  play(() => {
+    (cleo, last) = (signed_in("admin"), [Ink.sage, Ink.gold])
+    set_aside(cleo, [:black, :walnut, :navy, :burgundy])
+    simulate(only: [], () => {
+      replies = tasks.map_index(2, i => cleo.post_call(Server.inks.set_in_use(last[i], false)))
+      expect replies.map(it => it.status()).sorted() == [200, 400]
+    })
+  })
+}
+
+const offered = ".choices:last-of-type label"
+
+test "the form offers an ink that's set aside only for a sample that has it" with test_tabs {
+  play(() => {
+    cleo = signed_in("admin")
+    cleo.send(Server.book.add(upright_in(1, :black)))
+    tab = cleo.open_tab("/samples/inks")
+    for name in ["Black", "Sage"] {
+      tab.click("Change {name}")
+      tab.click(role(:menuitem, "Set aside"))
+    }
+
+    expect tab.texts(css(".inks li:has(.badge) .ink-name")) == ["Black", "Sage"]
+    tab.click("Back to the book")
+    tab.click("Add a sample")
+    expect tab.texts(css(offered)) == ["Walnut", "Navy", "Burgundy", "Gold"]
+    expect tab.is_checked("Walnut")
+    tab.click("Cancel")
+    tab.click("Change No. 1")
+    tab.click("Correct")
+    tab.click("Gold")
+    expect tab.texts(css(offered)) == ["Black", "Walnut", "Navy", "Burgundy", "Gold"]
+    tab.click("Cancel")
+
+    tab.click("Your inks")
+    tab.click("Change Sage")
+    tab.click("Bring back")
+    expect cleo.send(Server.inks.list()).in_use == [:walnut, :navy, :burgundy, :sage, :gold]
+  })
+}
+
+test "a form that was already open saves an ink that has since been set aside" with test_tabs {
+  play(() => {
+    cleo = signed_in("admin")
+    tab = cleo.open_tab("/samples")
+    tab.click("Add a sample")
+    if each(true, false) { tab.click("Steep") }
+    set_aside(cleo, [:black])
+    wait(3s)
+    expect tab.is_checked("Black")
+    tab.click("Add to the book")
+    expect cleo.send(Server.book.list())[0].sample.style.ink == :black
   })
 }

@@ -26,7 +26,8 @@ pub data Summary {
   chosen: Sample?,
 }
 
-// `to_letter` is for when the shortlist has no next one. `free_number` is none if the book is full.
+// `to_letter` is for when the shortlist has no next one. `needs_ink_back` says that there's none
+// only because an ink is set aside. `free_number` is none if the book is full.
 pub data Report {
   id: Text,
   details: Details,
@@ -36,6 +37,7 @@ pub data Report {
   second: Taste,
   shortlist: Shortlist,
   to_letter: Style?,
+  needs_ink_back: Bool,
   free_number: SampleNumber?,
   chosen: Sample?,
 }
@@ -139,8 +141,10 @@ export query report(calligrapher: Staff, db: State, id: Text) -> Report {
   }
 
   palette = access.palette(db, calligrapher.id)
-  inks = lettering.inks_of(palette.swatches)
-  to_letter = if shortlist.next is none { evidence.style_to_letter(inks) } else { none }
+  to_letter = if shortlist.next is none { evidence.style_to_letter(palette.in_use) } else { none }
+  set_aside = lettering.inks_of(palette.swatches).filter(ink => not palette.in_use.has(ink))
+  needs_ink_back =
+    shortlist.next is none and to_letter is none and evidence.style_to_letter(set_aside) is not none
   Report {
     id,
     details: Details.of(viewer.couple),
@@ -150,6 +154,7 @@ export query report(calligrapher: Staff, db: State, id: Text) -> Report {
     second,
     shortlist,
     to_letter,
+    needs_ink_back,
     free_number: lettering.next_number(book.map(entry => entry.0)),
     chosen: access.chosen(db, viewer),
   }
@@ -209,11 +214,7 @@ spec fn Report.suggests_from(self, samples: [Sample]) -> Bool {
       and evidence.handed == @handed.map(it => it.sample.style)
       and @shortlist == Shortlist.of(samples, evidence)
       and @to_letter
-        == if @shortlist.next is none {
-          evidence.style_to_letter(lettering.inks_of(@palette.swatches))
-        } else {
-          none
-        }
+        == if @shortlist.next is none { evidence.style_to_letter(@palette.in_use) } else { none }
   }
 }
 

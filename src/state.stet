@@ -20,7 +20,14 @@ pub type UserName = Text
 pub data OwnInk { id: InkId, name: InkName, color: Color }
 
 // What a calligrapher has made of their list of inks. Their own are in the order they were added.
-pub data InkList { own: List<OwnInk> = [] } where own.size <= max_own_inks
+pub data InkList { own: List<OwnInk> = [], set_aside: List<Ink> = [] }
+  where own.size <= max_own_inks and inks_in_use(own, set_aside).size > 0
+
+fn inks_in_use(own: [OwnInk], set_aside: [Ink]) -> List<Ink> {
+  (lettering.standard_inks + own.map(it => Ink.own(it.id))).filter(ink => not set_aside.has(ink))
+}
+
+pub fn InkList.in_use(self) -> List<Ink> { inks_in_use(@own, @set_aside) }
 
 pub fn InkList.has(self, ink: Ink) -> Bool {
   ink is not :own(_) or @own.any(it => ink == :own(it.id))

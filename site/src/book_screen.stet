@@ -3,7 +3,7 @@ import calls
 import icons { Icon }
 import widgets/dialog
 import widgets/menus
-import ../../share/lettering { Palette, Sample }
+import ../../share/lettering { Palette, Sample, Style }
 import ../../src/book { BookEntry }
 import ../../src/inks
 import ./layout { Shell }
@@ -19,7 +19,8 @@ view BookScreen() at "/samples" in Shell {
   fn begin_sample() {
     number = lettering.next_number(@entries.map(entry => entry.sample.number))
       else fail calls.invalid("Every number is taken, so your book is full.")
-    @new_sample = Sample { number, name: "", style: sketch.middling }
+    style = Style { ..sketch.middling, ink: @palette.in_use[0] }
+    @new_sample = Sample { number, name: "", style }
   }
 
   <title>"Sample book"</title>

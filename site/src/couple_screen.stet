@@ -79,19 +79,21 @@ fn pile_label(report: Report, pile: Pile) -> Text {
 }
 
 view Tastes(report: Report) {
+  live listed = report.palette.in_use_and(report.handed.map(it => it.sample.style.ink))
+
   <div class="stack">
     <div class="tastes">
       <TasteCard
         name={report.details.first.name}
         person={report.first}
         verdicts={report.handed.map(it => it.first)}
-        swatches={report.palette.swatches}
+        swatches={@listed}
       />
       <TasteCard
         name={report.details.second.name}
         person={report.second}
         verdicts={report.handed.map(it => it.second)}
-        swatches={report.palette.swatches}
+        swatches={@listed}
       />
     </div>
     <Legend/>

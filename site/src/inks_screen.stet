@@ -18,7 +18,9 @@ view InksScreen() at "/samples/inks" in Shell {
   <header>
     <hgroup>
       <h1>"Your inks"</h1>
-      <p>"A couple sees only the inks of the samples that they hold."</p>
+      <p>
+        "Set an ink aside when it runs out. A couple sees only the inks of the samples that they hold."
+      </p>
     </hgroup>
     <a class="button" href="/samples">"Back to the book"</a>
     <button class="primary" on.click={@is_adding = true}>
@@ -26,7 +28,9 @@ view InksScreen() at "/samples/inks" in Shell {
     </button>
   </header>
   <ul class="list inks" tabindex="-1">
-    for swatch in @palette.swatches { <InkRow swatch={swatch}/> }
+    for swatch in @palette.swatches {
+      <InkRow swatch={swatch} is_in_use={@palette.in_use.has(swatch.ink)}/>
+    }
   </ul>
   if @is_adding {
     <NewInkDialog
@@ -36,7 +40,7 @@ view InksScreen() at "/samples/inks" in Shell {
   }
 }
 
-view InkRow(swatch: Swatch) {
+view InkRow(swatch: Swatch, is_in_use: Bool) {
   live decision = calls.deciding_on(swatch)
   var is_editing = false
 
@@ -51,13 +55,17 @@ view InkRow(swatch: Swatch) {
   <li>
     <InkDot swatch={swatch}/>
     <div class="ink-name">{swatch.name}</div>
-    if swatch.ink is :own(_) {
-      <menus.Menu class="ghost icon small" aria-label="Change {swatch.name}">
-        view label() { <Icon name={icons.ellipsis}/> }
+    if not is_in_use { <span class="badge">"Set aside"</span> }
+    <menus.Menu class="ghost icon small" aria-label="Change {swatch.name}">
+      view label() { <Icon name={icons.ellipsis}/> }
+      <menus.MenuItem on.click={await Server.inks.set_in_use(swatch.ink, not is_in_use)}>
+        if is_in_use { "Set aside" } else { "Bring back" }
+      </menus.MenuItem>
+      if swatch.ink is :own(_) {
         <menus.MenuItem on.click={@is_editing = true}>"Rename or recolour"</menus.MenuItem>
         <menus.MenuItem on.click={delete()}>"Delete"</menus.MenuItem>
-      </menus.Menu>
-    }
+      }
+    </menus.Menu>
     if @is_editing {
       <EditInkDialog swatch={swatch} on.close={@is_editing = false}/>
     }

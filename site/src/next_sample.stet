@@ -29,6 +29,11 @@ pub view NextSample(report: Report, on.record: Sample) {
     </div>
   } else if report.to_letter is some(style) {
     <WorthLettering report={report} style={style} on.record={on.record(value)}/>
+  } else if report.needs_ink_back {
+    <p class="alert warning">
+      "There's no style to letter in the inks that you're using, but bringing an ink back would give one. "
+      <a href="/samples/inks">"Go to your inks"</a>
+    </p>
   } else {
     <p class="alert warning">
       "No new style avoids everything that they've turned down. It's time to talk it over with them."

@@ -2,7 +2,7 @@
 import editing { Draft }
 import widgets/dialog
 import widgets/toasts
-import ../../share/lettering { Flourishes, Palette, Sample, Slant, Style, Weight }
+import ../../share/lettering { Flourishes, Ink, Palette, Sample, Slant, Style, Weight }
 import ../../src/book { BookEntry }
 import ./layout { Field }
 import ./sketch { InkDot, Sketch }
@@ -54,7 +54,7 @@ pub view CorrectSampleDialog(entry: BookEntry, palette: Palette, on.close) {
         </p>
       }
       <Field label="Name, if it has one" value={edit @draft.name} autofocus/>
-      <StyleFields style={edit @draft.style} palette={palette}/>
+      <StyleFields style={edit @draft.style} palette={palette} saved_ink={entry.sample.style.ink}/>
       <footer>
         <button class="primary">"Save"</button>
         <button type="button" on.click={on.close()}>"Cancel"</button>
@@ -63,7 +63,10 @@ pub view CorrectSampleDialog(entry: BookEntry, palette: Palette, on.close) {
   </dialog.Dialog>
 }
 
-view StyleFields(edit style: Draft<Style>, palette: Palette) {
+view StyleFields(edit style: Draft<Style>, palette: Palette, saved_ink: Ink? = none) {
+  // The one that's chosen stays on offer, though it's set aside while the form is open.
+  live offered = palette.in_use_and([saved_ink, @style.ink.value()].filter_map(it => it))
+
   if @style.value() is some(chosen) {
     if palette.swatches.any(it => it.ink == chosen.ink) {
       <Sketch style={chosen} swatches={palette.swatches}/>
@@ -95,7 +98,7 @@ view StyleFields(edit style: Draft<Style>, palette: Palette) {
     }
   </Choices>
   <Choices legend="Ink">
-    for swatch in palette.swatches {
+    for swatch in @offered {
       <label>
         <input
           type="radio"
