@@ -131,13 +131,19 @@ fieldset[name=code] { display: contents }
   font-weight: 400;
   cursor: pointer;
 }
-.choices input { position: absolute; inset: 0; width: 100%; height: 100%; margin: 0; opacity: 0 }
+.choices [type=radio] { position: absolute; inset: 0; width: 100%; height: 100%; margin: 0; opacity: 0 }
 .choices label:has(:checked) {
   border-color: var(--primary);
   background: var(--primary);
   color: var(--primary-foreground);
 }
 .choices label:has(:focus-visible) { outline: 2px solid var(--ring); outline-offset: 2px }
+.ink-choices { min-width: 0 }
+.ink-choices > div { display: flex; flex-wrap: wrap; min-width: 0 }
+.ink-choices label { flex: 1 1 auto; min-width: 30%; overflow-wrap: anywhere }
+.ink-choices button { border-radius: 999px }
+.ink-choices :is([role=combobox], .field-error) { flex: 1 0 100% }
+.ink-option { display: flex; align-items: center; gap: .5rem }
 .swatch {
   flex: none;
   width: .7rem;

@@ -223,7 +223,7 @@ test "of two calls that race to set aside the last two inks, just one is saved" 
   })
 }
 
-const offered = ".choices:last-of-type label"
+const offered = ".ink-choices label"
 
 test "the form offers an ink that's set aside only for a sample that has it" with test_tabs {
   play(() => {
@@ -265,5 +265,53 @@ test "a form that was already open saves an ink that has since been set aside" w
     expect tab.is_checked("Black")
     tab.click("Add to the book")
     expect cleo.send(Server.book.list())[0].sample.style.ink == :black
+  })
+}
+
+test "an ink that's added from the form is chosen, and nothing else is lost" with test_tabs {
+  play(() => {
+    (cleo, is_correction) = (signed_in("admin"), each(false, true))
+    if is_correction { cleo.send(Server.book.add(upright_in(1, :gold))) }
+    tab = cleo.open_tab("/samples")
+    tab.click(if is_correction { "Change No. 1" } else { "Add a sample" })
+    if is_correction { tab.click("Correct") }
+    tab.type("Name, if it has one", "Lagoon")
+    for choice in ["Steep", "Bold", "Lavish", "New ink"] { tab.click(choice) }
+    tab.press("escape")
+    tab.click("New ink")
+    tab.type("Ink's name", "Teal")
+    tab.click("Add to your inks")
+    expect tab.is_checked("Teal") and tab.count(css("dialog")) == 1
+    tab.click(if is_correction { "Save" } else { "Add to the book" })
+    expect tab.texts(css(".sample :is(h3, .feature-line)"))
+      == ["No. 1 Lagoon", "steep slant, bold weight, lavish flourishes, Teal ink"]
+  })
+}
+
+test "in a long list an ink is found by name, and one that's only typed stops the form"
+    with test_tabs {
+  set_time_limit(2m)
+  play(() => {
+    cleo = signed_in("admin")
+    for i in 0..197 { _ = add_ink(cleo, "Mix {i}") }
+    for name in ["Rose Copper", "Copper"] { _ = add_ink(cleo, name) }
+    set_aside(cleo, [add_ink(cleo, "Old Copper")])
+    tab = cleo.open_tab("/samples")
+    tab.resize(390, 800)
+    tab.click("Add a sample")
+    expect tab.texts(css(offered)) == ["Black"]
+    save = tab.bounding_box("Add to the book")
+    expect save.y + save.height <= 800.0
+
+    tab.type("Find another ink", "copper")
+    expect tab.texts(role(:option)) == ["Copper", "Rose Copper"]
+    tab.press_in("Add to the book", "enter")
+    expect tab.has_text(css("dialog"), "hasn't been picked")
+      and cleo.send(Server.book.list()).is_empty()
+    tab.type("Find another ink", "Copper")
+    tab.press("enter")
+    expect tab.texts(css(offered)) == ["Copper"]
+    tab.click("Add to the book")
+    expect cleo.send(Server.book.list()).map(it => it.swatch.name) == ["Copper"]
   })
 }

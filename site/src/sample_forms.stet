@@ -4,17 +4,22 @@ import widgets/dialog
 import widgets/toasts
 import ../../share/lettering { Flourishes, Ink, Palette, Sample, Slant, Style, Weight }
 import ../../src/book { BookEntry }
+import ./ink_choices { InkChoices }
+import ./ink_forms { NewInkDialog }
 import ./layout { Field }
-import ./sketch { InkDot, Sketch }
+import ./sketch { Sketch }
 
 pub view NewSampleDialog(start: Sample, palette: Palette, on.close) {
   var draft = Draft<Sample>.blank().preset((edit new) => new.set(start))
+  var ink_search = ""
+  var is_adding_ink = false
 
   <dialog.Dialog class="sample-dialog" aria-label="Add a sample" on.close={on.close()}>
     <form
       edits={edit @draft}
       key={1}
       on.submit={
+        ink_choices.check_is_picked(@ink_search)
         await Server.book.add(form)
         toasts.show("The sample is in your book.", kind: :success)
         on.close()
@@ -25,24 +30,35 @@ pub view NewSampleDialog(start: Sample, palette: Palette, on.close) {
         <Field label="Number" inputmode="numeric" value={edit @draft.number} required/>
         <Field label="Name, if it has one" value={edit @draft.name} autofocus/>
       </div>
-      <StyleFields style={edit @draft.style} palette={palette}/>
+      <StyleFields
+        style={edit @draft.style}
+        ink_search={edit @ink_search}
+        palette={palette}
+        on.add_ink={@is_adding_ink = true}
+      />
       <footer>
         <button class="primary">"Add to the book"</button>
         <button type="button" on.click={on.close()}>"Cancel"</button>
       </footer>
     </form>
   </dialog.Dialog>
+  if @is_adding_ink {
+    <NewInkDialog on.add={@draft.style.ink.set(value)} on.close={@is_adding_ink = false}/>
+  }
 }
 
 pub view CorrectSampleDialog(entry: BookEntry, palette: Palette, on.close) {
   live number = entry.sample.number
   var draft = Draft.of(entry.sample)
+  var ink_search = ""
+  var is_adding_ink = false
 
   <dialog.Dialog class="sample-dialog" aria-label="Correct a sample" on.close={on.close()}>
     <form
       edits={edit @draft}
       key={@number}
       on.submit={
+        ink_choices.check_is_picked(@ink_search)
         await Server.book.correct(@number, form)
         on.close()
       }
@@ -54,19 +70,31 @@ pub view CorrectSampleDialog(entry: BookEntry, palette: Palette, on.close) {
         </p>
       }
       <Field label="Name, if it has one" value={edit @draft.name} autofocus/>
-      <StyleFields style={edit @draft.style} palette={palette} saved_ink={entry.sample.style.ink}/>
+      <StyleFields
+        style={edit @draft.style}
+        ink_search={edit @ink_search}
+        palette={palette}
+        on.add_ink={@is_adding_ink = true}
+        saved_ink={entry.sample.style.ink}
+      />
       <footer>
         <button class="primary">"Save"</button>
         <button type="button" on.click={on.close()}>"Cancel"</button>
       </footer>
     </form>
   </dialog.Dialog>
+  if @is_adding_ink {
+    <NewInkDialog on.add={@draft.style.ink.set(value)} on.close={@is_adding_ink = false}/>
+  }
 }
 
-view StyleFields(edit style: Draft<Style>, palette: Palette, saved_ink: Ink? = none) {
-  // The one that's chosen stays on offer, though it's set aside while the form is open.
-  live offered = palette.in_use_and([saved_ink, @style.ink.value()].filter_map(it => it))
-
+view StyleFields(
+  edit style: Draft<Style>,
+  edit ink_search: Text,
+  palette: Palette,
+  saved_ink: Ink? = none,
+  on.add_ink,
+) {
   if @style.value() is some(chosen) {
     if palette.swatches.any(it => it.ink == chosen.ink) {
       <Sketch style={chosen} swatches={palette.swatches}/>
@@ -97,23 +125,17 @@ view StyleFields(edit style: Draft<Style>, palette: Palette, saved_ink: Ink? = n
       </label>
     }
   </Choices>
-  <Choices legend="Ink">
-    for swatch in @offered {
-      <label>
-        <input
-          type="radio"
-          name="ink"
-          form-part={edit @style.ink}
-          checked={@style.ink.value() == swatch.ink}
-          on.change={@style.ink.set(swatch.ink)}
-        />
-        <InkDot swatch={swatch}/>
-        {swatch.name}
-      </label>
-    }
+  <Choices legend="Ink" class="ink-choices">
+    <InkChoices
+      ink={edit @style.ink}
+      search={edit @ink_search}
+      palette={palette}
+      saved={saved_ink}
+      on.add={on.add_ink()}
+    />
   </Choices>
 }
 
-view Choices(legend: Str, children: view()) {
-  <fieldset class="choices"><legend>{legend}</legend><div>children()</div></fieldset>
+view Choices(legend: Str, children: view(), ...fieldset) {
+  <fieldset class="choices" ...><legend>{legend}</legend><div>children()</div></fieldset>
 }

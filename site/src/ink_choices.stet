@@ -1,0 +1,80 @@
+// Where the sample form picks an ink.
+import calls
+import editing { Draft }
+import icons { Icon }
+import text_search
+import widgets/combobox { Combobox }
+import ../../share/lettering { Ink, Palette, Swatch }
+import ./sketch { InkDot }
+
+// More than these would crowd a phone, so they're found by name instead.
+const most_buttons = 12
+
+// `saved` is the ink of the sample that's being corrected. `on.add` asks for a new one.
+pub view InkChoices(
+  edit ink: Draft<Ink>,
+  edit search: Text,
+  palette: Palette,
+  saved: Ink?,
+  on.add,
+) {
+  live chosen = @ink.value()
+
+  // The one that's chosen stays on offer, though it's set aside while the form is open.
+  live offered = palette.in_use_and([saved, @chosen].filter_map(it => it))
+  live is_long = @offered.size > most_buttons
+
+  for swatch in @offered if not @is_long or swatch.ink == @chosen {
+    <label>
+      <input
+        type="radio"
+        name="ink"
+        form-part={edit @ink}
+        checked={swatch.ink == @chosen}
+        on.change={@ink.set(swatch.ink)}
+      />
+      <InkDot swatch={swatch}/>
+      {swatch.name}
+    </label>
+  }
+  <button
+    type="button"
+    class="ghost"
+    on.click={
+      @search = ""
+      on.add()
+    }
+  >
+    <Icon name={icons.plus}/>"New ink"
+  </button>
+  if @is_long or not @search.is_empty() {
+    <Combobox
+      aria-label="Find another ink"
+      placeholder="Find another ink"
+      mode={:auto_highlight}
+      text={@search}
+      options={matching(@offered, @search)}
+      option_class="ink-option"
+      on.input={@search = value}
+      on.pick={
+        @ink.set(value.ink)
+        @search = ""
+      }
+    >
+      view row(swatch) { <InkDot swatch={swatch}/>{swatch.name} }
+    </Combobox>
+  }
+}
+
+// Otherwise typing "Copper" and pressing Save would record the ink that was chosen before.
+pub fn check_is_picked(search: Str) {
+  if not search.is_blank() {
+    fail calls.invalid("“{search}” hasn't been picked. Pick an ink, or delete what you typed.")
+  }
+}
+
+// Enter picks the first, so "Copper" mustn't come after "Rose Copper".
+fn matching(swatches: [Swatch], search: Str) -> List<Swatch> {
+  found = swatches.filter(it => text_search.contains(it.name, search))
+  if search.is_blank() { found } else { found.sorted_by(it => it.name.char_count()) }
+}
