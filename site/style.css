@@ -8,6 +8,7 @@
 
   /* Ink is judged on paper, so a sketch keeps this color in dark mode too. */
   --paper: #fbf5e6;
+  --dark-paper: #2b2933;
 
   --yes: light-dark(#2c6a42, #8fd3a5);
   --yes-tint: light-dark(#e4f1e6, #1c3324);
@@ -23,6 +24,7 @@ h1 { font-size: 2.1rem; font-weight: 500 }
 h2 { font-size: 1.5rem; font-weight: 500 }
 
 /* The frame */
+h1, h2, p, dt, li, .tag, .ink-option, .handed td { overflow-wrap: anywhere }
 .brand { font-family: var(--font-heading); font-size: 1.15rem; font-style: italic }
 .account-link {
   display: flex;
@@ -31,6 +33,7 @@ h2 { font-size: 1.5rem; font-weight: 500 }
   color: inherit;
   text-decoration: none;
 }
+.account-link .wide-only { max-width: 12rem; overflow: hidden; text-overflow: ellipsis; white-space: nowrap }
 .short-form { max-width: 28rem }
 .saving button { opacity: .6; transition: opacity .15s .2s }
 
@@ -78,6 +81,7 @@ fieldset[name=code] { display: contents }
   stroke-linecap: round;
   stroke-linejoin: round;
 }
+.sketch.pale { background: var(--dark-paper) }
 .samples {
   display: grid;
   grid-template-columns: repeat(auto-fill, minmax(min(15rem, 100%), 1fr));
@@ -151,6 +155,7 @@ fieldset[name=code] { display: contents }
   border-radius: 50%;
   box-shadow: 0 0 0 1px var(--paper);
 }
+.swatch.pale { box-shadow: 0 0 0 2px var(--dark-paper) }
 
 /* Inks */
 .inks .swatch { width: 1.75rem; height: 1.75rem }
@@ -220,7 +225,7 @@ fieldset[name=code] { display: contents }
 .findings li { margin: 0 }
 .dislikes li { display: flex; flex-wrap: wrap; align-items: baseline; gap: 0 .75rem }
 .dislikes strong { color: var(--no); font: 500 1.35rem var(--font-heading) }
-.dislikes strong::first-letter { text-transform: uppercase }
+.dislikes strong:not(.as-typed)::first-letter { text-transform: uppercase }
 .dislikes span { color: var(--muted-foreground) }
 mark {
   padding: 0 .25em;
@@ -231,7 +236,7 @@ mark {
 }
 .feature-map {
   display: grid;
-  grid-template-columns: auto 1fr;
+  grid-template-columns: fit-content(40%) 1fr;
   align-items: baseline;
   gap: .45rem .9rem;
   margin: auto 0 0;
@@ -245,9 +250,8 @@ mark {
   display: inline-block;
   padding: .1rem .55rem;
   border: 1px solid transparent;
-  border-radius: 999px;
+  border-radius: .8rem;
   font-size: .8125rem;
-  white-space: nowrap;
 }
 .tag svg {
   display: inline;
@@ -289,6 +293,7 @@ mark {
 .sample-line .sketch { flex: none; width: 7.5rem; border-radius: 6px }
 .sample-title { font: 500 1.1rem var(--font-heading) }
 .handed td { padding-block: .5rem }
+.handed td::before { min-width: 0; max-width: 100%; white-space: normal }
 .verdict-cell { display: grid; justify-items: start; gap: .1rem }
 .verdict-cell b { display: flex; align-items: center; gap: .25rem }
 .verdict-cell small { color: var(--muted-foreground) }

@@ -315,3 +315,24 @@ test "in a long list an ink is found by name, and one that's only typed stops th
     expect cleo.send(Server.book.list()).map(it => it.swatch.name) == ["Copper"]
   })
 }
+
+test "in a long list, a deleted ink is refused at the field that finds another" with test_tabs {
+  play(() => {
+    cleo = signed_in("admin")
+    mixes = List.filled_by(10, i => add_ink(cleo, "Mix {i}"))
+    tab = cleo.open_tab("/samples")
+    tab.click("Add a sample")
+    tab.type("Find another ink", "Mix 3")
+    tab.press("enter")
+    delete_ink(cleo, mixes[3])
+    wait(3s)
+    expect tab.is_visible("The ink that you chose has been deleted.")
+    tab.click("Add to the book")
+    expect tab.texts(css(".ink-choices .field-error"))
+      == ["That ink is no longer in your list, so choose another."]
+    tab.type("Find another ink", "Mix 4")
+    tab.press("enter")
+    tab.click("Add to the book")
+    expect cleo.send(Server.book.list()).map(it => it.swatch.name) == ["Mix 4"]
+  })
+}

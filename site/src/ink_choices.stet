@@ -51,6 +51,7 @@ pub view InkChoices(
     <Combobox
       aria-label="Find another ink"
       placeholder="Find another ink"
+      form-part={edit @ink}
       mode={:auto_highlight}
       text={@search}
       options={matching(@offered, @search)}

@@ -46,8 +46,23 @@ fn parsed(color: Color) -> colors.Color {
   colors.parse(color) else panic("a Color is six hex digits")
 }
 
+// Whether it's lighter than gold, which is the palest that shows well on cream paper.
+fn is_pale(color: Color) -> Bool {
+  rgb = parsed(color)
+  0.2126 * light(rgb.red()) + 0.7152 * light(rgb.green()) + 0.0722 * light(rgb.blue()) > 0.28
+}
+
+fn light(channel: u8) -> F64 { colors.srgb_to_linear(F64(channel) / 255.0) }
+
+expect not lettering.standard_swatches.any(it => is_pale(it.color)) and not is_pale("#ff0000")
+expect ["#ffffff", "#fbf5e6", "#ffff00", "#00ff00", "#c0c0c0", "#ffb6c1"].all(it => is_pale(it))
+
 pub view InkDot(swatch: Swatch) {
-  <span class="swatch" style.background-color="{parsed(swatch.color)}"></span>
+  <span
+    class="swatch"
+    class.pale={is_pale(swatch.color)}
+    style.background-color="{parsed(swatch.color)}"
+  ></span>
 }
 
 pub view Sketch(style: Style, swatches: [Swatch]) {
@@ -69,7 +84,13 @@ view Drawing(style: Style, color: Color, label: Str) {
   live lean = degrees(style.slant)
   live width = nib_width(style.weight)
 
-  <svg class="sketch" viewBox="-90 -120 380 174" role="img" aria-label={label}>
+  <svg
+    class="sketch"
+    class.pale={is_pale(color)}
+    viewBox="-90 -120 380 174"
+    role="img"
+    aria-label={label}
+  >
     // Leaning moves the letters to the right, so they're brought back to the middle.
     <g transform="translate({-@lean / 2} 0) skewX({-@lean})" stroke="{parsed(color)}">
       <Stroke path={word} width={@width}/>

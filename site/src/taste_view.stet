@@ -43,7 +43,7 @@ view Dislikes(person: Taste, swatches: [Swatch]) {
         evidence =
           person.rejections.filter(it => it.reason == :blamed(feature)).map(it => it.number)
         <li>
-          <strong>{feature.phrase(swatches)}</strong>
+          <strong class.as-typed={feature is :ink(:own(_))}>{feature.phrase(swatches)}</strong>
           <span>"The only uncleared feature of {numbers_phrase(evidence)}"</span>
         </li>
       }
