@@ -88,9 +88,10 @@ pub fn Evidence.style_to_letter(self, inks: [Ink]) -> Style? {
     }
   }
 
-  lettering.all_styles(inks)
-    .filter(style => not @handed.has(style) and @allows(style) and @outlook(style).repeats is none)
-    .min_by(style => @outlook(style).rank())
+  // Repeats rank last, so the first is only a repeat if they all are.
+  styles = lettering.all_styles(inks).filter(style => not @handed.has(style) and @allows(style))
+  first = try styles.min_by(style => @outlook(style).rank())
+  if @outlook(first).repeats is none { first } else { none }
 }
 
 fn Evidence.allows(self, style: Style) -> Bool {

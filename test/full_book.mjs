@@ -1,44 +1,16 @@
 #!/usr/bin/env node
-// Runs the largest review that there can be through the built server: a full book, all of it handed
-// to one couple, and all of it marked by both.
+// Runs the largest review that there can be through the built server: a full list of inks and a
+// full book, all of it handed to one couple, and all of it marked by both.
 import assert from "node:assert/strict";
-import { spawn } from "node:child_process";
-import { randomUUID } from "node:crypto";
-import { setTimeout as sleep } from "node:timers/promises";
+import { addCouple, signIn } from "./helpers/server.mjs";
 
-const { PROGRAM, URL } = process.env;
-const password = "a-long-password";
-const server = spawn(PROGRAM, {
-  env: { ...process.env, ADMIN_EMAIL: "cleo@example.com", ADMIN_PASSWORD: password, SMTP: "log" },
-  timeout: 300_000,
-});
-process.on("exit", () => server.kill());
+const cleo = await signIn("cleo");
+const inks = ["black", "walnut", "navy", "burgundy", "sage", "gold"];
+const addInk = (i) => cleo("inks/add", { details: { name: `${i}`.padStart(24, "é"), color: "#ffffff" } });
+for (let i = 0; i < 200; i++) inks.push(await addInk(i));
+await assert.rejects(addInk(200), /200 inks of your own/);
 
-// With SMTP=log, the server prints each mail.
-let log = "";
-for (const stream of [server.stdout, server.stderr]) stream.on("data", (text) => (log += text));
-
-async function until(what, find) {
-  for (let tries = 0; tries < 300; tries++, await sleep(100)) {
-    const found = await find();
-    if (found) return found;
-  }
-  assert.fail(`gave up waiting for ${what}\n${log}`);
-}
-
-async function post(path, body, cookie = "") {
-  const headers = { "content-type": "application/json", "idempotency-key": randomUUID(), origin: URL, cookie };
-  const reply = await fetch(`${URL}/_calls/${path}`, { method: "POST", headers, body: JSON.stringify(body) });
-  if (!reply.ok) assert.fail(`${path}: ${reply.status} ${await reply.text()}`);
-  return reply;
-}
-
-async function signIn(name) {
-  const reply = await post("account/sign_in", { email: `${name}@example.com`, password });
-  const cookie = reply.headers.getSetCookie().map((it) => it.split(";")[0]).join("; ");
-  return async (path, body = {}) => (await post(path, body, cookie)).json();
-}
-
+// No two are alike, since 27 and 206 have no common factor.
 const samples = Array.from({ length: 999 }, (_, i) => ({
   number: i + 1,
   name: "n".repeat(40),
@@ -46,35 +18,50 @@ const samples = Array.from({ length: 999 }, (_, i) => ({
     slant: ["upright", "gentle", "steep"][i % 3],
     weight: ["fine", "medium", "bold"][Math.floor(i / 3) % 3],
     flourishes: ["plain", "modest", "lavish"][Math.floor(i / 9) % 3],
-    ink: ["black", "walnut", "navy", "burgundy", "sage", "gold"][Math.floor(i / 27) % 6],
+    ink: inks[i % 206],
   },
 }));
 
-await until("the server", () => fetch(`${URL}/healthz`).catch(() => false));
-const cleo = await signIn("cleo");
 for (const sample of samples) await cleo("book/add", { sample });
-const contact = (name) => ({ name, email: `${name}@example.com` });
-const id = await cleo("couples/add", { details: { first: contact("ann"), second: contact("ben") } });
+const { id, first: ann, second: ben } = await addCouple(cleo, "ann", "ben");
 await cleo("handouts/hand_over_several", { id, numbers: samples.map((it) => it.number) });
 
-const codes = () => [...log.matchAll(/\/reset#([\w-]+)/g)].map((match) => match[1]);
-await until("the invitations", () => codes().length === 2);
-for (const code of codes()) await post("reset/set_password", { code, password });
-
-// Ben rejects everything, which is the most work, since no search for a yes ends early.
-const [ann, ben] = [await signIn("ann"), await signIn("ben")];
-for (const seen of samples) {
-  await Promise.all([
-    ann("review/mark", { id, seen, verdict: seen.style.ink === "gold" ? "no" : "yes" }),
-    ben("review/mark", { id, seen, verdict: "no" }),
-  ]);
+async function mark(client, likes) {
+  for (const seen of samples) await client("review/mark", { id, seen, verdict: likes(seen) ? "yes" : "no" });
 }
 
-const start = performance.now();
-const report = await cleo("overview/report", { id });
-console.log(`The report took ${Math.round(performance.now() - start)} ms.`);
+async function timed(client, path, body) {
+  const start = performance.now();
+  const reply = await client(path, body);
+  const ms = Math.round(performance.now() - start);
+  console.log(`${path} took ${ms} ms.`);
+  assert.ok(ms < 1000);
+  return reply;
+}
+
+// Each style that might be lettered is compared with 1,998 rejections, which is the most work.
+await Promise.all([mark(ann, () => false), mark(ben, () => false)]);
+let report = await timed(cleo, "overview/report", { id });
+assert.ok(report.to_letter);
+
+await mark(ann, (it) => it.style.ink !== "gold");
+report = await timed(cleo, "overview/report", { id });
 assert.equal(report.handed.length, 999);
 assert.deepEqual(report.first.dislikes, [{ ink: "gold" }]);
 assert.deepEqual(report.second.dislikes, []);
 assert.equal(report.second.rejections.length, 999);
+
+// Each no is now explained by searching hundreds of yeses, and rules out half of the inks.
+await mark(ben, (it) => (it.number - 1) % 206 >= 103);
+report = await timed(cleo, "overview/report", { id });
+assert.equal(report.second.dislikes.length, 103);
+assert.deepEqual(report.to_letter.ink, inks[103]);
+
+for (const ink of inks.slice(103)) await cleo("inks/set_in_use", { ink, is_in_use: false });
+report = await timed(cleo, "overview/report", { id });
+assert.ok(!report.to_letter && report.needs_ink_back);
+assert.equal((await timed(ben, "review/mine"))[0].swatches.length, 206);
+assert.equal((await timed(cleo, "book/list")).length, 999);
+assert.equal((await timed(cleo, "overview/list"))[0].swatches.length, 103);
+assert.equal((await timed(cleo, "inks/list")).in_use.length, 103);
 process.exit(0);
