@@ -1,0 +1,1 @@
+ά‘ηρ¬·1ό“Oα|a;(XΈέΖ‰‚I•Ò>	'±ξ
