@@ -2,12 +2,12 @@ import calls { Edit, Seen }
 import server/access_test { Customer }
 import server/scenarios { TestClient, anonymous }
 import server/two_worlds
-import ../share/lettering { Sample, Style, Verdict }
+import ../share/lettering { Ink, Sample, Style, Swatch, Verdict }
 import ./account { joined, signed_in }
 import ./classics
 import ./couples { details_of }
 import ./handouts { classic, stocked_calligrapher, Wedding, wedding_of }
-import ./inks { add_ink }
+import ./inks { add_ink, bring_back, change_ink, delete_ink, set_aside, upright_in }
 import ./main { play }
 import ./people { invited }
 import ./review { say }
@@ -73,6 +73,10 @@ fn begin_review(calligrapher: TestClient, name: Str) -> Wedding {
   wedding = wedding_of(calligrapher, name, "partner-{name}")
   calligrapher.send(Server.book.add_classics())
   ink = add_ink(calligrapher, "{name} ink")
+  delete_ink(calligrapher, add_ink(calligrapher, "{name} gone"))
+  _ = add_ink(calligrapher, "{name} spare")
+  set_aside(calligrapher, [ink, :sage])
+  bring_back(calligrapher, ink)
 
   // If two books had the very same sample, using one's own would look like using the other's.
   samples = classics.samples.map(was => {
@@ -80,7 +84,7 @@ fn begin_review(calligrapher: TestClient, name: Str) -> Wedding {
     calligrapher.send(Server.book.correct(number, Edit.of(was, Sample {
       ..was,
       name: "{name} {number}",
-      style: if number == 2 { Style { ..was.style, ink } } else { was.style },
+      style: if number <= 2 { Style { ..was.style, ink } } else { was.style },
     })))
   })
 
@@ -98,6 +102,15 @@ fn begin_review(calligrapher: TestClient, name: Str) -> Wedding {
 // ## Secrets
 // Each of these plays a scene twice, changing only a secret, and fails if any route then sends an
 // outsider something different.
+
+// The test can't make up these writes, whose arguments have to agree with a saved ink.
+fn change_an_ink(outsider: TestClient) {
+  details = inks.Details { name: "Slate", color: "#708090" }
+  ink = outsider.send(Server.inks.add(details)) catch _ { Ink.own(0) }
+  _ = outsider.post_call(Server.inks.update(ink, Edit.of(details, details)))
+  seen = Seen.of(Swatch { ink, name: details.name, color: details.color })
+  _ = outsider.post_call(Server.inks.delete(seen))
+}
 
 test "another couple, another calligrapher and a visitor can't tell that a verdict was given" {
   set_time_limit(10m)
@@ -117,6 +130,7 @@ test "another couple, another calligrapher and a visitor can't tell that a verdi
     expect say(theirs.first, ours.id, yes: [1]) fails _
     for outsider in [theirs.first, dev, anonymous()] {
       expect outsider.send(Server.invitations.send_again(ours.id, "ann@example.com")) fails _
+      change_an_ink(outsider)
     }
   })
 }
@@ -140,6 +154,7 @@ test "an admin can't tell what another calligrapher's couple said, or that they 
     expect admin.send(Server.handouts.take_back(wedding.id, 1)) fails _
     expect say(admin, wedding.id, yes: [1]) fails _
     expect admin.send(Server.invitations.send_again(wedding.id, "ann@example.com")) fails _
+    change_an_ink(admin)
   })
 }
 
@@ -182,6 +197,55 @@ test "a client can't tell what their partner said of a sample that they haven't 
   )  // If Ben changes to a yes, he's meant to be told.
 }
 
+test "nobody else can tell that an ink was added, recorded in or set aside" {
+  set_time_limit(10m)
+  two_worlds.run(play, worlds => {
+    (admin, (dev, _)) = (signed_in("admin"), invited("dev", :calligrapher))
+    wedding = wedding_of(dev, "Ann", "Ben")
+    _ = worlds.secretly(owner: dev, outsiders: [wedding.first, admin, anonymous()], () => {
+      teal = add_ink(dev, "June wedding teal", "#12807e")
+      dev.send(Server.book.add(upright_in(5, teal)))
+      dev.post_call(Server.inks.set_in_use(:gold, false))
+    })
+
+    // An ink that's added later doesn't show how many came before it.
+    for sample in [upright_in(1, :gold), upright_in(2, add_ink(dev, "Copper"))] {
+      dev.send(Server.book.add(sample))
+      dev.send(Server.handouts.hand_over(wedding.id, Seen.of(sample)))
+      wedding.first.send(Server.review.mark(wedding.id, Seen.of(sample), :no))
+    }
+
+    _ = add_ink(admin, "June wedding teal")
+    change_an_ink(admin)
+    theirs = wedding_of(admin, "Cy", "Di")
+    admin.send(Server.book.add(upright_in(5, :gold)))
+    admin.send(Server.book.delete(Seen.of(upright_in(5, :gold))))
+    expect admin.send(Server.invitations.send_again(theirs.id, "ann@example.com")) fails _
+  })
+}
+
+test "a couple isn't told the name or colour of an ink that only another couple holds" {
+  set_time_limit(10m)
+  two_worlds.run(play, worlds => {
+    cleo = stocked_calligrapher()
+    (ours, theirs) = (wedding_of(cleo, "Ann", "Ben"), wedding_of(cleo, "Cy", "Di"))
+    teal = add_ink(cleo, "Teal")
+    cleo.send(Server.book.add(upright_in(17, teal)))
+    cleo.send(Server.handouts.hand_over_several(ours.id, [1, 17]))
+    theirs.hand_over([1])
+    _ = worlds.secretly(owner: cleo, outsiders: [theirs.first], () => {
+      change_ink(cleo, teal, "June wedding teal", "#12807e")
+      cleo.post_call(Server.inks.set_in_use(teal, false))
+    })
+
+    say(theirs.first, theirs.id, yes: [1])
+    change_an_ink(theirs.first)
+    expect theirs.first.send(Server.settling.settle(ours.id, classic(1))) fails _
+    expect theirs.first.send(Server.settling.reopen(ours.id, 1)) fails _
+    expect theirs.first.send(Server.invitations.send_again(ours.id, "ann@example.com")) fails _
+  })
+}
+
 test "only an admin can tell what the address of someone whom they invited is" {
   set_time_limit(5m)
   two_worlds.run(play, worlds => {
@@ -194,5 +258,6 @@ test "only an admin can tell what the address of someone whom they invited is" {
     )
 
     expect bo.send(Server.invitations.send_again("", "ann@example.com")) fails _
+    change_an_ink(bo)
   })
 }

@@ -6,9 +6,10 @@ import ../share/lettering { Ink, Sample, Style, Verdict }
 import ./account { signed_in }
 import ./book
 import ./handouts { Wedding, wedding_of }
-import ./inks { add_ink, bring_back, change_ink, delete_ink, set_aside, upright_in }
+import ./inks { add_ink, bring_back, change_ink, delete_ink, ink_names, set_aside, upright_in }
 import ./main { play }
 import ./overview { open_report }
+import ./people { invited }
 import ./review { verdicts_of }
 
 with scenarios, test_tabs
@@ -201,5 +202,63 @@ test "case 5: a form whose ink is deleted keeps the rest, and isn't saved in a n
     tab.click("Add to the book")
     expect tab.texts(css(".sample:last-child :is(h3, .feature-line)"))
       == ["No. 5 Linen", "steep slant, medium weight, modest flourishes, {newer} ink"]
+  })
+}
+
+test "case 6: a couple is sent an ink only while they hold a sample in it" {
+  play(() => {
+    studio = copper_studio()
+    (cleo, id) = (studio.cleo, studio.wedding.id)
+    tabs = [studio.wedding.first.open_tab("/"), studio.wedding.second.open_tab("/")]
+    office = cleo.open_tab("/samples")
+    for label in ["Add a sample", "New ink"] { office.click(label) }
+    office.type("Ink's name", "June wedding teal")
+    office.type("Colour", "#12807e")
+    for label in ["Add to your inks", "Add to the book"] { office.click(label) }
+    wait(3s)
+    usual: List<Text> = ["Gold (Not known)", "Copper (Not known)"]
+    for tab in tabs {
+      received = tab.received_text()
+      expect received.contains("#b87333") and ink_tags(tab) == usual
+      expect not received.contains("June wedding") and not received.contains("12807e")
+    }
+
+    cleo.send(Server.handouts.hand_over_several(id, [5]))
+    wait(3s)
+    expect tabs.all(tab => ink_tags(tab) == usual + ["June wedding teal (Not known)"])
+    cleo.send(Server.handouts.take_back(id, 5))
+    wait(3s)
+    expect tabs.all(tab => ink_tags(tab) == usual)
+  })
+}
+
+test "a demoted calligrapher can't reach their inks, and their clients still see those they hold" {
+  play(() => {
+    (dev, dev_id) = invited("dev", :calligrapher)
+    (wedding, teal) = (wedding_of(dev, "Ann", "Ben"), add_ink(dev, "Teal"))
+    dev.send(Server.book.add(upright_in(1, teal)))
+    dev.send(Server.handouts.hand_over_several(wedding.id, [1]))
+    signed_in("admin").send(Server.people.set_role(dev_id, :client))
+    demoted = signed_in("dev")
+    expect ink_names(demoted) fails e and e.kind is :forbidden
+    expect add_ink(demoted, "Slate") fails e and e.kind is :forbidden
+    expect set_aside(demoted, [teal]) fails e and e.kind is :forbidden
+    expect ink_tags(wedding.first.open_tab("/")) == ["Teal (Not known)"]
+  })
+}
+
+test "the style that's recorded keeps its ink, though that's set aside behind the dialog" {
+  play(() => {
+    studio = copper_studio()
+    studio.answer(studio.wedding.first, gold: :yes, copper: :no)
+    studio.answer(studio.wedding.second, gold: :no, copper: :yes)
+    set_aside(studio.cleo, [:black, :walnut, :navy, :burgundy, :sage])
+    tab = open_report(studio.wedding)
+    tab.click("Record it as a sample")
+    set_aside(studio.cleo, [studio.white])
+    wait(3s)
+    tab.click("Add to the book")
+    expect studio.cleo.send(Server.book.list())[4].sample == upright_in(5, studio.white)
+    expect tab.texts(css(".spotlight h2")) == ["No. 5"]
   })
 }

@@ -78,6 +78,9 @@ test "each calligrapher has their own list, and nobody else has one" {
     expect ink_names(admin) == six
     _ = add_ink(admin, "Rose Copper")
     expect admin.send(Server.book.add(upright_in(1, devs))) fails e and e.field == "style.ink"
+    admin.send(Server.book.add(upright_in(1, :gold)))
+    recoloured = Edit.of(upright_in(1, :gold), upright_in(1, devs))
+    expect admin.send(Server.book.correct(1, recoloured)) fails e and e.field == "style.ink"
     theft = Edit.of(
       Details { name: "Rose Copper", color: "#b87333" },
       Details { name: "Mine", color: "#000000" },
