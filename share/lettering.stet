@@ -75,16 +75,9 @@ pub data Style { slant: Slant, weight: Weight, flourishes: Flourishes, ink: Ink 
 pub fn all_styles(inks: [Ink]) -> List<Style> {
   claim every style: Style { result.has(style) == inks.has(style.ink) }
 
-  var styles = List<Style>()
-  for slant in Slant.all {
-    for weight in Weight.all {
-      for flourishes in Flourishes.all {
-        for ink in inks { styles.push(Style { slant, weight, flourishes, ink }) }
-      }
-    }
-  }
-
-  styles
+  Slant.all.flat_map(slant => Weight.all.flat_map(weight => {
+    Flourishes.all.flat_map(flourishes => inks.map(ink => Style { slant, weight, flourishes, ink }))
+  }))
 }
 
 // One thing that a person may dislike.

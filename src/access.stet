@@ -5,7 +5,10 @@ import calls
 import server/backend { Staff, User }
 import server/private_rows { Reader }
 import ../share/lettering { Ink, Palette, Sample, SampleNumber, Swatch, Verdict }
-import ./facts { are_answers, are_held, both_said_yes, is_calligrapher, is_choice, is_client, said }
+import ./facts {
+  held_swatches, listed_swatches, are_answers, are_held, both_said_yes, is_calligrapher, is_choice,
+  is_client, is_palette_of, said,
+}
 import ./roles { Role }
 import ./state { Couple, SavedSample, State }
 import ./taste { Answer }
@@ -17,6 +20,8 @@ pub fn check_is_admin(staff: Staff) {
 // ## Inks
 
 pub fn palette(db: State, calligrapher_id: Str) -> Palette {
+  claim is_palette_of(db, calligrapher_id, result)
+
   list = db.ink_list(calligrapher_id)
   Palette { swatches: list.swatches(), in_use: list.in_use() }
 }
@@ -31,7 +36,20 @@ pub fn check_has_ink(db: State, calligrapher_id: Str, ink: Ink) {
 
 // The inks of these samples, in the list's order. That's all that a client is told of the list.
 pub fn swatches_for(db: State, viewer: Viewer, samples: [Sample]) -> List<Swatch> {
+  claim result
+    == listed_swatches(db, viewer.couple.calligrapher_id)
+      .filter(it => any sample in samples { sample.style.ink == it.ink })
+  claim if viewer.is_current(db) and are_held(db, viewer.couple_id, samples) {
+    result == held_swatches(db, viewer.couple_id)
+  }
+
   swatches = db.ink_list(viewer.couple.calligrapher_id).swatches()
+  prove if viewer.is_current(db) and are_held(db, viewer.couple_id, samples) {
+    every ink: Ink {
+      facts.holds_ink(db, viewer.couple_id, ink) == samples.any(it => it.style.ink == ink)
+    }
+  }
+
   swatches.filter(it => samples.any(sample => sample.style.ink == it.ink))
 }
 

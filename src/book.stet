@@ -4,6 +4,7 @@ import server/backend { Staff, Tx }
 import ../share/lettering { Sample, SampleNumber, Swatch }
 import ./access
 import ./classics
+import ./facts { listed_swatches }
 import ./state { SavedSample, State }
 
 pub data BookEntry { sample: Sample, swatch: Swatch, is_retired: Bool, holder_count: Int }
@@ -13,6 +14,10 @@ export query list(calligrapher: Staff, db: State) -> List<BookEntry> {
   claim succeeds and every it in result {
     db.samples.row((calligrapher.id, it.sample.number))
       == SavedSample { name: it.sample.name, style: it.sample.style, is_retired: it.is_retired }
+  }
+
+  claim succeeds and every it in result {
+    it.swatch.ink == it.sample.style.ink and listed_swatches(db, calligrapher.id).has(it.swatch)
   }
 
   claim succeeds and every number: SampleNumber {

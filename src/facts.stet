@@ -1,8 +1,8 @@
 // What the saved rows say, for the claims on what's read from them. Nothing here is built, and none
 // of it is shared with the code that it checks.
 import server/private_rows { Private }
-import ../share/lettering { Sample, SampleNumber, Verdict }
-import ./state { State }
+import ../share/lettering { Ink, Palette, Sample, SampleNumber, Swatch, Verdict }
+import ./state { OwnInk, State }
 import ./taste { Answer, Taste }
 
 pub spec fn is_client(db: State, couple_id: Str, user_id: Str) -> Bool {
@@ -102,4 +102,48 @@ pub spec fn are_answers(db: State, couple_id: Str, client_id: Str, answers: [Ans
         any answer in answers { answer.number == number }
       }
     }
+}
+
+// ## Inks
+
+pub spec fn own_inks(db: State, calligrapher_id: Str) -> [OwnInk] {
+  if db.inks.row(calligrapher_id) is some(list) { list.own[..] } else { [] }
+}
+
+pub spec fn is_listed(db: State, calligrapher_id: Str, ink: Ink) -> Bool {
+  if ink is :own(id) {
+    any it in own_inks(db, calligrapher_id) { it.id == id }
+  } else {
+    true
+  }
+}
+
+pub spec fn is_in_use(db: State, calligrapher_id: Str, ink: Ink) -> Bool {
+  is_listed(db, calligrapher_id, ink)
+    and not (db.inks.row(calligrapher_id) is some(list) and list.set_aside.has(ink))
+}
+
+// The six, and then the calligrapher's own.
+pub spec fn listed_swatches(db: State, calligrapher_id: Str) -> [Swatch] {
+  lettering.standard_swatches + own_inks(db, calligrapher_id)
+    .map(it => Swatch { ink: :own(it.id), name: it.name, color: it.color })
+}
+
+pub spec fn is_palette_of(db: State, calligrapher_id: Str, palette: Palette) -> Bool {
+  palette.swatches == listed_swatches(db, calligrapher_id) and every ink: Ink {
+    palette.in_use.has(ink) == is_in_use(db, calligrapher_id, ink)
+  }
+}
+
+// The swatches of the inks that a couple holds a sample in.
+pub spec fn held_swatches(db: State, couple_id: Str) -> [Swatch] {
+  couple = db.couples.row(couple_id) else return []
+  listed_swatches(db, couple.calligrapher_id).filter(it => holds_ink(db, couple_id, it.ink))
+}
+
+pub spec fn holds_ink(db: State, couple_id: Str, ink: Ink) -> Bool {
+  db.couples.row(couple_id) is some(couple) and any number: SampleNumber {
+    db.handouts.row((couple_id, number)) is not none
+      and db.samples.row((couple.calligrapher_id, number))?.style.ink == ink
+  }
 }

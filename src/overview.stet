@@ -5,7 +5,8 @@ import ../share/lettering { Palette, Sample, SampleNumber, Style, Swatch, Verdic
 import ./access { Viewer }
 import ./couples { Details }
 import ./facts {
-  are_held, are_unseen, both_said_yes, is_calligrapher, is_choice, is_taste_of, is_unseen, said,
+  are_held, are_unseen, both_said_yes, is_calligrapher, is_choice, is_palette_of, is_taste_of,
+  is_unseen, said,
 }
 import ./shortlist { Evidence, Shortlist }
 import ./state { SavedSample, State }
@@ -95,6 +96,8 @@ export query report(calligrapher: Staff, db: State, id: Text) -> Report {
     result.id == id and are_handed(db, id, result.handed) and is_choice(db, id, result.chosen)
   }
 
+  claim if succeeds { is_palette_of(db, calligrapher.id, result.palette) }
+
   // Each person's findings come from their own verdicts, and are shown under their own name.
   claim if succeeds and db.couples.row(id) is some(couple) {
     is_taste_of(db, id, couple.first.id, result.first)
@@ -142,9 +145,9 @@ export query report(calligrapher: Staff, db: State, id: Text) -> Report {
 
   palette = access.palette(db, calligrapher.id)
   to_letter = if shortlist.next is none { evidence.style_to_letter(palette.in_use) } else { none }
-  set_aside = lettering.inks_of(palette.swatches).filter(ink => not palette.in_use.has(ink))
-  needs_ink_back =
-    shortlist.next is none and to_letter is none and evidence.style_to_letter(set_aside) is not none
+  needs_ink_back = shortlist.next is none
+    and to_letter is none
+    and evidence.style_to_letter(lettering.inks_of(palette.swatches)) is not none
   Report {
     id,
     details: Details.of(viewer.couple),
@@ -215,6 +218,10 @@ spec fn Report.suggests_from(self, samples: [Sample]) -> Bool {
       and @shortlist == Shortlist.of(samples, evidence)
       and @to_letter
         == if @shortlist.next is none { evidence.style_to_letter(@palette.in_use) } else { none }
+      and @needs_ink_back
+        == (@shortlist.next is none
+          and @to_letter is none
+          and evidence.style_to_letter(@palette.swatches.map(it => it.ink)) is not none)
   }
 }
 

@@ -7,7 +7,7 @@ import ../share/lettering { Sample, Swatch, Verdict }
 import ./access { Viewer }
 import ./account
 import ./facts {
-  are_held, both_said_yes, is_choice, is_client, is_held, is_open, is_taste_of, said,
+  are_held, both_said_yes, held_swatches, is_choice, is_client, is_held, is_open, is_taste_of, said,
 }
 import ./settling
 import ./state { State }
@@ -85,13 +85,14 @@ pub fn review_for(db: State, viewer: Viewer) -> Review {
   }
 }
 
-// Whether a review has the couple's samples, with this client's own verdicts and findings.
+// Whether a review has the couple's samples and inks, with this client's own verdicts and findings.
 spec fn Review.is_true_for(self, db: State, client_id: Str) -> Bool {
   are_held(db, @id, @cards.map(card => card.sample))
     and (every card in @cards {
       card.verdict == said(db, @id, client_id, card.sample.number)
         and card.both_like == both_said_yes(db, @id, card.sample.number)
     })
+    and @swatches == held_swatches(db, @id)
     and is_taste_of(db, @id, client_id, @taste)
     and is_choice(db, @id, @chosen)
 }

@@ -107,16 +107,16 @@ pub State is saved_state.Stored {
 
     in_own_ink = samples.all_changes(before.samples, ((calligrapher_id, _), old_sample, sample) => {
       ink = sample?.style.ink else return true
-      old_sample?.style.ink == ink or after.ink_list(calligrapher_id).has(ink)
+      :own(id) = ink else return true
+      old_sample?.style.ink == ink
+        or (inks.get(calligrapher_id) is some(list) and list.own.any(it => it.id == id))
     })
 
     kept_in_own_ink = checks.keeps_rule("a sample's ink is in its calligrapher's list", in_own_ink)
     proved require kept_in_own_ink
 
     used_inks_stay = inks.all_changes(before.inks, (calligrapher_id, _, _) => {
-      (was, list) = (before.ink_list(calligrapher_id), after.ink_list(calligrapher_id))
-      book = samples.all().under(calligrapher_id).to_list()
-      book.all(((_, sample)) => list.has(sample.style.ink) or not was.has(sample.style.ink))
+      after.keeps_used_inks(calligrapher_id, was: before.ink_list(calligrapher_id))
     })
 
     kept_used_inks_stay =
@@ -197,8 +197,25 @@ pub State is saved_state.Stored {
     proved require kept_both_like_choice
 
     // The guards above go by counts and by the rows that changed. This says that they're enough.
+    proved require if before.is_valid() and checks.have_passed() { after.samples_are_valid() }
     proved require if before.is_valid() and checks.have_passed() { after.is_valid() }
   }
+}
+
+// Whether the calligrapher's list still has each ink that it had and that one of their samples is
+// in.
+fn State.keeps_used_inks(self, calligrapher_id: Str, was: InkList) -> Bool {
+  claim result == every key: (Text, SampleNumber) {
+    if key.0 == calligrapher_id
+        and @samples.row(key) is some(sample)
+        and was.has(sample.style.ink) {
+      @ink_list(calligrapher_id).has(sample.style.ink)
+    }
+  }
+
+  list = @ink_list(calligrapher_id)
+  book = @samples.all().under(calligrapher_id).to_list()
+  book.all(((_, sample)) => list.has(sample.style.ink) or not was.has(sample.style.ink))
 }
 
 // What's true of all the saved rows, after every change and whenever the server starts.

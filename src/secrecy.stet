@@ -1,22 +1,25 @@
-// Proofs that a verdict stays secret. Nothing calls these. access.tests compares the replies of the
-// running server too, including those to writes.
+// Proofs that verdicts and inks stay secret. Nothing calls these. access.tests compares the replies
+// of the running server too, including those to writes.
 part proofs/secrecy
 
 import server/backend { Staff, User }
 import server/private_rows { Private }
 import ../share/lettering { SampleNumber, Verdict }
 import ./access { Viewer }
-import ./facts { both_said_yes, is_calligrapher, is_client, said }
+import ./book
+import ./facts { both_said_yes, held_swatches, is_calligrapher, is_client, said }
+import ./inks
 import ./overview
 import ./review
 import ./state { State, VerdictKey }
 
 // ## Whole replies
-// Each of these takes two states whose verdicts differ in any way that the user mustn't know of,
-// and says that a query gives the same reply in both.
+// Each of these takes two states whose verdicts and inks differ in any way that the user mustn't
+// know of, and says that a query gives the same reply in both.
 
 // A client's reviews tell them only their own verdicts, and which samples they both like. So a
-// partner's no can't be told from a sample that they haven't marked.
+// partner's no can't be told from a sample that they haven't marked. Of the inks, they tell only
+// the names and colors of those that the couple holds.
 pub fn reviews_keep_secrets(a: State, b: State, user: User) -> ProofOnly<Bool> fails nothing {
   proved require a.is_valid() and b.is_valid() and look_alike_to_client(a, b, user.id)
   claim result
@@ -26,7 +29,8 @@ pub fn reviews_keep_secrets(a: State, b: State, user: User) -> ProofOnly<Bool> f
   proof_only(identical(in_a, in_b))
 }
 
-// A report or its refusal tells nothing of another calligrapher's couples, even to an admin.
+// A report or its refusal tells nothing of another calligrapher's couples or inks, even to an
+// admin.
 pub fn report_keeps_secrets(a: State, b: State, staff: Staff, id: Text) -> ProofOnly<Bool>
     fails nothing {
   proved require look_alike_to_calligrapher(a, b, staff.id)
@@ -48,26 +52,75 @@ pub fn list_keeps_secrets(a: State, b: State, staff: Staff) -> ProofOnly<Bool> f
   proof_only(identical(in_a, in_b))
 }
 
-spec fn differ_only_in_verdicts(a: State, b: State) -> Bool {
+// Their list of inks and their book depend on no verdict at all, and on nobody else's inks.
+pub fn inks_keep_secrets(a: State, b: State, staff: Staff) -> ProofOnly<Bool> fails nothing {
+  proved require identical(a.inks.row(staff.id), b.inks.row(staff.id))
+  claim result
+
+  proof_only(identical(inks.list(staff, a), inks.list(staff, b)))
+}
+
+pub proof fn book_keeps_secrets(a: State, b: State, staff: Staff) {
+  require differ_only_in_secrets(a, b), identical(a.inks.row(staff.id), b.inks.row(staff.id))
+
+  claim if book.list(staff, a) returns x and book.list(staff, b) returns y { identical(x, y) }
+}
+
+// However the lists of inks differ, a report has the same verdicts and findings, and offers the
+// same samples in the same order.
+pub proof fn inks_alter_no_report(a: State, b: State, staff: Staff, id: Text) {
+  require differ_only_in_secrets(a, b), identical(a.verdicts, b.verdicts)
+
+  claim if overview.report(staff, a, id) returns x and overview.report(staff, b, id) returns y {
+    x.handed == y.handed
+      and x.first == y.first
+      and x.second == y.second
+      and x.shortlist == y.shortlist
+      and x.chosen == y.chosen
+  }
+
+  same_report_parts(a, b, staff, id)
+}
+
+// The same goes for a client's review.
+pub proof fn inks_alter_no_review(a: State, b: State, viewer: Viewer) {
+  require differ_only_in_secrets(a, b), identical(a.verdicts, b.verdicts), viewer.is_current(a)
+
+  claim if review.review_for(a, viewer) returns x and review.review_for(b, viewer) returns y {
+    identical(x, review.Review { ..y, swatches: x.swatches })
+  }
+
+  same_review(a, b, viewer)
+}
+
+// The secrets are the verdicts and the lists of inks.
+spec fn differ_only_in_secrets(a: State, b: State) -> Bool {
   identical(a.names, b.names)
     and identical(a.invited_until, b.invited_until)
-    and identical(a.inks, b.inks)
     and identical(a.samples, b.samples)
     and identical(a.couples, b.couples)
     and identical(a.handouts, b.handouts)
 }
 
 spec fn look_alike_to_client(a: State, b: State, user_id: Str) -> Bool {
-  differ_only_in_verdicts(a, b) and every key: (Text, SampleNumber) {
-    if is_client(a, key.0, user_id) {
-      said(a, key.0, user_id, key.1) == said(b, key.0, user_id, key.1)
-        and both_said_yes(a, key.0, key.1) == both_said_yes(b, key.0, key.1)
+  differ_only_in_secrets(a, b)
+    and (every id: Text {
+      if is_client(a, id, user_id) { held_swatches(a, id) == held_swatches(b, id) }
+    })
+    and every key: (Text, SampleNumber) {
+      if is_client(a, key.0, user_id) {
+        said(a, key.0, user_id, key.1) == said(b, key.0, user_id, key.1)
+          and both_said_yes(a, key.0, key.1) == both_said_yes(b, key.0, key.1)
+      }
     }
-  }
 }
 
 spec fn look_alike_to_calligrapher(a: State, b: State, user_id: Str) -> Bool {
-  differ_only_in_verdicts(a, b) and every key: VerdictKey {
+  identical(a.inks.row(user_id), b.inks.row(user_id)) and have_same_couples(a, b, user_id)
+}
+
+spec fn have_same_couples(a: State, b: State, user_id: Str) -> Bool {
+  differ_only_in_secrets(a, b) and every key: VerdictKey {
     if is_calligrapher(a, key.0, user_id) { identical(a.verdicts.row(key), b.verdicts.row(key)) }
   }
 }

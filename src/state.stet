@@ -24,12 +24,27 @@ pub data InkList { own: List<OwnInk> = [], set_aside: List<Ink> = [] }
   where own.size <= max_own_inks and inks_in_use(own, set_aside).size > 0
 
 fn inks_in_use(own: [OwnInk], set_aside: [Ink]) -> List<Ink> {
+  claim every ink: Ink {
+    result.has(ink)
+      == (not set_aside.has(ink)
+        and if ink is :own(id) {
+          any it in own { it.id == id }
+        })
+  }
+
   (lettering.standard_inks + own.map(it => Ink.own(it.id))).filter(ink => not set_aside.has(ink))
 }
 
 pub fn InkList.in_use(self) -> List<Ink> { inks_in_use(@own, @set_aside) }
 
 pub fn InkList.has(self, ink: Ink) -> Bool {
+  claim result
+    == if ink is :own(id) {
+      any it in @own { it.id == id }
+    } else {
+      true
+    }
+
   ink is not :own(_) or @own.any(it => ink == :own(it.id))
 }
 
@@ -127,6 +142,12 @@ pub type State {
 pub State is store.Tables
 
 pub fn State.ink_list(self, calligrapher_id: Str) -> InkList {
+  claim if @inks.row(calligrapher_id) is some(list) {
+    result == list
+  } else {
+    result.own.is_empty() and result.set_aside.is_empty()
+  }
+
   @inks.get(calligrapher_id) else InkList {}
 }
 

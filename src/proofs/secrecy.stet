@@ -3,7 +3,7 @@
 part of secrecy
 
 spec fn look_alike(a: State, b: State, viewer: Viewer) -> Bool {
-  differ_only_in_verdicts(a, b)
+  differ_only_in_secrets(a, b)
     and viewer.is_current(a)
     and (every key: VerdictKey {
       if key.0 == viewer.couple_id
@@ -17,7 +17,7 @@ spec fn look_alike(a: State, b: State, viewer: Viewer) -> Bool {
 }
 
 proof fn same_handed(a: State, b: State, viewer: Viewer) {
-  require differ_only_in_verdicts(a, b), viewer.is_current(a)
+  require differ_only_in_secrets(a, b), viewer.is_current(a)
 
   claim if access.handed(a, viewer) returns x and access.handed(b, viewer) returns y {
     identical(x, y)
@@ -37,7 +37,7 @@ proof fn same_review(a: State, b: State, viewer: Viewer) {
   require look_alike(a, b, viewer)
 
   claim if review.review_for(a, viewer) returns x and review.review_for(b, viewer) returns y {
-    identical(x, y)
+    identical(x, review.Review { ..y, swatches: x.swatches })
   }
 
   same_handed(a, b, viewer)
@@ -48,6 +48,15 @@ proof fn same_review(a: State, b: State, viewer: Viewer) {
   }
 }
 
+proof fn same_swatches(a: State, b: State, viewer: Viewer) {
+  require viewer.is_current(a), viewer.is_current(b)
+  require held_swatches(a, viewer.couple_id) == held_swatches(b, viewer.couple_id)
+
+  claim if review.review_for(a, viewer) returns x and review.review_for(b, viewer) returns y {
+    identical(x.swatches, y.swatches)
+  }
+}
+
 proof fn same_reviews(a: State, b: State, user: User) {
   require look_alike_to_client(a, b, user.id)
 
@@ -55,7 +64,10 @@ proof fn same_reviews(a: State, b: State, user: User) {
 
   if review.mine(user, a) returns x and review.mine(user, b) returns y {
     viewers = access.reviews_of(a, user)
-    prove every i in 0..x.size { identical(x[i], y[i]) } by { same_review(a, b, viewers[i]) }
+    prove every i in 0..x.size { identical(x[i], y[i]) } by {
+      same_review(a, b, viewers[i])
+      same_swatches(a, b, viewers[i])
+    }
   }
 }
 
@@ -70,6 +82,7 @@ proof fn same_verdicts(a: State, b: State, viewer: Viewer) {
 
 proof fn same_summary(a: State, b: State, viewer: Viewer) {
   require look_alike(a, b, viewer), viewer.id == viewer.couple.calligrapher_id
+  require identical(a.inks.row(viewer.id), b.inks.row(viewer.id))
 
   claim if overview.summary_of(a, viewer) returns x and overview.summary_of(b, viewer) returns y {
     identical(x, y)
@@ -92,7 +105,7 @@ proof fn same_summaries(a: State, b: State, staff: Staff) {
 }
 
 proof fn same_report_parts(a: State, b: State, staff: Staff, id: Text) {
-  require look_alike_to_calligrapher(a, b, staff.id)
+  require have_same_couples(a, b, staff.id)
 
   claim if access.book(a, staff.id) returns x and access.book(b, staff.id) returns y {
     identical(x, y)
