@@ -1,5 +1,5 @@
 // Reviews of samples in a calligrapher's own inks. The numbered cases are the ticket's.
-import calls { Seen }
+import calls { Edit, Seen }
 import test_tabs { BrowserTab, css }
 import server/scenarios { TestClient, becomes_true, wait }
 import ../share/lettering { Ink, Sample, Style, Verdict }
@@ -260,5 +260,23 @@ test "the style that's recorded keeps its ink, though that's set aside behind th
     tab.click("Add to the book")
     expect studio.cleo.send(Server.book.list())[4].sample == upright_in(5, studio.white)
     expect tab.texts(css(".spotlight h2")) == ["No. 5"]
+  })
+}
+
+test "if two tabs correct a sample to different inks, the second is asked which to keep" {
+  play(() => {
+    studio = copper_studio()
+    (cleo, keeps_mine) = (studio.cleo, each(true, false))
+    tab = cleo.open_tab("/samples")
+    for label in ["Change No. 2", "Correct", "White"] { tab.click(label) }
+    theirs = Edit.of(upright_in(2, studio.copper), upright_in(2, add_ink(cleo, "Slate")))
+    _ = cleo.send(Server.book.correct(2, theirs))
+    wait(3s)
+    tab.click("Save")
+    expect tab.has_text(css("dialog"), "This changed while you were editing.")
+    tab.click(if keeps_mine { "Keep mine" } else { "Use theirs" })
+    tab.click("Save")
+    expect cleo.send(Server.book.list())[1].swatch.name
+      == if keeps_mine { "White" } else { "Slate" }
   })
 }

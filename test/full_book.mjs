@@ -57,7 +57,7 @@ report = await timed(cleo, "overview/report", { id });
 assert.equal(report.second.dislikes.length, 103);
 assert.deepEqual(report.to_letter.ink, inks[103]);
 
-for (const ink of inks.slice(103)) await cleo("inks/set_in_use", { ink, is_in_use: false });
+for (const ink of inks.slice(103)) await cleo("inks/set_in_use", { ink, in_use: false });
 report = await timed(cleo, "overview/report", { id });
 assert.ok(!report.to_letter && report.needs_ink_back);
 assert.equal((await timed(ben, "review/mine"))[0].swatches.length, 206);

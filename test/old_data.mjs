@@ -20,7 +20,7 @@ const cleo = await signIn("cleo");
 const six = ["black", "walnut", "navy", "burgundy", "sage", "gold"];
 const { swatches, in_use } = await cleo("inks/list");
 assert.deepEqual([swatches.map((it) => it.ink), in_use], [six, six]);
-const setAside = (ink) => cleo("inks/set_in_use", { ink, is_in_use: false });
+const setAside = (ink) => cleo("inks/set_in_use", { ink, in_use: false });
 for (const ink of six.slice(0, 5)) await setAside(ink);
 await assert.rejects(setAside("gold"), /last ink in use/);
 process.exit(0);
