@@ -126,6 +126,23 @@ test "the calligrapher's view of the findings lists the inks that are held or in
   })
 }
 
+test "disliked inks are shown in the list's order, and with the capitals that were typed" {
+  play(() => {
+    studio = copper_studio()
+    (cleo, ann, id) = (studio.cleo, studio.wedding.first, studio.wedding.id)
+    studio.answer(ann, gold: :yes, copper: :no)
+    for i, name in ["teal", "Slate", "Ochre", "Moss"] {
+      sample = upright_in(20 - i, add_ink(cleo, name))
+      cleo.send(Server.book.add(sample))
+      cleo.send(Server.handouts.hand_over(id, Seen.of(sample)))
+      ann.send(Server.review.mark(id, Seen.of(sample), :no))
+    }
+
+    expect ann.open_tab("/").texts(css(".dislikes .as-typed"))
+      == ["Copper ink", "teal ink", "Slate ink", "Ochre ink", "Moss ink"]
+  })
+}
+
 test "case 3: a renamed ink in gold's color is still judged by itself" {
   play(() => {
     studio = copper_studio()

@@ -35,11 +35,15 @@ pub view Findings(person: Taste, swatches: [Swatch]) {
 }
 
 view Dislikes(person: Taste, swatches: [Swatch]) {
+  // The findings know nothing of the list of inks, so they're put in its order here.
+  live dislikes =
+    lettering.all_features(lettering.inks_of(swatches)).filter(it => person.dislikes.has(it))
+
   <div>
     <h3>"Likely dislikes"</h3>
     if person.dislikes.is_empty() { <p class="muted">"None so far."</p> }
     <ul class="dislikes">
-      for feature in person.dislikes key feature {
+      for feature in @dislikes key feature {
         evidence =
           person.rejections.filter(it => it.reason == :blamed(feature)).map(it => it.number)
         <li>
