@@ -220,7 +220,9 @@ test "nobody else can tell that an ink was added, recorded in or set aside" {
     theirs = wedding_of(admin, "Cy", "Di")
     admin.send(Server.book.add(upright_in(5, :gold)))
     admin.send(Server.book.delete(Seen.of(upright_in(5, :gold))))
-    expect admin.send(Server.invitations.send_again(theirs.id, "ann@example.com")) fails _
+    for outsider in [wedding.first, admin, anonymous()] {
+      expect outsider.send(Server.invitations.send_again(theirs.id, "ann@example.com")) fails _
+    }
   })
 }
 
