@@ -1,6 +1,6 @@
 # Lettering You Both Like
 
-A sample review for a wedding calligrapher and their couples. The calligrapher records each numbered sample's slant, weight, flourishes and ink, and hands some to a couple. The two clients mark them yes or no, separately. The app works out what each of them dislikes, lists the unseen samples that avoid it all, and picks the next one to show, until they settle on one that they both like. NOTES.md has the rules.
+A sample review for a wedding calligrapher and their couples. The calligrapher records each numbered sample's slant, weight, flourishes and ink, and hands some to a couple. They can add inks of their own to the six that everyone has. The two clients mark them yes or no, separately. The app works out what each of them dislikes, lists the unseen samples that avoid it all, and picks the next one to show, until they settle on one that they both like. NOTES.md has the rules.
 
 ## Trying it
 It's written in Stet, and needs Node 22.15 or later.
@@ -8,7 +8,7 @@ It's written in Stet, and needs Node 22.15 or later.
     ADMIN_EMAIL=you@example.com ADMIN_PASSWORD=a-long-password stet run --watch
 
 1. Sign in with those at http://127.0.0.1:8081. You're the first calligrapher, and can change your name by clicking on it.
-2. In the sample book, add your samples, or start with the sixteen classics.
+2. In the sample book, add your samples, or start with the sixteen classics. "Your inks" there adds an ink, or sets one aside.
 3. Add a couple, and hand them some samples. `stet run` prints their invitations in place of mailing them, so open each link in a browser profile of its own.
 
 An admin makes other people calligraphers on the People screen, and can demote or disable any other admin.
@@ -22,20 +22,26 @@ An admin makes other people calligraphers on the People screen, and can demote o
 - Nobody is said to dislike a feature of a sample that they liked. Someone who rejects just the samples with a feature that they dislike is never said to dislike anything else.
 - Of the unseen samples, those that avoid both people's dislikes are offered, in the order that NOTES.md gives, and the rest are ruled out.
 - There's a next sample just when one of those offered repeats no rejection, and it's the best of them. It's never retired, already held, or lettered just like one that either rejected.
-- Failing that, a style to letter is offered just when there's one that the couple doesn't hold, that avoids their dislikes and that repeats no rejection. No such style is better.
+- Failing that, a style to letter is offered just when there's one in an ink that's in use that the couple doesn't hold, that avoids their dislikes and that repeats no rejection. No such style is better. The report says that bringing an ink back would give one just when that's so.
 
-**What the server sends** (src/overview.stet, src/review.stet, src/book.stet):
-- A calligrapher gets all of their own samples and couples, and no others. A client gets just the reviews that they're in.
+**What the server sends** (src/overview.stet, src/review.stet, src/book.stet, src/inks.stet):
+- A calligrapher gets all of their own samples, inks and couples, and no others. A client gets just the reviews that they're in.
 - A report or a review has just the samples that the couple holds, with the verdicts as they were saved. "Both like" is said just when both have said yes.
+- A review has the name and colour of just the inks that the couple holds a sample in.
+- However the list of inks differs, a report and a review have the same verdicts and findings, and the same samples are offered in the same order (src/secrecy.stet).
 - Each person's findings come from all of their own verdicts and nobody else's. The suggestions come from those findings, and from just the samples in the book that are neither retired nor held.
 
-**What it accepts** (src/review.stet, src/handouts.stet, src/settling.stet):
+**What it accepts** (src/review.stet, src/handouts.stet, src/settling.stet, src/inks.stet):
 - Marking, handing over, settling and reopening succeed just when NOTES.md allows them. They then record the verdict, the samples or the choice that was asked for.
-- Marking, settling and handing over one sample are refused if it has been corrected since the caller saw it. Reopening and "Hand over several" go by the numbers alone.
+- Marking, settling and handing over one sample are refused if it has been corrected since the caller saw it. Reopening and "Hand over several" go by the numbers alone. An ink's name and colour don't come into it.
+- Adding an ink, setting one aside and bringing one back succeed just when NOTES.md allows them, and are saved as asked. Stet's `unicode` library decides what's a space, and which names differ only in capitals.
+- None of the six is renamed, recoloured or deleted, and a renamed ink never takes another's name.
+- Adding, changing, deleting or setting aside an ink changes nothing but the caller's own list.
 
 **Every change to the saved data** (src/rules.stet), which is also checked as it's made:
 - Only a client gives, changes or takes back their own verdict, unless the whole couple is removed, and only on a sample that their couple holds.
-- Only a calligrapher changes their own book and couples, and hands those couples samples. One who has been demoted can't.
+- Only a calligrapher changes their own book, inks and couples, and hands those couples samples. One who has been demoted can't.
+- Every sample has an ink from its own calligrapher's list, so an ink that a sample has isn't deleted.
 - A retired sample isn't handed over, and nothing is handed over while a couple is settled.
 - A held sample isn't deleted, a marked one isn't taken back, and a client who has marked one isn't replaced.
 - For as long as a couple is settled, both have a yes on their choice, and no verdict changes.
@@ -43,34 +49,42 @@ An admin makes other people calligraphers on the People screen, and can demote o
 **Secrecy** (src/access.stet, src/secrecy.stet):
 - The reply with a client's reviews depends on no verdict but their own, apart from which samples they both like. So a partner's no looks the same as a sample that they haven't marked.
 - A calligrapher's report, its refusal and their list of couples depend on no verdict of another calligrapher's couple. That goes for an admin too.
+- A client's reviews depend on nothing in any list of inks but the names, colours and order of those that the couple holds. So they don't show what's set aside.
+- A calligrapher's inks and book depend on no verdict. Those two, their reports and their list of couples depend on nobody else's list of inks, even for an admin.
 - The two functions that read verdicts answer only a couple and their calligrapher. They tell a client nothing of their partner's verdict on a sample, unless the client has said yes to it.
 
-That covers those three replies. A new export could give a verdict away and still pass every proof, by asking in someone else's name or by comparing a saved verdict with a guess.
+That covers those five replies. A new export could give a verdict or an ink away and still pass every proof, by asking in someone else's name or by comparing a saved verdict with a guess.
 
 **Where the proofs stop.** They take on trust Stet's store, and that sign-in says who is calling and in what role. They end at what an export returns, and say nothing of a call that panics or runs out of memory. Rows that another release saved are only checked against `State.invariants`, when this one starts.
 
 ## What's only tested
 `stet test --thorough --scripts` covers these.
 - That the other replies give away nothing of a verdict, including the replies to writes. Counts of verdicts aren't sealed as their contents are, so this rests on tests that play a scene with and without the secret. The outsiders in those are a partner, another couple, another calligrapher, an admin and a visitor. Another test finds that a verdict sends nothing to a partner's or another couple's open page, unless it makes a match. Neither proofs nor tests look at how long a reply takes.
+- That the other replies give away nothing of an ink, by the same kind of test, and that an ink's random id doesn't show how many came before it or go to a later ink.
+- That renaming, recolouring and deleting an ink are accepted when they should be, that a change is saved as typed, and which number a refusal gives. That adding, changing or deleting an ink leaves the others in use or set aside as they were.
 - That changes to the book or to a couple's details, and taking a sample back, are accepted and saved as asked. src/routes.tests compares the server with a plain model, for all but the couples' details.
+- How a tie between styles to letter is broken, the inks that are sent with the list of couples, and those that the calligrapher's view of the findings lists.
 - The order of the book and of a couple's samples, that no couple or unseen sample is listed twice, the dates, addresses and most of the names in a reply, how many couples hold a sample, and the number that's offered for a new one.
-- That what's saved lasts through races, lost replies and restarts, and with a full book of 999 samples.
+- That what's saved lasts through races, lost replies and restarts, and with a full book of 999 samples in 206 inks, when each screen's reply takes under a second.
+- That data from the release before inks could be added opens with the same answers (test/old_data.mjs).
 - Accounts and invitations, though the compiler checks that every invitation goes through the one function that tests the mail settings.
-- Everything that the page shows and sends, including presses that are made faster than the server answers.
+- Everything that the page shows and sends, including presses that are made faster than the server answers, pale inks, and long names on a phone.
 
-That a couple is two different people, neither of them their calligrapher, is part of its type, and is checked whenever one is made or read.
+That a couple is two different people, neither of them their calligrapher, is part of its type, and is checked whenever one is made or read. So is that a list has at most 200 inks of its own, and at least one ink in use.
 
 ## Finding your way
-- share/lettering.stet has the features. src/state.stet has the saved data, and src/access.stet says who may see what.
+- share/lettering.stet has the features, and src/inks.stet changes a calligrapher's list of inks. src/state.stet has the saved data, and src/access.stet says who may see what.
 - src/review.stet serves a client, and src/overview.stet a calligrapher. The other exports are listed in src/routes.stet.
 - src/facts.stet says what the saved rows mean, for the claims. src/proofs/ has lemmas, and proofs/ has the searches that the prover saved.
 - site/src/ is the page. Its sketch.stet draws a sample from its features, as a reminder of the paper. There are no photos.
 - After changing a saved type, run `stet accept`.
 
-The page uses Stet's look, data tables, dialogs, menus, tabs, toasts, tooltips, combobox, avatars and icons. It leaves out uploads and zoomable, since a sketch has no detail to zoom in on and the couple holds the paper, and shortcuts, since a client marks only a few samples at a time. People is the starter's list, and not a data table, since each row is just a name and its buttons.
+The page uses Stet's look, data tables, dialogs, menus, tabs, toasts, tooltips, combobox, avatars and icons. It leaves out uploads and zoomable, since a sketch has no detail to zoom in on and the couple holds the paper, and shortcuts, since a client marks only a few samples at a time. People and the inks are plain lists, and not data tables, since each row is just a name and its buttons, and the inks have to stay in their order.
 
 ## Putting it online
 Stet's pages are experimental, and `stet doc KNOWN.pages` lists their known bugs.
+
+An earlier release won't open the data once anyone has changed their list of inks, so back it up before you upgrade.
 
 For a hosting service, run `stet release --verify --target x86_64-linux-gnu` and then `stet deploy docker`, which adds a Dockerfile and out/backup. Ship everything in out/, and give it these settings. `stet doc DEPLOY BACKUPS` has the rest.
 - HOST=0.0.0.0 serves other machines, and PORT is 8080 by default. HOSTS lists the names that people call it by, separated by commas, such as notes.example.com or a router's nas.lan or nas.fritz.box. The server refuses any other, apart from an address or a local name such as localhost.
