@@ -1,7 +1,7 @@
 # Notes
 
 ## Open questions
-There are none.
+- Should "Withdraw" also take a sample from a couple who have marked it? The ticket says that it's taken back from "the couples who hold it", but doesn't name the rules that a marked sample isn't taken back and that only a client takes back their verdict. Those rules are kept, so such a couple keeps the sample, and the calligrapher is told how many do. Taking it would erase their verdicts, change their findings, and could undo a settled choice.
 
 ## Rules that always hold
 Who may see and do what:
@@ -35,6 +35,10 @@ Inks:
 - An ink of their own is a feature like any other. It's cleared, blamed or in doubt by itself, however near another's colour it is.
 - At least one ink in each list is in use.
 
+Withdrawals:
+- Only its own calligrapher withdraws a sample, and that touches no other sample and no other calligrapher's couples.
+- A withdrawal is saved whole or not at all, and the number reported is the number of couples that it was taken back from.
+
 ## Other rules
 Choosing the next sample:
 - A sample is *unseen* if it's in the calligrapher's book, isn't retired, and hasn't been handed to this couple. One that has been handed over counts as seen, even before anyone marks it.
@@ -54,6 +58,13 @@ Samples:
 - The calligrapher may still hand over a sample that's ruled out.
 - In "Hand over several", a number finds only the sample with that number, and nothing is handed over while something is typed but not picked.
 - "Hand over several" goes by the numbers on the paper. So if No. 2 is deleted and recorded afresh while the dialog is open, the new No. 2 is handed over.
+
+Withdrawing a sample:
+- The book offers "Withdraw" whenever a couple holds the sample, even if it's retired, and asks first.
+- It retires the sample, and takes it back from each couple who hold it at that moment, settled or not, unless either of them has a verdict on it. No mail is sent.
+- The calligrapher is told "No. 4 is retired, and was taken back from 2 couples.", or "1 couple" or "no couples". If any keep it, that goes on "It stays with 1 couple who have marked it.", and shows until it's dismissed.
+- It's refused if the sample has been corrected or deleted since the calligrapher saw it. If the book learns of a deletion while it's asking, the question goes with the sample.
+- Afterwards it's an ordinary retired sample. A couple who kept it can still mark it and be settled on it, and "Bring back" hands it to nobody.
 
 The list of inks:
 - It's reached from the sample book. It starts with six inks, which can't be renamed, recoloured or deleted. Up to 200 of the calligrapher's own follow in the order added, counting those that are set aside.
@@ -81,4 +92,5 @@ Couples:
 
 Limits on secrecy:
 - A client can find all of their partner's yeses, by pressing Yes on each sample and then clearing it, and nothing records that.
+- Only an unmarked sample is taken back. So a client who hears that one was withdrawn, and still holds it without having marked it, can tell that their partner had marked it, though not how.
 - A calligrapher is trusted not to enter a second address of their own, from which they could answer as a client.
