@@ -158,6 +158,12 @@ pub fn reviews_of(db: State, user: User) -> List<Viewer> {
   ids.map(id => as_client(db, user, id))
 }
 
+// The ids of the calligrapher's own couples who hold one of their samples.
+pub fn holders(db: State, calligrapher_id: Str, number: SampleNumber) -> List<Text> {
+  ids = db.couples.all_with_key(it => it.calligrapher, calligrapher_id).keys()
+  ids.filter(id => db.handouts.has((id, number)))
+}
+
 // The samples that the couple holds, in the order of their numbers.
 pub fn handed(db: State, viewer: Viewer) -> List<Sample> {
   proved require viewer.is_current(db)

@@ -86,6 +86,24 @@ export mutation set_retired(
   db.samples.put((tx.user_id, number), SavedSample { ..saved, is_retired })
 }
 
+// How many couples a sample was taken back from, and how many keep it.
+pub data Withdrawal { taken_from: Int, kept_by: Int }
+
+// Retires a sample and takes it back. A couple who have marked it keep it, since their verdicts,
+// their findings and perhaps their choice rest on it.
+export mutation withdraw(_: Staff, edit db: State, edit tx: Tx, seen: Seen<Sample>) -> Withdrawal {
+  number = seen.value.number
+  saved = access.sample(db, tx.user_id, number)
+  seen.check_unchanged(saved.numbered(number))
+  db.samples.put((tx.user_id, number), SavedSample { ..saved, is_retired: true })
+
+  holders = access.holders(db, tx.user_id, number)
+  unmarked = holders.filter(id => db.verdicts.count_under((id, number)) == 0)
+  for id in unmarked { db.handouts.remove((id, number)) }
+
+  Withdrawal { taken_from: unmarked.size, kept_by: holders.size - unmarked.size }
+}
+
 export mutation delete(_: Staff, edit db: State, edit tx: Tx, seen: Seen<Sample>) {
   number = seen.value.number
   seen.check_unchanged(access.sample(db, tx.user_id, number).numbered(number))

@@ -45,7 +45,7 @@ pub fn Wedding.hand_over(self, numbers: [Int]) {
   }
 }
 
-fn Wedding.held(self) -> List<Int> {
+pub fn Wedding.held(self) -> List<Int> {
   @calligrapher.send(Server.overview.report(@id)).handed.map(it => it.sample.number)
 }
 

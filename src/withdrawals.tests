@@ -1,0 +1,175 @@
+// Withdrawing a sample from every couple at once.
+import calls { Edit, Seen }
+import server/scenarios { TestClient, anonymous, checkpoint, kill, start, wait }
+import ../share/lettering { Sample, Style, Verdict }
+import ./account { signed_in }
+import ./book { Withdrawal }
+import ./handouts { classic, Wedding, wedding_of }
+import ./inks { add_ink, delete_ink, upright_in }
+import ./main { play }
+import ./overview { Report }
+import ./people { invited }
+import ./review { say }
+import ./settling
+
+with scenarios
+
+data Studio { cleo: TestClient, cleo_id: Text, a: Wedding, b: Wedding, c: Wedding }
+
+// Cleo has the classics. Couple A holds Nos. 1 and 4, B holds No. 4, and C holds No. 1.
+fn three_couples() -> Studio {
+  (cleo, cleo_id) = invited("cleo", :calligrapher)
+  cleo.send(Server.book.add_classics())
+  a = wedding_of(cleo, "Ann", "Ben")
+  b = wedding_of(cleo, "Cy", "Di")
+  c = wedding_of(cleo, "Eve", "Flo")
+  a.hand_over([1, 4])
+  b.hand_over([4])
+  c.hand_over([1])
+  Studio { cleo, cleo_id, a, b, c }
+}
+
+fn Studio.withdraw(self, number: Int) -> Withdrawal {
+  @cleo.send(Server.book.withdraw(classic(number)))
+}
+
+fn Studio.reports(self) -> List<Report> {
+  [@a.id, @b.id, @c.id].map(id => @cleo.send(Server.overview.report(id)))
+}
+
+fn Studio.held(self) -> List<List<Int>> { [@a.held(), @b.held(), @c.held()] }
+
+fn Studio.retired(self) -> List<Int> {
+  @cleo.send(Server.book.list()).filter(it => it.is_retired).map(it => it.sample.number)
+}
+
+fn Studio.correct_to_navy(self, number: Int) {
+  was = classic(number).value
+  navy = Sample { ..was, style: Style { ..was.style, ink: :navy } }
+  _ = @cleo.send(Server.book.correct(number, Edit.of(was, navy)))
+}
+
+fn settle_on(wedding: Wedding, number: Int) {
+  for client in [wedding.first, wedding.second] { say(client, wedding.id, yes: [number]) }
+  wedding.calligrapher.send(Server.settling.settle(wedding.id, classic(number)))
+}
+
+test "a withdrawal retires a sample and takes it back, sends no mail, and lasts" {
+  play(() => {
+    (studio, since) = (three_couples(), checkpoint())
+    expect studio.withdraw(4) == Withdrawal { taken_from: 2, kept_by: 0 }
+    wait(1m)
+    expect since.outgoing_calls("MAIL").is_empty()
+    kill()
+    start([])
+    expect studio.held() == [[1], [], [1]] and studio.retired() == [4]
+  })
+}
+
+test "a withdrawn sample is offered to nobody, and bringing it back hands it to nobody" {
+  play(() => {
+    studio = three_couples()
+    _ = studio.withdraw(4)
+    for report in studio.reports() {
+      expect not report.shortlist.fitting.any(it => it.sample.number == 4)
+      expect report.shortlist.ruled_out.is_empty()
+    }
+
+    studio.cleo.send(Server.book.set_retired(4, false))
+    expect studio.held() == [[1], [], [1]]
+    for report in studio.reports() {
+      expect report.shortlist.fitting.any(it => it.sample.number == 4)
+    }
+  })
+}
+
+test "a settled couple loses a sample that they haven't marked, and stays as it was" {
+  play(() => {
+    studio = three_couples()
+    settle_on(studio.a, 1)
+    before = studio.reports()[0]
+    expect studio.withdraw(4) == Withdrawal { taken_from: 2, kept_by: 0 }
+    after = studio.reports()[0]
+    expect studio.held() == [[1], [], [1]] and after.chosen?.number == 1
+    expect after.first == before.first and after.second == before.second
+  })
+}
+
+test "a couple keeps a sample for as long as either of them has a verdict on it" {
+  play(() => {
+    studio = three_couples()
+    client = if each(true, false) { studio.a.first } else { studio.a.second }
+    client.send(Server.review.mark(studio.a.id, classic(4), each(Verdict.all)))
+    before = studio.reports()[0]
+    expect studio.withdraw(4) == Withdrawal { taken_from: 1, kept_by: 1 }
+    expect studio.held() == [[1, 4], [], [1]] and studio.retired() == [4]
+    expect studio.reports()[0] == before
+
+    client.send(Server.review.mark(studio.a.id, classic(4), none))
+    expect studio.withdraw(4) == Withdrawal { taken_from: 1, kept_by: 0 }
+    expect studio.held() == [[1], [], [1]]
+  })
+}
+
+test "a couple keeps the sample that they're settled on" {
+  play(() => {
+    studio = three_couples()
+    settle_on(studio.b, 4)
+    expect studio.withdraw(4) == Withdrawal { taken_from: 1, kept_by: 1 }
+    expect studio.held() == [[1], [4], [1]] and studio.reports()[1].chosen?.number == 4
+  })
+}
+
+test "a sample that has been corrected or deleted since it was shown isn't withdrawn" {
+  play(() => {
+    studio = three_couples()
+    studio.correct_to_navy(4)
+    studio.cleo.send(Server.book.delete(classic(2)))
+    expect studio.withdraw(4) fails e and e.code == "changed_elsewhere"
+    expect studio.withdraw(2) fails e and e.message == "Your book has no No. 2."
+    expect studio.held() == [[1, 4], [4], [1]] and studio.retired().is_empty()
+  })
+}
+
+test "a withdrawn sample's ink is no longer sent to the couple, and stays in the list" {
+  play(() => {
+    Studio { cleo, a, .. } = three_couples()
+    copper = add_ink(cleo, "Copper")
+    seen = Seen.of(upright_in(17, copper))
+    replies_before = [a.first, a.second].map(it => it.send(Server.review.mine()))
+    cleo.send(Server.book.add(seen.value))
+    cleo.send(Server.handouts.hand_over(a.id, seen))
+    traces: List<Text> = [`"Copper"`, "#b87333"]  // The quotes leave out No. 1, Copperplate.
+    expect traces.all(it => a.first.post_call(Server.review.mine()).body.contains(it))
+
+    expect cleo.send(Server.book.withdraw(seen)).taken_from == 1
+    expect [a.first, a.second].map(it => it.send(Server.review.mine())) == replies_before
+    expect not traces.any(it => a.first.post_call(Server.review.mine()).body.contains(it))
+    expect cleo.send(Server.inks.list()).in_use.has(copper)
+    expect delete_ink(cleo, copper) fails e and e.message.contains("No. 17")
+  })
+}
+
+test "an admin withdraws their own No. 4, and not another calligrapher's" {
+  play(() => {
+    (studio, admin) = (three_couples(), handouts.stocked_calligrapher())
+    theirs = wedding_of(admin, "Gus", "Hal")
+    theirs.hand_over([4])
+    before = (studio.cleo.send(Server.book.list()), studio.reports())
+    expect admin.send(Server.book.withdraw(classic(4))) == Withdrawal { taken_from: 1, kept_by: 0 }
+    expect theirs.held().is_empty()
+    expect (studio.cleo.send(Server.book.list()), studio.reports()) == before
+  })
+}
+
+test "a client, a visitor and a demoted calligrapher can't withdraw a sample" {
+  play(() => {
+    (studio, admin, call) = (three_couples(), signed_in("admin"), Server.book.withdraw(classic(4)))
+    expect studio.a.first.send(call) fails e and e.kind is :forbidden
+    expect anonymous().send(call) fails e and e.kind is :signed_out
+    admin.send(Server.people.set_role(studio.cleo_id, :client))
+    expect studio.cleo.send(call) fails e and e.kind is :forbidden
+    admin.send(Server.people.set_role(studio.cleo_id, :calligrapher))
+    expect studio.held() == [[1, 4], [4], [1]] and studio.retired().is_empty()
+  })
+}
