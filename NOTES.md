@@ -63,7 +63,7 @@ Withdrawing a sample:
 - The book offers "Withdraw" whenever a couple holds the sample, even if it's retired, and asks first.
 - It retires the sample, and takes it back from each couple who hold it at that moment, settled or not, unless either of them has a verdict on it. No mail is sent.
 - The calligrapher is told "No. 4 is retired, and was taken back from 2 couples.", or "1 couple" or "no couples". If any keep it, that goes on "It stays with 1 couple who have marked it.", and shows until it's dismissed.
-- It's refused if the sample has been corrected or deleted since the calligrapher saw it. If the book learns of a deletion while it's asking, the question goes with the sample.
+- It's refused if the sample has been corrected or deleted since the calligrapher saw it, but not if it has been retired or withdrawn.
 - Afterwards it's an ordinary retired sample. A couple who kept it can still mark it and be settled on it, and "Bring back" hands it to nobody.
 
 The list of inks:

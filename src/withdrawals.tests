@@ -1,5 +1,6 @@
 // Withdrawing a sample from every couple at once.
 import calls { Edit, Seen }
+import test_tabs { BrowserTab, css, role }
 import server/scenarios { TestClient, anonymous, checkpoint, kill, start, wait }
 import ../share/lettering { Sample, Style, Verdict }
 import ./account { signed_in }
@@ -171,5 +172,177 @@ test "a client, a visitor and a demoted calligrapher can't withdraw a sample" {
     expect studio.cleo.send(call) fails e and e.kind is :forbidden
     admin.send(Server.people.set_role(studio.cleo_id, :calligrapher))
     expect studio.held() == [[1, 4], [4], [1]] and studio.retired().is_empty()
+  })
+}
+
+// ## Through the page
+
+fn menu_of(tab: BrowserTab, number: Int) -> List<Text> {
+  tab.click("Change No. {number}")
+  items = tab.texts(role(:menuitem))
+  tab.press("escape")
+  items
+}
+
+fn ask(tab: BrowserTab, number: Int) {
+  tab.click("Change No. {number}")
+  tab.click(role(:menuitem, "Withdraw"))
+  expect tab.has_text(css("dialog"), "Withdraw No. {number}?")
+}
+
+fn accept(tab: BrowserTab) { tab.click(css("dialog .danger")) }
+
+// The toasts, without their buttons.
+fn notices(tab: BrowserTab) -> List<Text> {
+  tab.texts(css("[data-kind]")).map(it => it.replace(" ×", ""))
+}
+
+test "the book offers to withdraw a sample that's held, and cancelling changes nothing"
+    with test_tabs {
+  play(() => {
+    studio = three_couples()
+    tab = studio.cleo.open_tab("/samples")
+    for number in [1, 4] {
+      expect menu_of(tab, number) == ["Correct", "Retire", "Withdraw"]
+    }
+
+    expect menu_of(tab, 2) == ["Correct", "Retire", "Delete"]
+    ask(tab, 4)
+    tab.click("Cancel")
+    expect notices(tab).is_empty()
+    expect studio.held() == [[1, 4], [4], [1]] and studio.retired().is_empty()
+  })
+}
+
+test "the calligrapher is told what was withdrawn, and every open page follows" with test_tabs {
+  play(() => {
+    studio = three_couples()
+    (office, cys) = (overview.open_report(studio.a), studio.b.first.open_tab("/review"))
+    tab = studio.cleo.open_tab("/samples")
+    expect office.is_visible("Handed over (2)") and cys.count(css(".sample")) == 1
+    ask(tab, 4)
+    accept(tab)
+    expect notices(tab) == ["No. 4 is retired, and was taken back from 2 couples."]
+
+    wait(3s)
+    if each(false, true) {
+      kill()
+      start([])
+      for page in [copy tab, copy office, copy cys] { page.reload() }
+    }
+
+    expect studio.held() == [[1], [], [1]] and office.is_visible("Handed over (1)")
+    expect cys.is_visible("cleo hasn't handed you any samples yet. They'll appear here.")
+    expect tab.texts(css(".sample:nth-child(4) :is(.badge, small)")) == ["Retired"]
+    expect menu_of(tab, 4) == ["Correct", "Bring back", "Delete"]
+  })
+}
+
+test "a sample that's already retired is withdrawn from those who still hold it" with test_tabs {
+  play(() => {
+    studio = three_couples()
+    studio.cleo.send(Server.book.set_retired(4, true))
+    expect studio.held() == [[1, 4], [4], [1]]
+    studio.cleo.send(Server.handouts.take_back(studio.a.id, 4))
+    tab = studio.cleo.open_tab("/samples")
+    ask(tab, 4)
+    accept(tab)
+    expect notices(tab) == ["No. 4 is retired, and was taken back from 1 couple."]
+  })
+}
+
+test "a couple who are handed the sample while the question is open lose it too" with test_tabs {
+  play(() => {
+    studio = three_couples()
+    tab = studio.cleo.open_tab("/samples")
+    ask(tab, 4)
+    studio.c.hand_over([4])
+    wait(each(0s, 3s))
+    accept(tab)
+    expect notices(tab) == ["No. 4 is retired, and was taken back from 3 couples."]
+    expect studio.held() == [[1], [], [1]]
+  })
+}
+
+test "a sample that's withdrawn while the question is open is taken from no couples"
+    with test_tabs {
+  play(() => {
+    studio = three_couples()
+    tab = studio.cleo.open_tab("/samples")
+    ask(tab, 4)
+    _ = studio.withdraw(4)
+    wait(each(0s, 3s))
+    accept(tab)
+    expect notices(tab) == ["No. 4 is retired, and was taken back from no couples."]
+  })
+}
+
+test "a sample that's corrected while the question is open isn't withdrawn" with test_tabs {
+  play(() => {
+    studio = three_couples()
+    tab = studio.cleo.open_tab("/samples")
+    ask(tab, 4)
+    studio.correct_to_navy(4)
+    wait(each(0s, 3s))
+    accept(tab)
+    expect tab.has_text(role(:alert), "changed") and notices(tab).is_empty()
+    expect studio.held() == [[1, 4], [4], [1]] and studio.retired().is_empty()
+
+    wait(3s)
+    ask(tab, 4)
+    accept(tab)
+    expect studio.held() == [[1], [], [1]]
+  })
+}
+
+test "a sample that's deleted while the question is open is refused, as is a new one in its place"
+    with test_tabs {
+  play(() => {
+    (studio, is_replaced) = (three_couples(), each(false, true))
+    tab = studio.cleo.open_tab("/samples")
+    ask(tab, 4)
+    _ = studio.withdraw(4)
+    studio.cleo.send(Server.book.delete(classic(4)))
+    wait(each(0s, 3s))
+    if is_replaced { studio.cleo.send(Server.book.add(upright_in(4, :gold))) }
+    wait(each(0s, 3s))
+    accept(tab)
+    expect tab.has_text(
+      role(:alert),
+      if is_replaced { "changed" } else { "Your book has no No. 4." },
+    )
+    expect notices(tab).is_empty() and studio.retired().is_empty()
+  })
+}
+
+test "the calligrapher is told of a couple who keep the sample, in a notice that stays"
+    with test_tabs {
+  play(() => {
+    studio = three_couples()
+    tab = studio.cleo.open_tab("/samples")
+    ask(tab, 4)
+    say(studio.b.second, studio.b.id, no: [4])
+    accept(tab)
+    wait(1m)
+    expect notices(tab) == [
+      "No. 4 is retired, and was taken back from 1 couple. It stays with 1 couple who have marked it.",
+    ]
+    expect tab.texts(css(".sample:nth-child(4) :is(.badge, small)"))
+      == ["Retired", "Handed to 1 couple"]
+    expect menu_of(tab, 4) == ["Correct", "Bring back", "Withdraw"]
+  })
+}
+
+test "the true number is told though the reply is lost, and the calligrapher has moved on"
+    with test_tabs {
+  play(() => {
+    tab = three_couples().cleo.open_tab("/samples")
+    ask(tab, 4)
+    tab.set_network(each(:lost_reply(1), :late_reply(2s)))
+    accept(tab)
+    tab.click("Couples")
+    expect scenarios.becomes_true(20s, () => {
+      notices(tab) == ["No. 4 is retired, and was taken back from 2 couples."]
+    })
   })
 }

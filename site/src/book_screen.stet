@@ -3,8 +3,9 @@ import calls
 import icons { Icon }
 import widgets/dialog
 import widgets/menus
+import widgets/toasts
 import ../../share/lettering { Palette, Sample, Style }
-import ../../src/book { BookEntry }
+import ../../src/book { BookEntry, Withdrawal }
 import ../../src/inks
 import ./layout { Shell }
 import ./sample_card { SampleCard }
@@ -63,6 +64,20 @@ view BookCard(entry: BookEntry, palette: Palette) {
     }
   }
 
+  action withdraw() {
+    skip if running
+
+    if await dialog.confirm(
+      "Withdraw No. {@number}?",
+      detail: "It will be retired, and taken back from every couple who haven't marked it.",
+      accept: "Withdraw",
+      is_destructive: true,
+    ) {
+      done = await Server.book.withdraw(@decision.seen)
+      announce(@number, done)
+    }
+  }
+
   <SampleCard sample={entry.sample} swatches={[entry.swatch]} class.retired={entry.is_retired}>
     <footer class="row">
       if entry.is_retired { <span class="badge">"Retired"</span> }
@@ -77,6 +92,8 @@ view BookCard(entry: BookEntry, palette: Palette) {
         </menus.MenuItem>
         if entry.holder_count == 0 {
           <menus.MenuItem on.click={delete()}>"Delete"</menus.MenuItem>
+        } else {
+          <menus.MenuItem on.click={withdraw()}>"Withdraw"</menus.MenuItem>
         }
       </menus.Menu>
     </footer>
@@ -84,4 +101,19 @@ view BookCard(entry: BookEntry, palette: Palette) {
       <CorrectSampleDialog entry={entry} palette={palette} on.close={@is_correcting = false}/>
     }
   </SampleCard>
+}
+
+fn announce(number: Int, done: Withdrawal) {
+  news = "No. {number} is retired, and was taken back from {couples(done.taken_from)}."
+  if done.kept_by == 0 {
+    toasts.show(news, kind: :success)
+  } else {
+    // They'll need to talk to those couples, so this stays until it's dismissed.
+    warning = "{news} It stays with {couples(done.kept_by)} who have marked it."
+    toasts.show(warning, kind: :warning, duration: 0s)
+  }
+}
+
+fn couples(count: Int) -> Text {
+  if count == 0 { "no couples" } else { count.with_noun("couple", "couples") }
 }
