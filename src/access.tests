@@ -197,6 +197,25 @@ test "a client can't tell what their partner said of a sample that they haven't 
   )  // If Ben changes to a yes, he's meant to be told.
 }
 
+test "a withdrawal doesn't tell one couple whether another had marked the sample" {
+  set_time_limit(10m)
+  two_worlds.run(play, worlds => {
+    cleo = stocked_calligrapher()
+    (ours, theirs) = (wedding_of(cleo, "Ann", "Ben"), wedding_of(cleo, "Cy", "Di"))
+    ours.hand_over([4])
+    theirs.hand_over([1, 4])
+    _ = worlds.secretly(
+      owner: ours.first,
+      outsiders: [theirs.first],
+      () => ours.first.post_call(Server.review.mark(ours.id, classic(4), :yes)),
+    )
+
+    _ = cleo.send(Server.book.withdraw(classic(4)))
+    say(theirs.first, theirs.id, yes: [1])
+    expect say(theirs.first, theirs.id, yes: [4]) fails _
+  })
+}
+
 test "nobody else can tell that an ink was added, recorded in or set aside" {
   set_time_limit(10m)
   two_worlds.run(play, worlds => {

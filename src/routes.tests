@@ -33,6 +33,7 @@ type Action =
   | settle(Pair, Number)
   | reopen(Pair, Number)
   | set_retired(Number, Bool)
+  | withdraw(Number)
   | correct(Number, Bottle)
   | delete(Number)
   | add(Number)
@@ -101,6 +102,13 @@ fn Model.is_unseen(self, pair: Pair, number: Number) -> Bool {
   @book.has(number) and not @retired.has(number) and not @held.has((pair, number))
 }
 
+fn Model.holders(self, number: Number, has_marked: Bool) -> List<Pair> {
+  Pair.all.filter(pair => {
+    @held.has((pair, number))
+      and Half.all.any(half => @said(pair, half, number) is not none) == has_marked
+  })
+}
+
 // A mix is one ink at a time, so adding one that's in the list renames it.
 fn Model.as_meant(self, action: Action) -> Action {
   if action is :add_ink(mix, name) and @bottles().has(:own(mix)) {
@@ -117,7 +125,7 @@ fn Model.allows(self, action: Action) -> Bool {
     :mark(pair, _, number, _) => not @chosen.has(pair) and @held.has((pair, number))
     :settle(pair, number) => not @chosen.has(pair) and @both_like(pair, number)
     :reopen(pair, number) => @chosen.get(pair) == number
-    :set_retired(number, _) => @book.has(number)
+    :set_retired(number, _) | :withdraw(number) => @book.has(number)
     :correct(number, bottle) => @book.has(number) and @bottles().has(bottle)
     :delete(number) => @book.has(number) and not Pair.all.any(pair => @held.has((pair, number)))
     :add(number) => not @book.has(number)
@@ -142,6 +150,10 @@ fn Model.apply(edit self, action: Action) {
     :reopen(pair, _) => _ = @chosen.swap_remove(pair)
     :set_retired(number, true) => _ = @retired.add(number)
     :set_retired(number, false) => _ = @retired.swap_remove(number)
+    :withdraw(number) => {
+      _ = @retired.add(number)
+      for pair in @holders(number, has_marked: false) { _ = @held.swap_remove((pair, number)) }
+    }
     :correct(number, bottle) => @book[number] = sample_of(number, @ink(bottle))
     :delete(number) => {
       _ = @book.swap_remove(number)
@@ -181,6 +193,11 @@ fn send(weddings: [Wedding], edit model: Model, action: Action) {
       cleo.send(Server.settling.settle(weddings[Int(pair)].id, Seen.of(model.shown(number))))
     :reopen(pair, number) => cleo.send(Server.settling.reopen(weddings[Int(pair)].id, number))
     :set_retired(number, is_retired) => cleo.send(Server.book.set_retired(number, is_retired))
+    :withdraw(number) => {
+      done = cleo.send(Server.book.withdraw(Seen.of(model.shown(number))))
+      expect done.taken_from == model.holders(number, has_marked: false).size
+      expect done.kept_by == model.holders(number, has_marked: true).size
+    }
     :correct(number, bottle) => _ = cleo.send(
       Server.book.correct(
         number,

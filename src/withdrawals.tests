@@ -1,5 +1,6 @@
 // Withdrawing a sample from every couple at once.
 import calls { Edit, Seen }
+import tasks
 import test_tabs { BrowserTab, css, role }
 import server/scenarios { TestClient, anonymous, checkpoint, kill, start, wait }
 import ../share/lettering { Sample, Style, Verdict }
@@ -10,7 +11,7 @@ import ./inks { add_ink, delete_ink, upright_in }
 import ./main { play }
 import ./overview { Report }
 import ./people { invited }
-import ./review { say }
+import ./review { say, verdicts_of }
 import ./settling
 
 with scenarios
@@ -172,6 +173,55 @@ test "a client, a visitor and a demoted calligrapher can't withdraw a sample" {
     expect studio.cleo.send(call) fails e and e.kind is :forbidden
     admin.send(Server.people.set_role(studio.cleo_id, :calligrapher))
     expect studio.held() == [[1, 4], [4], [1]] and studio.retired().is_empty()
+  })
+}
+
+// ## Races and failures
+
+test "when a verdict races with a withdrawal, the couple keeps both it and the sample, or neither" {
+  play(() => {
+    studio = three_couples()
+    mark = Server.review.mark(studio.b.id, classic(4), :yes)
+    simulate(only: [], () => {
+      (reply, done) = tasks.all(() => studio.b.first.post_call(mark), () => studio.withdraw(4))
+      if reply.status() == 200 {
+        expect done == Withdrawal { taken_from: 1, kept_by: 1 }
+        expect verdicts_of(studio.b.first) == [:yes]
+      } else {
+        expect reply.status() == 404 and done == Withdrawal { taken_from: 2, kept_by: 0 }
+        expect studio.b.held().is_empty()
+      }
+    })
+  })
+}
+
+test "when two withdrawals race with a hand-over, nobody holds the sample, and each counts once" {
+  play(() => {
+    studio = three_couples()
+    hand_over = Server.handouts.hand_over(studio.c.id, classic(4))
+    simulate(only: [], () => {
+      (reply, both) = tasks.all(
+        () => studio.cleo.post_call(hand_over),
+        () => tasks.map_index(2, _ => studio.withdraw(4).taken_from).sorted(),
+      )
+      expect (reply.status() == 200 and both == [0, 3])
+        or (reply.status() == 400 and both == [0, 2])
+    })
+
+    expect studio.held() == [[1], [], [1]]
+  })
+}
+
+test "whatever fails, a withdrawal is saved whole or not at all" {
+  set_time_limit(5m)
+  play(() => {
+    studio = three_couples()
+    same_call = studio.cleo.with_header("idempotency-key", "withdraw-4")
+    wait(1m)  // The invitations are all sent by now.
+    simulate(() => { _ = same_call.post_call(Server.book.withdraw(classic(4))) })
+    expect (studio.retired() == [4] and studio.held() == [[1], [], [1]])
+      or (studio.retired().is_empty() and studio.held() == [[1, 4], [4], [1]])
+    expect same_call.send(Server.book.withdraw(classic(4))).taken_from == 2
   })
 }
 
