@@ -2,7 +2,7 @@
 // Runs the largest review that there can be through the built server: a full list of inks and a
 // full book, all of it handed to one couple, and all of it marked by both.
 import assert from "node:assert/strict";
-import { addCouple, signIn } from "./helpers/server.mjs";
+import { addCouple, signIn, timed } from "./helpers/server.mjs";
 
 const cleo = await signIn("cleo");
 const inks = ["black", "walnut", "navy", "burgundy", "sage", "gold"];
@@ -28,15 +28,6 @@ await cleo("handouts/hand_over_several", { id, numbers: samples.map((it) => it.n
 
 async function mark(client, likes) {
   for (const seen of samples) await client("review/mark", { id, seen, verdict: likes(seen) ? "yes" : "no" });
-}
-
-async function timed(client, path, body) {
-  const start = performance.now();
-  const reply = await client(path, body);
-  const ms = Math.round(performance.now() - start);
-  console.log(`${path} took ${ms} ms.`);
-  assert.ok(ms < 1000);
-  return reply;
 }
 
 // Each style that might be lettered is compared with 1,998 rejections, which is the most work.

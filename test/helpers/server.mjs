@@ -48,4 +48,13 @@ export async function addCouple(calligrapher, first, second) {
   return { id, first: await signIn(first), second: await signIn(second) };
 }
 
+export async function timed(client, path, body) {
+  const start = performance.now();
+  const reply = await client(path, body);
+  const ms = Math.round(performance.now() - start);
+  console.log(`${path} took ${ms} ms.`);
+  assert.ok(ms < 1000);
+  return reply;
+}
+
 await until("the server", () => fetch(`${URL}/healthz`).catch(() => false));
