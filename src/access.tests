@@ -112,6 +112,14 @@ fn change_an_ink(outsider: TestClient) {
   _ = outsider.post_call(Server.inks.delete(seen))
 }
 
+// Nor these, whose arguments have to agree with a saved sample.
+fn withdraw_and_delete_a_sample(outsider: TestClient) {
+  seen = Seen.of(upright_in(1, :gold))
+  _ = outsider.post_call(Server.book.add(seen.value))
+  _ = outsider.post_call(Server.book.withdraw(seen))
+  _ = outsider.post_call(Server.book.delete(seen))
+}
+
 test "another couple, another calligrapher and a visitor can't tell that a verdict was given" {
   set_time_limit(10m)
   two_worlds.run(play, worlds => {
@@ -131,6 +139,7 @@ test "another couple, another calligrapher and a visitor can't tell that a verdi
     for outsider in [theirs.first, dev, anonymous()] {
       expect outsider.send(Server.invitations.send_again(ours.id, "ann@example.com")) fails _
       change_an_ink(outsider)
+      withdraw_and_delete_a_sample(outsider)
     }
   })
 }
@@ -279,6 +288,8 @@ test "only an admin can tell what the address of someone whom they invited is" {
     )
 
     expect bo.send(Server.invitations.send_again("", "ann@example.com")) fails _
+    expect bo.send(Server.couples.remove("", Seen.of(details_of("Ann", "Ben")))) fails _
     change_an_ink(bo)
+    withdraw_and_delete_a_sample(bo)
   })
 }
