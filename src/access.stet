@@ -160,6 +160,15 @@ pub fn reviews_of(db: State, user: User) -> List<Viewer> {
 
 // The ids of the calligrapher's own couples who hold one of their samples.
 pub fn holders(db: State, calligrapher_id: Str, number: SampleNumber) -> List<Text> {
+  claim every id: Text {
+    result.has(id)
+      == (is_calligrapher(db, id, calligrapher_id) and db.handouts.row((id, number)) is not none)
+  }
+
+  claim every i, id in result {
+    every j in 0..i { result[j] != id }
+  }
+
   ids = db.couples.all_with_key(it => it.calligrapher, calligrapher_id).keys()
   ids.filter(id => db.handouts.has((id, number)))
 }

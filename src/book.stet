@@ -4,7 +4,7 @@ import server/backend { Staff, Tx }
 import ../share/lettering { Sample, SampleNumber, Swatch }
 import ./access
 import ./classics
-import ./facts { listed_swatches }
+import ./facts { is_calligrapher, is_marked, listed_swatches }
 import ./state { SavedSample, State }
 
 pub data BookEntry { sample: Sample, swatch: Swatch, is_retired: Bool, holder_count: Int }
@@ -92,16 +92,53 @@ pub data Withdrawal { taken_from: Int, kept_by: Int }
 // Retires a sample and takes it back. A couple who have marked it keep it, since their verdicts,
 // their findings and perhaps their choice rest on it.
 export mutation withdraw(_: Staff, edit db: State, edit tx: Tx, seen: Seen<Sample>) -> Withdrawal {
+  spec own = ((old tx).user_id, seen.value.number)
+  claim succeeds
+    == ((old db).samples.row(own) is some(was)
+      and was.name == seen.value.name
+      and was.style == seen.value.style)
+  claim if fails { identical(db, old db) }
+  claim if succeeds {
+    db.samples.row(own)
+        == SavedSample { name: seen.value.name, style: seen.value.style, is_retired: true }
+      and db.samples.differs_only_at((old db).samples, own)
+      and is_withdrawn(old db, db, tx.user_id, seen.value.number)
+      and result.taken_from == (old db).handouts.size() - db.handouts.size()
+  }
+
+  // Nobody loses a verdict, a choice or an ink, or a sample that they've answered.
+  claim identical(db, State { ..old db, samples: db.samples, handouts: db.handouts })
+  claim every key: (Text, SampleNumber) {
+    if is_marked(old db, key.0, key.1) { db.handouts.row(key) == (old db).handouts.row(key) }
+  }
+
   number = seen.value.number
   saved = access.sample(db, tx.user_id, number)
   seen.check_unchanged(saved.numbered(number))
   db.samples.put((tx.user_id, number), SavedSample { ..saved, is_retired: true })
 
   holders = access.holders(db, tx.user_id, number)
-  unmarked = holders.filter(id => db.verdicts.count_under((id, number)) == 0)
-  for id in unmarked { db.handouts.remove((id, number)) }
+  unmarked = holders.filter(id => not has_verdict(db, id, number))
+  for done, id in unmarked {
+    invariant db.handouts.size() == (old db).handouts.size() - done
+    invariant every key: (Text, SampleNumber) {
+      if key.1 == number and unmarked[..done].has(key.0) {
+        db.handouts.row(key) is none
+      } else {
+        db.handouts.row(key) == (old db).handouts.row(key)
+      }
+    }
+
+    db.handouts.remove((id, number))
+  }
 
   Withdrawal { taken_from: unmarked.size, kept_by: holders.size - unmarked.size }
+}
+
+fn has_verdict(db: State, couple_id: Str, number: SampleNumber) -> Bool {
+  claim result == is_marked(db, couple_id, number)
+
+  db.verdicts.count_under((couple_id, number)) > 0
 }
 
 export mutation delete(_: Staff, edit db: State, edit tx: Tx, seen: Seen<Sample>) {
@@ -112,4 +149,18 @@ export mutation delete(_: Staff, edit db: State, edit tx: Tx, seen: Seen<Sample>
   }
 
   db.samples.remove((tx.user_id, number))
+}
+
+// Whether the calligrapher's couples who hadn't marked this sample are now without it, and that's
+// all that has changed hands.
+spec fn is_withdrawn(before: State, after: State, user_id: Str, number: SampleNumber) -> Bool {
+  every key: (Text, SampleNumber) {
+    if key.1 == number
+        and is_calligrapher(before, key.0, user_id)
+        and not is_marked(before, key.0, number) {
+      after.handouts.row(key) is none
+    } else {
+      after.handouts.row(key) == before.handouts.row(key)
+    }
+  }
 }

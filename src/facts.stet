@@ -25,6 +25,10 @@ pub spec fn said(db: State, couple_id: Str, client_id: Str, number: SampleNumber
   if stored == Private(couple_id, Verdict.no) { :no } else { none }
 }
 
+pub spec fn is_marked(db: State, couple_id: Str, number: SampleNumber) -> Bool {
+  any client_id: Text { db.verdicts.row((couple_id, number, client_id)) is not none }
+}
+
 pub spec fn both_said_yes(db: State, couple_id: Str, number: SampleNumber) -> Bool {
   db.couples.row(couple_id) is some(couple)
     and said(db, couple_id, couple.first.id, number) == :yes
