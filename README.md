@@ -1,6 +1,6 @@
 # Lettering You Both Like
 
-A sample review for a wedding calligrapher and their couples. The calligrapher records each numbered sample's slant, weight, flourishes and ink, and hands some to a couple. They can add inks of their own to the six that everyone has. The two clients mark them yes or no, separately. The app works out what each of them dislikes, lists the unseen samples that avoid it all, and picks the next one to show, until they settle on one that they both like. NOTES.md has the rules.
+A sample review for a wedding calligrapher and their couples. The calligrapher records each numbered sample's slant, weight, flourishes and ink, and hands some to a couple. They can add inks of their own to the six that everyone has. The two clients mark them yes or no, separately. The app works out what each of them dislikes, lists the unseen samples that avoid it all, and picks the next one to show, until they settle on one that they both like. A sample that can no longer be lettered can be withdrawn at once from every couple who haven't marked it. NOTES.md has the rules.
 
 ## Trying it
 It's written in Stet, and needs Node 22.15 or later.
@@ -38,6 +38,12 @@ An admin makes other people calligraphers on the People screen, and can demote o
 - None of the six is renamed, recoloured or deleted, and a renamed ink never takes another's name.
 - Adding, changing, deleting or setting aside an ink changes nothing but the caller's own list.
 
+**A withdrawal** (src/book.stet):
+- It's accepted just when the sample is in the caller's own book, as they saw it. Otherwise nothing changes.
+- It retires the sample, and takes it back from just those of the caller's couples who hold it and haven't marked it, settled or not.
+- It changes no other sample, nothing that another calligrapher's couples hold, and no verdict, choice or ink.
+- The number that it reports is the number of couples that it was taken back from.
+
 **Every change to the saved data** (src/rules.stet), which is also checked as it's made:
 - Only a client gives, changes or takes back their own verdict, unless the whole couple is removed, and only on a sample that their couple holds.
 - Only a calligrapher changes their own book, inks and couples, and hands those couples samples. One who has been demoted can't.
@@ -59,10 +65,11 @@ That covers those five replies. A new export could give a verdict or an ink away
 
 ## What's only tested
 `stet test --thorough --scripts` covers these.
-- That the other replies give away nothing of a verdict, including the replies to writes. Counts of verdicts aren't sealed as their contents are, so this rests on tests that play a scene with and without the secret. The outsiders in those are a partner, another couple, another calligrapher, an admin and a visitor. Another test finds that a verdict sends nothing to a partner's or another couple's open page, unless it makes a match. Neither proofs nor tests look at how long a reply takes.
+- That the other replies give away nothing of a verdict, including the replies to writes. Counts of verdicts aren't sealed as their contents are, so this rests on tests that play a scene with and without the secret. The outsiders in those are a partner, another couple, another calligrapher, an admin and a visitor. Another test finds that a verdict sends nothing to a partner's or another couple's open page, unless it makes a match. NOTES.md says what a client can still work out, as from a withdrawn sample that stays. Neither proofs nor tests look at how long a reply takes.
 - That the other replies give away nothing of an ink, by the same kind of test, and that an ink's random id doesn't show how many came before it or go to a later ink.
 - That renaming, recolouring and deleting an ink are accepted when they should be, that a change is saved as typed, and which number a refusal gives. That adding, changing or deleting an ink leaves the others in use or set aside as they were.
 - That changes to the book or to a couple's details, and taking a sample back, are accepted and saved as asked. src/routes.tests compares the server with a plain model, for all but the couples' details.
+- How many couples are said to keep a withdrawn sample. That a withdrawal sends no mail, is saved whole or not at all in a crash, and takes under a second for 2,000 couples (src/withdrawals.tests, test/many_couples.mjs).
 - How a tie between styles to letter is broken, the inks that are sent with the list of couples, and those that the calligrapher's view of the findings lists.
 - The order of the book and of a couple's samples, that no couple or unseen sample is listed twice, the dates, addresses and most of the names in a reply, how many couples hold a sample, and the number that's offered for a new one.
 - That what's saved lasts through races, lost replies and restarts, and with a full book of 999 samples in 206 inks, when each screen's reply takes under a second.
