@@ -14,7 +14,7 @@ It's written in Stet, and needs Node 22.15 or later.
 An admin makes other people calligraphers on the People screen, and can demote or disable any other admin.
 
 ## What's proved
-`stet prove` shows these for every input.
+`stet prove` shows these for every input. They're about the server, and the page is only tested. A *report* is what a calligrapher is sent about one couple, and a *review* is what a client is sent.
 
 **The findings** (src/taste.stet, src/shortlist.stet):
 - A feature is cleared just when it's in a sample that the person liked, and blamed just when it's the sole uncleared one in a sample that they rejected. "In doubt" and "repeats" mean just what NOTES.md says.
@@ -22,13 +22,14 @@ An admin makes other people calligraphers on the People screen, and can demote o
 - Nobody is said to dislike a feature of a sample that they liked. Someone who rejects just the samples with a feature that they dislike is never said to dislike anything else.
 - Of the unseen samples, those that avoid both people's dislikes are offered, in the order that NOTES.md gives, and the rest are ruled out.
 - There's a next sample just when one of those offered repeats no rejection, and it's the best of them. It's never retired, already held, or lettered just like one that either rejected.
-- Failing that, a style to letter is offered just when there's one in an ink that's in use that the couple doesn't hold, that avoids their dislikes and that repeats no rejection. No such style is better. The report says that bringing an ink back would give one just when that's so.
+- Failing that, the best style to letter is offered, if there is one. It's in an ink that's in use, avoids their dislikes, repeats no rejection and isn't one that they hold. It may be the style of a retired or withdrawn sample.
+- The report says that bringing an ink back would give a style to letter just when that's so.
 
 **What the server sends** (src/overview.stet, src/review.stet, src/book.stet, src/inks.stet):
 - A calligrapher gets all of their own samples, inks and couples, and no others. A client gets just the reviews that they're in.
 - A report or a review has just the samples that the couple holds, with the verdicts as they were saved. "Both like" is said just when both have said yes.
 - A review has the name and colour of just the inks that the couple holds a sample in.
-- However the list of inks differs, a report and a review have the same verdicts and findings, and the same samples are offered in the same order (src/secrecy.stet).
+- No change to the list of inks alters a verdict, a finding, or which samples are offered and in what order (src/secrecy.stet).
 - Each person's findings come from all of their own verdicts and nobody else's. The suggestions come from those findings, and from just the samples in the book that are neither retired nor held.
 
 **What it accepts** (src/review.stet, src/handouts.stet, src/settling.stet, src/inks.stet):
@@ -42,26 +43,28 @@ An admin makes other people calligraphers on the People screen, and can demote o
 - It's accepted just when the sample is in the caller's own book, as they saw it. Otherwise nothing changes.
 - It retires the sample, and takes it back from just those of the caller's couples who hold it and haven't marked it, settled or not.
 - It changes no other sample, nothing that another calligrapher's couples hold, and no verdict, choice or ink.
-- The number that it reports is the number of couples that it was taken back from.
+- It reports the true number of couples that it was taken back from. The number who keep it is only tested.
 
 **Every change to the saved data** (src/rules.stet), which is also checked as it's made:
-- Only a client gives, changes or takes back their own verdict, unless the whole couple is removed, and only on a sample that their couple holds.
-- Only a calligrapher changes their own book, inks and couples, and hands those couples samples. One who has been demoted can't.
+- Nobody else gives, changes or takes back a client's verdict, and a client only marks samples that their couple holds. Removing a whole couple erases theirs.
+- Nobody else changes a calligrapher's book, inks or couples, or hands those couples samples. Nor can a calligrapher who has been demoted.
 - Every sample has an ink from its own calligrapher's list, so an ink that a sample has isn't deleted.
 - A retired sample isn't handed over, and nothing is handed over while a couple is settled.
 - A held sample isn't deleted, a marked one isn't taken back, and a client who has marked one isn't replaced.
-- For as long as a couple is settled, both have a yes on their choice, and no verdict changes.
+- For as long as a couple is settled, both have a yes on their choice, and no verdict changes. That sample's name and features can still be corrected.
 
 **Secrecy** (src/access.stet, src/secrecy.stet):
-- The reply with a client's reviews depends on no verdict but their own, apart from which samples they both like. So a partner's no looks the same as a sample that they haven't marked.
-- A calligrapher's report, its refusal and their list of couples depend on no verdict of another calligrapher's couple. That goes for an admin too.
-- A client's reviews depend on nothing in any list of inks but the names, colours and order of those that the couple holds. So they don't show what's set aside.
-- A calligrapher's inks and book depend on no verdict. Those two, their reports and their list of couples depend on nobody else's list of inks, even for an admin.
-- The two functions that read verdicts answer only a couple and their calligrapher. They tell a client nothing of their partner's verdict on a sample, unless the client has said yes to it.
+- A client's reviews show no verdict but their own, apart from which samples they both like. On the samples that the couple holds, a partner's no looks the same as no answer.
+- A calligrapher's reports and list of couples show nothing of the verdicts of another calligrapher's couples, and nor does a refused report. That goes for an admin too.
+- A client's reviews show nothing of any list of inks but the names, colours and order of those that the couple holds. So they don't show what's set aside.
+- A calligrapher's book, inks, reports and list of couples show nothing of anyone else's inks, even to an admin. The book and the inks show nothing of any verdict.
+- The two functions that read whether a verdict is yes or no answer only a couple and their calligrapher. They tell a client nothing of their partner's verdict on a sample, unless the client has said yes to it.
 
-That covers those five replies. A new export could give a verdict or an ink away and still pass every proof, by asking in someone else's name or by comparing a saved verdict with a guess.
+These proofs don't cover what someone can learn from which samples a couple still holds, or by changing their own answers. A withdrawn sample stays if either client has marked it, and pressing Yes shows whether a partner said yes. So a client can find their partner's yeses, and their no on a sample that's known to be withdrawn.
 
-**Where the proofs stop.** They take on trust Stet's store, and that sign-in says who is calling and in what role. They end at what an export returns, and say nothing of a call that panics or runs out of memory. Rows that another release saved are only checked against `State.invariants`, when this one starts.
+They cover five replies: a client's reviews, and a calligrapher's book, inks, reports and list of couples. The others are only tested, so a new one could give a verdict or an ink away and still pass every proof.
+
+**Where the proofs stop.** They take on trust Stet's store, and that sign-in says who is calling and in what role. They end at the server's reply, and say nothing of a call that panics or runs out of memory. Rows that another release saved are only checked against `State.invariants`, when this one starts.
 
 ## What's only tested
 `stet test --thorough --scripts` covers these.
