@@ -32,3 +32,35 @@ NOTES.md allows each of these. I saw each one, and each could hurt someone.
 - On the built server: odd addresses and ink names, repeated numbers in a hand-over, a client calling a calligrapher's routes and the reverse, and a withdrawal from 1,000 couples racing with 60 verdicts. The counts added up.
 - In scenes: double clicks, two tabs changing one sample or couple, a sample replaced under an open form, going back with a dialog open, odd numbers, dates and page addresses, the last row of a table's second page, joining or resetting while invited, a restart, random steps from four screens, and a phone's width.
 - In Chromium, with 999 samples in 206 inks and 500 handed over: the book, the couple's screen and the client's each opened in under 2 s, and a verdict showed in 0.2 s.
+
+## 2027-01-09, at 1bf8c85
+A second look at the same code, so the two bugs above still stand. I found two more, both in "Hand over several", and the second is minor. I found no wrong finding, lost data or panic, and no way into another couple's review.
+
+### Bugs, worst first
+**1. Typing a sample's whole name and pressing Enter can hand over a different sample.**
+- Input: start with the classics, add No. 17 with the name Italic, and add a couple. In "Hand over several", type `Italic`, press Enter, and then "Hand them over".
+- Right: they hold No. 17, the only sample with that name. The dialog says to pick each "by its number or its name".
+- Seen: they hold No. 14 Gilded italic and not No. 17, and the notice is "They can now mark those samples." In the same way, `Brush` picked Velvet brush over a sample named Brush.
+- The field shows what was picked, but gives no warning. If that's missed and a client marks No. 14, it can't be taken back.
+
+**2. A number in full-width digits can hand over a sample with another number.**
+- Input: a couple holds No. 1 of the classics. In "Hand over several", type `１` (U+FF11, as a Japanese keyboard can give), press Enter, and then "Hand them over".
+- Right: nothing is picked, as for `1`. NOTES.md says that a number finds only the sample with that number, and the field does read these digits, since `４` picks No. 4 while that's on offer.
+- Seen: No. 10 is handed over. Once they hold No. 3, `３` picks No. 13.
+
+### For the owner to decide
+I saw each of these. NOTES.md allows the first four, and doesn't mention the last.
+1. **A couple who are added twice can both say yes and get no match.** Add Ann and Ben twice, which gives no warning, and hand over No. 1 in each. Their pages show two reviews under the same heading. Ann says yes in the first and Ben in the second, and both rows read "Still looking". Removing either erases one person's answers.
+2. **A calligrapher can answer under a client's name.** Eve says yes to No. 1. Before Fay has marked anything, the calligrapher changes Fay's address to a second one of their own, and says yes from it. Eve sees "Lettering for you & fay" and "You both like this". Fay sees only "You aren't in a review yet."
+3. **An invitation that's left over locks its address out.** Add Ann to a couple, remove the couple, and wait nine days. "Create an account" takes her code and then tells her to ask to be invited again, without saying whom to ask. "Forgot your password?" sends nothing. The same would go for a stranger whose address was typed by mistake.
+4. **"Hand over several" can name one sample and hand over another.** Pick No. 2, and then delete it elsewhere and record Royal script as No. 2. The field still says "No. 2 Foundational", and the couple gets Royal script.
+5. **A calligrapher isn't told when an invitation can't be delivered.** With a relay that refuses the address (550), the screen says that the invitation "went to" it, and "Invite again" says "A new link is on its way." Only the server's log says that both were given up.
+
+### What else I tried
+All of this was on the built server, and the page was in Chromium.
+- 60 random reviews of a book of 56, some in the calligrapher's own inks. The dislikes, the number of unexplained rejections, "Still to show" and "Show next" on the screen all matched a model written apart from the code.
+- A couple sharing a browser: signing out with a second tab open, going back afterwards, and signing out with a verdict still unsent.
+- Accounts: a demotion or a disabling under an open page, a session ending under a dialog, two admins demoting each other at once 100 times, and an admin inviting an address that's taken or already invited.
+- A save held up for 12 s while moving to another couple, a held Enter key, a reload with a form open, a half-deleted date, swapped addresses, emoji and control characters in names, sorting both tables, and time zones 25 hours apart.
+- Mail through a relay: four forms of SITE_URL, and a relay that was down across a restart. A data file that was cut short or had a byte changed, and DATA_THERE with no data, each stopped the server with a clear message.
+- `stet release` passed. I couldn't try `--verify`, `stet deploy docker` or a backup, since this copy of Stet lacks the tools for them.
