@@ -1,0 +1,96 @@
+// The fields that find a sample, an ink or a couple by what's typed.
+import test_tabs { BrowserTab, css, role }
+import server/scenarios
+import ../share/lettering { Sample }
+import ./book
+import ./handouts { classic, stocked_calligrapher, Wedding, wedding_of }
+import ./main { play }
+import ./overview { open_report }
+
+with scenarios, test_tabs
+
+// ## Samples
+
+// Ann and Ben, whose calligrapher has the classics and then samples with these names, from No. 17.
+fn wedding_with(names: [Text]) -> Wedding {
+  cleo = stocked_calligrapher()
+  for i, name in names {
+    cleo.send(Server.book.add(Sample { ..classic(1).value, number: 17 + i, name }))
+  }
+
+  wedding_of(cleo, "Ann", "Ben")
+}
+
+fn open_picker(wedding: Wedding) -> BrowserTab {
+  tab = open_report(wedding)
+  tab.click("Hand over several")
+  tab
+}
+
+fn listed_for(tab: BrowserTab, typed: Str) -> List<Text> {
+  tab.type("Samples to hand over", typed)
+  tab.texts(role(:option))
+}
+
+// Types each of these and presses Enter, and then sends the form.
+fn hand_over_typed(wedding: Wedding, entries: [Text]) -> BrowserTab {
+  tab = open_picker(wedding)
+  for typed in entries {
+    tab.type("Samples to hand over", typed)
+    tab.press("enter")
+  }
+
+  tab.press_in("Hand them over", "enter")
+  tab
+}
+
+const italics: List<Text> = ["Italic", "Brush", "Italic"]
+
+test "a sample's whole name picks it, whatever the capitals and outer spaces" {
+  (typed, number) =
+    each(("Italic", 17), (" iTALIC ", 17), ("Brush", 18), ("Chancery ", 6), ("garden", 5))
+  play(() => {
+    wedding = wedding_with(italics)
+    _ = hand_over_typed(wedding, [typed])
+    expect wedding.held() == [number]
+  })
+}
+
+test "the lowest sample with a whole name is listed first, and the rest follow by number" {
+  play(() => {
+    expect listed_for(open_picker(wedding_with(italics)), each("Italic", " iTALIC "))
+      == ["No. 17 Italic", "No. 14 Gilded italic", "No. 16 Midnight italic", "No. 19 Italic"]
+  })
+}
+
+test "once a sample is held or picked, its name picks the next that has it" {
+  play(() => {
+    wedding = wedding_with(italics)
+    if each(true, false) {
+      wedding.calligrapher.send(Server.handouts.hand_over_several(wedding.id, [17]))
+      _ = hand_over_typed(wedding, ["Italic"])
+    } else {
+      _ = hand_over_typed(wedding, ["Italic", "Italic"])
+    }
+
+    expect wedding.held() == [17, 19]
+  })
+}
+
+test "a number in full-width digits finds only its own sample" {
+  set_time_limit(2m)
+  play(() => {
+    wedding = wedding_with([])
+    wedding.hand_over([1])
+    tab = open_picker(wedding)
+    expect listed_for(tab, "４") == ["No. 4 Spencerian"]
+    expect listed_for(tab, "１４") == ["No. 14 Gilded italic"]
+    for typed in ["1", "１", "No. １"] {
+      expect listed_for(tab, typed).is_empty()
+      tab.press("enter")
+      tab.press_in("Hand them over", "enter")
+      expect tab.has_text(css("dialog"), "“{typed}” hasn't been picked. No sample that's left")
+      expect wedding.held() == [1]
+    }
+  })
+}
