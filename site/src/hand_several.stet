@@ -1,6 +1,7 @@
 // Records a pile of samples that the calligrapher has picked out by hand.
 import calls
 import text_search
+import unicode
 import widgets/combobox { MultiSelect, Option }
 import widgets/dialog
 import widgets/toasts
@@ -14,10 +15,7 @@ pub view HandSeveralDialog(report: Report, on.close) {
   var search = ""
   var chosen = List<Option>()
   live unseen = report.shortlist.fitting.map(it => it.sample) + report.shortlist.ruled_out
-  live options = @unseen
-    .filter(sample => is_found_by(sample, @search))
-    .sorted_by(sample => sample.number)
-    .map(option_for)
+  live options = matching(@unseen, @search).map(option_for)
 
   <dialog.Dialog class="couple-dialog" aria-label="Hand over several" on.close={on.close()}>
     // allow(unchecked-edit): The form starts empty, and only adds.
@@ -51,6 +49,23 @@ pub view HandSeveralDialog(report: Report, on.close) {
       </footer>
     </form>
   </dialog.Dialog>
+}
+
+// Enter picks the first.
+fn matching(offered: [Sample], search: Str) -> List<Sample> {
+  // If any has the whole name that was typed, the first is the lowest of those.
+  claim every sample in offered {
+    if unicode.name_key(search) != ""
+        and unicode.name_key(sample.name) == unicode.name_key(search) {
+      result.size > 0
+        and unicode.name_key(result[0].name) == unicode.name_key(search)
+        and result[0].number <= sample.number
+    }
+  }
+
+  claim every sample in result { offered.has(sample) }
+
+  offered.filter(sample => is_found_by(sample, search)).sorted_by(sample => sample.number)
 }
 
 // A number finds only its own sample, or else Enter would pick No. 16 when No. 6 isn't on offer.
