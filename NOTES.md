@@ -2,6 +2,7 @@
 
 ## Open questions
 - Should "Withdraw" also take a sample from a couple who have marked it? The ticket says that it's taken back from "the couples who hold it", but doesn't name the rules that a marked sample isn't taken back and that only a client takes back their verdict. Those rules are kept, so such a couple keeps the sample, and the calligrapher is told how many do. Taking it would erase their verdicts, change their findings, and could undo a settled choice.
+- What should "Hand over several" pick when a sample's name is itself a number, as when No. 3 is named "12"? A whole name has to pick its sample, yet a number is to find only its own. The first is a rule that always holds, so "12" lists No. 3 first and No. 12 below it. "No. 12" finds just No. 12.
 
 ## Rules that always hold
 Who may see and do what:
@@ -39,6 +40,9 @@ Withdrawals:
 - Only its own calligrapher withdraws a sample, and that touches no other sample and no other calligrapher's couples.
 - A withdrawal is saved whole or not at all, and the number reported is the number of couples that it was taken back from.
 
+Picking by name:
+- Typing the whole name of a sample that's on offer, and pressing Enter, picks one with that name.
+
 ## Other rules
 Choosing the next sample:
 - A sample is *unseen* if it's in the calligrapher's book, isn't retired, and hasn't been handed to this couple. One that has been handed over counts as seen, even before anyone marks it.
@@ -56,7 +60,8 @@ Samples:
 - A retired sample isn't offered, but stays with the couples who hold it. Correcting it doesn't bring it back.
 - The classics can only be added to an empty book.
 - The calligrapher may still hand over a sample that's ruled out.
-- In "Hand over several", a number finds only the sample with that number, and nothing is handed over while something is typed but not picked.
+- "Hand over several" offers the unseen samples that haven't been picked yet, by number. But the lowest whose whole name is typed comes first, and Enter picks it. Capitals and spaces at either end don't count in a whole name, and accents do.
+- There a number finds only the sample with that number, in full-width digits too. Anything else finds samples by part of a name, ignoring accents as well. Nothing is handed over while something is typed but not picked.
 - "Hand over several" goes by the numbers on the paper. So if No. 2 is deleted and recorded afresh while the dialog is open, the new No. 2 is handed over.
 
 Withdrawing a sample:

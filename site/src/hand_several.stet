@@ -8,6 +8,7 @@ import widgets/toasts
 import ../../share/lettering { Sample }
 import ../../src/handouts
 import ../../src/overview { Report }
+import ./searching { is_part_of, is_whole_name }
 
 const nothing_matches = "No sample that's left to hand over matches."
 
@@ -15,7 +16,8 @@ pub view HandSeveralDialog(report: Report, on.close) {
   var search = ""
   var chosen = List<Option>()
   live unseen = report.shortlist.fitting.map(it => it.sample) + report.shortlist.ruled_out
-  live options = matching(@unseen, @search).map(option_for)
+  live offered = @unseen.filter(sample => not @chosen.any(it => it.value == "{sample.number}"))
+  live options = matching(@offered, @search).map(option_for)
 
   <dialog.Dialog class="couple-dialog" aria-label="Hand over several" on.close={on.close()}>
     // allow(unchecked-edit): The form starts empty, and only adds.
@@ -65,17 +67,20 @@ fn matching(offered: [Sample], search: Str) -> List<Sample> {
 
   claim every sample in result { offered.has(sample) }
 
-  offered.filter(sample => is_found_by(sample, search)).sorted_by(sample => sample.number)
+  found = offered.filter(it => is_found_by(it, search)).sorted_by(it => it.number)
+  named =
+    offered.filter(it => is_whole_name(search, it.name)).min_by(it => it.number) else return found
+  [named] + found.filter(it => it.number != named.number)
 }
 
 // A number finds only its own sample, or else Enter would pick No. 16 when No. 6 isn't on offer.
 fn is_found_by(sample: Sample, search: Str) -> Bool {
-  typed = search.trim().lower_ascii()
+  typed = text_search.fold(unicode.trim(search))  // This makes "１" a 1, as the search below does.
   if (typed.strip_prefix("no.") else typed).trim().to_int() is some(number) {
     return sample.number == number
   }
 
-  text_search.contains(option_for(sample).label, search)
+  is_part_of(search, option_for(sample).label)
 }
 
 fn option_for(sample: Sample) -> Option {
