@@ -1,9 +1,11 @@
 // The fields that find a sample, an ink or a couple by what's typed.
 import test_tabs { BrowserTab, css, role }
-import server/scenarios
+import server/scenarios { wait }
 import ../share/lettering { Sample }
+import ./account { signed_in }
 import ./book
 import ./handouts { classic, stocked_calligrapher, Wedding, wedding_of }
+import ./inks { add_ink, upright_in }
 import ./main { play }
 import ./overview { open_report }
 
@@ -91,6 +93,34 @@ test "a number in full-width digits finds only its own sample" {
       tab.press_in("Hand them over", "enter")
       expect tab.has_text(css("dialog"), "“{typed}” hasn't been picked. No sample that's left")
       expect wedding.held() == [1]
+    }
+  })
+}
+
+// ## Inks
+
+test "an ink's whole name picks it, when a sample is added or corrected" {
+  set_time_limit(2m)
+  is_correction = each(false, true)
+  play(() => {
+    cleo = signed_in("admin")
+    for name in ["Rosé", "Rose", "Copper", "Copper Rose", "Teal", "Plum", "Slate"] {
+      _ = add_ink(cleo, name)
+    }
+
+    cleo.send(Server.book.add(upright_in(1, :black)))
+    tab = cleo.open_tab("/samples")
+    for (typed, name) in [
+      ("Copper ", "Copper"), ("Rose", "Rose"), ("rosé", "Rosé"), (" teal ", "Teal"),
+      ("Copper Rose", "Copper Rose"),
+    ] {
+      tab.click(if is_correction { "Change No. 1" } else { "Add a sample" })
+      if is_correction { tab.click("Correct") }
+      tab.type("Find another ink", typed)
+      tab.press("enter")
+      tab.click(if is_correction { "Save" } else { "Add to the book" })
+      expect cleo.send(Server.book.list()).last()?.swatch.name == name
+      wait(2s)
     }
   })
 }
