@@ -3,6 +3,7 @@ import calls
 import editing { Draft }
 import icons { Icon }
 import text_search
+import unicode
 import widgets/combobox { Combobox }
 import ../../share/lettering { Ink, Palette, Swatch }
 import ./sketch { InkDot }
@@ -76,6 +77,14 @@ pub fn check_is_picked(search: Str) {
 
 // Enter picks the first, so "Copper" mustn't come after "Rose Copper".
 fn matching(swatches: [Swatch], search: Str) -> List<Swatch> {
+  // If any has the whole name that was typed, so has the first.
+  spec typed = unicode.name_key(search)
+  claim if typed != "" and any it in swatches { unicode.name_key(it.name) == typed } {
+    result.size > 0 and unicode.name_key(result[0].name) == typed
+  }
+
+  claim every it in result { swatches.has(it) }
+
   found = swatches.filter(it => text_search.contains(it.name, search))
   if search.is_blank() { found } else { found.sorted_by(it => it.name.char_count()) }
 }
