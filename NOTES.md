@@ -41,7 +41,7 @@ Withdrawals:
 - A withdrawal is saved whole or not at all, and the number reported is the number of couples that it was taken back from.
 
 Picking by name:
-- Typing the whole name of a sample that's on offer, and pressing Enter, picks one with that name.
+- Typing the whole name of a sample or an ink that's on offer, and pressing Enter, picks one with that name.
 
 ## Other rules
 Choosing the next sample:
@@ -80,7 +80,7 @@ The list of inks:
 - Deleting is refused while any sample has that ink, retired or not, and the refusal gives the lowest such number. A form that had a deleted ink can't be saved until another is chosen, even if a new ink has its name.
 - Any ink can be set aside, and brought back to its old place. The last one in use can't be set aside or deleted.
 - The sample form starts with the first ink in use. It doesn't offer one that's set aside, except for a sample that already has it, though a form that was already open may still save it. Samples in it are listed, suggested, handed over and judged as before, and the classics can still be added.
-- With more than twelve inks on offer, the sample form finds one by name, and isn't saved while a name is typed but not picked.
+- With more than twelve inks on offer, the sample form finds one by name. A whole name comes first, as in "Hand over several", and the rest go from the shortest. The form isn't saved while a name is typed but not picked.
 - A client's findings list only the inks of the samples that their couple holds. The calligrapher's view of them lists those, and all that are in use.
 
 Couples:

@@ -11,7 +11,7 @@ It's written in Stet, and needs Node 22.15 or later.
 2. In the sample book, add your samples, or start with the sixteen classics. "Your inks" there adds an ink, or sets one aside.
 3. Add a couple, and hand them some samples. `stet run` prints their invitations in place of mailing them, so open each link in a browser profile of its own.
 
-In "Hand over several", a whole name only picks its sample while that's on offer. The name of one that's held, retired or already picked is taken as part of a name, so Enter can pick another: once a couple holds the only Italic, "Italic" picks Gilded italic. Check what was picked, or type the number.
+In "Hand over several", a whole name only picks its sample while that's on offer. The name of one that's held, retired or already picked is taken as part of a name, so Enter can pick another: once a couple holds the only Italic, "Italic" picks Gilded italic. Check what was picked, or type the number. "Find another ink" has the same limit for an ink that's set aside.
 
 An admin makes other people calligraphers on the People screen, and can demote or disable any other admin.
 

@@ -2,10 +2,10 @@
 import calls
 import editing { Draft }
 import icons { Icon }
-import text_search
 import unicode
 import widgets/combobox { Combobox }
 import ../../share/lettering { Ink, Palette, Swatch }
+import ./searching { is_part_of, is_whole_name }
 import ./sketch { InkDot }
 
 // More than these would crowd a phone, so they're found by name instead.
@@ -75,7 +75,7 @@ pub fn check_is_picked(search: Str) {
   }
 }
 
-// Enter picks the first, so "Copper" mustn't come after "Rose Copper".
+// Enter picks the first. A whole name comes before the rest, which go from the shortest.
 fn matching(swatches: [Swatch], search: Str) -> List<Swatch> {
   // If any has the whole name that was typed, so has the first.
   spec typed = unicode.name_key(search)
@@ -85,6 +85,7 @@ fn matching(swatches: [Swatch], search: Str) -> List<Swatch> {
 
   claim every it in result { swatches.has(it) }
 
-  found = swatches.filter(it => text_search.contains(it.name, search))
-  if search.is_blank() { found } else { found.sorted_by(it => it.name.char_count()) }
+  named = swatches.filter(it => is_whole_name(search, it.name))
+  rest = swatches.filter(it => is_part_of(search, it.name) and not named.has(it))
+  named + if search.is_blank() { rest } else { rest.sorted_by(it => it.name.char_count()) }
 }
