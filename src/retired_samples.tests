@@ -1,0 +1,90 @@
+// What a couple's screen makes of the retired samples in their calligrapher's book.
+import test_tabs { BrowserTab, css, role }
+import server/scenarios { becomes_true, wait }
+import ./book
+import ./handouts { classic, stocked_calligrapher, Wedding, wedding_of }
+import ./main { play }
+import ./overview { open_report }
+import ./review { say }
+
+with scenarios, test_tabs
+
+// ## Settling
+
+// Both like Nos. 1 and 4, but No. 4 was withdrawn between Ben's yes and Ann's.
+fn withdrawn_match() -> Wedding {
+  wedding = wedding_of(stocked_calligrapher(), "Ann", "Ben")
+  wedding.hand_over([1, 4])
+  say(wedding.second, wedding.id, yes: [1, 4])
+  _ = wedding.calligrapher.send(Server.book.withdraw(classic(4)))
+  say(wedding.first, wedding.id, yes: [1, 4])
+  wedding
+}
+
+fn choice_of(wedding: Wedding) -> Int? {
+  wedding.calligrapher.send(Server.overview.report(wedding.id)).chosen?.number
+}
+
+fn accept(tab: BrowserTab) { tab.click("Settle anyway") }
+
+test "a retired sample says so wherever the calligrapher sees it, until it's brought back" {
+  play(() => {
+    wedding = withdrawn_match()
+    clients = [wedding.first.open_tab("/"), wedding.second.open_tab("/")]
+    office = open_report(wedding)
+    office.click("Handed over (2)")
+    for place in [".matches", ".handed"] {
+      expect office.texts(css("{place} .sample-title"))
+        == ["No. 1 Copperplate", "No. 4 Spencerian Retired"]
+    }
+
+    expect clients.all(tab => not tab.screen().contains("Retired"))
+    office.click("Settle on No. 4")
+    accept(office)
+    expect office.texts(css(".spotlight h2")) == ["No. 4 Spencerian Retired"]
+    wait(3s)
+    for tab in clients {
+      expect tab.texts(css(".spotlight h2")) == ["No. 4 Spencerian"]
+      expect not tab.screen().contains("Retired")
+    }
+
+    other = wedding.calligrapher.open_tab("/samples")
+    for label in ["Change No. 4", "Bring back"] { other.click(label) }
+    expect becomes_true(10s, () => not office.screen().contains("Retired"))
+    expect office.texts(css(".spotlight h2")) == ["No. 4 Spencerian"]
+  })
+}
+
+test "settling on a retired sample asks first, and settling on another doesn't" {
+  play(() => {
+    wedding = withdrawn_match()
+    office = open_report(wedding)
+    office.click("Settle on No. 4")
+    expect choice_of(wedding) is none and office.has_text(css("dialog"), "No. 4 is retired")
+    office.click("Cancel")
+    wait(3s)
+    expect choice_of(wedding) is none
+
+    number = each(1, 4)
+    office.click("Settle on No. {number}")
+    if number == 4 { accept(office) }
+    expect choice_of(wedding) == number and office.count(css("dialog")) == 0
+  })
+}
+
+test "a retirement that overtakes a slow Settle stops it, and the next press asks" {
+  play(() => {
+    wedding = withdrawn_match()
+    office = open_report(wedding)
+    office.set_network(:late_request(2s))
+    office.click("Settle on No. 1")
+    wedding.calligrapher.send(Server.book.set_retired(1, true))
+    wait(10s)
+    expect choice_of(wedding) is none and office.has_text(role(:alert), "No. 1 has been retired")
+
+    office.set_network(:ok)
+    office.click("Settle on No. 1")
+    accept(office)
+    expect choice_of(wedding) == 1
+  })
+}
