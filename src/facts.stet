@@ -78,6 +78,10 @@ pub spec fn is_unseen(db: State, couple_id: Str, number: SampleNumber) -> Bool {
     and db.handouts.row((couple_id, number)) is none
 }
 
+pub spec fn is_retired(db: State, calligrapher_id: Str, number: SampleNumber) -> Bool {
+  db.samples.row((calligrapher_id, number))?.is_retired == true
+}
+
 // Whether this is the sample that the couple has settled on, or none if they haven't.
 pub spec fn is_choice(db: State, couple_id: Str, chosen: Sample?) -> Bool {
   db.couples.row(couple_id) is some(couple)

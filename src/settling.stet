@@ -3,15 +3,24 @@ import calls { Seen }
 import server/backend { Staff, Tx }
 import ../share/lettering { Sample, SampleNumber }
 import ./access
-import ./facts { both_said_yes, is_calligrapher, is_held, is_open }
+import ./facts { both_said_yes, is_calligrapher, is_held, is_open, is_retired }
 import ./state { Couple, State }
 
-export mutation settle(_: Staff, edit db: State, edit tx: Tx, id: Text, seen: Seen<Sample>) {
+// `is_warned` says that the calligrapher was told that the sample is retired, and went ahead.
+export mutation settle(
+  _: Staff,
+  edit db: State,
+  edit tx: Tx,
+  id: Text,
+  seen: Seen<Sample>,
+  is_warned: Bool = false,
+) {
   claim succeeds
     == (is_calligrapher(old db, id, tx.user_id)
       and is_open(old db, id)
       and is_held(old db, id, seen.value)
-      and both_said_yes(old db, id, seen.value.number))
+      and both_said_yes(old db, id, seen.value.number)
+      and (is_warned or not is_retired(old db, tx.user_id, seen.value.number)))
   claim if succeeds { db.couples.row(id)?.chosen == seen.value.number }
 
   viewer = access.as_calligrapher(db, tx.user_id, id)
