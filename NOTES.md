@@ -92,6 +92,8 @@ Couples:
 - An invitation doesn't end when its client leaves the couple. The link still makes an account, with no review. Once it has expired, that address can't join by itself until someone invites it again or an admin deletes it.
 - Someone who was invited as a calligrapher or an admin is only invited again when an admin asks for that.
 - Only the calligrapher settles a review or reopens it.
+- Their screen of a couple says "Retired" beside a retired sample: among those that both like, those handed over, and as the choice.
+- Settling on a retired sample asks first, and settling on any other doesn't. A press from a screen that hadn't yet heard of the retirement is refused, and the next one asks.
 - The wedding's date is optional, and closes nothing when it passes.
 - A calligrapher who is demoted or disabled can't reach their book, inks or couples, and nobody can take their reviews over, reopen them or remove them. Their clients still see what they hold, and can mark it unless they're settled. A settled couple is still told to ask that calligrapher.
 

@@ -114,6 +114,7 @@ fieldset[name=code] { display: contents }
 .feature-line { font-weight: 400; color: var(--muted-foreground); font-size: .875rem }
 .feature-line::first-letter { text-transform: uppercase }
 .retired .sketch { opacity: .45 }
+:is(.sample-title, .spotlight h2) .badge { font-family: var(--font-sans); vertical-align: middle }
 
 /* Recording a sample */
 .sample-dialog { width: 36rem }

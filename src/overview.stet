@@ -5,8 +5,8 @@ import ../share/lettering { Palette, Sample, SampleNumber, Style, Swatch, Verdic
 import ./access { Viewer }
 import ./couples { Details }
 import ./facts {
-  are_held, are_unseen, both_said_yes, is_calligrapher, is_choice, is_palette_of, is_taste_of,
-  is_unseen, said,
+  are_held, are_unseen, both_said_yes, is_calligrapher, is_choice, is_palette_of, is_retired,
+  is_taste_of, is_unseen, said,
 }
 import ./shortlist { Evidence, Shortlist }
 import ./state { SavedSample, State }
@@ -27,13 +27,15 @@ pub data Summary {
   chosen: Sample?,
 }
 
-// `to_letter` is for when the shortlist has no next one. `needs_ink_back` says that there's none
-// only because an ink is set aside. `free_number` is none if the book is full.
+// `retired` has all that are retired in the book. `to_letter` is for when the shortlist has no next
+// one. `needs_ink_back` says that there's none only because an ink is set aside. `free_number` is
+// none if the book is full.
 pub data Report {
   id: Text,
   details: Details,
   palette: Palette,
   handed: List<Handed>,
+  retired: List<SampleNumber>,
   first: Taste,
   second: Taste,
   shortlist: Shortlist,
@@ -97,6 +99,11 @@ export query report(calligrapher: Staff, db: State, id: Text) -> Report {
   }
 
   claim if succeeds { is_palette_of(db, calligrapher.id, result.palette) }
+  claim if succeeds {
+    every number: SampleNumber {
+      result.retired.has(number) == is_retired(db, calligrapher.id, number)
+    }
+  }
 
   // Each person's findings come from their own verdicts, and are shown under their own name.
   claim if succeeds and db.couples.row(id) is some(couple) {
@@ -153,6 +160,7 @@ export query report(calligrapher: Staff, db: State, id: Text) -> Report {
     details: Details.of(viewer.couple),
     palette,
     handed,
+    retired: book.filter(entry => entry.1.is_retired).map(entry => entry.0),
     first,
     second,
     shortlist,

@@ -1,6 +1,8 @@
 // What a couple's screen makes of the retired samples in their calligrapher's book.
+import calls { Edit }
 import test_tabs { BrowserTab, css, role }
 import server/scenarios { becomes_true, wait }
+import ../share/lettering { Sample }
 import ./book
 import ./handouts { classic, stocked_calligrapher, Wedding, wedding_of }
 import ./main { play }
@@ -86,5 +88,38 @@ test "a retirement that overtakes a slow Settle stops it, and the next press ask
     office.click("Settle on No. 1")
     accept(office)
     expect choice_of(wedding) == 1
+  })
+}
+
+test "while the question is open, a correction stops the settling, and bringing back doesn't" {
+  is_corrected = each(true, false)
+  play(() => {
+    wedding = withdrawn_match()
+    (office, cleo, was) = (open_report(wedding), wedding.calligrapher, classic(4).value)
+    office.click("Settle on No. 4")
+    if is_corrected {
+      _ = cleo.send(Server.book.correct(4, Edit.of(was, Sample { ..was, name: "" })))
+    } else {
+      cleo.send(Server.book.set_retired(4, false))
+    }
+
+    wait(each(0s, 3s))
+    accept(office)
+    if is_corrected {
+      expect choice_of(wedding) is none and office.has_text(role(:alert), "changed")
+    } else {
+      expect choice_of(wedding) == 4
+    }
+  })
+}
+
+test "the question goes if they no longer both like the sample" {
+  play(() => {
+    wedding = withdrawn_match()
+    office = open_report(wedding)
+    office.click("Settle on No. 4")
+    say(wedding.first, wedding.id, no: [4])
+    expect becomes_true(10s, () => office.count(css("dialog")) == 0)
+    expect choice_of(wedding) is none
   })
 }

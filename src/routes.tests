@@ -30,7 +30,7 @@ type Action =
   | hand_over(Pair, Number)
   | take_back(Pair, Number)
   | mark(Pair, Half, Number, Verdict?)
-  | settle(Pair, Number)
+  | settle(Pair, Number, is_warned: Bool)
   | reopen(Pair, Number)
   | set_retired(Number, Bool)
   | withdraw(Number)
@@ -123,7 +123,8 @@ fn Model.allows(self, action: Action) -> Bool {
     :hand_over(pair, number) => not @chosen.has(pair) and @is_unseen(pair, number)
     :take_back(pair, number) => Half.all.all(half => @said(pair, half, number) is none)
     :mark(pair, _, number, _) => not @chosen.has(pair) and @held.has((pair, number))
-    :settle(pair, number) => not @chosen.has(pair) and @both_like(pair, number)
+    :settle(pair, number, is_warned) =>
+      not @chosen.has(pair) and @both_like(pair, number) and (is_warned or not @retired.has(number))
     :reopen(pair, number) => @chosen.get(pair) == number
     :set_retired(number, _) | :withdraw(number) => @book.has(number)
     :correct(number, bottle) => @book.has(number) and @bottles().has(bottle)
@@ -146,7 +147,7 @@ fn Model.apply(edit self, action: Action) {
     :take_back(pair, number) => _ = @held.swap_remove((pair, number))
     :mark(pair, half, number, some(verdict)) => @verdicts[(pair, half, number)] = verdict
     :mark(pair, half, number, none) => _ = @verdicts.swap_remove((pair, half, number))
-    :settle(pair, number) => @chosen[pair] = number
+    :settle(pair, number, _) => @chosen[pair] = number
     :reopen(pair, _) => _ = @chosen.swap_remove(pair)
     :set_retired(number, true) => _ = @retired.add(number)
     :set_retired(number, false) => _ = @retired.swap_remove(number)
@@ -189,8 +190,13 @@ fn send(weddings: [Wedding], edit model: Model, action: Action) {
       client_of(wedding, half)
         .send(Server.review.mark(wedding.id, Seen.of(model.shown(number)), verdict))
     }
-    :settle(pair, number) =>
-      cleo.send(Server.settling.settle(weddings[Int(pair)].id, Seen.of(model.shown(number))))
+    :settle(pair, number, is_warned) => cleo.send(
+      Server.settling.settle(
+        weddings[Int(pair)].id,
+        Seen.of(model.shown(number)),
+        is_warned: is_warned,
+      )
+    )
     :reopen(pair, number) => cleo.send(Server.settling.reopen(weddings[Int(pair)].id, number))
     :set_retired(number, is_retired) => cleo.send(Server.book.set_retired(number, is_retired))
     :withdraw(number) => {
@@ -246,6 +252,7 @@ fn compare_review(wedding: Wedding, pair: Pair, model: Model) {
     + report.shortlist.ruled_out.map(it => it.number)
   expect unseen.sorted() == numbers.filter(it => model.is_unseen(pair, it))
   expect report.chosen?.number == model.chosen.get(pair)
+  expect report.retired == numbers.filter(it => model.retired.has(it))
   expect report.palette == wedding.calligrapher.send(Server.inks.list())
   if report.to_letter is some(style) { expect model.in_use().any(it => model.ink(it) == style.ink) }
 

@@ -31,6 +31,12 @@ export mutation settle(
     fail calls.invalid("They can only settle on No. {number} while they both say yes to it.")
   }
 
+  if access.sample(db, tx.user_id, number).is_retired and not is_warned {
+    fail calls.invalid(
+      "No. {number} has been retired. Press again if you still want to settle on it."
+    )
+  }
+
   db.couples.put(id, Couple { ..viewer.couple, chosen: number })
 }
 

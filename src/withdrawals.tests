@@ -105,7 +105,7 @@ test "a couple keeps a sample for as long as either of them has a verdict on it"
     before = studio.reports()[0]
     expect studio.withdraw(4) == Withdrawal { taken_from: 1, kept_by: 1 }
     expect studio.held() == [[1, 4], [], [1]] and studio.retired() == [4]
-    expect studio.reports()[0] == before
+    expect studio.reports()[0] == Report { ..before, retired: [4] }
 
     client.send(Server.review.mark(studio.a.id, classic(4), none))
     expect studio.withdraw(4) == Withdrawal { taken_from: 1, kept_by: 0 }

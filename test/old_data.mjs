@@ -8,7 +8,7 @@ const saved = new URL("before_inks/", import.meta.url);
 cpSync(new URL("data", saved), "data", { recursive: true });
 const { signIn } = await import("./helpers/server.mjs");
 
-const added = ["swatch", "swatches", "palette", "needs_ink_back"];
+const added = ["swatch", "swatches", "palette", "needs_ink_back", "retired"];
 const asBefore = (reply) => JSON.parse(JSON.stringify(reply, (key, value) => (added.includes(key) ? undefined : value)));
 for (const line of readFileSync(new URL("replies.jsonl", saved), "utf8").trim().split("\n")) {
   const { name, path, body, reply } = JSON.parse(line);

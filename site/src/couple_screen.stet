@@ -39,7 +39,11 @@ view CoupleScreen(id: Text, edit pile: Pile = :unseen) at "/couples/{id}" in She
   }
   for invitee in @invitees key invitee.email { <Invitation id={id} invitee={invitee}/> }
   if @report.chosen is some(sample) {
-    <Chosen sample={sample} swatches={@report.palette.swatches}>
+    <Chosen
+      sample={sample}
+      swatches={@report.palette.swatches}
+      is_retired={@report.retired.has(sample.number)}
+    >
       <div class="row">
         <button on.click={await Server.settling.reopen(id, sample.number)}>
           "Reopen the review"

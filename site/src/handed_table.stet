@@ -54,7 +54,11 @@ pub view HandedTable(report: Report) {
         "actions" => if row.first is none and row.second is none {
           <TakeBack id={report.id} number={number}/>
         }
-        else => <SampleLine sample={row.sample} swatches={swatches}/>
+        else => <SampleLine
+          sample={row.sample}
+          swatches={swatches}
+          is_retired={report.retired.has(number)}
+        />
       }
     }
   </data_table.Table>

@@ -14,9 +14,10 @@ pub view SampleCard(sample: Sample, swatches: [Swatch], children: view(), ...li)
   </li>
 }
 
-pub view SampleTitle(sample: Sample) {
+pub view SampleTitle(sample: Sample, is_retired: Bool = false) {
   <span class="sample-number">"No. {sample.number}"</span>
   if not sample.name.is_blank() { " {sample.name}" }
+  if is_retired { " " <span class="badge warning">"Retired"</span> }
 }
 
 pub view FeatureLine(style: Style, swatches: [Swatch]) {
@@ -32,11 +33,11 @@ pub view Spotlight(style: Style, swatches: [Swatch], caption: Str, children: vie
 }
 
 // A sample in a row of a list or a table.
-pub view SampleLine(sample: Sample, swatches: [Swatch]) {
+pub view SampleLine(sample: Sample, swatches: [Swatch], is_retired: Bool) {
   <div class="sample-line">
     <Sketch style={sample.style} swatches={swatches}/>
     <div>
-      <p class="sample-title"><SampleTitle sample={sample}/></p>
+      <p class="sample-title"><SampleTitle sample={sample} is_retired={is_retired}/></p>
       <FeatureLine style={sample.style} swatches={swatches}/>
     </div>
   </div>
