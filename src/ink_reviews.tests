@@ -66,7 +66,7 @@ test "case 1: an ink of their own is blamed, and rules out its other samples, se
   })
 }
 
-fn style_to_letter(tab: BrowserTab) -> Text {
+pub fn style_to_letter(tab: BrowserTab) -> Text {
   wait(3s)
   tab.texts(css(".spotlight dd:nth-of-type(1) .tag-label")).join(", ")
 }

@@ -1,12 +1,16 @@
 // What a couple's screen makes of the retired samples in their calligrapher's book.
-import calls { Edit }
+import calls { Edit, Seen }
 import test_tabs { BrowserTab, css, role }
-import server/scenarios { becomes_true, wait }
-import ../share/lettering { Sample }
+import server/scenarios { TestClient, becomes_true, wait }
+import ../share/lettering { Ink, Sample, Style }
+import ./account { signed_in }
 import ./book
 import ./handouts { classic, stocked_calligrapher, Wedding, wedding_of }
+import ./ink_reviews { style_to_letter }
+import ./inks { set_aside }
 import ./main { play }
 import ./overview { open_report }
+import ./people { invited }
 import ./review { say }
 
 with scenarios, test_tabs
@@ -121,5 +125,81 @@ test "the question goes if they no longer both like the sample" {
     say(wedding.first, wedding.id, no: [4])
     expect becomes_true(10s, () => office.count(css("dialog")) == 0)
     expect choice_of(wedding) is none
+  })
+}
+
+// ## The style to letter
+
+fn add_retired(calligrapher: TestClient, number: Int, style: Style) {
+  calligrapher.send(Server.book.add(Sample { number, name: "", style }))
+  calligrapher.send(Server.book.set_retired(number, true))
+}
+
+test "a retired sample's style isn't offered for lettering, until it's deleted or corrected" {
+  play(() => {
+    cleo = signed_in("admin")
+    for number in [1, 3, 9] { cleo.send(Server.book.add(classic(number).value)) }
+    wedding = wedding_of(cleo, "Ann", "Ben")
+    wedding.hand_over([1, 3, 9])
+    say(wedding.first, wedding.id, yes: [1], no: [3])
+    say(wedding.second, wedding.id, yes: [3], no: [1])
+    style = Style { slant: :upright, weight: :medium, flourishes: :lavish, ink: :walnut }
+    add_retired(invited("dev", :calligrapher).0, 10, style)
+
+    (tab, tenth) = (open_report(wedding), Sample { number: 10, name: "", style })
+    walnut = "upright slant, medium weight, lavish flourishes, walnut ink"
+    burgundy = "upright slant, medium weight, lavish flourishes, burgundy ink"
+    expect style_to_letter(tab) == walnut
+    for label in ["Record it as a sample", "Add to the book"] { tab.click(label) }
+    cleo.send(Server.handouts.hand_over(wedding.id, Seen.of(tenth)))
+    _ = cleo.send(Server.book.withdraw(Seen.of(tenth)))
+    expect style_to_letter(tab) == burgundy and tab.is_visible("Worth lettering")
+
+    cleo.send(Server.book.set_retired(10, false))
+    wait(3s)
+    expect tab.texts(css(".spotlight :is(.caption, h2)")) == ["Show next", "No. 10"]
+    cleo.send(Server.book.set_retired(10, true))
+    expect style_to_letter(tab) == burgundy
+
+    if each(true, false) {
+      cleo.send(Server.book.delete(Seen.of(tenth)))
+    } else {
+      steep = Sample { ..tenth, style: Style { ..style, slant: :steep } }
+      _ = cleo.send(Server.book.correct(10, Edit.of(tenth, steep)))
+    }
+
+    expect style_to_letter(tab) == walnut and tab.is_visible("Worth lettering")
+  })
+}
+
+test "bringing an ink back is only advised if that gives a style which isn't retired" {
+  play(() => {
+    cleo = signed_in("admin")
+    (wedding, liked) = (wedding_of(cleo, "Ann", "Ben"), classic(1).value.style)
+    for i, style in [
+      liked, Style { ..liked, slant: :upright }, Style { ..liked, slant: :gentle },
+      Style { ..liked, weight: :medium }, Style { ..liked, weight: :bold },
+      Style { ..liked, flourishes: :plain }, Style { ..liked, flourishes: :lavish },
+    ] {
+      seen = Seen.of(Sample { number: i + 1, name: "", style })
+      cleo.send(Server.book.add(seen.value))
+      cleo.send(Server.handouts.hand_over(wedding.id, seen))
+      wedding.first.send(Server.review.mark(wedding.id, seen, if i == 0 { :yes } else { :no }))
+    }
+
+    aside: List<Ink> = [:navy, :burgundy, :sage, :gold]
+    set_aside(cleo, aside)
+    tab = open_report(wedding)
+    expect style_to_letter(tab) == "steep slant, fine weight, modest flourishes, walnut ink"
+    for i, ink in [Ink.walnut] + aside {
+      add_retired(cleo, 8 + i, Style { ..liked, ink })
+      expect style_to_letter(tab) == ""
+      expect tab.screen().contains("bringing an ink back would give one") == (ink != :gold)
+      expect tab.screen().contains("talk it over") == (ink == :gold)
+    }
+
+    expect tab.is_visible(
+      "Apart from any that you've retired, no new style avoids everything that they've turned down. It's time to talk it over with them."
+    )
   })
 }
