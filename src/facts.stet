@@ -1,7 +1,7 @@
 // What the saved rows say, for the claims on what's read from them. Nothing here is built, and none
 // of it is shared with the code that it checks.
 import server/private_rows { Private }
-import ../share/lettering { Ink, Palette, Sample, SampleNumber, Swatch, Verdict }
+import ../share/lettering { Ink, Palette, Sample, SampleNumber, Style, Swatch, Verdict }
 import ./state { OwnInk, State }
 import ./taste { Answer, Taste }
 
@@ -80,6 +80,13 @@ pub spec fn is_unseen(db: State, couple_id: Str, number: SampleNumber) -> Bool {
 
 pub spec fn is_retired(db: State, calligrapher_id: Str, number: SampleNumber) -> Bool {
   db.samples.row((calligrapher_id, number))?.is_retired == true
+}
+
+pub spec fn is_retired_style(db: State, calligrapher_id: Str, style: Style) -> Bool {
+  any number: SampleNumber {
+    is_retired(db, calligrapher_id, number)
+      and db.samples.row((calligrapher_id, number))?.style == style
+  }
 }
 
 // Whether this is the sample that the couple has settled on, or none if they haven't.

@@ -6,7 +6,7 @@ import ./access { Viewer }
 import ./couples { Details }
 import ./facts {
   are_held, are_unseen, both_said_yes, is_calligrapher, is_choice, is_palette_of, is_retired,
-  is_taste_of, is_unseen, said,
+  is_retired_style, is_taste_of, is_unseen, said,
 }
 import ./shortlist { Evidence, Shortlist }
 import ./state { SavedSample, State }
@@ -125,6 +125,11 @@ export query report(calligrapher: Staff, db: State, id: Text) -> Report {
     is_unseen(db, id, best.sample.number) and every it in result.handed {
       if it.first == :no or it.second == :no { it.sample.style != best.sample.style }
     }
+  }
+
+  // The calligrapher is never told to letter the style of a sample that they've retired.
+  claim if succeeds and result.to_letter is some(style) {
+    not is_retired_style(db, calligrapher.id, style)
   }
 
   viewer = access.as_calligrapher(db, calligrapher.id, id)
