@@ -27,6 +27,7 @@ Findings, which are worked out for each person from their own verdicts alone:
 - A rejection with every feature cleared is shown as unexplained.
 - A rejection with several uncleared features blames none of them.
 - The calligrapher is offered every unseen sample that avoids both people's likely dislikes, and no other.
+- The style to letter is never that of a retired sample in the calligrapher's own book.
 
 Inks:
 - Every sample has an ink from its own calligrapher's list.
@@ -50,8 +51,8 @@ Choosing the next sample:
 - A feature is *in doubt* if it's one of several uncleared ones in a rejection, none of which is blamed.
 - A sample *repeats* a rejection if it has all of that rejection's uncleared features, or all four features of an unexplained one. It's still listed if it avoids the dislikes, but comes last and is never the next to show.
 - The rest go by the fewest features in doubt, then the most cleared (a feature counts twice if both have cleared it), then the most that the couple hasn't been handed yet, then the lowest number.
-- If the book has nothing worth showing, the calligrapher is offered the best style to letter, by the same order, even if the book is full. It's never one that the couple holds, or one that repeats a rejection. If the couple holds nothing yet, the calligrapher is sent to the book instead.
-- The style to letter is in an ink that's in use. A tie goes by slant, weight and flourishes in the form's order, and then by the order of the list of inks. If there's none, but bringing an ink back would give one, the screen says that in place of advising a talk with the couple.
+- If the book has nothing worth showing, the calligrapher is offered the best style to letter, by the same order, even if the book is full. It's never one that the couple holds, or one that repeats a rejection. A retired sample's style is passed over, withdrawn or not, until that sample is brought back, corrected to another style or deleted. If the couple holds nothing yet, the calligrapher is sent to the book instead.
+- The style to letter is in an ink that's in use. A tie goes by slant, weight and flourishes in the form's order, and then by the order of the list of inks. If there's none, but bringing an ink back would give one by these same rules, the screen says that in place of advising a talk with the couple.
 
 Samples:
 - A sample has one of three slants, three weights, three degrees of flourish and the inks in its calligrapher's list. "No flourishes" is a feature like any other, and can be blamed.

@@ -89,6 +89,12 @@ pub spec fn is_retired_style(db: State, calligrapher_id: Str, style: Style) -> B
   }
 }
 
+pub spec fn are_retired_styles(db: State, calligrapher_id: Str, styles: [Style]) -> Bool {
+  every style: Style {
+    styles.has(style) == is_retired_style(db, calligrapher_id, style)
+  }
+}
+
 // Whether this is the sample that the couple has settled on, or none if they haven't.
 pub spec fn is_choice(db: State, couple_id: Str, chosen: Sample?) -> Bool {
   db.couples.row(couple_id) is some(couple)

@@ -5,8 +5,8 @@ import ../share/lettering { Palette, Sample, SampleNumber, Style, Swatch, Verdic
 import ./access { Viewer }
 import ./couples { Details }
 import ./facts {
-  are_held, are_unseen, both_said_yes, is_calligrapher, is_choice, is_palette_of, is_retired,
-  is_retired_style, is_taste_of, is_unseen, said,
+  are_held, are_retired_styles, are_unseen, both_said_yes, is_calligrapher, is_choice,
+  is_palette_of, is_retired, is_retired_style, is_taste_of, is_unseen, said,
 }
 import ./shortlist { Evidence, Shortlist }
 import ./state { SavedSample, State }
@@ -113,10 +113,13 @@ export query report(calligrapher: Staff, db: State, id: Text) -> Report {
       and result.details.second.name == couple.second.name
   }
 
-  // The suggestions come from those findings, and from just the samples that are unseen.
+  // The suggestions come from those findings, and from just the samples that are unseen. The style
+  // to letter passes over just the styles that are retired.
   claim if succeeds {
     any samples: List<Sample> {
-      are_unseen(db, id, samples) and result.suggests_from(samples)
+      are_unseen(db, id, samples) and any styles: List<Style> {
+        are_retired_styles(db, calligrapher.id, styles) and result.suggests_from(samples, styles)
+      }
     }
   }
 
@@ -156,16 +159,24 @@ export query report(calligrapher: Staff, db: State, id: Text) -> Report {
   }
 
   palette = access.palette(db, calligrapher.id)
-  to_letter = if shortlist.next is none { evidence.style_to_letter(palette.in_use) } else { none }
+  retired = book.filter(entry => entry.1.is_retired)
+  retired_styles = retired.map(entry => entry.1.style)
+  prove are_retired_styles(db, calligrapher.id, retired_styles)
+  to_letter = if shortlist.next is none {
+    evidence.style_to_letter(palette.in_use, retired_styles)
+  } else {
+    none
+  }
+
   needs_ink_back = shortlist.next is none
     and to_letter is none
-    and evidence.style_to_letter(lettering.inks_of(palette.swatches)) is not none
+    and evidence.style_to_letter(lettering.inks_of(palette.swatches), retired_styles) is not none
   Report {
     id,
     details: Details.of(viewer.couple),
     palette,
     handed,
-    retired: book.filter(entry => entry.1.is_retired).map(entry => entry.0),
+    retired: retired.map(entry => entry.0),
     first,
     second,
     shortlist,
@@ -222,19 +233,23 @@ spec fn are_handed(db: State, couple_id: Str, handed: [Handed]) -> Bool {
     }
 }
 
-// Whether the suggestions are those for these samples, going by the rest of the report.
-spec fn Report.suggests_from(self, samples: [Sample]) -> Bool {
+// Whether the suggestions are those for these samples and styles, going by the rest of the report.
+spec fn Report.suggests_from(self, samples: [Sample], retired: [Style]) -> Bool {
   any evidence: Evidence {
     evidence.first == @first
       and evidence.second == @second
       and evidence.handed == @handed.map(it => it.sample.style)
       and @shortlist == Shortlist.of(samples, evidence)
       and @to_letter
-        == if @shortlist.next is none { evidence.style_to_letter(@palette.in_use) } else { none }
+        == if @shortlist.next is none {
+          evidence.style_to_letter(@palette.in_use, retired)
+        } else {
+          none
+        }
       and @needs_ink_back
         == (@shortlist.next is none
           and @to_letter is none
-          and evidence.style_to_letter(@palette.swatches.map(it => it.ink)) is not none)
+          and evidence.style_to_letter(@palette.swatches.map(it => it.ink), retired) is not none)
   }
 }
 

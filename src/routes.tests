@@ -254,7 +254,10 @@ fn compare_review(wedding: Wedding, pair: Pair, model: Model) {
   expect report.chosen?.number == model.chosen.get(pair)
   expect report.retired == numbers.filter(it => model.retired.has(it))
   expect report.palette == wedding.calligrapher.send(Server.inks.list())
-  if report.to_letter is some(style) { expect model.in_use().any(it => model.ink(it) == style.ink) }
+  if report.to_letter is some(style) {
+    expect model.in_use().any(it => model.ink(it) == style.ink)
+    expect not numbers.any(it => model.retired.has(it) and model.shown(it).style == style)
+  }
 
   for half in Half.all {
     mine = copy client_of(wedding, half).send(Server.review.mine())[0]

@@ -69,27 +69,37 @@ pub fn Shortlist.of(unseen: [Sample], evidence: Evidence) -> Shortlist {
   Shortlist { next: fitting.first_where(it => it.outlook.repeats is none), fitting, ruled_out }
 }
 
-// The best style in one of these inks that the couple hasn't been handed, for when the book has
-// nothing worth showing.
-pub fn Evidence.style_to_letter(self, inks: [Ink]) -> Style? {
+// The best style in one of these inks that isn't retired and that the couple hasn't been handed,
+// for when the book has nothing worth showing.
+pub fn Evidence.style_to_letter(self, inks: [Ink], retired: [Style]) -> Style? {
   claim (result is none) == every style: Style {
-    not inks.has(style.ink) or @handed.has(style) or not is_worth_showing(self, style)
+    not inks.has(style.ink)
+      or @handed.has(style)
+      or retired.has(style)
+      or not is_worth_showing(self, style)
   }
 
   claim if result is some(best) {
-    inks.has(best.ink) and is_worth_showing(self, best) and not @handed.has(best)
+    inks.has(best.ink)
+      and is_worth_showing(self, best)
+      and not @handed.has(best)
+      and not retired.has(best)
   }
 
   claim if result is some(best) {
     every style: Style {
-      if inks.has(style.ink) and is_acceptable(self, style) and not @handed.has(style) {
+      if inks.has(style.ink)
+          and is_acceptable(self, style)
+          and not @handed.has(style)
+          and not retired.has(style) {
         not is_better(self, style, best)
       }
     }
   }
 
   // Repeats rank last, so the first is only a repeat if they all are.
-  styles = lettering.all_styles(inks).filter(style => not @handed.has(style) and @allows(style))
+  styles = lettering.all_styles(inks)
+    .filter(style => not @handed.has(style) and not retired.has(style) and @allows(style))
   first = try styles.min_by(style => @outlook(style).rank())
   if @outlook(first).repeats is none { first } else { none }
 }

@@ -68,7 +68,7 @@ test "an empty book has no next sample" {
 
 test "the style to letter is a new mix of what both have cleared" {
   evidence = evidence_of(answers_of([gold, bold]), answers_of([gold, bold], [base]))
-  expect evidence.style_to_letter(six) == bold_gold
+  expect evidence.style_to_letter(six, []) == bold_gold
 }
 
 test "the style to letter never repeats a rejection, though all of it may be cleared" {
@@ -77,22 +77,30 @@ test "the style to letter never repeats a rejection, though all of it may be cle
     handed: [base, gold, bold],
   }
 
-  style = evidence.style_to_letter(six) else panic("nothing was offered")
+  style = evidence.style_to_letter(six, []) else panic("nothing was offered")
   expect style != bold_gold
 }
 
 test "there's no style to letter once every slant is disliked by one of them" {
   (upright, steep) = (Style { ..base, slant: :upright }, Style { ..base, slant: :steep })
   first = answers_of([base], [upright, steep])
-  expect evidence_of(first, answers_of([steep], [base])).style_to_letter(six) is none
-  expect evidence_of(first, answers_of([steep], [upright])).style_to_letter(six) is not none
+  expect evidence_of(first, answers_of([steep], [base])).style_to_letter(six, []) is none
+  expect evidence_of(first, answers_of([steep], [upright])).style_to_letter(six, []) is not none
 }
 
 test "the style to letter is in one of the inks given, and a tie goes to the first of those" {
   evidence = evidence_of(answers_of([base]), answers_of([base]))
-  expect evidence.style_to_letter([:own(9), :gold, :own(2)]) == Style { ..base, ink: :own(9) }
-  expect evidence.style_to_letter([:own(2), :own(9)]) == Style { ..base, ink: :own(2) }
-  expect evidence.style_to_letter([]) is none
+  expect evidence.style_to_letter([:own(9), :gold, :own(2)], []) == Style { ..base, ink: :own(9) }
+  expect evidence.style_to_letter([:own(2), :own(9)], []) == Style { ..base, ink: :own(2) }
+  expect evidence.style_to_letter([], []) is none
+}
+
+test "retiring a style offers the next in the order, and isn't taken for handing it over" {
+  evidence = evidence_of([], [])
+  first = Style { slant: :upright, weight: :fine, flourishes: :plain, ink: :black }
+  expect evidence.style_to_letter(six, []) == first
+  expect evidence.style_to_letter(six, [first]) == Style { ..first, ink: :walnut }
+  expect evidence.style_to_letter([:black], [first]) == Style { ..first, flourishes: :modest }
 }
 
 // Two of a calligrapher's own inks stand for all of them.

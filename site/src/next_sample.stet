@@ -36,7 +36,7 @@ pub view NextSample(report: Report, on.record: Sample) {
     </p>
   } else {
     <p class="alert warning">
-      "No new style avoids everything that they've turned down. It's time to talk it over with them."
+      "Apart from any that you've retired, no new style avoids everything that they've turned down. It's time to talk it over with them."
     </p>
   }
 }
