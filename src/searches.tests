@@ -1,6 +1,6 @@
 // The fields that find a sample, an ink or a couple by what's typed.
 import test_tabs { BrowserTab, css, role }
-import server/scenarios { wait }
+import server/scenarios { TestClient, wait }
 import ../share/lettering { Sample }
 import ./account { signed_in }
 import ./book
@@ -8,6 +8,8 @@ import ./handouts { classic, stocked_calligrapher, Wedding, wedding_of }
 import ./inks { add_ink, upright_in }
 import ./main { play }
 import ./overview { open_report }
+import ./review { say }
+import ./settling
 
 with scenarios, test_tabs
 
@@ -122,5 +124,42 @@ test "an ink's whole name picks it, when a sample is added or corrected" {
       expect cleo.send(Server.book.list()).last()?.swatch.name == name
       wait(2s)
     }
+  })
+}
+
+// ## Couples
+
+fn both_liking(calligrapher: TestClient, first: Str, second: Str, number: Int) -> Wedding {
+  wedding = wedding_of(calligrapher, first, second)
+  wedding.hand_over([number])
+  for client in [wedding.first, wedding.second] { say(client, wedding.id, yes: [number]) }
+  wedding
+}
+
+// A calligrapher with a couple at each stage, who weren't added in the stages' order.
+fn four_stages() -> TestClient {
+  cleo = stocked_calligrapher()
+  wedding_of(cleo, "Eve", "Fay").hand_over([1])
+  cleo.send(Server.settling.settle(both_liking(cleo, "Gus", "Hal", 4).id, classic(4)))
+  _ = wedding_of(cleo, "Cy", "Di")
+  _ = both_liking(cleo, "Ann", "Ben", 6)
+  cleo
+}
+
+fn couples_found(tab: BrowserTab, typed: Str) -> List<Text> {
+  tab.type("Search", typed)
+  wait(1s)
+  tab.texts(css(".couple-link"))
+}
+
+test "a stage is found by the words that are shown, and by no others" {
+  play(() => {
+    tab = four_stages().open_tab("/couples")
+    expect couples_found(tab, "Both like") == ["Ann & Ben"]
+    expect couples_found(tab, "Nothing handed over") == ["Cy & Di"]
+    for typed in ["Still looking", "Eve"] { expect couples_found(tab, typed) == ["Eve & Fay"] }
+    for typed in ["Settled on", "No. 4"] { expect couples_found(tab, typed) == ["Gus & Hal"] }
+    for typed in ["matched", "new"] { expect couples_found(tab, typed).is_empty() }
+    expect couples_found(tab, "") == ["Ann & Ben", "Cy & Di", "Eve & Fay", "Gus & Hal"]
   })
 }
