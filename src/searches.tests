@@ -1,9 +1,12 @@
 // The fields that find a sample, an ink or a couple by what's typed.
 import test_tabs { BrowserTab, css, role }
+import text_search
+import time
 import server/scenarios { TestClient, wait }
 import ../share/lettering { Sample }
 import ./account { signed_in }
 import ./book
+import ./couples { Details, details_of }
 import ./handouts { classic, stocked_calligrapher, Wedding, wedding_of }
 import ./inks { add_ink, upright_in }
 import ./main { play }
@@ -161,5 +164,33 @@ test "a stage is found by the words that are shown, and by no others" {
     for typed in ["Settled on", "No. 4"] { expect couples_found(tab, typed) == ["Gus & Hal"] }
     for typed in ["matched", "new"] { expect couples_found(tab, typed).is_empty() }
     expect couples_found(tab, "") == ["Ann & Ben", "Cy & Di", "Eve & Fay", "Gus & Hal"]
+  })
+}
+
+fn rows_of(tab: BrowserTab) -> List<Text> {
+  List.filled_by(
+    tab.count(css(".couple-link")),
+    i => tab.texts(css("tbody tr:nth-child({i + 1}) > *")).join(" "),
+  )
+}
+
+// The words come from the screen, so this covers any column that's added or reworded.
+test "each word in the table finds just the couples whose rows show it" {
+  set_time_limit(2m)
+  play(() => {
+    cleo = four_stages()
+    for (first, second, day) in [("Ivy", "Jo", "2027-02-14"), ("Kit", "Lou", "2027-06-12")] {
+      details = Details { ..details_of(first, second), wedding: time.Date.parse(day) }
+      _ = cleo.send(Server.couples.add(details))
+    }
+
+    tab = cleo.open_tab("/couples")
+    rows = rows_of(tab)
+    expect rows.size == 6
+    for word in Set.of(rows.join(" ").words().list()) {
+      showing = rows.filter(row => text_search.contains(row, word))
+      _ = couples_found(tab, word)
+      expect (word, rows_of(tab)) == (word, showing)
+    }
   })
 }
