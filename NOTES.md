@@ -95,6 +95,7 @@ Couples:
 - Only the calligrapher settles a review or reopens it.
 - Their screen of a couple says "Retired" beside a retired sample: among those that both like, those handed over, and as the choice.
 - Settling on a retired sample asks first, and settling on any other doesn't. A press from a screen that hadn't yet heard of the retirement is refused, and the next one asks.
+- The search on the Couples screen finds the rows that show every word typed, in any column and even as part of a word. So "No. 4" also finds No. 14, or another number in a row that has a 4 elsewhere. A date is also found as 2027-06-12.
 - The wedding's date is optional, and closes nothing when it passes.
 - A calligrapher who is demoted or disabled can't reach their book, inks or couples, and nobody can take their reviews over, reopen them or remove them. Their clients still see what they hold, and can mark it unless they're settled. A settled couple is still told to ask that calligrapher.
 

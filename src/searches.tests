@@ -179,7 +179,8 @@ test "each word in the table finds just the couples whose rows show it" {
   set_time_limit(2m)
   play(() => {
     cleo = four_stages()
-    for (first, second, day) in [("Ivy", "Jo", "2027-02-14"), ("Kit", "Lou", "2027-06-12")] {
+    dated = [("Ivy", "Jo", "2027-02-14"), ("Kit", "Lou", "2027-06-12")]
+    for (first, second, day) in dated {
       details = Details { ..details_of(first, second), wedding: time.Date.parse(day) }
       _ = cleo.send(Server.couples.add(details))
     }
@@ -188,7 +189,11 @@ test "each word in the table finds just the couples whose rows show it" {
     rows = rows_of(tab)
     expect rows.size == 6
     for word in Set.of(rows.join(" ").words().list()) {
-      showing = rows.filter(row => text_search.contains(row, word))
+      // The table also finds a date in figures, so "6" finds a wedding in June.
+      showing = rows.filter(
+        row => text_search.contains(row, word)
+          or dated.any(((first, _, day)) => row.starts_with(first) and day.contains(word))
+      )
       _ = couples_found(tab, word)
       expect (word, rows_of(tab)) == (word, showing)
     }

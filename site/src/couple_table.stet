@@ -16,12 +16,15 @@ table Stage | tone: Literal {
   settled   | "primary"
 }
 
-// `samples` has the one that they've settled on, or else those that they both like.
+// The search only reads fields, so all the words that a row shows are in these. `samples` has the
+// one that they've settled on, or else those that they both like.
 data Row {
   id: Text,
   names: Text,
   wedding: time.Date?,
+  wedding_note: Text,
   stage: Stage,
+  stage_label: Text,
   samples: List<Sample>,
   swatches: List<Swatch>,
   waiting_for: Text,
@@ -30,17 +33,26 @@ data Row {
 
 Row is fields.Fields
 
-fn Row.of(summary: Summary) -> Row {
+fn Row.of(summary: Summary, today: time.Date?) -> Row {
+  stage = stage_of(summary)
+  samples: List<Sample> = if summary.chosen is some(sample) { [sample] } else { summary.both_like }
   Row {
     id: summary.id,
     names: "{summary.details.first.name} & {summary.details.second.name}",
     wedding: summary.details.wedding,
-    stage: stage_of(summary),
-    samples: if summary.chosen is some(sample) { [sample] } else { summary.both_like },
+    wedding_note: wedding_note(summary.details.wedding, today),
+    stage,
+    stage_label: stage_label(stage, samples),
+    samples,
     swatches: summary.swatches,
     waiting_for: waiting_for(summary),
     handed_count: summary.handed_count,
   }
+}
+
+fn wedding_note(wedding: time.Date?, today: time.Date?) -> Text {
+  day = wedding else return "Not set"
+  if today is some(now) and day < now { " (past)" } else { "" }
 }
 
 fn stage_of(summary: Summary) -> Stage {
@@ -56,9 +68,9 @@ fn waiting_for(summary: Summary) -> Text {
   behind.map(((name, count)) => "{name} ({count})").join(", ")
 }
 
-fn Row.stage_label(self) -> Text {
-  numbers = taste_view.numbers_phrase(@samples.map(sample => sample.number))
-  match @stage {
+fn stage_label(stage: Stage, samples: [Sample]) -> Text {
+  numbers = taste_view.numbers_phrase(samples.map(sample => sample.number))
+  match stage {
     :matched => "Both like {numbers}"
     :new => "Nothing handed over"
     :looking => "Still looking"
@@ -67,21 +79,24 @@ fn Row.stage_label(self) -> Text {
 }
 
 pub view CoupleTable(summaries: List<Summary>) {
+  var today = locale.local_date(Clock.now())
   live columns = [
     data_table.column("names", "Couple"),
-    data_table.column("wedding", "Wedding"),
-    data_table.column("stage", "Stage", cell_class: "wrap"),
+    data_table.column("wedding", "Wedding", also_shows: ["wedding_note"]),
+    data_table.column("stage", "Stage", cell_class: "wrap", searchable: false, also_shows: [
+      "stage_label",
+    ]),
     data_table.column("waiting_for", "Waiting for"),
     data_table.column("handed_count", "Samples"),
   ]
-  live rows = summaries.map(Row.of)
+  live rows = summaries.map(summary => Row.of(summary, @today))
   live table = data_table.table(@rows, row => row.id, @columns, default_sort: "stage,wedding")
 
   <DataTable table={@table} label="Couples" class="couples">
     view cell(row, field) {
       match field {
         "names" => <a class="row-link couple-link" href="/couples/{row.id}">{row.names}</a>
-        "wedding" => <WeddingDate day={row.wedding}/>
+        "wedding" => <WeddingCell row={row}/>
         "stage" => <StageCell row={row}/>
         else => "{@table.cell_text(row, field)}"
       }
@@ -89,20 +104,14 @@ pub view CoupleTable(summaries: List<Summary>) {
   </DataTable>
 }
 
-view WeddingDate(day: time.Date?) {
-  var today = locale.local_date(Clock.now())
-
-  if day is some(date) {
-    {locale.date(date)}
-    if @today is some(now) and date < now { <span class="muted">" (past)"</span> }
-  } else {
-    <span class="muted">"Not set"</span>
-  }
+view WeddingCell(row: Row) {
+  if row.wedding is some(day) { {locale.date(day)} }
+  <span class="muted">{row.wedding_note}</span>
 }
 
 view StageCell(row: Row) {
   <div class="stage">
-    <span class="status {row.stage.tone}">{row.stage_label()}</span>
+    <span class="status {row.stage.tone}">{row.stage_label}</span>
     if row.samples.first() is some(sample) {
       <Sketch style={sample.style} swatches={row.swatches}/>
     }
