@@ -37,7 +37,8 @@ Inks:
 - An ink of their own is a feature like any other. It's cleared, blamed or in doubt by itself, however near another's colour it is.
 - At least one ink in each list is in use.
 
-Withdrawals:
+Retiring and withdrawing:
+- Retiring a sample or bringing it back changes nothing that a client is sent.
 - Only its own calligrapher withdraws a sample, and that touches no other sample and no other calligrapher's couples.
 - A withdrawal is saved whole or not at all, and the number reported is the number of couples that it was taken back from.
 

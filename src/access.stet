@@ -178,6 +178,12 @@ pub fn handed(db: State, viewer: Viewer) -> List<Sample> {
   proved require viewer.is_current(db)
   claim succeeds and are_held(db, viewer.couple_id, result)
 
+  // This is for the proof of secrecy.
+  claim if succeeds {
+    held = db.handouts.all().under(viewer.couple_id).keys()
+    result.size == held.size and every i, key in held { result[i].number == key.1 }
+  }
+
   keys = db.handouts.all().under(viewer.couple_id).keys()
   keys.map(((_, number)) => handed_sample(db, viewer, number))
 }

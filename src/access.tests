@@ -225,6 +225,30 @@ test "a withdrawal doesn't tell one couple whether another had marked the sample
   })
 }
 
+test "a client can't tell that a sample was retired or brought back, whether or not they hold it" {
+  set_time_limit(10m)
+  two_worlds.run(play, worlds => {
+    cleo = stocked_calligrapher()
+    wedding = wedding_of(cleo, "Ann", "Ben")
+    wedding.hand_over([1, 2, 4])
+    say(wedding.second, wedding.id, yes: [4])
+    cleo.send(Server.book.set_retired(2, true))
+    _ = worlds.secretly(owner: cleo, outsiders: [wedding.first, wedding.second], () => {
+      for number in [1, 3, 4] { cleo.send(Server.book.set_retired(number, true)) }
+      cleo.post_call(Server.book.set_retired(2, false))
+    })
+
+    say(wedding.first, wedding.id, yes: [4], no: [1, 2])
+    for client in [wedding.first, wedding.second] {
+      expect client.send(Server.handouts.hand_over_several(wedding.id, [3])) fails _
+      expect client.send(Server.invitations.send_again(wedding.id, "ann@example.com")) fails _
+      change_an_ink(client)
+    }
+
+    cleo.send(Server.settling.settle(wedding.id, classic(4), is_warned: true))
+  })
+}
+
 test "nobody else can tell that an ink was added, recorded in or set aside" {
   set_time_limit(10m)
   two_worlds.run(play, worlds => {

@@ -82,6 +82,16 @@ export mutation set_retired(
   number: SampleNumber,
   is_retired: Bool,
 ) {
+  // Only that mark changes, which src/secrecy.stet shows that no review depends on.
+  spec own = ((old tx).user_id, number)
+  claim succeeds == ((old db).samples.row(own) is not none)
+  claim if succeeds and (old db).samples.row(own) is some(was) {
+    db.samples.row(own) == SavedSample { name: was.name, style: was.style, is_retired }
+  }
+
+  claim identical(db, State { ..old db, samples: db.samples })
+    and db.samples.differs_only_at((old db).samples, own)
+
   saved = access.sample(db, tx.user_id, number)
   db.samples.put((tx.user_id, number), SavedSample { ..saved, is_retired })
 }

@@ -12,6 +12,7 @@ import ./main { play }
 import ./overview { open_report }
 import ./people { invited }
 import ./review { say }
+import ./settling
 
 with scenarios, test_tabs
 
@@ -125,6 +126,25 @@ test "the question goes if they no longer both like the sample" {
     say(wedding.first, wedding.id, no: [4])
     expect becomes_true(10s, () => office.count(css("dialog")) == 0)
     expect choice_of(wedding) is none
+  })
+}
+
+test "retiring a sample or bringing it back sends nothing to a client's open page" {
+  play(() => {
+    wedding = withdrawn_match()
+    cleo = wedding.calligrapher
+    if each(false, true) {
+      cleo.send(Server.settling.settle(wedding.id, classic(4), is_warned: true))
+    }
+
+    tabs = [wedding.first.open_tab("/review"), wedding.second.open_tab("/review")]
+    wait(2s)
+    so_far = tabs.map(tab => tab.received_text())
+    for (number, is_retired) in [(4, false), (1, true), (2, true), (4, true)] {
+      cleo.send(Server.book.set_retired(number, is_retired))
+      wait(1s)
+      expect tabs.map(tab => tab.received_text()) == so_far
+    }
   })
 }
 

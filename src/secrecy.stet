@@ -1,5 +1,5 @@
-// Proofs that verdicts and inks stay secret. Nothing calls these. access.tests compares the replies
-// of the running server too, including those to writes.
+// Proofs that verdicts, inks and retirements stay secret. Nothing calls these. access.tests
+// compares the replies of the running server too, including those to writes.
 part proofs/secrecy
 
 import server/backend { Staff, User }
@@ -19,7 +19,7 @@ import ./state { State, VerdictKey }
 
 // A client's reviews tell them only their own verdicts, and which samples they both like. So a
 // partner's no can't be told from a sample that they haven't marked. Of the inks, they tell only
-// the names and colors of those that the couple holds.
+// the names and colors of those that the couple holds. They don't tell what's retired.
 pub fn reviews_keep_secrets(a: State, b: State, user: User) -> ProofOnly<Bool> fails nothing {
   proved require a.is_valid() and b.is_valid() and look_alike_to_client(a, b, user.id)
   claim result
@@ -95,15 +95,23 @@ pub proof fn inks_alter_no_review(a: State, b: State, viewer: Viewer) {
 
 // The secrets are the verdicts and the lists of inks.
 spec fn differ_only_in_secrets(a: State, b: State) -> Bool {
+  differ_only_in_secrets_from_clients(a, b) and identical(a.samples, b.samples)
+}
+
+// From a client, it's also a secret which samples are retired.
+spec fn differ_only_in_secrets_from_clients(a: State, b: State) -> Bool {
   identical(a.names, b.names)
     and identical(a.invited_until, b.invited_until)
-    and identical(a.samples, b.samples)
     and identical(a.couples, b.couples)
     and identical(a.handouts, b.handouts)
+    and every key: (Text, SampleNumber) {
+      a.samples.row(key)?.name == b.samples.row(key)?.name
+        and a.samples.row(key)?.style == b.samples.row(key)?.style
+    }
 }
 
 spec fn look_alike_to_client(a: State, b: State, user_id: Str) -> Bool {
-  differ_only_in_secrets(a, b)
+  differ_only_in_secrets_from_clients(a, b)
     and (every id: Text {
       if is_client(a, id, user_id) { held_swatches(a, id) == held_swatches(b, id) }
     })

@@ -3,7 +3,7 @@
 part of secrecy
 
 spec fn look_alike(a: State, b: State, viewer: Viewer) -> Bool {
-  differ_only_in_secrets(a, b)
+  differ_only_in_secrets_from_clients(a, b)
     and viewer.is_current(a)
     and (every key: VerdictKey {
       if key.0 == viewer.couple_id
@@ -17,10 +17,15 @@ spec fn look_alike(a: State, b: State, viewer: Viewer) -> Bool {
 }
 
 proof fn same_handed(a: State, b: State, viewer: Viewer) {
-  require differ_only_in_secrets(a, b), viewer.is_current(a)
+  require differ_only_in_secrets_from_clients(a, b), viewer.is_current(a)
 
   claim if access.handed(a, viewer) returns x and access.handed(b, viewer) returns y {
     identical(x, y)
+  }
+
+  if access.handed(a, viewer) returns x and access.handed(b, viewer) returns y {
+    prove x.size == y.size
+    prove every i in 0..x.size { identical(x[i], y[i]) }
   }
 }
 
@@ -31,6 +36,8 @@ proof fn same_answers(a: State, b: State, viewer: Viewer, client_id: Str) {
       and access.answers(b, viewer, client_id) returns y {
     identical(x, y)
   }
+
+  same_handed(a, b, viewer)
 }
 
 proof fn same_review(a: State, b: State, viewer: Viewer) {
@@ -78,6 +85,8 @@ proof fn same_verdicts(a: State, b: State, viewer: Viewer) {
       and overview.with_verdicts(b, viewer) returns y {
     identical(x, y)
   }
+
+  same_handed(a, b, viewer)
 }
 
 proof fn same_summary(a: State, b: State, viewer: Viewer) {
