@@ -63,7 +63,11 @@ fn tour(wedding: Wedding, look: fn(BrowserTab, Str)) {
   office.click("Remove this couple")
   look(office, "remove")
   office.press("escape")
+  wedding.calligrapher.send(Server.book.set_retired(1, true))
+  wait(3s)
   office.click("Settle on No. 1")
+  look(office, "retired")
+  office.click("Settle anyway")
   wait(3s)
   look(office, "settled")
   look(anns, "review-settled")

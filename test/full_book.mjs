@@ -55,4 +55,10 @@ assert.equal((await timed(ben, "review/mine"))[0].swatches.length, 206);
 assert.equal((await timed(cleo, "book/list")).length, 999);
 assert.equal((await timed(cleo, "overview/list"))[0].swatches.length, 103);
 assert.equal((await timed(cleo, "inks/list")).in_use.length, 103);
+
+// Each style that might be lettered is now compared with 999 retired ones too.
+for (const { number } of samples) await cleo("book/set_retired", { number, is_retired: true });
+report = await timed(cleo, "overview/report", { id });
+assert.ok(report.retired.length === 999 && !report.to_letter && report.needs_ink_back);
+await timed(cleo, "settling/settle", { id, seen: samples[103], is_warned: true });
 process.exit(0);
