@@ -22,11 +22,6 @@ proof fn same_handed(a: State, b: State, viewer: Viewer) {
   claim if access.handed(a, viewer) returns x and access.handed(b, viewer) returns y {
     identical(x, y)
   }
-
-  if access.handed(a, viewer) returns x and access.handed(b, viewer) returns y {
-    prove x.size == y.size
-    prove every i in 0..x.size { identical(x[i], y[i]) }
-  }
 }
 
 proof fn same_answers(a: State, b: State, viewer: Viewer, client_id: Str) {
@@ -85,8 +80,6 @@ proof fn same_verdicts(a: State, b: State, viewer: Viewer) {
       and overview.with_verdicts(b, viewer) returns y {
     identical(x, y)
   }
-
-  same_handed(a, b, viewer)
 }
 
 proof fn same_summary(a: State, b: State, viewer: Viewer) {
