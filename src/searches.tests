@@ -16,6 +16,17 @@ import ./settling
 
 with scenarios, test_tabs
 
+// This goes a letter at a time, since another option may be first until the name is whole.
+fn pick(tab: BrowserTab, field: Str, typed: Str) {
+  var so_far = ""
+  for letter in typed.chars {
+    so_far.push_char(letter)
+    tab.type(field, so_far)
+  }
+
+  tab.press("enter")
+}
+
 // ## Samples
 
 // Ann and Ben, whose calligrapher has the classics and then samples with these names, from No. 17.
@@ -42,10 +53,7 @@ fn listed_for(tab: BrowserTab, typed: Str) -> List<Text> {
 // Types each of these and presses Enter, and then sends the form.
 fn hand_over_typed(wedding: Wedding, entries: [Text]) -> BrowserTab {
   tab = open_picker(wedding)
-  for typed in entries {
-    tab.type("Samples to hand over", typed)
-    tab.press("enter")
-  }
+  for typed in entries { pick(tab, "Samples to hand over", typed) }
 
   tab.press_in("Hand them over", "enter")
   tab
@@ -121,8 +129,7 @@ test "an ink's whole name picks it, when a sample is added or corrected" {
     ] {
       tab.click(if is_correction { "Change No. 1" } else { "Add a sample" })
       if is_correction { tab.click("Correct") }
-      tab.type("Find another ink", typed)
-      tab.press("enter")
+      pick(tab, "Find another ink", typed)
       tab.click(if is_correction { "Save" } else { "Add to the book" })
       expect cleo.send(Server.book.list()).last()?.swatch.name == name
       wait(2s)

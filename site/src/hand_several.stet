@@ -16,7 +16,8 @@ pub view HandSeveralDialog(report: Report, on.close) {
   var search = ""
   var chosen = List<Option>()
   live unseen = report.shortlist.fitting.map(it => it.sample) + report.shortlist.ruled_out
-  live offered = @unseen.filter(sample => not @chosen.any(it => it.value == "{sample.number}"))
+  live picked = Set.of(@chosen.map(it => it.value))
+  live offered = @unseen.filter(sample => not @picked.has("{sample.number}"))
   live options = matching(@offered, @search).map(option_for)
 
   <dialog.Dialog class="couple-dialog" aria-label="Hand over several" on.close={on.close()}>
