@@ -1,7 +1,6 @@
 # Notes
 
 ## Open questions
-- Should "Withdraw" also take a sample from a couple who have marked it? The ticket says that it's taken back from "the couples who hold it", but doesn't name the rules that a marked sample isn't taken back and that only a client takes back their verdict. Those rules are kept, so such a couple keeps the sample, and the calligrapher is told how many do. Taking it would erase their verdicts, change their findings, and could undo a settled choice.
 - What should "Hand over several" pick when a sample's name is itself a number, as when No. 3 is named "12"? A whole name has to pick its sample, yet a number is to find only its own. The first is a rule that always holds, so "12" lists No. 3 first and No. 12 below it. "No. 12" finds just No. 12.
 
 ## Rules that always hold
@@ -63,7 +62,7 @@ Samples:
 - The classics can only be added to an empty book.
 - The calligrapher may still hand over a sample that's ruled out.
 - "Hand over several" offers the unseen samples that haven't been picked yet, by number. But the lowest whose whole name is typed comes first, and Enter picks it. Capitals and spaces at either end don't count in a whole name, and accents do.
-- There a number finds only the sample with that number, in full-width digits too. Anything else finds samples by part of a name, ignoring accents as well. Nothing is handed over while something is typed but not picked.
+- Apart from a whole name, a number there finds only the sample with that number, in full-width digits too. Anything else finds samples by part of a name, ignoring accents as well. Nothing is handed over while something is typed but not picked.
 - "Hand over several" goes by the numbers on the paper. So if No. 2 is deleted and recorded afresh while the dialog is open, the new No. 2 is handed over.
 
 Withdrawing a sample:
@@ -102,5 +101,5 @@ Couples:
 
 Limits on secrecy:
 - A client can find all of their partner's yeses, by pressing Yes on each sample and then clearing it, and nothing records that.
-- Only an unmarked sample is taken back. So a client who hears that one was withdrawn, and still holds it without having marked it, can tell that their partner had marked it, though not how.
+- Only an unmarked sample is taken back. So a client who hears that one was withdrawn, and still holds it without having marked it, can tell that their partner had marked it. They can then work out the answer by pressing Yes, since a match means a yes, and no match means a no.
 - A calligrapher is trusted not to enter a second address of their own, from which they could answer as a client.

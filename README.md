@@ -16,7 +16,7 @@ In "Hand over several", a whole name only picks its sample while that's on offer
 An admin makes other people calligraphers on the People screen, and can demote or disable any other admin.
 
 ## What's proved
-`stet prove` shows these for every input. They're about the server, and the page is only tested. A *report* is what a calligrapher is sent about one couple, and a *review* is what a client is sent.
+`stet prove` shows these for every input. They're about the server, apart from picking by name, and the rest of the page is only tested. A *report* is what a calligrapher is sent about one couple, and a *review* is what a client is sent.
 
 **The findings** (src/taste.stet, src/shortlist.stet):
 - A feature is cleared just when it's in a sample that the person liked, and blamed just when it's the sole uncleared one in a sample that they rejected. "In doubt" and "repeats" mean just what NOTES.md says.
@@ -24,19 +24,22 @@ An admin makes other people calligraphers on the People screen, and can demote o
 - Nobody is said to dislike a feature of a sample that they liked. Someone who rejects just the samples with a feature that they dislike is never said to dislike anything else.
 - Of the unseen samples, those that avoid both people's dislikes are offered, in the order that NOTES.md gives, and the rest are ruled out.
 - There's a next sample just when one of those offered repeats no rejection, and it's the best of them. It's never retired, already held, or lettered just like one that either rejected.
-- Failing that, the best style to letter is offered, if there is one. It's in an ink that's in use, avoids their dislikes, repeats no rejection and isn't one that they hold. It may be the style of a retired or withdrawn sample.
+- Failing that, the best style to letter is offered, if there is one. It's in an ink that's in use, avoids their dislikes, repeats no rejection and isn't one that they hold. It's never the style of a retired sample in that calligrapher's book, withdrawn or not.
 - The report says that bringing an ink back would give a style to letter just when that's so.
 
 **What the server sends** (src/overview.stet, src/review.stet, src/book.stet, src/inks.stet):
 - A calligrapher gets all of their own samples, inks and couples, and no others. A client gets just the reviews that they're in.
 - A report or a review has just the samples that the couple holds, with the verdicts as they were saved. "Both like" is said just when both have said yes.
+- A report says that a sample is retired just when it is.
 - A review has the name and colour of just the inks that the couple holds a sample in.
 - No change to the list of inks alters a verdict, a finding, or which samples are offered and in what order (src/secrecy.stet).
 - Each person's findings come from all of their own verdicts and nobody else's. The suggestions come from those findings, and from just the samples in the book that are neither retired nor held.
 
-**What it accepts** (src/review.stet, src/handouts.stet, src/settling.stet, src/inks.stet):
+**What it accepts** (src/review.stet, src/handouts.stet, src/settling.stet, src/book.stet, src/inks.stet):
 - Marking, handing over, settling and reopening succeed just when NOTES.md allows them. They then record the verdict, the samples or the choice that was asked for.
 - Marking, settling and handing over one sample are refused if it has been corrected since the caller saw it. Reopening and "Hand over several" go by the numbers alone. An ink's name and colour don't come into it.
+- Settling on a retired sample is refused unless the page says that it warned the calligrapher. That it did warn them is only tested.
+- Retiring a sample or bringing it back changes nothing but whether that sample is retired.
 - Adding an ink, setting one aside and bringing one back succeed just when NOTES.md allows them, and are saved as asked. Stet's `unicode` library decides what's a space, and which names differ only in capitals.
 - None of the six is renamed, recoloured or deleted, and a renamed ink never takes another's name.
 - Adding, changing, deleting or setting aside an ink changes nothing but the caller's own list.
@@ -46,6 +49,9 @@ An admin makes other people calligraphers on the People screen, and can demote o
 - It retires the sample, and takes it back from just those of the caller's couples who hold it and haven't marked it, settled or not.
 - It changes no other sample, nothing that another calligrapher's couples hold, and no verdict, choice or ink.
 - It reports the true number of couples that it was taken back from. The number who keep it is only tested.
+
+**Picking by name** (site/src/hand_several.stet, site/src/ink_choices.stet):
+- If a sample or an ink on offer has the whole name that's typed, one with that name is listed first, and for samples it's the lowest number. Nothing is listed that isn't on offer. Stet's `unicode` library decides which names are the same. Working out what's on offer, and that Enter picks the first, are only tested.
 
 **Every change to the saved data** (src/rules.stet), which is also checked as it's made:
 - Nobody else gives, changes or takes back a client's verdict, and a client only marks samples that their couple holds. Removing a whole couple erases theirs.
@@ -59,12 +65,13 @@ An admin makes other people calligraphers on the People screen, and can demote o
 - A client's reviews show no verdict but their own, apart from which samples they both like. On the samples that the couple holds, a partner's no looks the same as no answer.
 - A calligrapher's reports and list of couples show nothing of the verdicts of another calligrapher's couples, and nor does a refused report. That goes for an admin too.
 - A client's reviews show nothing of any list of inks but the names, colours and order of those that the couple holds. So they don't show what's set aside.
+- A client's reviews are the same whichever samples are retired.
 - A calligrapher's book, inks, reports and list of couples show nothing of anyone else's inks, even to an admin. The book and the inks show nothing of any verdict.
 - The two functions that read whether a verdict is yes or no answer only a couple and their calligrapher. They tell a client nothing of their partner's verdict on a sample, unless the client has said yes to it.
 
 These proofs don't cover what someone can learn from which samples a couple still holds, or by changing their own answers. A withdrawn sample stays if either client has marked it, and pressing Yes shows whether a partner said yes. So a client can find their partner's yeses, and their no on a sample that's known to be withdrawn.
 
-They cover five replies: a client's reviews, and a calligrapher's book, inks, reports and list of couples. The others are only tested, so a new one could give a verdict or an ink away and still pass every proof.
+They cover five replies: a client's reviews, and a calligrapher's book, inks, reports and list of couples. The others are only tested, so a new one could give away a verdict, an ink or what's retired, and still pass every proof.
 
 **Where the proofs stop.** They take on trust Stet's store, and that sign-in says who is calling and in what role. They end at the server's reply, and say nothing of a call that panics or runs out of memory. Rows that another release saved are only checked against `State.invariants`, when this one starts.
 
@@ -72,8 +79,10 @@ They cover five replies: a client's reviews, and a calligrapher's book, inks, re
 `stet test --thorough --scripts` covers these.
 - That the other replies give away nothing of a verdict, including the replies to writes. Counts of verdicts aren't sealed as their contents are, so this rests on tests that play a scene with and without the secret. The outsiders in those are a partner, another couple, another calligrapher, an admin and a visitor. Another test finds that a verdict sends nothing to a partner's or another couple's open page, unless it makes a match. NOTES.md says what a client can still work out, as from a withdrawn sample that stays. Neither proofs nor tests look at how long a reply takes.
 - That the other replies give away nothing of an ink, by the same kind of test, and that an ink's random id doesn't show how many came before it or go to a later ink.
+- That a client's other replies don't show what's retired, and that retiring a sample or bringing it back sends nothing to their open page.
+- That a typed number finds only its own sample, what part of a name finds, and that the search for couples finds the words that the table shows (src/searches.tests, site/src/hand_several.tests).
 - That renaming, recolouring and deleting an ink are accepted when they should be, that a change is saved as typed, and which number a refusal gives. That adding, changing or deleting an ink leaves the others in use or set aside as they were.
-- That changes to the book or to a couple's details, and taking a sample back, are accepted and saved as asked. src/routes.tests compares the server with a plain model, for all but the couples' details.
+- That adding, correcting and deleting a sample, changing a couple's details and taking a sample back are accepted and saved as asked. src/routes.tests compares the server with a plain model, for all but the couples' details.
 - How many couples are said to keep a withdrawn sample. That a withdrawal sends no mail, is saved whole or not at all in a crash, and takes under a second for 2,000 couples (src/withdrawals.tests, test/many_couples.mjs).
 - How a tie between styles to letter is broken, the inks that are sent with the list of couples, and those that the calligrapher's view of the findings lists.
 - The order of the book and of a couple's samples, that no couple or unseen sample is listed twice, the dates, addresses and most of the names in a reply, how many couples hold a sample, and the number that's offered for a new one.
@@ -88,7 +97,7 @@ That a couple is two different people, neither of them their calligrapher, is pa
 - share/lettering.stet has the features, and src/inks.stet changes a calligrapher's list of inks. src/state.stet has the saved data, and src/access.stet says who may see what.
 - src/review.stet serves a client, and src/overview.stet a calligrapher. The other exports are listed in src/routes.stet.
 - src/facts.stet says what the saved rows mean, for the claims. src/proofs/ has lemmas, and proofs/ has the searches that the prover saved.
-- site/src/ is the page. Its sketch.stet draws a sample from its features, as a reminder of the paper. There are no photos.
+- site/src/ is the page. Its searching.stet compares what's typed with a name, and its sketch.stet draws a sample from its features, as a reminder of the paper. There are no photos.
 - After changing a saved type, run `stet accept`.
 
 The page uses Stet's look, data tables, dialogs, menus, tabs, toasts, tooltips, combobox, avatars and icons. It leaves out uploads and zoomable, since a sketch has no detail to zoom in on and the couple holds the paper, and shortcuts, since a client marks only a few samples at a time. People and the inks are plain lists, and not data tables, since each row is just a name and its buttons, and the inks have to stay in their order.
