@@ -11,9 +11,14 @@ It's written in Stet, and needs Node 22.15 or later.
 2. In the sample book, add your samples, or start with the sixteen classics. "Your inks" there adds an ink, or sets one aside.
 3. Add a couple, and hand them some samples. `stet run` prints their invitations in place of mailing them, so open each link in a browser profile of its own.
 
-In "Hand over several", a whole name only picks its sample while that's on offer. The name of one that's held, retired or already picked is taken as part of a name, so Enter can pick another: once a couple holds the only Italic, "Italic" picks Gilded italic. Check what was picked, or type the number. "Find another ink" has the same limit for an ink that's set aside.
-
 An admin makes other people calligraphers on the People screen, and can demote or disable any other admin.
+
+## Limits
+- A book's samples are numbered from 1 to 999. A calligrapher can add 200 inks to the six standard ones, counting any that are set aside.
+- A calligrapher isn't told when the mail relay refuses an invitation. The screen says that it went, and only the server's log says otherwise.
+- A client can work out some of their partner's answers, and nothing records that. Pressing Yes on a sample, and then clearing it, shows whether the partner said yes. If they hear that a sample was withdrawn, and still hold it without having marked it, then the partner has marked it, so the same press gives away a no.
+- A calligrapher can tell whether an address has an account. They're trusted not to enter a second address of their own, from which they could answer as a client.
+- In "Hand over several", a whole name only picks its sample while that's on offer. The name of one that's held, retired or already picked is taken as part of a name, so Enter can pick another: once a couple holds the only Italic, "Italic" picks Gilded italic. Check what was picked, or type the number. "Find another ink" has the same limit for an ink that's set aside.
 
 ## What's proved
 `stet prove` shows these for every input. They're about the server, apart from picking by name, and the rest of the page is only tested. A *report* is what a calligrapher is sent about one couple, and a *review* is what a client is sent.
@@ -77,7 +82,7 @@ They cover five replies: a client's reviews, and a calligrapher's book, inks, re
 
 ## What's only tested
 `stet test --thorough --scripts` covers these.
-- That the other replies give away nothing of a verdict, including the replies to writes. Counts of verdicts aren't sealed as their contents are, so this rests on tests that play a scene with and without the secret. The outsiders in those are a partner, another couple, another calligrapher, an admin and a visitor. Another test finds that a verdict sends nothing to a partner's or another couple's open page, unless it makes a match. NOTES.md says what a client can still work out, as from a withdrawn sample that stays. Neither proofs nor tests look at how long a reply takes.
+- That the other replies give away nothing of a verdict, including the replies to writes. Counts of verdicts aren't sealed as their contents are, so this rests on tests that play a scene with and without the secret. The outsiders in those are a partner, another couple, another calligrapher, an admin and a visitor. Another test finds that a verdict sends nothing to a partner's or another couple's open page, unless it makes a match. The limits above say what a client can still work out, as from a withdrawn sample that stays. Neither proofs nor tests look at how long a reply takes.
 - That the other replies give away nothing of an ink, by the same kind of test, and that an ink's random id doesn't show how many came before it or go to a later ink.
 - That a client's other replies don't show what's retired, and that retiring a sample or bringing it back sends nothing to their open page.
 - That a typed number finds only its own sample, what part of a name finds, and that the search for couples finds the words that the table shows (src/searches.tests, site/src/hand_several.tests).
