@@ -3,17 +3,20 @@ import server/access_test { Customer }
 import server/scenarios { TestClient, anonymous }
 import server/two_worlds
 import ../share/lettering { Ink, Sample, Style, Swatch, Verdict }
-import ./account { joined, signed_in }
-import ./classics
-import ./couples { details_of }
-import ./handouts { classic, stocked_calligrapher, Wedding, wedding_of }
-import ./inks { add_ink, bring_back, change_ink, delete_ink, set_aside, upright_in }
-import ./main { play }
-import ./people { invited }
-import ./review { say }
-import ./settling
 import ./book
+import ./classics
+import ./couples
+import ./handouts
+import ./helpers {
+  add_ink, bring_back, change_ink, classic, delete_ink, details_of, invited, joined, say, set_aside,
+  signed_in, stocked_calligrapher, upright_in, Wedding, wedding_of,
+}
+import ./inks
 import ./invitations
+import ./main { play }
+import ./people
+import ./review
+import ./settling
 
 with scenarios
 

@@ -1,9 +1,8 @@
 import test_tabs { css }
 import server/scenarios { anonymous }
 import ../share/lettering { Style }
-import ./account { joined, signed_in }
+import ./helpers { invited, joined, signed_in }
 import ./main { play }
-import ./people { invited }
 
 with scenarios
 

@@ -1,21 +1,16 @@
 import test_tabs { css }
 import server/scenarios { TestClient, anonymous, becomes_true, checkpoint, wait }
-import ./account { joined, mailed_code, signed_in }
+import ./account
+import ./helpers { details_of, invited, joined, mailed_code, signed_in }
 import ./invitations
 import ./main { play }
 import ./overview
-import ./people { invited }
+import ./people
 import ./reset
 import ./review
 import ./roles { Role }
 
 with scenarios
-
-pub fn details_of(first: Str, second: Str) -> Details {
-  Details { first: contact(first), second: contact(second), wedding: none }
-}
-
-fn contact(name: Str) -> Contact { Contact { name, email: "{name.lower_ascii()}@example.com" } }
 
 fn listed(calligrapher: TestClient) -> List<Details> {
   calligrapher.send(Server.overview.list()).map(summary => summary.details)

@@ -1,13 +1,11 @@
 // A couple's screen follows other people's changes, which mustn't reach into a dialog that's open.
 import test_tabs { BrowserTab, css }
 import server/scenarios { wait }
-import ./handouts { classic, Wedding }
-import ./main { play }
-import ./overview { half_done, open_report }
-import ./review { say }
-import ./book
-import ./settling
 import ../share/lettering { Sample }
+import ./book
+import ./helpers { classic, half_done, open_report, say, Wedding }
+import ./main { play }
+import ./settling
 
 with scenarios, test_tabs
 

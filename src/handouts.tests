@@ -1,53 +1,11 @@
 import test_tabs { css, role }
-import server/scenarios { TestClient, anonymous, checkpoint, wait }
-import ./account { mailed_code, signed_in }
+import server/scenarios { wait }
 import ./book
-import ./classics
-import ./couples { details_of }
+import ./couples
+import ./helpers { classic, details_of, invited, stocked_calligrapher, wedding_of }
 import ./main { play }
-import ./overview
-import ./people { invited }
-import ./reset
 
 with scenarios
-
-// A couple's id, and a client for each of the three people in their review.
-pub data Wedding { id: Text, calligrapher: TestClient, first: TestClient, second: TestClient }
-
-// The admin, with the classics in their book.
-pub fn stocked_calligrapher() -> TestClient {
-  calligrapher = signed_in("admin")
-  calligrapher.send(Server.book.add_classics())
-  calligrapher
-}
-
-// Adds two new people as a couple, and has them accept their invitations.
-pub fn wedding_of(calligrapher: TestClient, first: Str, second: Str) -> Wedding {
-  since = checkpoint()
-  id = calligrapher.send(Server.couples.add(details_of(first, second)))
-  for name in [first, second] {
-    anonymous().send(Server.reset.set_password(mailed_code(name, since), "a-password"))
-  }
-
-  Wedding {
-    id,
-    calligrapher,
-    first: signed_in(first.lower_ascii()),
-    second: signed_in(second.lower_ascii()),
-  }
-}
-
-pub fn classic(number: Int) -> Seen<Sample> { Seen.of(classics.samples[number - 1]) }
-
-pub fn Wedding.hand_over(self, numbers: [Int]) {
-  for number in numbers {
-    @calligrapher.send(Server.handouts.hand_over(@id, classic(number)))
-  }
-}
-
-pub fn Wedding.held(self) -> List<Int> {
-  @calligrapher.send(Server.overview.report(@id)).handed.map(it => it.sample.number)
-}
 
 test "each couple holds their own samples, and each of those once" {
   play(() => {

@@ -3,14 +3,15 @@ import calls { Edit, Seen }
 import test_tabs { BrowserTab, css }
 import server/scenarios { TestClient, becomes_true, wait }
 import ../share/lettering { Ink, Sample, Style, Verdict }
-import ./account { signed_in }
 import ./book
-import ./handouts { Wedding, wedding_of }
-import ./inks { add_ink, bring_back, change_ink, delete_ink, ink_names, set_aside, upright_in }
+import ./handouts
+import ./helpers {
+  add_ink, bring_back, change_ink, delete_ink, ink_names, invited, open_report, set_aside,
+  signed_in, style_to_letter, upright_in, verdicts_of, Wedding, wedding_of,
+}
 import ./main { play }
-import ./overview { open_report }
-import ./people { invited }
-import ./review { verdicts_of }
+import ./people
+import ./review
 
 with scenarios, test_tabs
 
@@ -19,7 +20,7 @@ with scenarios, test_tabs
 //    2   upright  fine    none        Copper  yes
 //    3   steep    bold    lavish      Copper
 //    4   steep    bold    lavish      Gold
-pub data Studio { wedding: Wedding, cleo: TestClient, copper: Ink, white: Ink }
+data Studio { wedding: Wedding, cleo: TestClient, copper: Ink, white: Ink }
 
 fn steep_in(number: Int, ink: Ink) -> Sample {
   Sample {
@@ -29,7 +30,7 @@ fn steep_in(number: Int, ink: Ink) -> Sample {
   }
 }
 
-pub fn copper_studio() -> Studio {
+fn copper_studio() -> Studio {
   cleo = signed_in("admin")
   (copper, white) = (add_ink(cleo, "Copper"), add_ink(cleo, "White", "#ffffff"))
   book = [upright_in(1, :gold), upright_in(2, copper), steep_in(3, copper), steep_in(4, :gold)]
@@ -64,11 +65,6 @@ test "case 1: an ink of their own is blamed, and rules out its other samples, se
     expect office.texts(css(".ruled-out .sample-number")) == ["No. 3"]
     expect office.texts(css(".ruled-out .outlook")) == ["Ann likely dislikes Copper ink"]
   })
-}
-
-pub fn style_to_letter(tab: BrowserTab) -> Text {
-  wait(3s)
-  tab.texts(css(".spotlight dd:nth-of-type(1) .tag-label")).join(", ")
 }
 
 test "case 2: the style to letter is in the first ink in use that will do" {

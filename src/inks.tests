@@ -1,50 +1,16 @@
 import tasks
 import test_tabs { css, role }
-import server/scenarios { TestClient, anonymous, wait }
-import ../share/lettering { Sample, Style }
-import ./account { joined, signed_in }
+import server/scenarios { anonymous, wait }
 import ./book
+import ./helpers {
+  add_ink, bring_back, change_ink, delete_ink, ink_names, invited, joined, set_aside, signed_in,
+  swatch_in, upright_in,
+}
 import ./main { play }
-import ./people { invited }
 
 with scenarios
 
-pub const six: List<Text> = ["Black", "Walnut", "Navy", "Burgundy", "Sage", "Gold"]
-
-pub fn add_ink(calligrapher: TestClient, name: Str, color: Color = "#b87333") -> Ink {
-  calligrapher.send(Server.inks.add(Details { name, color }))
-}
-
-pub fn ink_names(calligrapher: TestClient) -> List<Text> {
-  calligrapher.send(Server.inks.list()).swatches.map(it => it.name)
-}
-
-pub fn swatch_in(calligrapher: TestClient, ink: Ink) -> Swatch {
-  lettering.swatch_of(calligrapher.send(Server.inks.list()).swatches, ink)
-}
-
-pub fn change_ink(calligrapher: TestClient, ink: Ink, name: Str, color: Color = "#b87333") {
-  was = swatch_in(calligrapher, ink)
-  change = Edit.of(Details { name: was.name, color: was.color }, Details { name, color })
-  _ = calligrapher.send(Server.inks.update(ink, change))
-}
-
-pub fn delete_ink(calligrapher: TestClient, ink: Ink) {
-  calligrapher.send(Server.inks.delete(Seen.of(swatch_in(calligrapher, ink))))
-}
-
-pub fn set_aside(calligrapher: TestClient, inks: [Ink]) {
-  for ink in inks { calligrapher.send(Server.inks.set_in_use(ink, false)) }
-}
-
-pub fn bring_back(calligrapher: TestClient, ink: Ink) {
-  calligrapher.send(Server.inks.set_in_use(ink, true))
-}
-
-pub fn upright_in(number: Int, ink: Ink) -> Sample {
-  style = Style { slant: :upright, weight: :fine, flourishes: :plain, ink }
-  Sample { number, name: "", style }
-}
+const six: List<Text> = ["Black", "Walnut", "Navy", "Burgundy", "Sage", "Gold"]
 
 test "a name has 1 to 24 characters without its outer spaces, and no other ink has it" {
   play(() => {

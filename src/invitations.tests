@@ -1,9 +1,8 @@
 import calls { Edit, Seen }
 import server/scenarios { TestClient, anonymous, checkpoint, kill, start, wait }
-import ./account { mailed_code, signed_in }
-import ./couples { details_of }
+import ./couples
+import ./helpers { details_of, invited, mailed_code, signed_in }
 import ./main { play }
-import ./people { invited }
 import ./people
 import ./reset
 import ./review

@@ -3,11 +3,11 @@ import calls { Edit, Seen }
 import test_tabs { BrowserTab, css }
 import server/scenarios { wait }
 import ../share/lettering { Sample }
-import ./account { signed_in }
+import ./account
 import ./book
-import ./couples { details_of }
-import ./handouts { Wedding, wedding_of }
-import ./inks { add_ink, set_aside, upright_in }
+import ./couples
+import ./handouts
+import ./helpers { add_ink, details_of, set_aside, signed_in, upright_in, Wedding, wedding_of }
 import ./main { play }
 import ./review
 

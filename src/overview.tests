@@ -3,38 +3,15 @@ import test_tabs { BrowserTab, css, role }
 import time
 import server/scenarios { becomes_true, wait }
 import ../share/lettering { Style }
-import ./account { signed_in }
 import ./book
-import ./couples { Details, details_of }
-import ./settling
-import ./handouts { classic, Wedding, stocked_calligrapher, wedding_of }
+import ./couples { Details }
+import ./helpers {
+  classic, details_of, half_done, open_report, say, signed_in, stocked_calligrapher, wedding_of,
+}
 import ./main { play }
-import ./review { say }
+import ./settling
 
 with scenarios, test_tabs
-
-// The answers in these tests were worked out by hand from this review.
-//
-//   No.  Slant    Weight  Flourishes  Ink       Ann  Ben
-//    1   steep    fine    modest      black     yes  no
-//    2   upright  medium  none        black     -    yes
-//    3   gentle   bold    none        navy      no   yes
-//    6   gentle   medium  modest      walnut    yes  yes
-//    7   steep    medium  lavish      burgundy  -    -
-//    8   upright  bold    modest      navy      -    no
-//    9   steep    fine    modest      navy      yes  -
-//   14   gentle   medium  modest      gold      no   yes
-pub fn half_done() -> Wedding {
-  wedding = wedding_of(stocked_calligrapher(), "Ann", "Ben")
-  wedding.hand_over([1, 2, 3, 6, 8, 9, 14, 7])
-  say(wedding.first, wedding.id, yes: [1, 6, 9], no: [3, 14])
-  say(wedding.second, wedding.id, yes: [2, 3, 6, 14], no: [1, 8])
-  wedding
-}
-
-pub fn open_report(wedding: Wedding) -> BrowserTab {
-  wedding.calligrapher.open_tab("/couples/{wedding.id}")
-}
 
 fn of_ann(selector: Str) -> Text { css(".taste:nth-child(1) {selector}") }
 

@@ -1,27 +1,13 @@
-import test_tabs { open_tab }
-import server/scenarios { TestClient, anonymous, checkpoint }
-import ./account { mailed_code, signed_in }
+import test_tabs
+import server/scenarios { anonymous, checkpoint }
+import ./book
+import ./helpers { id_of, invited, mailed_code, say, signed_in, verdicts_of, wedding_of }
 import ./main { play }
+import ./overview
 import ./people
 import ./reset
+import ./review
 import ./roles { Role }
-import ./book
-import ./handouts { wedding_of }
-import ./overview
-import ./review { say, verdicts_of }
-
-// Returns someone whom the admin has invited, and their account's id.
-pub fn invited(name: Str, role: Role = :client) -> (TestClient, Text) {
-  (admin, since) = (signed_in("admin"), checkpoint())
-  admin.send(Server.people.invite(name, "{name}@example.com", role))
-  anonymous().send(Server.reset.set_password(mailed_code(name, since), "a-password"))
-  (signed_in(name), id_of(admin, name))
-}
-
-fn id_of(staff: TestClient, name: Str) -> Text {
-  everyone = staff.send(Server.people.list())
-  copy (everyone.first_where(it => it.email == "{name}@example.com") else panic("not listed")).id
-}
 
 test "an admin invites someone as a calligrapher, demotes them, and disables them"
     with scenarios, test_tabs {

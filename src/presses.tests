@@ -3,12 +3,10 @@
 import test_tabs { BrowserTab }
 import server/scenarios { wait }
 import ../share/lettering { Verdict }
-import ./account { signed_in }
-import ./handouts { stocked_calligrapher, wedding_of }
+import ./account
+import ./helpers { invited, say, signed_in, stocked_calligrapher, verdicts_of, wedding_of }
 import ./main { play }
 import ./overview
-import ./people { invited }
-import ./review { say, verdicts_of }
 import ./roles { Role }
 
 with scenarios, test_tabs

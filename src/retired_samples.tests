@@ -3,15 +3,15 @@ import calls { Edit, Seen }
 import test_tabs { BrowserTab, css, role }
 import server/scenarios { TestClient, becomes_true, wait }
 import ../share/lettering { Ink, Sample, Style }
-import ./account { signed_in }
 import ./book
-import ./handouts { classic, stocked_calligrapher, Wedding, wedding_of }
-import ./ink_reviews { style_to_letter }
-import ./inks { set_aside }
+import ./handouts
+import ./helpers {
+  classic, invited, open_report, say, set_aside, signed_in, stocked_calligrapher, style_to_letter,
+  Wedding, wedding_of,
+}
 import ./main { play }
-import ./overview { open_report }
-import ./people { invited }
-import ./review { say }
+import ./overview
+import ./review
 import ./settling
 
 with scenarios, test_tabs

@@ -2,25 +2,18 @@ import calls { Edit }
 import tasks
 import test_tabs { css }
 import time
-import server/scenarios { TestClient, anonymous, becomes_true, kill, start, wait }
-import ./account { joined, signed_in }
-import ./couples { Details, details_of }
-import ./handouts { classic, stocked_calligrapher, wedding_of }
-import ./main { play }
-import ./people { invited }
+import server/scenarios { anonymous, becomes_true, kill, start, wait }
 import ./book
+import ./couples { Details }
+import ./handouts
+import ./helpers {
+  classic, details_of, invited, joined, say, signed_in, stocked_calligrapher, verdicts_of,
+  wedding_of,
+}
+import ./main { play }
 import ./overview
 
 with scenarios
-
-pub fn say(client: TestClient, id: Str, yes: [Int] = [], no: [Int] = []) {
-  for number in yes { client.send(Server.review.mark(id, classic(number), :yes)) }
-  for number in no { client.send(Server.review.mark(id, classic(number), :no)) }
-}
-
-pub fn verdicts_of(client: TestClient) -> List<Verdict?> {
-  client.send(Server.review.mine())[0].cards.map(card => card.verdict)
-}
 
 test "each half of a couple gives, changes and takes back their own verdicts" {
   play(() => {

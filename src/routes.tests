@@ -3,9 +3,7 @@
 import calls { Edit, Seen }
 import server/scenarios { kill, start }
 import ../share/lettering { Ink, Palette, Sample, Swatch, Verdict }
-import ./handouts { classic, Wedding, wedding_of }
-import ./account { signed_in }
-import ./inks { add_ink, set_aside }
+import ./helpers { add_ink, classic, set_aside, signed_in, Wedding, wedding_of }
 import ./main { play }
 import ./taste { Answer, Taste }
 

@@ -4,14 +4,14 @@ import text_search
 import time
 import server/scenarios { TestClient, wait }
 import ../share/lettering { Sample }
-import ./account { signed_in }
 import ./book
-import ./couples { Details, details_of }
-import ./handouts { classic, stocked_calligrapher, Wedding, wedding_of }
-import ./inks { add_ink, upright_in }
+import ./couples { Details }
+import ./handouts
+import ./helpers {
+  add_ink, classic, details_of, open_report, say, signed_in, stocked_calligrapher, upright_in,
+  Wedding, wedding_of,
+}
 import ./main { play }
-import ./overview { open_report }
-import ./review { say }
 import ./settling
 
 with scenarios, test_tabs

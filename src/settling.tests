@@ -2,10 +2,10 @@ import tasks
 import test_tabs { css }
 import server/scenarios { becomes_true, wait }
 import ../share/lettering { Verdict }
-import ./handouts { classic }
+import ./helpers { classic, half_done, open_report, say, verdicts_of }
 import ./main { play }
-import ./overview { half_done, open_report }
-import ./review { say, verdicts_of }
+import ./overview
+import ./review
 
 with scenarios
 

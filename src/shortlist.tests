@@ -1,4 +1,5 @@
-import ./taste { Answer, answers_of }
+import ./helpers { answers_of }
+import ./taste { Answer }
 
 const six = lettering.standard_inks
 const base = Style { slant: :gentle, weight: :fine, flourishes: :modest, ink: :black }

@@ -1,21 +1,9 @@
+import ./helpers { answers_of }
+
 const base = Style { slant: :gentle, weight: :fine, flourishes: :modest, ink: :black }
 const gold = Style { ..base, ink: :gold }
 const bold = Style { ..base, weight: :bold }
 const bold_gold = Style { ..base, weight: :bold, ink: :gold }
-
-// The samples are numbered from 1, with those that were liked first.
-pub fn answers_of(liked: [Style] = [], rejected: [Style] = []) -> List<Answer> {
-  var answers = List<Answer>()
-  for style in liked {
-    answers.push(Answer { number: answers.size + 1, style, verdict: :yes })
-  }
-
-  for style in rejected {
-    answers.push(Answer { number: answers.size + 1, style, verdict: :no })
-  }
-
-  answers
-}
 
 fn reasons(taste: Taste) -> List<Reason> { taste.rejections.map(it => it.reason) }
 

@@ -4,14 +4,17 @@ import tasks
 import test_tabs { BrowserTab, css, role }
 import server/scenarios { TestClient, anonymous, checkpoint, kill, start, wait }
 import ../share/lettering { Sample, Style, Verdict }
-import ./account { signed_in }
 import ./book { Withdrawal }
-import ./handouts { classic, Wedding, wedding_of }
-import ./inks { add_ink, delete_ink, upright_in }
+import ./handouts
+import ./helpers {
+  add_ink, classic, delete_ink, invited, open_report, say, signed_in, stocked_calligrapher,
+  upright_in, verdicts_of, Wedding, wedding_of,
+}
+import ./inks
 import ./main { play }
 import ./overview { Report }
-import ./people { invited }
-import ./review { say, verdicts_of }
+import ./people
+import ./review
 import ./settling
 
 with scenarios
@@ -154,7 +157,7 @@ test "a withdrawn sample's ink is no longer sent to the couple, and stays in the
 
 test "an admin withdraws their own No. 4, and not another calligrapher's" {
   play(() => {
-    (studio, admin) = (three_couples(), handouts.stocked_calligrapher())
+    (studio, admin) = (three_couples(), stocked_calligrapher())
     theirs = wedding_of(admin, "Gus", "Hal")
     theirs.hand_over([4])
     before = (studio.cleo.send(Server.book.list()), studio.reports())
@@ -267,7 +270,7 @@ test "the book offers to withdraw a sample that's held, and cancelling changes n
 test "the calligrapher is told what was withdrawn, and every open page follows" with test_tabs {
   play(() => {
     studio = three_couples()
-    (office, cys) = (overview.open_report(studio.a), studio.b.first.open_tab("/review"))
+    (office, cys) = (open_report(studio.a), studio.b.first.open_tab("/review"))
     tab = studio.cleo.open_tab("/samples")
     expect office.is_visible("Handed over (2)") and cys.count(css(".sample")) == 1
     ask(tab, 4)
