@@ -8,8 +8,8 @@ import ./classics
 import ./couples
 import ./handouts
 import ./helpers {
-  add_ink, bring_back, change_ink, classic, delete_ink, details_of, invited, joined, say, set_aside,
-  signed_in, stocked_calligrapher, upright_in, Wedding, wedding_of,
+  add_ink, add_samples, bring_back, change_ink, classic, delete_ink, details_of, in_book, invited,
+  joined, say, set_aside, signed_in, stocked_calligrapher, upright_in, Wedding, wedding_of,
 }
 import ./inks
 import ./invitations
@@ -65,13 +65,13 @@ fn set_up_studio(name: Str) -> Customer {
   wedding = begin_review(calligrapher, name)
   id = calligrapher.send(Server.couples.add(details_of("waiting-{name}", "late-{name}")))
   calligrapher.send(Server.invitations.send_again(id, "late-{name}@example.com"))
-  first_sample = calligrapher.send(Server.book.list())[0].sample
-  calligrapher.send(Server.settling.settle(wedding.id, Seen.of(first_sample)))
+  calligrapher.send(Server.settling.settle(wedding.id, in_book(calligrapher, 1)))
   calligrapher.send(Server.settling.reopen(wedding.id, 1))
   Customer { people: [wedding.first, calligrapher] }
 }
 
-// A review in which every export has something to do, and whose texts have `name` in them.
+// A review in which every export has something to do, and whose texts have `name` in them. The
+// test learns its calls from these, and misses some routes if helpers look samples up in between.
 fn begin_review(calligrapher: TestClient, name: Str) -> Wedding {
   wedding = wedding_of(calligrapher, name, "partner-{name}")
   calligrapher.send(Server.book.add_classics())
@@ -138,7 +138,7 @@ test "another couple, another calligrapher and a visitor can't tell that a verdi
     )
 
     say(theirs.first, theirs.id, yes: [1])
-    expect say(theirs.first, ours.id, yes: [1]) fails _
+    expect theirs.first.send(Server.review.mark(ours.id, classic(1), :yes)) fails _
     for outsider in [theirs.first, dev, anonymous()] {
       expect outsider.send(Server.invitations.send_again(ours.id, "ann@example.com")) fails _
       change_an_ink(outsider)
@@ -164,7 +164,7 @@ test "an admin can't tell what another calligrapher's couple said, or that they 
     // Dev could now settle in one world only, and take the sample back in the other.
     expect admin.send(Server.settling.settle(wedding.id, classic(1))) fails _
     expect admin.send(Server.handouts.take_back(wedding.id, 1)) fails _
-    expect say(admin, wedding.id, yes: [1]) fails _
+    expect admin.send(Server.review.mark(wedding.id, classic(1), :yes)) fails _
     expect admin.send(Server.invitations.send_again(wedding.id, "ann@example.com")) fails _
     change_an_ink(admin)
   })
@@ -224,7 +224,7 @@ test "a withdrawal doesn't tell one couple whether another had marked the sample
 
     _ = cleo.send(Server.book.withdraw(classic(4)))
     say(theirs.first, theirs.id, yes: [1])
-    expect say(theirs.first, theirs.id, yes: [4]) fails _
+    expect theirs.first.send(Server.review.mark(theirs.id, classic(4), :yes)) fails _
   })
 }
 
@@ -264,14 +264,13 @@ test "nobody else can tell that an ink was added, recorded in or set aside" {
     })
 
     // An ink that's added later doesn't show how many came before it.
-    for sample in [upright_in(1, :gold), upright_in(2, add_ink(dev, "Copper"))] {
-      dev.send(Server.book.add(sample))
-      dev.send(Server.handouts.hand_over(wedding.id, Seen.of(sample)))
-      wedding.first.send(Server.review.mark(wedding.id, Seen.of(sample), :no))
-    }
+    add_samples(dev, [upright_in(1, :gold), upright_in(2, add_ink(dev, "Copper"))])
+    wedding.hand_over([1, 2])
+    say(wedding.first, wedding.id, no: [1, 2])
 
     _ = add_ink(admin, "June wedding teal")
     change_an_ink(admin)
+    withdraw_and_delete_a_sample(admin)
     theirs = wedding_of(admin, "Cy", "Di")
     admin.send(Server.book.add(upright_in(5, :gold)))
     admin.send(Server.book.delete(Seen.of(upright_in(5, :gold))))

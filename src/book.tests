@@ -1,7 +1,7 @@
 import test_tabs { css }
 import server/scenarios { anonymous }
 import ../share/lettering { Style }
-import ./helpers { invited, joined, signed_in }
+import ./helpers { correct, invited, joined, signed_in }
 import ./main { play }
 
 with scenarios
@@ -107,7 +107,7 @@ test "a screen that's out of date can't overwrite or delete a corrected sample" 
   play(() => {
     (cleo, first) = (signed_in("admin"), numbered(1))
     cleo.send(Server.book.add(first))
-    _ = cleo.send(Server.book.correct(1, Edit.of(first, Sample { ..first, name: "Gilded" })))
+    correct(cleo, 1, it => { it.name = "Gilded" })
     late = Server.book.correct(1, Edit.of(first, Sample { ..first, name: "Golden" }))
     expect cleo.send(late) fails e and e.code == "changed_elsewhere"
     expect cleo.send(Server.book.delete(Seen.of(first))) fails e and e.code == "changed_elsewhere"
@@ -120,8 +120,7 @@ test "a sample can't be recorded or corrected in an ink that isn't in the list" 
     unlisted = Sample { ..numbered(1), style: Style { ..steep_gold, ink: :own(7) } }
     expect cleo.send(Server.book.add(unlisted)) fails e and e.field == "style.ink"
     cleo.send(Server.book.add(numbered(1)))
-    expect cleo.send(Server.book.correct(1, Edit.of(numbered(1), unlisted))) fails e
-      and e.field == "style.ink"
+    expect correct(cleo, 1, it => { it = unlisted }) fails e and e.field == "style.ink"
   })
 }
 
@@ -139,7 +138,7 @@ test "a correction doesn't bring a retired sample back" {
     (cleo, gilded) = (signed_in("admin"), Sample { ..numbered(1), name: "Gilded" })
     cleo.send(Server.book.add(numbered(1)))
     cleo.send(Server.book.set_retired(1, true))
-    _ = cleo.send(Server.book.correct(1, Edit.of(numbered(1), gilded)))
+    correct(cleo, 1, it => { it.name = "Gilded" })
     gold = Swatch { ink: :gold, name: "Gold", color: "#b8860b" }
     expect cleo.send(Server.book.list())
       == [BookEntry { sample: gilded, swatch: gold, is_retired: true, holder_count: 0 }]

@@ -2,7 +2,7 @@ import test_tabs { css, role }
 import server/scenarios { wait }
 import ./book
 import ./couples
-import ./helpers { classic, details_of, invited, stocked_calligrapher, wedding_of }
+import ./helpers { classic, correct, details_of, invited, open_report, stocked_calligrapher, wedding_of }
 import ./main { play }
 
 with scenarios
@@ -25,10 +25,11 @@ test "a sample that has been retired, deleted or corrected since it was shown is
     wedding = wedding_of(cleo, "Ann", "Ben")
     cleo.send(Server.book.set_retired(1, true))
     cleo.send(Server.book.delete(classic(2)))
-    _ = cleo.send(Server.book.correct(3, calls.Edit.of(classic(3).value, classic(4).value)))
-    expect wedding.hand_over([1]) fails e and e.message == "No. 1 has been retired."
-    expect wedding.hand_over([2]) fails e and e.message == "Your book has no No. 2."
-    expect wedding.hand_over([3]) fails e and e.code == "changed_elsewhere"
+    correct(cleo, 3, it => { it = classic(4).value })
+    stale = [1, 2, 3].map(number => Server.handouts.hand_over(wedding.id, classic(number)))
+    expect cleo.send(stale[0]) fails e and e.message == "No. 1 has been retired."
+    expect cleo.send(stale[1]) fails e and e.message == "Your book has no No. 2."
+    expect cleo.send(stale[2]) fails e and e.code == "changed_elsewhere"
   })
 }
 
@@ -69,7 +70,7 @@ test "several samples are handed over together, or not at all" with test_tabs {
   play(() => {
     cleo = stocked_calligrapher()
     wedding = wedding_of(cleo, "Ann", "Ben")
-    tab = cleo.open_tab("/couples/{wedding.id}")
+    tab = open_report(wedding)
     tab.click("Hand over several")
     tab.click("Hand them over")
     expect tab.has_text(css("dialog"), "Pick at least one sample.")
@@ -89,7 +90,7 @@ test "several samples are handed over together, or not at all" with test_tabs {
 test "a sample is handed over though the one before it is still being saved" with test_tabs {
   play(() => {
     wedding = wedding_of(stocked_calligrapher(), "Ann", "Ben")
-    tab = wedding.calligrapher.open_tab("/couples/{wedding.id}")
+    tab = open_report(wedding)
     tab.set_network(:late_reply(1500ms))
     tab.click("Hand over: No. 3")
     wait(700ms)
@@ -102,7 +103,7 @@ test "a sample is handed over though the one before it is still being saved" wit
 test "a number that's typed but not yet picked isn't silently left out" with test_tabs {
   play(() => {
     wedding = wedding_of(stocked_calligrapher(), "Ann", "Ben")
-    tab = wedding.calligrapher.open_tab("/couples/{wedding.id}")
+    tab = open_report(wedding)
     tab.click("Hand over several")
     tab.type("Samples to hand over", "2")
     tab.press("enter")
@@ -120,7 +121,7 @@ test "the number of a sample that they already have doesn't pick another" with t
   play(() => {
     wedding = wedding_of(stocked_calligrapher(), "Ann", "Ben")
     wedding.hand_over([6])
-    tab = wedding.calligrapher.open_tab("/couples/{wedding.id}")
+    tab = open_report(wedding)
     tab.click("Hand over several")
     tab.type("Samples to hand over", "6")
     tab.press("enter")
@@ -136,15 +137,12 @@ test "just the numbers that were typed are handed over, or else none are" with t
   (prefix, is_entered) = (each("", "No. "), each(true, false))
   play(() => {
     cleo = stocked_calligrapher()
-    (wedding, third) = (wedding_of(cleo, "Ann", "Ben"), classic(3).value)
+    wedding = wedding_of(cleo, "Ann", "Ben")
     wedding.hand_over([6])
     cleo.send(Server.book.set_retired(1, true))
-    _ = cleo.send(Server.book.correct(3, calls.Edit.of(third, Sample {
-      ..third,
-      name: "12 by 17",
-    })))
+    correct(cleo, 3, it => { it.name = "12 by 17" })
 
-    tab = cleo.open_tab("/couples/{wedding.id}")
+    tab = open_report(wedding)
     for number in 0..=17 {
       tab.click("Hand over several")
       tab.type("Samples to hand over", "2")

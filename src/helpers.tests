@@ -3,6 +3,9 @@
 //
 // `Server.FILE.NAME(…)` makes the call that the page would. A client's `send` sends it and returns
 // the result, or fails as it would on the page. `post_call` returns the whole reply.
+//
+// A helper that takes a sample's number looks it up first, as a screen that's up to date would, and
+// panics if it can't. So to test a stranger or a stale screen, send the call yourself.
 import calls { Edit, Seen }
 import test_tabs { BrowserTab, css }
 import server/scenarios {
@@ -17,11 +20,12 @@ import ./couples { Details }
 import ./handouts
 import ./inks
 import ./invitations { Contact }
-import ./overview
+import ./overview { Report }
 import ./people
 import ./reset
 import ./review
 import ./roles { Role }
+import ./settling
 import ./taste { Answer }
 
 // ## People
@@ -80,11 +84,33 @@ pub fn stocked_calligrapher() -> TestClient {
   calligrapher
 }
 
+// A classic as it was added, whatever has become of it since.
 pub fn classic(number: Int) -> Seen<Sample> { Seen.of(classics.samples[number - 1]) }
 
 pub fn upright_in(number: Int, ink: Ink) -> Sample {
   style = Style { slant: :upright, weight: :fine, flourishes: :plain, ink }
   Sample { number, name: "", style }
+}
+
+pub fn add_samples(calligrapher: TestClient, samples: [Sample]) {
+  for sample in samples { calligrapher.send(Server.book.add(sample)) }
+}
+
+// A sample as the book shows it now.
+pub fn in_book(calligrapher: TestClient, number: Int) -> Seen<Sample> {
+  entries = calligrapher.send(Server.book.list()) catch _ { panic("they can't read their book") }
+  find_sample(entries.map(it => it.sample), number)
+}
+
+fn find_sample(samples: [Sample], number: Int) -> Seen<Sample> {
+  Seen.of(samples.first_where(it => it.number == number) else panic("No. {number} isn't shown"))
+}
+
+pub fn correct(calligrapher: TestClient, number: Int, change: fn(edit Sample)) {
+  was = in_book(calligrapher, number).value
+  var corrected = copy was
+  change(edit corrected)
+  _ = calligrapher.send(Server.book.correct(number, Edit.of(was, corrected)))
 }
 
 // The samples are numbered from 1, with those that were liked first.
@@ -109,6 +135,11 @@ pub fn add_ink(calligrapher: TestClient, name: Str, color: Color = "#b87333") ->
 
 pub fn ink_names(calligrapher: TestClient) -> List<Text> {
   calligrapher.send(Server.inks.list()).swatches.map(it => it.name)
+}
+
+pub fn ink_called(calligrapher: TestClient, name: Str) -> Ink {
+  swatches = calligrapher.send(Server.inks.list()).swatches
+  swatches.first_where(it => it.name == name)?.ink else panic("no ink is called {name}")
 }
 
 pub fn swatch_in(calligrapher: TestClient, ink: Ink) -> Swatch {
@@ -162,17 +193,33 @@ pub fn wedding_of(calligrapher: TestClient, first: Str, second: Str) -> Wedding 
 
 pub fn Wedding.hand_over(self, numbers: [Int]) {
   for number in numbers {
-    @calligrapher.send(Server.handouts.hand_over(@id, classic(number)))
+    @calligrapher.send(Server.handouts.hand_over(@id, in_book(@calligrapher, number)))
   }
 }
 
-pub fn Wedding.held(self) -> List<Int> {
-  @calligrapher.send(Server.overview.report(@id)).handed.map(it => it.sample.number)
-}
+pub fn Wedding.report(self) -> Report { @calligrapher.send(Server.overview.report(@id)) }
+
+pub fn Wedding.held(self) -> List<Int> { @report().handed.map(it => it.sample.number) }
 
 pub fn say(client: TestClient, id: Str, yes: [Int] = [], no: [Int] = []) {
-  for number in yes { client.send(Server.review.mark(id, classic(number), :yes)) }
-  for number in no { client.send(Server.review.mark(id, classic(number), :no)) }
+  reviews = client.send(Server.review.mine()) catch _ { panic("they can't read their reviews") }
+  held = reviews.filter(it => it.id == id).flat_map(it => it.cards.map(card => card.sample))
+  for number in yes {
+    client.send(Server.review.mark(id, find_sample(held, number), :yes))
+  }
+
+  for number in no {
+    client.send(Server.review.mark(id, find_sample(held, number), :no))
+  }
+}
+
+pub fn Wedding.both_say_yes(self, numbers: [Int]) {
+  for client in [@first, @second] { say(client, @id, yes: numbers) }
+}
+
+pub fn Wedding.settle_on(self, number: Int) {
+  @both_say_yes([number])
+  @calligrapher.send(Server.settling.settle(@id, in_book(@calligrapher, number)))
 }
 
 pub fn verdicts_of(client: TestClient) -> List<Verdict?> {
@@ -181,7 +228,7 @@ pub fn verdicts_of(client: TestClient) -> List<Verdict?> {
 
 // ## Reviews that are under way
 
-// The answers in these tests were worked out by hand from this review.
+// The tests that start from this review have answers that were worked out by hand.
 //
 //   No.  Slant    Weight  Flourishes  Ink       Ann  Ben
 //    1   steep    fine    modest      black     yes  no
@@ -198,6 +245,35 @@ pub fn half_done() -> Wedding {
   say(wedding.first, wedding.id, yes: [1, 6, 9], no: [3, 14])
   say(wedding.second, wedding.id, yes: [2, 3, 6, 14], no: [1, 8])
   wedding
+}
+
+// Ann and Ben, whose calligrapher has added the inks Copper and White, and has this book.
+//
+//   No.  Slant    Weight  Flourishes  Ink     Held
+//    1   upright  fine    none        Gold    yes
+//    2   upright  fine    none        Copper  yes
+//    3   steep    bold    lavish      Copper
+//    4   steep    bold    lavish      Gold
+pub fn gold_or_copper() -> Wedding {
+  cleo = signed_in("admin")
+  (copper, _) = (add_ink(cleo, "Copper"), add_ink(cleo, "White", "#ffffff"))
+  add_samples(cleo, [
+    upright_in(1, :gold),
+    upright_in(2, copper),
+    steep_in(3, copper),
+    steep_in(4, :gold),
+  ])
+  wedding = wedding_of(cleo, "Ann", "Ben")
+  wedding.hand_over([1, 2])
+  wedding
+}
+
+fn steep_in(number: Int, ink: Ink) -> Sample {
+  Sample {
+    number,
+    name: "",
+    style: Style { slant: :steep, weight: :bold, flourishes: :lavish, ink },
+  }
 }
 
 // ## The page

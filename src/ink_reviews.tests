@@ -1,49 +1,14 @@
 // Reviews of samples in a calligrapher's own inks. The numbered cases are the ticket's.
-import calls { Edit, Seen }
 import test_tabs { BrowserTab, css }
 import server/scenarios { TestClient, becomes_true, wait }
-import ../share/lettering { Ink, Sample, Style, Verdict }
+import ../share/lettering { Ink }
 import ./book
 import ./handouts
-import ./helpers {
-  add_ink, bring_back, change_ink, delete_ink, ink_names, invited, open_report, set_aside,
-  signed_in, style_to_letter, upright_in, verdicts_of, Wedding, wedding_of,
-}
+import ./helpers { add_ink, bring_back, change_ink, correct, delete_ink, gold_or_copper, in_book, ink_called, ink_names, invited, open_report, say, set_aside, signed_in, style_to_letter, upright_in, verdicts_of, wedding_of }
 import ./main { play }
 import ./people
-import ./review
 
 with scenarios, test_tabs
-
-//   No.  Slant    Weight  Flourishes  Ink     Held
-//    1   upright  fine    none        Gold    yes
-//    2   upright  fine    none        Copper  yes
-//    3   steep    bold    lavish      Copper
-//    4   steep    bold    lavish      Gold
-data Studio { wedding: Wedding, cleo: TestClient, copper: Ink, white: Ink }
-
-fn steep_in(number: Int, ink: Ink) -> Sample {
-  Sample {
-    number,
-    name: "",
-    style: Style { slant: :steep, weight: :bold, flourishes: :lavish, ink },
-  }
-}
-
-fn copper_studio() -> Studio {
-  cleo = signed_in("admin")
-  (copper, white) = (add_ink(cleo, "Copper"), add_ink(cleo, "White", "#ffffff"))
-  book = [upright_in(1, :gold), upright_in(2, copper), steep_in(3, copper), steep_in(4, :gold)]
-  for sample in book { cleo.send(Server.book.add(sample)) }
-  wedding = wedding_of(cleo, "Ann", "Ben")
-  cleo.send(Server.handouts.hand_over_several(wedding.id, [1, 2]))
-  Studio { wedding, cleo, copper, white }
-}
-
-fn Studio.answer(self, client: TestClient, gold: Verdict, copper: Verdict) {
-  client.send(Server.review.mark(@wedding.id, Seen.of(upright_in(1, :gold)), gold))
-  client.send(Server.review.mark(@wedding.id, Seen.of(upright_in(2, @copper)), copper))
-}
 
 // The inks that the first findings on the screen list, with how each stands.
 fn ink_tags(tab: BrowserTab) -> List<Text> {
@@ -52,14 +17,15 @@ fn ink_tags(tab: BrowserTab) -> List<Text> {
 
 test "case 1: an ink of their own is blamed, and rules out its other samples, set aside or not" {
   play(() => {
-    studio = copper_studio()
-    studio.answer(studio.wedding.first, gold: :yes, copper: :no)
-    if each(false, true) { set_aside(studio.cleo, [:gold, studio.copper]) }
-    anns = studio.wedding.first.open_tab("/")
+    wedding = gold_or_copper()
+    cleo = wedding.calligrapher
+    say(wedding.first, wedding.id, yes: [1], no: [2])
+    if each(false, true) { set_aside(cleo, [:gold, ink_called(cleo, "Copper")]) }
+    anns = wedding.first.open_tab("/")
     expect anns.texts(css(".dislikes strong")) == ["Copper ink"]
     expect ink_tags(anns) == ["Gold (Cleared)", "Copper (Likely dislike)"]
 
-    office = open_report(studio.wedding)
+    office = open_report(wedding)
     office.click("Ruled out (1)")
     expect office.texts(css(".spotlight h2")) == ["No. 4"]
     expect office.texts(css(".ruled-out .sample-number")) == ["No. 3"]
@@ -69,21 +35,21 @@ test "case 1: an ink of their own is blamed, and rules out its other samples, se
 
 test "case 2: the style to letter is in the first ink in use that will do" {
   play(() => {
-    studio = copper_studio()
-    studio.answer(studio.wedding.first, gold: :yes, copper: :no)
-    studio.answer(studio.wedding.second, gold: :no, copper: :yes)
-    (cleo, tab) = (studio.cleo, open_report(studio.wedding))
+    wedding = gold_or_copper()
+    say(wedding.first, wedding.id, yes: [1], no: [2])
+    say(wedding.second, wedding.id, yes: [2], no: [1])
+    (cleo, tab) = (wedding.calligrapher, open_report(wedding))
     expect tab.is_visible("Ruled out (2)")
     expect style_to_letter(tab) == "upright slant, fine weight, no flourishes, black ink"
     set_aside(cleo, [:black, :walnut, :navy, :burgundy, :sage])
     expect style_to_letter(tab) == "upright slant, fine weight, no flourishes, White ink"
 
-    set_aside(cleo, [studio.white])
+    set_aside(cleo, [ink_called(cleo, "White")])
     expect style_to_letter(tab) == ""
     expect tab.screen().contains("bringing an ink back would give one")
     expect not tab.screen().contains("talk it over")
 
-    bring_back(cleo, studio.white)
+    bring_back(cleo, ink_called(cleo, "White"))
     bring_back(cleo, :navy)
     expect style_to_letter(tab) == "upright slant, fine weight, no flourishes, navy ink"
   })
@@ -98,14 +64,11 @@ test "a talk is advised if no ink that's set aside would give a style to letter"
       var sample = upright_in(i + 1, :gold)
       sample.style.slant = slant
       cleo.send(Server.book.add(sample))
-      cleo.send(Server.handouts.hand_over(wedding.id, Seen.of(sample)))
-      for liked, client in [copy wedding.first, copy wedding.second] {
-        client.send(
-          Server.review.mark(wedding.id, Seen.of(sample), if i == liked { :yes } else { :no })
-        )
-      }
     }
 
+    wedding.hand_over([1, 2, 3])
+    say(wedding.first, wedding.id, yes: [1], no: [2, 3])
+    say(wedding.second, wedding.id, yes: [2], no: [1, 3])
     set_aside(cleo, [:black])
     screen = open_report(wedding).screen()
     expect screen.contains("talk it over") and not screen.contains("bringing an ink back")
@@ -114,24 +77,24 @@ test "a talk is advised if no ink that's set aside would give a style to letter"
 
 test "the calligrapher's view of the findings lists the inks that are held or in use" {
   play(() => {
-    studio = copper_studio()
-    studio.answer(studio.wedding.first, gold: :yes, copper: :no)
-    set_aside(studio.cleo, [:black, :walnut, :burgundy, :sage, studio.copper])
-    expect ink_tags(open_report(studio.wedding))
+    wedding = gold_or_copper()
+    cleo = wedding.calligrapher
+    say(wedding.first, wedding.id, yes: [1], no: [2])
+    set_aside(cleo, [:black, :walnut, :burgundy, :sage, ink_called(cleo, "Copper")])
+    expect ink_tags(open_report(wedding))
       == ["Navy (Not known)", "Gold (Cleared)", "Copper (Likely dislike)", "White (Not known)"]
   })
 }
 
 test "disliked inks are shown in the list's order, and with the capitals that were typed" {
   play(() => {
-    studio = copper_studio()
-    (cleo, ann, id) = (studio.cleo, studio.wedding.first, studio.wedding.id)
-    studio.answer(ann, gold: :yes, copper: :no)
+    wedding = gold_or_copper()
+    (cleo, ann) = (wedding.calligrapher, wedding.first)
+    say(ann, wedding.id, yes: [1], no: [2])
     for i, name in ["teal", "Slate", "Ochre", "Moss"] {
-      sample = upright_in(20 - i, add_ink(cleo, name))
-      cleo.send(Server.book.add(sample))
-      cleo.send(Server.handouts.hand_over(id, Seen.of(sample)))
-      ann.send(Server.review.mark(id, Seen.of(sample), :no))
+      cleo.send(Server.book.add(upright_in(20 - i, add_ink(cleo, name))))
+      wedding.hand_over([20 - i])
+      say(ann, wedding.id, no: [20 - i])
     }
 
     expect ann.open_tab("/").texts(css(".dislikes .as-typed"))
@@ -141,10 +104,11 @@ test "disliked inks are shown in the list's order, and with the capitals that we
 
 test "case 3: a renamed ink in gold's color is still judged by itself" {
   play(() => {
-    studio = copper_studio()
-    studio.answer(studio.wedding.first, gold: :yes, copper: :no)
-    anns = studio.wedding.first.open_tab("/")
-    change_ink(studio.cleo, studio.copper, "Rose Copper", "#b8860b")
+    wedding = gold_or_copper()
+    cleo = wedding.calligrapher
+    say(wedding.first, wedding.id, yes: [1], no: [2])
+    anns = wedding.first.open_tab("/")
+    change_ink(cleo, ink_called(cleo, "Copper"), "Rose Copper", "#b8860b")
     expect becomes_true(10s, () => anns.texts(css(".dislikes strong")) == ["Rose Copper ink"])
     expect ink_tags(anns) == ["Gold (Cleared)", "Rose Copper (Likely dislike)"]
     expect anns.attribute(css(".sample:nth-child(2) g"), "stroke") == "#b8860bff"
@@ -152,13 +116,14 @@ test "case 3: a renamed ink in gold's color is still judged by itself" {
 }
 
 // Each press is made just before the ink is renamed and arrives after it, or is made just after.
-fn press_while_renaming(studio: Studio, tab: BrowserTab, label: Str, is_late: Bool, name: Str) {
+fn press_while_renaming(cleo: TestClient, tab: BrowserTab, label: Str, is_late: Bool, name: Str) {
+  copper = in_book(cleo, 2).value.style.ink
   if is_late {
     tab.set_network(:late_request(2s))
     tab.click(label)
-    change_ink(studio.cleo, studio.copper, name, "#c08081")
+    change_ink(cleo, copper, name, "#c08081")
   } else {
-    change_ink(studio.cleo, studio.copper, name, "#c08081")
+    change_ink(cleo, copper, name, "#c08081")
     expect becomes_true(10s, () => tab.screen().contains(name))
     tab.click(label)
   }
@@ -169,18 +134,18 @@ fn press_while_renaming(studio: Studio, tab: BrowserTab, label: Str, is_late: Bo
 
 test "case 3: renaming an ink stops no verdict, hand-over or settling, and shows once settled" {
   play(() => {
-    (studio, is_late) = (copper_studio(), each(true, false))
-    (ann, ben) = (studio.wedding.first, studio.wedding.second)
-    (anns, office) = (ann.open_tab("/"), open_report(studio.wedding))
-    press_while_renaming(studio, anns, "No to No. 2", is_late, "Rose Copper")
+    (wedding, is_late) = (gold_or_copper(), each(true, false))
+    (cleo, ann, ben) = (wedding.calligrapher, wedding.first, wedding.second)
+    (anns, office) = (ann.open_tab("/"), open_report(wedding))
+    press_while_renaming(cleo, anns, "No to No. 2", is_late, "Rose Copper")
     expect verdicts_of(ann) == [none, :no]
-    press_while_renaming(studio, office, "Hand over: No. 3", is_late, "Old Copper")
+    press_while_renaming(cleo, office, "Hand over: No. 3", is_late, "Old Copper")
     expect verdicts_of(ann).size == 3
 
-    for client in [copy ann, copy ben] { studio.answer(client, gold: :no, copper: :yes) }
+    for client in [copy ann, copy ben] { say(client, wedding.id, yes: [2], no: [1]) }
     wait(3s)
-    press_while_renaming(studio, office, "Settle on No. 2", is_late, "Bright Copper")
-    change_ink(studio.cleo, studio.copper, "Penny", "#ad6f69")
+    press_while_renaming(cleo, office, "Settle on No. 2", is_late, "Bright Copper")
+    change_ink(cleo, ink_called(cleo, "Bright Copper"), "Penny", "#ad6f69")
     wait(3s)
     for tab in [anns, office] {
       expect tab.texts(css(".spotlight .feature-line"))
@@ -194,9 +159,8 @@ test "case 3: renaming an ink stops no verdict, hand-over or settling, and shows
 
 test "case 5: a form whose ink is deleted keeps the rest, and isn't saved in a newer ink" {
   play(() => {
-    studio = copper_studio()
-    (cleo, newer) = (studio.cleo, each("Slate", "Écru"))
-    expect delete_ink(cleo, studio.copper) fails e and e.message.contains("No. 2 ")
+    (cleo, newer) = (gold_or_copper().calligrapher, each("Slate", "Écru"))
+    expect delete_ink(cleo, ink_called(cleo, "Copper")) fails e and e.message.contains("No. 2 ")
     ecru = add_ink(cleo, "Écru")
     tab = cleo.open_tab("/samples")
     tab.click("Add a sample")
@@ -220,9 +184,9 @@ test "case 5: a form whose ink is deleted keeps the rest, and isn't saved in a n
 
 test "case 6: a couple is sent an ink only while they hold a sample in it" {
   play(() => {
-    studio = copper_studio()
-    (cleo, id) = (studio.cleo, studio.wedding.id)
-    tabs = [studio.wedding.first.open_tab("/"), studio.wedding.second.open_tab("/")]
+    wedding = gold_or_copper()
+    (cleo, id) = (wedding.calligrapher, wedding.id)
+    tabs = [wedding.first.open_tab("/"), wedding.second.open_tab("/")]
     office = cleo.open_tab("/samples")
     for label in ["Add a sample", "New ink"] { office.click(label) }
     office.type("Ink's name", "June wedding teal")
@@ -236,7 +200,7 @@ test "case 6: a couple is sent an ink only while they hold a sample in it" {
       expect not received.contains("June wedding") and not received.contains("12807e")
     }
 
-    cleo.send(Server.handouts.hand_over_several(id, [5]))
+    wedding.hand_over([5])
     wait(3s)
     expect tabs.all(tab => ink_tags(tab) == usual + ["June wedding teal (Not known)"])
     cleo.send(Server.handouts.take_back(id, 5))
@@ -250,7 +214,7 @@ test "a demoted calligrapher can't reach their inks, and their clients still see
     (dev, dev_id) = invited("dev", :calligrapher)
     (wedding, teal) = (wedding_of(dev, "Ann", "Ben"), add_ink(dev, "Teal"))
     dev.send(Server.book.add(upright_in(1, teal)))
-    dev.send(Server.handouts.hand_over_several(wedding.id, [1]))
+    wedding.hand_over([1])
     signed_in("admin").send(Server.people.set_role(dev_id, :client))
     demoted = signed_in("dev")
     expect ink_names(demoted) fails e and e.kind is :forbidden
@@ -262,28 +226,28 @@ test "a demoted calligrapher can't reach their inks, and their clients still see
 
 test "the style that's recorded keeps its ink, though that's set aside behind the dialog" {
   play(() => {
-    studio = copper_studio()
-    studio.answer(studio.wedding.first, gold: :yes, copper: :no)
-    studio.answer(studio.wedding.second, gold: :no, copper: :yes)
-    set_aside(studio.cleo, [:black, :walnut, :navy, :burgundy, :sage])
-    tab = open_report(studio.wedding)
+    wedding = gold_or_copper()
+    cleo = wedding.calligrapher
+    say(wedding.first, wedding.id, yes: [1], no: [2])
+    say(wedding.second, wedding.id, yes: [2], no: [1])
+    set_aside(cleo, [:black, :walnut, :navy, :burgundy, :sage])
+    tab = open_report(wedding)
     tab.click("Record it as a sample")
-    set_aside(studio.cleo, [studio.white])
+    set_aside(cleo, [ink_called(cleo, "White")])
     wait(3s)
     tab.click("Add to the book")
-    expect studio.cleo.send(Server.book.list())[4].sample == upright_in(5, studio.white)
+    expect cleo.send(Server.book.list())[4].sample == upright_in(5, ink_called(cleo, "White"))
     expect tab.texts(css(".spotlight h2")) == ["No. 5"]
   })
 }
 
 test "if two tabs correct a sample to different inks, the second is asked which to keep" {
   play(() => {
-    studio = copper_studio()
-    (cleo, keeps_mine) = (studio.cleo, each(true, false))
+    (cleo, keeps_mine) = (gold_or_copper().calligrapher, each(true, false))
     tab = cleo.open_tab("/samples")
     for label in ["Change No. 2", "Correct", "White"] { tab.click(label) }
-    theirs = Edit.of(upright_in(2, studio.copper), upright_in(2, add_ink(cleo, "Slate")))
-    _ = cleo.send(Server.book.correct(2, theirs))
+    slate = add_ink(cleo, "Slate")
+    correct(cleo, 2, it => { it.style.ink = slate })
     wait(3s)
     tab.click("Save")
     expect tab.has_text(css("dialog"), "This changed while you were editing.")

@@ -2,10 +2,7 @@ import tasks
 import test_tabs { css, role }
 import server/scenarios { anonymous, wait }
 import ./book
-import ./helpers {
-  add_ink, bring_back, change_ink, delete_ink, ink_names, invited, joined, set_aside, signed_in,
-  swatch_in, upright_in,
-}
+import ./helpers { add_ink, bring_back, change_ink, correct, delete_ink, ink_names, invited, joined, set_aside, signed_in, swatch_in, upright_in }
 import ./main { play }
 
 with scenarios
@@ -45,8 +42,7 @@ test "each calligrapher has their own list, and nobody else has one" {
     _ = add_ink(admin, "Rose Copper")
     expect admin.send(Server.book.add(upright_in(1, devs))) fails e and e.field == "style.ink"
     admin.send(Server.book.add(upright_in(1, :gold)))
-    recoloured = Edit.of(upright_in(1, :gold), upright_in(1, devs))
-    expect admin.send(Server.book.correct(1, recoloured)) fails e and e.field == "style.ink"
+    expect correct(admin, 1, it => { it.style.ink = devs }) fails e and e.field == "style.ink"
     theft = Edit.of(
       Details { name: "Rose Copper", color: "#b87333" },
       Details { name: "Mine", color: "#000000" },

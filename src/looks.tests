@@ -1,15 +1,13 @@
 // Checks that pale inks can be seen, and that long names fit on a phone.
-import calls { Edit, Seen }
+import calls { Edit }
 import test_tabs { BrowserTab, css }
 import server/scenarios { wait }
 import ../share/lettering { Sample }
 import ./account
 import ./book
 import ./couples
-import ./handouts
-import ./helpers { add_ink, details_of, set_aside, signed_in, upright_in, Wedding, wedding_of }
+import ./helpers { add_ink, add_samples, details_of, say, set_aside, signed_in, upright_in, Wedding, wedding_of }
 import ./main { play }
-import ./review
 
 with scenarios, test_tabs
 
@@ -23,9 +21,7 @@ fn white_wedding() -> Wedding {
   set_aside(cleo, lettering.standard_inks)
   var book = List.filled_by(5, i => upright_in(i + 1, inks[[0, 1, 2, 1, 0][i]]))
   book[2].style.slant = :steep
-  for sample in book {
-    cleo.send(Server.book.add(Sample { ..sample, name: "N".repeat(40) }))
-  }
+  add_samples(cleo, book.map(sample => Sample { ..sample, name: "N".repeat(40) }))
 
   wedding = wedding_of(cleo, "Ann", "Ben")
   var details = details_of("Ann", "Ben")
@@ -33,17 +29,10 @@ fn white_wedding() -> Wedding {
   details.second.name = "B".repeat(100)
   _ = cleo.send(Server.couples.update(wedding.id, Edit.of(details_of("Ann", "Ben"), details)))
   _ = cleo.send(Server.account.rename(Edit.of("Admin", "C".repeat(100))))
-  cleo.send(Server.handouts.hand_over_several(wedding.id, [1, 2, 3]))
-  for i, client in [copy wedding.first, copy wedding.second] {
-    client.send(Server.review.mark(wedding.id, seen(wedding, 1), :yes))
-    client.send(Server.review.mark(wedding.id, seen(wedding, i + 2), :no))
-  }
-
+  wedding.hand_over([1, 2, 3])
+  say(wedding.first, wedding.id, yes: [1], no: [2])
+  say(wedding.second, wedding.id, yes: [1], no: [3])
   wedding
-}
-
-fn seen(wedding: Wedding, number: Int) -> Seen<Sample> {
-  Seen.of(wedding.calligrapher.send(Server.book.list())[number - 1].sample)
 }
 
 // Calls `look` on each screen and dialog that shows an ink or a person.

@@ -5,11 +5,8 @@ import server/scenarios { becomes_true, wait }
 import ../share/lettering { Style }
 import ./book
 import ./couples { Details }
-import ./helpers {
-  classic, details_of, half_done, open_report, say, signed_in, stocked_calligrapher, wedding_of,
-}
+import ./helpers { classic, details_of, half_done, open_report, say, signed_in, stocked_calligrapher, wedding_of }
 import ./main { play }
-import ./settling
 
 with scenarios, test_tabs
 
@@ -215,9 +212,8 @@ test "the list says where each couple has got to, with those who need attention 
     cleo = wedding.calligrapher
     (done, looking) = (wedding_of(cleo, "Cy", "Di"), wedding_of(cleo, "Ed", "Flo"))
     done.hand_over([4, 5])
-    say(done.first, done.id, yes: [4, 5])
-    say(done.second, done.id, yes: [4, 5])
-    cleo.send(Server.settling.settle(done.id, classic(5)))
+    done.both_say_yes([4])
+    done.settle_on(5)
     looking.hand_over([1])
     say(looking.first, looking.id, yes: [1])
     past = Details { ..details_of("Cy", "Di"), wedding: time.Date.parse("2027-02-14") }

@@ -1,7 +1,8 @@
 import test_tabs
 import server/scenarios { anonymous, checkpoint }
 import ./book
-import ./helpers { id_of, invited, mailed_code, say, signed_in, verdicts_of, wedding_of }
+import ./handouts
+import ./helpers { classic, id_of, invited, mailed_code, say, signed_in, verdicts_of, wedding_of }
 import ./main { play }
 import ./overview
 import ./people
@@ -46,7 +47,7 @@ test "a demoted or disabled calligrapher loses their couples, who can still mark
     refusal: calls.CallErrorKind = if is_disabled { :signed_out } else { :forbidden }
     expect dev.send(Server.overview.report(wedding.id)) fails e and e.kind == refusal
     expect dev.send(Server.overview.list()) fails e and e.kind == refusal
-    expect wedding.hand_over([2]) fails e and e.kind == refusal
+    expect dev.send(Server.handouts.hand_over(wedding.id, classic(2))) fails e and e.kind == refusal
     say(wedding.first, wedding.id, yes: [1])
     expect verdicts_of(wedding.first) == [:yes]
   })

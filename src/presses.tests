@@ -4,9 +4,8 @@ import test_tabs { BrowserTab }
 import server/scenarios { wait }
 import ../share/lettering { Verdict }
 import ./account
-import ./helpers { invited, say, signed_in, stocked_calligrapher, verdicts_of, wedding_of }
+import ./helpers { invited, open_report, say, signed_in, stocked_calligrapher, verdicts_of, wedding_of }
 import ./main { play }
-import ./overview
 import ./roles { Role }
 
 with scenarios, test_tabs
@@ -52,15 +51,14 @@ test "every sample that's pressed is handed over or taken back, once" {
     wedding = wedding_of(stocked_calligrapher(), "Ann", "Ben")
     wedding.hand_over([6, 7, 8, 14])
     say(wedding.first, wedding.id, yes: [6], no: [14])
-    tab = wedding.calligrapher.open_tab("/couples/{wedding.id}")
+    tab = open_report(wedding)
     press_all(tab, [
       "Hand this one over: No. 16", "Hand over: No. 16", "Hand over: No. 3", "Hand over: No. 5",
       "Ruled out (2)", "Hand over anyway: No. 4", "Hand over anyway: No. 11", "Handed over (4)",
       "Take back No. 7", "Take back No. 8",
     ])
 
-    report = wedding.calligrapher.send(Server.overview.report(wedding.id))
-    expect report.handed.map(it => it.sample.number) == [3, 4, 5, 6, 11, 14, 16]
+    expect wedding.held() == [3, 4, 5, 6, 11, 14, 16]
     expect not tab.screen().contains("They already have")
   })
 }
@@ -68,10 +66,10 @@ test "every sample that's pressed is handed over or taken back, once" {
 test "a double click hands over one sample, and not the next as well" {
   play(() => {
     wedding = wedding_of(stocked_calligrapher(), "Ann", "Ben")
-    tab = wedding.calligrapher.open_tab("/couples/{wedding.id}")
+    tab = open_report(wedding)
     tab.double_click("Hand this one over: No. 1")
     wait(5s)
-    expect wedding.calligrapher.send(Server.overview.report(wedding.id)).handed.size == 1
+    expect wedding.held().size == 1
   })
 }
 

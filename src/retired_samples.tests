@@ -1,17 +1,11 @@
 // What a couple's screen makes of the retired samples in their calligrapher's book.
-import calls { Edit, Seen }
-import test_tabs { BrowserTab, css, role }
+import calls { Seen }
+import test_tabs { css, role }
 import server/scenarios { TestClient, becomes_true, wait }
 import ../share/lettering { Ink, Sample, Style }
 import ./book
-import ./handouts
-import ./helpers {
-  classic, invited, open_report, say, set_aside, signed_in, stocked_calligrapher, style_to_letter,
-  Wedding, wedding_of,
-}
+import ./helpers { add_samples, classic, correct, invited, open_report, say, set_aside, signed_in, stocked_calligrapher, style_to_letter, Wedding, wedding_of }
 import ./main { play }
-import ./overview
-import ./review
 import ./settling
 
 with scenarios, test_tabs
@@ -28,12 +22,6 @@ fn withdrawn_match() -> Wedding {
   wedding
 }
 
-fn choice_of(wedding: Wedding) -> Int? {
-  wedding.calligrapher.send(Server.overview.report(wedding.id)).chosen?.number
-}
-
-fn accept(tab: BrowserTab) { tab.click("Settle anyway") }
-
 test "a retired sample says so wherever the calligrapher sees it, until it's brought back" {
   play(() => {
     wedding = withdrawn_match()
@@ -47,7 +35,7 @@ test "a retired sample says so wherever the calligrapher sees it, until it's bro
 
     expect clients.all(tab => not tab.screen().contains("Retired"))
     office.click("Settle on No. 4")
-    accept(office)
+    office.click("Settle anyway")
     expect office.texts(css(".spotlight h2")) == ["No. 4 Spencerian Retired"]
     wait(3s)
     for tab in clients {
@@ -67,15 +55,15 @@ test "settling on a retired sample asks first, and settling on another doesn't" 
     wedding = withdrawn_match()
     office = open_report(wedding)
     office.click("Settle on No. 4")
-    expect choice_of(wedding) is none and office.has_text(css("dialog"), "No. 4 is retired")
+    expect wedding.report().chosen is none and office.has_text(css("dialog"), "No. 4 is retired")
     office.click("Cancel")
     wait(3s)
-    expect choice_of(wedding) is none
+    expect wedding.report().chosen is none
 
     number = each(1, 4)
     office.click("Settle on No. {number}")
-    if number == 4 { accept(office) }
-    expect choice_of(wedding) == number and office.count(css("dialog")) == 0
+    if number == 4 { office.click("Settle anyway") }
+    expect wedding.report().chosen?.number == number and office.count(css("dialog")) == 0
   })
 }
 
@@ -87,12 +75,13 @@ test "a retirement that overtakes a slow Settle stops it, and the next press ask
     office.click("Settle on No. 1")
     wedding.calligrapher.send(Server.book.set_retired(1, true))
     wait(10s)
-    expect choice_of(wedding) is none and office.has_text(role(:alert), "No. 1 has been retired")
+    expect wedding.report().chosen is none
+      and office.has_text(role(:alert), "No. 1 has been retired")
 
     office.set_network(:ok)
     office.click("Settle on No. 1")
-    accept(office)
-    expect choice_of(wedding) == 1
+    office.click("Settle anyway")
+    expect wedding.report().chosen?.number == 1
   })
 }
 
@@ -100,20 +89,20 @@ test "while the question is open, a correction stops the settling, and bringing 
   is_corrected = each(true, false)
   play(() => {
     wedding = withdrawn_match()
-    (office, cleo, was) = (open_report(wedding), wedding.calligrapher, classic(4).value)
+    (office, cleo) = (open_report(wedding), wedding.calligrapher)
     office.click("Settle on No. 4")
     if is_corrected {
-      _ = cleo.send(Server.book.correct(4, Edit.of(was, Sample { ..was, name: "" })))
+      correct(cleo, 4, it => { it.name = "" })
     } else {
       cleo.send(Server.book.set_retired(4, false))
     }
 
     wait(each(0s, 3s))
-    accept(office)
+    office.click("Settle anyway")
     if is_corrected {
-      expect choice_of(wedding) is none and office.has_text(role(:alert), "changed")
+      expect wedding.report().chosen is none and office.has_text(role(:alert), "changed")
     } else {
-      expect choice_of(wedding) == 4
+      expect wedding.report().chosen?.number == 4
     }
   })
 }
@@ -125,7 +114,7 @@ test "the question goes if they no longer both like the sample" {
     office.click("Settle on No. 4")
     say(wedding.first, wedding.id, no: [4])
     expect becomes_true(10s, () => office.count(css("dialog")) == 0)
-    expect choice_of(wedding) is none
+    expect wedding.report().chosen is none
   })
 }
 
@@ -158,7 +147,7 @@ fn add_retired(calligrapher: TestClient, number: Int, style: Style) {
 test "a retired sample's style isn't offered for lettering, until it's deleted or corrected" {
   play(() => {
     cleo = signed_in("admin")
-    for number in [1, 3, 9] { cleo.send(Server.book.add(classic(number).value)) }
+    add_samples(cleo, [1, 3, 9].map(number => classic(number).value))
     wedding = wedding_of(cleo, "Ann", "Ben")
     wedding.hand_over([1, 3, 9])
     say(wedding.first, wedding.id, yes: [1], no: [3])
@@ -171,7 +160,7 @@ test "a retired sample's style isn't offered for lettering, until it's deleted o
     burgundy = "upright slant, medium weight, lavish flourishes, burgundy ink"
     expect style_to_letter(tab) == walnut
     for label in ["Record it as a sample", "Add to the book"] { tab.click(label) }
-    cleo.send(Server.handouts.hand_over(wedding.id, Seen.of(tenth)))
+    wedding.hand_over([10])
     _ = cleo.send(Server.book.withdraw(Seen.of(tenth)))
     expect style_to_letter(tab) == burgundy and tab.is_visible("Worth lettering")
 
@@ -184,8 +173,7 @@ test "a retired sample's style isn't offered for lettering, until it's deleted o
     if each(true, false) {
       cleo.send(Server.book.delete(Seen.of(tenth)))
     } else {
-      steep = Sample { ..tenth, style: Style { ..style, slant: :steep } }
-      _ = cleo.send(Server.book.correct(10, Edit.of(tenth, steep)))
+      correct(cleo, 10, it => { it.style.slant = :steep })
     }
 
     expect style_to_letter(tab) == walnut and tab.is_visible("Worth lettering")
@@ -201,12 +189,11 @@ test "bringing an ink back is only advised if that gives a style which isn't ret
       Style { ..liked, weight: :medium }, Style { ..liked, weight: :bold },
       Style { ..liked, flourishes: :plain }, Style { ..liked, flourishes: :lavish },
     ] {
-      seen = Seen.of(Sample { number: i + 1, name: "", style })
-      cleo.send(Server.book.add(seen.value))
-      cleo.send(Server.handouts.hand_over(wedding.id, seen))
-      wedding.first.send(Server.review.mark(wedding.id, seen, if i == 0 { :yes } else { :no }))
+      cleo.send(Server.book.add(Sample { number: i + 1, name: "", style }))
     }
 
+    wedding.hand_over([1, 2, 3, 4, 5, 6, 7])
+    say(wedding.first, wedding.id, yes: [1], no: [2, 3, 4, 5, 6, 7])
     aside: List<Ink> = [:navy, :burgundy, :sage, :gold]
     set_aside(cleo, aside)
     tab = open_report(wedding)

@@ -3,13 +3,9 @@ import tasks
 import test_tabs { css }
 import time
 import server/scenarios { anonymous, becomes_true, kill, start, wait }
-import ./book
 import ./couples { Details }
 import ./handouts
-import ./helpers {
-  classic, details_of, invited, joined, say, signed_in, stocked_calligrapher, verdicts_of,
-  wedding_of,
-}
+import ./helpers { classic, correct, details_of, invited, joined, say, signed_in, stocked_calligrapher, verdicts_of, wedding_of }
 import ./main { play }
 import ./overview
 
@@ -34,11 +30,11 @@ test "nobody else can mark a couple's samples" {
     (ours, theirs) = (wedding_of(cleo, "Ann", "Ben"), wedding_of(cleo, "Cy", "Di"))
     ours.hand_over([1])
     theirs.hand_over([1])
-    expect say(cleo, ours.id, yes: [1]) fails e
-      and e.message == "Only the couple can give verdicts."
-    expect say(theirs.first, ours.id, yes: [1]) fails e and e.kind is :not_found
-    expect say(joined("mal"), ours.id, yes: [1]) fails e and e.kind is :not_found
-    expect say(anonymous(), ours.id, yes: [1]) fails e and e.kind is :signed_out
+    yes = Server.review.mark(ours.id, classic(1), :yes)
+    expect cleo.send(yes) fails e and e.message == "Only the couple can give verdicts."
+    expect theirs.first.send(yes) fails e and e.kind is :not_found
+    expect joined("mal").send(yes) fails e and e.kind is :not_found
+    expect anonymous().send(yes) fails e and e.kind is :signed_out
   })
 }
 
@@ -48,13 +44,14 @@ test "a sample can't be marked unless it's held, and is as the client saw it" {
     wedding = wedding_of(cleo, "Ann", "Ben")
     wedding.hand_over([1, 2])
     cleo.send(Server.handouts.take_back(wedding.id, 1))
-    _ = cleo.send(Server.book.correct(2, Edit.of(classic(2).value, classic(4).value)))
+    correct(cleo, 2, it => { it = classic(4).value })
     for number in [1, 3] {
-      expect say(wedding.first, wedding.id, no: [number]) fails e
+      expect wedding.first.send(Server.review.mark(wedding.id, classic(number), :no)) fails e
         and e.message == "No. {number} has been taken back, or was never handed over."
     }
 
-    expect say(wedding.first, wedding.id, no: [2]) fails e and e.code == "changed_elsewhere"
+    expect wedding.first.send(Server.review.mark(wedding.id, classic(2), :no)) fails e
+      and e.code == "changed_elsewhere"
   })
 }
 
@@ -72,7 +69,8 @@ test "a calligrapher can't undo a verdict by taking its sample back or replacing
 
     _ = cleo.send(Server.couples.update(wedding.id, Edit.of(details, details_of("Di", "Ben"))))
     expect wedding.first.send(Server.review.mine()).is_empty()
-    expect say(wedding.first, wedding.id, no: [1]) fails e and e.kind is :not_found
+    expect wedding.first.send(Server.review.mark(wedding.id, classic(1), :no)) fails e
+      and e.kind is :not_found
   })
 }
 
@@ -110,14 +108,12 @@ test "a client sees a corrected name and date, and can still mark once the date 
 test "correcting a marked sample keeps its verdicts, and changes what's blamed" {
   play(() => {
     wedding = wedding_of(stocked_calligrapher(), "Ann", "Ben")
-    (ann, gold) = (wedding.first, classic(14).value)
+    ann = wedding.first
     wedding.hand_over([6, 14])
     say(ann, wedding.id, yes: [6], no: [14])
     expect ann.send(Server.review.mine())[0].taste.dislikes == [:ink(:gold)]
 
-    var sage = copy gold
-    sage.style.ink = :sage
-    _ = wedding.calligrapher.send(Server.book.correct(14, Edit.of(gold, sage)))
+    correct(wedding.calligrapher, 14, it => { it.style.ink = :sage })
     expect ann.send(Server.review.mine())[0].taste.dislikes == [:ink(:sage)]
     expect verdicts_of(ann) == [:yes, :no]
   })
@@ -145,9 +141,9 @@ test "two people who mark the same samples at the same moment both keep their ve
     simulate(only: [], () => {
       _ = tasks.map_index(4, i => {
         if i < 2 {
-          say(wedding.first, wedding.id, yes: [i + 1])
+          wedding.first.send(Server.review.mark(wedding.id, classic(i + 1), :yes))
         } else {
-          say(wedding.second, wedding.id, no: [i - 1])
+          wedding.second.send(Server.review.mark(wedding.id, classic(i - 1), :no))
         }
       })
     })
@@ -177,11 +173,12 @@ test "verdicts last through a restart, and an old one that's sent again doesn't 
     wedding = wedding_of(stocked_calligrapher(), "Ann", "Ben")
     wedding.hand_over([1])
     same_call = wedding.first.with_header("idempotency-key", "first-thought")
-    say(same_call, wedding.id, yes: [1])
+    yes = Server.review.mark(wedding.id, classic(1), :yes)
+    same_call.send(yes)
     say(wedding.first, wedding.id, no: [1])
     kill()
     start([])
-    say(same_call, wedding.id, yes: [1])
+    same_call.send(yes)
     expect verdicts_of(wedding.first) == [:no]
   })
 }

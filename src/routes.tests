@@ -245,7 +245,7 @@ fn compare_book(cleo: scenarios.TestClient, model: Model) {
 
 fn compare_review(wedding: Wedding, pair: Pair, model: Model) {
   held = numbers.filter(it => model.held.has((pair, it)))
-  report = wedding.calligrapher.send(Server.overview.report(wedding.id))
+  report = wedding.report()
   unseen = report.shortlist.fitting.map(it => it.sample.number)
     + report.shortlist.ruled_out.map(it => it.number)
   expect unseen.sorted() == numbers.filter(it => model.is_unseen(pair, it))

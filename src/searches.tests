@@ -6,13 +6,8 @@ import server/scenarios { TestClient, wait }
 import ../share/lettering { Sample }
 import ./book
 import ./couples { Details }
-import ./handouts
-import ./helpers {
-  add_ink, classic, details_of, open_report, say, signed_in, stocked_calligrapher, upright_in,
-  Wedding, wedding_of,
-}
+import ./helpers { add_ink, classic, details_of, open_report, signed_in, stocked_calligrapher, upright_in, Wedding, wedding_of }
 import ./main { play }
-import ./settling
 
 with scenarios, test_tabs
 
@@ -82,7 +77,7 @@ test "once a sample is held or picked, its name picks the next that has it" {
   play(() => {
     wedding = wedding_with(italics)
     if each(true, false) {
-      wedding.calligrapher.send(Server.handouts.hand_over_several(wedding.id, [17]))
+      wedding.hand_over([17])
       _ = hand_over_typed(wedding, ["Italic"])
     } else {
       _ = hand_over_typed(wedding, ["Italic", "Italic"])
@@ -139,20 +134,17 @@ test "an ink's whole name picks it, when a sample is added or corrected" {
 
 // ## Couples
 
-fn both_liking(calligrapher: TestClient, first: Str, second: Str, number: Int) -> Wedding {
-  wedding = wedding_of(calligrapher, first, second)
-  wedding.hand_over([number])
-  for client in [wedding.first, wedding.second] { say(client, wedding.id, yes: [number]) }
-  wedding
-}
-
 // A calligrapher with a couple at each stage, who weren't added in the stages' order.
 fn four_stages() -> TestClient {
   cleo = stocked_calligrapher()
   wedding_of(cleo, "Eve", "Fay").hand_over([1])
-  cleo.send(Server.settling.settle(both_liking(cleo, "Gus", "Hal", 4).id, classic(4)))
+  settled = wedding_of(cleo, "Gus", "Hal")
+  settled.hand_over([4])
+  settled.settle_on(4)
   _ = wedding_of(cleo, "Cy", "Di")
-  _ = both_liking(cleo, "Ann", "Ben", 6)
+  matched = wedding_of(cleo, "Ann", "Ben")
+  matched.hand_over([6])
+  matched.both_say_yes([6])
   cleo
 }
 

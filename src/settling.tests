@@ -4,7 +4,6 @@ import server/scenarios { becomes_true, wait }
 import ../share/lettering { Verdict }
 import ./helpers { classic, half_done, open_report, say, verdicts_of }
 import ./main { play }
-import ./overview
 import ./review
 
 with scenarios
@@ -87,7 +86,7 @@ test "when settling races with a change of mind, just one of them is saved" {
       expect replies.count(reply => reply.status() == 200) == 1
     })
 
-    is_settled = cleo.send(Server.overview.report(id)).chosen is not none
+    is_settled = wedding.report().chosen is not none
     expect verdicts_of(ben)[3] == if is_settled { Verdict.yes } else { Verdict.no }
   })
 }
