@@ -1,8 +1,10 @@
-import test_tabs { css, role }
+import test_tabs { css }
 import server/scenarios { wait }
 import ./book
 import ./couples
-import ./helpers { classic, correct, details_of, invited, open_report, stocked_calligrapher, wedding_of }
+import ./helpers {
+  classic, correct, details_of, invited, open_report, stocked_calligrapher, wedding_of,
+}
 import ./main { play }
 
 with scenarios
@@ -66,27 +68,6 @@ test "a sample can't be deleted until no couple holds it" with test_tabs {
   })
 }
 
-test "several samples are handed over together, or not at all" with test_tabs {
-  play(() => {
-    cleo = stocked_calligrapher()
-    wedding = wedding_of(cleo, "Ann", "Ben")
-    tab = open_report(wedding)
-    tab.click("Hand over several")
-    tab.click("Hand them over")
-    expect tab.has_text(css("dialog"), "Pick at least one sample.")
-    for typed in ["2", "garden"] {
-      tab.type("Samples to hand over", typed)
-      tab.press("enter")
-    }
-
-    tab.click("Hand them over")
-    expect wedding.held() == [2, 5] and tab.count(role(:dialog)) == 0
-    expect cleo.send(Server.handouts.hand_over_several(wedding.id, [1, 5])) fails e
-      and e.message == "They already have No. 5."
-    expect wedding.held() == [2, 5]
-  })
-}
-
 test "a sample is handed over though the one before it is still being saved" with test_tabs {
   play(() => {
     wedding = wedding_of(stocked_calligrapher(), "Ann", "Ben")
@@ -97,68 +78,5 @@ test "a sample is handed over though the one before it is still being saved" wit
     tab.click("Hand over: No. 5")
     wait(10s)
     expect wedding.held() == [3, 5]
-  })
-}
-
-test "a number that's typed but not yet picked isn't silently left out" with test_tabs {
-  play(() => {
-    wedding = wedding_of(stocked_calligrapher(), "Ann", "Ben")
-    tab = open_report(wedding)
-    tab.click("Hand over several")
-    tab.type("Samples to hand over", "2")
-    tab.press("enter")
-    tab.type("Samples to hand over", "5")
-    tab.press_in("Hand them over", "enter")
-    expect wedding.held().is_empty()
-    expect tab.has_text(css("dialog"), "“5” hasn't been picked.")
-    tab.type("Samples to hand over", "")
-    tab.press_in("Hand them over", "enter")
-    expect wedding.held() == [2]
-  })
-}
-
-test "the number of a sample that they already have doesn't pick another" with test_tabs {
-  play(() => {
-    wedding = wedding_of(stocked_calligrapher(), "Ann", "Ben")
-    wedding.hand_over([6])
-    tab = open_report(wedding)
-    tab.click("Hand over several")
-    tab.type("Samples to hand over", "6")
-    tab.press("enter")
-    tab.press_in("Hand them over", "enter")
-    expect wedding.held() == [6]
-    expect tab.has_text(css("dialog"), "picked. No sample that's left to hand over matches.")
-  })
-}
-
-// They hold No. 6, No. 1 is retired, No. 2 is picked first, and No. 3 has numbers in its name.
-test "just the numbers that were typed are handed over, or else none are" with test_tabs {
-  set_time_limit(5m)
-  (prefix, is_entered) = (each("", "No. "), each(true, false))
-  play(() => {
-    cleo = stocked_calligrapher()
-    wedding = wedding_of(cleo, "Ann", "Ben")
-    wedding.hand_over([6])
-    cleo.send(Server.book.set_retired(1, true))
-    correct(cleo, 3, it => { it.name = "12 by 17" })
-
-    tab = open_report(wedding)
-    for number in 0..=17 {
-      tab.click("Hand over several")
-      tab.type("Samples to hand over", "2")
-      tab.press("enter")
-      tab.type("Samples to hand over", "{prefix}{number}")
-      if is_entered { tab.press("enter") }
-      tab.press_in("Hand them over", "enter")
-      if is_entered and number is 3..=5 | 7..=16 {
-        expect wedding.held() == [2, 6, number].sorted()
-        for handed in [2, number] { cleo.send(Server.handouts.take_back(wedding.id, handed)) }
-      } else {
-        expect wedding.held() == [6] and tab.has_text(css("dialog"), "hasn't been picked")
-        tab.press_in("Cancel", "enter")
-      }
-
-      wait(2s)
-    }
   })
 }

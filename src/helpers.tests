@@ -286,3 +286,15 @@ pub fn style_to_letter(tab: BrowserTab) -> Text {
   wait(3s)
   tab.texts(css(".spotlight dd:nth-of-type(1) .tag-label")).join(", ")
 }
+
+// Types in a picker and presses Enter. This goes a letter at a time, since another option may be
+// first until the name is whole.
+pub fn pick(tab: BrowserTab, field: Str, typed: Str) {
+  var so_far = ""
+  for letter in typed.chars {
+    so_far.push_char(letter)
+    tab.type(field, so_far)
+  }
+
+  tab.press("enter")
+}

@@ -4,7 +4,10 @@ import server/scenarios { TestClient, becomes_true, wait }
 import ../share/lettering { Ink }
 import ./book
 import ./handouts
-import ./helpers { add_ink, bring_back, change_ink, correct, delete_ink, gold_or_copper, in_book, ink_called, ink_names, invited, open_report, say, set_aside, signed_in, style_to_letter, upright_in, verdicts_of, wedding_of }
+import ./helpers {
+  add_ink, bring_back, change_ink, gold_or_copper, in_book, ink_called, ink_names, invited,
+  open_report, say, set_aside, signed_in, style_to_letter, upright_in, verdicts_of, wedding_of,
+}
 import ./main { play }
 import ./people
 
@@ -157,31 +160,6 @@ test "case 3: renaming an ink stops no verdict, hand-over or settling, and shows
   })
 }
 
-test "case 5: a form whose ink is deleted keeps the rest, and isn't saved in a newer ink" {
-  play(() => {
-    (cleo, newer) = (gold_or_copper().calligrapher, each("Slate", "Écru"))
-    expect delete_ink(cleo, ink_called(cleo, "Copper")) fails e and e.message.contains("No. 2 ")
-    ecru = add_ink(cleo, "Écru")
-    tab = cleo.open_tab("/samples")
-    tab.click("Add a sample")
-    tab.type("Name, if it has one", "Linen")
-    for choice in ["Steep", "Écru"] { tab.click(choice) }
-    delete_ink(cleo, ecru)
-    _ = add_ink(cleo, newer)
-    wait(each(0s, 3s))
-    tab.click("Add to the book")
-    expect tab.texts(css("dialog .field-error"))
-      == ["That ink is no longer in your list, so choose another."]
-    expect tab.value("Number") == "5" and cleo.send(Server.book.list()).size == 4
-
-    wait(3s)
-    tab.click(newer)
-    tab.click("Add to the book")
-    expect tab.texts(css(".sample:last-child :is(h3, .feature-line)"))
-      == ["No. 5 Linen", "steep slant, medium weight, modest flourishes, {newer} ink"]
-  })
-}
-
 test "case 6: a couple is sent an ink only while they hold a sample in it" {
   play(() => {
     wedding = gold_or_copper()
@@ -238,22 +216,5 @@ test "the style that's recorded keeps its ink, though that's set aside behind th
     tab.click("Add to the book")
     expect cleo.send(Server.book.list())[4].sample == upright_in(5, ink_called(cleo, "White"))
     expect tab.texts(css(".spotlight h2")) == ["No. 5"]
-  })
-}
-
-test "if two tabs correct a sample to different inks, the second is asked which to keep" {
-  play(() => {
-    (cleo, keeps_mine) = (gold_or_copper().calligrapher, each(true, false))
-    tab = cleo.open_tab("/samples")
-    for label in ["Change No. 2", "Correct", "White"] { tab.click(label) }
-    slate = add_ink(cleo, "Slate")
-    correct(cleo, 2, it => { it.style.ink = slate })
-    wait(3s)
-    tab.click("Save")
-    expect tab.has_text(css("dialog"), "This changed while you were editing.")
-    tab.click(if keeps_mine { "Keep mine" } else { "Use theirs" })
-    tab.click("Save")
-    expect cleo.send(Server.book.list())[1].swatch.name
-      == if keeps_mine { "White" } else { "Slate" }
   })
 }

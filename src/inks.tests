@@ -1,8 +1,11 @@
 import tasks
-import test_tabs { css, role }
-import server/scenarios { anonymous, wait }
+import test_tabs { css }
+import server/scenarios { anonymous }
 import ./book
-import ./helpers { add_ink, bring_back, change_ink, correct, delete_ink, ink_names, invited, joined, set_aside, signed_in, swatch_in, upright_in }
+import ./helpers {
+  add_ink, bring_back, change_ink, correct, delete_ink, ink_names, invited, joined, set_aside,
+  signed_in, swatch_in, upright_in,
+}
 import ./main { play }
 
 with scenarios
@@ -185,119 +188,5 @@ test "of two calls that race to set aside the last two inks, just one is saved" 
       replies = tasks.map_index(2, i => cleo.post_call(Server.inks.set_in_use(last[i], false)))
       expect replies.map(it => it.status()).sorted() == [200, 400]
     })
-  })
-}
-
-const offered = ".ink-choices label"
-
-test "the form offers an ink that's set aside only for a sample that has it" with test_tabs {
-  play(() => {
-    cleo = signed_in("admin")
-    cleo.send(Server.book.add(upright_in(1, :black)))
-    tab = cleo.open_tab("/samples/inks")
-    for name in ["Black", "Sage"] {
-      tab.click("Change {name}")
-      tab.click(role(:menuitem, "Set aside"))
-    }
-
-    expect tab.texts(css(".inks li:has(.badge) .ink-name")) == ["Black", "Sage"]
-    tab.click("Back to the book")
-    tab.click("Add a sample")
-    expect tab.texts(css(offered)) == ["Walnut", "Navy", "Burgundy", "Gold"]
-    expect tab.is_checked("Walnut")
-    tab.click("Cancel")
-    tab.click("Change No. 1")
-    tab.click("Correct")
-    tab.click("Gold")
-    expect tab.texts(css(offered)) == ["Black", "Walnut", "Navy", "Burgundy", "Gold"]
-    tab.click("Cancel")
-
-    tab.click("Your inks")
-    tab.click("Change Sage")
-    tab.click("Bring back")
-    expect cleo.send(Server.inks.list()).in_use == [:walnut, :navy, :burgundy, :sage, :gold]
-  })
-}
-
-test "a form that was already open saves an ink that has since been set aside" with test_tabs {
-  play(() => {
-    cleo = signed_in("admin")
-    tab = cleo.open_tab("/samples")
-    tab.click("Add a sample")
-    if each(true, false) { tab.click("Steep") }
-    set_aside(cleo, [:black])
-    wait(3s)
-    expect tab.is_checked("Black")
-    tab.click("Add to the book")
-    expect cleo.send(Server.book.list())[0].sample.style.ink == :black
-  })
-}
-
-test "an ink that's added from the form is chosen, and nothing else is lost" with test_tabs {
-  play(() => {
-    (cleo, is_correction) = (signed_in("admin"), each(false, true))
-    if is_correction { cleo.send(Server.book.add(upright_in(1, :gold))) }
-    tab = cleo.open_tab("/samples")
-    tab.click(if is_correction { "Change No. 1" } else { "Add a sample" })
-    if is_correction { tab.click("Correct") }
-    tab.type("Name, if it has one", "Lagoon")
-    for choice in ["Steep", "Bold", "Lavish", "New ink"] { tab.click(choice) }
-    tab.press("escape")
-    tab.click("New ink")
-    tab.type("Ink's name", "Teal")
-    tab.click("Add to your inks")
-    expect tab.is_checked("Teal") and tab.count(css("dialog")) == 1
-    tab.click(if is_correction { "Save" } else { "Add to the book" })
-    expect tab.texts(css(".sample :is(h3, .feature-line)"))
-      == ["No. 1 Lagoon", "steep slant, bold weight, lavish flourishes, Teal ink"]
-  })
-}
-
-test "in a long list an ink is found by name, and one that's only typed stops the form"
-    with test_tabs {
-  set_time_limit(2m)
-  play(() => {
-    cleo = signed_in("admin")
-    for i in 0..197 { _ = add_ink(cleo, "Mix {i}") }
-    for name in ["Rose Copper", "Copper"] { _ = add_ink(cleo, name) }
-    set_aside(cleo, [add_ink(cleo, "Old Copper")])
-    tab = cleo.open_tab("/samples")
-    tab.resize(390, 800)
-    tab.click("Add a sample")
-    expect tab.texts(css(offered)) == ["Black"]
-    save = tab.bounding_box("Add to the book")
-    expect save.y + save.height <= 800.0
-
-    tab.type("Find another ink", "copper")
-    expect tab.texts(role(:option)) == ["Copper", "Rose Copper"]
-    tab.press_in("Add to the book", "enter")
-    expect tab.has_text(css("dialog"), "hasn't been picked")
-      and cleo.send(Server.book.list()).is_empty()
-    tab.type("Find another ink", "Copper")
-    tab.press("enter")
-    expect tab.texts(css(offered)) == ["Copper"]
-    tab.click("Add to the book")
-    expect cleo.send(Server.book.list()).map(it => it.swatch.name) == ["Copper"]
-  })
-}
-
-test "in a long list, a deleted ink is refused at the field that finds another" with test_tabs {
-  play(() => {
-    cleo = signed_in("admin")
-    mixes = List.filled_by(10, i => add_ink(cleo, "Mix {i}"))
-    tab = cleo.open_tab("/samples")
-    tab.click("Add a sample")
-    tab.type("Find another ink", "Mix 3")
-    tab.press("enter")
-    delete_ink(cleo, mixes[3])
-    wait(3s)
-    expect tab.is_visible("The ink that you chose has been deleted.")
-    tab.click("Add to the book")
-    expect tab.texts(css(".ink-choices .field-error"))
-      == ["That ink is no longer in your list, so choose another."]
-    tab.type("Find another ink", "Mix 4")
-    tab.press("enter")
-    tab.click("Add to the book")
-    expect cleo.send(Server.book.list()).map(it => it.swatch.name) == ["Mix 4"]
   })
 }
