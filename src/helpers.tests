@@ -7,10 +7,8 @@
 // A helper that takes a sample's number looks it up first, as a screen that's up to date would, and
 // panics if it can't. So to test a stranger or a stale screen, send the call yourself.
 import calls { Edit, Seen }
-import test_tabs { BrowserTab, css }
-import server/scenarios {
-  Checkpoint, Reply, TestClient, anonymous, as_user, becomes_true, checkpoint, last_as_reply, wait,
-}
+import test_tabs { BrowserTab }
+import server/scenarios { Checkpoint, Reply, TestClient, anonymous, as_user, becomes_true, checkpoint, last_as_reply }
 import ../share/joining { anyone_may_join }
 import ../share/lettering { Color, Ink, Sample, Style, Swatch, Verdict }
 import ./account
@@ -280,11 +278,6 @@ fn steep_in(number: Int, ink: Ink) -> Sample {
 
 pub fn open_report(wedding: Wedding) -> BrowserTab {
   wedding.calligrapher.open_tab("/couples/{wedding.id}")
-}
-
-pub fn style_to_letter(tab: BrowserTab) -> Text {
-  wait(3s)
-  tab.texts(css(".spotlight dd:nth-of-type(1) .tag-label")).join(", ")
 }
 
 // Types in a picker and presses Enter. This goes a letter at a time, since another option may be

@@ -2,9 +2,7 @@
 import test_tabs { BrowserTab, css, role }
 import server/scenarios { wait }
 import ./book
-import ./helpers {
-  add_ink, correct, delete_ink, gold_or_copper, ink_called, pick, set_aside, signed_in, upright_in,
-}
+import ./helpers { add_ink, correct, delete_ink, gold_or_copper, ink_called, pick, set_aside, signed_in, upright_in }
 import ./inks
 import ./main { play }
 

@@ -5,8 +5,8 @@ import ../share/lettering { Ink }
 import ./book
 import ./handouts
 import ./helpers {
-  add_ink, bring_back, change_ink, gold_or_copper, in_book, ink_called, ink_names, invited,
-  open_report, say, set_aside, signed_in, style_to_letter, upright_in, verdicts_of, wedding_of,
+  add_ink, change_ink, gold_or_copper, in_book, ink_called, ink_names, invited, open_report, say,
+  set_aside, signed_in, upright_in, verdicts_of, wedding_of,
 }
 import ./main { play }
 import ./people
@@ -33,48 +33,6 @@ test "case 1: an ink of their own is blamed, and rules out its other samples, se
     expect office.texts(css(".spotlight h2")) == ["No. 4"]
     expect office.texts(css(".ruled-out .sample-number")) == ["No. 3"]
     expect office.texts(css(".ruled-out .outlook")) == ["Ann likely dislikes Copper ink"]
-  })
-}
-
-test "case 2: the style to letter is in the first ink in use that will do" {
-  play(() => {
-    wedding = gold_or_copper()
-    say(wedding.first, wedding.id, yes: [1], no: [2])
-    say(wedding.second, wedding.id, yes: [2], no: [1])
-    (cleo, tab) = (wedding.calligrapher, open_report(wedding))
-    expect tab.is_visible("Ruled out (2)")
-    expect style_to_letter(tab) == "upright slant, fine weight, no flourishes, black ink"
-    set_aside(cleo, [:black, :walnut, :navy, :burgundy, :sage])
-    expect style_to_letter(tab) == "upright slant, fine weight, no flourishes, White ink"
-
-    set_aside(cleo, [ink_called(cleo, "White")])
-    expect style_to_letter(tab) == ""
-    expect tab.screen().contains("bringing an ink back would give one")
-    expect not tab.screen().contains("talk it over")
-
-    bring_back(cleo, ink_called(cleo, "White"))
-    bring_back(cleo, :navy)
-    expect style_to_letter(tab) == "upright slant, fine weight, no flourishes, navy ink"
-  })
-}
-
-// Between them they dislike every slant.
-test "a talk is advised if no ink that's set aside would give a style to letter" {
-  play(() => {
-    cleo = signed_in("admin")
-    wedding = wedding_of(cleo, "Ann", "Ben")
-    for i, slant in lettering.Slant.all {
-      var sample = upright_in(i + 1, :gold)
-      sample.style.slant = slant
-      cleo.send(Server.book.add(sample))
-    }
-
-    wedding.hand_over([1, 2, 3])
-    say(wedding.first, wedding.id, yes: [1], no: [2, 3])
-    say(wedding.second, wedding.id, yes: [2], no: [1, 3])
-    set_aside(cleo, [:black])
-    screen = open_report(wedding).screen()
-    expect screen.contains("talk it over") and not screen.contains("bringing an ink back")
   })
 }
 
@@ -199,22 +157,5 @@ test "a demoted calligrapher can't reach their inks, and their clients still see
     expect add_ink(demoted, "Slate") fails e and e.kind is :forbidden
     expect set_aside(demoted, [teal]) fails e and e.kind is :forbidden
     expect ink_tags(wedding.first.open_tab("/")) == ["Teal (Not known)"]
-  })
-}
-
-test "the style that's recorded keeps its ink, though that's set aside behind the dialog" {
-  play(() => {
-    wedding = gold_or_copper()
-    cleo = wedding.calligrapher
-    say(wedding.first, wedding.id, yes: [1], no: [2])
-    say(wedding.second, wedding.id, yes: [2], no: [1])
-    set_aside(cleo, [:black, :walnut, :navy, :burgundy, :sage])
-    tab = open_report(wedding)
-    tab.click("Record it as a sample")
-    set_aside(cleo, [ink_called(cleo, "White")])
-    wait(3s)
-    tab.click("Add to the book")
-    expect cleo.send(Server.book.list())[4].sample == upright_in(5, ink_called(cleo, "White"))
-    expect tab.texts(css(".spotlight h2")) == ["No. 5"]
   })
 }

@@ -2,10 +2,7 @@ import tasks
 import test_tabs { css }
 import server/scenarios { anonymous }
 import ./book
-import ./helpers {
-  add_ink, bring_back, change_ink, correct, delete_ink, ink_names, invited, joined, set_aside,
-  signed_in, swatch_in, upright_in,
-}
+import ./helpers { add_ink, bring_back, change_ink, correct, delete_ink, ink_names, invited, joined, set_aside, signed_in, swatch_in, upright_in }
 import ./main { play }
 
 with scenarios

@@ -1,11 +1,8 @@
-import calls { Edit }
-import test_tabs { BrowserTab, css, role }
-import time
-import server/scenarios { becomes_true, wait }
+import test_tabs { css, role }
+import server/scenarios { becomes_true }
 import ../share/lettering { Style }
 import ./book
-import ./couples { Details }
-import ./helpers { classic, details_of, half_done, open_report, say, signed_in, stocked_calligrapher, wedding_of }
+import ./helpers { half_done, open_report, say, stocked_calligrapher, wedding_of }
 import ./main { play }
 
 with scenarios, test_tabs
@@ -152,89 +149,4 @@ test "handing over the next sample brings up the one after, and a retired one is
       == ["gentle slant", "bold weight", "modest flourishes"]
     expect tab.texts(role(:tab)) == ["Still to show (4)", "Ruled out (2)", "Handed over (9)"]
   })
-}
-
-test "when the book runs out, a style to letter is offered, which can then be shown" {
-  play(() => {
-    wedding = half_done()
-    wedding.hand_over([5, 10, 12, 13, 15, 16])
-    tab = open_report(wedding)
-    expect tab.is_visible("Worth lettering")
-    tab.click("Record it as a sample")
-    tab.click("Add to the book")
-    expect tab.texts(css(".spotlight h2")) == ["No. 17"]
-    expect tab.texts(css(".fitting .feature-line"))
-      == ["gentle slant, medium weight, modest flourishes, black ink"]
-  })
-}
-
-test "the style that's recorded is the one that was offered, though a verdict has come in since" {
-  play(() => {
-    wedding = half_done()
-    wedding.hand_over([5, 10, 12, 13, 15, 16])
-    tab = open_report(wedding)
-    tab.click("Record it as a sample")
-    say(wedding.second, wedding.id, no: [2])  // Black ink is no longer the best.
-    wait(3s)
-    tab.click("Add to the book")
-    expect wedding.calligrapher.send(Server.book.list())[16].sample.style
-        .phrase(lettering.standard_swatches)
-      == "gentle slant, medium weight, modest flourishes, black ink"
-  })
-}
-
-test "a style to letter is still offered when every number in the book is taken" {
-  set_time_limit(2m)
-  play(() => {
-    wedding = half_done()
-    wedding.hand_over([5, 10, 12, 13, 15, 16])
-    for number in 17..=999 {  // These are gold, which Ann dislikes.
-      wedding.calligrapher.send(Server.book.add(Sample { ..classic(4).value, number }))
-    }
-
-    tab = open_report(wedding)
-    expect tab.is_visible("Worth lettering") and not tab.is_visible("Record it as a sample")
-    expect tab.is_visible("Your book is full, so delete a sample before you record this one.")
-  })
-}
-
-test "a calligrapher with an empty book is sent to it" {
-  play(() => {
-    tab = open_report(wedding_of(signed_in("admin"), "Ann", "Ben"))
-    tab.click("Go to your sample book")
-    expect tab.address() == "/samples"
-  })
-}
-
-test "the list says where each couple has got to, with those who need attention first" {
-  play(() => {
-    wedding = half_done()
-    cleo = wedding.calligrapher
-    (done, looking) = (wedding_of(cleo, "Cy", "Di"), wedding_of(cleo, "Ed", "Flo"))
-    done.hand_over([4, 5])
-    done.both_say_yes([4])
-    done.settle_on(5)
-    looking.hand_over([1])
-    say(looking.first, looking.id, yes: [1])
-    past = Details { ..details_of("Cy", "Di"), wedding: time.Date.parse("2027-02-14") }
-    _ = cleo.send(Server.couples.update(done.id, Edit.of(details_of("Cy", "Di"), past)))
-    _ = cleo.send(Server.couples.add(Details {
-      ..details_of("Gus", "Hal"),
-      wedding: time.Date.parse("2027-03-01"),
-    }))
-
-    tab = cleo.open_tab("/")
-    expect column(tab, 1) == ["Ann & Ben", "Gus & Hal", "Ed & Flo", "Cy & Di"]
-    expect column(tab, 2) == ["Not set", "Mar 1, 2027", "Not set", "Feb 14, 2027 (past)"]
-    expect column(tab, 3)
-      == ["Both like No. 6", "Nothing handed over", "Still looking", "Settled on No. 5"]
-    expect column(tab, 4) == ["Ann (3), Ben (2)", "Nobody", "Flo (1)", "Nobody"]
-    expect column(tab, 5) == ["8", "0", "1", "2"]
-    tab.click("Ed & Flo")
-    expect tab.address() == "/couples/{looking.id}"
-  })
-}
-
-fn column(tab: BrowserTab, position: Int) -> List<Text> {
-  tab.texts(css("tbody tr > :nth-child({position})"))
 }

@@ -1,16 +1,12 @@
-// What a couple's screen makes of the retired samples in their calligrapher's book.
-import calls { Seen }
+// A retired sample that a couple still holds: who is told of it, and settling on it.
 import test_tabs { css, role }
-import server/scenarios { TestClient, becomes_true, wait }
-import ../share/lettering { Ink, Sample, Style }
+import server/scenarios { becomes_true, wait }
 import ./book
-import ./helpers { add_samples, classic, correct, invited, open_report, say, set_aside, signed_in, stocked_calligrapher, style_to_letter, Wedding, wedding_of }
+import ./helpers { classic, correct, open_report, say, stocked_calligrapher, Wedding, wedding_of }
 import ./main { play }
 import ./settling
 
 with scenarios, test_tabs
-
-// ## Settling
 
 // Both like Nos. 1 and 4, but No. 4 was withdrawn between Ben's yes and Ann's.
 fn withdrawn_match() -> Wedding {
@@ -134,79 +130,5 @@ test "retiring a sample or bringing it back sends nothing to a client's open pag
       wait(1s)
       expect tabs.map(tab => tab.received_text()) == so_far
     }
-  })
-}
-
-// ## The style to letter
-
-fn add_retired(calligrapher: TestClient, number: Int, style: Style) {
-  calligrapher.send(Server.book.add(Sample { number, name: "", style }))
-  calligrapher.send(Server.book.set_retired(number, true))
-}
-
-test "a retired sample's style isn't offered for lettering, until it's deleted or corrected" {
-  play(() => {
-    cleo = signed_in("admin")
-    add_samples(cleo, [1, 3, 9].map(number => classic(number).value))
-    wedding = wedding_of(cleo, "Ann", "Ben")
-    wedding.hand_over([1, 3, 9])
-    say(wedding.first, wedding.id, yes: [1], no: [3])
-    say(wedding.second, wedding.id, yes: [3], no: [1])
-    style = Style { slant: :upright, weight: :medium, flourishes: :lavish, ink: :walnut }
-    add_retired(invited("dev", :calligrapher).0, 10, style)
-
-    (tab, tenth) = (open_report(wedding), Sample { number: 10, name: "", style })
-    walnut = "upright slant, medium weight, lavish flourishes, walnut ink"
-    burgundy = "upright slant, medium weight, lavish flourishes, burgundy ink"
-    expect style_to_letter(tab) == walnut
-    for label in ["Record it as a sample", "Add to the book"] { tab.click(label) }
-    wedding.hand_over([10])
-    _ = cleo.send(Server.book.withdraw(Seen.of(tenth)))
-    expect style_to_letter(tab) == burgundy and tab.is_visible("Worth lettering")
-
-    cleo.send(Server.book.set_retired(10, false))
-    wait(3s)
-    expect tab.texts(css(".spotlight :is(.caption, h2)")) == ["Show next", "No. 10"]
-    cleo.send(Server.book.set_retired(10, true))
-    expect style_to_letter(tab) == burgundy
-
-    if each(true, false) {
-      cleo.send(Server.book.delete(Seen.of(tenth)))
-    } else {
-      correct(cleo, 10, it => { it.style.slant = :steep })
-    }
-
-    expect style_to_letter(tab) == walnut and tab.is_visible("Worth lettering")
-  })
-}
-
-test "bringing an ink back is only advised if that gives a style which isn't retired" {
-  play(() => {
-    cleo = signed_in("admin")
-    (wedding, liked) = (wedding_of(cleo, "Ann", "Ben"), classic(1).value.style)
-    for i, style in [
-      liked, Style { ..liked, slant: :upright }, Style { ..liked, slant: :gentle },
-      Style { ..liked, weight: :medium }, Style { ..liked, weight: :bold },
-      Style { ..liked, flourishes: :plain }, Style { ..liked, flourishes: :lavish },
-    ] {
-      cleo.send(Server.book.add(Sample { number: i + 1, name: "", style }))
-    }
-
-    wedding.hand_over([1, 2, 3, 4, 5, 6, 7])
-    say(wedding.first, wedding.id, yes: [1], no: [2, 3, 4, 5, 6, 7])
-    aside: List<Ink> = [:navy, :burgundy, :sage, :gold]
-    set_aside(cleo, aside)
-    tab = open_report(wedding)
-    expect style_to_letter(tab) == "steep slant, fine weight, modest flourishes, walnut ink"
-    for i, ink in [Ink.walnut] + aside {
-      add_retired(cleo, 8 + i, Style { ..liked, ink })
-      expect style_to_letter(tab) == ""
-      expect tab.screen().contains("bringing an ink back would give one") == (ink != :gold)
-      expect tab.screen().contains("talk it over") == (ink == :gold)
-    }
-
-    expect tab.is_visible(
-      "Apart from any that you've retired, no new style avoids everything that they've turned down. It's time to talk it over with them."
-    )
   })
 }

@@ -1,13 +1,49 @@
-// The field that finds a couple by what's typed.
+// The table on the Couples screen, and its search.
+import calls { Edit }
 import test_tabs { BrowserTab, css }
 import text_search
 import time
 import server/scenarios { TestClient, wait }
 import ./couples { Details }
-import ./helpers { details_of, stocked_calligrapher, wedding_of }
+import ./helpers { details_of, half_done, say, stocked_calligrapher, wedding_of }
 import ./main { play }
 
 with scenarios, test_tabs
+
+fn column(tab: BrowserTab, position: Int) -> List<Text> {
+  tab.texts(css("tbody tr > :nth-child({position})"))
+}
+
+test "the list says where each couple has got to, with those who need attention first" {
+  play(() => {
+    wedding = half_done()
+    cleo = wedding.calligrapher
+    (done, looking) = (wedding_of(cleo, "Cy", "Di"), wedding_of(cleo, "Ed", "Flo"))
+    done.hand_over([4, 5])
+    done.both_say_yes([4])
+    done.settle_on(5)
+    looking.hand_over([1])
+    say(looking.first, looking.id, yes: [1])
+    past = Details { ..details_of("Cy", "Di"), wedding: time.Date.parse("2027-02-14") }
+    _ = cleo.send(Server.couples.update(done.id, Edit.of(details_of("Cy", "Di"), past)))
+    _ = cleo.send(Server.couples.add(Details {
+      ..details_of("Gus", "Hal"),
+      wedding: time.Date.parse("2027-03-01"),
+    }))
+
+    tab = cleo.open_tab("/")
+    expect column(tab, 1) == ["Ann & Ben", "Gus & Hal", "Ed & Flo", "Cy & Di"]
+    expect column(tab, 2) == ["Not set", "Mar 1, 2027", "Not set", "Feb 14, 2027 (past)"]
+    expect column(tab, 3)
+      == ["Both like No. 6", "Nothing handed over", "Still looking", "Settled on No. 5"]
+    expect column(tab, 4) == ["Ann (3), Ben (2)", "Nobody", "Flo (1)", "Nobody"]
+    expect column(tab, 5) == ["8", "0", "1", "2"]
+    tab.click("Ed & Flo")
+    expect tab.address() == "/couples/{looking.id}"
+  })
+}
+
+// ## The search
 
 // A calligrapher with a couple at each stage, who weren't added in the stages' order.
 fn four_stages() -> TestClient {
