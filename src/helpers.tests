@@ -7,8 +7,10 @@
 // A helper that takes a sample's number looks it up first, as a screen that's up to date would, and
 // panics if it can't. So to test a stranger or a stale screen, send the call yourself.
 import calls { Edit, Seen }
-import test_tabs { BrowserTab }
-import server/scenarios { Checkpoint, Reply, TestClient, anonymous, as_user, becomes_true, checkpoint, last_as_reply }
+import test_tabs { BrowserTab, css }
+import server/scenarios {
+  Checkpoint, Reply, TestClient, anonymous, as_user, becomes_true, checkpoint, last_as_reply,
+}
 import ../share/joining { anyone_may_join }
 import ../share/lettering { Color, Ink, Sample, Style, Swatch, Verdict }
 import ./account
@@ -164,6 +166,10 @@ pub fn bring_back(calligrapher: TestClient, ink: Ink) {
 
 // ## Couples
 
+pub fn couples_listed(calligrapher: TestClient) -> List<Details> {
+  calligrapher.send(Server.overview.list()).map(summary => summary.details)
+}
+
 pub fn details_of(first: Str, second: Str) -> Details {
   Details { first: contact(first), second: contact(second), wedding: none }
 }
@@ -290,4 +296,9 @@ pub fn pick(tab: BrowserTab, field: Str, typed: Str) {
   }
 
   tab.press("enter")
+}
+
+// The inks that the first findings on the screen list, with how each stands.
+pub fn ink_tags(tab: BrowserTab) -> List<Text> {
+  tab.texts(css(":is(.own-findings, .taste:first-child) .feature-map dd:last-child .tag"))
 }

@@ -1,9 +1,16 @@
+// A calligrapher's list of inks. ink_choices.tests has the sample form's part.
 import tasks
-import test_tabs { css }
-import server/scenarios { anonymous }
+import test_tabs { BrowserTab, css }
+import server/scenarios { TestClient, anonymous, becomes_true, wait }
 import ./book
-import ./helpers { add_ink, bring_back, change_ink, correct, delete_ink, ink_names, invited, joined, set_aside, signed_in, swatch_in, upright_in }
+import ./helpers {
+  add_ink, bring_back, change_ink, correct, delete_ink, gold_or_copper, in_book, ink_called,
+  ink_names, ink_tags, invited, joined, open_report, say, set_aside, signed_in, swatch_in,
+  upright_in, verdicts_of, wedding_of,
+}
 import ./main { play }
+import ./handouts
+import ./people
 
 with scenarios
 
@@ -185,5 +192,93 @@ test "of two calls that race to set aside the last two inks, just one is saved" 
       replies = tasks.map_index(2, i => cleo.post_call(Server.inks.set_in_use(last[i], false)))
       expect replies.map(it => it.status()).sorted() == [200, 400]
     })
+  })
+}
+
+// ## Inks in a review
+
+// Each press is made just before the ink is renamed and arrives after it, or is made just after.
+fn press_while_renaming(cleo: TestClient, tab: BrowserTab, label: Str, is_late: Bool, name: Str) {
+  copper = in_book(cleo, 2).value.style.ink
+  if is_late {
+    tab.set_network(:late_request(2s))
+    tab.click(label)
+    change_ink(cleo, copper, name, "#c08081")
+  } else {
+    change_ink(cleo, copper, name, "#c08081")
+    expect becomes_true(10s, () => tab.screen().contains(name))
+    tab.click(label)
+  }
+
+  wait(10s)
+  tab.set_network(:ok)
+}
+
+test "renaming an ink stops no verdict, hand-over or settling, and shows once settled"
+    with test_tabs {
+  play(() => {
+    (wedding, is_late) = (gold_or_copper(), each(true, false))
+    (cleo, ann, ben) = (wedding.calligrapher, wedding.first, wedding.second)
+    (anns, office) = (ann.open_tab("/"), open_report(wedding))
+    press_while_renaming(cleo, anns, "No to No. 2", is_late, "Rose Copper")
+    expect verdicts_of(ann) == [none, :no]
+    press_while_renaming(cleo, office, "Hand over: No. 3", is_late, "Old Copper")
+    expect verdicts_of(ann).size == 3
+
+    for client in [copy ann, copy ben] { say(client, wedding.id, yes: [2], no: [1]) }
+    wait(3s)
+    press_while_renaming(cleo, office, "Settle on No. 2", is_late, "Bright Copper")
+    change_ink(cleo, ink_called(cleo, "Bright Copper"), "Penny", "#ad6f69")
+    wait(3s)
+    for tab in [anns, office] {
+      expect tab.texts(css(".spotlight .feature-line"))
+        == ["upright slant, fine weight, no flourishes, Penny ink"]
+    }
+
+    office.visit("/couples")
+    expect office.attribute(css(".stage g"), "stroke") == "#ad6f69ff"
+  })
+}
+
+test "a couple is sent an ink only while they hold a sample in it" with test_tabs {
+  play(() => {
+    wedding = gold_or_copper()
+    (cleo, id) = (wedding.calligrapher, wedding.id)
+    tabs = [wedding.first.open_tab("/"), wedding.second.open_tab("/")]
+    office = cleo.open_tab("/samples")
+    for label in ["Add a sample", "New ink"] { office.click(label) }
+    office.type("Ink's name", "June wedding teal")
+    office.type("Colour", "#12807e")
+    for label in ["Add to your inks", "Add to the book"] { office.click(label) }
+    wait(3s)
+    usual: List<Text> = ["Gold (Not known)", "Copper (Not known)"]
+    for tab in tabs {
+      received = tab.received_text()
+      expect received.contains("#b87333") and ink_tags(tab) == usual
+      expect not received.contains("June wedding") and not received.contains("12807e")
+    }
+
+    wedding.hand_over([5])
+    wait(3s)
+    expect tabs.all(tab => ink_tags(tab) == usual + ["June wedding teal (Not known)"])
+    cleo.send(Server.handouts.take_back(id, 5))
+    wait(3s)
+    expect tabs.all(tab => ink_tags(tab) == usual)
+  })
+}
+
+test "a demoted calligrapher can't reach their inks, and their clients still see those they hold"
+    with test_tabs {
+  play(() => {
+    (dev, dev_id) = invited("dev", :calligrapher)
+    (wedding, teal) = (wedding_of(dev, "Ann", "Ben"), add_ink(dev, "Teal"))
+    dev.send(Server.book.add(upright_in(1, teal)))
+    wedding.hand_over([1])
+    signed_in("admin").send(Server.people.set_role(dev_id, :client))
+    demoted = signed_in("dev")
+    expect ink_names(demoted) fails e and e.kind is :forbidden
+    expect add_ink(demoted, "Slate") fails e and e.kind is :forbidden
+    expect set_aside(demoted, [teal]) fails e and e.kind is :forbidden
+    expect ink_tags(wedding.first.open_tab("/")) == ["Teal (Not known)"]
   })
 }

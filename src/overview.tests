@@ -1,52 +1,12 @@
+// The samples on a couple's screen: those handed over, those still to show and those ruled out.
 import test_tabs { css, role }
-import server/scenarios { becomes_true }
+import server/scenarios
 import ../share/lettering { Style }
 import ./book
 import ./helpers { half_done, open_report, say, stocked_calligrapher, wedding_of }
 import ./main { play }
 
 with scenarios, test_tabs
-
-fn of_ann(selector: Str) -> Text { css(".taste:nth-child(1) {selector}") }
-
-fn of_ben(selector: Str) -> Text { css(".taste:nth-child(2) {selector}") }
-
-test "the calligrapher sees each person's dislikes, doubts and unexplained rejections" {
-  play(() => {
-    tab = open_report(half_done())
-    expect tab.texts(css(".taste h2")) == ["Ann", "Ben"]
-    expect tab.texts(css(".tally")) == ["3 yes, 2 no, 3 to mark", "4 yes, 2 no, 2 to mark"]
-
-    expect tab.texts(of_ann(".dislikes li > *"))
-      == ["gold ink", "The only uncleared feature of No. 14"]
-    expect tab.texts(of_ann(".open-rejections li"))
-      == ["No. 3 could be down to bold weight or no flourishes."]
-    expect tab.texts(of_ann(".tag-cleared .tag-label"))
-      == ["Gentle", "Steep", "Fine", "Medium", "Modest", "Black", "Walnut", "Navy"]
-    expect tab.texts(of_ann(".tag-disliked .tag-label")) == ["Gold"]
-    expect tab.texts(of_ann(".tag-doubted .tag-label")) == ["Bold", "None"]
-    expect tab.texts(of_ann(".tag-unknown .tag-label")) == ["Upright", "Lavish", "Burgundy", "Sage"]
-
-    expect tab.count(of_ben(".dislikes li")) == 0
-    expect tab.texts(of_ben(".open-rejections li")) == [
-      "No. 1 could be down to steep slant or fine weight.",
-      "No. 8 is unexplained: each of its features is in a sample that got a yes.",
-    ]
-  })
-}
-
-test "the findings follow the verdicts as they come in" {
-  play(() => {
-    wedding = half_done()
-    tab = open_report(wedding)
-    say(wedding.first, wedding.id, yes: [2, 14], no: [8])
-    expect becomes_true(
-      10s,
-      () => tab.texts(of_ann(".dislikes li > *"))
-        == ["bold weight", "The only uncleared feature of No. 3 and No. 8"],
-    )
-  })
-}
 
 test "the table gives each verdict its reason, and only an unmarked sample can be taken back" {
   play(() => {

@@ -5,7 +5,10 @@ import time
 import server/scenarios { anonymous, becomes_true, kill, start, wait }
 import ./couples { Details }
 import ./handouts
-import ./helpers { classic, correct, details_of, invited, joined, say, signed_in, stocked_calligrapher, verdicts_of, wedding_of }
+import ./helpers {
+  classic, correct, details_of, invited, joined, say, signed_in, stocked_calligrapher, verdicts_of,
+  wedding_of,
+}
 import ./main { play }
 import ./overview
 
@@ -212,15 +215,6 @@ test "a client marks samples, and sees what's left and what their answers say" w
     expect tab.is_visible("You've marked every sample.")
     tab.click("Clear your answer to No. 14")
     expect tab.count(css(".dislikes li")) == 0 and verdicts_of(wedding.second) == [:no, :yes, none]
-  })
-}
-
-test "a client's findings list just the inks that their couple holds" with test_tabs {
-  play(() => {
-    wedding = wedding_of(stocked_calligrapher(), "Ann", "Ben")
-    wedding.hand_over([4, 6, 14])
-    tab = wedding.first.open_tab("/")
-    expect tab.texts(css(".feature-map dd:last-child .tag-label")) == ["Walnut", "Gold"]
   })
 }
 

@@ -4,10 +4,7 @@ import test_tabs { BrowserTab, css }
 import server/scenarios { TestClient, wait }
 import ../share/lettering { Ink, Sample, Style }
 import ./book
-import ./helpers {
-  add_samples, bring_back, classic, correct, gold_or_copper, half_done, in_book, ink_called,
-  invited, open_report, say, set_aside, signed_in, upright_in, wedding_of,
-}
+import ./helpers { add_samples, bring_back, classic, correct, gold_or_copper, half_done, in_book, ink_called, invited, open_report, say, set_aside, signed_in, upright_in, wedding_of }
 import ./main { play }
 
 with scenarios, test_tabs
