@@ -43,6 +43,21 @@ test "the list says where each couple has got to, with those who need attention 
   })
 }
 
+test "a row lists its matches by number, and waits for nobody once they're settled" {
+  play(() => {
+    wedding = wedding_of(stocked_calligrapher(), "Ann", "Ben")
+    wedding.hand_over([6, 1, 2])
+    wedding.both_say_yes([6, 1])
+    say(wedding.first, wedding.id, no: [2])
+    tab = wedding.calligrapher.open_tab("/couples")
+    expect [3, 4, 5].flat_map(it => column(tab, it))
+      == ["Both like No. 1 and No. 6", "Ben (1)", "3"]
+    wedding.settle_on(6)
+    wait(3s)
+    expect [3, 4, 5].flat_map(it => column(tab, it)) == ["Settled on No. 6", "Nobody", "3"]
+  })
+}
+
 // ## The search
 
 // A calligrapher with a couple at each stage, who weren't added in the stages' order.

@@ -175,3 +175,17 @@ test "once a sample is held or picked, its name picks the next that has it" {
     expect wedding.held() == [17, 19]
   })
 }
+
+test "a whole name that's a number comes before the sample with that number" {
+  play(() => {
+    wedding = wedding_with([])
+    correct(wedding.calligrapher, 3, it => { it.name = "12" })
+    tab = open_picker(wedding)
+    expect listed_for(tab, "No. 12") == ["No. 12 Velvet brush"]
+    expect listed_for(tab, "3") == ["No. 3 12"]
+    expect listed_for(tab, "12") == ["No. 3 12", "No. 12 Velvet brush"]
+    tab.press("enter")
+    tab.press_in("Hand them over", "enter")
+    expect wedding.held() == [3]
+  })
+}

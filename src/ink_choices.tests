@@ -2,7 +2,9 @@
 import test_tabs { BrowserTab, css, role }
 import server/scenarios { wait }
 import ./book
-import ./helpers { add_ink, correct, delete_ink, gold_or_copper, ink_called, pick, set_aside, signed_in, upright_in }
+import ./helpers {
+  add_ink, correct, delete_ink, gold_or_copper, ink_called, pick, set_aside, signed_in, upright_in,
+}
 import ./inks
 import ./main { play }
 
@@ -175,6 +177,35 @@ test "an ink's whole name picks it, when a sample is added or corrected" {
       tab.click(save_button(is_correction))
       expect cleo.send(Server.book.list()).last()?.swatch.name == name
       wait(2s)
+    }
+  })
+}
+
+test "an ink that's set aside is found only for a sample that has it, and typing isn't picking" {
+  set_time_limit(2m)
+  play(() => {
+    cleo = signed_in("admin")
+    for name in ["Rosé", "Rose", "Copper", "Teal", "Plum", "Slate", "Moss", "Rust"] {
+      _ = add_ink(cleo, name)
+    }
+
+    rose = ink_called(cleo, "Rose")
+    cleo.send(Server.book.add(upright_in(1, rose)))
+    set_aside(cleo, [rose])
+    tab = cleo.open_tab("/samples")
+    for is_correction in [false, true] {
+      open_form(tab, is_correction)
+      tab.type("Find another ink", "Rose")
+      expect tab.texts(role(:option)).join(", ")
+        == if is_correction { "Rose, Rosé" } else { "Rosé" }
+      tab.type("Find another ink", "Teal")
+      tab.press_in(save_button(is_correction), "enter")
+      expect tab.has_text(
+        css("dialog"),
+        "“Teal” hasn't been picked. Pick an ink, or delete what you typed.",
+      )
+      expect cleo.send(Server.book.list()).map(it => it.sample) == [upright_in(1, rose)]
+      tab.press_in("Cancel", "enter")
     }
   })
 }

@@ -39,6 +39,16 @@ test "the table gives each verdict its reason, and only an unmarked sample can b
   })
 }
 
+test "the table is sorted by the verdicts of whoever's name is pressed" {
+  (name, order) = each(("Ann", [1, 6, 9, 3, 14, 2, 7, 8]), ("Ben", [2, 3, 6, 14, 1, 8, 7, 9]))
+  play(() => {
+    tab = open_report(half_done())
+    tab.click("Handed over (8)")
+    tab.click(css(".handed th button", text: name))
+    expect tab.texts(css(".handed .sample-number")) == order.map(number => "No. {number}")
+  })
+}
+
 // Nos. 4 and 11 are gold. The rest go by their doubts, and then by their clearances: 12 and 5 have
 // five each, and 5 comes first since they haven't seen its sage ink.
 test "the unseen samples that avoid every dislike are listed, with the best one next" {

@@ -46,6 +46,28 @@ test "a retired sample says so wherever the calligrapher sees it, until it's bro
   })
 }
 
+test "a choice that's retired says so at once, and settling on it again asks first" {
+  play(() => {
+    wedding = wedding_of(stocked_calligrapher(), "Ann", "Ben")
+    wedding.hand_over([1, 4])
+    wedding.settle_on(4)
+    (office, other) = (open_report(wedding), wedding.calligrapher.open_tab("/samples"))
+    for label in ["Change No. 4", "Retire"] { other.click(label) }
+    expect becomes_true(
+      10s,
+      () => office.texts(css(".spotlight h2")) == ["No. 4 Spencerian Retired"],
+    )
+
+    for label in ["Handed over (2)", "Take back No. 1"] { office.click(label) }
+    expect wedding.held() == [4] and wedding.report().chosen?.number == 4
+    office.click("Reopen the review")
+    expect office.texts(css(".matches :is(h2, .sample-title)"))
+      == ["They both like", "No. 4 Spencerian Retired"]
+    office.click("Settle on No. 4")
+    expect wedding.report().chosen is none and office.has_text(css("dialog"), "No. 4 is retired")
+  })
+}
+
 test "settling on a retired sample asks first, and settling on another doesn't" {
   play(() => {
     wedding = withdrawn_match()

@@ -4,7 +4,10 @@ import test_tabs { BrowserTab, css }
 import server/scenarios { TestClient, wait }
 import ../share/lettering { Ink, Sample, Style }
 import ./book
-import ./helpers { add_samples, bring_back, classic, correct, gold_or_copper, half_done, in_book, ink_called, invited, open_report, say, set_aside, signed_in, upright_in, wedding_of }
+import ./helpers {
+  add_samples, bring_back, classic, correct, gold_or_copper, half_done, in_book, ink_called,
+  invited, open_report, say, set_aside, signed_in, upright_in, Wedding, wedding_of,
+}
 import ./main { play }
 
 with scenarios, test_tabs
@@ -134,20 +137,27 @@ fn add_retired(calligrapher: TestClient, number: Int, style: Style) {
   calligrapher.send(Server.book.set_retired(number, true))
 }
 
+// The book has only Nos. 1, 3 and 9. They hold all three, and disagree on two.
+fn at_odds() -> Wedding {
+  cleo = signed_in("admin")
+  add_samples(cleo, [1, 3, 9].map(number => classic(number).value))
+  wedding = wedding_of(cleo, "Ann", "Ben")
+  wedding.hand_over([1, 3, 9])
+  say(wedding.first, wedding.id, yes: [1], no: [3])
+  say(wedding.second, wedding.id, yes: [3], no: [1])
+  wedding
+}
+
+// That couple's best style to letter, and how it and the second best read.
+const best = Style { slant: :upright, weight: :medium, flourishes: :lavish, ink: :walnut }
+const walnut = "upright slant, medium weight, lavish flourishes, walnut ink"
+const burgundy = "upright slant, medium weight, lavish flourishes, burgundy ink"
+
 test "a retired sample's style isn't offered for lettering, until it's deleted or corrected" {
   play(() => {
-    cleo = signed_in("admin")
-    add_samples(cleo, [1, 3, 9].map(number => classic(number).value))
-    wedding = wedding_of(cleo, "Ann", "Ben")
-    wedding.hand_over([1, 3, 9])
-    say(wedding.first, wedding.id, yes: [1], no: [3])
-    say(wedding.second, wedding.id, yes: [3], no: [1])
-    style = Style { slant: :upright, weight: :medium, flourishes: :lavish, ink: :walnut }
-    add_retired(invited("dev", :calligrapher).0, 10, style)
-
-    tab = open_report(wedding)
-    walnut = "upright slant, medium weight, lavish flourishes, walnut ink"
-    burgundy = "upright slant, medium weight, lavish flourishes, burgundy ink"
+    wedding = at_odds()
+    add_retired(invited("dev", :calligrapher).0, 10, best)
+    (cleo, tab) = (wedding.calligrapher, open_report(wedding))
     expect style_to_letter(tab) == walnut
     for label in ["Record it as a sample", "Add to the book"] { tab.click(label) }
     wedding.hand_over([10])
@@ -167,6 +177,21 @@ test "a retired sample's style isn't offered for lettering, until it's deleted o
     }
 
     expect style_to_letter(tab) == walnut and tab.is_visible("Worth lettering")
+  })
+}
+
+test "a style that two retired samples share is passed over until both are deleted" {
+  play(() => {
+    wedding = at_odds()
+    (cleo, tab) = (wedding.calligrapher, open_report(wedding))
+    for number in [10, 11] { add_retired(cleo, number, best) }
+    expect style_to_letter(tab) == burgundy
+    cleo.send(Server.book.delete(in_book(cleo, 10)))
+    expect style_to_letter(tab) == burgundy
+    correct(cleo, 11, it => { it.name = "Old" })
+    expect style_to_letter(tab) == burgundy
+    cleo.send(Server.book.delete(in_book(cleo, 11)))
+    expect style_to_letter(tab) == walnut
   })
 }
 
