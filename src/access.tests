@@ -7,7 +7,10 @@ import ./book
 import ./classics
 import ./couples
 import ./handouts
-import ./helpers { add_ink, add_samples, bring_back, change_ink, classic, delete_ink, details_of, in_book, invited, joined, say, set_aside, signed_in, stocked_calligrapher, upright_in, Wedding, wedding_of }
+import ./helpers {
+  add_ink, add_samples, bring_back, change_ink, classic, delete_ink, details_of, in_book, invited,
+  joined, say, set_aside, signed_in, stocked_calligrapher, upright_in, Wedding, wedding_of,
+}
 import ./inks
 import ./invitations
 import ./main { play }

@@ -2,7 +2,10 @@
 import test_tabs { css }
 import server/scenarios { becomes_true }
 import ./book
-import ./helpers { add_ink, change_ink, gold_or_copper, half_done, ink_called, ink_tags, open_report, say, set_aside, stocked_calligrapher, upright_in, wedding_of }
+import ./helpers {
+  add_ink, change_ink, gold_or_copper, half_done, ink_called, ink_tags, open_report, say, set_aside,
+  stocked_calligrapher, upright_in, wedding_of,
+}
 import ./main { play }
 
 with scenarios, test_tabs

@@ -2,7 +2,9 @@ import test_tabs { css }
 import server/scenarios { wait }
 import ./book
 import ./couples
-import ./helpers { classic, correct, details_of, invited, open_report, stocked_calligrapher, wedding_of }
+import ./helpers {
+  classic, correct, details_of, invited, open_report, stocked_calligrapher, wedding_of,
+}
 import ./main { play }
 
 with scenarios

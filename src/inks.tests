@@ -4,7 +4,11 @@ import test_tabs { BrowserTab, css }
 import server/scenarios { TestClient, anonymous, becomes_true, wait }
 import ./book
 import ./handouts
-import ./helpers { add_ink, bring_back, change_ink, correct, delete_ink, gold_or_copper, in_book, ink_called, ink_names, ink_tags, invited, joined, open_report, say, set_aside, signed_in, swatch_in, upright_in, verdicts_of, wedding_of }
+import ./helpers {
+  add_ink, bring_back, change_ink, correct, delete_ink, gold_or_copper, in_book, ink_called,
+  ink_names, ink_tags, invited, joined, open_report, say, set_aside, signed_in, swatch_in,
+  upright_in, verdicts_of, wedding_of,
+}
 import ./main { play }
 import ./people
 

@@ -6,7 +6,9 @@ import ../share/lettering { Sample }
 import ./account
 import ./book
 import ./couples
-import ./helpers { add_ink, add_samples, details_of, say, set_aside, signed_in, upright_in, Wedding, wedding_of }
+import ./helpers {
+  add_ink, add_samples, details_of, say, set_aside, signed_in, upright_in, Wedding, wedding_of,
+}
 import ./main { play }
 
 with scenarios, test_tabs

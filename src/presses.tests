@@ -4,7 +4,9 @@ import test_tabs { BrowserTab }
 import server/scenarios { wait }
 import ../share/lettering { Verdict }
 import ./account
-import ./helpers { invited, open_report, say, signed_in, stocked_calligrapher, verdicts_of, wedding_of }
+import ./helpers {
+  invited, open_report, say, signed_in, stocked_calligrapher, verdicts_of, wedding_of,
+}
 import ./main { play }
 import ./roles { Role }
 

@@ -5,7 +5,10 @@ import time
 import server/scenarios { anonymous, becomes_true, kill, start, wait }
 import ./couples { Details }
 import ./handouts
-import ./helpers { classic, correct, details_of, invited, joined, say, signed_in, stocked_calligrapher, verdicts_of, wedding_of }
+import ./helpers {
+  classic, correct, details_of, invited, joined, say, signed_in, stocked_calligrapher, verdicts_of,
+  wedding_of,
+}
 import ./main { play }
 import ./overview
 

@@ -1,11 +1,5 @@
 import ./helpers { answers_of }
 
-
-
-
-
-
-
 const base = Style { slant: :gentle, weight: :fine, flourishes: :modest, ink: :black }
 const gold = Style { ..base, ink: :gold }
 const bold = Style { ..base, weight: :bold }

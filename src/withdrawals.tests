@@ -6,7 +6,10 @@ import server/scenarios { TestClient, anonymous, checkpoint, kill, start, wait }
 import ../share/lettering { Verdict }
 import ./book { Withdrawal }
 import ./handouts
-import ./helpers { add_ink, classic, correct, delete_ink, invited, open_report, say, signed_in, stocked_calligrapher, upright_in, verdicts_of, Wedding, wedding_of }
+import ./helpers {
+  add_ink, classic, correct, delete_ink, invited, open_report, say, signed_in, stocked_calligrapher,
+  upright_in, verdicts_of, Wedding, wedding_of,
+}
 import ./inks
 import ./main { play }
 import ./overview { Report }
