@@ -55,14 +55,26 @@ pub fn swatches_for(db: State, viewer: Viewer, samples: [Sample]) -> List<Swatch
 
 // ## Samples
 
+pub data BookRow { sample: Sample, is_retired: Bool }
+
 // A calligrapher's own samples, in the order of their numbers.
-pub fn book(db: State, calligrapher_id: Str) -> List<(SampleNumber, SavedSample)> {
-  claim every entry in result { db.samples.row((calligrapher_id, entry.0)) == entry.1 }
-  claim every number: SampleNumber {
-    if db.samples.row((calligrapher_id, number)) is some(saved) { result.has((number, saved)) }
+pub fn book(db: State, calligrapher_id: Str) -> List<BookRow> {
+  claim every it in result {
+    db.samples.row((calligrapher_id, it.sample.number))
+      == SavedSample { name: it.sample.name, style: it.sample.style, is_retired: it.is_retired }
   }
 
-  db.samples.all().under(calligrapher_id).to_list().map(((key, saved)) => (key.1, saved))
+  claim every number: SampleNumber {
+    if db.samples.row((calligrapher_id, number)) is not none {
+      any it in result { it.sample.number == number }
+    }
+  }
+
+  rows = db.samples.all().under(calligrapher_id).to_list()
+  rows.map((((_, number), saved)) => BookRow {
+    sample: saved.numbered(number),
+    is_retired: saved.is_retired,
+  })
 }
 
 pub fn sample(db: State, calligrapher_id: Str, number: SampleNumber) -> SavedSample {

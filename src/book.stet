@@ -27,13 +27,11 @@ export query list(calligrapher: Staff, db: State) -> List<BookEntry> {
   }
 
   swatches = access.palette(db, calligrapher.id).swatches
-  access.book(db, calligrapher.id).map(((number, saved)) => {
-    BookEntry {
-      sample: saved.numbered(number),
-      swatch: lettering.swatch_of(swatches, saved.style.ink),
-      is_retired: saved.is_retired,
-      holder_count: db.holder_count(calligrapher.id, number),
-    }
+  access.book(db, calligrapher.id).map(row => BookEntry {
+    sample: row.sample,
+    swatch: lettering.swatch_of(swatches, row.sample.style.ink),
+    is_retired: row.is_retired,
+    holder_count: db.holder_count(calligrapher.id, row.sample.number),
   })
 }
 

@@ -102,8 +102,10 @@ export mutation delete(_: Staff, edit db: State, edit tx: Tx, seen: Seen<Swatch>
 
   (saved, ink) = (db.ink_list(tx.user_id), seen.value.ink)
   seen.check_unchanged(own_swatch(saved, ink))
-  if access.book(db, tx.user_id).first_where(it => it.1.style.ink == ink) is some((number, _)) {
-    fail calls.invalid("No. {number} is in {seen.value.name} ink, so that can't be deleted.")
+  if access.book(db, tx.user_id).first_where(it => it.sample.style.ink == ink) is some(row) {
+    fail calls.invalid(
+      "No. {row.sample.number} is in {seen.value.name} ink, so that can't be deleted."
+    )
   }
 
   check_is_not_last(saved, ink)

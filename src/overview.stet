@@ -2,14 +2,14 @@
 // always agree with the verdicts.
 import server/backend { Staff }
 import ../share/lettering { Palette, Sample, SampleNumber, Style, Swatch, Verdict }
-import ./access { Viewer }
+import ./access { BookRow, Viewer }
 import ./couples { Details }
 import ./facts {
   are_held, are_retired_styles, are_unseen, both_said_yes, is_calligrapher, is_choice,
   is_palette_of, is_retired, is_retired_style, is_taste_of, is_unseen, said,
 }
 import ./shortlist { Evidence, Shortlist }
-import ./state { SavedSample, State }
+import ./state { State }
 import ./taste { Taste }
 
 // A sample that the couple holds, with each one's verdict.
@@ -136,75 +136,91 @@ export query report(calligrapher: Staff, db: State, id: Text) -> Report {
   }
 
   viewer = access.as_calligrapher(db, calligrapher.id, id)
+  (book, palette) = (access.book(db, calligrapher.id), access.palette(db, calligrapher.id))
   handed = with_verdicts(db, viewer)
-  first = Taste.of(access.answers(db, viewer, viewer.couple.first.id))
-  second = Taste.of(access.answers(db, viewer, viewer.couple.second.id))
-  evidence = Evidence { handed: handed.map(it => it.sample.style), first, second }
-  book = access.book(db, calligrapher.id)
+  evidence = evidence_of(db, viewer, handed)
   samples = unseen(book, handed)
-  prove are_unseen(db, id, samples)
+  retired = book.filter(row => row.is_retired)
+  retired_styles = retired.map(row => row.sample.style)
+  prove are_unseen(db, id, samples) and are_retired_styles(db, calligrapher.id, retired_styles)
+
   shortlist = Shortlist.of(samples, evidence)
   prove if shortlist.next is some(best) { samples.has(best.sample) }
-  prove if shortlist.next is some(best) { is_unseen(db, id, best.sample.number) }
-  prove every it in handed {
-    if it.first == :no {
-      any rejection in first.rejections { rejection.style == it.sample.style }
-    }
-  }
-
-  prove every it in handed {
-    if it.second == :no {
-      any rejection in second.rejections { rejection.style == it.sample.style }
-    }
-  }
-
-  palette = access.palette(db, calligrapher.id)
-  retired = book.filter(entry => entry.1.is_retired)
-  retired_styles = retired.map(entry => entry.1.style)
-  prove are_retired_styles(db, calligrapher.id, retired_styles)
-  to_letter = if shortlist.next is none {
-    evidence.style_to_letter(palette.in_use, retired_styles)
-  } else {
-    none
-  }
-
-  needs_ink_back = shortlist.next is none
-    and to_letter is none
-    and evidence.style_to_letter(lettering.inks_of(palette.swatches), retired_styles) is not none
+  advice = Advice.of(shortlist, evidence, palette, retired_styles)
   Report {
     id,
     details: Details.of(viewer.couple),
     palette,
     handed,
-    retired: retired.map(entry => entry.0),
-    first,
-    second,
+    retired: retired.map(row => row.sample.number),
+    first: evidence.first,
+    second: evidence.second,
     shortlist,
-    to_letter,
-    needs_ink_back,
-    free_number: lettering.next_number(book.map(entry => entry.0)),
+    to_letter: advice.to_letter(),
+    needs_ink_back: advice is :bring_an_ink_back,
+    free_number: lettering.next_number(book.map(row => row.sample.number)),
     chosen: access.chosen(db, viewer),
   }
 }
 
-fn unseen(book: [(SampleNumber, SavedSample)], handed: [Handed]) -> List<Sample> {
-  claim every sample in result {
-    (any entry in book {
-      not entry.1.is_retired
-        and sample == Sample { number: entry.0, name: entry.1.name, style: entry.1.style }
-    }) and every it in handed { it.sample.number != sample.number }
+// What the calligrapher should do next. It's the first of these that's possible.
+type Advice = show_next_sample | letter(Style) | bring_an_ink_back | talk_it_over
+
+fn Advice.of(
+  shortlist: Shortlist,
+  evidence: Evidence,
+  palette: Palette,
+  retired: [Style],
+) -> Advice {
+  if shortlist.next is not none { return :show_next_sample }
+  if evidence.style_to_letter(palette.in_use, retired) is some(style) { return :letter(style) }
+  every_ink = lettering.inks_of(palette.swatches)
+  if evidence.style_to_letter(every_ink, retired) is not none { return :bring_an_ink_back }
+  :talk_it_over
+}
+
+fn Advice.to_letter(self) -> Style? {
+  if self is :letter(style) { style } else { none }
+}
+
+pub fn evidence_of(db: State, viewer: Viewer, handed: [Handed]) -> Evidence {
+  proved require viewer.is_current(db) and viewer.id == viewer.couple.calligrapher_id
+  proved require are_handed(db, viewer.couple_id, handed)
+
+  // Each no is among its giver's rejections.
+  claim succeeds and every it in handed {
+    if it.first == :no {
+      any rejection in result.first.rejections { rejection.style == it.sample.style }
+    }
   }
 
-  claim every entry in book {
-    entry.1.is_retired
-      or (any it in handed { it.sample.number == entry.0 })
-      or any sample in result { sample.number == entry.0 }
+  claim succeeds and every it in handed {
+    if it.second == :no {
+      any rejection in result.second.rejections { rejection.style == it.sample.style }
+    }
+  }
+
+  Evidence {
+    handed: handed.map(it => it.sample.style),
+    first: Taste.of(access.answers(db, viewer, viewer.couple.first.id)),
+    second: Taste.of(access.answers(db, viewer, viewer.couple.second.id)),
+  }
+}
+
+fn unseen(book: [BookRow], handed: [Handed]) -> List<Sample> {
+  claim every sample in result {
+    book.has(BookRow { sample, is_retired: false })
+      and every it in handed { it.sample.number != sample.number }
+  }
+
+  claim every row in book {
+    row.is_retired
+      or (any it in handed { it.sample.number == row.sample.number })
+      or any sample in result { sample.number == row.sample.number }
   }
 
   seen = Set.of(handed.map(it => it.sample.number))
-  book
-    .filter(((number, saved)) => not saved.is_retired and not seen.has(number))
-    .map(((number, saved)) => saved.numbered(number))
+  book.filter(row => not row.is_retired and not seen.has(row.sample.number)).map(row => row.sample)
 }
 
 pub fn with_verdicts(db: State, viewer: Viewer) -> List<Handed> {

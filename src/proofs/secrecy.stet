@@ -120,14 +120,9 @@ proof fn same_report_parts(a: State, b: State, staff: Staff, id: Text) {
   }
 
   claim if access.as_calligrapher(a, staff.id, id) returns viewer
-      and access.answers(a, viewer, viewer.couple.first.id) returns x
-      and access.answers(b, viewer, viewer.couple.first.id) returns y {
-    identical(x, y)
-  }
-
-  claim if access.as_calligrapher(a, staff.id, id) returns viewer
-      and access.answers(a, viewer, viewer.couple.second.id) returns x
-      and access.answers(b, viewer, viewer.couple.second.id) returns y {
+      and overview.with_verdicts(a, viewer) returns handed
+      and overview.evidence_of(a, viewer, handed) returns x
+      and overview.evidence_of(b, viewer, handed) returns y {
     identical(x, y)
   }
 
