@@ -1,12 +1,12 @@
 // One couple's review, as their calligrapher sees it.
 import avatar { Avatar }
 import widgets/tabs
-import ../../share/lettering { Sample, Swatch, Verdict }
+import ../../share/lettering { Sample, Swatch }
 import ../../src/invitations
-import ../../src/overview { Report }
+import ../../src/overview { Handed, Report }
 import ../../src/settling
-import ../../src/taste { Taste }
 import ./couple_header { CoupleHeader, Invitation }
+import ./couple_report { as_held, Client, clients_of }
 import ./hand_several { HandSeveralDialog }
 import ./handed_table { HandedTable }
 import ./layout { Shell }
@@ -39,11 +39,7 @@ view CoupleScreen(id: Text, edit pile: Pile = :unseen) at "/couples/{id}" in She
   }
   for invitee in @invitees key invitee.email { <Invitation id={id} invitee={invitee}/> }
   if @report.chosen is some(sample) {
-    <Chosen
-      sample={sample}
-      swatches={@report.palette.swatches}
-      is_retired={@report.retired.has(sample.number)}
-    >
+    <Chosen held={as_held(@report, sample)}>
       <div class="row">
         <button on.click={await Server.settling.reopen(id, sample.number)}>
           "Reopen the review"
@@ -87,35 +83,27 @@ view Tastes(report: Report) {
 
   <div class="stack">
     <div class="tastes">
-      <TasteCard
-        name={report.details.first.name}
-        person={report.first}
-        verdicts={report.handed.map(it => it.first)}
-        swatches={@listed}
-      />
-      <TasteCard
-        name={report.details.second.name}
-        person={report.second}
-        verdicts={report.handed.map(it => it.second)}
-        swatches={@listed}
-      />
+      for client in clients_of(report) {
+        <TasteCard client={client} handed={report.handed} swatches={@listed}/>
+      }
     </div>
     <Legend/>
   </div>
 }
 
-view TasteCard(name: Str, person: Taste, verdicts: List<Verdict?>, swatches: [Swatch]) {
-  live waiting = verdicts.count(it => it is none)
+view TasteCard(client: Client, handed: [Handed], swatches: [Swatch]) {
+  live verdicts = handed.map(it => client.verdict_on(it))
+  live waiting = @verdicts.count(it => it is none)
 
-  <article class="card taste" aria-label="{name}'s taste">
+  <article class="card taste" aria-label="{client.name}'s taste">
     <header>
-      <Avatar name={name}/>
-      <h2>{name}</h2>
+      <Avatar name={client.name}/>
+      <h2>{client.name}</h2>
       <p class="muted tally">
-        "{verdicts.count(it => it == :yes)} yes, {verdicts.count(it => it == :no)} no"
+        "{@verdicts.count(it => it == :yes)} yes, {@verdicts.count(it => it == :no)} no"
         if @waiting > 0 { ", {@waiting} to mark" }
       </p>
     </header>
-    <Findings person={person} swatches={swatches}/>
+    <Findings person={client.taste} swatches={swatches}/>
   </article>
 }

@@ -2,10 +2,10 @@
 import calls
 import icons { Icon }
 import widgets/dialog
-import ../../share/lettering { Sample, Swatch }
 import ../../src/overview { Report }
 import ../../src/settling
-import ./sample_card { FeatureLine, SampleLine, SampleTitle, Spotlight }
+import ./couple_report { as_held }
+import ./sample_card { FeatureLine, HeldSample, HeldTitle, SampleLine, Spotlight }
 
 pub view Matches(report: Report) {
   live liked = report.handed.filter(it => it.both_like).map(it => it.sample)
@@ -14,28 +14,22 @@ pub view Matches(report: Report) {
     <article class="matches">
       <h2 class="ribbon"><Icon name={icons.heart}/>"They both like"</h2>
       <ul>
-        for sample in @liked {
-          <Match
-            id={report.id}
-            sample={sample}
-            swatches={report.palette.swatches}
-            is_retired={report.retired.has(sample.number)}
-          />
-        }
+        for sample in @liked { <Match id={report.id} held={as_held(report, sample)}/> }
       </ul>
     </article>
   }
 }
 
-view Match(id: Str, sample: Sample, swatches: [Swatch], is_retired: Bool) {
-  live decision = calls.deciding_on(sample)
+view Match(id: Str, held: HeldSample) {
+  live number = held.sample.number
+  live decision = calls.deciding_on(held.sample)
 
   fn settle() {
-    if not is_retired {
+    if not held.is_retired {
       await Server.settling.settle(id, @decision.seen)
     } else if await dialog.confirm(
-      "Settle on No. {sample.number}?",
-      detail: "No. {sample.number} is retired, so make sure that you can still letter it.",
+      "Settle on No. {@number}?",
+      detail: "No. {@number} is retired, so make sure that you can still letter it.",
       accept: "Settle anyway",
     ) {
       await Server.settling.settle(id, @decision.seen, is_warned: true)
@@ -43,16 +37,15 @@ view Match(id: Str, sample: Sample, swatches: [Swatch], is_retired: Bool) {
   }
 
   <li>
-    <SampleLine sample={sample} swatches={swatches} is_retired={is_retired}/>
-    <button on.click={await settle()}>"Settle on No. {sample.number}"</button>
+    <SampleLine held={held}/>
+    <button on.click={await settle()}>"Settle on No. {@number}"</button>
   </li>
 }
 
-// A client's screen leaves out `is_retired`, which they aren't told.
-pub view Chosen(sample: Sample, swatches: [Swatch], is_retired: Bool = false, children: view()) {
-  <Spotlight style={sample.style} swatches={swatches} caption="Settled on">
-    <h2><SampleTitle sample={sample} is_retired={is_retired}/></h2>
-    <FeatureLine style={sample.style} swatches={swatches}/>
+pub view Chosen(held: HeldSample, children: view()) {
+  <Spotlight style={held.sample.style} swatches={held.swatches} caption="Settled on">
+    <h2><HeldTitle held={held}/></h2>
+    <FeatureLine style={held.sample.style} swatches={held.swatches}/>
     children()
   </Spotlight>
 }

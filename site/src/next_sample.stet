@@ -1,7 +1,7 @@
 // The one sample that's most worth showing a couple next.
-import ../../share/lettering { Sample, Style, Swatch }
+import ../../share/lettering { Sample, Style }
 import ../../src/overview { Report }
-import ../../src/taste { Taste }
+import ./couple_report { clients_of }
 import ./sample_card { SampleTitle, Spotlight }
 import ./taste_view { Tag }
 import ./unseen_samples { HandOver, OutlookNote }
@@ -9,19 +9,16 @@ import ./unseen_samples { HandOver, OutlookNote }
 // `on.record` asks for a style that has been lettered to be added to the book.
 pub view NextSample(report: Report, on.record: Sample) {
   if report.shortlist.next is some(next) {
-    <Spotlight
+    <Proposal
+      report={report}
       style={next.sample.style}
-      swatches={report.palette.swatches}
       caption="Show next"
       key={next.sample.number}
     >
-      <h2><SampleTitle sample={next.sample}/></h2>
-      <Standings report={report} style={next.sample.style}/>
-      <div class="row">
-        <HandOver class="primary" id={report.id} sample={next.sample} label="Hand this one over"/>
-        <OutlookNote outlook={next.outlook} swatches={report.palette.swatches}/>
-      </div>
-    </Spotlight>
+      view heading() { <SampleTitle sample={next.sample}/> }
+      <HandOver class="primary" id={report.id} sample={next.sample} label="Hand this one over"/>
+      <OutlookNote outlook={next.outlook} swatches={report.palette.swatches}/>
+    </Proposal>
   } else if report.handed.is_empty() {
     <div class="empty">
       <p>"There's nothing to hand them yet."</p>
@@ -42,44 +39,37 @@ pub view NextSample(report: Report, on.record: Sample) {
 }
 
 view WorthLettering(report: Report, style: Style, on.record: Sample) {
-  <Spotlight style={style} swatches={report.palette.swatches} caption="Worth lettering">
-    <h2>"Your book has nothing more for them, but this might do"</h2>
-    <Standings report={report} style={style}/>
-    <div class="row">
-      if report.free_number is some(number) {
-        <button class="primary" on.click={on.record(Sample { number, name: "", style })}>
-          "Record it as a sample"
-        </button>
-      } else {
-        <p class="muted">"Your book is full, so delete a sample before you record this one."</p>
-      }
-    </div>
-  </Spotlight>
-}
-
-// How each of a style's features stands with each of them.
-view Standings(report: Report, style: Style) {
-  <dl class="feature-map">
-    <PersonStanding
-      name={report.details.first.name}
-      person={report.first}
-      style={style}
-      swatches={report.palette.swatches}
-    />
-    <PersonStanding
-      name={report.details.second.name}
-      person={report.second}
-      style={style}
-      swatches={report.palette.swatches}
-    />
-  </dl>
-}
-
-view PersonStanding(name: Str, person: Taste, style: Style, swatches: [Swatch]) {
-  <dt>{name}</dt>
-  <dd>
-    for feature in style.features() key feature {
-      <Tag standing={taste_view.standing(person, feature)} label={feature.phrase(swatches)}/>
+  <Proposal report={report} style={style} caption="Worth lettering">
+    view heading() { "Your book has nothing more for them, but this might do" }
+    if report.free_number is some(number) {
+      <button class="primary" on.click={on.record(Sample { number, name: "", style })}>
+        "Record it as a sample"
+      </button>
+    } else {
+      <p class="muted">"Your book is full, so delete a sample before you record this one."</p>
     }
-  </dd>
+  </Proposal>
+}
+
+// A style to try, with how each of its features stands with each of them. Its children go below.
+view Proposal(report: Report, style: Style, caption: Str, heading: view(), children: view()) {
+  live swatches = report.palette.swatches
+
+  <Spotlight style={style} swatches={@swatches} caption={caption}>
+    <h2>heading()</h2>
+    <dl class="feature-map">
+      for client in clients_of(report) {
+        <dt>{client.name}</dt>
+        <dd>
+          for feature in style.features() key feature {
+            <Tag
+              standing={taste_view.standing(client.taste, feature)}
+              label={feature.phrase(@swatches)}
+            />
+          }
+        </dd>
+      }
+    </dl>
+    <div class="row">children()</div>
+  </Spotlight>
 }

@@ -6,7 +6,7 @@ import ../../share/lettering { Swatch, Verdict }
 import ../../src/review { Card, Review }
 import ./layout { Shell }
 import ./matches { Chosen }
-import ./sample_card { SampleCard }
+import ./sample_card { HeldSample, SampleCard }
 import ./taste_view { Findings, Legend }
 
 view ReviewScreen() at "/review" in Shell {
@@ -41,7 +41,7 @@ view OwnReview(review: Review) {
     </p>
   } else {
     if review.chosen is some(sample) {
-      <Chosen sample={sample} swatches={review.swatches}>
+      <Chosen held={HeldSample { sample, swatches: review.swatches }}>
         <p>
           "You both said yes. If either of you has second thoughts, ask {review.calligrapher} to reopen your review."
         </p>

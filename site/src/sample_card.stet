@@ -14,10 +14,9 @@ pub view SampleCard(sample: Sample, swatches: [Swatch], children: view(), ...li)
   </li>
 }
 
-pub view SampleTitle(sample: Sample, is_retired: Bool = false) {
+pub view SampleTitle(sample: Sample) {
   <span class="sample-number">"No. {sample.number}"</span>
   if not sample.name.is_blank() { " {sample.name}" }
-  if is_retired { " " <span class="badge warning">"Retired"</span> }
 }
 
 pub view FeatureLine(style: Style, swatches: [Swatch]) {
@@ -32,13 +31,22 @@ pub view Spotlight(style: Style, swatches: [Swatch], caption: Str, children: vie
   </article>
 }
 
+// A sample that a couple holds, with all that it takes to draw it. A client's screen leaves out
+// `is_retired`, which they aren't told.
+pub data HeldSample { sample: Sample, swatches: List<Swatch>, is_retired: Bool = false }
+
+pub view HeldTitle(held: HeldSample) {
+  <SampleTitle sample={held.sample}/>
+  if held.is_retired { " " <span class="badge warning">"Retired"</span> }
+}
+
 // A sample in a row of a list or a table.
-pub view SampleLine(sample: Sample, swatches: [Swatch], is_retired: Bool) {
+pub view SampleLine(held: HeldSample) {
   <div class="sample-line">
-    <Sketch style={sample.style} swatches={swatches}/>
+    <Sketch style={held.sample.style} swatches={held.swatches}/>
     <div>
-      <p class="sample-title"><SampleTitle sample={sample} is_retired={is_retired}/></p>
-      <FeatureLine style={sample.style} swatches={swatches}/>
+      <p class="sample-title"><HeldTitle held={held}/></p>
+      <FeatureLine style={held.sample.style} swatches={held.swatches}/>
     </div>
   </div>
 }

@@ -6,17 +6,19 @@ import ../../share/lettering { Sample, SampleNumber, Swatch }
 import ../../src/handouts
 import ../../src/overview { Report }
 import ../../src/shortlist { Outlook }
-import ../../src/taste { Taste }
+import ./couple_report { Client, clients_of }
 import ./sample_card { SampleCard }
 
 pub view FittingSamples(report: Report) {
+  live swatches = report.palette.swatches
+
   if report.shortlist.fitting.is_empty() {
     <p class="empty">"No unseen sample in your book avoids their dislikes."</p>
   }
   <ul class="samples fitting" tabindex="-1">
     for it in report.shortlist.fitting key it.sample.number {
-      <SampleCard sample={it.sample} swatches={report.palette.swatches}>
-        <OutlookNote outlook={it.outlook} swatches={report.palette.swatches}/>
+      <SampleCard sample={it.sample} swatches={@swatches}>
+        <OutlookNote outlook={it.outlook} swatches={@swatches}/>
         if report.chosen is none {
           <footer><HandOver id={report.id} sample={it.sample} label="Hand over"/></footer>
         }
@@ -40,22 +42,16 @@ pub view OutlookNote(outlook: Outlook, swatches: [Swatch]) {
 }
 
 pub view RuledOutSamples(report: Report) {
+  live swatches = report.palette.swatches
+  live clients = clients_of(report)
+
   if report.shortlist.ruled_out.is_empty() { <p class="empty">"Nothing has been ruled out."</p> }
   <ul class="samples ruled-out" tabindex="-1">
     for sample in report.shortlist.ruled_out {
-      <SampleCard sample={sample} swatches={report.palette.swatches}>
-        <Objection
-          name={report.details.first.name}
-          person={report.first}
-          sample={sample}
-          swatches={report.palette.swatches}
-        />
-        <Objection
-          name={report.details.second.name}
-          person={report.second}
-          sample={sample}
-          swatches={report.palette.swatches}
-        />
+      <SampleCard sample={sample} swatches={@swatches}>
+        for client in @clients {
+          <Objection client={client} sample={sample} swatches={@swatches}/>
+        }
         if report.chosen is none {
           <footer><HandOver id={report.id} sample={sample} label="Hand over anyway"/></footer>
         }
@@ -64,11 +60,12 @@ pub view RuledOutSamples(report: Report) {
   </ul>
 }
 
-view Objection(name: Str, person: Taste, sample: Sample, swatches: [Swatch]) {
-  live disliked = person.dislikes.filter(it => sample.style.has(it)).map(it => it.phrase(swatches))
+view Objection(client: Client, sample: Sample, swatches: [Swatch]) {
+  live disliked =
+    client.taste.dislikes.filter(it => sample.style.has(it)).map(it => it.phrase(swatches))
 
   if not @disliked.is_empty() {
-    <p class="outlook said-no">"{name} likely dislikes {locale.list(@disliked)}"</p>
+    <p class="outlook said-no">"{client.name} likely dislikes {locale.list(@disliked)}"</p>
   }
 }
 
