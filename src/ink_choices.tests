@@ -1,4 +1,4 @@
-// Choosing an ink in the dialogs that add a sample and correct one.
+// Choosing an ink in the dialog that adds a sample or corrects one.
 import test_tabs { BrowserTab, css, role }
 import server/scenarios { wait }
 import ./book

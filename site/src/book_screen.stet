@@ -9,7 +9,7 @@ import ../../src/book { BookEntry, Withdrawal }
 import ../../src/inks
 import ./layout { Shell }
 import ./sample_card { SampleCard }
-import ./sample_forms { CorrectSampleDialog, NewSampleDialog }
+import ./sample_forms { SampleDialog }
 import ./sketch
 
 view BookScreen() at "/samples" in Shell {
@@ -47,7 +47,7 @@ view BookScreen() at "/samples" in Shell {
     for entry in @entries key entry.sample.number { <BookCard entry={entry} palette={@palette}/> }
   </ul>
   if @new_sample is some(start) {
-    <NewSampleDialog start={start} palette={@palette} on.close={@new_sample = none}/>
+    <SampleDialog purpose={:add(start)} palette={@palette} on.close={@new_sample = none}/>
   }
 }
 
@@ -98,7 +98,7 @@ view BookCard(entry: BookEntry, palette: Palette) {
       </menus.Menu>
     </footer>
     if @is_correcting {
-      <CorrectSampleDialog entry={entry} palette={palette} on.close={@is_correcting = false}/>
+      <SampleDialog purpose={:correct(entry)} palette={palette} on.close={@is_correcting = false}/>
     }
   </SampleCard>
 }

@@ -12,7 +12,7 @@ import ./handed_table { HandedTable }
 import ./layout { Shell }
 import ./matches { Chosen, Matches }
 import ./next_sample { NextSample }
-import ./sample_forms { NewSampleDialog }
+import ./sample_forms { SampleDialog }
 import ./taste_view { Findings, Legend }
 import ./unseen_samples { FittingSamples, RuledOutSamples }
 
@@ -35,7 +35,7 @@ view CoupleScreen(id: Text, edit pile: Pile = :unseen) at "/couples/{id}" in She
     <HandSeveralDialog report={@report} on.close={@is_handing = false}/>
   }
   if @new_sample is some(start) {
-    <NewSampleDialog start={start} palette={@report.palette} on.close={@new_sample = none}/>
+    <SampleDialog purpose={:add(start)} palette={@report.palette} on.close={@new_sample = none}/>
   }
   for invitee in @invitees key invitee.email { <Invitation id={id} invitee={invitee}/> }
   if @report.chosen is some(sample) {

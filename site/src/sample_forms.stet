@@ -1,43 +1,71 @@
-// The dialogs that add a sample and correct one.
+// The dialog that adds a sample or corrects one.
 import editing { Draft }
 import widgets/dialog
 import widgets/toasts
-import ../../share/lettering { Flourishes, Ink, Palette, Sample, Slant, Style, Weight }
+import ../../share/lettering { Flourishes, Palette, Sample, Slant, Style, Weight }
 import ../../src/book { BookEntry }
 import ./ink_choices { InkChoices }
 import ./ink_forms { NewInkDialog }
 import ./layout { Field }
 import ./sketch { Sketch }
 
-pub view NewSampleDialog(start: Sample, palette: Palette, on.close) {
-  var draft = Draft<Sample>.blank().preset((edit new) => new.set(start))
+// A new sample starts as the one that's given.
+pub type Purpose = add(Sample) | correct(BookEntry)
+
+pub view SampleDialog(purpose: Purpose, palette: Palette, on.close) {
+  live saved: Sample? = if purpose is :correct(entry) { entry.sample } else { none }
+  var draft = Draft.of(@saved).preset((edit new) => if purpose is :add(start) { new.set(start) })
   var ink_search = ""
   var is_adding_ink = false
 
-  <dialog.Dialog class="sample-dialog" aria-label="Add a sample" on.close={on.close()}>
+  <dialog.Dialog
+    class="sample-dialog"
+    aria-label={if purpose is :add(_) { "Add a sample" } else { "Correct a sample" }}
+    on.close={on.close()}
+  >
     <form
       edits={edit @draft}
-      key={1}
+      key={@saved?.number}
       on.submit={
         ink_choices.check_is_picked(@ink_search)
-        await Server.book.add(form)
-        toasts.show("The sample is in your book.", kind: :success)
+        if purpose is :correct(entry) {
+          await Server.book.correct(entry.sample.number, form)
+        } else {
+          await Server.book.add(form)
+          toasts.show("The sample is in your book.", kind: :success)
+        }
         on.close()
       }
     >
-      <h2>"Add a sample"</h2>
-      <div class="number-and-name">
-        <Field label="Number" inputmode="numeric" value={edit @draft.number} required/>
+      if purpose is :correct(entry) {
+        <h2>"Correct No. {entry.sample.number}"</h2>
+        if entry.holder_count > 0 {
+          <p class="alert warning">
+            "This has been handed over, and any verdicts on it will stay. If you've lettered something different, add it as a new sample."
+          </p>
+        }
         <Field label="Name, if it has one" value={edit @draft.name} autofocus/>
-      </div>
-      <StyleFields
-        style={edit @draft.style}
-        ink_search={edit @ink_search}
-        palette={palette}
-        on.add_ink={@is_adding_ink = true}
-      />
+      } else {
+        <h2>"Add a sample"</h2>
+        <div class="number-and-name">
+          <Field label="Number" inputmode="numeric" value={edit @draft.number} required/>
+          <Field label="Name, if it has one" value={edit @draft.name} autofocus/>
+        </div>
+      }
+      <StyleFields style={edit @draft.style} palette={palette}/>
+      <Choices legend="Ink" class="ink-choices">
+        <InkChoices
+          ink={edit @draft.style.ink}
+          search={edit @ink_search}
+          palette={palette}
+          saved={@saved?.style.ink}
+          on.add={@is_adding_ink = true}
+        />
+      </Choices>
       <footer>
-        <button class="primary">"Add to the book"</button>
+        <button class="primary">
+          if purpose is :add(_) { "Add to the book" } else { "Save" }
+        </button>
         <button type="button" on.click={on.close()}>"Cancel"</button>
       </footer>
     </form>
@@ -47,54 +75,8 @@ pub view NewSampleDialog(start: Sample, palette: Palette, on.close) {
   }
 }
 
-pub view CorrectSampleDialog(entry: BookEntry, palette: Palette, on.close) {
-  live number = entry.sample.number
-  var draft = Draft.of(entry.sample)
-  var ink_search = ""
-  var is_adding_ink = false
-
-  <dialog.Dialog class="sample-dialog" aria-label="Correct a sample" on.close={on.close()}>
-    <form
-      edits={edit @draft}
-      key={@number}
-      on.submit={
-        ink_choices.check_is_picked(@ink_search)
-        await Server.book.correct(@number, form)
-        on.close()
-      }
-    >
-      <h2>"Correct No. {@number}"</h2>
-      if entry.holder_count > 0 {
-        <p class="alert warning">
-          "This has been handed over, and any verdicts on it will stay. If you've lettered something different, add it as a new sample."
-        </p>
-      }
-      <Field label="Name, if it has one" value={edit @draft.name} autofocus/>
-      <StyleFields
-        style={edit @draft.style}
-        ink_search={edit @ink_search}
-        palette={palette}
-        on.add_ink={@is_adding_ink = true}
-        saved_ink={entry.sample.style.ink}
-      />
-      <footer>
-        <button class="primary">"Save"</button>
-        <button type="button" on.click={on.close()}>"Cancel"</button>
-      </footer>
-    </form>
-  </dialog.Dialog>
-  if @is_adding_ink {
-    <NewInkDialog on.add={@draft.style.ink.set(value)} on.close={@is_adding_ink = false}/>
-  }
-}
-
-view StyleFields(
-  edit style: Draft<Style>,
-  edit ink_search: Text,
-  palette: Palette,
-  saved_ink: Ink? = none,
-  on.add_ink,
-) {
+// A sketch of the style, and its choices apart from the ink.
+view StyleFields(edit style: Draft<Style>, palette: Palette) {
   if @style.value() is some(chosen) {
     if palette.swatches.any(it => it.ink == chosen.ink) {
       <Sketch style={chosen} swatches={palette.swatches}/>
@@ -124,15 +106,6 @@ view StyleFields(
         {flourishes.label}
       </label>
     }
-  </Choices>
-  <Choices legend="Ink" class="ink-choices">
-    <InkChoices
-      ink={edit @style.ink}
-      search={edit @ink_search}
-      palette={palette}
-      saved={saved_ink}
-      on.add={on.add_ink()}
-    />
   </Choices>
 }
 
