@@ -61,7 +61,8 @@ pub fn inks_keep_secrets(a: State, b: State, staff: Staff) -> ProofOnly<Bool> fa
 }
 
 pub proof fn book_keeps_secrets(a: State, b: State, staff: Staff) {
-  require differ_only_in_secrets(a, b), identical(a.inks.row(staff.id), b.inks.row(staff.id))
+  require differ_only_in_verdicts_and_inks(a, b),
+    identical(a.inks.row(staff.id), b.inks.row(staff.id))
 
   claim if book.list(staff, a) returns x and book.list(staff, b) returns y { identical(x, y) }
 }
@@ -69,7 +70,7 @@ pub proof fn book_keeps_secrets(a: State, b: State, staff: Staff) {
 // However the lists of inks differ, a report has the same verdicts and findings, and offers the
 // same samples in the same order.
 pub proof fn inks_alter_no_report(a: State, b: State, staff: Staff, id: Text) {
-  require differ_only_in_secrets(a, b), identical(a.verdicts, b.verdicts)
+  require differ_only_in_verdicts_and_inks(a, b), identical(a.verdicts, b.verdicts)
 
   claim if overview.report(staff, a, id) returns x and overview.report(staff, b, id) returns y {
     x.handed == y.handed
@@ -84,7 +85,9 @@ pub proof fn inks_alter_no_report(a: State, b: State, staff: Staff, id: Text) {
 
 // The same goes for a client's review.
 pub proof fn inks_alter_no_review(a: State, b: State, viewer: Viewer) {
-  require differ_only_in_secrets(a, b), identical(a.verdicts, b.verdicts), viewer.is_current(a)
+  require differ_only_in_verdicts_and_inks(a, b),
+    identical(a.verdicts, b.verdicts),
+    viewer.is_current(a)
 
   claim if review.review_for(a, viewer) returns x and review.review_for(b, viewer) returns y {
     identical(x, review.Review { ..y, swatches: x.swatches })
@@ -93,13 +96,16 @@ pub proof fn inks_alter_no_review(a: State, b: State, viewer: Viewer) {
   same_review(a, b, viewer)
 }
 
-// The secrets are the verdicts and the lists of inks.
-spec fn differ_only_in_secrets(a: State, b: State) -> Bool {
-  differ_only_in_secrets_from_clients(a, b) and identical(a.samples, b.samples)
+type Outcome<T, E> = replied(T) | refused(E)
+
+fn outcome<T, E>(query: fn() -> T fails E) -> Outcome<T, E> {
+  :replied(query() catch refusal { return :refused(refusal) })
 }
 
-// From a client, it's also a secret which samples are retired.
-spec fn differ_only_in_secrets_from_clients(a: State, b: State) -> Bool {
+// ## What it is for two states to be alike
+
+// This lists the tables that aren't secret, so a new one belongs here unless it's a secret too.
+spec fn differ_only_in_verdicts_inks_and_retirements(a: State, b: State) -> Bool {
   identical(a.names, b.names)
     and identical(a.invited_until, b.invited_until)
     and identical(a.couples, b.couples)
@@ -110,8 +116,15 @@ spec fn differ_only_in_secrets_from_clients(a: State, b: State) -> Bool {
     }
 }
 
+// The same samples are retired in both, too.
+spec fn differ_only_in_verdicts_and_inks(a: State, b: State) -> Bool {
+  differ_only_in_verdicts_inks_and_retirements(a, b) and identical(a.samples, b.samples)
+}
+
+// They have the same inks in what this client's couples hold, and the same verdicts of the client's
+// own and samples that both like.
 spec fn look_alike_to_client(a: State, b: State, user_id: Str) -> Bool {
-  differ_only_in_secrets_from_clients(a, b)
+  differ_only_in_verdicts_inks_and_retirements(a, b)
     and (every id: Text {
       if is_client(a, id, user_id) { held_swatches(a, id) == held_swatches(b, id) }
     })
@@ -123,20 +136,17 @@ spec fn look_alike_to_client(a: State, b: State, user_id: Str) -> Bool {
     }
 }
 
+// They have the same list of inks for this calligrapher, and the same verdicts from their couples.
 spec fn look_alike_to_calligrapher(a: State, b: State, user_id: Str) -> Bool {
-  identical(a.inks.row(user_id), b.inks.row(user_id)) and have_same_couples(a, b, user_id)
+  identical(a.inks.row(user_id), b.inks.row(user_id))
+    and verdicts_look_alike_to_calligrapher(a, b, user_id)
 }
 
-spec fn have_same_couples(a: State, b: State, user_id: Str) -> Bool {
-  differ_only_in_secrets(a, b) and every key: VerdictKey {
+// As above, but the calligrapher's own inks may differ.
+spec fn verdicts_look_alike_to_calligrapher(a: State, b: State, user_id: Str) -> Bool {
+  differ_only_in_verdicts_and_inks(a, b) and every key: VerdictKey {
     if is_calligrapher(a, key.0, user_id) { identical(a.verdicts.row(key), b.verdicts.row(key)) }
   }
-}
-
-type Outcome<T, E> = replied(T) | refused(E)
-
-fn outcome<T, E>(query: fn() -> T fails E) -> Outcome<T, E> {
-  :replied(query() catch refusal { return :refused(refusal) })
 }
 
 // ## The functions that read verdicts

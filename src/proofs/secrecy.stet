@@ -2,8 +2,10 @@
 // states.
 part of secrecy
 
-spec fn look_alike(a: State, b: State, viewer: Viewer) -> Bool {
-  differ_only_in_secrets_from_clients(a, b)
+// In one review, they have the same verdicts that this viewer may read, and the same samples that
+// both like. Any inks may differ.
+spec fn verdicts_look_alike_to_viewer(a: State, b: State, viewer: Viewer) -> Bool {
+  differ_only_in_verdicts_inks_and_retirements(a, b)
     and viewer.is_current(a)
     and (every key: VerdictKey {
       if key.0 == viewer.couple_id
@@ -17,7 +19,7 @@ spec fn look_alike(a: State, b: State, viewer: Viewer) -> Bool {
 }
 
 proof fn same_handed(a: State, b: State, viewer: Viewer) {
-  require differ_only_in_secrets_from_clients(a, b), viewer.is_current(a)
+  require differ_only_in_verdicts_inks_and_retirements(a, b), viewer.is_current(a)
 
   claim if access.handed(a, viewer) returns x and access.handed(b, viewer) returns y {
     identical(x, y)
@@ -25,7 +27,7 @@ proof fn same_handed(a: State, b: State, viewer: Viewer) {
 }
 
 proof fn same_answers(a: State, b: State, viewer: Viewer, client_id: Str) {
-  require look_alike(a, b, viewer)
+  require verdicts_look_alike_to_viewer(a, b, viewer)
 
   claim if access.answers(a, viewer, client_id) returns x
       and access.answers(b, viewer, client_id) returns y {
@@ -36,7 +38,7 @@ proof fn same_answers(a: State, b: State, viewer: Viewer, client_id: Str) {
 }
 
 proof fn same_review(a: State, b: State, viewer: Viewer) {
-  require look_alike(a, b, viewer)
+  require verdicts_look_alike_to_viewer(a, b, viewer)
 
   claim if review.review_for(a, viewer) returns x and review.review_for(b, viewer) returns y {
     identical(x, review.Review { ..y, swatches: x.swatches })
@@ -74,7 +76,7 @@ proof fn same_reviews(a: State, b: State, user: User) {
 }
 
 proof fn same_verdicts(a: State, b: State, viewer: Viewer) {
-  require look_alike(a, b, viewer), viewer.id == viewer.couple.calligrapher_id
+  require verdicts_look_alike_to_viewer(a, b, viewer), viewer.id == viewer.couple.calligrapher_id
 
   claim if overview.with_verdicts(a, viewer) returns x
       and overview.with_verdicts(b, viewer) returns y {
@@ -83,7 +85,7 @@ proof fn same_verdicts(a: State, b: State, viewer: Viewer) {
 }
 
 proof fn same_summary(a: State, b: State, viewer: Viewer) {
-  require look_alike(a, b, viewer), viewer.id == viewer.couple.calligrapher_id
+  require verdicts_look_alike_to_viewer(a, b, viewer), viewer.id == viewer.couple.calligrapher_id
   require identical(a.inks.row(viewer.id), b.inks.row(viewer.id))
 
   claim if overview.summary_of(a, viewer) returns x and overview.summary_of(b, viewer) returns y {
@@ -107,7 +109,7 @@ proof fn same_summaries(a: State, b: State, staff: Staff) {
 }
 
 proof fn same_report_parts(a: State, b: State, staff: Staff, id: Text) {
-  require have_same_couples(a, b, staff.id)
+  require verdicts_look_alike_to_calligrapher(a, b, staff.id)
 
   claim if access.book(a, staff.id) returns x and access.book(b, staff.id) returns y {
     identical(x, y)
