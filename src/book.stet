@@ -5,6 +5,7 @@ import ../share/lettering { Sample, SampleNumber, Swatch }
 import ./access
 import ./classics
 import ./facts { is_calligrapher, is_marked, listed_swatches }
+import ./handouts
 import ./state { SavedSample, State }
 
 pub data BookEntry { sample: Sample, swatch: Swatch, is_retired: Bool, holder_count: Int }
@@ -126,7 +127,7 @@ export mutation withdraw(_: Staff, edit db: State, edit tx: Tx, seen: Seen<Sampl
   db.samples.put((tx.user_id, number), SavedSample { ..saved, is_retired: true })
 
   holders = access.holders(db, tx.user_id, number)
-  unmarked = holders.filter(id => not has_verdict(db, id, number))
+  unmarked = holders.filter(id => not handouts.has_verdict(db, id, number))
   for done, id in unmarked {
     invariant db.handouts.size() == (old db).handouts.size() - done
     invariant every key: (Text, SampleNumber) {
@@ -141,12 +142,6 @@ export mutation withdraw(_: Staff, edit db: State, edit tx: Tx, seen: Seen<Sampl
   }
 
   Withdrawal { taken_from: unmarked.size, kept_by: holders.size - unmarked.size }
-}
-
-fn has_verdict(db: State, couple_id: Str, number: SampleNumber) -> Bool {
-  claim result == is_marked(db, couple_id, number)
-
-  db.verdicts.count_under((couple_id, number)) > 0
 }
 
 export mutation delete(_: Staff, edit db: State, edit tx: Tx, seen: Seen<Sample>) {

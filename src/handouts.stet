@@ -3,7 +3,7 @@ import calls { Seen }
 import server/backend { Staff, Tx }
 import ../share/lettering { Sample, SampleNumber }
 import ./access
-import ./facts { is_calligrapher, is_held, is_in_book, is_open, is_unseen }
+import ./facts { is_calligrapher, is_held, is_in_book, is_marked, is_open, is_unseen }
 import ./settling
 import ./state { Handout, State }
 
@@ -68,11 +68,18 @@ fn add_handouts(edit db: State, calligrapher_id: Str, couple_id: Str, numbers: [
 
 export mutation take_back(_: Staff, edit db: State, edit tx: Tx, id: Text, number: SampleNumber) {
   _ = access.as_calligrapher(db, tx.user_id, id)
-  if db.verdicts.count_under((id, number)) > 0 {
+  if has_verdict(db, id, number) {
     fail calls.invalid("No. {number} has been marked, so it stays in their review.")
   }
 
   db.handouts.remove((id, number))
+}
+
+// A sample that either of them has marked stays with the couple, even when it's withdrawn.
+pub fn has_verdict(db: State, couple_id: Str, number: SampleNumber) -> Bool {
+  claim result == is_marked(db, couple_id, number)
+
+  db.verdicts.count_under((couple_id, number)) > 0
 }
 
 // What the findings say doesn't come into this, since a sample that's ruled out may still be shown.
