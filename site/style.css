@@ -20,7 +20,7 @@
 }
 
 h1, h2, h3 { font-family: var(--font-heading) }
-h1 { font-size: 2.1rem; font-weight: 500 }
+h1 { font-size: clamp(1.9rem, 4vw, 2.6rem); font-weight: 500 }
 h2 { font-size: 1.5rem; font-weight: 500 }
 
 /* The frame */
@@ -49,8 +49,6 @@ h1, h2, p, dt, li, .tag, .ink-option, .handed td { overflow-wrap: anywhere }
   margin-inline: auto;
   padding: 2rem 1.25rem;
 }
-.welcome h1, h2, h3 { font-family: var(--font-heading) }
-h1 { font-size: clamp(1.9rem, 4vw, 2.6rem) }
 .showpieces { display: grid; padding: 4.5rem 0 5rem }
 .showpieces .sketch {
   grid-area: 1 / 1;
